@@ -1,25 +1,36 @@
 // A dispatch server that auctions parcel pickups to couriers.
 import cli
+import io
 import net
 import system
 import tasks
+import server/config
 import server/listener
 import server/saved_state
+import ./setup { Setup }
 import ./state { database }
 import ./talk
+import ./travel { TravelTimes }
 
 data Options is cli.Cli {
   listen: net.Address,  // where devices and dispatchers connect
+  travel: cli.File,     // a CSV file of travel times, with the columns from, to and seconds
   data: cli.File?,      // the folder for parcels, bids and routes (data by default)
 }
 
-fn serve(address: net.Address) {
+fn read_travel_times(file: cli.File) -> TravelTimes {
+  travel.parse(io.read_text(file.path())) catch e {
+    fail config.exit_error(2, "can't use the travel times in {file}: {e}")
+  }
+}
+
+fn serve(address: net.Address, setup: Setup) {
   has_listened = listener.serve(
     address.host,
     address.port,
     talk.options,
     port => Console.line("listening on {address.line_with_port(port)}"),
-    connection => talk.handle_connection(edit connection),
+    connection => talk.handle_connection(edit connection, setup),
     talk.send_goodbye,
   )
   if not has_listened { tasks.quit(1) }
@@ -28,8 +39,9 @@ fn serve(address: net.Address) {
 fn main() {
   system.private_file_modes()  // so that this machine's other users can't read what it saves
   options = cli.read<Options>("dispatch")
+  setup = Setup { travel: read_travel_times(options.travel) }
   data: Path = options.data?.path() else "data"
   with saved_state.Store = database.open_in(data) {
-    database.upkeep().run(() => serve(options.listen))
+    database.upkeep().run(() => serve(options.listen, setup))
   }
 }

@@ -4,8 +4,10 @@ import net
 import server/listener
 import server/rules
 import ./auctions
+import ./queries
 import ./rejection { Rejection }
 import ./requests
+import ./setup { Setup }
 import ./state { database }
 
 const max_line_size = 1_024
@@ -16,11 +18,11 @@ pub const options: listener.Options = listener.Options {
   shutdown_timeout: 4s,
 }
 
-pub fn handle_connection(edit connection: listener.Connection) {
+pub fn handle_connection(edit connection: listener.Connection, setup: Setup) {
   loop {
     connection.mark_idle()
     line = connection.read_line(max_line_size)
-    reply = respond(line) catch e {
+    reply = respond(setup, line) catch e {
       match e {
         // The client may be speaking another protocol, so its later lines mustn't run as commands.
         Rejection(:unknown_command) => return connection.send("ERR unknown_command\n")
@@ -36,10 +38,14 @@ pub fn handle_connection(edit connection: listener.Connection) {
   }
 }
 
-fn respond(line: [u8]) -> Text {
-  :submit(id, job) = requests.parse(line)
-  database.change(rules.no_caller(), (state, _) => auctions.submit(edit state, id, job))
-  "OK"
+fn respond(setup: Setup, line: [u8]) -> Text {
+  match requests.parse(line) {
+    :query(query) => queries.answer(setup.travel, query)
+    :submit(id, job) => {
+      database.change(rules.no_caller(), (state, _) => auctions.submit(edit state, setup, id, job))
+      "OK"
+    }
+  }
 }
 
 pub fn send_goodbye(socket: net.Conn, reason: listener.EndReason) {

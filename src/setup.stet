@@ -1,0 +1,4 @@
+// What the operator sets up, which doesn't change while the server runs.
+import ./travel { TravelTimes }
+
+pub data Setup { travel: TravelTimes }
