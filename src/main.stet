@@ -7,6 +7,7 @@ import tasks
 import server/config
 import server/listener
 import server/saved_state
+import ./access { Accounts }
 import ./setup { Setup }
 import ./state { database }
 import ./talk
@@ -24,13 +25,13 @@ fn read_travel_times(file: cli.File) -> TravelTimes {
   }
 }
 
-fn serve(address: net.Address, setup: Setup) {
+fn serve(address: net.Address, accounts: Accounts, setup: Setup) {
   has_listened = listener.serve(
     address.host,
     address.port,
     talk.options,
     port => Console.line("listening on {address.line_with_port(port)}"),
-    connection => talk.handle_connection(edit connection, setup),
+    connection => talk.handle_connection(edit connection, accounts, setup),
     talk.send_goodbye,
   )
   if not has_listened { tasks.quit(1) }
@@ -39,9 +40,10 @@ fn serve(address: net.Address, setup: Setup) {
 fn main() {
   system.private_file_modes()  // so that this machine's other users can't read what it saves
   options = cli.read<Options>("dispatch")
+  accounts = access.accounts_from_env()
   setup = Setup { travel: read_travel_times(options.travel) }
   data: Path = options.data?.path() else "data"
   with saved_state.Store = database.open_in(data) {
-    database.upkeep().run(() => serve(options.listen, setup))
+    database.upkeep().run(() => serve(options.listen, accounts, setup))
   }
 }

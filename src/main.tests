@@ -7,10 +7,15 @@ with scenarios
 const morning = "2027-03-01T09:00:00.000Z 2027-03-01T12:00:00.000Z"
 
 const travel_csv: [u8] = embed "../sample/travel.csv"
-const settings: List<Str> = ["--listen", "127.0.0.1:8090", "--travel", "travel.csv"]
+const flags: List<Str> = ["--listen", "127.0.0.1:8090", "--travel", "travel.csv"]
+
+const tokens: List<Str> = [
+  "COURIERS=ann:token-that-is-for-ann,bo:token-that-is-for-bo,cy:token-that-is-for-cy",
+  "DISPATCHERS=desk:token-that-is-for-desk",
+]
 
 fn with_server(scene: fn()) {
-  scenarios.run(main, settings: settings, files: [("travel.csv", travel_csv)], scene)
+  scenarios.run(main, settings: flags + tokens, files: [("travel.csv", travel_csv)], scene)
 }
 
 // Sends a request on the named connection, which stays open, and returns the lines that arrive.
@@ -19,18 +24,34 @@ fn send(connection: Str, request: Str) -> List<Text> {
   received.lines().map(line => copy line)
 }
 
+// Signs in on a connection that has the caller's name, and returns the lines that arrive.
+fn sign_in(name: Str) -> List<Text> {
+  send(
+    name,
+    "HELLO {if name == "desk" { "dispatcher" } else { "courier" }} token-that-is-for-{name}",
+  )
+}
+
+fn reconnect(name: Str) -> List<Text> {
+  scenarios.close(name)
+  sign_in(name)
+}
+
 test "a submitted parcel survives a power failure, and can be submitted again" {
   with_server(() => {
-    expect send("before", "SUBMIT p1 mill park {morning}") == ["OK"]
+    _ = sign_in("desk")
+    expect send("desk", "SUBMIT p1 mill park {morning}") == ["OK"]
     power_loss()
     start([])
-    expect send("after", "SUBMIT p1 mill quay {morning}") == ["ERR id_in_use"]
-    expect send("after", "SUBMIT p1 mill park {morning}") == ["OK"]
+    _ = reconnect("desk")
+    expect send("desk", "SUBMIT p1 mill quay {morning}") == ["ERR id_in_use"]
+    expect send("desk", "SUBMIT p1 mill park {morning}") == ["OK"]
   })
 }
 
 test "a line that isn't a command closes the connection, and bad arguments don't" {
   with_server(() => {
+    _ = sign_in("desk")
     expect send("desk", "SUBMIT p1") == ["ERR bad_arguments"]
     reply = write_bytes("desk", "EHLO there\nSUBMIT p1 mill park {morning}\n", 1s)
     expect reply.bytes() == "ERR unknown_command\n"
@@ -40,6 +61,7 @@ test "a line that isn't a command closes the connection, and bad arguments don't
 
 test "a shutdown says goodbye to an idle client, and doesn't wait for it" {
   with_server(() => {
+    _ = sign_in("desk")
     expect send("desk", "SUBMIT p1 mill park {morning}") == ["OK"]
     since = checkpoint()
     send_sigterm()
@@ -51,6 +73,7 @@ test "a shutdown says goodbye to an idle client, and doesn't wait for it" {
 
 test "a client can fetch the travel times, and can only use their places" {
   with_server(() => {
+    _ = sign_in("desk")
     expect send("desk", "PLACES") == ["OK depot mill park quay"]
     expect send("desk", "TIMES quay") == ["OK depot=1000 mill=600 park=300 quay=0"]
     expect send("desk", "TIMES moon") == ["ERR unknown_place"]
@@ -61,10 +84,47 @@ test "a client can fetch the travel times, and can only use their places" {
 
 test "the server doesn't start with bad travel times" {
   files: List<(Str, [u8])> = [("travel.csv", "from,to,seconds\na,b,1\na,b,2\n")]
-  scenarios.run(main, autostart: false, files: files, () => {
+  scenarios.run(main, autostart: false, settings: tokens, files: files, () => {
     since = checkpoint()
-    _ = scenarios.run_command(settings.join(" "))
+    _ = scenarios.run_command(flags.join(" "))
     expect since.exit_codes() == [2]
     expect since.was_logged("is given twice")
+  })
+}
+
+test "a connection that doesn't sign in is closed before it can do anything" {
+  with_server(() => {
+    (hello, refusal) = each(
+      ("PING", "sign_in_first"),
+      ("HELLO dispatcher", "sign_in_first"),
+      ("HELLO owner token-that-is-for-desk", "bad_arguments"),
+      ("HELLO dispatcher a-guess", "bad_token"),
+      ("HELLO dispatcher token-that-is-for-ann", "bad_token"),
+      ("HELLO courier token-that-is-for-desk", "bad_token"),
+    )
+    reply = write_bytes("stranger", "{hello}\nSUBMIT p1 mill quay {morning}\n", 1s)
+    expect reply.bytes() == "ERR {refusal}\n"
+    expect reply.is_closed()
+
+    _ = sign_in("desk")
+    expect send("desk", "SUBMIT p1 mill park {morning}") == ["OK"]
+  })
+}
+
+test "each role has its own commands, and a token is never logged" {
+  with_server(() => {
+    since = checkpoint()
+    expect sign_in("ann") == ["OK ann"]
+    expect send("ann", "SUBMIT p1 mill park {morning}") == ["ERR not_allowed"]
+    expect since.places_reached("token-that-is-for-ann").is_empty()
+  })
+}
+
+test "a silent device stays connected, but a silent stranger doesn't" {
+  with_server(() => {
+    _ = sign_in("ann")
+    expect write_bytes("stranger", "", 1m).bytes() == "BYE idle\n"
+    scenarios.wait(1h)
+    expect send("ann", "PING")[0].starts_with("OK 2027-03-01T10:00")
   })
 }

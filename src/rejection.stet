@@ -2,6 +2,10 @@
 pub type Rejection =
   | unknown_command  // There's no such command.
   | bad_arguments    // An argument is missing, extra, malformed or out of range.
+  | sign_in_first    // The first line has to be HELLO.
+  | bad_token        // Nobody in that role has that token.
+  | not_allowed      // That command is for the other role.
+  | try_again        // The server couldn't do it just now. A change may still have been saved.
   | unknown_parcel   // No parcel has that id.
   | unknown_place    // The travel times don't have that place.
   | id_in_use        // A different parcel has that id.

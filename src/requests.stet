@@ -1,24 +1,36 @@
 // Parses the lines that clients send.
 import time
+import ./access { Role }
 import ./names { Name, ParcelId, Place }
 import ./parcels { Job, Window }
 import ./rejection { Rejection }
 
-pub type Request = query(Query) | submit(id: ParcelId, job: Job)
+pub data Hello { role: Role, token: Text }
+
+pub type Request = ping | query(Query) | dispatcher(DispatcherCommand)
+
+pub type DispatcherCommand = submit(id: ParcelId, job: Job)
 
 pub type Query = places | times(from: Place)
+
+pub fn parse_hello(line: [u8]) -> Hello {
+  text = line.utf8() else fail Rejection.sign_in_first
+  ["HELLO", role, token] = text.words().list()[..] else fail Rejection.sign_in_first
+  Hello { role: Role.from_name(role) else fail Rejection.bad_arguments, token }
+}
 
 pub fn parse(line: [u8]) -> Request {
   text = line.utf8() else fail Rejection.unknown_command
   match text.words().list()[..] {
+    ["PING"] => :ping
     ["PLACES"] => :query(:places)
     ["TIMES", from] => :query(:times(parse_name(from)))
-    ["SUBMIT", id, pickup, destination, opens, closes] => :submit(parse_name(id), Job {
-      pickup: parse_name(pickup),
-      destination: parse_name(destination),
-      window: parse_window(opens, closes),
-    })
-    ["PLACES" | "TIMES" | "SUBMIT", ..] => fail Rejection.bad_arguments
+    ["SUBMIT", id, pickup, destination, opens, closes] => {
+      window = parse_window(opens, closes)
+      job = Job { pickup: parse_name(pickup), destination: parse_name(destination), window }
+      :dispatcher(:submit(parse_name(id), job))
+    }
+    ["PING" | "PLACES" | "TIMES" | "SUBMIT", ..] => fail Rejection.bad_arguments
     else => fail Rejection.unknown_command
   }
 }

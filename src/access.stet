@@ -1,0 +1,40 @@
+// Who is on the other end of a connection. Only `sign_in` can make a Caller.
+import net
+import server/auth_throttle
+import server/config
+import ./names { Name }
+import ./rejection { Rejection }
+
+pub type Role = courier | dispatcher
+
+pub type Caller { pub readonly role: Role, pub readonly name: Name }
+
+pub type Accounts { couriers: config.Tokens, dispatchers: config.Tokens }
+
+// Each variable holds NAME:TOKEN pairs, with commas between them.
+pub fn accounts_from_env() -> Accounts {
+  couriers = config.tokens_from_env("COURIERS")
+  dispatchers = config.tokens_from_env("DISPATCHERS")
+  if couriers.overlaps(dispatchers) {
+    fail config.exit_error(2, "COURIERS and DISPATCHERS can't share a token")
+  }
+
+  for name in couriers.names() + dispatchers.names() {
+    if Name.of(name) is none { fail config.exit_error(2, "{name} isn't a valid name") }
+  }
+
+  Accounts { couriers, dispatchers }
+}
+
+pub fn Accounts.sign_in(self, socket: net.Conn, role: Role, token: Str) -> Caller {
+  tokens = match role {
+    :courier => @couriers
+    :dispatcher => @dispatchers
+  }
+
+  match auth_throttle.verify_token_text(socket, token, tokens) {
+    :valid(name) => Caller { role, name: Name.of(name) else panic("names are checked at startup") }
+    :invalid => fail Rejection.bad_token
+    :try_later => fail Rejection.try_again
+  }
+}
