@@ -1,0 +1,109 @@
+// A courier's route: how long it takes, and whether it keeps its promises.
+import ./names { ParcelId, Place }
+import ./parcels { Job, Window }
+import ./travel { TravelTimes }
+
+pub type Task = pickup | delivery(Window)
+
+pub data Stop { parcel: ParcelId, place: Place, task: Task }
+
+pub data Route {
+  version: Int,     // goes up with every change
+  place: Place,     // where the courier is, or is on the way to
+  free_at: Moment,  // when they got there, or will
+  stops: List<Stop>,
+}
+
+// Where a job's stops go. Each number counts the route's present stops that come before the new
+// one.
+pub data Placement { pickup: Size, delivery: Size } where pickup <= delivery
+
+// Returns the route's stops with the job's two among them.
+pub fn Route.stops_with(self, id: ParcelId, job: Job, placement: Placement) -> List<Stop> {
+  require placement.delivery <= @stops.size
+
+  @stops[..placement.pickup]
+    + [Stop { parcel: id, place: job.pickup, task: :pickup }]
+    + @stops[placement.pickup..placement.delivery]
+    + [Stop { parcel: id, place: job.destination, task: :delivery(job.window) }]
+    + @stops[placement.delivery..]
+}
+
+// The time on the road, without any waiting. It's none if one of the legs has no travel time.
+pub fn driving_seconds(travel: TravelTimes, start: Place, stops: [Stop]) -> Int? {
+  claim (result is not none) == is_drivable(travel, start, stops)
+  claim if result is some(seconds) { seconds == total_of_legs(travel, start, stops) }
+
+  var total = 0
+  for i, stop in stops {
+    invariant is_drivable(travel, start, stops[..i])
+    invariant total == total_of_legs(travel, start, stops[..i])
+
+    total += try travel.between(if i == 0 { start } else { stops[i - 1].place }, stop.place)
+  }
+
+  total
+}
+
+// Whether a courier who sets off from `start` makes every delivery inside its window.
+pub fn is_on_time(travel: TravelTimes, start: Place, sets_off: Moment, stops: [Stop]) -> Bool {
+  claim result == keeps_every_window(travel, start, sets_off, stops)
+
+  var clock = sets_off
+  for i, stop in stops {
+    invariant clock == time_after(travel, start, sets_off, stops, i)
+
+    seconds =
+      travel.between(if i == 0 { start } else { stops[i - 1].place }, stop.place) else return false
+    clock += Duration.from_seconds(seconds)
+    if stop.task is :delivery(window) {
+      if clock > window.closes { return false }
+      clock = max(clock, window.opens)  // A courier who is early waits.
+    }
+  }
+
+  true
+}
+
+// ## What the claims mean
+
+// The travel time of the leg that ends at stop `i`.
+spec fn leg(travel: TravelTimes, start: Place, stops: [Stop], i: Int) -> Int? {
+  to = try stops.get(i)
+  travel.between(if stops.get(i - 1) is some(from) { from.place } else { start }, to.place)
+}
+
+pub spec fn is_drivable(travel: TravelTimes, start: Place, stops: [Stop]) -> Bool {
+  every i in 0..stops.size { leg(travel, start, stops, i) is not none }
+}
+
+pub spec fn total_of_legs(travel: TravelTimes, start: Place, stops: [Stop]) -> Int {
+  range_list(0, stops.size).sum(i => leg(travel, start, stops, i) else 0)
+}
+
+// When the first `count` stops are done.
+spec fn time_after(
+  travel: TravelTimes,
+  start: Place,
+  sets_off: Moment,
+  stops: [Stop],
+  count: Int,
+) -> Moment {
+  stop = stops.get(count - 1) else return sets_off
+  drive = Duration.from_seconds(leg(travel, start, stops, count - 1) else 0)
+  arrival = time_after(travel, start, sets_off, stops, count - 1) + drive
+  if stop.task is :delivery(window) and arrival < window.opens { window.opens } else { arrival }
+}
+
+pub spec fn keeps_every_window(
+  travel: TravelTimes,
+  start: Place,
+  sets_off: Moment,
+  stops: [Stop],
+) -> Bool {
+  is_drivable(travel, start, stops) and every i in 0..stops.size {
+    if stops[i].task is :delivery(window) {
+      window.opens <= time_after(travel, start, sets_off, stops, i + 1) <= window.closes
+    }
+  }
+}
