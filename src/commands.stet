@@ -1,12 +1,29 @@
 // Carries out the requests that change something. Each function returns the reply.
 import ./auctions
-import ./requests { DispatcherCommand }
+import ./names { Name }
+import ./progress
+import ./requests { CourierCommand, DispatcherCommand }
 import ./setup { Setup }
 import ./state { State }
 
 pub fn run_for_dispatcher(edit state: State, setup: Setup, command: DispatcherCommand) -> Text {
   match command {
     :submit(id, job) => auctions.submit(edit state, setup, id, job)
+  }
+
+  "OK"
+}
+
+pub fn run_for_courier(
+  edit state: State,
+  setup: Setup,
+  now: Moment,
+  courier: Name,
+  command: CourierCommand,
+) -> Text {
+  match command {
+    :arrive(place) => progress.arrive(edit state, setup, now, courier, place)
+    :set_off(place) => progress.set_off(edit state, setup, now, courier, place)
   }
 
   "OK"

@@ -1,12 +1,13 @@
 // These tests run the real main on a simulated network, disk and clock, which starts just after
 // 09:00 on 2027-03-01.
+import time
 import server/scenarios { checkpoint, power_loss, send_sigterm, start, write_bytes }
+import ./fixtures { travel_csv }
 
 with scenarios
 
 const morning = "2027-03-01T09:00:00.000Z 2027-03-01T12:00:00.000Z"
 
-const travel_csv: [u8] = embed "../sample/travel.csv"
 const flags: List<Str> = ["--listen", "127.0.0.1:8090", "--travel", "travel.csv"]
 
 const tokens: List<Str> = [
@@ -21,7 +22,20 @@ fn with_server(scene: fn()) {
 // Sends a request on the named connection, which stays open, and returns the lines that arrive.
 fn send(connection: Str, request: Str) -> List<Text> {
   received = write_bytes(connection, "{request}\n", 1s).bytes().utf8_lossy()
-  received.lines().map(line => copy line)
+  received.lines().map(line => without_times(line))
+}
+
+fn receive(connection: Str) -> List<Text> {
+  received = write_bytes(connection, "", 100ms).bytes().utf8_lossy()
+  received.lines().map(line => without_times(line))
+}
+
+// The times that the server gives depend on how long a scene's steps take. commands.tests has them.
+fn without_times(line: Str) -> Text {
+  words = line.words().list().filter(word => time.parse(word) is none)
+  words
+    .map(word => if word.starts_with("delivery,") { word.cut_text(",2027").0 } else { word })
+    .join(" ")
 }
 
 // Signs in on a connection that has the caller's name, and returns the lines that arrive.
@@ -116,6 +130,8 @@ test "each role has its own commands, and a token is never logged" {
     since = checkpoint()
     expect sign_in("ann") == ["OK ann"]
     expect send("ann", "SUBMIT p1 mill park {morning}") == ["ERR not_allowed"]
+    _ = sign_in("desk")
+    expect send("desk", "AT mill") == ["ERR not_allowed"]
     expect since.places_reached("token-that-is-for-ann").is_empty()
   })
 }
@@ -125,6 +141,17 @@ test "a silent device stays connected, but a silent stranger doesn't" {
     _ = sign_in("ann")
     expect write_bytes("stranger", "", 1m).bytes() == "BYE idle\n"
     scenarios.wait(1h)
-    expect send("ann", "PING")[0].starts_with("OK 2027-03-01T10:00")
+    expect write_bytes("ann", "PING\n", 1s).bytes().starts_with("OK 2027-03-01T10:00")
+  })
+}
+
+test "a route goes to each of its courier's connections, and to nobody else" {
+  with_server(() => {
+    for name in ["ann", "bo", "desk"] { _ = sign_in(name) }
+    expect send("tablet", "HELLO courier token-that-is-for-ann") == ["OK ann"]
+    expect send("ann", "AT depot") == ["ROUTE 1 depot", "OK"]
+    expect receive("tablet") == ["ROUTE 1 depot"]
+    expect receive("bo").is_empty() and receive("desk").is_empty()
+    expect reconnect("ann") == ["ROUTE 1 depot", "OK ann"]
   })
 }

@@ -1,6 +1,10 @@
 // The requests that only read.
+import ./access { Role }
+import ./messages
+import ./names { Name }
 import ./rejection { Rejection }
 import ./requests { Query }
+import ./state { State }
 import ./travel { TravelTimes }
 
 // Returns the reply.
@@ -17,4 +21,14 @@ pub fn answer(travel: TravelTimes, query: Query) -> Text {
   }
 
   reply
+}
+
+// The notices that bring a client who has just connected up to date.
+pub fn briefing(state: State, role: Role, name: Name) -> List<Text> {
+  var lines = List<Text>()
+  if role is :courier and state.routes.get(name) is some(route) {
+    lines.push(messages.route(route))
+  }
+
+  lines
 }

@@ -8,4 +8,6 @@ pub type Rejection =
   | try_again        // The server couldn't do it just now. A change may still have been saved.
   | unknown_parcel   // No parcel has that id.
   | unknown_place    // The travel times don't have that place.
+  | no_position      // The courier hasn't yet said where they are.
+  | no_travel_time   // The operator gave no time for a leg that this needs.
   | id_in_use        // A different parcel has that id.

@@ -7,9 +7,11 @@ import ./rejection { Rejection }
 
 pub data Hello { role: Role, token: Text }
 
-pub type Request = ping | query(Query) | dispatcher(DispatcherCommand)
+pub type Request = ping | query(Query) | dispatcher(DispatcherCommand) | courier(CourierCommand)
 
 pub type DispatcherCommand = submit(id: ParcelId, job: Job)
+
+pub type CourierCommand = arrive(Place) | set_off(Place)
 
 pub type Query = places | times(from: Place)
 
@@ -30,9 +32,15 @@ pub fn parse(line: [u8]) -> Request {
       job = Job { pickup: parse_name(pickup), destination: parse_name(destination), window }
       :dispatcher(:submit(parse_name(id), job))
     }
-    ["PING" | "PLACES" | "TIMES" | "SUBMIT", ..] => fail Rejection.bad_arguments
+    ["AT", place] => :courier(:arrive(parse_name(place)))
+    ["GOING", place] => :courier(:set_off(parse_name(place)))
+    [word, ..] if is_command(word) => fail Rejection.bad_arguments
     else => fail Rejection.unknown_command
   }
+}
+
+fn is_command(word: Str) -> Bool {
+  word is "PING" | "PLACES" | "TIMES" | "SUBMIT" | "AT" | "GOING"
 }
 
 fn parse_name(word: Str) -> Name { Name.of(word) else fail Rejection.bad_arguments }

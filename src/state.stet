@@ -1,11 +1,17 @@
 // The stored data, and the rules that every change to it has to follow.
 import server/saved_state
 import server/store
-import ./names { ParcelId }
+import ./names { Name, ParcelId }
+import ./notices { Notices }
 import ./parcels { Parcel }
 import ./rejection { Rejection }
+import ./routes { Route }
 
-pub type State { pub parcels: store.Table<ParcelId, Parcel> = store.Table() }
+pub data State {
+  parcels: store.Table<ParcelId, Parcel> = store.Table(),
+  routes: store.Table<Name, Route> = store.Table(),  // by courier
+  notices: Notices = Notices(),
+}
 
 pub State is store.Tables
 
@@ -18,4 +24,8 @@ pub State is saved_state.Stored {
 
 pub fn State.parcel(self, id: ParcelId) -> Parcel {
   @parcels.get(id) else fail Rejection.unknown_parcel
+}
+
+pub fn State.route(self, courier: Name) -> Route {
+  @routes.get(courier) else fail Rejection.no_position
 }

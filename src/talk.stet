@@ -6,6 +6,7 @@ import server/rules
 import server/saved_state
 import ./access { Accounts, Caller }
 import ./commands
+import ./notices { Reader }
 import ./queries
 import ./rejection { Rejection }
 import ./requests
@@ -21,6 +22,9 @@ pub const options: listener.Options = listener.Options {
   shutdown_timeout: 4s,
 }
 
+// The client read so slowly that some of its notices are gone.
+data FellBehind {}
+
 pub fn handle_connection(edit connection: listener.Connection, accounts: Accounts, setup: Setup) {
   connection.mark_idle()
   first_line = connection.read_line(max_line_size)
@@ -30,18 +34,50 @@ pub fn handle_connection(edit connection: listener.Connection, accounts: Account
 
   connection.evict_when_full = :never
   connection.idle_timeout = forever  // A device may only listen. TCP keepalive drops a dead one.
+  serve_caller(edit connection, setup, caller) catch FellBehind(_) {
+    connection.send("BYE too_slow\n")
+  }
+}
+
+fn serve_caller(edit connection: listener.Connection, setup: Setup, caller: Caller) {
+  var reader = send_briefing(edit connection, caller)
   connection.send("OK {caller.name}\n")
   loop {
+    send_news(edit connection, edit reader)
+    news = database.watch(state => reader.has_news(state.notices)) catch _ {
+      fail listener.EndReason.aborted
+    }
+
     connection.mark_idle()
-    line = connection.read_line(max_line_size)
+    line = connection.read_line_or(max_line_size, news.key, () => news.is_due()) else continue
     reply = respond(setup, caller, line) catch reason {
       // The client has lost its place, so its later lines mustn't run as commands.
       if reason is :unknown_command { return connection.send("ERR {reason.name}\n") }
       "ERR {reason.name}"
     }
 
+    // The notices go first, so a client that has its reply has also seen what the request did.
+    send_news(edit connection, edit reader)
     connection.send("{reply}\n")
   }
+}
+
+// The briefing and the Reader come from one State, so no notice is missed or repeated.
+fn send_briefing(edit connection: listener.Connection, caller: Caller) -> Reader {
+  state = database.state()
+  reader = state.notices.reader(caller.role, caller.name)
+  lines = queries.briefing(state, caller.role, caller.name)
+  send_lines(edit connection, lines)
+  reader
+}
+
+fn send_news(edit connection: listener.Connection, edit reader: Reader) {
+  lines = reader.take_news(database.state().notices) else fail FellBehind {}
+  send_lines(edit connection, lines)
+}
+
+fn send_lines(edit connection: listener.Connection, lines: [Text]) {
+  if not lines.is_empty() { connection.send("{lines.join("\n")}\n") }
 }
 
 fn sign_in(socket: net.Conn, accounts: Accounts, line: [u8]) -> Caller {
@@ -56,6 +92,10 @@ fn respond(setup: Setup, caller: Caller, line: [u8]) -> Text {
     :dispatcher(command) => {
       if caller.role is not :dispatcher { fail Rejection.not_allowed }
       save((state, _) => commands.run_for_dispatcher(edit state, setup, command))
+    }
+    :courier(command) => {
+      if caller.role is not :courier { fail Rejection.not_allowed }
+      save((state, tx) => commands.run_for_courier(edit state, setup, tx.now, caller.name, command))
     }
   }
 }

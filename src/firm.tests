@@ -1,0 +1,59 @@
+// A whole firm for tests to play: the server's state and commands, with no sockets and no disk.
+import ./access { Role }
+import ./commands
+import ./fixtures { at, town }
+import ./notices { Reader }
+import ./queries
+import ./requests
+import ./setup { Setup }
+import ./state { State }
+
+pub data Firm {
+  state: State = State {},
+  setup: Setup,
+  now: Moment,
+  readers: Map<Text, Reader> = Map(),
+}
+
+// "desk" is the dispatcher, and the rest are couriers.
+fn role_of(name: Str) -> Role {
+  if name == "desk" { :dispatcher } else { :courier }
+}
+
+pub fn Firm.new() -> Firm {
+  var firm = Firm { setup: Setup { travel: town() }, now: at(0) }
+  for name in ["desk", "ann", "bo", "cy"] { _ = firm.connect(name) }
+  firm
+}
+
+// Returns the briefing.
+pub fn Firm.connect(edit self, name: Str) -> List<Text> {
+  @readers[name] = @state.notices.reader(role_of(name), name)
+  queries.briefing(@state, role_of(name), name).map(line => shorten(line))
+}
+
+// Returns the notices that have been posted for a client since the last call.
+pub fn Firm.news(edit self, name: Str) -> List<Text> {
+  lines = @readers[name].take_news(@state.notices) else panic("the test fell behind")
+  lines.map(line => shorten(line))
+}
+
+// Handles a request as talk.stet does, and returns the reply.
+pub fn Firm.send(edit self, name: Str, line: Str) -> Text {
+  var draft = copy @state
+  reply = match requests.parse(line) {
+    :dispatcher(command) => commands.run_for_dispatcher(edit draft, @setup, command)
+    :courier(command) => commands.run_for_courier(edit draft, @setup, @now, name, command)
+    :ping | :query(_) => panic("main.tests covers these")
+  } catch reason {
+    return "ERR {reason.name}"
+  }
+
+  @state = draft
+  shorten(reply)
+}
+
+pub fn Firm.wait(edit self, time: Duration) { @now += time }
+
+// Leaves just the time of day of each timestamp.
+fn shorten(line: Str) -> Text { line.replace("2027-03-01T", "").replace(".000Z", "") }

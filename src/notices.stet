@@ -1,0 +1,76 @@
+// The lines that clients are sent without asking. A change posts them along with its edits, so they
+// go out in the order of the changes, and only once those are on disk. They aren't saved
+// themselves, since a client that connects is told how things stand instead.
+import server/store
+import ./access { Role }
+import ./names { Name }
+
+const max_kept = 10_000
+
+pub type Audience = everyone(Role) | courier(Name)
+
+fn Audience.key(self) -> Text {
+  match self {
+    :everyone(role) => role.name
+    :courier(name) => "courier {name}"
+  }
+}
+
+data Notice { audience: Text, line: Text }
+data NoticeIndexes { audience: store.Index<Text> }
+
+NoticeIndexes is store.Indexes<Int, Notice> {
+  fn add_keys(edit self, _number: Int, notice: Notice) { @audience.add(notice.audience) }
+}
+
+pub type Notices {
+  recent: store.Table<Int, Notice, store.Unsaved, NoticeIndexes> = store.Table(),
+  last_dropped: store.Table<Text, Int, store.Unsaved> = store.Table(),  // by audience
+}
+
+pub Notices is store.Tables
+
+pub fn Notices.new() -> Notices { Notices {} }
+
+fn Notices.latest(self) -> Int { @recent.all().reversed().limit(1).keys().first() else 0 }
+
+pub fn Notices.post(edit self, audience: Audience, line: Str) {
+  number = @latest() + 1
+  @recent.insert(number, Notice { audience: audience.key(), line })
+  if @recent.get(number - max_kept) is some(oldest) {
+    @recent.remove(number - max_kept)
+    @last_dropped.put(oldest.audience, number - max_kept)
+  }
+}
+
+// One connection's place in the notices.
+pub type Reader { audiences: List<Text>, last_read: Int }
+
+// Returns a Reader of what's posted from now on.
+pub fn Notices.reader(self, role: Role, name: Name) -> Reader {
+  var audiences: List<Text> = [Audience.everyone(role).key()]
+  if role is :courier { audiences.push(Audience.courier(name).key()) }
+  Reader { audiences, last_read: @latest() }
+}
+
+fn Reader.has_missed_any(self, notices: Notices) -> Bool {
+  @audiences.any(key => notices.last_dropped.get(key) is some(number) and number > @last_read)
+}
+
+pub fn Reader.has_news(self, notices: Notices) -> Bool {
+  @has_missed_any(notices) or @audiences.any(key => {
+    notices.recent.all_with_key(it => it.audience, key).after(@last_read).limit(1).count() > 0
+  })
+}
+
+// Returns the new lines, or none if some were dropped before they were read.
+pub fn Reader.take_news(edit self, notices: Notices) -> List<Text>? {
+  if @has_missed_any(notices) { return none }
+  var news = @audiences.flat_map(key => {
+    notices.recent.all_with_key(it => it.audience, key).after(@last_read).to_list()
+  })
+
+  news.sort_by(((number, _)) => number)
+  @last_read = notices.latest()
+  news.map(((_, notice)) => copy notice.line)
+}
