@@ -6,9 +6,14 @@ import ./requests { CourierCommand, DispatcherCommand }
 import ./setup { Setup }
 import ./state { State }
 
-pub fn run_for_dispatcher(edit state: State, setup: Setup, command: DispatcherCommand) -> Text {
+pub fn run_for_dispatcher(
+  edit state: State,
+  setup: Setup,
+  now: Moment,
+  command: DispatcherCommand,
+) -> Text {
   match command {
-    :submit(id, job) => auctions.submit(edit state, setup, id, job)
+    :submit(id, job) => auctions.submit(edit state, setup, now, id, job)
   }
 
   "OK"
@@ -24,6 +29,7 @@ pub fn run_for_courier(
   match command {
     :arrive(place) => progress.arrive(edit state, setup, now, courier, place)
     :set_off(place) => progress.set_off(edit state, setup, now, courier, place)
+    :bid(id, bid) => auctions.place_bid(edit state, setup, now, courier, id, bid)
   }
 
   "OK"

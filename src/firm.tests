@@ -21,7 +21,7 @@ fn role_of(name: Str) -> Role {
 }
 
 pub fn Firm.new() -> Firm {
-  var firm = Firm { setup: Setup { travel: town() }, now: at(0) }
+  var firm = Firm { setup: Setup { travel: town(), bid_time: 10s }, now: at(0) }
   for name in ["desk", "ann", "bo", "cy"] { _ = firm.connect(name) }
   firm
 }
@@ -41,8 +41,8 @@ pub fn Firm.news(edit self, name: Str) -> List<Text> {
 // Handles a request as talk.stet does, and returns the reply.
 pub fn Firm.send(edit self, name: Str, line: Str) -> Text {
   var draft = copy @state
-  reply = match requests.parse(line) {
-    :dispatcher(command) => commands.run_for_dispatcher(edit draft, @setup, command)
+  reply = match requests.parse(lengthen(line)) {
+    :dispatcher(command) => commands.run_for_dispatcher(edit draft, @setup, @now, command)
     :courier(command) => commands.run_for_courier(edit draft, @setup, @now, name, command)
     :ping | :query(_) => panic("main.tests covers these")
   } catch reason {
@@ -53,7 +53,23 @@ pub fn Firm.send(edit self, name: Str, line: Str) -> Text {
   shorten(reply)
 }
 
+// Sends requests such as "ann: AT mill", which all have to succeed.
+pub fn Firm.play(edit self, steps: [Str]) {
+  for step in steps {
+    (name, line) = step.cut_text(": ")
+    expect @send(name, line else panic("a step begins with a name")) == "OK"
+  }
+}
+
+pub fn Firm.skip_news(edit self) {
+  for name in @readers.keys() { _ = @news(name) }
+}
+
 pub fn Firm.wait(edit self, time: Duration) { @now += time }
 
-// Leaves just the time of day of each timestamp.
+// The tests write just the time of day, in place of a timestamp.
+fn lengthen(line: Str) -> Text {
+  line.words().map(word => if word.has(':') { "2027-03-01T{word}Z" } else { copy word }).join(" ")
+}
+
 fn shorten(line: Str) -> Text { line.replace("2027-03-01T", "").replace(".000Z", "") }

@@ -13,10 +13,13 @@ import ./state { database }
 import ./talk
 import ./travel { TravelTimes }
 
+type Wait = Duration where 0s < it, "has to be more than 0s"
+
 data Options is cli.Cli {
-  listen: net.Address,  // where devices and dispatchers connect
-  travel: cli.File,     // a CSV file of travel times, with the columns from, to and seconds
-  data: cli.File?,      // the folder for parcels, bids and routes (data by default)
+  listen: net.Address,   // where devices and dispatchers connect
+  travel: cli.File,      // a CSV file of travel times, with the columns from, to and seconds
+  data: cli.File?,       // the folder for parcels, bids and routes (data by default)
+  bid_time: Wait = 10s,  // how long an auction takes bids
 }
 
 fn read_travel_times(file: cli.File) -> TravelTimes {
@@ -41,7 +44,7 @@ fn main() {
   system.private_file_modes()  // so that this machine's other users can't read what it saves
   options = cli.read<Options>("dispatch")
   accounts = access.accounts_from_env()
-  setup = Setup { travel: read_travel_times(options.travel) }
+  setup = Setup { travel: read_travel_times(options.travel), bid_time: options.bid_time }
   data: Path = options.data?.path() else "data"
   with saved_state.Store = database.open_in(data) {
     database.upkeep().run(() => serve(options.listen, accounts, setup))

@@ -54,10 +54,10 @@ fn reconnect(name: Str) -> List<Text> {
 test "a submitted parcel survives a power failure, and can be submitted again" {
   with_server(() => {
     _ = sign_in("desk")
-    expect send("desk", "SUBMIT p1 mill park {morning}") == ["OK"]
+    expect send("desk", "SUBMIT p1 mill park {morning}") == ["PARCEL p1 bidding", "OK"]
     power_loss()
     start([])
-    _ = reconnect("desk")
+    expect reconnect("desk") == ["PARCEL p1 bidding", "OK desk"]
     expect send("desk", "SUBMIT p1 mill quay {morning}") == ["ERR id_in_use"]
     expect send("desk", "SUBMIT p1 mill park {morning}") == ["OK"]
   })
@@ -76,7 +76,7 @@ test "a line that isn't a command closes the connection, and bad arguments don't
 test "a shutdown says goodbye to an idle client, and doesn't wait for it" {
   with_server(() => {
     _ = sign_in("desk")
-    expect send("desk", "SUBMIT p1 mill park {morning}") == ["OK"]
+    expect send("desk", "SUBMIT p1 mill park {morning}") == ["PARCEL p1 bidding", "OK"]
     since = checkpoint()
     send_sigterm()
     expect since.exit_codes() == [0]
@@ -121,7 +121,7 @@ test "a connection that doesn't sign in is closed before it can do anything" {
     expect reply.is_closed()
 
     _ = sign_in("desk")
-    expect send("desk", "SUBMIT p1 mill park {morning}") == ["OK"]
+    expect send("desk", "SUBMIT p1 mill park {morning}") == ["PARCEL p1 bidding", "OK"]
   })
 }
 

@@ -1,5 +1,15 @@
 // The wording of each notice. README.md explains them.
+import ./names { ParcelId }
+import ./parcels { Job, Status }
 import ./routes { Route }
+
+pub fn parcel(id: ParcelId, status: Status) -> Text { "PARCEL {id} {status.word()}" }
+
+pub fn auction(id: ParcelId, job: Job, deadline: Moment) -> Text {
+  "AUCTION {id} {job.pickup} {job.destination} {job.window.opens} {job.window.closes} {deadline}"
+}
+
+pub fn void(id: ParcelId) -> Text { "VOID {id}" }
 
 pub fn route(current: Route) -> Text {
   var line = "ROUTE {current.version} {current.place} {current.free_at}"

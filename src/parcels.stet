@@ -6,4 +6,12 @@ pub data Window { opens: Moment, closes: Moment } where opens <= closes
 
 pub data Job { pickup: Place, destination: Place, window: Window }
 
-pub data Parcel { job: Job }
+pub type Status = bidding(deadline: Moment)
+
+pub fn Status.word(self) -> Text {
+  match self {
+    :bidding(_) => "bidding"
+  }
+}
+
+pub data Parcel { job: Job, status: Status }

@@ -1,5 +1,5 @@
 // What couriers report from the road. Repeating a report changes nothing.
-import ./messages
+import ./auctions
 import ./names { Name, Place }
 import ./rejection { Rejection }
 import ./routes { Route }
@@ -9,11 +9,20 @@ import ./state { State }
 // The courier is at this place now. Their first such report starts their route.
 pub fn arrive(edit state: State, setup: Setup, now: Moment, courier: Name, place: Place) {
   if not setup.travel.has(place) { fail Rejection.unknown_place }
-  route = state.routes.get(courier)
-    else return set_route(edit state, courier, Route { version: 1, place, free_at: now, stops: [] })
+  route = state.routes.get(courier) else return auctions.change_route(edit state, courier, Route {
+    version: 1,
+    place,
+    free_at: now,
+    stops: [],
+  })
 
   if route.place == place and route.free_at <= now { return }
-  set_route(edit state, courier, Route { ..route, version: route.version + 1, place, free_at: now })
+  auctions.change_route(edit state, courier, Route {
+    ..route,
+    version: route.version + 1,
+    place,
+    free_at: now,
+  })
 }
 
 // The courier is leaving for this place. Nobody knows where they are on the way, so their route
@@ -25,10 +34,10 @@ pub fn set_off(edit state: State, setup: Setup, now: Moment, courier: Name, plac
 
   seconds = setup.travel.between(route.place, place) else fail Rejection.no_travel_time
   free_at = max(now, route.free_at) + Duration.from_seconds(seconds)
-  set_route(edit state, courier, Route { ..route, version: route.version + 1, place, free_at })
-}
-
-fn set_route(edit state: State, courier: Name, route: Route) {
-  state.routes.put(courier, route)
-  state.notices.post(:courier(courier), messages.route(route))
+  auctions.change_route(edit state, courier, Route {
+    ..route,
+    version: route.version + 1,
+    place,
+    free_at,
+  })
 }

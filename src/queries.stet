@@ -25,9 +25,20 @@ pub fn answer(travel: TravelTimes, query: Query) -> Text {
 
 // The notices that bring a client who has just connected up to date.
 pub fn briefing(state: State, role: Role, name: Name) -> List<Text> {
+  match role {
+    :dispatcher =>
+      state.parcels_with_status("bidding").map(((id, parcel)) => messages.parcel(id, parcel.status))
+    :courier => courier_briefing(state, name)
+  }
+}
+
+fn courier_briefing(state: State, courier: Name) -> List<Text> {
   var lines = List<Text>()
-  if role is :courier and state.routes.get(name) is some(route) {
-    lines.push(messages.route(route))
+  if state.routes.get(courier) is some(route) { lines.push(messages.route(route)) }
+  for (id, parcel) in state.parcels_with_status("bidding") {
+    if parcel.status is :bidding(deadline) {
+      lines.push(messages.auction(id, parcel.job, deadline))
+    }
   }
 
   lines

@@ -1,9 +1,11 @@
 // Parses the lines that clients send.
 import time
 import ./access { Role }
+import ./bids { Bid }
 import ./names { Name, ParcelId, Place }
 import ./parcels { Job, Window }
 import ./rejection { Rejection }
+import ./routes { Placement }
 
 pub data Hello { role: Role, token: Text }
 
@@ -11,7 +13,7 @@ pub type Request = ping | query(Query) | dispatcher(DispatcherCommand) | courier
 
 pub type DispatcherCommand = submit(id: ParcelId, job: Job)
 
-pub type CourierCommand = arrive(Place) | set_off(Place)
+pub type CourierCommand = arrive(Place) | set_off(Place) | bid(id: ParcelId, bid: Bid)
 
 pub type Query = places | times(from: Place)
 
@@ -34,16 +36,30 @@ pub fn parse(line: [u8]) -> Request {
     }
     ["AT", place] => :courier(:arrive(parse_name(place)))
     ["GOING", place] => :courier(:set_off(parse_name(place)))
+    ["BID", id, version, cost, pickup, delivery] => :courier(:bid(parse_name(id), Bid {
+      route_version: parse_number(version),
+      cost: parse_number(cost),
+      placement: parse_placement(pickup, delivery),
+    }))
     [word, ..] if is_command(word) => fail Rejection.bad_arguments
     else => fail Rejection.unknown_command
   }
 }
 
 fn is_command(word: Str) -> Bool {
-  word is "PING" | "PLACES" | "TIMES" | "SUBMIT" | "AT" | "GOING"
+  word is "PING" | "PLACES" | "TIMES" | "SUBMIT" | "AT" | "GOING" | "BID"
 }
 
 fn parse_name(word: Str) -> Name { Name.of(word) else fail Rejection.bad_arguments }
+
+fn parse_number(word: Str) -> Int { word.to_int() else fail Rejection.bad_arguments }
+
+fn parse_placement(first: Str, second: Str) -> Placement {
+  pickup = Size.of(parse_number(first)) else fail Rejection.bad_arguments
+  delivery = Size.of(parse_number(second)) else fail Rejection.bad_arguments
+  if pickup > delivery { fail Rejection.bad_arguments }
+  Placement { pickup, delivery }
+}
 
 fn parse_window(first: Str, last: Str) -> Window {
   opens = time.parse(first) else fail Rejection.bad_arguments

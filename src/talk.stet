@@ -91,7 +91,7 @@ fn respond(setup: Setup, caller: Caller, line: [u8]) -> Text {
     :query(query) => queries.answer(setup.travel, query)
     :dispatcher(command) => {
       if caller.role is not :dispatcher { fail Rejection.not_allowed }
-      save((state, _) => commands.run_for_dispatcher(edit state, setup, command))
+      save((state, tx) => commands.run_for_dispatcher(edit state, setup, tx.now, command))
     }
     :courier(command) => {
       if caller.role is not :courier { fail Rejection.not_allowed }
