@@ -3,11 +3,12 @@
 import ./bids { Bid }
 import ./messages
 import ./names { Name, ParcelId }
-import ./parcels { Job, Parcel }
+import ./parcels { Job, Offer, Parcel, Status }
 import ./rejection { Rejection }
 import ./routes { Route }
 import ./setup { Setup }
 import ./state { PlacedBid, State }
+import ./winners
 
 const max_auctions = 1_000
 
@@ -45,6 +46,40 @@ pub fn place_bid(
 
   if state.bids.get((id, courier))?.bid == bid { return }
   state.bids.put((id, courier), PlacedBid { bid, placed_at: now })
+}
+
+// Acts on a parcel whose time has come (see Parcel.due).
+pub fn handle_due(edit state: State, setup: Setup, now: Moment, id: ParcelId) {
+  parcel = state.parcels.get(id) else panic("a parcel that's due is there")
+  if parcel.status is :offered(offer) {
+    state.notices.post(:courier(offer.courier), messages.expired(id, offer))
+  }
+
+  offer_to_next(edit state, setup, now, id, parcel)
+}
+
+// Offers the parcel to the best valid bid that hasn't had its turn, or else gives up on it.
+fn offer_to_next(edit state: State, setup: Setup, now: Moment, id: ParcelId, parcel: Parcel) {
+  winner = winners.choose(state, setup.travel, now, id, parcel.job)
+    else return end_auction(edit state, id, parcel, :unassigned)
+
+  number = parcel.offers_made + 1
+  offer = Offer {
+    number,
+    courier: winner.courier,
+    bid: winner.bid,
+    deadline: now + setup.confirm_time,
+  }
+
+  state.bids.remove((id, winner.courier))
+  state.set_parcel(id, Parcel { ..parcel, status: :offered(offer), offers_made: number })
+  state.notices.post(:courier(winner.courier), messages.offer(id, parcel.job, offer))
+}
+
+fn end_auction(edit state: State, id: ParcelId, parcel: Parcel, status: Status) {
+  for key in state.bids.all().under(id).keys() { state.bids.remove(key) }
+  state.set_parcel(id, Parcel { ..parcel, status })
+  state.notices.post(:everyone(:courier), messages.closed(id))
 }
 
 // Every change of a route goes through here, since it voids the bids that were made against the old

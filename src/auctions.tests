@@ -1,4 +1,5 @@
 import ./firm { Firm }
+import ./travel
 
 // Ann is at the depot, Bo at the mill and Cy at the quay. The parcel p1 has just been announced,
 // and goes from the mill to the park, which costs them 600, 300 and 900.
@@ -62,7 +63,9 @@ test "bidding ends at its deadline" {
   var firm = with_auction()
   firm.wait(9_999ms)
   expect firm.send("ann", "BID p1 1 600 0 0") == "OK"
-  firm.wait(1ms)
+  firm.now += 1ms  // The server hasn't acted on the deadline yet.
+  expect firm.send("bo", "BID p1 1 300 0 0") == "ERR bidding_closed"
+  firm.wait(0s)
   expect firm.send("bo", "BID p1 1 300 0 0") == "ERR bidding_closed"
 }
 
@@ -80,4 +83,79 @@ test "only so many auctions run at once" {
   for i in 0..max_auctions { firm.play(["desk: SUBMIT p{i} mill park 09:00:00 12:00:00"]) }
   expect firm.send("desk", "SUBMIT more mill park 09:00:00 12:00:00") == "ERR too_many_auctions"
   expect firm.send("desk", "SUBMIT p0 mill park 09:00:00 12:00:00") == "OK"
+}
+
+// ## Offers
+
+// Everyone has bid on p1, and bidding has just ended.
+fn with_bids(closes: Str = "12:00:00") -> Firm {
+  var firm = with_auction(closes)
+  firm.play(["ann: BID p1 1 600 0 0", "cy: BID p1 1 900 0 0", "bo: BID p1 1 300 0 0"])
+  firm.wait(10s)
+  firm
+}
+
+test "the cheapest bid gets the offer, and sees it again after reconnecting" {
+  var firm = with_bids()
+  offer = "OFFER p1 1 mill park 09:00:00 12:00:00 1 300 0 0 09:00:25"
+  expect firm.news("bo") == [offer]
+  expect firm.news("ann").is_empty() and firm.news("cy").is_empty()
+  expect firm.news("desk") == ["PARCEL p1 offered bo"]
+  expect firm.connect("bo") == ["ROUTE 1 mill 09:00:00", offer]
+}
+
+test "an unconfirmed job passes down the bids, and then the dispatcher is told" {
+  var firm = with_bids()
+  firm.skip_news()
+  firm.wait(15s)
+  expect firm.news("bo") == ["EXPIRED p1 1"]
+  expect firm.news("ann") == ["OFFER p1 2 mill park 09:00:00 12:00:00 1 600 0 0 09:00:40"]
+
+  firm.wait(30s)
+  expect firm.news("desk")
+    == ["PARCEL p1 offered ann", "PARCEL p1 offered cy", "PARCEL p1 unassigned"]
+  expect firm.news("bo") == ["CLOSED p1"]
+  expect firm.connect("desk") == ["PARCEL p1 unassigned"]
+  expect firm.state.bids.size() == 0
+}
+
+test "the dispatcher is told when nobody bids" {
+  var firm = with_auction()
+  firm.wait(10s)
+  expect firm.news("desk") == ["PARCEL p1 unassigned"]
+}
+
+test "a tie goes to the earlier bid, which a repeat doesn't delay, and then by name" {
+  var firm = with_auction()
+  gap = each(0ms, 1ms)
+  firm.play(["cy: AT mill", "cy: BID p1 2 300 0 0"])
+  firm.wait(gap)
+  firm.play(["bo: BID p1 1 300 0 0"])
+  firm.wait(1s)
+  firm.play(["cy: BID p1 2 300 0 0"])
+  firm.wait(9s)
+  expect firm.news("desk")
+    == [if gap == 0ms { "PARCEL p1 offered bo" } else { "PARCEL p1 offered cy" }]
+}
+
+test "a void bid is passed over, even if its courier has gone back to where they were" {
+  var firm = with_bids()
+  firm.play(["ann: AT mill", "ann: AT depot"])
+  firm.wait(15s)
+  expect firm.news("desk") == ["PARCEL p1 offered bo", "PARCEL p1 offered cy"]
+}
+
+test "a bid is passed over if it has become too late by its turn" {
+  var firm = with_auction(closes: "09:10:24")
+  firm.play(["ann: BID p1 1 600 0 0", "bo: BID p1 1 300 0 0"])
+  firm.wait(25s)
+  expect firm.news("desk") == ["PARCEL p1 offered bo", "PARCEL p1 unassigned"]
+}
+
+test "a bid is passed over if the server has restarted with travel times that change its cost" {
+  var firm = with_bids()
+  firm.setup.travel =
+    travel.parse("from,to,seconds\ndepot,mill,301\nmill,park,300\nmill,quay,600\n")
+  firm.wait(15s)
+  expect firm.news("desk") == ["PARCEL p1 offered bo", "PARCEL p1 offered cy"]
 }

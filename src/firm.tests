@@ -1,5 +1,6 @@
 // A whole firm for tests to play: the server's state and commands, with no sockets and no disk.
 import ./access { Role }
+import ./auctions
 import ./commands
 import ./fixtures { at, town }
 import ./notices { Reader }
@@ -21,7 +22,7 @@ fn role_of(name: Str) -> Role {
 }
 
 pub fn Firm.new() -> Firm {
-  var firm = Firm { setup: Setup { travel: town(), bid_time: 10s }, now: at(0) }
+  var firm = Firm { setup: Setup { travel: town(), bid_time: 10s, confirm_time: 15s }, now: at(0) }
   for name in ["desk", "ann", "bo", "cy"] { _ = firm.connect(name) }
   firm
 }
@@ -65,7 +66,16 @@ pub fn Firm.skip_news(edit self) {
   for name in @readers.keys() { _ = @news(name) }
 }
 
-pub fn Firm.wait(edit self, time: Duration) { @now += time }
+// Lets time pass, and acts on each deadline as it comes.
+pub fn Firm.wait(edit self, time: Duration) {
+  end = @now + time
+  while next_due(@state) is some((id, due)) and due <= end {
+    @now = max(@now, due)
+    auctions.handle_due(edit @state, @setup, @now, id)
+  }
+
+  @now = end
+}
 
 // The tests write just the time of day, in place of a timestamp.
 fn lengthen(line: Str) -> Text {
@@ -73,3 +83,9 @@ fn lengthen(line: Str) -> Text {
 }
 
 fn shorten(line: Str) -> Text { line.replace("2027-03-01T", "").replace(".000Z", "") }
+
+fn next_due(state: State) -> (Text, Moment)? {
+  deadlines =
+    state.parcels.all().to_list().filter_map(((id, parcel)) => (copy id, try parcel.due()))
+  deadlines.min_by(((_, due)) => due)
+}

@@ -5,9 +5,11 @@ import net
 import system
 import tasks
 import server/config
+import server/jobs
 import server/listener
 import server/saved_state
 import ./access { Accounts }
+import ./auctions
 import ./setup { Setup }
 import ./state { database }
 import ./talk
@@ -16,16 +18,25 @@ import ./travel { TravelTimes }
 type Wait = Duration where 0s < it, "has to be more than 0s"
 
 data Options is cli.Cli {
-  listen: net.Address,   // where devices and dispatchers connect
-  travel: cli.File,      // a CSV file of travel times, with the columns from, to and seconds
-  data: cli.File?,       // the folder for parcels, bids and routes (data by default)
-  bid_time: Wait = 10s,  // how long an auction takes bids
+  listen: net.Address,       // where devices and dispatchers connect
+  travel: cli.File,          // a CSV file of travel times, with the columns from, to and seconds
+  data: cli.File?,           // the folder for parcels, bids and routes (data by default)
+  bid_time: Wait = 10s,      // how long an auction takes bids
+  confirm_time: Wait = 15s,  // how long a courier has to confirm an offer
 }
 
 fn read_travel_times(file: cli.File) -> TravelTimes {
   travel.parse(io.read_text(file.path())) catch e {
     fail config.exit_error(2, "can't use the travel times in {file}: {e}")
   }
+}
+
+fn keep_deadlines(setup: Setup) {
+  jobs.when_due(
+    database,
+    state => state.parcels.times(it => it.due),
+    (state, tx, id) => auctions.handle_due(edit state, setup, tx.now, id),
+  )
 }
 
 fn serve(address: net.Address, accounts: Accounts, setup: Setup) {
@@ -36,6 +47,7 @@ fn serve(address: net.Address, accounts: Accounts, setup: Setup) {
     port => Console.line("listening on {address.line_with_port(port)}"),
     connection => talk.handle_connection(edit connection, accounts, setup),
     talk.send_goodbye,
+    background: () => keep_deadlines(setup),
   )
   if not has_listened { tasks.quit(1) }
 }
@@ -44,7 +56,12 @@ fn main() {
   system.private_file_modes()  // so that this machine's other users can't read what it saves
   options = cli.read<Options>("dispatch")
   accounts = access.accounts_from_env()
-  setup = Setup { travel: read_travel_times(options.travel), bid_time: options.bid_time }
+  setup = Setup {
+    travel: read_travel_times(options.travel),
+    bid_time: options.bid_time,
+    confirm_time: options.confirm_time,
+  }
+
   data: Path = options.data?.path() else "data"
   with saved_state.Store = database.open_in(data) {
     database.upkeep().run(() => serve(options.listen, accounts, setup))

@@ -155,3 +155,35 @@ test "a route goes to each of its courier's connections, and to nobody else" {
     expect reconnect("ann") == ["ROUTE 1 depot", "OK ann"]
   })
 }
+
+// Ann and Bo have bid on p1, and Bo, who is cheaper, has just been sent the offer.
+fn run_auction() {
+  for name in ["ann", "bo", "desk"] { _ = sign_in(name) }
+  _ = send("ann", "AT depot")
+  _ = send("bo", "AT mill")
+  expect send("desk", "SUBMIT p1 mill park {morning}") == ["PARCEL p1 bidding", "OK"]
+  expect send("ann", "BID p1 1 600 0 0") == ["AUCTION p1 mill park", "OK"]
+  expect send("bo", "BID p1 1 300 0 0") == ["AUCTION p1 mill park", "OK"]
+
+  scenarios.wait(9s)
+  expect receive("bo").is_empty()
+  scenarios.wait(1s)
+  expect receive("bo") == ["OFFER p1 1 mill park 1 300 0 0"]
+  expect receive("desk") == ["PARCEL p1 offered bo"]
+}
+
+test "the server keeps its deadlines by itself, and across a power failure" {
+  with_server(() => {
+    run_auction()
+    power_loss()
+    start([])
+    expect reconnect("bo") == ["ROUTE 1 mill", "OFFER p1 1 mill park 1 300 0 0", "OK bo"]
+    expect reconnect("ann") == ["ROUTE 1 depot", "OK ann"]
+
+    scenarios.wait(15s)
+    expect receive("bo") == ["EXPIRED p1 1"]
+    expect receive("ann") == ["OFFER p1 2 mill park 1 600 0 0"]
+    scenarios.wait(15s)
+    expect reconnect("desk") == ["PARCEL p1 unassigned", "OK desk"]
+  })
+}

@@ -1,15 +1,31 @@
 // The wording of each notice. README.md explains them.
+import ./bids { Bid }
 import ./names { ParcelId }
-import ./parcels { Job, Status }
+import ./parcels { Job, Offer, Status }
 import ./routes { Route }
 
-pub fn parcel(id: ParcelId, status: Status) -> Text { "PARCEL {id} {status.word()}" }
+pub fn parcel(id: ParcelId, status: Status) -> Text {
+  match status {
+    :offered(offer) => "PARCEL {id} offered {offer.courier}"
+    :bidding(_) | :unassigned => "PARCEL {id} {status.word()}"
+  }
+}
 
 pub fn auction(id: ParcelId, job: Job, deadline: Moment) -> Text {
-  "AUCTION {id} {job.pickup} {job.destination} {job.window.opens} {job.window.closes} {deadline}"
+  "AUCTION {id} {describe(job)} {deadline}"
 }
 
 pub fn void(id: ParcelId) -> Text { "VOID {id}" }
+
+pub fn offer(id: ParcelId, job: Job, offered: Offer) -> Text {
+  Bid { route_version, cost, placement } = offered.bid
+  terms = "{route_version} {cost} {placement.pickup} {placement.delivery}"
+  "OFFER {id} {offered.number} {describe(job)} {terms} {offered.deadline}"
+}
+
+pub fn expired(id: ParcelId, offered: Offer) -> Text { "EXPIRED {id} {offered.number}" }
+
+pub fn closed(id: ParcelId) -> Text { "CLOSED {id}" }
 
 pub fn route(current: Route) -> Text {
   var line = "ROUTE {current.version} {current.place} {current.free_at}"
@@ -21,4 +37,8 @@ pub fn route(current: Route) -> Text {
   }
 
   line
+}
+
+pub fn describe(job: Job) -> Text {
+  "{job.pickup} {job.destination} {job.window.opens} {job.window.closes}"
 }

@@ -1,17 +1,36 @@
 // A parcel, and what has been promised about it.
-import ./names { Place }
+import ./bids { Bid }
+import ./names { Name, Place }
 
 // The parcel is to be delivered between these times, which are both included.
 pub data Window { opens: Moment, closes: Moment } where opens <= closes
 
 pub data Job { pickup: Place, destination: Place, window: Window }
 
-pub type Status = bidding(deadline: Moment)
+// The chance for one courier to confirm their bid. Each of a parcel's offers has its own number, so
+// a late answer to one can't be taken for an answer to the next.
+pub data Offer { number: Int, courier: Name, bid: Bid, deadline: Moment }
+
+pub type Status =
+  | bidding(deadline: Moment)
+  | offered(Offer)
+  | unassigned  // Nobody qualified.
 
 pub fn Status.word(self) -> Text {
   match self {
     :bidding(_) => "bidding"
+    :offered(_) => "offered"
+    :unassigned => "unassigned"
   }
 }
 
-pub data Parcel { job: Job, status: Status }
+pub data Parcel { job: Job, status: Status, offers_made: Int = 0 }
+
+// When the server has to act on this parcel, if nobody else has by then.
+pub fn Parcel.due(self) -> Moment? {
+  match @status {
+    :bidding(deadline) => deadline
+    :offered(offer) => offer.deadline
+    :unassigned => none
+  }
+}

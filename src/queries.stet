@@ -26,15 +26,24 @@ pub fn answer(travel: TravelTimes, query: Query) -> Text {
 // The notices that bring a client who has just connected up to date.
 pub fn briefing(state: State, role: Role, name: Name) -> List<Text> {
   match role {
-    :dispatcher =>
-      state.parcels_with_status("bidding").map(((id, parcel)) => messages.parcel(id, parcel.status))
+    :dispatcher => dispatcher_briefing(state)
     :courier => courier_briefing(state, name)
   }
+}
+
+fn dispatcher_briefing(state: State) -> List<Text> {
+  ["bidding", "offered", "unassigned"]
+    .flat_map(word => state.parcels_with_status(word))
+    .map(((id, parcel)) => messages.parcel(id, parcel.status))
 }
 
 fn courier_briefing(state: State, courier: Name) -> List<Text> {
   var lines = List<Text>()
   if state.routes.get(courier) is some(route) { lines.push(messages.route(route)) }
+  for (id, parcel) in state.parcels_offered_to(courier) {
+    if parcel.status is :offered(offer) { lines.push(messages.offer(id, parcel.job, offer)) }
+  }
+
   for (id, parcel) in state.parcels_with_status("bidding") {
     if parcel.status is :bidding(deadline) {
       lines.push(messages.auction(id, parcel.job, deadline))

@@ -3,5 +3,6 @@ import ./travel { TravelTimes }
 
 pub data Setup {
   travel: TravelTimes,
-  bid_time: Duration,  // how long an auction takes bids
+  bid_time: Duration,      // how long an auction takes bids
+  confirm_time: Duration,  // how long a courier has to confirm an offer
 }

@@ -11,10 +11,14 @@ import ./routes { Route }
 
 pub data PlacedBid { bid: Bid, placed_at: Moment }
 
-pub data ParcelIndexes { status: store.Index<Text> }
+pub data ParcelIndexes { status: store.Index<Text>, offered_to: store.Index<Name>, due: store.Due }
 
 pub ParcelIndexes is store.Indexes<ParcelId, Parcel> {
-  fn add_keys(edit self, _id: ParcelId, parcel: Parcel) { @status.add(parcel.status.word()) }
+  fn add_keys(edit self, _id: ParcelId, parcel: Parcel) {
+    @status.add(parcel.status.word())
+    if parcel.status is :offered(offer) { @offered_to.add(offer.courier) }
+    @due.add(parcel.due())
+  }
 }
 
 pub data BidIndexes { courier: store.Index<Name> }
@@ -53,7 +57,13 @@ pub fn State.parcels_with_status(self, word: Str) -> List<(ParcelId, Parcel)> {
   @parcels.all_with_key(it => it.status, word).to_list()
 }
 
-pub fn State.auction_count(self) -> Int { @parcels.count_by(it => it.status, "bidding") }
+pub fn State.parcels_offered_to(self, courier: Name) -> List<(ParcelId, Parcel)> {
+  @parcels.all_with_key(it => it.offered_to, courier).to_list()
+}
+
+pub fn State.auction_count(self) -> Int {
+  @parcels.count_by(it => it.status, "bidding") + @parcels.count_by(it => it.status, "offered")
+}
 
 pub fn State.route(self, courier: Name) -> Route {
   @routes.get(courier) else fail Rejection.no_position
