@@ -48,6 +48,58 @@ pub fn place_bid(
   state.bids.put((id, courier), PlacedBid { bid, placed_at: now })
 }
 
+// `passed_on` isn't a failure, because the offer's ending has to be saved.
+pub type Confirmation = confirmed | passed_on(Rejection)
+
+// Gives the parcel to the courier. Time has gone by since the offer, so the bid is checked again.
+// Confirming a parcel that's already theirs changes nothing.
+pub fn confirm(
+  edit state: State,
+  setup: Setup,
+  now: Moment,
+  courier: Name,
+  id: ParcelId,
+  number: Int,
+) -> Confirmation {
+  parcel = state.parcel(id)
+  if parcel.owner() == courier { return :confirmed }
+
+  offer = parcel.open_offer(courier, number, now) else fail Rejection.no_offer
+  route = state.route(courier)
+  stops = bids.check(offer.bid, id, parcel.job, route, setup.travel, now) catch reason {
+    withdraw_offer(edit state, setup, now, id)
+    return :passed_on(reason)
+  }
+
+  end_auction(edit state, id, parcel, :assigned(courier))
+  change_route(edit state, setup, now, courier, Route {
+    ..route,
+    version: route.version + 1,
+    stops,
+  })
+
+  :confirmed
+}
+
+pub fn decline(
+  edit state: State,
+  setup: Setup,
+  now: Moment,
+  courier: Name,
+  id: ParcelId,
+  number: Int,
+) {
+  if state.parcel(id).open_offer(courier, number, now) is none { fail Rejection.no_offer }
+  withdraw_offer(edit state, setup, now, id)
+}
+
+fn withdraw_offer(edit state: State, setup: Setup, now: Moment, id: ParcelId) {
+  parcel = state.parcels.get(id) else panic("a parcel that's on offer is there")
+  :offered(offer) = parcel.status else panic("the parcel is on offer")
+  state.notices.post(:courier(offer.courier), messages.withdrawn(id, offer))
+  offer_to_next(edit state, setup, now, id, parcel)
+}
+
 // Acts on a parcel whose time has come (see Parcel.due).
 pub fn handle_due(edit state: State, setup: Setup, now: Moment, id: ParcelId) {
   parcel = state.parcels.get(id) else panic("a parcel that's due is there")
@@ -83,12 +135,14 @@ fn end_auction(edit state: State, id: ParcelId, parcel: Parcel, status: Status) 
 }
 
 // Every change of a route goes through here, since it voids the bids that were made against the old
-// one.
-pub fn change_route(edit state: State, courier: Name, route: Route) {
+// one, including those that are on offer.
+pub fn change_route(edit state: State, setup: Setup, now: Moment, courier: Name, route: Route) {
   state.routes.put(courier, route)
   state.notices.post(:courier(courier), messages.route(route))
   for key in state.bids.all_with_key(it => it.courier, courier).keys() {
     state.bids.remove(key)
     state.notices.post(:courier(courier), messages.void(key.0))
   }
+
+  for (id, _) in state.parcels_offered_to(courier) { withdraw_offer(edit state, setup, now, id) }
 }

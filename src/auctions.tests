@@ -88,8 +88,8 @@ test "only so many auctions run at once" {
 // ## Offers
 
 // Everyone has bid on p1, and bidding has just ended.
-fn with_bids(closes: Str = "12:00:00") -> Firm {
-  var firm = with_auction(closes)
+fn with_bids() -> Firm {
+  var firm = with_auction()
   firm.play(["ann: BID p1 1 600 0 0", "cy: BID p1 1 900 0 0", "bo: BID p1 1 300 0 0"])
   firm.wait(10s)
   firm
@@ -158,4 +158,91 @@ test "a bid is passed over if the server has restarted with travel times that ch
     travel.parse("from,to,seconds\ndepot,mill,301\nmill,park,300\nmill,quay,600\n")
   firm.wait(15s)
   expect firm.news("desk") == ["PARCEL p1 offered bo", "PARCEL p1 offered cy"]
+}
+
+// ## Confirming
+
+const p1_stops = "pickup,p1,mill delivery,p1,park,09:00:00,12:00:00"
+
+test "a confirmation adds the stops to the route, once, and ends the auction" {
+  var firm = with_bids()
+  firm.skip_news()
+  firm.wait(14_999ms)
+  firm.play(["bo: CONFIRM p1 1", "bo: CONFIRM p1 1"])
+  firm.wait(1h)
+  firm.play(["bo: CONFIRM p1 1"])
+
+  expect firm.news("bo") == ["CLOSED p1", "ROUTE 2 mill 09:00:00 {p1_stops}"]
+  expect firm.news("ann") == ["CLOSED p1"]
+  expect firm.news("desk") == ["PARCEL p1 assigned bo"]
+  expect firm.connect("desk") == ["PARCEL p1 assigned bo"]
+}
+
+test "a late confirmation is refused, whatever has happened to the parcel since" {
+  var firm = with_bids()
+  firm.now += 15s  // The server hasn't acted on the deadline yet.
+  expect firm.send("bo", "CONFIRM p1 1") == "ERR no_offer"
+  firm.wait(0s)
+  expect firm.send("bo", "CONFIRM p1 {each(1, 2)}") == "ERR no_offer"
+  firm.play(["ann: CONFIRM p1 2"])
+  expect firm.send("bo", "CONFIRM p1 1") == "ERR no_offer"
+  expect firm.connect("bo") == ["ROUTE 1 mill 09:00:00"]
+}
+
+test "only the courier who has an offer can answer it, by its number" {
+  var firm = with_bids()
+  answer = each("CONFIRM", "DECLINE")
+  expect firm.send("ann", "{answer} p1 1") == "ERR no_offer"
+  expect firm.send("bo", "{answer} p1 2") == "ERR no_offer"
+}
+
+test "an offer passes on at once if it's declined, or if its route changes" {
+  var firm = with_bids()
+  firm.skip_news()
+  firm.play([each("bo: DECLINE p1 1", "bo: GOING park")])
+  expect firm.news("bo").last() == "WITHDRAWN p1 1"
+  expect firm.news("desk") == ["PARCEL p1 offered ann"]
+  expect firm.send("bo", "CONFIRM p1 1") == "ERR no_offer"
+}
+
+test "a confirmation that leaves too little time for the window passes the job on" {
+  var firm = with_auction(closes: "09:05:12")
+  firm.play(["bo: BID p1 1 300 0 0"])
+  firm.wait(10s)
+  firm.wait(3s)
+  expect firm.send("bo", "CONFIRM p1 1") == "ERR misses_window"
+  expect firm.news("desk") == ["PARCEL p1 offered bo", "PARCEL p1 unassigned"]
+}
+
+test "a courier who wins two parcels against one route gets only the first that they confirm" {
+  var firm = with_auction()
+  firm.play(["desk: SUBMIT p2 mill depot 09:00:00 12:00:00"])
+  firm.play(["bo: BID p1 1 300 0 0", "bo: BID p2 1 300 0 0", "ann: BID p2 1 600 0 0"])
+  firm.wait(10s)
+  firm.skip_news()
+  firm.play(["bo: CONFIRM p1 1"])
+  expect firm.send("bo", "CONFIRM p2 1") == "ERR no_offer"
+  expect firm.news("desk") == ["PARCEL p1 assigned bo", "PARCEL p2 offered ann"]
+}
+
+test "a new job can't make an existing promise late" {
+  var firm = with_auction(closes: "09:10:00")
+  firm.play(["bo: BID p1 1 300 0 0"])
+  firm.wait(10s)
+  firm.play(["bo: CONFIRM p1 1", "desk: SUBMIT p2 depot quay 09:00:00 12:00:00"])
+  expect firm.send("bo", "BID p2 2 900 0 2") == "ERR misses_window"
+  expect firm.send("bo", "BID p2 2 1500 2 2") == "OK"
+}
+
+test "a route has room for only so many stops" {
+  var firm = Firm()
+  firm.play(["bo: AT mill"])
+  for n in 1..=bids.max_stops / 2 {
+    firm.play(["desk: SUBMIT p{n} mill mill 09:00:00 12:00:00", "bo: BID p{n} {n} 0 0 0"])
+    firm.wait(10s)
+    firm.play(["bo: CONFIRM p{n} 1"])
+  }
+
+  firm.play(["desk: SUBMIT more mill mill 09:00:00 12:00:00"])
+  expect firm.send("bo", "BID more 51 0 0 0") == "ERR route_full"
 }

@@ -1,5 +1,6 @@
 // Carries out the requests that change something. Each function returns the reply.
 import ./auctions
+import ./messages
 import ./names { Name }
 import ./progress
 import ./requests { CourierCommand, DispatcherCommand }
@@ -30,6 +31,11 @@ pub fn run_for_courier(
     :arrive(place) => progress.arrive(edit state, setup, now, courier, place)
     :set_off(place) => progress.set_off(edit state, setup, now, courier, place)
     :bid(id, bid) => auctions.place_bid(edit state, setup, now, courier, id, bid)
+    :confirm(id, offer) => {
+      outcome = auctions.confirm(edit state, setup, now, courier, id, offer)
+      if outcome is :passed_on(reason) { return messages.rejection(reason) }
+    }
+    :decline(id, offer) => auctions.decline(edit state, setup, now, courier, id, offer)
   }
 
   "OK"

@@ -1,12 +1,16 @@
-// The wording of each notice. README.md explains them.
+// The wording of each notice and rejection. README.md explains them.
 import ./bids { Bid }
 import ./names { ParcelId }
 import ./parcels { Job, Offer, Status }
+import ./rejection { Rejection }
 import ./routes { Route }
+
+pub fn rejection(reason: Rejection) -> Text { "ERR {reason.name}" }
 
 pub fn parcel(id: ParcelId, status: Status) -> Text {
   match status {
     :offered(offer) => "PARCEL {id} offered {offer.courier}"
+    :assigned(courier) => "PARCEL {id} {status.word()} {courier}"
     :bidding(_) | :unassigned => "PARCEL {id} {status.word()}"
   }
 }
@@ -24,6 +28,8 @@ pub fn offer(id: ParcelId, job: Job, offered: Offer) -> Text {
 }
 
 pub fn expired(id: ParcelId, offered: Offer) -> Text { "EXPIRED {id} {offered.number}" }
+
+pub fn withdrawn(id: ParcelId, offered: Offer) -> Text { "WITHDRAWN {id} {offered.number}" }
 
 pub fn closed(id: ParcelId) -> Text { "CLOSED {id}" }
 

@@ -15,22 +15,42 @@ pub type Status =
   | bidding(deadline: Moment)
   | offered(Offer)
   | unassigned  // Nobody qualified.
+  | assigned(courier: Name)
 
 pub fn Status.word(self) -> Text {
   match self {
     :bidding(_) => "bidding"
     :offered(_) => "offered"
     :unassigned => "unassigned"
+    :assigned(_) => "assigned"
   }
 }
 
 pub data Parcel { job: Job, status: Status, offers_made: Int = 0 }
+
+// The courier that the parcel belongs to. An offer doesn't count until it's confirmed.
+pub fn Parcel.owner(self) -> Name? {
+  match @status {
+    :assigned(courier) => courier
+    :bidding(_) | :offered(_) | :unassigned => none
+  }
+}
+
+// Returns the offer that a courier is answering, if it's still theirs to answer.
+pub fn Parcel.open_offer(self, courier: Name, number: Int, now: Moment) -> Offer? {
+  :offered(offer) = @status else return none
+  if offer.courier == courier and offer.number == number and now < offer.deadline {
+    offer
+  } else {
+    none
+  }
+}
 
 // When the server has to act on this parcel, if nobody else has by then.
 pub fn Parcel.due(self) -> Moment? {
   match @status {
     :bidding(deadline) => deadline
     :offered(offer) => offer.deadline
-    :unassigned => none
+    :unassigned | :assigned(_) => none
   }
 }

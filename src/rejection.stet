@@ -17,4 +17,5 @@ pub type Rejection =
   | route_full         // The route has no room for two more stops.
   | wrong_cost         // The cost isn't what the travel times give.
   | misses_window      // The new window, or one that's already promised, can't be met.
+  | no_offer           // That offer has ended, or was never this courier's.
   | id_in_use          // A different parcel has that id.

@@ -13,7 +13,12 @@ pub type Request = ping | query(Query) | dispatcher(DispatcherCommand) | courier
 
 pub type DispatcherCommand = submit(id: ParcelId, job: Job)
 
-pub type CourierCommand = arrive(Place) | set_off(Place) | bid(id: ParcelId, bid: Bid)
+pub type CourierCommand =
+  | arrive(Place)
+  | set_off(Place)
+  | bid(id: ParcelId, bid: Bid)
+  | confirm(id: ParcelId, offer: Int)
+  | decline(id: ParcelId, offer: Int)
 
 pub type Query = places | times(from: Place)
 
@@ -41,13 +46,15 @@ pub fn parse(line: [u8]) -> Request {
       cost: parse_number(cost),
       placement: parse_placement(pickup, delivery),
     }))
+    ["CONFIRM", id, offer] => :courier(:confirm(parse_name(id), parse_number(offer)))
+    ["DECLINE", id, offer] => :courier(:decline(parse_name(id), parse_number(offer)))
     [word, ..] if is_command(word) => fail Rejection.bad_arguments
     else => fail Rejection.unknown_command
   }
 }
 
 fn is_command(word: Str) -> Bool {
-  word is "PING" | "PLACES" | "TIMES" | "SUBMIT" | "AT" | "GOING" | "BID"
+  word is "PING" | "PLACES" | "TIMES" | "SUBMIT" | "AT" | "GOING" | "BID" | "CONFIRM" | "DECLINE"
 }
 
 fn parse_name(word: Str) -> Name { Name.of(word) else fail Rejection.bad_arguments }

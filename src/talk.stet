@@ -6,6 +6,7 @@ import server/rules
 import server/saved_state
 import ./access { Accounts, Caller }
 import ./commands
+import ./messages
 import ./notices { Reader }
 import ./queries
 import ./rejection { Rejection }
@@ -29,7 +30,7 @@ pub fn handle_connection(edit connection: listener.Connection, accounts: Account
   connection.mark_idle()
   first_line = connection.read_line(max_line_size)
   caller = sign_in(connection.socket, accounts, first_line) catch reason {
-    return connection.send("ERR {reason.name}\n")
+    return connection.send("{messages.rejection(reason)}\n")
   }
 
   connection.evict_when_full = :never
@@ -52,8 +53,8 @@ fn serve_caller(edit connection: listener.Connection, setup: Setup, caller: Call
     line = connection.read_line_or(max_line_size, news.key, () => news.is_due()) else continue
     reply = respond(setup, caller, line) catch reason {
       // The client has lost its place, so its later lines mustn't run as commands.
-      if reason is :unknown_command { return connection.send("ERR {reason.name}\n") }
-      "ERR {reason.name}"
+      if reason is :unknown_command { return connection.send("{messages.rejection(reason)}\n") }
+      messages.rejection(reason)
     }
 
     // The notices go first, so a client that has its reply has also seen what the request did.
