@@ -36,6 +36,8 @@ pub fn run_for_courier(
       if outcome is :passed_on(reason) { return messages.rejection(reason) }
     }
     :decline(id, offer) => auctions.decline(edit state, setup, now, courier, id, offer)
+    :collect(id) => progress.collect(edit state, setup, now, courier, id)
+    :deliver(id) => progress.deliver(edit state, setup, now, courier, id)
   }
 
   "OK"

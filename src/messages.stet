@@ -10,7 +10,8 @@ pub fn rejection(reason: Rejection) -> Text { "ERR {reason.name}" }
 pub fn parcel(id: ParcelId, status: Status) -> Text {
   match status {
     :offered(offer) => "PARCEL {id} offered {offer.courier}"
-    :assigned(courier) => "PARCEL {id} {status.word()} {courier}"
+    :assigned(courier) | :collected(courier) | :delivered(courier, _) =>
+      "PARCEL {id} {status.word()} {courier}"
     :bidding(_) | :unassigned => "PARCEL {id} {status.word()}"
   }
 }

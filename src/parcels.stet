@@ -16,6 +16,8 @@ pub type Status =
   | offered(Offer)
   | unassigned  // Nobody qualified.
   | assigned(courier: Name)
+  | collected(courier: Name)
+  | delivered(courier: Name, at: Moment)
 
 pub fn Status.word(self) -> Text {
   match self {
@@ -23,6 +25,8 @@ pub fn Status.word(self) -> Text {
     :offered(_) => "offered"
     :unassigned => "unassigned"
     :assigned(_) => "assigned"
+    :collected(_) => "collected"
+    :delivered(_, _) => "delivered"
   }
 }
 
@@ -31,7 +35,7 @@ pub data Parcel { job: Job, status: Status, offers_made: Int = 0 }
 // The courier that the parcel belongs to. An offer doesn't count until it's confirmed.
 pub fn Parcel.owner(self) -> Name? {
   match @status {
-    :assigned(courier) => courier
+    :assigned(courier) | :collected(courier) | :delivered(courier, _) => courier
     :bidding(_) | :offered(_) | :unassigned => none
   }
 }
@@ -51,6 +55,6 @@ pub fn Parcel.due(self) -> Moment? {
   match @status {
     :bidding(deadline) => deadline
     :offered(offer) => offer.deadline
-    :unassigned | :assigned(_) => none
+    :unassigned | :assigned(_) | :collected(_) | :delivered(_, _) => none
   }
 }

@@ -1,6 +1,7 @@
 // What couriers report from the road. Repeating a report changes nothing.
 import ./auctions
-import ./names { Name, Place }
+import ./names { Name, ParcelId, Place }
+import ./parcels { Parcel }
 import ./rejection { Rejection }
 import ./routes { Route }
 import ./setup { Setup }
@@ -28,5 +29,37 @@ pub fn set_off(edit state: State, setup: Setup, now: Moment, courier: Name, plac
   seconds = setup.travel.between(route.place, place) else fail Rejection.no_travel_time
   free_at = max(now, route.free_at) + Duration.from_seconds(seconds)
   moved = Route { ..route, version: route.version + 1, place, free_at }
+  auctions.change_route(edit state, setup, now, courier, moved)
+}
+
+pub fn collect(edit state: State, setup: Setup, now: Moment, courier: Name, id: ParcelId) {
+  parcel = own_parcel(state, courier, id)
+  if parcel.status is not :assigned(_) { return }
+  state.set_parcel(id, Parcel { ..parcel, status: :collected(courier) })
+  finish_stop(edit state, setup, now, courier, id)
+}
+
+pub fn deliver(edit state: State, setup: Setup, now: Moment, courier: Name, id: ParcelId) {
+  parcel = own_parcel(state, courier, id)
+  if parcel.status is :delivered(_, _) { return }
+  if parcel.status is not :collected(_) { fail Rejection.not_collected }
+  state.set_parcel(id, Parcel { ..parcel, status: :delivered(courier, now) })
+  finish_stop(edit state, setup, now, courier, id)
+}
+
+fn own_parcel(state: State, courier: Name, id: ParcelId) -> Parcel {
+  parcel = state.parcel(id)
+  if parcel.owner() != courier { fail Rejection.not_yours }
+  parcel
+}
+
+// Takes the parcel's next stop off the route, and puts the courier there. It has already happened,
+// so it's recorded even if it was late, early or out of turn.
+fn finish_stop(edit state: State, setup: Setup, now: Moment, courier: Name, id: ParcelId) {
+  route = state.route(courier)
+  var stops = copy route.stops
+  index = stops.find_where(stop => stop.parcel == id) else panic("an owner's route has the stop")
+  place = stops.remove(index).place
+  moved = Route { version: route.version + 1, place, free_at: now, stops }
   auctions.change_route(edit state, setup, now, courier, moved)
 }

@@ -32,3 +32,51 @@ test "a courier can't be at a place that isn't known" {
   expect firm.send("ann", "AT depot") == "OK"
   expect firm.send("ann", each("AT moon", "GOING moon")) == "ERR unknown_place"
 }
+
+// Ann is to take p1 from the mill to the park, and then p2 from the park to the quay.
+fn with_two_parcels() -> Firm {
+  var firm = Firm()
+  firm.play(["ann: AT depot", "bo: AT depot"])
+  firm.play(["desk: SUBMIT p1 mill park 09:00:00 10:00:00", "ann: BID p1 1 600 0 0"])
+  firm.wait(10s)
+  firm.play(["ann: CONFIRM p1 1"])
+  firm.play(["desk: SUBMIT p2 park quay 09:00:00 10:00:00", "ann: BID p2 2 300 2 2"])
+  firm.wait(10s)
+  firm.play(["ann: CONFIRM p2 1"])
+  firm.skip_news()
+  firm
+}
+
+test "each stop is finished once, even out of turn or late" {
+  var firm = with_two_parcels()
+  firm.wait(2h)
+  firm.play(["ann: COLLECTED p2", "ann: COLLECTED p2", "ann: DELIVERED p2"])
+  firm.play(["ann: DELIVERED p2", "ann: COLLECTED p2", "ann: CONFIRM p2 1"])
+
+  p1_stops = "pickup,p1,mill delivery,p1,park,09:00:00,10:00:00"
+  expect firm.news("ann") == [
+    "ROUTE 4 park 11:00:20 {p1_stops} delivery,p2,quay,09:00:00,10:00:00",
+    "ROUTE 5 quay 11:00:20 {p1_stops}",
+  ]
+  expect firm.news("desk") == ["PARCEL p2 collected ann", "PARCEL p2 delivered ann"]
+
+  firm.play(["ann: COLLECTED p1"])
+  expect firm.connect("desk") == ["PARCEL p1 collected ann"]
+}
+
+test "only its owner can collect a parcel, and then deliver it" {
+  var firm = with_two_parcels()
+  expect firm.send("bo", "COLLECTED p1") == "ERR not_yours"
+  expect firm.send("ann", "DELIVERED p1") == "ERR not_collected"
+  firm.play(["ann: COLLECTED p1"])
+  expect firm.send("bo", "DELIVERED p1") == "ERR not_yours"
+}
+
+test "finishing a stop voids the courier's bids" {
+  var firm = with_two_parcels()
+  firm.play(["desk: SUBMIT p3 quay quay 09:00:00 10:00:00", "ann: BID p3 3 0 4 4"])
+  firm.play(["ann: COLLECTED p1"])
+  expect firm.news("ann").last() == "VOID p3"
+  firm.wait(10s)
+  expect firm.news("desk").last() == "PARCEL p3 unassigned"
+}

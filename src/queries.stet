@@ -32,7 +32,7 @@ pub fn briefing(state: State, role: Role, name: Name) -> List<Text> {
 }
 
 fn dispatcher_briefing(state: State) -> List<Text> {
-  ["bidding", "offered", "unassigned", "assigned"]
+  ["bidding", "offered", "unassigned", "assigned", "collected"]
     .flat_map(word => state.parcels_with_status(word))
     .map(((id, parcel)) => messages.parcel(id, parcel.status))
 }

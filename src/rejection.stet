@@ -18,4 +18,6 @@ pub type Rejection =
   | wrong_cost         // The cost isn't what the travel times give.
   | misses_window      // The new window, or one that's already promised, can't be met.
   | no_offer           // That offer has ended, or was never this courier's.
+  | not_yours          // The parcel doesn't belong to this courier.
+  | not_collected      // The parcel can't be delivered before it's collected.
   | id_in_use          // A different parcel has that id.

@@ -19,6 +19,8 @@ pub type CourierCommand =
   | bid(id: ParcelId, bid: Bid)
   | confirm(id: ParcelId, offer: Int)
   | decline(id: ParcelId, offer: Int)
+  | collect(ParcelId)
+  | deliver(ParcelId)
 
 pub type Query = places | times(from: Place)
 
@@ -48,6 +50,8 @@ pub fn parse(line: [u8]) -> Request {
     }))
     ["CONFIRM", id, offer] => :courier(:confirm(parse_name(id), parse_number(offer)))
     ["DECLINE", id, offer] => :courier(:decline(parse_name(id), parse_number(offer)))
+    ["COLLECTED", id] => :courier(:collect(parse_name(id)))
+    ["DELIVERED", id] => :courier(:deliver(parse_name(id)))
     [word, ..] if is_command(word) => fail Rejection.bad_arguments
     else => fail Rejection.unknown_command
   }
@@ -55,6 +59,7 @@ pub fn parse(line: [u8]) -> Request {
 
 fn is_command(word: Str) -> Bool {
   word is "PING" | "PLACES" | "TIMES" | "SUBMIT" | "AT" | "GOING" | "BID" | "CONFIRM" | "DECLINE"
+    | "COLLECTED" | "DELIVERED"
 }
 
 fn parse_name(word: Str) -> Name { Name.of(word) else fail Rejection.bad_arguments }
