@@ -19,6 +19,36 @@ pub fn submit(edit state: State, setup: Setup, now: Moment, id: ParcelId, job: J
     return
   }
 
+  open_auction(edit state, setup, now, id, Parcel { job, status: :unassigned })
+}
+
+// Auctions an unassigned parcel again. It does nothing to one that's being auctioned.
+pub fn retry(edit state: State, setup: Setup, now: Moment, id: ParcelId) {
+  parcel = state.parcel(id)
+  match parcel.status {
+    :unassigned => open_auction(edit state, setup, now, id, parcel)
+    :bidding(_) | :offered(_) => {}
+    :assigned(_) | :collected(_) | :delivered(_, _) => fail Rejection.has_courier
+    :canceled(_) => fail Rejection.canceled
+  }
+}
+
+pub fn cancel(edit state: State, now: Moment, id: ParcelId) {
+  parcel = state.parcel(id)
+  match parcel.status {
+    :unassigned => state.set_parcel(id, Parcel { ..parcel, status: :canceled(now) })
+    :bidding(_) => end_auction(edit state, id, parcel, :canceled(now))
+    :offered(offer) => {
+      state.notices.post(:courier(offer.courier), messages.withdrawn(id, offer))
+      end_auction(edit state, id, parcel, :canceled(now))
+    }
+    :assigned(_) | :collected(_) | :delivered(_, _) => fail Rejection.has_courier
+    :canceled(_) => {}
+  }
+}
+
+fn open_auction(edit state: State, setup: Setup, now: Moment, id: ParcelId, parcel: Parcel) {
+  job = parcel.job
   if not setup.travel.has(job.pickup) or not setup.travel.has(job.destination) {
     fail Rejection.unknown_place
   }
@@ -27,7 +57,7 @@ pub fn submit(edit state: State, setup: Setup, now: Moment, id: ParcelId, job: J
   if state.auction_count() >= max_auctions { fail Rejection.too_many_auctions }
 
   deadline = now + setup.bid_time
-  state.set_parcel(id, Parcel { job, status: :bidding(deadline) })
+  state.set_parcel(id, Parcel { ..parcel, status: :bidding(deadline) })
   state.notices.post(:everyone(:courier), messages.auction(id, job, deadline))
 }
 
@@ -103,11 +133,15 @@ fn withdraw_offer(edit state: State, setup: Setup, now: Moment, id: ParcelId) {
 // Acts on a parcel whose time has come (see Parcel.due).
 pub fn handle_due(edit state: State, setup: Setup, now: Moment, id: ParcelId) {
   parcel = state.parcels.get(id) else panic("a parcel that's due is there")
-  if parcel.status is :offered(offer) {
-    state.notices.post(:courier(offer.courier), messages.expired(id, offer))
+  match parcel.status {
+    :bidding(_) => offer_to_next(edit state, setup, now, id, parcel)
+    :offered(offer) => {
+      state.notices.post(:courier(offer.courier), messages.expired(id, offer))
+      offer_to_next(edit state, setup, now, id, parcel)
+    }
+    :delivered(_, _) | :canceled(_) => state.parcels.remove(id)
+    :unassigned | :assigned(_) | :collected(_) => panic("that parcel has no deadline")
   }
-
-  offer_to_next(edit state, setup, now, id, parcel)
 }
 
 // Offers the parcel to the best valid bid that hasn't had its turn, or else gives up on it.

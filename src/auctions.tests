@@ -246,3 +246,46 @@ test "a route has room for only so many stops" {
   firm.play(["desk: SUBMIT more mill mill 09:00:00 12:00:00"])
   expect firm.send("bo", "BID more 51 0 0 0") == "ERR route_full"
 }
+
+// ## Retrying and canceling
+
+test "a retry starts a fresh auction, in which an old confirmation counts for nothing" {
+  var firm = with_bids()
+  firm.wait(45s)
+  firm.skip_news()
+  firm.play(["desk: RETRY p1", "desk: RETRY p1", "bo: BID p1 1 300 0 0"])
+  expect firm.news("cy") == ["AUCTION p1 mill park 09:00:00 12:00:00 09:01:05"]
+
+  firm.wait(10s)
+  expect firm.send("bo", "CONFIRM p1 1") == "ERR no_offer"
+  firm.play(["bo: CONFIRM p1 4"])
+  expect firm.send("desk", each("RETRY p1", "CANCEL p1")) == "ERR has_courier"
+}
+
+test "a parcel that nobody owns can be canceled, for good" {
+  var firm = with_auction()
+  firm.play(["bo: BID p1 1 300 0 0"])
+  (delay, notices) = each((0s, "CLOSED p1"), (10s, "WITHDRAWN p1 1,CLOSED p1"), (25s, ""))
+  firm.wait(delay)
+  firm.skip_news()
+  firm.play(["desk: CANCEL p1", "desk: CANCEL p1"])
+  expect firm.send("bo", "CONFIRM p1 1") == "ERR no_offer"
+  expect firm.send("desk", "RETRY p1") == "ERR canceled"
+
+  firm.wait(1m)
+  expect firm.news("bo").join(",") == notices
+  expect firm.news("desk") == ["PARCEL p1 canceled"]
+}
+
+test "a finished parcel is forgotten after 30 days, and an unfinished one never is" {
+  var firm = with_bids()
+  firm.play(["bo: CONFIRM p1 1", "bo: COLLECTED p1", "bo: DELIVERED p1"])
+  for id in ["p2", "p3"] { firm.play(["desk: SUBMIT {id} mill park 09:00:00 12:00:00"]) }
+  firm.play(["desk: CANCEL p2"])
+
+  firm.wait(30 * 24h - 1ms)
+  expect firm.state.parcels.all().keys() == ["p1", "p2", "p3"]
+  firm.wait(1ms)
+  expect firm.state.parcels.all().keys() == ["p3"]
+  expect firm.send("desk", "RETRY p3") == "ERR misses_window"
+}

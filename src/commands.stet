@@ -15,6 +15,8 @@ pub fn run_for_dispatcher(
 ) -> Text {
   match command {
     :submit(id, job) => auctions.submit(edit state, setup, now, id, job)
+    :retry(id) => auctions.retry(edit state, setup, now, id)
+    :cancel(id) => auctions.cancel(edit state, now, id)
   }
 
   "OK"

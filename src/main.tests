@@ -187,3 +187,19 @@ test "the server keeps its deadlines by itself, and across a power failure" {
     expect reconnect("desk") == ["PARCEL p1 unassigned", "OK desk"]
   })
 }
+
+test "a parcel goes from submission to delivery, and only a dispatcher can look it up" {
+  with_server(() => {
+    run_auction()
+    expect send("bo", "CONFIRM p1 1")
+      == ["CLOSED p1", "ROUTE 2 mill pickup,p1,mill delivery,p1,park", "OK"]
+    expect send("bo", "COLLECTED p1") == ["ROUTE 3 mill delivery,p1,park", "OK"]
+    expect send("bo", "DELIVERED p1") == ["ROUTE 4 park", "OK"]
+    expect receive("desk")
+      == ["PARCEL p1 assigned bo", "PARCEL p1 collected bo", "PARCEL p1 delivered bo"]
+
+    expect write_bytes("desk", "STATUS p1\n", 1s).bytes() == "OK mill park {morning} delivered bo\n"
+    expect send("desk", "STATUS p2") == ["ERR unknown_parcel"]
+    expect send("ann", "STATUS p1") == ["CLOSED p1", "ERR not_allowed"]
+  })
+}

@@ -7,17 +7,10 @@ import ./routes { Route }
 
 pub fn rejection(reason: Rejection) -> Text { "ERR {reason.name}" }
 
-pub fn parcel(id: ParcelId, status: Status) -> Text {
-  match status {
-    :offered(offer) => "PARCEL {id} offered {offer.courier}"
-    :assigned(courier) | :collected(courier) | :delivered(courier, _) =>
-      "PARCEL {id} {status.word()} {courier}"
-    :bidding(_) | :unassigned => "PARCEL {id} {status.word()}"
-  }
-}
+pub fn parcel(id: ParcelId, status: Status) -> Text { "PARCEL {id} {describe_status(status)}" }
 
 pub fn auction(id: ParcelId, job: Job, deadline: Moment) -> Text {
-  "AUCTION {id} {describe(job)} {deadline}"
+  "AUCTION {id} {describe_job(job)} {deadline}"
 }
 
 pub fn void(id: ParcelId) -> Text { "VOID {id}" }
@@ -25,7 +18,7 @@ pub fn void(id: ParcelId) -> Text { "VOID {id}" }
 pub fn offer(id: ParcelId, job: Job, offered: Offer) -> Text {
   Bid { route_version, cost, placement } = offered.bid
   terms = "{route_version} {cost} {placement.pickup} {placement.delivery}"
-  "OFFER {id} {offered.number} {describe(job)} {terms} {offered.deadline}"
+  "OFFER {id} {offered.number} {describe_job(job)} {terms} {offered.deadline}"
 }
 
 pub fn expired(id: ParcelId, offered: Offer) -> Text { "EXPIRED {id} {offered.number}" }
@@ -46,6 +39,14 @@ pub fn route(current: Route) -> Text {
   line
 }
 
-pub fn describe(job: Job) -> Text {
+pub fn describe_job(job: Job) -> Text {
   "{job.pickup} {job.destination} {job.window.opens} {job.window.closes}"
+}
+
+pub fn describe_status(status: Status) -> Text {
+  match status {
+    :offered(offered) => "{status.word()} {offered.courier}"
+    :assigned(courier) | :collected(courier) | :delivered(courier, _) => "{status.word()} {courier}"
+    :bidding(_) | :unassigned | :canceled(_) => status.word()
+  }
 }

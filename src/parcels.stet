@@ -2,6 +2,8 @@
 import ./bids { Bid }
 import ./names { Name, Place }
 
+const history_time = 30 * 24h  // A parcel is forgotten this long after it's delivered or canceled.
+
 // The parcel is to be delivered between these times, which are both included.
 pub data Window { opens: Moment, closes: Moment } where opens <= closes
 
@@ -18,6 +20,7 @@ pub type Status =
   | assigned(courier: Name)
   | collected(courier: Name)
   | delivered(courier: Name, at: Moment)
+  | canceled(at: Moment)
 
 pub fn Status.word(self) -> Text {
   match self {
@@ -27,6 +30,7 @@ pub fn Status.word(self) -> Text {
     :assigned(_) => "assigned"
     :collected(_) => "collected"
     :delivered(_, _) => "delivered"
+    :canceled(_) => "canceled"
   }
 }
 
@@ -36,7 +40,7 @@ pub data Parcel { job: Job, status: Status, offers_made: Int = 0 }
 pub fn Parcel.owner(self) -> Name? {
   match @status {
     :assigned(courier) | :collected(courier) | :delivered(courier, _) => courier
-    :bidding(_) | :offered(_) | :unassigned => none
+    :bidding(_) | :offered(_) | :unassigned | :canceled(_) => none
   }
 }
 
@@ -55,6 +59,7 @@ pub fn Parcel.due(self) -> Moment? {
   match @status {
     :bidding(deadline) => deadline
     :offered(offer) => offer.deadline
-    :unassigned | :assigned(_) | :collected(_) | :delivered(_, _) => none
+    :delivered(_, at) | :canceled(at) => at + history_time
+    :unassigned | :assigned(_) | :collected(_) => none
   }
 }

@@ -8,7 +8,7 @@ import ./state { State }
 import ./travel { TravelTimes }
 
 // Returns the reply.
-pub fn answer(travel: TravelTimes, query: Query) -> Text {
+pub fn answer(state: State, travel: TravelTimes, role: Role, query: Query) -> Text {
   var reply = "OK"
   match query {
     :places => for place in travel.places() { reply.add(" {place}") }
@@ -17,6 +17,11 @@ pub fn answer(travel: TravelTimes, query: Query) -> Text {
       for to in travel.places() {
         if travel.between(from, to) is some(seconds) { reply.add(" {to}={seconds}") }
       }
+    }
+    :status(id) => {
+      if role is not :dispatcher { fail Rejection.not_allowed }
+      parcel = state.parcel(id)
+      reply.add(" {messages.describe_job(parcel.job)} {messages.describe_status(parcel.status)}")
     }
   }
 

@@ -20,4 +20,6 @@ pub type Rejection =
   | no_offer           // That offer has ended, or was never this courier's.
   | not_yours          // The parcel doesn't belong to this courier.
   | not_collected      // The parcel can't be delivered before it's collected.
+  | has_courier        // It's too late, because the parcel belongs to a courier.
+  | canceled           // The parcel has been canceled.
   | id_in_use          // A different parcel has that id.

@@ -11,7 +11,7 @@ pub data Hello { role: Role, token: Text }
 
 pub type Request = ping | query(Query) | dispatcher(DispatcherCommand) | courier(CourierCommand)
 
-pub type DispatcherCommand = submit(id: ParcelId, job: Job)
+pub type DispatcherCommand = submit(id: ParcelId, job: Job) | retry(ParcelId) | cancel(ParcelId)
 
 pub type CourierCommand =
   | arrive(Place)
@@ -22,7 +22,7 @@ pub type CourierCommand =
   | collect(ParcelId)
   | deliver(ParcelId)
 
-pub type Query = places | times(from: Place)
+pub type Query = places | times(from: Place) | status(ParcelId)
 
 pub fn parse_hello(line: [u8]) -> Hello {
   text = line.utf8() else fail Rejection.sign_in_first
@@ -36,11 +36,14 @@ pub fn parse(line: [u8]) -> Request {
     ["PING"] => :ping
     ["PLACES"] => :query(:places)
     ["TIMES", from] => :query(:times(parse_name(from)))
+    ["STATUS", id] => :query(:status(parse_name(id)))
     ["SUBMIT", id, pickup, destination, opens, closes] => {
       window = parse_window(opens, closes)
       job = Job { pickup: parse_name(pickup), destination: parse_name(destination), window }
       :dispatcher(:submit(parse_name(id), job))
     }
+    ["RETRY", id] => :dispatcher(:retry(parse_name(id)))
+    ["CANCEL", id] => :dispatcher(:cancel(parse_name(id)))
     ["AT", place] => :courier(:arrive(parse_name(place)))
     ["GOING", place] => :courier(:set_off(parse_name(place)))
     ["BID", id, version, cost, pickup, delivery] => :courier(:bid(parse_name(id), Bid {
@@ -59,7 +62,7 @@ pub fn parse(line: [u8]) -> Request {
 
 fn is_command(word: Str) -> Bool {
   word is "PING" | "PLACES" | "TIMES" | "SUBMIT" | "AT" | "GOING" | "BID" | "CONFIRM" | "DECLINE"
-    | "COLLECTED" | "DELIVERED"
+    | "COLLECTED" | "DELIVERED" | "RETRY" | "CANCEL" | "STATUS"
 }
 
 fn parse_name(word: Str) -> Name { Name.of(word) else fail Rejection.bad_arguments }

@@ -89,7 +89,7 @@ fn sign_in(socket: net.Conn, accounts: Accounts, line: [u8]) -> Caller {
 fn respond(setup: Setup, caller: Caller, line: [u8]) -> Text {
   match requests.parse(line) {
     :ping => "OK {Clock.now()}"
-    :query(query) => queries.answer(setup.travel, query)
+    :query(query) => queries.answer(database.state(), setup.travel, caller.role, query)
     :dispatcher(command) => {
       if caller.role is not :dispatcher { fail Rejection.not_allowed }
       save((state, tx) => commands.run_for_dispatcher(edit state, setup, tx.now, command))
