@@ -5,7 +5,7 @@ import ./messages
 import ./names { Name, ParcelId }
 import ./parcels { Job, Offer, Parcel, Status }
 import ./rejection { Rejection }
-import ./routes { Route }
+import ./routes { Route, Stop }
 import ./setup { Setup }
 import ./state { PlacedBid, State }
 import ./winners
@@ -91,6 +91,23 @@ pub fn confirm(
   id: ParcelId,
   number: Int,
 ) -> Confirmation {
+  // A courier who gains a parcel keeps their other stops, and can still meet every window.
+  claim if succeeds and result is :confirmed and (old state).parcels.row(id)?.owner() is none {
+    state.parcels.row(id) is some(won)
+      and won.owner() == courier
+      and (old state).routes.row(courier) is some(was)
+      and state.routes.row(courier) is some(is_now)
+      and is_now.place == was.place
+      and (every stop in was.stops { is_now.stops.has(stop) })
+      and is_now.stops.has(Stop { parcel: id, place: won.job.pickup, task: :pickup })
+      and is_now.stops.has(Stop {
+        parcel: id,
+        place: won.job.destination,
+        task: :delivery(won.job.window),
+      })
+      and routes.keeps_every_window(setup.travel, was.place, max(now, was.free_at), is_now.stops)
+  }
+
   parcel = state.parcel(id)
   if parcel.owner() == courier { return :confirmed }
 
@@ -124,6 +141,8 @@ pub fn decline(
 }
 
 fn withdraw_offer(edit state: State, setup: Setup, now: Moment, id: ParcelId) {
+  claim has_same_jobs_and_owners(state, old state)
+
   parcel = state.parcels.get(id) else panic("a parcel that's on offer is there")
   :offered(offer) = parcel.status else panic("the parcel is on offer")
   state.notices.post(:courier(offer.courier), messages.withdrawn(id, offer))
@@ -146,6 +165,16 @@ pub fn handle_due(edit state: State, setup: Setup, now: Moment, id: ParcelId) {
 
 // Offers the parcel to the best valid bid that hasn't had its turn, or else gives up on it.
 fn offer_to_next(edit state: State, setup: Setup, now: Moment, id: ParcelId, parcel: Parcel) {
+  claim state.parcels.row(id) is some(later) and match later.status {
+    :offered(offer) =>
+      winners.is_cheapest(old state, setup.travel, now, id, parcel.job, offer.courier, offer.bid)
+    :unassigned => winners.has_no_valid_bid(old state, setup.travel, now, id, parcel.job)
+    else => false
+  }
+
+  claim state.parcels.differs_only_at(old state.parcels, id)
+  claim state.parcels.row(id)?.job == parcel.job
+
   winner = winners.choose(state, setup.travel, now, id, parcel.job)
     else return end_auction(edit state, id, parcel, :unassigned)
 
@@ -171,6 +200,9 @@ fn end_auction(edit state: State, id: ParcelId, parcel: Parcel, status: Status) 
 // Every change of a route goes through here, since it voids the bids that were made against the old
 // one, including those that are on offer.
 pub fn change_route(edit state: State, setup: Setup, now: Moment, courier: Name, route: Route) {
+  claim state.routes.row(courier) == route
+  claim has_same_jobs_and_owners(state, old state)
+
   state.routes.put(courier, route)
   state.notices.post(:courier(courier), messages.route(route))
   for key in state.bids.all_with_key(it => it.courier, courier).keys() {
@@ -178,5 +210,16 @@ pub fn change_route(edit state: State, setup: Setup, now: Moment, courier: Name,
     state.notices.post(:courier(courier), messages.void(key.0))
   }
 
-  for (id, _) in state.parcels_offered_to(courier) { withdraw_offer(edit state, setup, now, id) }
+  for (id, _) in state.parcels_offered_to(courier) {
+    invariant has_same_jobs_and_owners(state, old state)
+
+    withdraw_offer(edit state, setup, now, id)
+  }
+}
+
+spec fn has_same_jobs_and_owners(after: State, before: State) -> Bool {
+  every id: ParcelId {
+    after.parcels.row(id)?.job == before.parcels.row(id)?.job
+      and after.parcels.row(id)?.owner() == before.parcels.row(id)?.owner()
+  }
 }

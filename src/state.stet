@@ -40,7 +40,57 @@ pub const database = saved_state.Database<State>.new()
 
 pub State is saved_state.Stored {
   // This runs after every change, and nothing is saved if a rule is broken.
-  fn rules(_before: State, _after: State, edit _tx: saved_state.Tx) {}
+  fn rules(before: State, after: State, edit tx: saved_state.Tx) {
+    now = tx.now
+
+    // Once a parcel has a courier, it stays theirs until it has been delivered and forgotten.
+    owners_stay = after.parcels.all_changes(
+      before.parcels,
+      (_, was, is_now) => match (was, is_now) {
+        (some(earlier), some(later)) => earlier.owner() is none or later.owner() == earlier.owner()
+        (some(earlier), none) => earlier.status is :delivered(_, _) | :canceled(_)
+        (none, _) => true
+      },
+    )
+    kept_owners = tx.keeps_rule("a parcel never changes hands, or vanishes unfinished", owners_stay)
+    proved require kept_owners
+
+    offers_are_honored = after.parcels.all_changes(before.parcels, (_, was, is_now) => {
+      owner = is_now?.owner() else return true
+      earlier = was else return false
+      if earlier.owner() is not none { return true }
+      earlier.status is :offered(offer)
+        and offer.courier == owner
+        and now < offer.deadline
+        and before.routes.get(owner)?.version == offer.bid.route_version
+    })
+
+    kept_offers =
+      tx.keeps_rule("only an open offer on a current route is taken", offers_are_honored)
+    proved require kept_offers
+
+    jobs_stay = after.parcels.all_changes(before.parcels, (_, was, is_now) => {
+      was is none or is_now is none or was?.job == is_now?.job
+    })
+
+    kept_jobs = tx.keeps_rule("a parcel's places and window never change", jobs_stay)
+    proved require kept_jobs
+
+    versions_rise = after.routes.all_changes(before.routes, (_, was, is_now) => {
+      earlier = was else return true
+      is_now is some(later) and later.version > earlier.version
+    })
+
+    kept_versions = tx.keeps_rule("a route that changes gets a new version", versions_rise)
+    proved require kept_versions
+
+    stops_are_owned = after.routes.all_changes(before.routes, (courier, _, is_now) => {
+      route = is_now else return true
+      route.stops.all(stop => after.parcels.get(stop.parcel)?.owner() == courier)
+    })
+
+    tx.guard_rule("a route only has its own courier's parcels", stops_are_owned)
+  }
 }
 
 pub fn State.parcel(self, id: ParcelId) -> Parcel {

@@ -9,16 +9,9 @@ pub data Winner { courier: Name, bid: Bid }
 
 // Returns the cheapest bid that's valid now. A tie goes to the earlier bid, and then by name.
 pub fn choose(state: State, travel: TravelTimes, now: Moment, id: ParcelId, job: Job) -> Winner? {
-  claim if result is some(winner) {
-    valid_cost(state, travel, now, id, job, winner.courier) == winner.bid.cost
-      and state.bids.row((id, winner.courier))?.bid == winner.bid
-  }
-
-  // No valid bid is passed over for a dearer one, or for none at all.
-  claim every courier: Name {
-    if valid_cost(state, travel, now, id, job, courier) is some(cost) {
-      result is some(winner) and winner.bid.cost <= cost
-    }
+  claim match result {
+    some(winner) => is_cheapest(state, travel, now, id, job, winner.courier, winner.bid)
+    none => has_no_valid_bid(state, travel, now, id, job)
   }
 
   ranked = ranked_bids(state, id)
@@ -48,6 +41,35 @@ fn ranked_bids(state: State, id: ParcelId) -> List<((ParcelId, Name), PlacedBid)
   var ranked = state.bids.all().under(id).to_list()
   ranked.sort_by(((_, placed)) => (placed.bid.cost, placed.placed_at))
   ranked
+}
+
+// ## What the claims mean
+
+// This is the winner's own bid, it's valid, and no valid bid is cheaper.
+pub spec fn is_cheapest(
+  state: State,
+  travel: TravelTimes,
+  now: Moment,
+  id: ParcelId,
+  job: Job,
+  winner: Name,
+  bid: Bid,
+) -> Bool {
+  state.bids.row((id, winner))?.bid == bid
+    and valid_cost(state, travel, now, id, job, winner) == bid.cost
+    and every courier: Name {
+      if valid_cost(state, travel, now, id, job, courier) is some(cost) { bid.cost <= cost }
+    }
+}
+
+pub spec fn has_no_valid_bid(
+  state: State,
+  travel: TravelTimes,
+  now: Moment,
+  id: ParcelId,
+  job: Job,
+) -> Bool {
+  every courier: Name { valid_cost(state, travel, now, id, job, courier) is none }
 }
 
 // The cost of the courier's bid on the parcel, if they have one and it's valid.
