@@ -82,7 +82,7 @@ fn lengthen(line: Str) -> Text {
   line.words().map(word => if word.has(':') { "2027-03-01T{word}Z" } else { copy word }).join(" ")
 }
 
-fn shorten(line: Str) -> Text { line.replace("2027-03-01T", "").replace(".000Z", "") }
+pub fn shorten(line: Str) -> Text { line.replace("2027-03-01T", "").replace(".000Z", "") }
 
 fn next_due(state: State) -> (Text, Moment)? {
   deadlines =
