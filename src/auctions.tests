@@ -44,6 +44,8 @@ test reply_to_ann {
   "BID p1 1 600 0 1"                  => "ERR bad_placement"
   "BID p1 1 600 1 0"                  => "ERR bad_arguments"
   "BID p1 1 600 -1 0"                 => "ERR bad_arguments"
+  "BID p1 1 six 0 0"                  => "ERR bad_arguments"
+  "BID p,1 1 600 0 0"                 => "ERR bad_arguments"
   "BID p1 1 600 0"                    => "ERR bad_arguments"
 }
 
@@ -57,6 +59,12 @@ test "a courier who is on the road is timed from when they're due" {
   var firm = with_auction(closes: "09:09:59")
   firm.play(["ann: GOING mill"])
   expect firm.send("ann", "BID p1 2 300 0 0") == "ERR misses_window"
+}
+
+test "a leg that the operator gave no time for can't be bid on or driven" {
+  var firm = with_auction()
+  firm.setup.travel = travel.parse("from,to,seconds\nmill,park,300\ndepot,quay,900\n")
+  expect firm.send("ann", each("BID p1 1 300 0 0", "GOING mill")) == "ERR no_travel_time"
 }
 
 test "bidding ends at its deadline" {

@@ -1,5 +1,6 @@
 // These tests run the real main on a simulated network, disk and clock, which starts just after
 // 09:00 on 2027-03-01.
+import tasks
 import time
 import server/scenarios { checkpoint, power_loss, send_sigterm, start, write_bytes }
 import ./fixtures { travel_csv }
@@ -202,4 +203,111 @@ test "a parcel goes from submission to delivery, and only a dispatcher can look 
     expect send("desk", "STATUS p2") == ["ERR unknown_parcel"]
     expect send("ann", "STATUS p1") == ["CLOSED p1", "ERR not_allowed"]
   })
+}
+
+// ## Races and failures
+
+// The couriers who have p1 on their route, as new connections see it.
+fn carriers_of_p1() -> List<Str> {
+  ["ann", "bo"].filter(name => reconnect(name).any(line => line.contains("delivery,p1")))
+}
+
+test "when confirmations race a deadline, at most one succeeds, and that courier has the parcel" {
+  with_server(() => {
+    run_auction()
+    delay = each(14_000ms, 14_500ms, 14_700ms, 14_800ms, 15_000ms)
+    (from_bo, from_ann) = simulate(only: [], () => {
+      scenarios.wait(delay)
+      tasks.all(() => send("bo", "CONFIRM p1 1"), () => send("ann", "CONFIRM p1 2"))
+    })
+
+    winners =
+      ["ann", "bo"].filter(name => (if name == "bo" { from_bo } else { from_ann }).has("OK"))
+    expect winners.size <= 1 and carriers_of_p1() == winners
+    if delay == 14_000ms { expect winners == ["bo"] }
+    if delay == 15_000ms { expect winners == ["ann"] }
+  })
+}
+
+test "when a confirmation races a cancellation, exactly one succeeds" {
+  with_server(() => {
+    run_auction()
+    (from_bo, from_desk) = simulate(only: [], () => {
+      tasks.all(() => send("bo", "CONFIRM p1 1"), () => send("desk", "CANCEL p1"))
+    })
+
+    expect from_bo.has("OK") != from_desk.has("OK")
+    expect carriers_of_p1().has("bo") == from_bo.has("OK")
+  })
+}
+
+test "whatever fails, a confirmation happens whole or not at all, and is kept once it's announced" {
+  with_server(() => {
+    run_auction()
+    received = simulate(() => send("bo", "CONFIRM p1 1"))
+
+    carriers = carriers_of_p1()
+    expect carriers.is_empty() or carriers == ["bo"]
+    expect reconnect("desk").has("PARCEL p1 assigned bo") == (carriers == ["bo"])
+    if received.has("OK") or received.has("CLOSED p1") { expect carriers == ["bo"] }
+  })
+}
+
+test "whatever fails as an offer expires, the dispatcher hears how the auction ended" {
+  with_server(() => {
+    run_auction()
+    scenarios.wait(14s)
+    simulate(() => scenarios.wait(2s))
+    scenarios.wait(2m)
+    expect reconnect("desk") == ["PARCEL p1 unassigned", "OK desk"]
+  })
+}
+
+test "a change that can't be saved is announced to nobody, and can be sent again" {
+  with_server(() => {
+    run_auction()
+    scenarios.set_disk_fault(:full)
+    expect send("bo", "CONFIRM p1 1") == ["ERR try_again"]
+    expect receive("desk").is_empty()
+
+    scenarios.set_disk_fault(:ok)
+    expect send("bo", "CONFIRM p1 1").last() == "OK"
+    expect receive("desk") == ["PARCEL p1 assigned bo"]
+  })
+}
+
+test "an offer that has passed on stays closed when the clock is set back" {
+  with_server(() => {
+    run_auction()
+    scenarios.wait(15s)
+    scenarios.move_clock(-1h)
+    expect send("bo", "CONFIRM p1 1") == ["EXPIRED p1 1", "ERR no_offer"]
+  })
+}
+
+test "a line that's too long closes the connection" {
+  with_server(() => {
+    _ = sign_in("ann")
+    expect send("ann", "AT {"x".repeat(1_024)}") == ["BYE line_too_long"]
+  })
+}
+
+test "the server doesn't start with a shared token, a bad name or a wait of 0s" {
+  (couriers, flag) = each(
+    ("ann:token-that-is-for-desk", ""),
+    ("ann b:token-that-is-for-ann", ""),
+    ("ann:token-that-is-for-ann", " --confirm-time 0s"),
+  )
+  settings: List<Str> = ["COURIERS={couriers}", tokens[1]]
+  scenarios.run(
+    main,
+    autostart: false,
+    settings: settings,
+    files: [("travel.csv", travel_csv)],
+    () => {
+      since = checkpoint()
+      _ = scenarios.run_command(flags.join(" ") + flag)
+      expect since.exit_codes() == [2]
+    },
+  )
 }
