@@ -311,3 +311,27 @@ test "the server doesn't start with a shared token, a bad name or a wait of 0s" 
     },
   )
 }
+
+test "a connection that stops reading holds nobody up, and is dropped once it has missed a notice" {
+  set_time_limit(120s)
+  with_server(() => {
+    _ = sign_in("ann")
+    _ = send("tablet", "HELLO courier token-that-is-for-ann")
+    for _ in 0..26 {
+      replies = write_bytes("ann", "AT mill\nAT park\n".repeat(250), 5s).bytes().utf8_lossy()
+      expect replies.count("OK\n") == 500
+    }
+
+    backlog = write_bytes("tablet", "", 1s)
+    expect backlog.bytes().ends_with("\nBYE too_slow\n") and backlog.is_closed()
+    expect reconnect("ann") == ["ROUTE 13000 park", "OK ann"]
+  })
+}
+
+test "a notice doesn't wait for the requests that are queued on its connection" {
+  with_server(() => {
+    _ = sign_in("ann")
+    scenarios.set_disk_fault(:slow(500ms))
+    expect send("ann", "AT mill\nAT park\nAT quay\nAT depot").first() == "ROUTE 1 mill"
+  })
+}

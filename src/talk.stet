@@ -77,8 +77,12 @@ fn send_news(edit connection: listener.Connection, edit reader: Reader) {
   send_lines(edit connection, lines)
 }
 
+// The listener holds output back while more requests are waiting, but an offer can't wait for
+// those.
 fn send_lines(edit connection: listener.Connection, lines: [Text]) {
-  if not lines.is_empty() { connection.send("{lines.join("\n")}\n") }
+  if lines.is_empty() { return }
+  connection.send("{lines.join("\n")}\n")
+  connection.flush()
 }
 
 fn sign_in(socket: net.Conn, accounts: Accounts, line: [u8]) -> Caller {
