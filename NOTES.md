@@ -13,3 +13,20 @@
 5. No parcel is left hanging. If its courier doesn't confirm in time, it passes to the next valid bid, and if there's none, the dispatcher is told.
 6. What the server has acknowledged survives a lost connection, a crash or a power failure.
 7. Nobody can act as another courier, or as a dispatcher.
+
+## Other rules
+- An auction takes bids for its whole time, even if everyone has bid, and takes none once its offers have begun.
+- Between bids of equal cost, the earlier wins, and then the courier whose name sorts first. A new bid replaces that courier's last one, but an identical one keeps its place.
+- A bid is checked when it arrives, when its turn comes and when it's confirmed. One with the wrong cost is refused, not corrected.
+- A bid gets one offer. A courier who declines it, lets it expire or changes route is out until the dispatcher retries.
+- A courier may have several offers at once. Confirming one changes their route, so the others pass on.
+- A window includes both of its ends, but a bid or a confirmation at exactly its deadline is late.
+- A courier who would reach a delivery early is taken to wait for its window. A pickup has no window.
+- A courier is taken to be where they last reported, so a device has to send `GOING` when it leaves. `AT` or `GOING` for the place that the route already starts from changes nothing, unless it's an early arrival.
+- A courier who can no longer keep an existing promise can't win anything until that stop is finished.
+- A pickup or a delivery is recorded even if it's late, early or out of turn, as long as the pickup comes first.
+- A parcel whose window is over can't be submitted or retried.
+- A delivered or canceled parcel is forgotten after 30 days, and its id can then be used again. An unassigned one stays until it's retried or canceled.
+- Deadlines go by the wall clock, and run on while the server is down.
+- Every dispatcher sees and manages every parcel. One person may have several connections, which all get their notices.
+- A connection is closed after a failed `HELLO`, a line that isn't a command or is too long, 30 s of silence before signing in, or once it has missed a notice by not reading. A signed-in client may stay silent.

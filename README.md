@@ -1,2 +1,84 @@
 # Parcel dispatch
-A TCP server that auctions parcel pickups to couriers. SPEC.md says what it's for.
+A TCP server that auctions parcel pickups to couriers. A dispatcher submits a parcel, each courier's device bids the extra travel time that it would take, and the cheapest workable bid gets a short time to confirm. Otherwise the job passes to the next valid bid, and if there's none, the dispatcher is told. Parcels, bids, offers and routes are saved, so a restart carries on from where it was.
+
+## Running it
+    stet build
+    export COURIERS=ann:a-long-random-token-for-ann,bo:a-long-random-token-for-bo
+    export DISPATCHERS=desk:a-long-random-token-for-desk
+    tmp/main --listen 127.0.0.1:7000 --travel sample/travel.csv --bid-time 30s
+
+- `--travel` is a CSV file with the columns `from`, `to` and `seconds`. A row also covers the way back, unless that has its own row. A pair with no row can't be driven directly. The file is read at startup.
+- `--bid-time` (10s) and `--confirm-time` (15s) are the two deadlines, and `--data` (data) is where the state is saved.
+- The connection isn't encrypted, so outside one machine, put it behind a VPN or a TLS proxy.
+
+Here is one parcel, with a connection for each person. `>` marks what they send. The times that the server sends are shortened.
+
+    bo    > HELLO courier a-long-random-token-for-bo
+            OK bo
+          > AT depot
+            ROUTE 1 depot 09:00:00
+            OK
+    desk  > HELLO dispatcher a-long-random-token-for-desk
+            OK desk
+          > SUBMIT p1 mill park 2027-01-01T09:00:00Z 2037-01-01T12:00:00Z
+            PARCEL p1 bidding
+            OK
+    bo      AUCTION p1 mill park 09:00:00 12:00:00 09:00:35
+          > BID p1 1 600 0 0
+            OK
+            OFFER p1 1 mill park 09:00:00 12:00:00 1 600 0 0 09:00:50
+          > CONFIRM p1 1
+            CLOSED p1
+            ROUTE 2 depot 09:00:00 pickup,p1,mill delivery,p1,park,09:00:00,12:00:00
+            OK
+    desk    PARCEL p1 offered bo
+            PARCEL p1 assigned bo
+
+test/fleet.py has a small device that works out its own bids.
+
+## The protocol
+Each message is a line of words. A request has up to 1,024 bytes. Times are RFC 3339, and costs are in seconds. Ids, places and names have 1 to 64 letters, digits, `-`, `_` and `.`.
+
+Each request gets one reply, in order, which is `OK …` or `ERR reason` (src/rejection.stet explains each reason). Any other line is a notice. The notices that a request causes come before its reply.
+
+| From | Request | Meaning |
+|-|-|-|
+| anyone | `HELLO courier\|dispatcher token` | Signs in. It has to be the first line. |
+| anyone | `PING` | Returns the server's time, which deadlines go by. |
+| anyone | `PLACES`, `TIMES place` | Return the places, and `place=seconds` for each one that can be reached from this one. |
+| dispatcher | `SUBMIT id pickup destination opens closes` | Auctions a parcel, to be delivered inside that window. |
+| dispatcher | `RETRY id` | Auctions an unassigned parcel again. |
+| dispatcher | `CANCEL id` | Cancels a parcel that nobody has confirmed. |
+| dispatcher | `STATUS id` | Returns `pickup destination opens closes status [courier]`. |
+| courier | `AT place` | "I'm here now." It's needed before a first bid. |
+| courier | `GOING place` | "I'm leaving for there." The route then starts from that place, at the time that they're due. |
+| courier | `BID id version cost i j` | Bids against that version of the route. The pickup goes after `i` of its present stops, and the delivery after `j`, where `i` ≤ `j`. The cost is the new route's driving time less the old one's. |
+| courier | `CONFIRM id offer`, `DECLINE id offer` | Answer an offer, by its number. |
+| courier | `COLLECTED id`, `DELIVERED id` | Finish a stop, which puts the courier there. |
+
+| To | Notice | Meaning |
+|-|-|-|
+| couriers | `AUCTION id pickup destination opens closes deadline` | Bid before the deadline. |
+| couriers | `CLOSED id` | The auction is over, and its bids are gone. |
+| a courier | `ROUTE version place time stop…` | Their whole route, which starts from that place, no earlier than that time. A stop is `pickup,id,place` or `delivery,id,place,opens,closes`. |
+| a courier | `VOID id` | Their bid is void, since their route changed. They can bid again until the auction's deadline. |
+| a courier | `OFFER id offer pickup destination opens closes version cost i j deadline` | Confirm before the deadline. |
+| a courier | `EXPIRED id offer`, `WITHDRAWN id offer` | The offer ran out of time, or ended for another reason. |
+| dispatchers | `PARCEL id status [courier]` | It's `bidding`, `offered`, `unassigned` (nobody qualified), `assigned`, `collected`, `delivered` or `canceled`. |
+| anyone | `BYE reason` | The server is closing the connection. |
+
+**Reconnecting.** Bids and offers outlast a connection. After `HELLO`, and before its `OK`, a courier is sent their route, their open offers and the auctions that are taking bids, and a dispatcher is sent each unfinished parcel. After `ERR try_again` or a lost reply, a request may or may not have been saved, and it's safe to send again. A parcel is a courier's only once it's in their `ROUTE`.
+
+## What's proved
+- Once a parcel belongs to a courier, no request or deadline gives it to another, changes its window, or removes it before it's delivered.
+- A parcel only comes to belong to the courier who has its offer, before the offer's deadline, and while their route has the version that they bid against. Every change of a route raises its version.
+- A bid is valid exactly when it's against the current version, its stops fit the route, its cost is the true one, and every delivery on the new route is inside its window.
+- Each offer goes to a valid bid, and no valid bid that's waiting is cheaper. An auction ends as unassigned only if no waiting bid is valid.
+- A confirmation adds both of the parcel's stops, keeps the courier's others, and leaves every window reachable.
+
+"True" and "reachable" go by the loaded travel times and the courier's last report. The proofs take the store's word for its tables.
+
+That a route only has its own courier's parcels is checked on every change of a route. The rest is only tested: reading the travel times, parsing, signing in, the order of stops, ties, that bids are kept until their turn, that deadlines fire, that notices arrive, and that acknowledged changes survive a crash. The tests include a plain model of the auction, and simulated races and disk faults.
+
+## Size
+Up to 1,000 auctions can run at once, and a route has up to 100 stops. On one core, with 1,000 couriers and 1,000 places, announcing a parcel took about 12 ms, and the server took about 30,000 bids a second. With a million bids waiting, it used under 200 MB, and its slowest confirmation took 0.2 s.
