@@ -91,20 +91,17 @@ pub fn confirm(
   id: ParcelId,
   number: Int,
 ) -> Confirmation {
-  // A courier who gains a parcel keeps their other stops, and can still meet every window.
+  // A courier who gains a parcel has its stops added where they bid, and can still meet every
+  // window.
   claim if succeeds and result is :confirmed and (old state).parcels.row(id)?.owner() is none {
     state.parcels.row(id) is some(won)
       and won.owner() == courier
+      and (old state).parcels.row(id)?.status is some(:offered(offer))
       and (old state).routes.row(courier) is some(was)
       and state.routes.row(courier) is some(is_now)
       and is_now.place == was.place
-      and (every stop in was.stops { is_now.stops.has(stop) })
-      and is_now.stops.has(Stop { parcel: id, place: won.job.pickup, task: :pickup })
-      and is_now.stops.has(Stop {
-        parcel: id,
-        place: won.job.destination,
-        task: :delivery(won.job.window),
-      })
+      and is_now.free_at == was.free_at
+      and routes.is_insertion(is_now.stops, was.stops, id, won.job, offer.bid.placement)
       and routes.keeps_every_window(setup.travel, was.place, max(now, was.free_at), is_now.stops)
   }
 

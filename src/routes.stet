@@ -21,6 +21,7 @@ pub data Placement { pickup: Size, delivery: Size } where pickup <= delivery
 // Returns the route's stops with the job's two among them.
 pub fn Route.stops_with(self, id: ParcelId, job: Job, placement: Placement) -> List<Stop> {
   require placement.delivery <= @stops.size
+  claim is_insertion(result, @stops, id, job, placement)
 
   @stops[..placement.pickup]
     + [Stop { parcel: id, place: job.pickup, task: :pickup }]
@@ -66,6 +67,29 @@ pub fn is_on_time(travel: TravelTimes, start: Place, sets_off: Moment, stops: [S
 }
 
 // ## What the claims mean
+
+// `after` has the job's pickup and then its delivery, where the placement says, and taking those
+// two out leaves exactly `before`.
+pub spec fn is_insertion(
+  after: [Stop],
+  before: [Stop],
+  id: ParcelId,
+  job: Job,
+  placement: Placement,
+) -> Bool {
+  placement.pickup < placement.delivery + 1 < after.size
+    and after[placement.pickup] == pickup_stop(id, job)
+    and after[placement.delivery + 1] == delivery_stop(id, job)
+    and after.without(placement.delivery + 1).without(placement.pickup) == before
+}
+
+pub spec fn pickup_stop(id: ParcelId, job: Job) -> Stop {
+  Stop { parcel: id, place: job.pickup, task: :pickup }
+}
+
+pub spec fn delivery_stop(id: ParcelId, job: Job) -> Stop {
+  Stop { parcel: id, place: job.destination, task: :delivery(job.window) }
+}
 
 // The travel time of the leg that ends at stop `i`.
 spec fn leg(travel: TravelTimes, start: Place, stops: [Stop], i: Int) -> Int? {
