@@ -105,6 +105,8 @@ pub fn confirm(
       and routes.keeps_every_window(setup.travel, was.place, max(now, was.free_at), is_now.stops)
   }
 
+  claim if succeeds and (old state).routes_match_parcels() { state.routes_match_parcels() }
+
   parcel = state.parcel(id)
   if parcel.owner() == courier { return :confirmed }
 
@@ -198,6 +200,7 @@ fn end_auction(edit state: State, id: ParcelId, parcel: Parcel, status: Status) 
 // one, including those that are on offer.
 pub fn change_route(edit state: State, setup: Setup, now: Moment, courier: Name, route: Route) {
   claim state.routes.row(courier) == route
+  claim state.routes.differs_only_at(old state.routes, courier)
   claim has_same_jobs_and_owners(state, old state)
 
   state.routes.put(courier, route)
@@ -218,5 +221,8 @@ spec fn has_same_jobs_and_owners(after: State, before: State) -> Bool {
   every id: ParcelId {
     after.parcels.row(id)?.job == before.parcels.row(id)?.job
       and after.parcels.row(id)?.owner() == before.parcels.row(id)?.owner()
+      and if before.parcels.row(id)?.owner() is not none {
+        after.parcels.row(id) == before.parcels.row(id)
+      }
   }
 }

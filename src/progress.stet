@@ -9,6 +9,8 @@ import ./state { State }
 
 // The courier is at this place now. Their first such report starts their route.
 pub fn arrive(edit state: State, setup: Setup, now: Moment, courier: Name, place: Place) {
+  claim if succeeds and (old state).routes_match_parcels() { state.routes_match_parcels() }
+
   if not setup.travel.has(place) { fail Rejection.unknown_place }
   moved = match state.routes.get(courier) {
     none => Route { version: 1, place, free_at: now, stops: [] }
@@ -22,6 +24,8 @@ pub fn arrive(edit state: State, setup: Setup, now: Moment, courier: Name, place
 // The courier is leaving for this place. Nobody knows where they are on the way, so their route
 // starts from there, at the time that they're due.
 pub fn set_off(edit state: State, setup: Setup, now: Moment, courier: Name, place: Place) {
+  claim if succeeds and (old state).routes_match_parcels() { state.routes_match_parcels() }
+
   route = state.route(courier)
   if not setup.travel.has(place) { fail Rejection.unknown_place }
   if route.place == place { return }
@@ -33,6 +37,8 @@ pub fn set_off(edit state: State, setup: Setup, now: Moment, courier: Name, plac
 }
 
 pub fn collect(edit state: State, setup: Setup, now: Moment, courier: Name, id: ParcelId) {
+  claim if succeeds and (old state).routes_match_parcels() { state.routes_match_parcels() }
+
   parcel = own_parcel(state, courier, id)
   if parcel.status is not :assigned(_) { return }
   state.set_parcel(id, Parcel { ..parcel, status: :collected(courier) })
@@ -40,6 +46,8 @@ pub fn collect(edit state: State, setup: Setup, now: Moment, courier: Name, id: 
 }
 
 pub fn deliver(edit state: State, setup: Setup, now: Moment, courier: Name, id: ParcelId) {
+  claim if succeeds and (old state).routes_match_parcels() { state.routes_match_parcels() }
+
   parcel = own_parcel(state, courier, id)
   if parcel.status is :delivered(_, _) { return }
   if parcel.status is not :collected(_) { fail Rejection.not_collected }
@@ -58,8 +66,7 @@ fn own_parcel(state: State, courier: Name, id: ParcelId) -> Parcel {
 fn finish_stop(edit state: State, setup: Setup, now: Moment, courier: Name, id: ParcelId) {
   route = state.route(courier)
   var stops = copy route.stops
-  index = stops.find_where(stop => stop.parcel == id) else panic("an owner's route has the stop")
-  place = stops.remove(index).place
+  place = routes.remove_next_stop(edit stops, id).place
   moved = Route { version: route.version + 1, place, free_at: now, stops }
   auctions.change_route(edit state, setup, now, courier, moved)
 }

@@ -22,12 +22,31 @@ pub data Placement { pickup: Size, delivery: Size } where pickup <= delivery
 pub fn Route.stops_with(self, id: ParcelId, job: Job, placement: Placement) -> List<Stop> {
   require placement.delivery <= @stops.size
   claim is_insertion(result, @stops, id, job, placement)
+  claim every other: ParcelId {
+    if other != id { stops_for(result, other) == stops_for(@stops, other) }
+  }
+
+  claim if stops_for(@stops, id) == [] {
+    stops_for(result, id) == [pickup_stop(id, job), delivery_stop(id, job)]
+  }
 
   @stops[..placement.pickup]
     + [Stop { parcel: id, place: job.pickup, task: :pickup }]
     + @stops[placement.pickup..placement.delivery]
     + [Stop { parcel: id, place: job.destination, task: :delivery(job.window) }]
     + @stops[placement.delivery..]
+}
+
+// Takes a parcel's next stop off a list, and returns it.
+pub fn remove_next_stop(edit stops: List<Stop>, id: ParcelId) -> Stop {
+  claim any i in 0..(old stops).size { stops == (old stops).without(i) }
+  claim stops_for(old stops, id) == [result] + stops_for(stops, id)
+  claim every other: ParcelId {
+    if other != id { stops_for(stops, other) == stops_for(old stops, other) }
+  }
+
+  index = stops.find_where(stop => stop.parcel == id) else panic("an owner's route has the stop")
+  stops.remove(index)
 }
 
 // The time on the road, without any waiting. It's none if one of the legs has no travel time.
@@ -81,6 +100,10 @@ pub spec fn is_insertion(
     and after[placement.pickup] == pickup_stop(id, job)
     and after[placement.delivery + 1] == delivery_stop(id, job)
     and after.without(placement.delivery + 1).without(placement.pickup) == before
+}
+
+pub spec fn stops_for(stops: [Stop], id: ParcelId) -> [Stop] {
+  stops.filter(stop => stop.parcel == id)
 }
 
 pub spec fn pickup_stop(id: ParcelId, job: Job) -> Stop {

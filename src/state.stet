@@ -7,7 +7,7 @@ import ./names { Name, ParcelId }
 import ./notices { Notices }
 import ./parcels { Parcel }
 import ./rejection { Rejection }
-import ./routes { Route }
+import ./routes { Route, Stop }
 
 pub data PlacedBid { bid: Bid, placed_at: Moment }
 
@@ -90,6 +90,36 @@ pub State is saved_state.Stored {
     })
 
     tx.guard_rule("a route only has its own courier's parcels", stops_are_owned)
+
+    if not tx.skips_proof {
+      proved require if before.routes_match_parcels() { after.routes_match_parcels() }
+    }
+  }
+}
+
+// Each route has just the stops that its courier still has to make: once each, with the parcel's
+// own places and window, and with a pickup before its delivery. So a check of a route's windows
+// sees every promise.
+pub spec fn State.routes_match_parcels(self) -> Bool {
+  every courier: Name {
+    every id: ParcelId { @stops_planned(courier, id) == @stops_owed(courier, id) }
+  }
+}
+
+pub proof fn new_routes_match_parcels() { claim State {}.routes_match_parcels() }
+
+pub spec fn State.stops_planned(self, courier: Name, id: ParcelId) -> [Stop] {
+  route = @routes.row(courier) else return []
+  routes.stops_for(route.stops, id)
+}
+
+pub spec fn State.stops_owed(self, courier: Name, id: ParcelId) -> [Stop] {
+  parcel = @parcels.row(id) else return []
+  if parcel.owner() != courier { return [] }
+  match parcel.status {
+    :assigned(_) => [routes.pickup_stop(id, parcel.job), routes.delivery_stop(id, parcel.job)]
+    :collected(_) => [routes.delivery_stop(id, parcel.job)]
+    else => []
   }
 }
 
