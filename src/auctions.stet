@@ -4,10 +4,12 @@ import ./bids { Bid }
 import ./messages
 import ./names { Name, ParcelId }
 import ./parcels { Job, Offer, Parcel, Status }
+import ./promises { is_left_alone, is_passed_on }
 import ./rejection { Rejection }
 import ./routes { Route, Stop }
 import ./setup { Setup }
 import ./state { PlacedBid, State }
+import ./travel { TravelTimes }
 import ./winners
 
 const max_auctions = 1_000
@@ -91,22 +93,6 @@ pub fn confirm(
   id: ParcelId,
   number: Int,
 ) -> Confirmation {
-  // A courier who gains a parcel has its stops added where they bid, and can still meet every
-  // window.
-  claim if succeeds and result is :confirmed and (old state).parcels.row(id)?.owner() is none {
-    state.parcels.row(id) is some(won)
-      and won.owner() == courier
-      and (old state).parcels.row(id)?.status is some(:offered(offer))
-      and (old state).routes.row(courier) is some(was)
-      and state.routes.row(courier) is some(is_now)
-      and is_now.place == was.place
-      and is_now.free_at == was.free_at
-      and routes.is_insertion(is_now.stops, was.stops, id, won.job, offer.bid.placement)
-      and routes.keeps_every_window(setup.travel, was.place, max(now, was.free_at), is_now.stops)
-  }
-
-  claim if succeeds and (old state).routes_match_parcels() { state.routes_match_parcels() }
-
   parcel = state.parcel(id)
   if parcel.owner() == courier { return :confirmed }
 
@@ -140,7 +126,9 @@ pub fn decline(
 }
 
 fn withdraw_offer(edit state: State, setup: Setup, now: Moment, id: ParcelId) {
-  claim has_same_jobs_and_owners(state, old state)
+  claim touches_only(old state, state, id)
+  claim is_passed_on(old state, state, setup.travel, now, id)
+  claim (old state).parcels.row(id)?.status is some(:offered(_))
 
   parcel = state.parcels.get(id) else panic("a parcel that's on offer is there")
   :offered(offer) = parcel.status else panic("the parcel is on offer")
@@ -164,15 +152,9 @@ pub fn handle_due(edit state: State, setup: Setup, now: Moment, id: ParcelId) {
 
 // Offers the parcel to the best valid bid that hasn't had its turn, or else gives up on it.
 fn offer_to_next(edit state: State, setup: Setup, now: Moment, id: ParcelId, parcel: Parcel) {
-  claim state.parcels.row(id) is some(later) and match later.status {
-    :offered(offer) =>
-      winners.is_cheapest(old state, setup.travel, now, id, parcel.job, offer.courier, offer.bid)
-    :unassigned => winners.has_no_valid_bid(old state, setup.travel, now, id, parcel.job)
-    else => false
-  }
-
-  claim state.parcels.differs_only_at(old state.parcels, id)
-  claim state.parcels.row(id)?.job == parcel.job
+  proved require state.parcels.row(id) == parcel
+  claim touches_only(old state, state, id)
+  claim is_passed_on(old state, state, setup.travel, now, id)
 
   winner = winners.choose(state, setup.travel, now, id, parcel.job)
     else return end_auction(edit state, id, parcel, :unassigned)
@@ -191,7 +173,11 @@ fn offer_to_next(edit state: State, setup: Setup, now: Moment, id: ParcelId, par
 }
 
 fn end_auction(edit state: State, id: ParcelId, parcel: Parcel, status: Status) {
-  for key in state.bids.all().under(id).keys() { state.bids.remove(key) }
+  claim touches_only(old state, state, id)
+  claim state.parcels.row(id) == Parcel { ..parcel, status }
+  claim every courier: Name { state.bids.row((id, courier)) is none }
+
+  remove_bids(edit state, state.bids.all().under(id).keys())
   state.set_parcel(id, Parcel { ..parcel, status })
   state.notices.post(:everyone(:courier), messages.closed(id))
 }
@@ -199,30 +185,88 @@ fn end_auction(edit state: State, id: ParcelId, parcel: Parcel, status: Status) 
 // Every change of a route goes through here, since it voids the bids that were made against the old
 // one, including those that are on offer.
 pub fn change_route(edit state: State, setup: Setup, now: Moment, courier: Name, route: Route) {
+  proved require state.routes.row(courier) != route
   claim state.routes.row(courier) == route
   claim state.routes.differs_only_at(old state.routes, courier)
-  claim has_same_jobs_and_owners(state, old state)
+  claim has_lost_offers(old state, state, setup.travel, now, courier)
 
   state.routes.put(courier, route)
   state.notices.post(:courier(courier), messages.route(route))
-  for key in state.bids.all_with_key(it => it.courier, courier).keys() {
-    state.bids.remove(key)
-    state.notices.post(:courier(courier), messages.void(key.0))
+  void_bids(edit state, courier)
+  withdraw_offers(edit state, setup, now, courier)
+}
+
+fn void_bids(edit state: State, courier: Name) {
+  claim identical(state.parcels, old state.parcels) and identical(state.routes, old state.routes)
+  claim every id: ParcelId {
+    every other: Name {
+      state.bids.row((id, other))
+        == if other == courier { none } else { (old state).bids.row((id, other)) }
+    }
   }
 
-  for (id, _) in state.parcels_offered_to(courier) {
-    invariant has_same_jobs_and_owners(state, old state)
+  keys = state.bids.all_with_key(it => it.courier, courier).keys()
+  remove_bids(edit state, keys)
+  for (id, _) in keys { state.notices.post(:courier(courier), messages.void(id)) }
+}
+
+fn remove_bids(edit state: State, keys: [(ParcelId, Name)]) {
+  claim identical(state.parcels, old state.parcels) and identical(state.routes, old state.routes)
+  claim every key: (ParcelId, Name) {
+    state.bids.row(key) == if keys.has(key) { none } else { (old state).bids.row(key) }
+  }
+
+  for done, key in keys {
+    invariant every other: (ParcelId, Name) {
+      state.bids.row(other)
+        == if keys[..done].has(other) { none } else { (old state).bids.row(other) }
+    }
+
+    state.bids.remove(key)
+  }
+}
+
+fn withdraw_offers(edit state: State, setup: Setup, now: Moment, courier: Name) {
+  claim identical(state.routes, old state.routes)
+  claim has_lost_offers(old state, state, setup.travel, now, courier)
+
+  offered = state.parcels.all_with_key(it => it.offered_to, courier).keys()
+  for done, id in offered {
+    invariant identical(state.routes, old state.routes)
+    invariant every other: ParcelId {
+      if offered[..done].has(other) {
+        is_passed_on(old state, state, setup.travel, now, other)
+      } else {
+        is_left_alone(old state, state, other)
+      }
+    }
 
     withdraw_offer(edit state, setup, now, id)
   }
 }
 
-spec fn has_same_jobs_and_owners(after: State, before: State) -> Bool {
+// ## What the claims mean
+
+// Nothing has changed but this parcel and its bids.
+spec fn touches_only(before: State, after: State, id: ParcelId) -> Bool {
+  identical(after.routes, before.routes) and every other: ParcelId {
+    if other != id { is_left_alone(before, after, other) }
+  }
+}
+
+// Each parcel that was on offer to this courier has been passed on, and no other has changed.
+spec fn has_lost_offers(
+  before: State,
+  after: State,
+  travel: TravelTimes,
+  now: Moment,
+  courier: Name,
+) -> Bool {
   every id: ParcelId {
-    after.parcels.row(id)?.job == before.parcels.row(id)?.job
-      and after.parcels.row(id)?.owner() == before.parcels.row(id)?.owner()
-      and if before.parcels.row(id)?.owner() is not none {
-        after.parcels.row(id) == before.parcels.row(id)
-      }
+    if before.parcels.row(id)?.status is some(:offered(offer)) and offer.courier == courier {
+      is_passed_on(before, after, travel, now, id)
+    } else {
+      is_left_alone(before, after, id)
+    }
   }
 }

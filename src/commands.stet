@@ -1,28 +1,55 @@
-// Carries out the requests that change something. Each function returns the reply.
+// Carries out the requests and the deadlines that change something.
 import ./auctions
 import ./messages
-import ./names { Name }
+import ./names { Name, ParcelId }
 import ./progress
+import ./promises
 import ./requests { CourierCommand, DispatcherCommand }
 import ./setup { Setup }
 import ./state { State }
 
-pub fn run_for_dispatcher(
-  edit state: State,
-  setup: Setup,
-  now: Moment,
-  command: DispatcherCommand,
-) -> Text {
-  match command {
-    :submit(id, job) => auctions.submit(edit state, setup, now, id, job)
-    :retry(id) => auctions.retry(edit state, setup, now, id)
-    :cancel(id) => auctions.cancel(edit state, now, id)
+pub type Change =
+  | by_dispatcher(DispatcherCommand)
+  | by_courier(courier: Name, command: CourierCommand)
+  | deadline(ParcelId)
+
+// Makes a change to a draft of the State, and returns the reply.
+pub fn apply(edit state: State, setup: Setup, now: Moment, change: Change) -> Text {
+  claim if succeeds {
+    every id: ParcelId { promises.moves_in_order(old state, state, id) }
+  }
+
+  claim if succeeds {
+    every id: ParcelId {
+      promises.is_won_fairly(old state, state, setup.travel, now, id)
+    }
+  }
+
+  claim if succeeds {
+    every courier: Name { promises.version_rises(old state, state, courier) }
+  }
+
+  claim if succeeds and (old state).routes_match_parcels() { state.routes_match_parcels() }
+
+  match change {
+    :by_dispatcher(command) => run_for_dispatcher(edit state, setup, now, command)
+    :by_courier(courier, command) =>
+      return run_for_courier(edit state, setup, now, courier, command)
+    :deadline(id) => auctions.handle_due(edit state, setup, now, id)
   }
 
   "OK"
 }
 
-pub fn run_for_courier(
+fn run_for_dispatcher(edit state: State, setup: Setup, now: Moment, command: DispatcherCommand) {
+  match command {
+    :submit(id, job) => auctions.submit(edit state, setup, now, id, job)
+    :retry(id) => auctions.retry(edit state, setup, now, id)
+    :cancel(id) => auctions.cancel(edit state, now, id)
+  }
+}
+
+fn run_for_courier(
   edit state: State,
   setup: Setup,
   now: Moment,

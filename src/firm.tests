@@ -1,6 +1,5 @@
 // A whole firm for tests to play: the server's state and commands, with no sockets and no disk.
 import ./access { Role }
-import ./auctions
 import ./commands
 import ./fixtures { at, town }
 import ./notices { Reader }
@@ -43,8 +42,8 @@ pub fn Firm.news(edit self, name: Str) -> List<Text> {
 pub fn Firm.send(edit self, name: Str, line: Str) -> Text {
   var draft = copy @state
   reply = match requests.parse(lengthen(line)) {
-    :dispatcher(command) => commands.run_for_dispatcher(edit draft, @setup, @now, command)
-    :courier(command) => commands.run_for_courier(edit draft, @setup, @now, name, command)
+    :dispatcher(command) => commands.apply(edit draft, @setup, @now, :by_dispatcher(command))
+    :courier(command) => commands.apply(edit draft, @setup, @now, :by_courier(name, command))
     :ping | :query(_) => panic("main.tests covers these")
   } catch reason {
     return "ERR {reason.name}"
@@ -71,7 +70,7 @@ pub fn Firm.wait(edit self, time: Duration) {
   end = @now + time
   while next_due(@state) is some((id, due)) and due <= end {
     @now = max(@now, due)
-    auctions.handle_due(edit @state, @setup, @now, id)
+    _ = commands.apply(edit @state, @setup, @now, :deadline(id))
   }
 
   @now = end

@@ -5,11 +5,10 @@ import net
 import system
 import tasks
 import server/config
-import server/jobs
 import server/listener
 import server/saved_state
 import ./access { Accounts }
-import ./auctions
+import ./changes
 import ./setup { Setup }
 import ./state { database }
 import ./talk
@@ -31,15 +30,15 @@ fn read_travel_times(file: cli.File) -> TravelTimes {
   }
 }
 
-fn keep_deadlines(setup: Setup) {
-  jobs.when_due(
-    database,
-    state => state.parcels.times(it => it.due),
-    (state, tx, id) => auctions.handle_due(edit state, setup, tx.now, id),
-  )
-}
-
 fn serve(address: net.Address, accounts: Accounts, setup: Setup) {
+  // Nothing but changes.stet can write to the store.
+  claim never uses saved_state.Store except [
+    changes.save,
+    changes.keep_deadlines,
+    saved_state.Database.state,
+    saved_state.Database.watch,
+  ]
+
   has_listened = listener.serve(
     address.host,
     address.port,
@@ -47,7 +46,7 @@ fn serve(address: net.Address, accounts: Accounts, setup: Setup) {
     port => Console.line("listening on {address.line_with_port(port)}"),
     connection => talk.handle_connection(edit connection, accounts, setup),
     talk.send_goodbye,
-    background: () => keep_deadlines(setup),
+    background: () => changes.keep_deadlines(setup),
   )
   if not has_listened { tasks.quit(1) }
 }

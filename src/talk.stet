@@ -1,18 +1,15 @@
 // Handles one connection. A request gets its reply only once its change is safely on disk.
-import error
 import net
 import server/listener
-import server/rules
-import server/saved_state
 import ./access { Accounts, Caller }
-import ./commands
+import ./changes
 import ./messages
 import ./notices { Reader }
 import ./queries
 import ./rejection { Rejection }
 import ./requests
 import ./setup { Setup }
-import ./state { State, database }
+import ./state { database }
 
 const max_line_size = 1_024
 
@@ -96,20 +93,12 @@ fn respond(setup: Setup, caller: Caller, line: [u8]) -> Text {
     :query(query) => queries.answer(database.state(), setup.travel, caller.role, query)
     :dispatcher(command) => {
       if caller.role is not :dispatcher { fail Rejection.not_allowed }
-      save((state, tx) => commands.run_for_dispatcher(edit state, setup, tx.now, command))
+      changes.save(setup, :by_dispatcher(command))
     }
     :courier(command) => {
       if caller.role is not :courier { fail Rejection.not_allowed }
-      save((state, tx) => commands.run_for_courier(edit state, setup, tx.now, caller.name, command))
+      changes.save(setup, :by_courier(caller.name, command))
     }
-  }
-}
-
-// Makes one change to the State, and returns its reply once it's on disk.
-fn save(change: saved_state.Edit<State, Text, Rejection>) -> Text {
-  database.change(rules.no_caller(), change) catch error.Error(failure) {
-    Log.line("can't save a change: {failure}")
-    fail Rejection.try_again
   }
 }
 

@@ -73,7 +73,7 @@ pub spec fn has_no_valid_bid(
 }
 
 // The cost of the courier's bid on the parcel, if they have one and it's valid.
-spec fn valid_cost(
+pub spec fn valid_cost(
   state: State,
   travel: TravelTimes,
   now: Moment,

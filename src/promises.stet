@@ -1,0 +1,121 @@
+// The words for what `commands.apply` claims of every change. Each compares the State `before` the
+// change with the State `after` it. None of this runs.
+import ./bids
+import ./names { Name, ParcelId }
+import ./parcels { Status }
+import ./routes
+import ./state { PlacedBid, State }
+import ./travel { TravelTimes }
+import ./winners
+
+// A parcel keeps its job, and its status only ever takes one of these steps.
+pub spec fn moves_in_order(before: State, after: State, id: ParcelId) -> Bool {
+  match (before.parcels.row(id), after.parcels.row(id)) {
+    (none, none) => true
+    (none, some(added)) => added.status is :bidding(_)
+    (some(removed), none) => removed.status is :delivered(_, _) | :canceled(_)
+    (some(was), some(is_now)) =>
+      is_now == was or (is_now.job == was.job and may_follow(is_now.status, was.status))
+  }
+}
+
+spec fn may_follow(next: Status, status: Status) -> Bool {
+  match status {
+    :bidding(_) => next is :offered(_) | :unassigned | :canceled(_)
+    :offered(offer) =>
+      next is :offered(_) | :unassigned | :canceled(_) or next == :assigned(offer.courier)
+    :unassigned => next is :bidding(_) | :canceled(_)
+    :assigned(courier) => next == :collected(courier)
+    :collected(courier) => next is :delivered(deliverer, _) and deliverer == courier
+    :delivered(_, _) | :canceled(_) => false
+  }
+}
+
+// If the parcel was won, that was before its offer's deadline and by a bid that was still valid.
+// The winner's route gained just its stops, where they bid, and it meets every window.
+pub spec fn is_won_fairly(
+  before: State,
+  after: State,
+  travel: TravelTimes,
+  now: Moment,
+  id: ParcelId,
+) -> Bool {
+  parcel = before.parcels.row(id) else return true
+  :offered(offer) = parcel.status else return true
+  if after.parcels.row(id)?.owner() is none { return true }
+
+  was = before.routes.row(offer.courier) else return false
+  is_now = after.routes.row(offer.courier) else return false
+  now < offer.deadline
+    and bids.is_valid(offer.bid, id, parcel.job, was, travel, now)
+    and is_now.place == was.place
+    and is_now.free_at == was.free_at
+    and routes.is_insertion(is_now.stops, was.stops, id, parcel.job, offer.bid.placement)
+    and routes.keeps_every_window(travel, was.place, max(now, was.free_at), is_now.stops)
+}
+
+// If the courier's route changed, its version went up.
+pub spec fn version_rises(before: State, after: State, courier: Name) -> Bool {
+  was = before.routes.row(courier) else return true
+  after.routes.row(courier) is some(is_now) and (is_now == was or is_now.version > was.version)
+}
+
+// ## Bids
+
+// The courier's bid from before the change, unless the change made it void.
+spec fn standing_bid(before: State, after: State, id: ParcelId, courier: Name) -> PlacedBid? {
+  if after.routes.row(courier) != before.routes.row(courier) { return none }
+  before.bids.row((id, courier))
+}
+
+// The cost of that bid, if it's valid.
+spec fn standing_cost(
+  before: State,
+  after: State,
+  travel: TravelTimes,
+  now: Moment,
+  id: ParcelId,
+  courier: Name,
+) -> Int? {
+  if standing_bid(before, after, id, courier) is none { return none }
+  parcel = try before.parcels.row(id)
+  winners.valid_cost(before, travel, now, id, parcel.job, courier)
+}
+
+// The parcel is as it was, and has just the bids that still stand.
+pub spec fn is_left_alone(before: State, after: State, id: ParcelId) -> Bool {
+  after.parcels.row(id) == before.parcels.row(id) and every courier: Name {
+    after.bids.row((id, courier)) == standing_bid(before, after, id, courier)
+  }
+}
+
+// The parcel has been offered to the cheapest valid bid, and the others wait for their turn. Or no
+// bid was valid, and it's unassigned.
+pub spec fn is_passed_on(
+  before: State,
+  after: State,
+  travel: TravelTimes,
+  now: Moment,
+  id: ParcelId,
+) -> Bool {
+  was = before.parcels.row(id) else return false
+  is_now = after.parcels.row(id) else return false
+  is_now.job == was.job and match is_now.status {
+    :offered(offer) => standing_bid(before, after, id, offer.courier)?.bid == offer.bid
+      and standing_cost(before, after, travel, now, id, offer.courier) is not none
+      and after.bids.row((id, offer.courier)) is none
+      and every rival: Name {
+        if rival != offer.courier {
+          after.bids.row((id, rival)) == standing_bid(before, after, id, rival)
+            and if standing_cost(before, after, travel, now, id, rival) is some(cost) {
+              offer.bid.cost <= cost
+            }
+        }
+      }
+    :unassigned => every courier: Name {
+      standing_cost(before, after, travel, now, id, courier) is none
+        and after.bids.row((id, courier)) is none
+    }
+    else => false
+  }
+}
