@@ -72,6 +72,10 @@ pub fn place_bid(
   id: ParcelId,
   bid: Bid,
 ) {
+  claim if succeeds { promises.are_kept(old state, state, setup.travel, now) }
+  claim succeeds == promises.may_bid(old state, setup.travel, now, id, courier, bid)
+  claim if succeeds { state.bids.row((id, courier))?.bid == bid }
+
   parcel = state.parcel(id)
   if not (parcel.status is :bidding(deadline) and now < deadline) { fail Rejection.bidding_closed }
   _ = bids.check(bid, id, parcel.job, state.route(courier), setup.travel, now)
@@ -93,6 +97,8 @@ pub fn confirm(
   id: ParcelId,
   number: Int,
 ) -> Confirmation {
+  claim if succeeds { promises.are_kept(old state, state, setup.travel, now) }
+
   parcel = state.parcel(id)
   if parcel.owner() == courier { return :confirmed }
 
@@ -121,6 +127,8 @@ pub fn decline(
   id: ParcelId,
   number: Int,
 ) {
+  claim if succeeds { promises.are_kept(old state, state, setup.travel, now) }
+
   if state.parcel(id).open_offer(courier, number, now) is none { fail Rejection.no_offer }
   withdraw_offer(edit state, setup, now, id)
 }
@@ -138,6 +146,8 @@ fn withdraw_offer(edit state: State, setup: Setup, now: Moment, id: ParcelId) {
 
 // Acts on a parcel whose time has come (see Parcel.due).
 pub fn handle_due(edit state: State, setup: Setup, now: Moment, id: ParcelId) {
+  claim promises.are_kept(old state, state, setup.travel, now)
+
   parcel = state.parcels.get(id) else panic("a parcel that's due is there")
   match parcel.status {
     :bidding(_) => offer_to_next(edit state, setup, now, id, parcel)

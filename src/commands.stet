@@ -15,21 +15,7 @@ pub type Change =
 
 // Makes a change to a draft of the State, and returns the reply.
 pub fn apply(edit state: State, setup: Setup, now: Moment, change: Change) -> Text {
-  claim if succeeds {
-    every id: ParcelId { promises.moves_in_order(old state, state, id) }
-  }
-
-  claim if succeeds {
-    every id: ParcelId {
-      promises.is_won_fairly(old state, state, setup.travel, now, id)
-    }
-  }
-
-  claim if succeeds {
-    every courier: Name { promises.version_rises(old state, state, courier) }
-  }
-
-  claim if succeeds and (old state).routes_match_parcels() { state.routes_match_parcels() }
+  claim if succeeds { promises.are_kept(old state, state, setup.travel, now) }
 
   match change {
     :by_dispatcher(command) => run_for_dispatcher(edit state, setup, now, command)
@@ -42,6 +28,8 @@ pub fn apply(edit state: State, setup: Setup, now: Moment, change: Change) -> Te
 }
 
 fn run_for_dispatcher(edit state: State, setup: Setup, now: Moment, command: DispatcherCommand) {
+  claim if succeeds { promises.are_kept(old state, state, setup.travel, now) }
+
   match command {
     :submit(id, job) => auctions.submit(edit state, setup, now, id, job)
     :retry(id) => auctions.retry(edit state, setup, now, id)

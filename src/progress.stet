@@ -2,6 +2,7 @@
 import ./auctions
 import ./names { Name, ParcelId, Place }
 import ./parcels { Parcel }
+import ./promises
 import ./rejection { Rejection }
 import ./routes { Route }
 import ./setup { Setup }
@@ -9,6 +10,8 @@ import ./state { State }
 
 // The courier is at this place now. Their first such report starts their route.
 pub fn arrive(edit state: State, setup: Setup, now: Moment, courier: Name, place: Place) {
+  claim if succeeds { promises.are_kept(old state, state, setup.travel, now) }
+
   if not setup.travel.has(place) { fail Rejection.unknown_place }
   moved = match state.routes.get(courier) {
     none => Route { version: 1, place, free_at: now, stops: [] }
@@ -22,6 +25,8 @@ pub fn arrive(edit state: State, setup: Setup, now: Moment, courier: Name, place
 // The courier is leaving for this place. Nobody knows where they are on the way, so their route
 // starts from there, at the time that they're due.
 pub fn set_off(edit state: State, setup: Setup, now: Moment, courier: Name, place: Place) {
+  claim if succeeds { promises.are_kept(old state, state, setup.travel, now) }
+
   route = state.route(courier)
   if not setup.travel.has(place) { fail Rejection.unknown_place }
   if route.place == place { return }
@@ -33,6 +38,8 @@ pub fn set_off(edit state: State, setup: Setup, now: Moment, courier: Name, plac
 }
 
 pub fn collect(edit state: State, setup: Setup, now: Moment, courier: Name, id: ParcelId) {
+  claim if succeeds { promises.are_kept(old state, state, setup.travel, now) }
+
   parcel = own_parcel(state, courier, id)
   if parcel.status is not :assigned(_) { return }
   state.set_parcel(id, Parcel { ..parcel, status: :collected(courier) })
@@ -40,6 +47,8 @@ pub fn collect(edit state: State, setup: Setup, now: Moment, courier: Name, id: 
 }
 
 pub fn deliver(edit state: State, setup: Setup, now: Moment, courier: Name, id: ParcelId) {
+  claim if succeeds { promises.are_kept(old state, state, setup.travel, now) }
+
   parcel = own_parcel(state, courier, id)
   if parcel.status is :delivered(_, _) { return }
   if parcel.status is not :collected(_) { fail Rejection.not_collected }

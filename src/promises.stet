@@ -1,6 +1,6 @@
-// The words for what `commands.apply` claims of every change. Each compares the State `before` the
-// change with the State `after` it. None of this runs.
-import ./bids
+// What `commands.apply` claims of every change, by comparing the State `before` it with the State
+// `after` it. None of this runs.
+import ./bids { Bid }
 import ./names { Name, ParcelId }
 import ./parcels { Status }
 import ./routes
@@ -8,8 +8,19 @@ import ./state { PlacedBid, State }
 import ./travel { TravelTimes }
 import ./winners
 
+pub spec fn are_kept(before: State, after: State, travel: TravelTimes, now: Moment) -> Bool {
+  (every id: ParcelId { moves_in_order(before, after, id) })
+    and (every id: ParcelId { is_won_fairly(before, after, travel, now, id) })
+    and (every id: ParcelId { is_offered_fairly(before, after, travel, now, id) })
+    and (every id: ParcelId {
+      every courier: Name { bid_waits_its_turn(before, after, travel, now, id, courier) }
+    })
+    and (every courier: Name { version_rises(before, after, courier) })
+    and if before.routes_match_parcels() { after.routes_match_parcels() }
+}
+
 // A parcel keeps its job, and its status only ever takes one of these steps.
-pub spec fn moves_in_order(before: State, after: State, id: ParcelId) -> Bool {
+spec fn moves_in_order(before: State, after: State, id: ParcelId) -> Bool {
   match (before.parcels.row(id), after.parcels.row(id)) {
     (none, none) => true
     (none, some(added)) => added.status is :bidding(_)
@@ -33,7 +44,7 @@ spec fn may_follow(next: Status, status: Status) -> Bool {
 
 // If the parcel was won, that was before its offer's deadline and by a bid that was still valid.
 // The winner's route gained just its stops, where they bid, and it meets every window.
-pub spec fn is_won_fairly(
+spec fn is_won_fairly(
   before: State,
   after: State,
   travel: TravelTimes,
@@ -55,12 +66,69 @@ pub spec fn is_won_fairly(
 }
 
 // If the courier's route changed, its version went up.
-pub spec fn version_rises(before: State, after: State, courier: Name) -> Bool {
+spec fn version_rises(before: State, after: State, courier: Name) -> Bool {
   was = before.routes.row(courier) else return true
   after.routes.row(courier) is some(is_now) and (is_now == was or is_now.version > was.version)
 }
 
 // ## Bids
+
+// The parcel is taking bids, and this one is valid.
+pub spec fn may_bid(
+  state: State,
+  travel: TravelTimes,
+  now: Moment,
+  id: ParcelId,
+  courier: Name,
+  bid: Bid,
+) -> Bool {
+  parcel = state.parcels.row(id) else return false
+  route = state.routes.row(courier) else return false
+  parcel.status is :bidding(deadline)
+    and now < deadline
+    and bids.is_valid(bid, id, parcel.job, route, travel, now)
+}
+
+// A bid is only stored if it may be made, and a repeat keeps its place. It's gone if its courier's
+// route changes or its auction ends, and otherwise stays until it's replaced or becomes the offer.
+spec fn bid_waits_its_turn(
+  before: State,
+  after: State,
+  travel: TravelTimes,
+  now: Moment,
+  id: ParcelId,
+  courier: Name,
+) -> Bool {
+  was = standing_bid(before, after, id, courier)
+  has_ended = is_at_auction(before, id) and not is_at_auction(after, id)
+  match after.bids.row((id, courier)) {
+    some(placed) if was?.bid == placed.bid => placed == was and not has_ended
+    some(placed) => placed.placed_at == now and may_bid(after, travel, now, id, courier, placed.bid)
+    none => was is none
+      or has_ended
+      or (after.parcels.row(id)?.status is some(:offered(offer))
+        and offer.courier == courier
+        and offer.bid == was?.bid)
+  }
+}
+
+spec fn is_at_auction(state: State, id: ParcelId) -> Bool {
+  state.parcels.row(id)?.status is some(:bidding(_) | :offered(_))
+}
+
+// A parcel only gets a new offer, or becomes unassigned, by being passed on.
+spec fn is_offered_fairly(
+  before: State,
+  after: State,
+  travel: TravelTimes,
+  now: Moment,
+  id: ParcelId,
+) -> Bool {
+  parcel = after.parcels.row(id) else return true
+  if parcel != before.parcels.row(id) and parcel.status is :offered(_) | :unassigned {
+    is_passed_on(before, after, travel, now, id)
+  }
+}
 
 // The courier's bid from before the change, unless the change made it void.
 spec fn standing_bid(before: State, after: State, id: ParcelId, courier: Name) -> PlacedBid? {
