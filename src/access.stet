@@ -27,6 +27,16 @@ pub fn accounts_from_env() -> Accounts {
 }
 
 pub fn Accounts.sign_in(self, socket: net.Conn, role: Role, token: Str) -> Caller {
+  // The caller is whoever has this token, among those in this role.
+  claim if succeeds {
+    result.role == role and any auth_throttle.verify_token_text(_, sent, known) returned outcome {
+      sent == token
+        and identical(known, if role is :courier { @couriers } else { @dispatchers })
+        and outcome is :valid(name)
+        and name == result.name
+    }
+  }
+
   tokens = match role {
     :courier => @couriers
     :dispatcher => @dispatchers

@@ -72,7 +72,10 @@ pub fn place_bid(
   id: ParcelId,
   bid: Bid,
 ) {
-  claim if succeeds { promises.are_kept(old state, state, setup.travel, now) }
+  claim if succeeds {
+    promises.are_kept(old state, state, setup.travel, now, :courier(courier))
+  }
+
   claim succeeds == promises.may_bid(old state, setup.travel, now, id, courier, bid)
   claim if succeeds { state.bids.row((id, courier))?.bid == bid }
 
@@ -97,7 +100,9 @@ pub fn confirm(
   id: ParcelId,
   number: Int,
 ) -> Confirmation {
-  claim if succeeds { promises.are_kept(old state, state, setup.travel, now) }
+  claim if succeeds {
+    promises.are_kept(old state, state, setup.travel, now, :courier(courier))
+  }
 
   parcel = state.parcel(id)
   if parcel.owner() == courier { return :confirmed }
@@ -127,7 +132,9 @@ pub fn decline(
   id: ParcelId,
   number: Int,
 ) {
-  claim if succeeds { promises.are_kept(old state, state, setup.travel, now) }
+  claim if succeeds {
+    promises.are_kept(old state, state, setup.travel, now, :courier(courier))
+  }
 
   if state.parcel(id).open_offer(courier, number, now) is none { fail Rejection.no_offer }
   withdraw_offer(edit state, setup, now, id)
@@ -146,9 +153,11 @@ fn withdraw_offer(edit state: State, setup: Setup, now: Moment, id: ParcelId) {
 
 // Acts on a parcel whose time has come (see Parcel.due).
 pub fn handle_due(edit state: State, setup: Setup, now: Moment, id: ParcelId) {
-  claim promises.are_kept(old state, state, setup.travel, now)
+  claim promises.are_kept(old state, state, setup.travel, now, :clock)
 
   parcel = state.parcels.get(id) else panic("a parcel that's due is there")
+  if parcel.due() is some(due) and now < due { return }  // The clock has just been set back.
+
   match parcel.status {
     :bidding(_) => offer_to_next(edit state, setup, now, id, parcel)
     :offered(offer) => {

@@ -77,6 +77,15 @@ test "bidding ends at its deadline" {
   expect firm.send("bo", "BID p1 1 300 0 0") == "ERR bidding_closed"
 }
 
+test "a deadline that's handled before its time changes nothing" {
+  var firm = with_auction()
+  firm.play(["bo: BID p1 1 300 0 0"])
+  firm.wait(each(9_999ms, 24_999ms))
+  firm.skip_news()
+  handle_due(edit firm.state, firm.setup, firm.now, "p1")
+  expect firm.news("desk").is_empty() and firm.news("bo").is_empty()
+}
+
 test "a change of route voids that courier's bids, and they can bid again" {
   var firm = with_auction()
   firm.play(["ann: BID p1 1 600 0 0", "bo: BID p1 1 300 0 0", "ann: AT mill"])

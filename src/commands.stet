@@ -3,7 +3,7 @@ import ./auctions
 import ./messages
 import ./names { Name, ParcelId }
 import ./progress
-import ./promises
+import ./promises { Actor }
 import ./requests { CourierCommand, DispatcherCommand }
 import ./setup { Setup }
 import ./state { State }
@@ -13,9 +13,19 @@ pub type Change =
   | by_courier(courier: Name, command: CourierCommand)
   | deadline(ParcelId)
 
+pub spec fn Change.actor(self) -> Actor {
+  match self {
+    :by_dispatcher(_) => :dispatcher
+    :by_courier(courier, _) => :courier(courier)
+    :deadline(_) => :clock
+  }
+}
+
 // Makes a change to a draft of the State, and returns the reply.
 pub fn apply(edit state: State, setup: Setup, now: Moment, change: Change) -> Text {
-  claim if succeeds { promises.are_kept(old state, state, setup.travel, now) }
+  claim if succeeds {
+    promises.are_kept(old state, state, setup.travel, now, change.actor())
+  }
 
   match change {
     :by_dispatcher(command) => run_for_dispatcher(edit state, setup, now, command)
@@ -28,7 +38,9 @@ pub fn apply(edit state: State, setup: Setup, now: Moment, change: Change) -> Te
 }
 
 fn run_for_dispatcher(edit state: State, setup: Setup, now: Moment, command: DispatcherCommand) {
-  claim if succeeds { promises.are_kept(old state, state, setup.travel, now) }
+  claim if succeeds {
+    promises.are_kept(old state, state, setup.travel, now, :dispatcher)
+  }
 
   match command {
     :submit(id, job) => auctions.submit(edit state, setup, now, id, job)

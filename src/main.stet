@@ -31,13 +31,15 @@ fn read_travel_times(file: cli.File) -> TravelTimes {
 }
 
 fn serve(address: net.Address, accounts: Accounts, setup: Setup) {
-  // Nothing but changes.stet can write to the store.
+  // Nothing but changes.stet can write to the store, and only for a deadline or a signed-in caller.
   claim never uses saved_state.Store except [
     changes.save,
     changes.keep_deadlines,
     saved_state.Database.state,
     saved_state.Database.watch,
   ]
+
+  claim never uses changes.save except [talk.handle_connection]
 
   has_listened = listener.serve(
     address.host,

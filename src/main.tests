@@ -189,6 +189,16 @@ test "the server keeps its deadlines by itself, and across a power failure" {
   })
 }
 
+test "a deadline that falls inside a millisecond is kept promptly" {
+  settings = flags + ["--bid-time", "1000500us"] + tokens
+  scenarios.run(main, settings: settings, files: [("travel.csv", travel_csv)], () => {
+    _ = sign_in("desk")
+    _ = send("desk", "SUBMIT p1 mill park {morning}")
+    scenarios.wait(1s)
+    expect receive("desk") == ["PARCEL p1 unassigned"]
+  })
+}
+
 test "a parcel goes from submission to delivery, and only a dispatcher can look it up" {
   with_server(() => {
     run_auction()

@@ -10,7 +10,9 @@ import ./state { State }
 
 // The courier is at this place now. Their first such report starts their route.
 pub fn arrive(edit state: State, setup: Setup, now: Moment, courier: Name, place: Place) {
-  claim if succeeds { promises.are_kept(old state, state, setup.travel, now) }
+  claim if succeeds {
+    promises.are_kept(old state, state, setup.travel, now, :courier(courier))
+  }
 
   if not setup.travel.has(place) { fail Rejection.unknown_place }
   moved = match state.routes.get(courier) {
@@ -25,7 +27,9 @@ pub fn arrive(edit state: State, setup: Setup, now: Moment, courier: Name, place
 // The courier is leaving for this place. Nobody knows where they are on the way, so their route
 // starts from there, at the time that they're due.
 pub fn set_off(edit state: State, setup: Setup, now: Moment, courier: Name, place: Place) {
-  claim if succeeds { promises.are_kept(old state, state, setup.travel, now) }
+  claim if succeeds {
+    promises.are_kept(old state, state, setup.travel, now, :courier(courier))
+  }
 
   route = state.route(courier)
   if not setup.travel.has(place) { fail Rejection.unknown_place }
@@ -38,7 +42,9 @@ pub fn set_off(edit state: State, setup: Setup, now: Moment, courier: Name, plac
 }
 
 pub fn collect(edit state: State, setup: Setup, now: Moment, courier: Name, id: ParcelId) {
-  claim if succeeds { promises.are_kept(old state, state, setup.travel, now) }
+  claim if succeeds {
+    promises.are_kept(old state, state, setup.travel, now, :courier(courier))
+  }
 
   parcel = own_parcel(state, courier, id)
   if parcel.status is not :assigned(_) { return }
@@ -47,7 +53,9 @@ pub fn collect(edit state: State, setup: Setup, now: Moment, courier: Name, id: 
 }
 
 pub fn deliver(edit state: State, setup: Setup, now: Moment, courier: Name, id: ParcelId) {
-  claim if succeeds { promises.are_kept(old state, state, setup.travel, now) }
+  claim if succeeds {
+    promises.are_kept(old state, state, setup.travel, now, :courier(courier))
+  }
 
   parcel = own_parcel(state, courier, id)
   if parcel.status is :delivered(_, _) { return }

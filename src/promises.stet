@@ -8,7 +8,16 @@ import ./state { PlacedBid, State }
 import ./travel { TravelTimes }
 import ./winners
 
-pub spec fn are_kept(before: State, after: State, travel: TravelTimes, now: Moment) -> Bool {
+// Who makes a change.
+pub type Actor = dispatcher | courier(Name) | clock
+
+pub spec fn are_kept(
+  before: State,
+  after: State,
+  travel: TravelTimes,
+  now: Moment,
+  actor: Actor,
+) -> Bool {
   (every id: ParcelId { moves_in_order(before, after, id) })
     and (every id: ParcelId { is_won_fairly(before, after, travel, now, id) })
     and (every id: ParcelId { is_offered_fairly(before, after, travel, now, id) })
@@ -16,6 +25,10 @@ pub spec fn are_kept(before: State, after: State, travel: TravelTimes, now: Mome
       every courier: Name { bid_waits_its_turn(before, after, travel, now, id, courier) }
     })
     and (every courier: Name { version_rises(before, after, courier) })
+    and (every id: ParcelId { is_moved_by_right(before, after, now, actor, id) })
+    and (every courier: Name {
+      actor == :courier(courier) or is_not_acted_for(before, after, courier)
+    })
     and if before.routes_match_parcels() { after.routes_match_parcels() }
 }
 
@@ -185,5 +198,38 @@ pub spec fn is_passed_on(
         and after.bids.row((id, courier)) is none
     }
     else => false
+  }
+}
+
+// ## Who may do what
+
+// A dispatcher only opens an auction or cancels a parcel. A courier only answers their own offer or
+// carries their own parcel. The clock only acts on a deadline that has come, and assigns nothing.
+spec fn is_moved_by_right(
+  before: State,
+  after: State,
+  now: Moment,
+  actor: Actor,
+  id: ParcelId,
+) -> Bool {
+  if after.parcels.row(id) == before.parcels.row(id) { return true }
+  was = before.parcels.row(id)?.status
+  is_now = after.parcels.row(id)?.status
+  if is_now is some(:bidding(_) | :canceled(_)) { return actor is :dispatcher }
+
+  match was {
+    some(:bidding(deadline)) => actor is :clock and deadline <= now
+    some(:offered(offer)) => actor == :courier(offer.courier)
+      or (actor is :clock and offer.deadline <= now and is_now is not some(:assigned(_)))
+    some(:assigned(courier) | :collected(courier)) => actor == :courier(courier)
+    some(:delivered(_, at) | :canceled(at)) => actor is :clock and at + 30 * 24h <= now
+    some(:unassigned) | none => false
+  }
+}
+
+// The courier's route is as it was, and no bid has been made or changed in their name.
+spec fn is_not_acted_for(before: State, after: State, courier: Name) -> Bool {
+  after.routes.row(courier) == before.routes.row(courier) and every id: ParcelId {
+    if after.bids.row((id, courier)) is some(placed) { before.bids.row((id, courier)) == placed }
   }
 }

@@ -5,6 +5,7 @@ import ./access { Accounts, Caller }
 import ./changes
 import ./messages
 import ./notices { Reader }
+import ./promises { Actor }
 import ./queries
 import ./rejection { Rejection }
 import ./requests
@@ -24,6 +25,11 @@ pub const options: listener.Options = listener.Options {
 data FellBehind {}
 
 pub fn handle_connection(edit connection: listener.Connection, accounts: Accounts, setup: Setup) {
+  // Each change is made as whoever signed in on this connection, and in their role.
+  claim before changes.save(_, change) {
+    last Accounts.sign_in returned caller and change.actor() == actor_of(caller)
+  }
+
   connection.mark_idle()
   first_line = connection.read_line(max_line_size)
   caller = sign_in(connection.socket, accounts, first_line) catch reason {
@@ -34,6 +40,13 @@ pub fn handle_connection(edit connection: listener.Connection, accounts: Account
   connection.idle_timeout = forever  // A device may only listen. TCP keepalive drops a dead one.
   serve_caller(edit connection, setup, caller) catch FellBehind(_) {
     connection.send("BYE too_slow\n")
+  }
+}
+
+spec fn actor_of(caller: Caller) -> Actor {
+  match caller.role {
+    :courier => :courier(caller.name)
+    :dispatcher => :dispatcher
   }
 }
 
