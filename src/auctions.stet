@@ -104,6 +104,13 @@ pub fn confirm(
     promises.are_kept(old state, state, setup.travel, now, :courier(courier))
   }
 
+  // A courier is told that they have the parcel exactly when they had it already, or have earned
+  // it.
+  claim (succeeds and result is :confirmed)
+    == ((old state).parcels.row(id)?.owner() == courier
+      or promises.may_confirm(old state, setup.travel, now, id, courier, number))
+  claim if succeeds and result is :confirmed { state.parcels.row(id)?.owner() == courier }
+
   parcel = state.parcel(id)
   if parcel.owner() == courier { return :confirmed }
 
@@ -136,6 +143,8 @@ pub fn decline(
     promises.are_kept(old state, state, setup.travel, now, :courier(courier))
   }
 
+  claim if succeeds { is_passed_on(old state, state, setup.travel, now, id) }
+
   if state.parcel(id).open_offer(courier, number, now) is none { fail Rejection.no_offer }
   withdraw_offer(edit state, setup, now, id)
 }
@@ -154,6 +163,9 @@ fn withdraw_offer(edit state: State, setup: Setup, now: Moment, id: ParcelId) {
 // Acts on a parcel whose time has come (see Parcel.due).
 pub fn handle_due(edit state: State, setup: Setup, now: Moment, id: ParcelId) {
   claim promises.are_kept(old state, state, setup.travel, now, :clock)
+  claim if promises.is_overdue(old state, now, id) {
+    is_passed_on(old state, state, setup.travel, now, id)
+  }
 
   parcel = state.parcels.get(id) else panic("a parcel that's due is there")
   if parcel.due() is some(due) and now < due { return }  // The clock has just been set back.

@@ -25,6 +25,7 @@ pub spec fn are_kept(
       every courier: Name { bid_waits_its_turn(before, after, travel, now, id, courier) }
     })
     and (every courier: Name { version_rises(before, after, courier) })
+    and (every courier: Name { stops_stay_in_order(before, after, courier) })
     and (every id: ParcelId { is_moved_by_right(before, after, now, actor, id) })
     and (every courier: Name {
       actor == :courier(courier) or is_not_acted_for(before, after, courier)
@@ -78,10 +79,49 @@ spec fn is_won_fairly(
     and routes.keeps_every_window(travel, was.place, max(now, was.free_at), is_now.stops)
 }
 
+// The courier has this offer, it's still open, and its bid is still valid.
+pub spec fn may_confirm(
+  state: State,
+  travel: TravelTimes,
+  now: Moment,
+  id: ParcelId,
+  courier: Name,
+  number: Int,
+) -> Bool {
+  parcel = state.parcels.row(id) else return false
+  route = state.routes.row(courier) else return false
+  parcel.status is :offered(offer)
+    and offer.courier == courier
+    and offer.number == number
+    and now < offer.deadline
+    and bids.is_valid(offer.bid, id, parcel.job, route, travel, now)
+}
+
+// The time for bids, or for a confirmation, has run out.
+pub spec fn is_overdue(state: State, now: Moment, id: ParcelId) -> Bool {
+  match state.parcels.row(id)?.status {
+    some(:bidding(deadline)) => deadline <= now
+    some(:offered(offer)) => offer.deadline <= now
+    else => false
+  }
+}
+
 // If the courier's route changed, its version went up.
 spec fn version_rises(before: State, after: State, courier: Name) -> Bool {
   was = before.routes.row(courier) else return true
   after.routes.row(courier) is some(is_now) and (is_now == was or is_now.version > was.version)
+}
+
+// A route's stops only change by losing one, or when its courier wins a parcel (see is_won_fairly).
+spec fn stops_stay_in_order(before: State, after: State, courier: Name) -> Bool {
+  was = before.routes.row(courier) else return true
+  is_now = after.routes.row(courier) else return false
+  is_now.stops == was.stops
+    or (any i in 0..was.stops.size { is_now.stops == was.stops.without(i) })
+    or any id: ParcelId {
+      before.parcels.row(id)?.status is some(:offered(_))
+        and after.parcels.row(id)?.owner() == courier
+    }
 }
 
 // ## Bids
@@ -129,7 +169,8 @@ spec fn is_at_auction(state: State, id: ParcelId) -> Bool {
   state.parcels.row(id)?.status is some(:bidding(_) | :offered(_))
 }
 
-// A parcel only gets a new offer, or becomes unassigned, by being passed on.
+// A parcel only gets a new offer, or becomes unassigned, by being passed on. An offer doesn't
+// outlast the route that it was made against.
 spec fn is_offered_fairly(
   before: State,
   after: State,
@@ -138,8 +179,10 @@ spec fn is_offered_fairly(
   id: ParcelId,
 ) -> Bool {
   parcel = after.parcels.row(id) else return true
-  if parcel != before.parcels.row(id) and parcel.status is :offered(_) | :unassigned {
-    is_passed_on(before, after, travel, now, id)
+  if parcel != before.parcels.row(id) {
+    if parcel.status is :offered(_) | :unassigned { is_passed_on(before, after, travel, now, id) }
+  } else if parcel.status is :offered(offer) {
+    after.routes.row(offer.courier) == before.routes.row(offer.courier)
   }
 }
 
