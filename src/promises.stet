@@ -192,18 +192,18 @@ spec fn standing_bid(before: State, after: State, id: ParcelId, courier: Name) -
   before.bids.row((id, courier))
 }
 
-// The cost of that bid, if it's valid.
-spec fn standing_cost(
+// That bid, if it's valid.
+spec fn valid_bid(
   before: State,
   after: State,
   travel: TravelTimes,
   now: Moment,
   id: ParcelId,
   courier: Name,
-) -> Int? {
-  if standing_bid(before, after, id, courier) is none { return none }
+) -> PlacedBid? {
   parcel = try before.parcels.row(id)
-  winners.valid_cost(before, travel, now, id, parcel.job, courier)
+  if not winners.has_valid_bid(before, travel, now, id, parcel.job, courier) { return none }
+  standing_bid(before, after, id, courier)
 }
 
 // The parcel is as it was, and has just the bids that still stand.
@@ -225,19 +225,19 @@ pub spec fn is_passed_on(
   was = before.parcels.row(id) else return false
   is_now = after.parcels.row(id) else return false
   is_now.job == was.job and match is_now.status {
-    :offered(offer) => standing_bid(before, after, id, offer.courier)?.bid == offer.bid
-      and standing_cost(before, after, travel, now, id, offer.courier) is not none
+    :offered(offer) => valid_bid(before, after, travel, now, id, offer.courier) is some(best)
+      and best.bid == offer.bid
       and after.bids.row((id, offer.courier)) is none
       and every rival: Name {
         if rival != offer.courier {
           after.bids.row((id, rival)) == standing_bid(before, after, id, rival)
-            and if standing_cost(before, after, travel, now, id, rival) is some(cost) {
-              offer.bid.cost <= cost
+            and if valid_bid(before, after, travel, now, id, rival) is some(other) {
+              winners.goes_before(offer.courier, best, rival, other)
             }
         }
       }
     :unassigned => every courier: Name {
-      standing_cost(before, after, travel, now, id, courier) is none
+      valid_bid(before, after, travel, now, id, courier) is none
         and after.bids.row((id, courier)) is none
     }
     else => false

@@ -17,7 +17,7 @@ pub fn choose(state: State, travel: TravelTimes, now: Moment, id: ParcelId, job:
   ranked = ranked_bids(state, id)
   for i, ((_, courier), placed) in ranked {
     invariant every j in 0..i {
-      valid_cost(state, travel, now, id, job, ranked[j].0.1) is none
+      not has_valid_bid(state, travel, now, id, job, ranked[j].0.1)
     }
 
     route = state.routes.get(courier) else continue
@@ -35,7 +35,11 @@ fn ranked_bids(state: State, id: ParcelId) -> List<((ParcelId, Name), PlacedBid)
   }
 
   claim every i in 0..result.size {
-    every j in i..result.size { result[i].1.bid.cost <= result[j].1.bid.cost }
+    every j in i..result.size {
+      if i < j {
+        goes_before(result[i].0.1, result[i].1, result[j].0.1, result[j].1)
+      }
+    }
   }
 
   var ranked = state.bids.all().under(id).to_list()
@@ -45,7 +49,15 @@ fn ranked_bids(state: State, id: ParcelId) -> List<((ParcelId, Name), PlacedBid)
 
 // ## What the claims mean
 
-// This is the winner's own bid, it's valid, and no valid bid is cheaper.
+// The cheaper bid goes first, then the earlier one, and then the one whose courier's name sorts
+// first.
+pub spec fn goes_before(courier: Name, placed: PlacedBid, rival: Name, other: PlacedBid) -> Bool {
+  if placed.bid.cost != other.bid.cost { return placed.bid.cost < other.bid.cost }
+  if placed.placed_at != other.placed_at { return placed.placed_at < other.placed_at }
+  courier < rival
+}
+
+// This is the winner's own bid, it's valid, and it goes before every other valid bid.
 pub spec fn is_cheapest(
   state: State,
   travel: TravelTimes,
@@ -55,11 +67,12 @@ pub spec fn is_cheapest(
   winner: Name,
   bid: Bid,
 ) -> Bool {
-  state.bids.row((id, winner))?.bid == bid
-    and valid_cost(state, travel, now, id, job, winner) == bid.cost
-    and every courier: Name {
-      if valid_cost(state, travel, now, id, job, courier) is some(cost) { bid.cost <= cost }
+  placed = state.bids.row((id, winner)) else return false
+  placed.bid == bid and has_valid_bid(state, travel, now, id, job, winner) and every rival: Name {
+    if rival != winner and has_valid_bid(state, travel, now, id, job, rival) {
+      state.bids.row((id, rival)) is some(other) and goes_before(winner, placed, rival, other)
     }
+  }
 }
 
 pub spec fn has_no_valid_bid(
@@ -69,19 +82,18 @@ pub spec fn has_no_valid_bid(
   id: ParcelId,
   job: Job,
 ) -> Bool {
-  every courier: Name { valid_cost(state, travel, now, id, job, courier) is none }
+  every courier: Name { not has_valid_bid(state, travel, now, id, job, courier) }
 }
 
-// The cost of the courier's bid on the parcel, if they have one and it's valid.
-pub spec fn valid_cost(
+pub spec fn has_valid_bid(
   state: State,
   travel: TravelTimes,
   now: Moment,
   id: ParcelId,
   job: Job,
   courier: Name,
-) -> Int? {
-  placed = try state.bids.row((id, courier))
-  route = try state.routes.row(courier)
-  if bids.is_valid(placed.bid, id, job, route, travel, now) { placed.bid.cost } else { none }
+) -> Bool {
+  placed = state.bids.row((id, courier)) else return false
+  route = state.routes.row(courier) else return false
+  bids.is_valid(placed.bid, id, job, route, travel, now)
 }
