@@ -2,7 +2,7 @@
 // `after` it. None of this runs.
 import ./bids { Bid }
 import ./names { Name, ParcelId }
-import ./parcels { Status }
+import ./parcels { Parcel, Status }
 import ./routes
 import ./state { PlacedBid, State }
 import ./travel { TravelTimes }
@@ -275,4 +275,54 @@ spec fn is_not_acted_for(before: State, after: State, courier: Name) -> Bool {
   after.routes.row(courier) == before.routes.row(courier) and every id: ParcelId {
     if after.bids.row((id, courier)) is some(placed) { before.bids.row((id, courier)) == placed }
   }
+}
+
+// ## The harms that this rules out
+
+// No two couriers are ever sent for one parcel.
+pub proof fn no_parcel_is_on_two_routes(state: State, one: Name, other: Name, id: ParcelId) {
+  require state.routes_match_parcels()
+  require is_on_route(state, one, id), is_on_route(state, other, id)
+
+  claim one == other
+}
+
+spec fn is_on_route(state: State, courier: Name, id: ParcelId) -> Bool {
+  state.routes.row(courier) is some(route) and any stop in route.stops { stop.parcel == id }
+}
+
+// When a courier wins a parcel, their route takes every parcel that they hold, old or new, to the
+// place that the dispatcher gave, inside the window that the dispatcher gave.
+pub proof fn a_new_job_breaks_no_promise(
+  before: State,
+  after: State,
+  travel: TravelTimes,
+  now: Moment,
+  actor: Actor,
+  courier: Name,
+  won: ParcelId,
+  id: ParcelId,
+  parcel: Parcel,
+) {
+  require before.routes_match_parcels(), are_kept(before, after, travel, now, actor)
+  require before.parcels.row(won)?.status != :assigned(courier)
+  require after.parcels.row(won)?.status == :assigned(courier)
+  require after.parcels.row(id) == parcel
+  require parcel.status == :assigned(courier) or parcel.status == :collected(courier)
+
+  claim after.routes.row(courier) is some(route) and any i in 0..route.stops.size {
+    route.stops[i] == routes.delivery_stop(id, parcel.job)
+      and parcel.job.window.opens
+        <= routes.time_after(travel, route.place, max(now, route.free_at), route.stops, i + 1)
+        <= parcel.job.window.closes
+  }
+
+  prove moves_in_order(before, after, won) and is_won_fairly(before, after, travel, now, won)
+  prove before.parcels.row(won)?.status is some(:offered(offer)) and offer.courier == courier
+  prove after.stops_planned(courier, id) == after.stops_owed(courier, id)
+  prove after.stops_planned(courier, id).has(routes.delivery_stop(id, parcel.job))
+
+  route = after.routes.row(courier) else return
+  prove route.stops.has(routes.delivery_stop(id, parcel.job))
+  prove routes.keeps_every_window(travel, route.place, max(now, route.free_at), route.stops)
 }

@@ -21,6 +21,7 @@ pub data Placement { pickup: Size, delivery: Size } where pickup <= delivery
 // Returns the route's stops with the job's two among them.
 pub fn Route.stops_with(self, id: ParcelId, job: Job, placement: Placement) -> List<Stop> {
   require placement.delivery <= @stops.size
+  claim never panics
   claim is_insertion(result, @stops, id, job, placement)
   claim every other: ParcelId {
     if other != id { stops_for(result, other) == stops_for(@stops, other) }
@@ -129,7 +130,7 @@ pub spec fn total_of_legs(travel: TravelTimes, start: Place, stops: [Stop]) -> I
 }
 
 // When the first `count` stops are done.
-spec fn time_after(
+pub spec fn time_after(
   travel: TravelTimes,
   start: Place,
   sets_off: Moment,

@@ -115,10 +115,12 @@ pub spec fn State.stops_planned(self, courier: Name, id: ParcelId) -> [Stop] {
 
 pub spec fn State.stops_owed(self, courier: Name, id: ParcelId) -> [Stop] {
   parcel = @parcels.row(id) else return []
-  if parcel.owner() != courier { return [] }
   match parcel.status {
-    :assigned(_) => [routes.pickup_stop(id, parcel.job), routes.delivery_stop(id, parcel.job)]
-    :collected(_) => [routes.delivery_stop(id, parcel.job)]
+    :assigned(owner) if owner == courier => [
+      routes.pickup_stop(id, parcel.job),
+      routes.delivery_stop(id, parcel.job),
+    ]
+    :collected(owner) if owner == courier => [routes.delivery_stop(id, parcel.job)]
     else => []
   }
 }
