@@ -13,17 +13,20 @@ fn drive(from: Int, to: Int) -> Int {
 
 data Visit { parcel: Int, place: Int, opens: Int = 0, closes: Int = Int.max_value() }
 data Van { version: Int = 1, place: Int = 0, free_at: Int = 0, visits: List<Visit> = [] }
-data Quote { van: Int, version: Int, cost: Int, placed: Int, visits: List<Visit> }
+data Quote { van: Int, version: Int, cost: Int, terms: Text, placed: Int, visits: List<Visit> }
 
 type Stage =
   | taking_bids(until: Int)
   | waiting_for(quote: Quote, until: Int)
   | nobody
+  | called_off
   | with_van(Int)
 
 data Lot { pickup: Visit, delivery: Visit, stage: Stage, quotes: List<Quote> = [], offers: Int = 0 }
 
 data Model { now: Int = 0, vans: List<Van> = [Van {}, Van {}, Van {}], lots: List<Lot> = [] }
+
+fn Lot.is_at_auction(self) -> Bool { @stage is :taking_bids(_) | :waiting_for(_, _) }
 
 fn length(start: Int, visits: [Visit]) -> Int {
   [first, ..] = visits else return 0
@@ -90,7 +93,8 @@ fn Model.bid(edit self, edit rng: random.Rng, who: Int, id: Int) -> (Text, Bool)
   true_cost = length(van.place, visits) - length(van.place, van.visits)
   cost = if rng.below(10) == 0 { true_cost - 1 } else { true_cost }
   version = if rng.below(10) == 0 { van.version - 1 } else { van.version }
-  quote = Quote { van: who, version, cost, placed: @now, visits }
+  terms = "{version} {cost} {first} {second}"
+  quote = Quote { van: who, version, cost, terms, placed: @now, visits }
   is_accepted = @lots[id].stage is :taking_bids(_) and cost == true_cost and @is_workable(quote)
   is_repeat = @lots[id].quotes.any(other => Quote { ..other, placed: @now } == quote)
   if is_accepted and not is_repeat {
@@ -98,7 +102,7 @@ fn Model.bid(edit self, edit rng: random.Rng, who: Int, id: Int) -> (Text, Bool)
     @lots[id].quotes.push(quote)
   }
 
-  ("BID {id} {version} {cost} {first} {second}", is_accepted)
+  ("BID {id} {terms}", is_accepted)
 }
 
 fn Model.answer(edit self, edit rng: random.Rng, who: Int, id: Int) -> (Text, Bool) {
@@ -129,12 +133,44 @@ fn Model.travel(edit self, who: Int, place: Int) -> (Text, Bool) {
   ("GOING {places[place]}", true)
 }
 
-fn Model.finish_stop(edit self, who: Int) -> (Text, Bool) {
+fn Model.arrive(edit self, who: Int, place: Int) -> (Text, Bool) {
   edit van = @vans[who]
-  visit = van.visits.remove(0)
-  van = Van { ..van, version: van.version + 1, place: visit.place, free_at: @now }
-  is_pickup = van.visits.any(other => other.parcel == visit.parcel)
-  ("{if is_pickup { "COLLECTED" } else { "DELIVERED" }} {visit.parcel}", true)
+  if place != van.place or @now < van.free_at {
+    van = Van { ..van, version: van.version + 1, place, free_at: @now }
+  }
+
+  ("AT {places[place]}", true)
+}
+
+// The parcel may be anyone's, and the stop may be out of turn or already done.
+fn Model.finish_stop(edit self, who: Int, id: Int, is_pickup: Bool) -> (Text, Bool) {
+  line = "{if is_pickup { "COLLECTED" } else { "DELIVERED" }} {id}"
+  if @lots[id].stage != :with_van(who) { return (line, false) }
+
+  edit van = @vans[who]
+  stops_left = van.visits.count(visit => visit.parcel == id)
+  if stops_left != if is_pickup { 2 } else { 1 } { return (line, stops_left < 2) }
+
+  index = van.visits.find_where(visit => visit.parcel == id) else panic("it has a stop left")
+  place = van.visits.remove(index).place
+  van = Van { ..van, version: van.version + 1, place, free_at: @now }
+  (line, true)
+}
+
+fn Model.retry(edit self, id: Int) -> (Text, Bool) {
+  edit lot = @lots[id]
+  if lot.stage is :nobody and @now <= lot.delivery.closes {
+    lot.stage = :taking_bids(@now + 10)
+    lot.quotes = []
+  }
+
+  ("RETRY {id}", lot.is_at_auction())
+}
+
+fn Model.cancel(edit self, id: Int) -> (Text, Bool) {
+  edit lot = @lots[id]
+  if lot.stage is not :with_van(_) { lot.stage = :called_off }
+  ("CANCEL {id}", lot.stage is :called_off)
 }
 
 fn Model.status(self, id: Int) -> Text {
@@ -142,6 +178,7 @@ fn Model.status(self, id: Int) -> Text {
     :taking_bids(_) => "bidding"
     :waiting_for(quote, _) => "offered {couriers[quote.van]}"
     :nobody => "unassigned"
+    :called_off => "canceled"
     :with_van(who) => {
       stops_left = @vans[who].visits.count(visit => visit.parcel == id)
       "{["delivered", "collected", "assigned"][stops_left]} {couriers[who]}"
@@ -149,22 +186,124 @@ fn Model.status(self, id: Int) -> Text {
   }
 }
 
-fn take_step(edit firm: Firm, edit model: Model, edit rng: random.Rng) {
+// ## What clients are told
+
+fn time_of_day(seconds: Int) -> Text { firm.shorten("{at(seconds)}") }
+
+fn Lot.job_words(self) -> Text {
+  window = "{time_of_day(@delivery.opens)} {time_of_day(@delivery.closes)}"
+  "{places[@pickup.place]} {places[@delivery.place]} {window}"
+}
+
+fn Van.route_line(self) -> Text {
+  stops = @visits.map(visit => if visit.closes == Int.max_value() {
+    " pickup,{visit.parcel},{places[visit.place]}"
+  } else {
+    " delivery,{visit.parcel},{places[visit.place]},{time_of_day(visit.opens)},{time_of_day(visit.closes)}"
+  })
+
+  "ROUTE {@version} {places[@place]} {time_of_day(@free_at)}{stops.join("")}"
+}
+
+fn Model.offer_lines(self, who: Int) -> List<Text> {
+  var lines = List<Text>()
+  for id, lot in @lots {
+    if lot.stage is :waiting_for(quote, until) and quote.van == who {
+      lines.push("OFFER {id} {lot.offers} {lot.job_words()} {quote.terms} {time_of_day(until)}")
+    }
+  }
+
+  lines
+}
+
+fn Model.briefing(self, who: Int) -> List<Text> {
+  var lines = [@vans[who].route_line()] + @offer_lines(who)
+  for id, lot in @lots {
+    if lot.stage is :taking_bids(until) {
+      lines.push("AUCTION {id} {lot.job_words()} {time_of_day(until)}")
+    }
+  }
+
+  lines
+}
+
+// What a courier's device knows from its notices and replies alone. The keys are parcel ids.
+data Device {
+  route: Text = "",
+  auctions: Set<Text> = Set(),
+  bids: Set<Text> = Set(),
+  offers: Map<Text, Text> = Map(),
+}
+
+fn Device.hear(edit self, line: Str) {
+  match line.words().list()[..] {
+    ["ROUTE", ..] => @route = line
+    ["AUCTION", id, ..] => expect @auctions.add(id)
+    ["VOID", id] => expect @bids.swap_remove(id)
+    ["OFFER", id, ..] => {
+      expect @bids.swap_remove(id)
+      @offers[id] = line
+    }
+    ["EXPIRED" | "WITHDRAWN", id, number] =>
+      expect @offers.swap_remove(id) is some(offer) and offer.starts_with("OFFER {id} {number} ")
+    ["CLOSED", id] => {
+      expect @auctions.swap_remove(id)
+      @bids.swap_remove(id)
+    }
+    else => panic("a courier was sent {line}")
+  }
+}
+
+fn Device.note_accepted(edit self, request: Str) {
+  match request.words().list()[..] {
+    ["BID", id, ..] => _ = @bids.add(id)
+    ["CONFIRM", id, _] => _ = @offers.swap_remove(id)
+    else => {}
+  }
+}
+
+fn Device.expect_agrees(self, model: Model, who: Int) {
+  van = model.vans[who]
+  expect @route == van.route_line()
+  expect @offers.values().sorted() == model.offer_lines(who).sorted()
+  for id, lot in model.lots {
+    has_bid = lot.quotes.any(quote => quote.van == who and quote.version == van.version)
+    expect @auctions.has("{id}") == lot.is_at_auction()
+    expect @bids.has("{id}") == (lot.is_at_auction() and has_bid)
+  }
+}
+
+// ## Playing a day
+
+fn catch_up(edit firm: Firm, edit devices: [Device]) {
+  for who, name in couriers {
+    for line in firm.news(name) { devices[who].hear(line) }
+  }
+}
+
+fn take_step(edit firm: Firm, edit model: Model, edit devices: [Device], edit rng: random.Rng) {
   who = rng.below(3)
   id = model.lots.size - 1 - rng.below(min(model.lots.size, 3))
-  (line, is_accepted) = match rng.below(40) {
+  visits = model.vans[who].visits
+  (line, is_accepted) = match rng.below(44) {
     0..=19 => model.bid(edit rng, who, id)
     20..=37 => model.answer(edit rng, who, id)
-    38 if not model.vans[who].visits.is_empty() => model.finish_stop(who)
+    38..=39 if not visits.is_empty() =>
+      model.finish_stop(who, visits[rng.below(visits.size)].parcel, rng.below(2) == 0)
+    38..=41 => model.finish_stop(who, rng.below(model.lots.size), rng.below(2) == 0)
+    42 => model.arrive(who, rng.below(4))
     else => model.travel(who, rng.below(4))
   }
 
   expect (firm.send(couriers[who], line) == "OK") == is_accepted
+  if is_accepted { devices[who].note_accepted(line) }
   model.settle()
+  catch_up(edit firm, edit devices)
 }
 
 test "the server agrees with a plain model of the auction" (seed: u32) {
   var firm = Firm(), model = Model {}, rng = random.new(u64(seed))
+  var devices = List.filled(couriers.size, Device {})
   var last_told = Map<Text, Text>()  // what the dispatcher was last told of each parcel
   for name in couriers { expect firm.send(name, "AT depot") == "OK" }
 
@@ -173,17 +312,28 @@ test "the server agrees with a plain model of the auction" (seed: u32) {
       expect firm.send("desk", model.submit(edit rng).0) == "OK"
     }
 
-    for _ in 0..3 { take_step(edit firm, edit model, edit rng) }
+    if rng.below(8) == 0 {
+      id = rng.below(model.lots.size)
+      (line, is_accepted) = if rng.below(4) == 0 { model.cancel(id) } else { model.retry(id) }
+      expect (firm.send("desk", line) == "OK") == is_accepted
+    }
+
+    catch_up(edit firm, edit devices)
+    for _ in 0..3 { take_step(edit firm, edit model, edit devices, edit rng) }
     firm.wait(1s)
     model.now += 1
     model.settle()
+    catch_up(edit firm, edit devices)
 
     for line in firm.news("desk") { last_told[line.words().list()[1]] = line }
     for id in 0..model.lots.size { expect last_told["{id}"] == "PARCEL {id} {model.status(id)}" }
-    for who, van in model.vans {
-      route = firm.state.route(couriers[who])
-      expect route.stops.map(stop => "{stop.parcel} {stop.place}")
-        == van.visits.map(visit => "{visit.parcel} {places[visit.place]}")
-    }
+    for who, device in devices { device.expect_agrees(model, who) }
+
+    // Someone who reconnects now is told the same.
+    who = second % couriers.size
+    expect firm.connect(couriers[who]).sorted() == model.briefing(who).sorted()
+    unfinished = last_told.values()
+      .filter(line => not line.contains("delivered") and not line.contains("canceled"))
+    expect firm.connect("desk").sorted() == unfinished.sorted()
   }
 }
