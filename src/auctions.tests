@@ -25,6 +25,8 @@ test "a parcel is announced once, to every courier" {
 test "a window has to be in order, and not over" {
   var firm = Firm()
   expect firm.send("desk", "SUBMIT p1 mill park 11:00:00 10:00:00") == "ERR bad_arguments"
+  expect firm.send("desk", "SUBMIT p1 mill park {each("soon 10:00:00", "10:00:00 25:00:00")}")
+    == "ERR bad_arguments"
   expect firm.send("desk", "SUBMIT p1 mill park 08:00:00 08:59:59") == "ERR misses_window"
 }
 

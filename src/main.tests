@@ -2,7 +2,7 @@
 // 09:00 on 2027-03-01.
 import tasks
 import time
-import server/scenarios { checkpoint, power_loss, send_sigterm, start, write_bytes }
+import server/scenarios { checkpoint, kill, power_loss, send_sigterm, start, write_bytes }
 import ./fixtures { travel_csv }
 
 with scenarios
@@ -137,6 +137,16 @@ test "each role has its own commands, and a token is never logged" {
   })
 }
 
+test "a connection can't become someone else's, or run on after a line that isn't text" {
+  with_server(() => {
+    _ = sign_in("ann")
+    line = each(concat(["HELLO courier token-that-is-for-bo"]), concat(["AT ", [0xff]]))
+    reply = write_bytes("ann", concat([line, "\nAT mill\n"]), 1s)
+    expect reply.bytes() == "ERR unknown_command\n" and reply.is_closed()
+    expect reconnect("ann") == ["OK ann"] and sign_in("bo") == ["OK bo"]
+  })
+}
+
 test "a silent device stays connected, but a silent stranger doesn't" {
   with_server(() => {
     _ = sign_in("ann")
@@ -186,6 +196,46 @@ test "the server keeps its deadlines by itself, and across a power failure" {
     expect receive("ann") == ["OFFER p1 2 mill park 1 600 0 0"]
     scenarios.wait(15s)
     expect reconnect("desk") == ["PARCEL p1 unassigned", "OK desk"]
+  })
+}
+
+test "an offer runs out while the server is down, and the next courier gets their whole time" {
+  with_server(() => {
+    run_auction()
+    kill()
+    scenarios.wait(1m)
+    start([])
+    _ = reconnect("bo")
+    expect send("bo", "CONFIRM p1 1") == ["ERR no_offer"]
+    expect reconnect("ann") == ["ROUTE 1 depot", "OFFER p1 2 mill park 1 600 0 0", "OK ann"]
+
+    scenarios.wait(14s)
+    expect send("ann", "CONFIRM p1 2").last() == "OK"
+  })
+}
+
+test "every kind of change survives a power failure that comes straight after its OK" {
+  with_server(() => {
+    run_auction()
+    (steps, status, route) = each(
+      ("bo: DECLINE p1 1", "offered ann", "ROUTE 1 mill"),
+      ("bo: GOING park", "offered ann", "ROUTE 2 park"),
+      ("desk: CANCEL p1", "canceled", "ROUTE 1 mill"),
+      ("bo: DECLINE p1 1,ann: DECLINE p1 2,desk: RETRY p1", "bidding", "ROUTE 1 mill"),
+      ("bo: CONFIRM p1 1,bo: COLLECTED p1", "collected bo", "ROUTE 3 mill delivery,p1,park"),
+      ("bo: CONFIRM p1 1,bo: COLLECTED p1,bo: DELIVERED p1", "delivered bo", "ROUTE 4 park"),
+    )
+
+    for step in steps.split(',') {
+      (name, request) = step.cut_text(": ")
+      expect send(name, request else panic("a step begins with a name")).last() == "OK"
+    }
+
+    power_loss()
+    start([])
+    expect reconnect("bo").first() == route
+    _ = reconnect("desk")
+    expect send("desk", "STATUS p1") == ["OK mill park {status}"]
   })
 }
 

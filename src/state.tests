@@ -49,6 +49,14 @@ test "only a finished parcel can be removed" {
   )
 }
 
+test "a parcel can't be added with a courier, and a route can't be removed" {
+  expect not is_allowed(
+    :unassigned,
+    state => state.parcels.put("p2", parcel_with(:assigned("ann"))),
+  )
+  expect not is_allowed(:assigned("ann"), state => state.routes.remove("ann"))
+}
+
 test "a window can't be moved" {
   moved = Parcel { job: job("mill", "park", 0, 901), status: :unassigned }
   expect not is_allowed(:unassigned, state => state.parcels.put("p1", moved))
