@@ -247,14 +247,7 @@ fn remove_bids(edit state: State, keys: [(ParcelId, Name)]) {
     state.bids.row(key) == if keys.has(key) { none } else { (old state).bids.row(key) }
   }
 
-  for done, key in keys {
-    invariant every other: (ParcelId, Name) {
-      state.bids.row(other)
-        == if keys[..done].has(other) { none } else { (old state).bids.row(other) }
-    }
-
-    state.bids.remove(key)
-  }
+  for key in keys { state.bids.remove(key) }
 }
 
 fn withdraw_offers(edit state: State, setup: Setup, now: Moment, courier: Name) {

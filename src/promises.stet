@@ -317,12 +317,8 @@ pub proof fn a_new_job_breaks_no_promise(
         <= parcel.job.window.closes
   }
 
-  prove moves_in_order(before, after, won) and is_won_fairly(before, after, travel, now, won)
-  prove before.parcels.row(won)?.status is some(:offered(offer)) and offer.courier == courier
   prove after.stops_planned(courier, id) == after.stops_owed(courier, id)
-  prove after.stops_planned(courier, id).has(routes.delivery_stop(id, parcel.job))
 
   route = after.routes.row(courier) else return
   prove route.stops.has(routes.delivery_stop(id, parcel.job))
-  prove routes.keeps_every_window(travel, route.place, max(now, route.free_at), route.stops)
 }

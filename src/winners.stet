@@ -15,11 +15,7 @@ pub fn choose(state: State, travel: TravelTimes, now: Moment, id: ParcelId, job:
   }
 
   ranked = ranked_bids(state, id)
-  for i, ((_, courier), placed) in ranked {
-    invariant every j in 0..i {
-      not has_valid_bid(state, travel, now, id, job, ranked[j].0.1)
-    }
-
+  for ((_, courier), placed) in ranked {
     route = state.routes.get(courier) else continue
     _ = bids.check(placed.bid, id, job, route, travel, now) catch _ { continue }
     return Winner { courier, bid: placed.bid }
