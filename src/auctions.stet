@@ -104,8 +104,7 @@ pub fn confirm(
     promises.are_kept(old state, state, setup.travel, now, :courier(courier))
   }
 
-  // A courier is told that they have the parcel exactly when they had it already, or have earned
-  // it.
+  // It's confirmed exactly when the courier has the parcel already, or may confirm it.
   claim (succeeds and result is :confirmed)
     == ((old state).parcels.row(id)?.owner() == courier
       or promises.may_confirm(old state, setup.travel, now, id, courier, number))
@@ -168,7 +167,7 @@ pub fn handle_due(edit state: State, setup: Setup, now: Moment, id: ParcelId) {
   }
 
   parcel = state.parcels.get(id) else panic("a parcel that's due is there")
-  if parcel.due() is some(due) and now < due { return }  // The clock has just been set back.
+  if parcel.due() is some(due) and now < due { return }  // as when the clock is set back
 
   match parcel.status {
     :bidding(_) => offer_to_next(edit state, setup, now, id, parcel)

@@ -10,6 +10,8 @@ import ./state { database }
 
 // Makes a change, and returns its reply once it's on disk.
 pub fn save(setup: Setup, change: Change) -> Text {
+  claim before commands.apply(_, _, _, applied) { applied == change }
+
   database.change(
     rules.no_caller(),
     (state, tx) => commands.apply(edit state, setup, tx.now, change),
@@ -21,6 +23,8 @@ pub fn save(setup: Setup, change: Change) -> Text {
 
 // Acts on each deadline as it comes, until the server stops.
 pub fn keep_deadlines(setup: Setup) {
+  claim before commands.apply(_, _, _, applied) { applied is :deadline(_) }
+
   jobs.when_due(
     database,
     state => state.parcels.times(it => it.due),

@@ -33,6 +33,8 @@ pub spec fn are_kept(
     and if before.routes_match_parcels() { after.routes_match_parcels() }
 }
 
+// ## Parcels and routes
+
 // A parcel keeps its job, and its status only ever takes one of these steps.
 spec fn moves_in_order(before: State, after: State, id: ParcelId) -> Bool {
   match (before.parcels.row(id), after.parcels.row(id)) {
