@@ -75,7 +75,7 @@ Every request that changes something, and every deadline, is a call of `commands
 - **Owners.** Once a parcel belongs to a courier, it's never given to another, or removed before it's delivered. Its places and window never change, and it's never on two routes.
 - **Routes.** A route has exactly the stops that its courier still has to make: once each, with the parcel's own places and window, and each pickup before its delivery. Its stops keep their order, and every change to it raises its version.
 - **Winning.** A parcel only goes to the courier who has its offer, before the deadline, and while the bid is still valid. Its stops go where the bid said, and the new route delivers every parcel that the courier holds inside its window.
-- **Bids.** A bid is valid exactly when it's against the current version, its stops fit the route, its cost is the true one, and every delivery on the new route is inside its window. Only a valid bid is stored. It stays until it gets its offer, its courier replaces it or changes route, or its auction ends.
+- **Bids.** A bid is valid exactly when it's against the current version, its stops fit the route, its cost is the true one, and every delivery on the new route is inside its window. A bid is only stored if it's valid when it arrives. It stays until it gets its offer, its courier replaces it or changes route, or its auction ends.
 - **Offers.** Each offer goes to the cheapest valid bid that's waiting, with ties broken by time and then by name. A parcel only becomes unassigned if no waiting bid is valid. A change of route passes its courier's offers on.
 - **Callers.** A change is made as whoever signed in on its connection, with a token for that role. Nobody but its courier can change a route, make or replace a bid, confirm an offer, or collect or deliver a parcel. Only a dispatcher can open an auction or cancel a parcel. Short of a cancellation, nobody can end the bidding early, or end someone else's offer before its deadline.
 
@@ -90,7 +90,7 @@ The functions for bidding and confirming are also proved not to refuse a valid b
 
 **Checked as it runs.** The store also refuses a change that gives a parcel to another courier or without an open offer, alters its places or window, changes a route without raising its version, or puts another courier's parcel on a route.
 
-**Only tested:** parsing a request and handing it to the right function, the wording of replies, who may look a parcel up, how long the deadlines are and that they fire, the numbering of offers, that each notice and briefing reaches the right people, and that acknowledged changes survive a crash. The tests include a plain model of the auction and of what each client is told, and simulated races and disk faults.
+**Only tested:** parsing a request and handing it to the right function, that a dispatcher's requests and a courier's reports are accepted and recorded, the wording of replies, who may look a parcel up, how long the deadlines are and that they fire, the numbering of offers, that each notice and briefing reaches the right people, and that acknowledged changes survive a crash. The tests include a plain model of the auction and of what each client is told, and simulated races and disk faults.
 
 ## Size
 Up to 1,000 auctions can run at once, and a route has up to 100 stops. On one core, with 1,000 couriers and 1,000 places, announcing a parcel took about 12 ms, and the server took about 30,000 bids a second. With a million bids waiting, it used under 200 MB, and its slowest confirmation took 0.2 s.
