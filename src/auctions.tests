@@ -179,6 +179,23 @@ test "a bid is passed over if the server has restarted with travel times that ch
   expect firm.news("desk") == ["PARCEL p1 offered bo", "PARCEL p1 offered cy"]
 }
 
+// One write to the disk can carry many changes, and nobody can read their notices until it's done.
+test "nobody misses a notice when several couriers give up every offer at the same moment" {
+  var firm = Firm()
+  couriers: List<Str> = ["ann", "bo", "cy", "di"]
+  for i in 0..max_auctions { firm.play(["desk: SUBMIT p{i} mill park 09:00:00 12:00:00"]) }
+  for name in couriers {
+    firm.play(["{name}: AT depot"])
+    for i in 0..max_auctions { firm.play(["{name}: BID p{i} 1 600 0 0"]) }
+  }
+
+  firm.wait(10s)
+  firm.skip_news()
+  for name in couriers { firm.play(["{name}: GOING mill"]) }
+  expect firm.news("ann").count(line => line.starts_with("WITHDRAWN")) == max_auctions
+  expect firm.news("desk").count(line => line.ends_with("unassigned")) == max_auctions
+}
+
 // ## Confirming
 
 const p1_stops = "pickup,p1,mill delivery,p1,park,09:00:00,12:00:00"

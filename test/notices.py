@@ -1,0 +1,80 @@
+#!/usr/bin/env python3
+"""Runs the built server under the loads that make the most notices.
+
+The test runner sets PROGRAM and PORT.
+"""
+import contextlib
+import os
+import socket
+import subprocess
+
+PORT = int(os.environ["PORT"])
+WINDOW = "2020-01-01T00:00:00Z 2999-01-01T00:00:00Z"
+
+
+def token(name):
+    return f"the-test-token-of-{name}"
+
+
+@contextlib.contextmanager
+def running_server(couriers, flags):
+    with open("travel.csv", "w") as file:
+        file.write("from,to,seconds\ndepot,mill,300\nmill,park,300\n")
+    env = dict(os.environ, DISPATCHERS=f"desk:{token('desk')}")
+    env["COURIERS"] = ",".join(f"{name}:{token(name)}" for name in couriers)
+    flags = f"--listen 127.0.0.1:{PORT} --travel travel.csv {flags}"
+    server = subprocess.Popen([env["PROGRAM"], *flags.split()], env=env, stdout=subprocess.PIPE)
+    try:
+        assert server.stdout.readline().startswith(b"listening"), "the server didn't start"
+        yield
+    finally:
+        server.kill()
+        server.wait()
+
+
+class Client:
+    def __init__(self, name):
+        self.name = name
+        self.socket = socket.create_connection(("127.0.0.1", PORT), timeout=60)
+        self.lines = self.socket.makefile()
+        self.ask([f"HELLO {'dispatcher' if name == 'desk' else 'courier'} {token(name)}"])
+
+    def send(self, requests):
+        self.socket.sendall("".join(f"{request}\n" for request in requests).encode())
+
+    def read_until(self, last_word):
+        """Returns the first word of each notice that comes before a line with this one."""
+        notices = []
+        for line in self.lines:
+            word = line.split(maxsplit=1)[0]
+            assert word not in ("ERR", "BYE"), f"{self.name} got {line.strip()}"
+            if word == last_word:
+                return notices
+            notices.append(word)
+        raise AssertionError(f"{self.name} was disconnected")
+
+    def ask(self, requests):
+        self.send(requests)
+        for _ in requests:
+            self.read_until("OK")
+
+
+def a_burst_drops_nobody():
+    """Every courier sets off at the same moment, which voids 54,000 bids."""
+    names, parcels = [f"van{i}" for i in range(900)], range(60)
+    with running_server(names, "--data burst --bid-time 10m"):
+        Client("desk").ask([f"SUBMIT p{i} mill park {WINDOW}" for i in parcels])
+        vans = [Client(name) for name in names]
+        for van in vans:
+            van.send(["AT depot"] + [f"BID p{i} 1 600 0 0" for i in parcels])
+        for van in vans:
+            for _ in range(1 + len(parcels)):
+                van.read_until("OK")
+
+        for van in vans:
+            van.send(["GOING mill"])
+        for van in vans:
+            assert van.read_until("OK") == ["ROUTE"] + ["VOID"] * len(parcels)
+
+
+a_burst_drops_nobody()
