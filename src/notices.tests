@@ -26,3 +26,71 @@ test "only a reader whose own notice was dropped has fallen behind" {
   expect ann.take_news(notices) is none
   expect bo.take_news(notices) == some(["kept"])
 }
+
+// ## Against a plain list for each client
+
+type Client = desk | ann | bo
+type Step = post(to: Client, count: Count) | announce(count: Count) | read(Client)
+type Steps = List<Step> where it.size <= 6
+
+table Count | size: Int {
+  one       | 1
+  several   | 250
+  burst     | max_kept + 1
+}
+
+fn Client.role(self) -> Role {
+  if self is :desk { :dispatcher } else { :courier }
+}
+
+// What a client has been sent since it last read, and how much of that was for one courier alone.
+data Unread { lines: List<Text> = [], own_count: Int = 0 }
+
+data Office {
+  notices: Notices = Notices(),
+  readers: List<Reader> = [],  // by Client
+  unread: List<Unread> = [],   // by Client
+  posted: Int = 0,
+}
+
+fn Office.post(edit self, audience: Audience, clients: [Client], count: Count) {
+  for _ in 0..count.size {
+    @posted += 1
+    @notices.post(audience, "{@posted}")
+    for client in clients {
+      edit unread = @unread[Int(client)]
+      unread.lines.push("{@posted}")
+      if audience is :courier(_) { unread.own_count += 1 }
+    }
+  }
+}
+
+fn Office.expect_news(edit self, client: Client) {
+  unread = replace(edit @unread[Int(client)], Unread {})
+  edit reader = @readers[Int(client)]
+  expect reader.has_news(@notices) == not unread.lines.is_empty()
+
+  news = reader.take_news(@notices)
+  if unread.own_count > max_kept {
+    expect news is none
+    reader = @notices.reader(client.role(), client.name)
+  } else {
+    expect news == some(unread.lines)
+  }
+}
+
+test "a client gets all of its notices, however many others are posted" (steps: Steps) {
+  var office = Office {}
+  office.readers = Client.all.map(client => office.notices.reader(client.role(), client.name))
+  office.unread = Client.all.map(_ => Unread {})
+  for step in steps {
+    match step {
+      :post(:desk, count) => office.post(:everyone(:dispatcher), [:desk], count)
+      :post(courier, count) => office.post(:courier(courier.name), [courier], count)
+      :announce(count) => office.post(:everyone(:courier), [:ann, :bo], count)
+      :read(client) => office.expect_news(client)
+    }
+  }
+
+  for client in Client.all { office.expect_news(client) }
+}
