@@ -30,3 +30,4 @@
 - Deadlines go by the wall clock, and run on while the server is down.
 - Every dispatcher sees and manages every parcel. One person may have several connections, which all get their notices.
 - A connection is closed after a failed `HELLO`, a line that isn't a command or is too long, 30 s of silence before signing in, or once it has missed a notice by not reading. A signed-in client may stay silent.
+- A notice waits at least a minute to be read, however many others come, unless 10,000 newer ones are for the same courier.

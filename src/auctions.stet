@@ -38,11 +38,11 @@ pub fn retry(edit state: State, setup: Setup, now: Moment, id: ParcelId) {
 pub fn cancel(edit state: State, now: Moment, id: ParcelId) {
   parcel = state.parcel(id)
   match parcel.status {
-    :unassigned => state.set_parcel(id, Parcel { ..parcel, status: :canceled(now) })
-    :bidding(_) => end_auction(edit state, id, parcel, :canceled(now))
+    :unassigned => state.set_parcel(now, id, Parcel { ..parcel, status: :canceled(now) })
+    :bidding(_) => end_auction(edit state, now, id, parcel, :canceled(now))
     :offered(offer) => {
-      state.notices.post(:courier(offer.courier), messages.withdrawn(id, offer))
-      end_auction(edit state, id, parcel, :canceled(now))
+      state.notices.post(now, :courier(offer.courier), messages.withdrawn(id, offer))
+      end_auction(edit state, now, id, parcel, :canceled(now))
     }
     :assigned(_) | :collected(_) | :delivered(_, _) => fail Rejection.has_courier
     :canceled(_) => {}
@@ -59,8 +59,8 @@ fn open_auction(edit state: State, setup: Setup, now: Moment, id: ParcelId, parc
   if state.auction_count() >= max_auctions { fail Rejection.too_many_auctions }
 
   deadline = now + setup.bid_time
-  state.set_parcel(id, Parcel { ..parcel, status: :bidding(deadline) })
-  state.notices.post(:everyone(:courier), messages.auction(id, job, deadline))
+  state.set_parcel(now, id, Parcel { ..parcel, status: :bidding(deadline) })
+  state.notices.post(now, :everyone(:courier), messages.auction(id, job, deadline))
 }
 
 // A courier has one bid on a parcel, and a different one replaces it.
@@ -120,7 +120,7 @@ pub fn confirm(
     return :passed_on(reason)
   }
 
-  end_auction(edit state, id, parcel, :assigned(courier))
+  end_auction(edit state, now, id, parcel, :assigned(courier))
   change_route(edit state, setup, now, courier, Route {
     ..route,
     version: route.version + 1,
@@ -155,7 +155,7 @@ fn withdraw_offer(edit state: State, setup: Setup, now: Moment, id: ParcelId) {
 
   parcel = state.parcels.get(id) else panic("a parcel that's on offer is there")
   :offered(offer) = parcel.status else panic("the parcel is on offer")
-  state.notices.post(:courier(offer.courier), messages.withdrawn(id, offer))
+  state.notices.post(now, :courier(offer.courier), messages.withdrawn(id, offer))
   offer_to_next(edit state, setup, now, id, parcel)
 }
 
@@ -172,7 +172,7 @@ pub fn handle_due(edit state: State, setup: Setup, now: Moment, id: ParcelId) {
   match parcel.status {
     :bidding(_) => offer_to_next(edit state, setup, now, id, parcel)
     :offered(offer) => {
-      state.notices.post(:courier(offer.courier), messages.expired(id, offer))
+      state.notices.post(now, :courier(offer.courier), messages.expired(id, offer))
       offer_to_next(edit state, setup, now, id, parcel)
     }
     :delivered(_, _) | :canceled(_) => state.parcels.remove(id)
@@ -187,7 +187,7 @@ fn offer_to_next(edit state: State, setup: Setup, now: Moment, id: ParcelId, par
   claim is_passed_on(old state, state, setup.travel, now, id)
 
   winner = winners.choose(state, setup.travel, now, id, parcel.job)
-    else return end_auction(edit state, id, parcel, :unassigned)
+    else return end_auction(edit state, now, id, parcel, :unassigned)
 
   number = parcel.offers_made + 1
   offer = Offer {
@@ -198,18 +198,18 @@ fn offer_to_next(edit state: State, setup: Setup, now: Moment, id: ParcelId, par
   }
 
   state.bids.remove((id, winner.courier))
-  state.set_parcel(id, Parcel { ..parcel, status: :offered(offer), offers_made: number })
-  state.notices.post(:courier(winner.courier), messages.offer(id, parcel.job, offer))
+  state.set_parcel(now, id, Parcel { ..parcel, status: :offered(offer), offers_made: number })
+  state.notices.post(now, :courier(winner.courier), messages.offer(id, parcel.job, offer))
 }
 
-fn end_auction(edit state: State, id: ParcelId, parcel: Parcel, status: Status) {
+fn end_auction(edit state: State, now: Moment, id: ParcelId, parcel: Parcel, status: Status) {
   claim touches_only(old state, state, id)
   claim state.parcels.row(id) == Parcel { ..parcel, status }
   claim every courier: Name { state.bids.row((id, courier)) is none }
 
   remove_bids(edit state, state.bids.all().under(id).keys())
-  state.set_parcel(id, Parcel { ..parcel, status })
-  state.notices.post(:everyone(:courier), messages.closed(id))
+  state.set_parcel(now, id, Parcel { ..parcel, status })
+  state.notices.post(now, :everyone(:courier), messages.closed(id))
 }
 
 // Every change of a route goes through here, since it voids the bids that were made against the old
@@ -221,12 +221,12 @@ pub fn change_route(edit state: State, setup: Setup, now: Moment, courier: Name,
   claim has_lost_offers(old state, state, setup.travel, now, courier)
 
   state.routes.put(courier, route)
-  state.notices.post(:courier(courier), messages.route(route))
-  void_bids(edit state, courier)
+  state.notices.post(now, :courier(courier), messages.route(route))
+  void_bids(edit state, now, courier)
   withdraw_offers(edit state, setup, now, courier)
 }
 
-fn void_bids(edit state: State, courier: Name) {
+fn void_bids(edit state: State, now: Moment, courier: Name) {
   claim identical(state.parcels, old state.parcels) and identical(state.routes, old state.routes)
   claim every id: ParcelId {
     every other: Name {
@@ -237,7 +237,9 @@ fn void_bids(edit state: State, courier: Name) {
 
   keys = state.bids.all_with_key(it => it.courier, courier).keys()
   remove_bids(edit state, keys)
-  for (id, _) in keys { state.notices.post(:courier(courier), messages.void(id)) }
+  for (id, _) in keys {
+    state.notices.post(now, :courier(courier), messages.void(id))
+  }
 }
 
 fn remove_bids(edit state: State, keys: [(ParcelId, Name)]) {

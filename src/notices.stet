@@ -5,7 +5,11 @@ import server/store
 import ./access { Role }
 import ./names { Name }
 
+// The latest `max_kept` notices are always kept. A burst of changes can post more than that before
+// anyone can read them, so the rest get `time_to_read`. But a courier can cause any number of their
+// own, so each courier only has room for `max_kept`.
 const max_kept = 10_000
+const time_to_read = 1m
 
 pub type Audience = everyone(Role) | courier(Name)
 
@@ -16,7 +20,7 @@ fn Audience.key(self) -> Text {
   }
 }
 
-data Notice { audience: Text, line: Text }
+data Notice { audience: Text, line: Text, posted_at: Moment }
 data NoticeIndexes { audience: store.Index<Text> }
 
 NoticeIndexes is store.Indexes<Int, Notice> {
@@ -34,13 +38,29 @@ pub fn Notices.new() -> Notices { Notices {} }
 
 fn Notices.latest(self) -> Int { @recent.all().reversed().limit(1).keys().first() else 0 }
 
-pub fn Notices.post(edit self, audience: Audience, line: Str) {
-  number = @latest() + 1
-  @recent.insert(number, Notice { audience: audience.key(), line })
-  if @recent.get(number - max_kept) is some(oldest) {
-    @recent.remove(number - max_kept)
-    @last_dropped.put(oldest.audience, number - max_kept)
+pub fn Notices.post(edit self, now: Moment, audience: Audience, line: Str) {
+  key = audience.key()
+  @recent.insert(@latest() + 1, Notice { audience: key, line, posted_at: now })
+  if audience is :courier(_) and @recent.count_by(it => it.audience, key) > max_kept {
+    @discard(@recent.all_with_key(it => it.audience, key).limit(1).keys()[0])
   }
+
+  // Two go for each that comes, so a burst is cleared away without one long change.
+  for _ in 0..2 { @discard_oldest_if_expired(now) }
+}
+
+fn Notices.discard_oldest_if_expired(edit self, now: Moment) {
+  if @recent.size() <= max_kept { return }
+  (number, oldest) = @recent.all().limit(1).to_list()[0]
+
+  // One from the future was posted before the clock was set back.
+  if not (oldest.posted_at <= now < oldest.posted_at + time_to_read) { @discard(number) }
+}
+
+fn Notices.discard(edit self, number: Int) {
+  notice = @recent.get(number) else panic("a notice is only discarded once")
+  @recent.remove(number)
+  @last_dropped.put(notice.audience, number)
 }
 
 // One connection's place in the notices.

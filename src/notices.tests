@@ -1,14 +1,16 @@
+import ./fixtures { at }
+
 test "a reader gets its own notices and its role's, once each and in order" {
   var notices = Notices()
-  notices.post(:everyone(:courier), "too early")
+  notices.post(at(0), :everyone(:courier), "too early")
   var ann = notices.reader(:courier, "ann"), namesake = notices.reader(:dispatcher, "ann")
-  notices.post(:courier("bo"), "for bo")
+  notices.post(at(0), :courier("bo"), "for bo")
   expect not ann.has_news(notices)
 
-  notices.post(:courier("ann"), "one")
-  notices.post(:everyone(:courier), "two")
-  notices.post(:everyone(:dispatcher), "for the desk")
-  notices.post(:courier("ann"), "three")
+  notices.post(at(0), :courier("ann"), "one")
+  notices.post(at(0), :everyone(:courier), "two")
+  notices.post(at(0), :everyone(:dispatcher), "for the desk")
+  notices.post(at(0), :courier("ann"), "three")
   expect ann.has_news(notices)
   expect ann.take_news(notices) == some(["one", "two", "three"])
   expect not ann.has_news(notices)
@@ -18,13 +20,21 @@ test "a reader gets its own notices and its role's, once each and in order" {
 test "only a reader whose own notice was dropped has fallen behind" {
   var notices = Notices()
   var ann = notices.reader(:courier, "ann"), bo = notices.reader(:courier, "bo")
-  notices.post(:courier("ann"), "dropped")
-  notices.post(:courier("bo"), "kept")
-  for _ in 1..max_kept { notices.post(:courier("cy"), "filler") }
+  notices.post(at(0), :courier("ann"), "dropped")
+  notices.post(at(0), :courier("bo"), "kept")
+  later = each(at(60), at(-1))
+  for _ in 1..max_kept { notices.post(later, :courier("cy"), "filler") }
 
   expect ann.has_news(notices)
   expect ann.take_news(notices) is none
   expect bo.take_news(notices) == some(["kept"])
+}
+
+test "the room that a burst took is given back once it has had its time" {
+  var notices = Notices()
+  for _ in 0..2 * max_kept { notices.post(at(0), :everyone(:courier), "burst") }
+  for _ in 0..max_kept { notices.post(at(60), :everyone(:dispatcher), "later") }
+  expect notices.recent.size() == max_kept
 }
 
 // ## Against a plain list for each client
@@ -56,7 +66,10 @@ data Office {
 fn Office.post(edit self, audience: Audience, clients: [Client], count: Count) {
   for _ in 0..count.size {
     @posted += 1
-    @notices.post(audience, "{@posted}")
+
+    // The first notice is then as old as it can be without having had its minute.
+    now = if @posted == 1 { at(0) } else { at(60) - 1ms }
+    @notices.post(now, audience, "{@posted}")
     for client in clients {
       edit unread = @unread[Int(client)]
       unread.lines.push("{@posted}")

@@ -48,7 +48,7 @@ pub fn collect(edit state: State, setup: Setup, now: Moment, courier: Name, id: 
 
   parcel = own_parcel(state, courier, id)
   if parcel.status is not :assigned(_) { return }
-  state.set_parcel(id, Parcel { ..parcel, status: :collected(courier) })
+  state.set_parcel(now, id, Parcel { ..parcel, status: :collected(courier) })
   finish_stop(edit state, setup, now, courier, id)
 }
 
@@ -60,7 +60,7 @@ pub fn deliver(edit state: State, setup: Setup, now: Moment, courier: Name, id: 
   parcel = own_parcel(state, courier, id)
   if parcel.status is :delivered(_, _) { return }
   if parcel.status is not :collected(_) { fail Rejection.not_collected }
-  state.set_parcel(id, Parcel { ..parcel, status: :delivered(courier, now) })
+  state.set_parcel(now, id, Parcel { ..parcel, status: :delivered(courier, now) })
   finish_stop(edit state, setup, now, courier, id)
 }
 

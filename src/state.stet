@@ -130,9 +130,9 @@ pub fn State.parcel(self, id: ParcelId) -> Parcel {
 }
 
 // Saves a parcel, and tells the dispatchers how it stands.
-pub fn State.set_parcel(edit self, id: ParcelId, parcel: Parcel) {
+pub fn State.set_parcel(edit self, now: Moment, id: ParcelId, parcel: Parcel) {
   @parcels.put(id, parcel)
-  @notices.post(:everyone(:dispatcher), messages.parcel(id, parcel.status))
+  @notices.post(now, :everyone(:dispatcher), messages.parcel(id, parcel.status))
 }
 
 pub fn State.parcels_with_status(self, word: Str) -> List<(ParcelId, Parcel)> {
