@@ -17,10 +17,10 @@ def token(name):
 
 
 @contextlib.contextmanager
-def running_server(couriers, flags):
+def running_server(couriers, flags, **settings):
     with open("travel.csv", "w") as file:
         file.write("from,to,seconds\ndepot,mill,300\nmill,park,300\n")
-    env = dict(os.environ, DISPATCHERS=f"desk:{token('desk')}")
+    env = dict(os.environ, DISPATCHERS=f"desk:{token('desk')}", **settings)
     env["COURIERS"] = ",".join(f"{name}:{token(name)}" for name in couriers)
     flags = f"--listen 127.0.0.1:{PORT} --travel travel.csv {flags}"
     server = subprocess.Popen([env["PROGRAM"], *flags.split()], env=env, stdout=subprocess.PIPE)
@@ -53,6 +53,9 @@ class Client:
             notices.append(word)
         raise AssertionError(f"{self.name} was disconnected")
 
+    def read_reply(self):
+        return next(line.strip() for line in self.lines if line.startswith(("OK", "ERR")))
+
     def ask(self, requests):
         self.send(requests)
         for _ in requests:
@@ -77,4 +80,35 @@ def a_burst_drops_nobody():
             assert van.read_until("OK") == ["ROUTE"] + ["VOID"] * len(parcels)
 
 
+def win_parcel(desk, courier, parcel, version):
+    desk.ask([f"SUBMIT {parcel} mill mill {WINDOW}"])
+    courier.send([f"BID {parcel} {version} 0 0 0"])
+    while courier.read_reply() == "ERR bidding_closed":  # A busy machine can miss the deadline.
+        desk.ask([f"RETRY {parcel}"])
+        courier.send([f"BID {parcel} {version} 0 0 0"])
+    courier.read_until("OFFER")
+    courier.ask([f"CONFIRM {parcel} 1"])
+
+
+def catching_up_takes_little_memory():
+    """Twelve connections each fall 30 MB behind a route of the largest size, and then read on."""
+    with running_server(["ann"], "--data backlog --bid-time 100ms", STET_MEMORY="192M"):
+        ann, desk = Client("ann"), Client("desk")
+        ann.ask(["AT mill"])
+        for version in range(1, 51):
+            win_parcel(desk, ann, f"{version:064}", version)
+
+        laggards, moves = [Client("ann") for _ in range(12)], 3_000
+        for _ in range(moves // 100):
+            ann.ask(["AT park", "AT mill"] * 50)
+
+        for laggard in laggards:
+            laggard.send(["PING"])
+            for _ in range(moves // 3):
+                laggard.read_until("ROUTE")
+        for laggard in laggards:
+            assert laggard.read_until("OK") == ["ROUTE"] * (moves - moves // 3)
+
+
 a_burst_drops_nobody()
+catching_up_takes_little_memory()
