@@ -11,6 +11,8 @@ import ./names { Name }
 const max_kept = 10_000
 const time_to_read = 1m
 
+const max_page_size = 100  // how many notices a connection holds while its client reads them
+
 pub type Audience = everyone(Role) | courier(Name)
 
 fn Audience.key(self) -> Text {
@@ -85,6 +87,8 @@ pub fn Reader.has_news(self, notices: Notices) -> Bool {
 
 // Returns the new lines, or none if some were dropped before they were read.
 pub fn Reader.take_news(edit self, notices: Notices) -> List<Text>? {
+  claim if result is some(lines) { lines.size <= max_page_size }
+
   if @has_missed_any(notices) { return none }
   var news = @audiences.flat_map(key => {
     notices.recent.all_with_key(it => it.audience, key).after(@last_read).to_list()
