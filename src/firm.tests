@@ -34,7 +34,11 @@ pub fn Firm.connect(edit self, name: Str) -> List<Text> {
 
 // Returns the notices that have been posted for a client since the last call.
 pub fn Firm.news(edit self, name: Str) -> List<Text> {
-  lines = @readers[name].take_news(@state.notices) else panic("the test fell behind")
+  var lines = List<Text>()
+  while @readers[name].has_news(@state.notices) {
+    lines += @readers[name].take_news(@state.notices) else panic("the test fell behind")
+  }
+
   lines.map(line => shorten(line))
 }
 

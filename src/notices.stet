@@ -38,7 +38,7 @@ pub Notices is store.Tables
 
 pub fn Notices.new() -> Notices { Notices {} }
 
-fn Notices.latest(self) -> Int { @recent.all().reversed().limit(1).keys().first() else 0 }
+pub fn Notices.latest(self) -> Int { @recent.all().reversed().limit(1).keys().first() else 0 }
 
 pub fn Notices.post(edit self, now: Moment, audience: Audience, line: Str) {
   key = audience.key()
@@ -66,7 +66,7 @@ fn Notices.discard(edit self, number: Int) {
 }
 
 // One connection's place in the notices.
-pub type Reader { audiences: List<Text>, last_read: Int }
+pub type Reader { audiences: List<Text>, pub readonly last_read: Int }
 
 // Returns a Reader of what's posted from now on.
 pub fn Notices.reader(self, role: Role, name: Name) -> Reader {
@@ -85,16 +85,21 @@ pub fn Reader.has_news(self, notices: Notices) -> Bool {
   })
 }
 
-// Returns the new lines, or none if some were dropped before they were read.
+// Returns the next page of new lines, or none if some were dropped before they were read.
 pub fn Reader.take_news(edit self, notices: Notices) -> List<Text>? {
   claim if result is some(lines) { lines.size <= max_page_size }
 
   if @has_missed_any(notices) { return none }
   var news = @audiences.flat_map(key => {
-    notices.recent.all_with_key(it => it.audience, key).after(@last_read).to_list()
+    notices.recent
+      .all_with_key(it => it.audience, key)
+      .after(@last_read)
+      .limit(max_page_size)
+      .to_list()
   })
 
   news.sort_by(((number, _)) => number)
-  @last_read = notices.latest()
+  news.truncate(max_page_size)
+  @last_read = if news.size < max_page_size { notices.latest() } else { news[news.size - 1].0 }
   news.map(((_, notice)) => copy notice.line)
 }

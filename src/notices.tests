@@ -83,13 +83,17 @@ fn Office.expect_news(edit self, client: Client) {
   edit reader = @readers[Int(client)]
   expect reader.has_news(@notices) == not unread.lines.is_empty()
 
-  news = reader.take_news(@notices)
   if unread.own_count > max_kept {
-    expect news is none
+    expect reader.take_news(@notices) is none
     reader = @notices.reader(client.role(), client.name)
-  } else {
-    expect news == some(unread.lines)
+    return
   }
+
+  for page in unread.lines.chunks(max_page_size) {
+    expect reader.take_news(@notices) == some(copy page)
+  }
+
+  expect reader.take_news(@notices) == some([]) and reader.last_read == @notices.latest()
 }
 
 test "a client gets all of its notices, however many others are posted" (steps: Steps) {

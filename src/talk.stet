@@ -82,9 +82,14 @@ fn send_briefing(edit connection: listener.Connection, caller: Caller) -> Reader
   reader
 }
 
+// Sends all that has been posted so far. It doesn't chase what's posted meanwhile, which could keep
+// a slow client's requests waiting for ever.
 fn send_news(edit connection: listener.Connection, edit reader: Reader) {
-  lines = reader.take_news(database.state().notices) else fail FellBehind {}
-  send_lines(edit connection, lines)
+  latest = database.state().notices.latest()
+  while reader.last_read < latest {
+    lines = reader.take_news(database.state().notices) else fail FellBehind {}
+    send_lines(edit connection, lines)
+  }
 }
 
 // The listener holds output back while more requests are waiting, but an offer can't wait for
