@@ -313,6 +313,12 @@ test "a parcel that nobody owns can be canceled, for good" {
   expect firm.news("desk") == ["PARCEL p1 canceled"]
 }
 
+test "submitting a canceled parcel again is refused, since nobody would come for it" {
+  var firm = with_auction()
+  firm.play(["desk: CANCEL p1"])
+  expect firm.send("desk", "SUBMIT p1 mill park 09:00:00 12:00:00") == "ERR canceled"
+}
+
 test "a finished parcel is forgotten after 30 days, and an unfinished one never is" {
   var firm = with_bids()
   firm.play(["bo: CONFIRM p1 1", "bo: COLLECTED p1", "bo: DELIVERED p1"])
