@@ -27,6 +27,10 @@ pub fn apply(edit state: State, setup: Setup, now: Moment, change: Change) -> Te
     promises.are_kept(old state, state, setup.travel, now, change.actor())
   }
 
+  claim if succeeds and change is :by_dispatcher(command) {
+    promises.is_done_for_dispatcher(state, command)
+  }
+
   match change {
     :by_dispatcher(command) => run_for_dispatcher(edit state, setup, now, command)
     :by_courier(courier, command) =>
@@ -41,6 +45,8 @@ fn run_for_dispatcher(edit state: State, setup: Setup, now: Moment, command: Dis
   claim if succeeds {
     promises.are_kept(old state, state, setup.travel, now, :dispatcher)
   }
+
+  claim if succeeds { promises.is_done_for_dispatcher(state, command) }
 
   match command {
     :submit(id, job) => auctions.submit(edit state, setup, now, id, job)

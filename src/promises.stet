@@ -3,6 +3,7 @@
 import ./bids { Bid }
 import ./names { Name, ParcelId }
 import ./parcels { Parcel, Status }
+import ./requests { DispatcherCommand }
 import ./routes
 import ./state { PlacedBid, State }
 import ./travel { TravelTimes }
@@ -276,6 +277,20 @@ spec fn is_moved_by_right(
 spec fn is_not_acted_for(before: State, after: State, courier: Name) -> Bool {
   after.routes.row(courier) == before.routes.row(courier) and every id: ParcelId {
     if after.bids.row((id, courier)) is some(placed) { before.bids.row((id, courier)) == placed }
+  }
+}
+
+// ## What OK means
+
+// A submitted parcel is there as it was given, and hasn't been called off. A retried one is being
+// auctioned, and a canceled one is canceled.
+pub spec fn is_done_for_dispatcher(after: State, command: DispatcherCommand) -> Bool {
+  match command {
+    :submit(id, job) => after.parcels.row(id) is some(parcel)
+      and parcel.job == job
+      and parcel.status is not :canceled(_)
+    :retry(id) => is_at_auction(after, id)
+    :cancel(id) => after.parcels.row(id)?.status is some(:canceled(_))
   }
 }
 
