@@ -25,6 +25,7 @@
 - A courier is taken to be where they last reported, so a device has to send `GOING` when it leaves. `AT` or `GOING` for the place that the route already starts from changes nothing, unless it's an early arrival.
 - A courier who can no longer keep an existing promise can't win anything until that stop is finished.
 - A pickup or a delivery is recorded even if it's late, early or out of turn, as long as the pickup comes first.
+- Submitting the same parcel again starts no auction, so an unassigned one needs `RETRY`. It's refused if the parcel has been canceled, which then needs a new id.
 - A parcel whose window is over can't be submitted or retried.
 - A delivered or canceled parcel is forgotten after 30 days, and its id can then be used again. An unassigned one stays until it's retried or canceled.
 - Deadlines go by the wall clock, and run on while the server is down.

@@ -18,6 +18,7 @@ const max_auctions = 1_000
 pub fn submit(edit state: State, setup: Setup, now: Moment, id: ParcelId, job: Job) {
   if state.parcels.get(id) is some(known) {
     if known.job != job { fail Rejection.id_in_use }
+    if known.status is :canceled(_) { fail Rejection.canceled }
     return
   }
 
