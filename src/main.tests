@@ -372,20 +372,33 @@ test "the server doesn't start with a shared token, a bad name or a wait of 0s" 
   )
 }
 
-// Runs the server with settings that it has to refuse, and expects that it doesn't log the secret.
-fn expect_refused_quietly(settings: [Str], secret: Str) {
+test "no mistake in the accounts puts a token in the log" {
+  secret = "c2VjcmV0/dG9rZW4+dG9rZW4="
+  mistaken = each(
+    "TOKEN:ann",
+    `{"ann":"TOKEN"}`,
+    "TOKEN",
+    "ann=TOKEN",
+    "ann: TOKEN",
+    "ann TOKEN:bo",
+    "ann b:TOKEN",
+    "ann:TOKEN,bo:TOKEN",
+    "ann:TOKEN,bo:token-that-is-for-cy",
+    `{"TOKEN":"ann"`,
+  ).replace("TOKEN", secret)
+
+  (variable, other) = each(("COURIERS", "DISPATCHERS"), ("DISPATCHERS", "COURIERS"))
+  setting = "{variable}={mistaken}"
+  other_setting = "{other}=cy:token-that-is-for-cy"
+  settings: List<Str> = [setting, other_setting]
   files: List<(Str, [u8])> = [("travel.csv", travel_csv)]
   scenarios.run(main, autostart: false, settings: settings, files: files, () => {
     since = checkpoint()
     _ = scenarios.run_command(flags.join(" "))
     expect since.exit_codes() == [2]
     expect since.places_reached(secret).is_empty()
+    expect since.places_reached("token-that-is-for-cy").is_empty()
   })
-}
-
-test "a token that's written in its name's place isn't logged" {
-  secret = "c2VjcmV0/dG9rZW4+dG9rZW4="
-  expect_refused_quietly(["COURIERS={secret}:ann", tokens[1]], secret)
 }
 
 test "a connection that stops reading holds nobody up, and is dropped once it has missed a notice" {
