@@ -13,17 +13,24 @@ pub type Accounts { couriers: config.Tokens, dispatchers: config.Tokens }
 
 // Each variable holds NAME:TOKEN pairs, with commas between them.
 pub fn accounts_from_env() -> Accounts {
-  couriers = config.tokens_from_env("COURIERS")
-  dispatchers = config.tokens_from_env("DISPATCHERS")
+  couriers = read_tokens("COURIERS")
+  dispatchers = read_tokens("DISPATCHERS")
   if couriers.overlaps(dispatchers) {
     fail config.exit_error(2, "COURIERS and DISPATCHERS can't share a token")
   }
 
-  for name in couriers.names() + dispatchers.names() {
-    if Name.of(name) is none { fail config.exit_error(2, "{name} isn't a valid name") }
+  Accounts { couriers, dispatchers }
+}
+
+fn read_tokens(variable: Literal) -> config.Tokens {
+  tokens = config.tokens_from_env(variable)
+
+  // A bad name isn't quoted, since it may be a token that was written in the wrong place.
+  if tokens.names().any(name => Name.of(name) is none) {
+    fail config.exit_error(2, "a name in {variable} isn't 1 to 64 letters, digits, -, _ and .")
   }
 
-  Accounts { couriers, dispatchers }
+  tokens
 }
 
 pub fn Accounts.sign_in(self, socket: net.Conn, role: Role, token: Str) -> Caller {
