@@ -70,7 +70,7 @@ Each request gets one reply, in order, which is `OK …` or `ERR reason` (src/re
 **Reconnecting.** Bids and offers outlast a connection. After `HELLO`, and before its `OK`, a courier is sent their route, their open offers and the auctions that are taking bids, and a dispatcher is sent each unfinished parcel. After `ERR try_again` or a lost reply, a request may or may not have been saved, and it's safe to send again. A parcel is a courier's only once it's in their `ROUTE`.
 
 ## What's proved
-Every request that changes something, and every deadline, is a call of `commands.apply`. These hold for each such change, and src/promises.stet has their exact words.
+These hold for every request that changes something, and for every deadline, and src/promises.stet has their exact words.
 
 - **Owners.** Once a parcel belongs to a courier, it's never given to another, or removed before it's delivered. Its places and window never change, and it's never on two routes.
 - **Routes.** A route has exactly the stops that its courier still has to make: once each, with the parcel's own places and window, and each pickup before its delivery. Its stops keep their order, and every change to it raises its version.
@@ -78,6 +78,7 @@ Every request that changes something, and every deadline, is a call of `commands
 - **Bids.** A bid is valid exactly when it's against the current version, its stops fit the route, its cost is the true one, and every delivery on the new route is inside its window. A bid is only stored if it's valid when it arrives. It stays until it gets its offer, its courier replaces it or changes route, or its auction ends.
 - **Offers.** Each offer goes to the cheapest valid bid that's waiting, with ties broken by time and then by name. A parcel only becomes unassigned if no waiting bid is valid. A change of route passes its courier's offers on.
 - **Callers.** A change is made as whoever signed in on its connection, with a token for that role. Nobody but its courier can change a route, make or replace a bid, confirm an offer, or collect or deliver a parcel. Only a dispatcher can open an auction or cancel a parcel. Short of a cancellation, nobody can end the bidding early, or end someone else's offer before its deadline.
+- **A dispatcher's OK.** After `SUBMIT`, the parcel is stored as it was given and isn't canceled. After `RETRY` it's being auctioned, and after `CANCEL` it's canceled.
 
 The functions for bidding and confirming are also proved not to refuse a valid bid that's in time, or a confirmation that has earned the parcel. A decline, or a deadline once it's acted on, passes the parcel on.
 
@@ -85,12 +86,12 @@ The functions for bidding and confirming are also proved not to refuse a valid b
 - "True" and "inside its window" go by the loaded travel times and the courier's last report. Reading and looking up those times, and working out a courier's place and time from a report, are only tested.
 - They cover the calls that return. A change that panics saves nothing.
 - They take the libraries' word for the store's tables, and for whose token is whose.
-- The build lets only src/changes.stet write to the store. That its two functions edit the state by `commands.apply` alone is plain to read, but isn't proved.
+- The build lets only src/changes.stet write to the store. Both of its writes are proved to keep these rules, and one that's added there would need the same claims.
 - That the routes have exactly the right stops is proved of a new store, and is kept by every change. Saved data isn't checked for it at startup.
 
 **Checked as it runs.** The store also refuses a change that gives a parcel to another courier or without an open offer, alters its places or window, changes a route without raising its version, or puts another courier's parcel on a route.
 
-**Only tested:** parsing a request and handing it to the right function, that a dispatcher's requests and a courier's reports are accepted and recorded, the wording of replies, who may look a parcel up, how long the deadlines are and that they fire, the numbering of offers, that each notice and briefing reaches the right people, and that acknowledged changes survive a crash. The tests include a plain model of the auction and of what each client is told, and simulated races and disk faults.
+**Only tested:** parsing a request and handing it to the right function, that a dispatcher's requests are accepted and leave other parcels alone, that a courier's reports are accepted and recorded, the wording of replies, who may look a parcel up, how long the deadlines are and that they fire, the numbering of offers, that each notice and briefing reaches the right people, and that acknowledged changes survive a crash. The tests include a plain model of the auction and of what each client is told, and simulated races and disk faults.
 
 ## Size
 Up to 1,000 auctions can run at once, and a route has up to 100 stops. On one core, with 1,000 couriers and 1,000 places, announcing a parcel took about 12 ms, and the server took about 30,000 bids a second. With a million bids waiting, it used under 200 MB, and its slowest confirmation took 0.2 s.
