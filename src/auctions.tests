@@ -102,6 +102,12 @@ test "only so many auctions run at once" {
   for i in 0..max_auctions { firm.play(["desk: SUBMIT p{i} mill park 09:00:00 12:00:00"]) }
   expect firm.send("desk", "SUBMIT more mill park 09:00:00 12:00:00") == "ERR too_many_auctions"
   expect firm.send("desk", "SUBMIT p0 mill park 09:00:00 12:00:00") == "OK"
+
+  // One that's on offer still counts.
+  firm.play(["bo: AT mill", "bo: BID p0 1 300 0 0"])
+  firm.wait(10s)
+  for i in 1..max_auctions { firm.play(["desk: RETRY p{i}"]) }
+  expect firm.send("desk", "SUBMIT more mill park 09:00:00 12:00:00") == "ERR too_many_auctions"
 }
 
 // ## Offers

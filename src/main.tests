@@ -249,6 +249,17 @@ test "a deadline that falls inside a millisecond is kept promptly" {
   })
 }
 
+test "the operator sets the time to confirm" {
+  settings = flags + ["--confirm-time", "40s"] + tokens
+  scenarios.run(main, settings: settings, files: [("travel.csv", travel_csv)], () => {
+    run_auction()
+    scenarios.wait(38s)
+    expect receive("bo").is_empty()
+    scenarios.wait(2s)
+    expect receive("bo") == ["EXPIRED p1 1"]
+  })
+}
+
 test "a parcel goes from submission to delivery, and only a dispatcher can look it up" {
   with_server(() => {
     run_auction()
@@ -414,6 +425,22 @@ test "a connection that stops reading holds nobody up, and is dropped once it ha
     backlog = write_bytes("tablet", "", 1s)
     expect backlog.bytes().ends_with("\nBYE too_slow\n") and backlog.is_closed()
     expect reconnect("ann") == ["ROUTE 13000 park", "OK ann"]
+  })
+}
+
+test "all of a request's notices come before its reply, even if they fill several pages" {
+  with_server(() => {
+    _ = sign_in("desk")
+    _ = sign_in("ann")
+    _ = send("ann", "AT depot")
+    ids = List.filled_by(120, i => "p{i}")
+    _ = send("desk", ids.map(id => "SUBMIT {id} mill park {morning}").join("\n"))
+    _ = send("ann", ids.map(id => "BID {id} 1 600 0 0").join("\n"))
+    scenarios.wait(1s)
+    _ = receive("ann")
+
+    voids = ids.sorted().map(id => "VOID {id}")
+    expect send("ann", "AT mill") == ["ROUTE 2 mill"] + voids + ["OK"]
   })
 }
 

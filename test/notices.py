@@ -17,15 +17,16 @@ def token(name):
 
 
 @contextlib.contextmanager
-def running_server(couriers, flags, **settings):
+def running_server(folder, couriers, flags, **settings):
     with open("travel.csv", "w") as file:
         file.write("from,to,seconds\ndepot,mill,300\nmill,park,300\n")
     env = dict(os.environ, DISPATCHERS=f"desk:{token('desk')}", **settings)
     env["COURIERS"] = ",".join(f"{name}:{token(name)}" for name in couriers)
-    flags = f"--listen 127.0.0.1:{PORT} --travel travel.csv {flags}"
+    flags = f"--listen 127.0.0.1:{PORT} --travel travel.csv --data {folder} {flags}"
     server = subprocess.Popen([env["PROGRAM"], *flags.split()], env=env, stdout=subprocess.PIPE)
     try:
         assert server.stdout.readline().startswith(b"listening"), "the server didn't start"
+        assert os.listdir(folder), "the data isn't in its folder"
         yield
     finally:
         server.kill()
@@ -65,7 +66,7 @@ class Client:
 def a_burst_drops_nobody():
     """Every courier sets off at the same moment, which voids 54,000 bids."""
     names, parcels = [f"van{i}" for i in range(900)], range(60)
-    with running_server(names, "--data burst --bid-time 10m"):
+    with running_server("burst", names, "--bid-time 10m"):
         Client("desk").ask([f"SUBMIT p{i} mill park {WINDOW}" for i in parcels])
         vans = [Client(name) for name in names]
         for van in vans:
@@ -92,7 +93,7 @@ def win_parcel(desk, courier, parcel, version):
 
 def catching_up_takes_little_memory():
     """Twelve connections each fall 30 MB behind a route of the largest size, and then read on."""
-    with running_server(["ann"], "--data backlog --bid-time 100ms", STET_MEMORY="192M"):
+    with running_server("backlog", ["ann"], "--bid-time 100ms", STET_MEMORY="192M"):
         ann, desk = Client("ann"), Client("desk")
         ann.ask(["AT mill"])
         for version in range(1, 51):
