@@ -1,0 +1,58 @@
+"""Starts the built server, and talks to it. PROGRAM and PORT have to be set."""
+import contextlib
+import os
+import socket
+import subprocess
+
+PORT = int(os.environ["PORT"])
+
+
+def token(name):
+    return f"the-test-token-of-{name}"
+
+
+@contextlib.contextmanager
+def running_server(folder, couriers, flags, **settings):
+    with open("travel.csv", "w") as file:
+        file.write("from,to,seconds\ndepot,mill,300\nmill,park,300\n")
+    env = dict(os.environ, DISPATCHERS=f"desk:{token('desk')}", **settings)
+    env["COURIERS"] = ",".join(f"{name}:{token(name)}" for name in couriers)
+    flags = f"--listen 127.0.0.1:{PORT} --travel travel.csv --data {folder} {flags}"
+    server = subprocess.Popen([env["PROGRAM"], *flags.split()], env=env, stdout=subprocess.PIPE)
+    try:
+        assert server.stdout.readline().startswith(b"listening"), "the server didn't start"
+        assert os.listdir(folder), "the data isn't in its folder"
+        yield
+    finally:
+        server.kill()
+        server.wait()
+
+
+class Client:
+    def __init__(self, name):
+        self.name = name
+        self.socket = socket.create_connection(("127.0.0.1", PORT), timeout=200)
+        self.lines = self.socket.makefile()
+        self.ask([f"HELLO {'dispatcher' if name == 'desk' else 'courier'} {token(name)}"])
+
+    def send(self, requests):
+        self.socket.sendall("".join(f"{request}\n" for request in requests).encode())
+
+    def read_until(self, last_word):
+        """Returns the first word of each notice that comes before a line with this one."""
+        notices = []
+        for line in self.lines:
+            word = line.split(maxsplit=1)[0]
+            assert word not in ("ERR", "BYE"), f"{self.name} got {line.strip()}"
+            if word == last_word:
+                return notices
+            notices.append(word)
+        raise AssertionError(f"{self.name} was disconnected")
+
+    def read_reply(self):
+        return next(line.strip() for line in self.lines if line.startswith(("OK", "ERR")))
+
+    def ask(self, requests):
+        self.send(requests)
+        for _ in requests:
+            self.read_until("OK")
