@@ -46,3 +46,11 @@ with running_server("data", NAMES, f"--bid-time {BID_SECONDS}s --confirm-time 5m
     near.send([f"CONFIRM {PARCELS[0]} 1"])
     assert near.read_until("OK").count("WITHDRAWN") == len(PARCELS) - 1
     print(f"the confirmation took {time.time() - began:.1f} s")
+
+# The server was killed, so this one has to read that change back.
+with running_server("data", NAMES, ""):
+    desk = Client("desk")
+    desk.send([f"STATUS {PARCELS[0]}", f"STATUS {PARCELS[-1]}"])
+    assert desk.read_reply().endswith(f" assigned {NAMES[0]}")
+    assert desk.read_reply().endswith(" unassigned")
+    print("it survived a restart")

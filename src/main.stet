@@ -24,6 +24,10 @@ data Options is cli.Cli {
   confirm_time: Wait = 15s,  // how long a courier has to confirm an offer
 }
 
+// A change of route can end every auction, and so remove every bid. The limit on auctions and the
+// number of couriers bound that.
+const store_options = saved_state.Options { max_change_bytes: system.no_limit }
+
 fn read_travel_times(file: cli.File) -> TravelTimes {
   travel.parse(io.read_text(file.path())) catch e {
     fail config.exit_error(2, "can't use the travel times in {file}: {e}")
@@ -64,7 +68,7 @@ fn main() {
   }
 
   data: Path = options.data?.path() else "data"
-  with saved_state.Store = database.open_in(data) {
+  with saved_state.Store = database.open_in(data, store_options) {
     database.upkeep().run(() => serve(options.listen, accounts, setup))
   }
 }
