@@ -2,8 +2,11 @@
 
 ## Open questions
 - **Should an auction reopen by itself when its bids have gone void?** SPEC.md says to tell the dispatcher if nobody qualifies, so it doesn't, and the dispatcher sends the parcel round again. It shows when more parcels are auctioned at once than there are couriers, since a courier's first confirmation voids all of their other bids.
-- **Can a confirmed parcel be taken back,** as when a van breaks down? SPEC.md only reassigns unconfirmed jobs, so a confirmation is final.
+- **Can a confirmed parcel be taken back,** as when a van breaks down? SPEC.md only reassigns unconfirmed jobs, so a confirmation is final. If a courier leaves the firm and their token is removed, their parcels stay theirs for good, and have to be submitted under new ids. The alternative is to let a dispatcher release one.
 - **Do stops take time, and do vans fill up?** SPEC.md gives only travel times, so neither is counted. The operator can add handling time to the travel times.
+- **Should the dispatcher be warned when a promise can no longer be kept?** SPEC.md only checks windows before an award. So if a courier then reports from too far away, or the travel times change, nobody is told, and a late delivery looks like any other. The alternative is a notice when a report makes a route late.
+- **How many connections may one person have?** There's no limit, so one faulty or hostile device can take every place, and then even a dispatcher gets `BYE full`. The alternative is a small limit, with the newest connection replacing the oldest.
+- **Does the firm need 1,000 auctions at once, each with 1,000 bids?** A change of route passes all of its courier's offers on in one step. At that size it can hold up other couriers' confirmations past their deadlines (see Size in README.md). The alternatives are a lower limit on auctions, or passing offers on a few at a time.
 
 ## Rules that must always hold
 1. A parcel never belongs to two couriers, however late a confirmation arrives.
@@ -30,5 +33,5 @@
 - A delivered or canceled parcel is forgotten after 30 days, and its id can then be used again. An unassigned one stays until it's retried or canceled.
 - Deadlines go by the wall clock, and run on while the server is down.
 - Every dispatcher sees and manages every parcel. One person may have several connections, which all get their notices.
-- A connection is closed after a failed `HELLO`, a line that isn't a command or is too long, 30 s of silence before signing in, or once it has missed a notice by not reading. A signed-in client may stay silent.
+- A connection is closed after a failed `HELLO`, a line that isn't a command or is too long, 30 s of silence before signing in or partway through a line, or once it has missed a notice by not reading. A signed-in client may stay silent.
 - A notice waits at least a minute to be read, however many others come, unless 10,000 newer ones are for the same courier.

@@ -9,6 +9,7 @@ A TCP server that auctions parcel pickups to couriers. A dispatcher submits a pa
 
 - `--travel` is a CSV file with the columns `from`, `to` and `seconds`. A row also covers the way back, unless that has its own row. A pair with no row can't be driven directly. The file is read at startup.
 - `--bid-time` (10s) and `--confirm-time` (15s) are the two deadlines, and `--data` (data) is where the state is saved.
+- A token can't have a space in it, since `HELLO` reads it as one word.
 - The connection isn't encrypted, so outside one machine, put it behind a VPN or a TLS proxy.
 
 Here is one parcel, with a connection for each person. `>` marks what they send. The times that the server sends are shortened.
@@ -87,7 +88,7 @@ The functions for bidding and confirming are also proved not to refuse a valid b
 - They cover the calls that return. A change that panics saves nothing.
 - They take the libraries' word for the store's tables, and for whose token is whose.
 - The build lets only src/changes.stet write to the store. Both of its writes are proved to keep these rules, and one that's added there would need the same claims.
-- That the routes have exactly the right stops is proved of a new store, and is kept by every change. Saved data isn't checked for it at startup.
+- That the routes have exactly the right stops is proved of a new store, and is kept by every change. Saved data isn't checked for it at startup, though the store refuses files that are damaged.
 
 **Checked as it runs.** The store also refuses a change that gives a parcel to another courier or without an open offer, alters its places or window, changes a route without raising its version, or puts another courier's parcel on a route.
 
