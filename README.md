@@ -97,4 +97,4 @@ The functions for bidding and confirming are also proved not to refuse a valid b
 ## Size
 Up to 1,000 auctions can run at once, and a route has up to 100 stops. On one core, with 1,000 couriers and 1,000 places, announcing a parcel took about 12 ms, and the server took about 30,000 bids a second. With a million bids waiting, it used under 200 MB, and its slowest confirmation took 0.2 s.
 
-The worst case is a change of route that ends every auction at once, because its courier had all the offers and every other bid has become too late. With a million bids that took 18 s, and longer routes add to it. Other changes wait meanwhile. slow/largest_change.py runs that case.
+The worst case is a change of route that ends every auction at once, because its courier had all the offers and every other bid has become too late. With a million bids and long ids, that took about 20 s and over 500 MB, and longer routes add to the time. Other changes wait meanwhile. slow/largest_change.py runs that case.
