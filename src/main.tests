@@ -167,6 +167,24 @@ test "a route goes to each of its courier's connections, and to nobody else" {
   })
 }
 
+test "a 17th connection replaces the one that signed in first, and a failed HELLO replaces none" {
+  with_server(() => {
+    for n in 1..=16 {
+      expect send("{n}", "HELLO courier token-that-is-for-ann") == ["OK ann"]
+    }
+
+    expect send("stranger", "HELLO courier a-guess") == ["ERR bad_token"]
+    for n in 1..=16 { expect send("{n}", "PING") == ["OK"] }
+
+    expect send("17", "HELLO courier token-that-is-for-ann") == ["OK ann"]
+    goodbye = write_bytes("1", "", 100ms)
+    expect goodbye.bytes() == "BYE replaced\n" and goodbye.is_closed()
+
+    expect send("17", "AT depot") == ["ROUTE 1 depot", "OK"]
+    for n in 2..=16 { expect receive("{n}") == ["ROUTE 1 depot"] }
+  })
+}
+
 // Ann and Bo have bid on p1, and Bo, who is cheaper, has just been sent the offer.
 fn run_auction() {
   for name in ["ann", "bo", "desk"] { _ = sign_in(name) }

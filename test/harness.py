@@ -1,6 +1,7 @@
 """Starts the built server, and talks to it. PROGRAM and PORT have to be set."""
 import contextlib
 import os
+import resource
 import socket
 import subprocess
 
@@ -12,13 +13,19 @@ def token(name):
 
 
 @contextlib.contextmanager
-def running_server(folder, couriers, flags, **settings):
+def running_server(folder, couriers, flags, open_files=None, **settings):
     with open("travel.csv", "w") as file:
         file.write("from,to,seconds\ndepot,mill,300\nmill,park,300\n")
     env = dict(os.environ, DISPATCHERS=f"desk:{token('desk')}", **settings)
     env["COURIERS"] = ",".join(f"{name}:{token(name)}" for name in couriers)
     flags = f"--listen 127.0.0.1:{PORT} --travel travel.csv --data {folder} {flags}"
-    server = subprocess.Popen([env["PROGRAM"], *flags.split()], env=env, stdout=subprocess.PIPE)
+
+    def limit_files():
+        if open_files:
+            resource.setrlimit(resource.RLIMIT_NOFILE, (open_files, open_files))
+
+    command = [env["PROGRAM"], *flags.split()]
+    server = subprocess.Popen(command, env=env, stdout=subprocess.PIPE, preexec_fn=limit_files)
     try:
         assert server.stdout.readline().startswith(b"listening"), "the server didn't start"
         assert os.listdir(folder), "the data isn't in its folder"
