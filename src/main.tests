@@ -294,6 +294,75 @@ test "a parcel goes from submission to delivery, and only a dispatcher can look 
   })
 }
 
+// ## Each person's connections, against a plain list
+
+// A dispatcher who is also called Ann is another person.
+table Person | role: Str    | login: Str | token: Str {
+  ann        | "courier"    | "ann"      | "token-that-is-for-ann"
+  bo         | "courier"    | "bo"       | "token-that-is-for-bo"
+  namesake   | "dispatcher" | "ann"      | "token-that-is-for-desk"
+}
+
+table Count | size: Int {
+  one       | 1
+  several   | 15
+}
+
+type Step =
+  | sign_in(Person, Count)
+  | give_wrong_token(Person)
+  | hang_up(Person, which: u8)
+  | get_thrown_out(Person, which: u8)
+
+type Steps = List<Step> where it.size <= 8
+
+// The connections that should be open, by Person, with the one that signed in first at the front.
+data Switchboard { open: List<List<Text>> = [[], [], []], opened: Int = 0 }
+
+fn Switchboard.sign_in(edit self, person: Person) {
+  @opened += 1
+  expect send("{@opened}", "HELLO {person.role} {person.token}") == ["OK {person.login}"]
+
+  edit open = @open[Int(person)]
+  open.push("{@opened}")
+  if open.size > 16 {
+    goodbye = write_bytes(open.remove(0), "", 100ms)
+    expect goodbye.bytes() == "BYE replaced\n" and goodbye.is_closed()
+  }
+}
+
+fn Switchboard.remove(edit self, person: Person, which: u8) -> Text? {
+  edit open = @open[Int(person)]
+  if open.is_empty() { none } else { open.remove(Int(which) % open.size) }
+}
+
+fn Switchboard.take_step(edit self, step: Step) {
+  match step {
+    :sign_in(person, count) => for _ in 0..count.size { @sign_in(person) }
+    :give_wrong_token(person) => {
+      expect send("stranger", "HELLO {person.role} a-guess") == ["ERR bad_token"]
+      scenarios.close("stranger")
+    }
+    :hang_up(person, which) => if @remove(person, which) is some(name) { scenarios.close(name) }
+    :get_thrown_out(person, which) => if @remove(person, which) is some(name) {
+      expect send(name, "EHLO") == ["ERR unknown_command"]
+    }
+  }
+}
+
+test "each person keeps their 16 newest open connections, and no others" (steps: Steps) {
+  set_time_limit(120s)
+  settings = flags + [tokens[0], "DISPATCHERS=ann:token-that-is-for-desk"]
+  scenarios.run(main, settings: settings, files: [("travel.csv", travel_csv)], () => {
+    var board = Switchboard {}
+    for _ in 0..15 { board.sign_in(:ann) }
+    for step in steps { board.take_step(step) }
+    for open in board.open {
+      for name in open { expect send(name, "PING") == ["OK"] }
+    }
+  })
+}
+
 // ## Races and failures
 
 // The couriers who have p1 on their route, as new connections see it.

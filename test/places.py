@@ -3,12 +3,15 @@
 
 The test runner sets PROGRAM and PORT.
 """
+import contextlib
+import socket
 import sys
 
 sys.dont_write_bytecode = True
-from harness import Client, running_server
+from harness import PORT, Client, running_server, token
 
 OPEN_FILES = 256
+WINDOW = "2020-01-01T00:00:00Z 2999-01-01T00:00:00Z"
 
 
 def one_device_locks_nobody_out():
@@ -18,4 +21,31 @@ def one_device_locks_nobody_out():
         clients += [Client("desk"), Client("bo")]
 
 
+def sign_in_without_reading(name):
+    connection = socket.socket()
+    connection.setsockopt(socket.SOL_SOCKET, socket.SO_RCVBUF, 1_024)
+    connection.settimeout(60)
+    connection.connect(("127.0.0.1", PORT))
+    connection.sendall(f"HELLO courier {token(name)}\n".encode())
+    assert connection.recv(3, socket.MSG_PEEK) != b"BYE", f"{name} was turned away"
+    connection.setblocking(False)
+    return connection
+
+
+def a_device_that_reads_nothing_locks_nobody_out(folder, requests):
+    """Ann's connections leave a long briefing unread, and the latest 200 keep sending requests."""
+    with running_server(folder, ["ann", "bo"], "--bid-time 10m", OPEN_FILES):
+        Client("desk").ask([f"SUBMIT {i:064} mill park {WINDOW}" for i in range(1_000)])
+        connections = []
+        for _ in range(300):
+            connections.append(sign_in_without_reading("ann"))
+            for connection in connections[-200:]:
+                with contextlib.suppress(BlockingIOError, ConnectionError):
+                    connection.send(requests)
+        connections += [Client("desk"), Client("bo")]
+
+
 one_device_locks_nobody_out()
+a_device_that_reads_nothing_locks_nobody_out("silent", b"")
+a_device_that_reads_nothing_locks_nobody_out("pinging", b"PING\n" * 100)
+a_device_that_reads_nothing_locks_nobody_out("moving", b"AT mill\nAT park\n")
