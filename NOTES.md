@@ -2,7 +2,6 @@
 
 ## Open questions
 - **Has a courier lost their turn if their bid had already become too late when their route changed?** Lateness alone loses no turn. But such a bid still waits, and the change of route voids it, so that counts, and the new route may well allow a bid that's in time. The alternative is to count only a bid or an offer that was still valid, which would leave more parcels to the dispatcher.
-- **How many connections may one person have?** There's no limit, so one faulty or hostile device can take every place, and then even a dispatcher gets `BYE full`. The alternative is a small limit, with the newest connection replacing the oldest.
 
 ## Rules that must always hold
 1. A parcel never belongs to two couriers, however late a confirmation arrives.
@@ -14,6 +13,7 @@
 7. Nobody can act as another courier, or as a dispatcher.
 8. A parcel on which someone lost their turn is auctioned again, within the limits below, and no courier can keep an auction going for ever.
 9. Reopening never revives an old bid or offer, and never touches a parcel that's confirmed or canceled.
+10. Nobody has more than 16 signed-in connections, so one faulty device can't lock the firm out.
 
 ## Other rules
 - An auction takes bids for its whole time, even if everyone has bid, and takes none once its offers have begun, unless it reopens.
@@ -36,6 +36,8 @@
 - A parcel whose window is over can't be submitted or retried.
 - A delivered or canceled parcel is forgotten after 30 days, and its id can then be used again. An unassigned one stays until it's retried or canceled.
 - Deadlines go by the wall clock, and run on while the server is down.
-- Every dispatcher sees and manages every parcel. One person may have several connections, which all get their notices.
+- Every dispatcher sees and manages every parcel.
+- One person, meaning one name in one role, may have 16 connections, which all get their notices. A further successful `HELLO` replaces the open one that signed in first. A connection counts until the server has seen it close.
+- A replaced connection finishes a request that it has begun, and keeps its place until that's on disk. It never waits for its client, so one that has left too much unread is closed without its `BYE replaced`.
 - A connection is closed after a failed `HELLO`, a line that isn't a command or is too long, 30 s of silence before signing in or partway through a line, or once it has missed a notice by not reading. A signed-in client may stay silent.
 - A notice waits at least a minute to be read, however many others come, unless 10,000 newer ones are for the same courier.

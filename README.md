@@ -68,7 +68,7 @@ Each request gets one reply, in order, which is `OK …` or `ERR reason` (src/re
 | dispatchers | `PARCEL id status [courier]` | It's `bidding`, `offered`, `unassigned` (nobody qualified), `assigned`, `collected`, `delivered` or `canceled`. |
 | anyone | `BYE reason` | The server is closing the connection. |
 
-**Reconnecting.** Bids and offers outlast a connection. After `HELLO`, and before its `OK`, a courier is sent their route, their open offers and the auctions that are taking bids, and a dispatcher is sent each unfinished parcel. After `ERR try_again` or a lost reply, a request may or may not have been saved, and it's safe to send again. A parcel is a courier's only once it's in their `ROUTE`.
+**Reconnecting.** Bids and offers outlast a connection. One person may have 16 connections, and if they sign in on another, their oldest gets `BYE replaced`. After `HELLO`, and before its `OK`, a courier is sent their route, their open offers and the auctions that are taking bids, and a dispatcher is sent each unfinished parcel. After `ERR try_again` or a lost reply, a request may or may not have been saved, and it's safe to send again. A parcel is a courier's only once it's in their `ROUTE`.
 
 ## What's proved
 These hold for every request that changes something, and for every deadline, and src/promises.stet has their exact words.

@@ -9,6 +9,7 @@ import server/listener
 import server/saved_state
 import ./access { Accounts }
 import ./changes
+import ./sessions { Register, Sessions }
 import ./setup { Setup }
 import ./state { database }
 import ./talk
@@ -68,7 +69,7 @@ fn main() {
   }
 
   data: Path = options.data?.path() else "data"
-  with saved_state.Store = database.open_in(data, store_options) {
+  with saved_state.Store = database.open_in(data, store_options), Sessions = Register() {
     database.upkeep().run(() => serve(options.listen, accounts, setup))
   }
 }

@@ -185,6 +185,38 @@ test "a 17th connection replaces the one that signed in first, and a failed HELL
   })
 }
 
+// Signs this courier in on 16 new connections, which replace all that they had.
+fn crowd_out(name: Str) {
+  for n in 1..=16 {
+    expect send("{name}{n}", "HELLO courier token-that-is-for-{name}").last() == "OK {name}"
+  }
+}
+
+test "a connection that's stuck on its unread replies is closed when it's replaced" {
+  with_server(() => {
+    _ = sign_in("ann")
+    _ = send("tablet", "HELLO courier token-that-is-for-ann")
+    for _ in 0..5 { _ = write_bytes("ann", "AT mill\nAT park\n".repeat(250), 5s) }
+    crowd_out("ann")
+
+    backlog = write_bytes("tablet", "", 1s)
+    expect backlog.is_closed() and not backlog.bytes().contains("ROUTE 2500 ")
+  })
+}
+
+test "a replaced connection finishes the request that's being saved, and starts no other" {
+  with_server(() => {
+    _ = sign_in("ann")
+    scenarios.set_disk_fault(:slow(10s))
+    expect send("ann", each("AT mill", "AT mill\nAT park\nAT quay")).is_empty()
+    crowd_out("ann")
+
+    scenarios.wait(1m)
+    expect receive("ann") == ["ROUTE 1 mill", "OK", "BYE replaced"]
+    expect receive("ann1") == ["ROUTE 1 mill"]
+  })
+}
+
 // Ann and Bo have bid on p1, and Bo, who is cheaper, has just been sent the offer.
 fn run_auction() {
   for name in ["ann", "bo", "desk"] { _ = sign_in(name) }
@@ -254,6 +286,17 @@ test "every kind of change survives a power failure that comes straight after it
     expect reconnect("bo").first() == route
     _ = reconnect("desk")
     expect send("desk", "STATUS p1") == ["OK mill park {status}"]
+  })
+}
+
+test "bids, offers and routes outlast a connection that's replaced" {
+  with_server(() => {
+    run_auction()
+    for name in ["ann", "bo"] { crowd_out(name) }
+    expect receive("ann") == ["BYE replaced"] and receive("bo") == ["BYE replaced"]
+    expect send("bo1", "DECLINE p1 1") == ["WITHDRAWN p1 1", "OK"]
+    expect receive("ann1") == ["OFFER p1 2 mill park 1 600 0 0"]
+    expect send("ann1", "CONFIRM p1 2").last() == "OK"
   })
 }
 
@@ -384,6 +427,19 @@ test "when confirmations race a deadline, at most one succeeds, and that courier
     expect winners.size <= 1 and carriers_of_p1() == winners
     if delay == 14_000ms { expect winners == ["bo"] }
     if delay == 15_000ms { expect winners == ["ann"] }
+  })
+}
+
+test "when many of one person's connections sign in at once, exactly 16 stay" {
+  with_server(() => {
+    names = List.filled_by(20, n => "{n}")
+    replies = simulate(only: [], () => {
+      tasks.map(names, name => send(name, "HELLO courier token-that-is-for-ann"))
+    })
+
+    heard = List.filled_by(names.size, i => replies[i] + receive(names[i]))
+    expect heard.count(lines => lines == ["OK ann"]) == 16
+    expect heard.count(lines => lines == ["OK ann", "BYE replaced"]) == 4
   })
 }
 

@@ -9,6 +9,7 @@ import ./promises { Actor }
 import ./queries
 import ./rejection { Rejection }
 import ./requests
+import ./sessions { Session }
 import ./setup { Setup }
 import ./state { database }
 
@@ -38,9 +39,13 @@ pub fn handle_connection(edit connection: listener.Connection, accounts: Account
 
   connection.evict_when_full = :never
   connection.idle_timeout = forever  // A device may only listen. TCP keepalive drops a dead one.
-  serve_caller(edit connection, setup, caller) catch FellBehind(_) {
-    connection.send("BYE too_slow\n")
+  session = sessions.open(caller)
+  serve_session(edit connection, setup, caller, session) catch reason {
+    if not session.is_replaced() { fail reason }
   }
+
+  // The listener would hold this place for seconds more if the client is sending, or isn't reading.
+  if session.is_replaced() { Net.close(connection.socket) }
 }
 
 spec fn actor_of(caller: Caller) -> Actor {
@@ -50,26 +55,68 @@ spec fn actor_of(caller: Caller) -> Actor {
   }
 }
 
-fn serve_caller(edit connection: listener.Connection, setup: Setup, caller: Caller) {
-  var reader = send_briefing(edit connection, caller)
-  connection.send("OK {caller.name}\n")
-  loop {
-    send_news(edit connection, edit reader)
-    news = database.watch(state => reader.has_news(state.notices)) catch _ {
-      fail listener.EndReason.aborted
-    }
+fn serve_session(
+  edit connection: listener.Connection,
+  setup: Setup,
+  caller: Caller,
+  session: Session,
+) {
+  last_line = serve_caller(edit connection, setup, caller, session) catch FellBehind(_) {
+    "BYE too_slow"
+  }
 
-    connection.mark_idle()
-    line = connection.read_line_or(max_line_size, news.key, () => news.is_due()) else continue
+  session.wait_on_client(() => send_lines(edit connection, [last_line]))
+}
+
+// Returns the line to close the connection with.
+fn serve_caller(
+  edit connection: listener.Connection,
+  setup: Setup,
+  caller: Caller,
+  session: Session,
+) -> Text {
+  var reader = session.wait_on_client(() => send_briefing(edit connection, caller))
+  session.wait_on_client(() => connection.send("OK {caller.name}\n"))
+  while not session.is_replaced() {
+    session.wait_on_client(() => send_news(edit connection, edit reader))
+    line = read_request(edit connection, session, reader) else continue
     reply = respond(setup, caller, line) catch reason {
       // The client has lost its place, so its later lines mustn't run as commands.
-      if reason is :unknown_command { return connection.send("{messages.rejection(reason)}\n") }
+      if reason is :unknown_command { return messages.rejection(reason) }
       messages.rejection(reason)
     }
 
     // The notices go first, so a client that has its reply has also seen what the request did.
-    send_news(edit connection, edit reader)
-    connection.send("{reply}\n")
+    session.wait_on_client(() => {
+      send_news(edit connection, edit reader)
+      connection.send("{reply}\n")
+    })
+  }
+
+  "BYE replaced"
+}
+
+// Returns none if there's news to send first, or if the session is replaced.
+fn read_request(
+  edit connection: listener.Connection,
+  session: Session,
+  reader: Reader,
+) -> List<u8>? {
+  news = database.watch(state => reader.has_news(state.notices)) catch _ {
+    fail listener.EndReason.aborted
+  }
+
+  connection.mark_idle()
+
+  // This read doesn't wait on the client, and a cancel would lose the replies that are held back.
+  if connection.buffered().has('\n') {
+    return connection.read_line_or(max_line_size, news.key, () => news.is_due())
+  }
+
+  session.wait_on_client(() => {
+    connection.read_line_or(max_line_size, news.key, () => news.is_due() or session.is_replaced())
+  }) catch reason {
+    if session.is_replaced() { none } else { fail reason }
   }
 }
 

@@ -13,9 +13,10 @@ def token(name):
 
 
 @contextlib.contextmanager
-def running_server(folder, couriers, flags, open_files=None, **settings):
+def running_server(folder, couriers, flags, open_files=None, suburbs=0, **settings):
     with open("travel.csv", "w") as file:
         file.write("from,to,seconds\ndepot,mill,300\nmill,park,300\n")
+        file.writelines(f"depot,{i:064},900\n" for i in range(suburbs))
     env = dict(os.environ, DISPATCHERS=f"desk:{token('desk')}", **settings)
     env["COURIERS"] = ",".join(f"{name}:{token(name)}" for name in couriers)
     flags = f"--listen 127.0.0.1:{PORT} --travel travel.csv --data {folder} {flags}"

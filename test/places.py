@@ -34,7 +34,7 @@ def sign_in_without_reading(name):
 
 def a_device_that_reads_nothing_locks_nobody_out(folder, requests):
     """Ann's connections leave a long briefing unread, and the latest 200 keep sending requests."""
-    with running_server(folder, ["ann", "bo"], "--bid-time 10m", OPEN_FILES):
+    with running_server(folder, ["ann", "bo"], "--bid-time 10m", OPEN_FILES, suburbs=1_000):
         Client("desk").ask([f"SUBMIT {i:064} mill park {WINDOW}" for i in range(1_000)])
         connections = []
         for _ in range(300):
@@ -48,4 +48,5 @@ def a_device_that_reads_nothing_locks_nobody_out(folder, requests):
 one_device_locks_nobody_out()
 a_device_that_reads_nothing_locks_nobody_out("silent", b"")
 a_device_that_reads_nothing_locks_nobody_out("pinging", b"PING\n" * 100)
+a_device_that_reads_nothing_locks_nobody_out("stuck", b"PLACES\n" * 100)  # 6 MB of replies
 a_device_that_reads_nothing_locks_nobody_out("moving", b"AT mill\nAT park\n")
