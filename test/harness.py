@@ -36,6 +36,10 @@ def running_server(folder, couriers, flags, open_files=None, suburbs=0, **settin
         server.wait()
 
 
+class Goodbye(AssertionError):
+    """The server sent BYE."""
+
+
 class Client:
     def __init__(self, name):
         self.name = name
@@ -51,7 +55,9 @@ class Client:
         notices = []
         for line in self.lines:
             word = line.split(maxsplit=1)[0]
-            assert word not in ("ERR", "BYE"), f"{self.name} got {line.strip()}"
+            if word == "BYE":
+                raise Goodbye(f"{self.name} got {line.strip()}")
+            assert word != "ERR", f"{self.name} got {line.strip()}"
             if word == last_word:
                 return notices
             notices.append(word)

@@ -4,11 +4,13 @@
 The test runner sets PROGRAM and PORT.
 """
 import contextlib
+import itertools
 import socket
 import sys
+import time
 
 sys.dont_write_bytecode = True
-from harness import PORT, Client, running_server, token
+from harness import PORT, Client, Goodbye, running_server, token
 
 OPEN_FILES = 256
 WINDOW = "2020-01-01T00:00:00Z 2999-01-01T00:00:00Z"
@@ -45,7 +47,28 @@ def a_device_that_reads_nothing_locks_nobody_out(folder, requests):
         connections += [Client("desk"), Client("bo")]
 
 
+def sign_in_unless_full(name):
+    try:
+        return Client(name)
+    except Goodbye as goodbye:
+        assert str(goodbye) == f"{name} got BYE full", goodbye
+        return None
+
+
+def a_silent_courier_keeps_their_place():
+    """The server is full of couriers who have been silent for longer than an idle one is spared."""
+    names = [f"van{i}" for i in range(OPEN_FILES)]
+    with running_server("full", names, "", OPEN_FILES):
+        vans = list(itertools.takewhile(bool, map(sign_in_unless_full, names)))
+        assert 100 < len(vans) < len(names) - 1, f"{len(vans)} couriers had a place"
+        time.sleep(7)
+        assert sign_in_unless_full(names[-1]) is None, "a newcomer took someone's place"
+        for van in vans:
+            van.ask(["PING"])
+
+
 one_device_locks_nobody_out()
+a_silent_courier_keeps_their_place()
 a_device_that_reads_nothing_locks_nobody_out("silent", b"")
 a_device_that_reads_nothing_locks_nobody_out("pinging", b"PING\n" * 100)
 a_device_that_reads_nothing_locks_nobody_out("stuck", b"PLACES\n" * 100)  # 6 MB of replies
