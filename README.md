@@ -1,5 +1,5 @@
 # Parcel dispatch
-A TCP server that auctions parcel pickups to couriers. A dispatcher submits a parcel, each courier's device bids the extra travel time that it would take, and the cheapest workable bid gets a short time to confirm. Otherwise the job passes to the next valid bid, and if there's none, the dispatcher is told. Parcels, bids, offers and routes are saved, so a restart carries on from where it was.
+A TCP server that auctions parcel pickups to couriers. A dispatcher submits a parcel, each courier's device bids the extra travel time that it would take, and the cheapest workable bid gets a short time to confirm. Otherwise the job passes to the next valid bid. If there's none, and a change of route cost a courier their turn, the auction reopens, up to 20 times. Failing that, the dispatcher is told. Parcels, bids, offers and routes are saved, so a restart carries on from where it was.
 
 ## Running it
     stet build
@@ -60,12 +60,12 @@ Each request gets one reply, in order, which is `OK …` or `ERR reason` (src/re
 | To | Notice | Meaning |
 |-|-|-|
 | couriers | `AUCTION id pickup destination opens closes deadline` | Bid before the deadline. |
-| couriers | `CLOSED id` | The auction is over, and its bids are gone. |
+| couriers | `CLOSED id` | The auction is over, and its bids are gone. If it reopens, a new `AUCTION` follows. |
 | a courier | `ROUTE version place time stop…` | Their whole route, which starts from that place, no earlier than that time. A stop is `pickup,id,place` or `delivery,id,place,opens,closes`. |
 | a courier | `VOID id` | Their bid is void, since their route changed. They can bid again until the auction's deadline. |
 | a courier | `OFFER id offer pickup destination opens closes version cost i j deadline` | Confirm before the deadline. |
 | a courier | `EXPIRED id offer`, `WITHDRAWN id offer` | The offer ran out of time, or ended for another reason. |
-| dispatchers | `PARCEL id status [courier]` | It's `bidding`, `offered`, `unassigned` (nobody qualified), `assigned`, `collected`, `delivered` or `canceled`. |
+| dispatchers | `PARCEL id status [courier]` | It's `bidding` (sent again if it reopens), `offered`, `unassigned` (nobody qualified, so it needs a dispatcher), `assigned`, `collected`, `delivered` or `canceled`. |
 | anyone | `BYE reason` | The server is closing the connection. |
 
 **Reconnecting.** Bids and offers outlast a connection. One person may have 16 connections, and if they sign in on another, their oldest gets `BYE replaced`. After `HELLO`, and before its `OK`, a courier is sent their route, their open offers and the auctions that are taking bids, and a dispatcher is sent each unfinished parcel. After `ERR try_again` or a lost reply, a request may or may not have been saved, and it's safe to send again. A parcel is a courier's only once it's in their `ROUTE`.

@@ -2,8 +2,8 @@
 """Makes the largest change that the stated sizes allow, which removes a million bids.
 
 One courier has every offer, and all the other bids have become too late for their windows. So that
-courier's confirmation ends every auction. It takes about three minutes. Run it in an empty folder,
-with the built server in PROGRAM and a free port in PORT.
+courier's confirmation reopens every other auction. It takes about three minutes. Run it in an empty
+folder, with the built server in PROGRAM and a free port in PORT.
 """
 import datetime
 import pathlib
@@ -44,7 +44,8 @@ with running_server("data", NAMES, f"--bid-time {BID_SECONDS}s --confirm-time 5m
 
     began = time.time()
     near.send([f"CONFIRM {PARCELS[0]} 1"])
-    assert near.read_until("OK").count("WITHDRAWN") == len(PARCELS) - 1
+    notices = near.read_until("OK")
+    assert notices.count("WITHDRAWN") == notices.count("AUCTION") == len(PARCELS) - 1
     print(f"the confirmation took {time.time() - began:.1f} s")
 
 # The server was killed, so this one has to read that change back.
@@ -52,5 +53,5 @@ with running_server("data", NAMES, ""):
     desk = Client("desk")
     desk.send([f"STATUS {PARCELS[0]}", f"STATUS {PARCELS[-1]}"])
     assert desk.read_reply().endswith(f" assigned {NAMES[0]}")
-    assert desk.read_reply().endswith(" unassigned")
+    assert desk.read_reply().endswith(" bidding")
     print("it survived a restart")

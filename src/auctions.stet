@@ -8,11 +8,12 @@ import ./promises { is_left_alone, is_passed_on }
 import ./rejection { Rejection }
 import ./routes { Route, Stop }
 import ./setup { Setup }
-import ./state { PlacedBid, State }
+import ./state { LostTurn, PlacedBid, State }
 import ./travel { TravelTimes }
 import ./winners
 
 const max_auctions = 1_000
+const max_reopenings = 20
 
 // Submitting the same parcel again changes nothing, so it's safe after a lost reply.
 pub fn submit(edit state: State, setup: Setup, now: Moment, id: ParcelId, job: Job) {
@@ -52,16 +53,18 @@ pub fn cancel(edit state: State, now: Moment, id: ParcelId) {
 
 fn open_auction(edit state: State, setup: Setup, now: Moment, id: ParcelId, parcel: Parcel) {
   job = parcel.job
-  if not setup.travel.has(job.pickup) or not setup.travel.has(job.destination) {
-    fail Rejection.unknown_place
-  }
-
-  if job.window.closes < now { fail Rejection.misses_window }
+  if reason_not_to_auction(job, setup.travel, now) is some(reason) { fail reason }
   if state.auction_count() >= max_auctions { fail Rejection.too_many_auctions }
 
   deadline = now + setup.bid_time
-  state.set_parcel(now, id, Parcel { ..parcel, status: :bidding(deadline) })
+  state.set_parcel(now, id, Parcel { ..parcel, status: :bidding(deadline), times_reopened: 0 })
   state.notices.post(now, :everyone(:courier), messages.auction(id, job, deadline))
+}
+
+fn reason_not_to_auction(job: Job, travel: TravelTimes, now: Moment) -> Rejection? {
+  if not travel.has(job.pickup) or not travel.has(job.destination) { return :unknown_place }
+  if job.window.closes < now { return :misses_window }
+  none
 }
 
 // A courier has one bid on a parcel, and a different one replaces it.
@@ -86,6 +89,7 @@ pub fn place_bid(
 
   if state.bids.get((id, courier))?.bid == bid { return }
   state.bids.put((id, courier), PlacedBid { bid, placed_at: now })
+  state.lost_turns.remove((id, courier))
 }
 
 // `passed_on` isn't a failure, because the offer's ending has to be saved.
@@ -181,14 +185,14 @@ pub fn handle_due(edit state: State, setup: Setup, now: Moment, id: ParcelId) {
   }
 }
 
-// Offers the parcel to the best valid bid that hasn't had its turn, or else gives up on it.
+// Offers the parcel to the best valid bid that hasn't had its turn, if there is one.
 fn offer_to_next(edit state: State, setup: Setup, now: Moment, id: ParcelId, parcel: Parcel) {
   proved require state.parcels.row(id) == parcel
   claim touches_only(old state, state, id)
   claim is_passed_on(old state, state, setup.travel, now, id)
 
   winner = winners.choose(state, setup.travel, now, id, parcel.job)
-    else return end_auction(edit state, now, id, parcel, :unassigned)
+    else return reopen_or_give_up(edit state, setup, now, id, parcel)
 
   number = parcel.offers_made + 1
   offer = Offer {
@@ -203,12 +207,37 @@ fn offer_to_next(edit state: State, setup: Setup, now: Moment, id: ParcelId, par
   state.notices.post(now, :courier(winner.courier), messages.offer(id, parcel.job, offer))
 }
 
+fn reopen_or_give_up(edit state: State, setup: Setup, now: Moment, id: ParcelId, parcel: Parcel) {
+  if not should_reopen(state, setup.travel, now, id, parcel) {
+    return end_auction(edit state, now, id, parcel, :unassigned)
+  }
+
+  deadline = now + setup.bid_time
+  reopened = Parcel { ..parcel, times_reopened: parcel.times_reopened + 1 }
+  end_auction(edit state, now, id, reopened, :bidding(deadline))
+  state.notices.post(now, :everyone(:courier), messages.auction(id, parcel.job, deadline))
+}
+
+fn should_reopen(
+  state: State,
+  travel: TravelTimes,
+  now: Moment,
+  id: ParcelId,
+  parcel: Parcel,
+) -> Bool {
+  state.lost_turns.count_under(id) > 0
+    and parcel.times_reopened < max_reopenings
+    and reason_not_to_auction(parcel.job, travel, now) is none
+}
+
+// No bid or lost turn outlasts its auction, even if the new status opens another.
 fn end_auction(edit state: State, now: Moment, id: ParcelId, parcel: Parcel, status: Status) {
   claim touches_only(old state, state, id)
   claim state.parcels.row(id) == Parcel { ..parcel, status }
   claim every courier: Name { state.bids.row((id, courier)) is none }
 
   remove_bids(edit state, state.bids.all().under(id).keys())
+  for key in state.lost_turns.all().under(id).keys() { state.lost_turns.remove(key) }
   state.set_parcel(now, id, Parcel { ..parcel, status })
   state.notices.post(now, :everyone(:courier), messages.closed(id))
 }
@@ -223,8 +252,22 @@ pub fn change_route(edit state: State, setup: Setup, now: Moment, courier: Name,
 
   state.routes.put(courier, route)
   state.notices.post(now, :courier(courier), messages.route(route))
+  record_lost_turns(edit state, now, courier)
   void_bids(edit state, now, courier)
   withdraw_offers(edit state, setup, now, courier)
+}
+
+fn record_lost_turns(edit state: State, now: Moment, courier: Name) {
+  for key in state.bids.all_with_key(it => it.courier, courier).keys() {
+    state.lost_turns.put(key, LostTurn {})
+  }
+
+  // An offer that's past its deadline has expired, even if the server hasn't acted on that yet.
+  for (id, parcel) in state.parcels_offered_to(courier) {
+    if parcel.status is :offered(offer) and now < offer.deadline {
+      state.lost_turns.put((id, courier), LostTurn {})
+    }
+  }
 }
 
 fn void_bids(edit state: State, now: Moment, courier: Name) {

@@ -1,4 +1,5 @@
 import ./firm { Firm }
+import ./fixtures { town }
 import ./travel
 
 // Ann is at the depot, Bo at the mill and Cy at the quay. The parcel p1 has just been announced,
@@ -199,7 +200,8 @@ test "nobody misses a notice when several couriers give up every offer at the sa
   firm.skip_news()
   for name in couriers { firm.play(["{name}: GOING mill"]) }
   expect firm.news("ann").count(line => line.starts_with("WITHDRAWN")) == max_auctions
-  expect firm.news("desk").count(line => line.ends_with("unassigned")) == max_auctions
+  expect firm.news("desk").count(line => line.ends_with("bidding")) == max_auctions
+  expect firm.news("bo").count(line => line.starts_with("AUCTION")) == max_auctions
 }
 
 // ## Confirming
@@ -287,6 +289,131 @@ test "a route has room for only so many stops" {
 
   firm.play(["desk: SUBMIT more mill mill 09:00:00 12:00:00"])
   expect firm.send("bo", "BID more 51 0 0 0") == "ERR route_full"
+}
+
+// ## Reopening
+
+// Bo has bid on p1, and lost his turn by moving.
+fn with_lost_turn(closes: Str = "12:00:00") -> Firm {
+  var firm = with_auction(closes)
+  firm.play(["bo: BID p1 1 300 0 0", "bo: AT park"])
+  firm.skip_news()
+  firm
+}
+
+test "an auction reopens for its whole time if someone lost their turn, and then starts afresh" {
+  var firm = with_lost_turn()
+  firm.wait(10s)
+  announcement = "AUCTION p1 mill park 09:00:00 12:00:00 09:00:20"
+  for name in ["ann", "bo"] { expect firm.news(name) == ["CLOSED p1", announcement] }
+  expect firm.connect("cy") == ["ROUTE 1 quay 09:00:00", announcement]
+  expect firm.news("desk") == ["PARCEL p1 bidding"]
+
+  firm.wait(10s)
+  expect firm.news("desk") == ["PARCEL p1 unassigned"]
+}
+
+// What the dispatcher hears of p1 after these steps, when nobody answers any more offers.
+fn outcome_after(closes: Str, steps: Str) -> Text {
+  var firm = with_auction(closes)
+  for step in steps.split_text(", ") {
+    match step.words().list()[..] {
+      ["wait", seconds] => firm.wait(Duration.from_seconds(seconds.to_int() else panic("a number")))
+      else => _ = firm.send("bo", step)
+    }
+  }
+
+  firm.wait(1h)
+  firm.news("desk").map(line => line.trim_prefix("PARCEL p1 ")).join(", ")
+}
+
+test outcome_after {
+  "12:00:00", "BID p1 1 300 0 0, wait 10, AT park"          => "offered bo, bidding, unassigned"
+  "12:00:00", "BID p1 1 300 0 0, AT park, BID p1 2 1 0 0"   => "bidding, unassigned"
+  "12:00:00", "BID p1 1 300 0 0, AT park, BID p1 2 600 0 0" => "offered bo, unassigned"
+  "12:00:00", "BID p1 1 300 0 0, AT park, BID p1 2 600 0 0, AT mill" => "bidding, unassigned"
+  "12:00:00", "BID p1 1 300 0 0, wait 10, DECLINE p1 1, AT park" => "offered bo, unassigned"
+  "12:00:00", "BID p1 1 300 0 0, AT mill"                   => "offered bo, unassigned"
+  "12:00:00", "AT park"                                     => "unassigned"
+  "09:05:05", "BID p1 1 300 0 0"                            => "unassigned"
+  "09:05:05", "BID p1 1 300 0 0, wait 6, AT park"           => "bidding, unassigned"
+}
+
+test "an offer that has run out costs no turn, even if the route changes before the server acts" {
+  var firm = with_auction()
+  firm.play(["bo: BID p1 1 300 0 0"])
+  firm.wait(10s)
+  (delay, status) = each((14_999ms, "bidding"), (15s, "unassigned"))
+  firm.now += delay
+  firm.play(["bo: AT park"])
+  expect firm.news("desk") == ["PARCEL p1 offered bo", "PARCEL p1 {status}"]
+}
+
+test "valid bids get their offers before a reopening, and no old offer or bid comes back" {
+  var firm = with_lost_turn(closes: "09:15:05")
+  firm.play(["ann: BID p1 1 600 0 0", "cy: BID p1 1 900 0 0"])  // Cy's is too late by its turn.
+  firm.wait(25s)
+  expect firm.news("desk") == ["PARCEL p1 offered ann", "PARCEL p1 bidding"]
+  expect firm.state.bids.size() == 0
+
+  firm.play(["ann: BID p1 1 600 0 0"])
+  expect firm.send("ann", "CONFIRM p1 1") == "ERR no_offer"
+  firm.wait(10s)
+  expect firm.send("ann", "CONFIRM p1 1") == "ERR no_offer"
+  firm.play(["ann: CONFIRM p1 2"])
+}
+
+test "a lost turn doesn't reopen a parcel that's confirmed or canceled" {
+  var firm = with_lost_turn()
+  firm.play(["ann: BID p1 1 600 0 0"])
+  firm.wait(10s)
+  (step, status) = each(("ann: CONFIRM p1 1", "assigned ann"), ("desk: CANCEL p1", "canceled"))
+  firm.play([step])
+  firm.wait(1h)
+  expect firm.news("desk") == ["PARCEL p1 offered ann", "PARCEL p1 {status}"]
+  expect firm.state.lost_turns.size() == 0
+}
+
+test "an auction reopens up to the last moment of its window" {
+  var firm = Firm()
+  (closes, status) = each(("09:00:10", "bidding"), ("09:00:09.999", "unassigned"))
+  firm.play(["bo: AT mill", "desk: SUBMIT p1 mill mill 09:00:00 {closes}"])
+  firm.play(["bo: BID p1 1 0 0 0", "bo: AT park"])
+  firm.wait(10s)
+  expect firm.news("desk") == ["PARCEL p1 bidding", "PARCEL p1 {status}"]
+}
+
+test "an auction doesn't reopen if one of its places has left the travel times" {
+  var firm = with_lost_turn()
+  firm.setup.travel = travel.parse("from,to,seconds\ndepot,{each("mill", "park")},300\n")
+  firm.wait(10s)
+  expect firm.news("desk") == ["PARCEL p1 unassigned"]
+
+  // The lost turn doesn't carry over to a retry.
+  firm.setup.travel = town()
+  firm.play(["desk: RETRY p1"])
+  firm.wait(1h)
+  expect firm.news("desk") == ["PARCEL p1 bidding", "PARCEL p1 unassigned"]
+}
+
+test "an auction reopens 20 times, whatever the dispatcher repeats meanwhile" {
+  var firm = with_auction()
+  for round in 1..=21 {
+    firm.play(["desk: RETRY p1", "desk: SUBMIT p1 mill park 09:00:00 12:00:00"])
+    firm.play(["bo: BID p1 {2 * round - 1} 300 0 0", "bo: AT park", "bo: AT mill"])
+    firm.wait(10s)
+    expect firm.news("desk") == ["PARCEL p1 {if round <= 20 { "bidding" } else { "unassigned" }}"]
+  }
+}
+
+test "an auction that reopens keeps its place when no more can start" {
+  var firm = with_lost_turn()
+  firm.wait(1s)
+  for i in 1..max_auctions { firm.play(["desk: SUBMIT q{i} mill park 09:00:00 12:00:00"]) }
+  firm.skip_news()
+  firm.wait(9s)
+  expect firm.news("desk") == ["PARCEL p1 bidding"]
+  expect firm.send("desk", "SUBMIT more mill park 09:00:00 12:00:00") == "ERR too_many_auctions"
 }
 
 // ## Retrying and canceling

@@ -22,7 +22,15 @@ type Stage =
   | called_off
   | with_van(Int)
 
-data Lot { pickup: Visit, delivery: Visit, stage: Stage, quotes: List<Quote> = [], offers: Int = 0 }
+data Lot {
+  pickup: Visit,
+  delivery: Visit,
+  stage: Stage,
+  quotes: List<Quote> = [],
+  offers: Int = 0,
+  lost_turns: Set<Int> = Set(),
+  reopenings: Int = 0,
+}
 
 data Model { now: Int = 0, vans: List<Van> = [Van {}, Van {}, Van {}], lots: List<Lot> = [] }
 
@@ -48,6 +56,7 @@ fn Model.is_workable(self, quote: Quote) -> Bool {
 // Moves on each parcel whose time is up, or whose offer is for a route that has changed.
 fn Model.settle(edit self) {
   for i in 0..@lots.size {
+    @note_lost_turns(i)
     should_pass_on = match @lots[i].stage {
       :taking_bids(until) => until <= @now
       :waiting_for(quote, until) => until <= @now or quote.version != @vans[quote.van].version
@@ -58,6 +67,22 @@ fn Model.settle(edit self) {
   }
 }
 
+fn Model.note_lost_turns(edit self, i: Int) {
+  edit lot = @lots[i]
+  var quotes = copy lot.quotes
+  if lot.stage is :waiting_for(quote, _) { quotes.push(quote) }
+  for quote in quotes {
+    if quote.version != @vans[quote.van].version { lot.lost_turns.add(quote.van) }
+  }
+}
+
+fn Lot.open(edit self, now: Int, reopenings: Int) {
+  @stage = :taking_bids(now + 10)
+  @quotes = []
+  @lost_turns = Set()
+  @reopenings = reopenings
+}
+
 fn Model.pass_on(edit self, i: Int) {
   workable = @lots[i].quotes.filter(quote => @is_workable(quote))
   edit lot = @lots[i]
@@ -66,6 +91,8 @@ fn Model.pass_on(edit self, i: Int) {
     lot.quotes.retain(quote => quote.van != best.van)
     lot.stage = :waiting_for(best, @now + 15)
     lot.offers += 1
+  } else if not lot.lost_turns.is_empty() and lot.reopenings < 20 and @now <= lot.delivery.closes {
+    lot.open(@now, lot.reopenings + 1)
   }
 }
 
@@ -100,6 +127,7 @@ fn Model.bid(edit self, edit rng: random.Rng, who: Int, id: Int) -> (Text, Bool)
   if is_accepted and not is_repeat {
     @lots[id].quotes.retain(other => other.van != who)
     @lots[id].quotes.push(quote)
+    @lots[id].lost_turns.swap_remove(who)
   }
 
   ("BID {id} {terms}", is_accepted)
@@ -159,11 +187,7 @@ fn Model.finish_stop(edit self, who: Int, id: Int, is_pickup: Bool) -> (Text, Bo
 
 fn Model.retry(edit self, id: Int) -> (Text, Bool) {
   edit lot = @lots[id]
-  if lot.stage is :nobody and @now <= lot.delivery.closes {
-    lot.stage = :taking_bids(@now + 10)
-    lot.quotes = []
-  }
-
+  if lot.stage is :nobody and @now <= lot.delivery.closes { lot.open(@now, 0) }
   ("RETRY {id}", lot.is_at_auction())
 }
 

@@ -34,7 +34,12 @@ pub fn Status.word(self) -> Text {
   }
 }
 
-pub data Parcel { job: Job, status: Status, offers_made: Int = 0 }
+pub data Parcel {
+  job: Job,
+  status: Status,
+  offers_made: Int = 0,
+  times_reopened: Size = 0,  // since a dispatcher last started its auction
+}
 
 // The courier that the parcel belongs to. An offer doesn't count until it's confirmed.
 pub fn Parcel.owner(self) -> Name? {

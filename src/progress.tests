@@ -78,5 +78,5 @@ test "finishing a stop voids the courier's bids" {
   firm.play(["ann: COLLECTED p1"])
   expect firm.news("ann").last() == "VOID p3"
   firm.wait(10s)
-  expect firm.news("desk").last() == "PARCEL p3 unassigned"
+  expect firm.news("desk").last() == "PARCEL p3 bidding"
 }

@@ -11,6 +11,10 @@ import ./routes { Route, Stop }
 
 pub data PlacedBid { bid: Bid, placed_at: Moment }
 
+// A change of route has cost a courier their bid or their offer, since the parcel's auction last
+// opened, and they haven't bid on it again.
+pub data LostTurn {}
+
 pub data ParcelIndexes { status: store.Index<Text>, offered_to: store.Index<Name>, due: store.Due }
 
 pub ParcelIndexes is store.Indexes<ParcelId, Parcel> {
@@ -30,6 +34,7 @@ pub BidIndexes is store.Indexes<(ParcelId, Name), PlacedBid> {
 pub data State {
   parcels: store.Table<ParcelId, Parcel, store.InMemory, ParcelIndexes> = store.Table(),
   bids: store.Table<(ParcelId, Name), PlacedBid, store.InMemory, BidIndexes> = store.Table(),
+  lost_turns: store.Table<(ParcelId, Name), LostTurn> = store.Table(),
   routes: store.Table<Name, Route> = store.Table(),  // by courier
   notices: Notices = Notices(),
 }
