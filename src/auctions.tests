@@ -416,6 +416,29 @@ test "an auction that reopens keeps its place when no more can start" {
   expect firm.send("desk", "SUBMIT more mill park 09:00:00 12:00:00") == "ERR too_many_auctions"
 }
 
+test "10 couriers take 60 parcels that come at once, with no help from the dispatcher" {
+  var firm = Firm()
+  vans = List.filled_by(10, n => "van{n}")
+  for van in vans { firm.play(["{van}: AT mill"]) }
+  for i in 0..60 { firm.play(["desk: SUBMIT p{i} mill mill 09:00:00 12:00:00"]) }
+
+  for version in 1..=6 {
+    for (id, _) in firm.state.parcels_with_status("bidding") {
+      for van in vans { firm.play(["{van}: BID {id} {version} 0 0 0"]) }
+    }
+
+    firm.wait(10s)
+    for van in vans {
+      (id, parcel) = firm.state.parcels_offered_to(van)[0]
+      firm.play(["{van}: CONFIRM {id} {parcel.offers_made}"])
+    }
+  }
+
+  news = firm.news("desk")
+  expect news.count(line => line.contains(" assigned ")) == 60
+  expect not news.any(line => line.ends_with("unassigned"))
+}
+
 // ## Retrying and canceling
 
 test "a retry starts a fresh auction, in which an old confirmation counts for nothing" {

@@ -337,6 +337,127 @@ test "a parcel goes from submission to delivery, and only a dispatcher can look 
   })
 }
 
+// ## Reopening
+
+const all_day = "2027-03-01T09:00:00.000Z 2027-03-02T09:00:00.000Z"
+
+fn submit(id: Str, job: Str) {
+  expect send("desk", "SUBMIT {id} {job}") == ["PARCEL {id} bidding", "OK"]
+  for name in ["ann", "bo"] {
+    expect receive(name).last()?.starts_with("AUCTION {id} ") == true
+  }
+}
+
+fn restart() {
+  kill()
+  start([])
+  for name in ["ann", "bo", "desk"] { _ = reconnect(name) }
+}
+
+fn win_two_parcels_at_once() {
+  _ = send("ann", "AT depot")
+  for id in ["p1", "p2"] {
+    submit(id, "mill park {all_day}")
+    expect send("ann", "BID {id} 1 600 0 0") == ["OK"]
+  }
+
+  scenarios.wait(10s)
+  expect receive("ann") == ["OFFER p1 1 mill park 1 600 0 0", "OFFER p2 1 mill park 1 600 0 0"]
+  expect send("ann", "CONFIRM p1 1") == [
+    "CLOSED p1",
+    "ROUTE 2 depot pickup,p1,mill delivery,p1,park",
+    "WITHDRAWN p2 1",
+    "CLOSED p2",
+    "AUCTION p2 mill park",
+    "OK",
+  ]
+
+  expect send("ann", "CONFIRM p2 1") == ["ERR no_offer"]
+  expect send("ann", "BID p2 2 0 1 2") == ["OK"]
+  scenarios.wait(10s)
+  expect receive("ann") == ["OFFER p2 2 mill park 2 0 1 2"]
+  expect send("ann", "CONFIRM p2 2").last() == "OK"
+  expect receive("desk").filter(line => line.contains("p2")) == [
+    "PARCEL p2 offered ann",
+    "PARCEL p2 bidding",
+    "PARCEL p2 offered ann",
+    "PARCEL p2 assigned ann",
+  ]
+}
+
+fn lose_a_turn_before_a_restart() {
+  _ = send("bo", "AT depot")
+  submit("p3", "mill park {all_day}")
+  expect send("bo", "BID p3 1 600 0 0") == ["OK"] and send("ann", "BID p3 3 0 2 4") == ["OK"]
+  scenarios.wait(10s)
+  expect receive("ann") == ["OFFER p3 1 mill park 3 0 2 4"]
+  expect send("bo", "GOING mill") == ["ROUTE 2 mill", "VOID p3", "OK"]
+  expect receive("desk") == ["PARCEL p3 offered ann"]
+
+  restart()
+  expect send("ann", "DECLINE p3 1").last() == "OK"
+  expect receive("desk") == ["PARCEL p3 bidding"]
+  scenarios.wait(10s)
+  expect receive("desk") == ["PARCEL p3 unassigned"]
+}
+
+fn bid_again_and_decline() {
+  submit("p4", "mill park {all_day}")
+  expect send("bo", "BID p4 2 300 0 0") == ["OK"]
+  expect send("bo", "AT mill") == ["ROUTE 3 mill", "VOID p4", "OK"]
+  expect send("bo", "BID p4 3 300 0 0") == ["OK"]
+  scenarios.wait(10s)
+  expect send("bo", "DECLINE p4 1")
+    == ["OFFER p4 1 mill park 3 300 0 0", "WITHDRAWN p4 1", "CLOSED p4", "OK"]
+  expect receive("desk") == ["PARCEL p4 offered bo", "PARCEL p4 unassigned"]
+}
+
+fn lose_a_turn_as_the_window_closes() {
+  pong = write_bytes("desk", "PING\n", 1s).bytes().utf8_lossy()
+  now = time.parse(pong.trim().trim_prefix("OK ")) else panic("PING gives the time")
+  submit("p5", "mill mill {now} {now + 5s}")
+  expect send("bo", "BID p5 3 0 0 0") == ["OK"]
+  expect send("bo", "AT park") == ["ROUTE 4 park", "VOID p5", "OK"]
+  scenarios.wait(10s)
+  expect receive("desk") == ["PARCEL p5 unassigned"] and receive("bo") == ["CLOSED p5"]
+}
+
+// Bo has just been sent p6's first AUCTION. His route has this version, and he's at the park when
+// it's even and at the mill when it's odd.
+fn lose_every_turn(first_version: Int) {
+  for reopenings in 0..=20 {
+    version = first_version + reopenings
+    (cost, elsewhere) = if version % 2 == 0 { (600, "mill") } else { (300, "park") }
+    expect send("bo", "BID p6 {version} {cost} 0 0\nAT {elsewhere}")
+      == ["OK", "ROUTE {version + 1} {elsewhere}", "VOID p6", "OK"]
+    if reopenings == 10 { restart() }
+
+    news = write_bytes("desk", "", 10s).bytes()
+    if reopenings < 20 {
+      expect news == "PARCEL p6 bidding\n"
+        and receive("bo") == ["CLOSED p6", "AUCTION p6 mill park"]
+    } else {
+      expect news == "PARCEL p6 unassigned\n" and receive("bo") == ["CLOSED p6"]
+    }
+  }
+}
+
+test "auctions reopen for lost turns, within their limits and across restarts" {
+  with_server(() => {
+    for name in ["ann", "bo", "desk"] { _ = sign_in(name) }
+    win_two_parcels_at_once()
+    lose_a_turn_before_a_restart()
+    bid_again_and_decline()
+    lose_a_turn_as_the_window_closes()
+
+    submit("p6", "mill park {all_day}")
+    lose_every_turn(4)
+    expect send("desk", "RETRY p6") == ["PARCEL p6 bidding", "OK"]
+    expect receive("bo") == ["AUCTION p6 mill park"]
+    lose_every_turn(25)
+  })
+}
+
 // ## Each person's connections, against a plain list
 
 // A dispatcher who is also called Ann is another person.
@@ -474,6 +595,23 @@ test "whatever fails as an offer expires, the dispatcher hears how the auction e
     simulate(() => scenarios.wait(2s))
     scenarios.wait(2m)
     expect reconnect("desk") == ["PARCEL p1 unassigned", "OK desk"]
+  })
+}
+
+test "whatever fails, an offer that's lost to a change of route gets its parcel another auction" {
+  settings = flags + ["--bid-time", "1h", "--confirm-time", "1h"] + tokens
+  scenarios.run(main, settings: settings, files: [("travel.csv", travel_csv)], () => {
+    for name in ["bo", "desk"] { _ = sign_in(name) }
+    _ = send("desk", "SUBMIT p1 mill park {all_day}")
+    _ = send("bo", "AT mill\nBID p1 1 300 0 0")
+    scenarios.move_clock(1h)
+    expect write_bytes("desk", "", 5s).bytes() == "PARCEL p1 offered bo\n"
+
+    received = simulate(() => send("bo", "AT park"))
+    briefing = reconnect("bo")
+    has_reopened = briefing == ["ROUTE 2 park", "AUCTION p1 mill park", "OK bo"]
+    expect has_reopened or briefing == ["ROUTE 1 mill", "OFFER p1 1 mill park 1 300 0 0", "OK bo"]
+    if received.has("OK") or received.has("CLOSED p1") { expect has_reopened }
   })
 }
 
