@@ -154,7 +154,7 @@ pub fn decline(
 }
 
 fn withdraw_offer(edit state: State, setup: Setup, now: Moment, id: ParcelId) {
-  claim touches_only(old state, state, id)
+  claim touches_only(old state, state, now, id)
   claim is_passed_on(old state, state, setup.travel, now, id)
   claim (old state).parcels.row(id)?.status is some(:offered(_))
 
@@ -188,7 +188,7 @@ pub fn handle_due(edit state: State, setup: Setup, now: Moment, id: ParcelId) {
 // Offers the parcel to the best valid bid that hasn't had its turn, if there is one.
 fn offer_to_next(edit state: State, setup: Setup, now: Moment, id: ParcelId, parcel: Parcel) {
   proved require state.parcels.row(id) == parcel
-  claim touches_only(old state, state, id)
+  claim touches_only(old state, state, now, id)
   claim is_passed_on(old state, state, setup.travel, now, id)
 
   winner = winners.choose(state, setup.travel, now, id, parcel.job)
@@ -208,6 +208,8 @@ fn offer_to_next(edit state: State, setup: Setup, now: Moment, id: ParcelId, par
 }
 
 fn reopen_or_give_up(edit state: State, setup: Setup, now: Moment, id: ParcelId, parcel: Parcel) {
+  proved require state.parcels.row(id) == parcel
+
   if not should_reopen(state, setup.travel, now, id, parcel) {
     return end_auction(edit state, now, id, parcel, :unassigned)
   }
@@ -225,6 +227,9 @@ fn should_reopen(
   id: ParcelId,
   parcel: Parcel,
 ) -> Bool {
+  proved require state.parcels.row(id) == parcel
+  claim result == promises.is_to_reopen(state, state, travel, now, id)
+
   state.lost_turns.count_under(id) > 0
     and parcel.times_reopened < max_reopenings
     and reason_not_to_auction(parcel.job, travel, now) is none
@@ -232,12 +237,14 @@ fn should_reopen(
 
 // No bid or lost turn outlasts its auction, even if the new status opens another.
 fn end_auction(edit state: State, now: Moment, id: ParcelId, parcel: Parcel, status: Status) {
-  claim touches_only(old state, state, id)
+  claim touches_only(old state, state, now, id)
   claim state.parcels.row(id) == Parcel { ..parcel, status }
-  claim every courier: Name { state.bids.row((id, courier)) is none }
+  claim every courier: Name {
+    state.bids.row((id, courier)) is none and state.lost_turns.row((id, courier)) is none
+  }
 
   remove_bids(edit state, state.bids.all().under(id).keys())
-  for key in state.lost_turns.all().under(id).keys() { state.lost_turns.remove(key) }
+  set_lost_turns(edit state, state.lost_turns.all().under(id).keys(), none)
   state.set_parcel(now, id, Parcel { ..parcel, status })
   state.notices.post(now, :everyone(:courier), messages.closed(id))
 }
@@ -258,20 +265,38 @@ pub fn change_route(edit state: State, setup: Setup, now: Moment, courier: Name,
 }
 
 fn record_lost_turns(edit state: State, now: Moment, courier: Name) {
-  for key in state.bids.all_with_key(it => it.courier, courier).keys() {
-    state.lost_turns.put(key, LostTurn {})
+  claim identical(state, State { ..old state, lost_turns: state.lost_turns })
+  claim every id: ParcelId {
+    every other: Name {
+      (state.lost_turns.row((id, other)) is not none)
+        == ((old state).lost_turns.row((id, other)) is not none
+          or (other == courier and promises.has_turn(state, now, id, courier)))
+    }
   }
 
+  set_lost_turns(edit state, state.bids.all_with_key(it => it.courier, courier).keys(), LostTurn {})
+
   // An offer that's past its deadline has expired, even if the server hasn't acted on that yet.
-  for (id, parcel) in state.parcels_offered_to(courier) {
-    if parcel.status is :offered(offer) and now < offer.deadline {
-      state.lost_turns.put((id, courier), LostTurn {})
-    }
+  open_offers = state.parcels
+    .all_with_key(it => it.offered_to, courier)
+    .keys()
+    .filter(id => state.parcels.get(id)?.status is some(:offered(offer)) and now < offer.deadline)
+  set_lost_turns(edit state, open_offers.map(id => (id, courier)), LostTurn {})
+}
+
+fn set_lost_turns(edit state: State, keys: [(ParcelId, Name)], row: LostTurn?) {
+  claim identical(state, State { ..old state, lost_turns: state.lost_turns })
+  claim every key: (ParcelId, Name) {
+    state.lost_turns.row(key) == if keys.has(key) { row } else { (old state).lost_turns.row(key) }
+  }
+
+  for key in keys {
+    if row is some(lost) { state.lost_turns.put(key, lost) } else { state.lost_turns.remove(key) }
   }
 }
 
 fn void_bids(edit state: State, now: Moment, courier: Name) {
-  claim identical(state.parcels, old state.parcels) and identical(state.routes, old state.routes)
+  claim identical(state, State { ..old state, bids: state.bids, notices: state.notices })
   claim every id: ParcelId {
     every other: Name {
       state.bids.row((id, other))
@@ -287,7 +312,7 @@ fn void_bids(edit state: State, now: Moment, courier: Name) {
 }
 
 fn remove_bids(edit state: State, keys: [(ParcelId, Name)]) {
-  claim identical(state.parcels, old state.parcels) and identical(state.routes, old state.routes)
+  claim identical(state, State { ..old state, bids: state.bids })
   claim every key: (ParcelId, Name) {
     state.bids.row(key) == if keys.has(key) { none } else { (old state).bids.row(key) }
   }
@@ -306,7 +331,7 @@ fn withdraw_offers(edit state: State, setup: Setup, now: Moment, courier: Name) 
       if offered[..done].has(other) {
         is_passed_on(old state, state, setup.travel, now, other)
       } else {
-        is_left_alone(old state, state, other)
+        is_left_alone(old state, state, now, other)
       }
     }
 
@@ -316,10 +341,10 @@ fn withdraw_offers(edit state: State, setup: Setup, now: Moment, courier: Name) 
 
 // ## What the claims mean
 
-// Nothing has changed but this parcel and its bids.
-spec fn touches_only(before: State, after: State, id: ParcelId) -> Bool {
+// Nothing has changed but this parcel, its bids and its lost turns.
+spec fn touches_only(before: State, after: State, now: Moment, id: ParcelId) -> Bool {
   identical(after.routes, before.routes) and every other: ParcelId {
-    if other != id { is_left_alone(before, after, other) }
+    if other != id { is_left_alone(before, after, now, other) }
   }
 }
 
@@ -335,7 +360,7 @@ spec fn has_lost_offers(
     if before.parcels.row(id)?.status is some(:offered(offer)) and offer.courier == courier {
       is_passed_on(before, after, travel, now, id)
     } else {
-      is_left_alone(before, after, id)
+      is_left_alone(before, after, now, id)
     }
   }
 }

@@ -25,6 +25,10 @@ pub spec fn are_kept(
     and (every id: ParcelId {
       every courier: Name { bid_waits_its_turn(before, after, travel, now, id, courier) }
     })
+    and (every id: ParcelId {
+      every courier: Name { lost_turn_is_recorded(before, after, now, id, courier) }
+    })
+    and (every id: ParcelId { counts_go_on(before, after, id) })
     and (every courier: Name { version_rises(before, after, courier) })
     and (every courier: Name { stops_stay_in_order(before, after, courier) })
     and (every id: ParcelId { is_moved_by_right(before, after, now, actor, id) })
@@ -49,9 +53,9 @@ spec fn moves_in_order(before: State, after: State, id: ParcelId) -> Bool {
 
 spec fn may_follow(next: Status, status: Status) -> Bool {
   match status {
-    :bidding(_) => next is :offered(_) | :unassigned | :canceled(_)
-    :offered(offer) =>
-      next is :offered(_) | :unassigned | :canceled(_) or next == :assigned(offer.courier)
+    :bidding(_) => next is :bidding(_) | :offered(_) | :unassigned | :canceled(_)
+    :offered(offer) => next is :bidding(_) | :offered(_) | :unassigned | :canceled(_)
+      or next == :assigned(offer.courier)
     :unassigned => next is :bidding(_) | :canceled(_)
     :assigned(courier) => next == :collected(courier)
     :collected(courier) => next is :delivered(deliverer, _) and deliverer == courier
@@ -156,7 +160,7 @@ spec fn bid_waits_its_turn(
   courier: Name,
 ) -> Bool {
   was = standing_bid(before, after, id, courier)
-  has_ended = is_at_auction(before, id) and not is_at_auction(after, id)
+  has_ended = has_closed(before, after, id)
   match after.bids.row((id, courier)) {
     some(placed) if was?.bid == placed.bid => placed == was and not has_ended
     some(placed) => placed.placed_at == now and may_bid(after, travel, now, id, courier, placed.bid)
@@ -172,8 +176,19 @@ spec fn is_at_auction(state: State, id: ParcelId) -> Bool {
   state.parcels.row(id)?.status is some(:bidding(_) | :offered(_))
 }
 
-// A parcel only gets a new offer, or becomes unassigned, by being passed on. An offer doesn't
-// outlast the route that it was made against.
+// The parcel's auction has ended, whether or not it has reopened.
+spec fn has_closed(before: State, after: State, id: ParcelId) -> Bool {
+  (is_at_auction(before, id) and not is_at_auction(after, id)) or has_reopened(before, after, id)
+}
+
+spec fn has_reopened(before: State, after: State, id: ParcelId) -> Bool {
+  is_at_auction(before, id)
+    and after.parcels.row(id)?.status is some(:bidding(_))
+    and after.parcels.row(id) != before.parcels.row(id)
+}
+
+// A parcel only gets a new offer, reopens or becomes unassigned by being passed on. An offer
+// doesn't outlast the route that it was made against.
 spec fn is_offered_fairly(
   before: State,
   after: State,
@@ -183,7 +198,9 @@ spec fn is_offered_fairly(
 ) -> Bool {
   parcel = after.parcels.row(id) else return true
   if parcel != before.parcels.row(id) {
-    if parcel.status is :offered(_) | :unassigned { is_passed_on(before, after, travel, now, id) }
+    if parcel.status is :offered(_) | :unassigned or has_reopened(before, after, id) {
+      is_passed_on(before, after, travel, now, id)
+    }
   } else if parcel.status is :offered(offer) {
     after.routes.row(offer.courier) == before.routes.row(offer.courier)
   }
@@ -209,15 +226,17 @@ spec fn valid_bid(
   standing_bid(before, after, id, courier)
 }
 
-// The parcel is as it was, and has just the bids that still stand.
-pub spec fn is_left_alone(before: State, after: State, id: ParcelId) -> Bool {
+// The parcel is as it was, and has just the bids that still stand and the turns that have been
+// lost.
+pub spec fn is_left_alone(before: State, after: State, now: Moment, id: ParcelId) -> Bool {
   after.parcels.row(id) == before.parcels.row(id) and every courier: Name {
     after.bids.row((id, courier)) == standing_bid(before, after, id, courier)
+      and lost_turn_is_recorded(before, after, now, id, courier)
   }
 }
 
 // The parcel has been offered to the cheapest valid bid, and the others wait for their turn. Or no
-// bid was valid, and it's unassigned.
+// bid was valid, and its auction has reopened if it should, and otherwise it's unassigned.
 pub spec fn is_passed_on(
   before: State,
   after: State,
@@ -227,30 +246,105 @@ pub spec fn is_passed_on(
 ) -> Bool {
   was = before.parcels.row(id) else return false
   is_now = after.parcels.row(id) else return false
-  is_now.job == was.job and match is_now.status {
-    :offered(offer) => valid_bid(before, after, travel, now, id, offer.courier) is some(best)
-      and best.bid == offer.bid
-      and after.bids.row((id, offer.courier)) is none
-      and every rival: Name {
-        if rival != offer.courier {
-          after.bids.row((id, rival)) == standing_bid(before, after, id, rival)
-            and if valid_bid(before, after, travel, now, id, rival) is some(other) {
-              winners.goes_before(offer.courier, best, rival, other)
-            }
+  is_now.job == was.job
+    and (every courier: Name {
+      (after.lost_turns.row((id, courier)) is not none)
+        == (is_now.status is :offered(_) and has_lost_turn(before, after, now, id, courier))
+    })
+    and is_now.offers_made == was.offers_made + (if is_now.status is :offered(_) { 1 } else { 0 })
+    and is_now.times_reopened
+      == was.times_reopened + (if is_now.status is :bidding(_) { 1 } else { 0 })
+    and match is_now.status {
+      :offered(offer) => valid_bid(before, after, travel, now, id, offer.courier) is some(best)
+        and best.bid == offer.bid
+        and offer.number == is_now.offers_made
+        and after.bids.row((id, offer.courier)) is none
+        and every rival: Name {
+          if rival != offer.courier {
+            after.bids.row((id, rival)) == standing_bid(before, after, id, rival)
+              and if valid_bid(before, after, travel, now, id, rival) is some(other) {
+                winners.goes_before(offer.courier, best, rival, other)
+              }
+          }
         }
-      }
-    :unassigned => every courier: Name {
-      valid_bid(before, after, travel, now, id, courier) is none
-        and after.bids.row((id, courier)) is none
+      :bidding(_) | :unassigned => (is_now.status is :bidding(_))
+          == is_to_reopen(before, after, travel, now, id)
+        and every courier: Name {
+          valid_bid(before, after, travel, now, id, courier) is none
+            and after.bids.row((id, courier)) is none
+        }
+      else => false
     }
-    else => false
-  }
+}
+
+// ## Reopening
+
+// The courier has a bid waiting, or an offer that hasn't run out.
+pub spec fn has_turn(state: State, now: Moment, id: ParcelId, courier: Name) -> Bool {
+  state.bids.row((id, courier)) is not none
+    or (state.parcels.row(id)?.status is some(:offered(offer))
+      and offer.courier == courier
+      and now < offer.deadline)
+}
+
+// The courier had lost their turn already, or has just lost it to a change of their route.
+spec fn has_lost_turn(
+  before: State,
+  after: State,
+  now: Moment,
+  id: ParcelId,
+  courier: Name,
+) -> Bool {
+  before.lost_turns.row((id, courier)) is not none
+    or (after.routes.row(courier) != before.routes.row(courier)
+      and has_turn(before, now, id, courier))
+}
+
+// A lost turn is stored until its courier bids again or its auction ends, and no other is.
+spec fn lost_turn_is_recorded(
+  before: State,
+  after: State,
+  now: Moment,
+  id: ParcelId,
+  courier: Name,
+) -> Bool {
+  has_new_bid = after.bids.row((id, courier)) is some(placed)
+    and standing_bid(before, after, id, courier) != placed
+  (after.lost_turns.row((id, courier)) is not none)
+    == (has_lost_turn(before, after, now, id, courier)
+      and not has_new_bid
+      and not has_closed(before, after, id))
+}
+
+// Someone has lost their turn, and the parcel is within the limits on reopening.
+pub spec fn is_to_reopen(
+  before: State,
+  after: State,
+  travel: TravelTimes,
+  now: Moment,
+  id: ParcelId,
+) -> Bool {
+  parcel = before.parcels.row(id) else return false
+  (any courier: Name { has_lost_turn(before, after, now, id, courier) })
+    and parcel.times_reopened < 20
+    and now <= parcel.job.window.closes
+    and travel.has(parcel.job.pickup)
+    and travel.has(parcel.job.destination)
+}
+
+// An offer's number is never used again, and a dispatcher's auction starts with no reopenings.
+spec fn counts_go_on(before: State, after: State, id: ParcelId) -> Bool {
+  is_now = after.parcels.row(id) else return true
+  is_new_auction = is_at_auction(after, id) and not is_at_auction(before, id)
+  (if is_new_auction { is_now.times_reopened == 0 })
+    and if before.parcels.row(id) is some(was) { was.offers_made <= is_now.offers_made }
 }
 
 // ## Who may do what
 
-// A dispatcher only opens an auction or cancels a parcel. A courier only answers their own offer or
-// carries their own parcel. The clock only acts on a deadline that has come, and assigns nothing.
+// A dispatcher only starts an auction or cancels a parcel. A courier only answers their own offer
+// or carries their own parcel. The clock only acts on a deadline that has come, and assigns
+// nothing. Either of those two may reopen an auction, by passing its parcel on.
 spec fn is_moved_by_right(
   before: State,
   after: State,
@@ -261,7 +355,9 @@ spec fn is_moved_by_right(
   if after.parcels.row(id) == before.parcels.row(id) { return true }
   was = before.parcels.row(id)?.status
   is_now = after.parcels.row(id)?.status
-  if is_now is some(:bidding(_) | :canceled(_)) { return actor is :dispatcher }
+  if is_now is some(:bidding(_) | :canceled(_)) and not has_reopened(before, after, id) {
+    return actor is :dispatcher
+  }
 
   match was {
     some(:bidding(deadline)) => actor is :clock and deadline <= now
@@ -306,6 +402,56 @@ pub proof fn no_parcel_is_on_two_routes(state: State, one: Name, other: Name, id
 
 spec fn is_on_route(state: State, courier: Name, id: ParcelId) -> Bool {
   state.routes.row(courier) is some(route) and any stop in route.stops { stop.parcel == id }
+}
+
+// No courier can keep an auction going for ever. Unless a dispatcher starts it again, each step
+// uses up one of its 20 reopenings or one of its bids, and no bid can be added once the offers
+// begin.
+pub proof fn an_auction_runs_out(
+  before: State,
+  after: State,
+  travel: TravelTimes,
+  now: Moment,
+  actor: Actor,
+  id: ParcelId,
+  was: Parcel,
+  is_now: Parcel,
+) {
+  require are_kept(before, after, travel, now, actor), actor is not :dispatcher
+  require before.parcels.row(id) == was, after.parcels.row(id) == is_now, is_at_auction(after, id)
+
+  claim is_now == was or match is_now.status {
+    :offered(offer) => is_now.times_reopened == was.times_reopened
+      and before.bids.row((id, offer.courier)) is not none
+      and after.bids.row((id, offer.courier)) is none
+    else => was.times_reopened < is_now.times_reopened <= 20
+  }
+
+  claim if is_now.status is :offered(_) {
+    every courier: Name {
+      if before.bids.row((id, courier)) is none { after.bids.row((id, courier)) is none }
+    }
+  }
+}
+
+// A parcel that's taking bids was neither confirmed nor canceled. If its auction has just reopened,
+// no bid is left.
+pub proof fn reopening_revives_nothing(
+  before: State,
+  after: State,
+  travel: TravelTimes,
+  now: Moment,
+  actor: Actor,
+  id: ParcelId,
+  was: Parcel,
+) {
+  require are_kept(before, after, travel, now, actor)
+  require before.parcels.row(id) == was, after.parcels.row(id)?.status is some(:bidding(_))
+
+  claim was.owner() is none and was.status is not :canceled(_)
+  claim if has_reopened(before, after, id) {
+    every courier: Name { after.bids.row((id, courier)) is none }
+  }
 }
 
 // When a courier wins a parcel, their route takes every parcel that they hold, old or new, to the

@@ -10,7 +10,7 @@ pub shared port Sessions = Register { add, remove, has }
 
 // A session is known by the key that's woken when it's replaced.
 pub type Register { by_person: Map<(Role, Name), List<tasks.Notify>> = Map() }  // oldest first
-  claim every _, keys in @by_person { keys.size <= max_per_person }
+  claim every _, keys in @by_person { keys.size <= 16 }
 
 pub fn Register.new() -> Register { Register {} }
 
