@@ -50,6 +50,14 @@ pub fn collect(edit state: State, setup: Setup, now: Moment, courier: Name, id: 
   if parcel.status is not :assigned(_) { return }
   state.set_parcel(now, id, Parcel { ..parcel, status: :collected(courier) })
   finish_stop(edit state, setup, now, courier, id)
+
+  // Without this step, the proof needs the prover's longest search.
+  prove every other: ParcelId {
+    if other != id {
+      promises.is_left_alone(old state, state, now, other)
+        or promises.is_passed_on(old state, state, setup.travel, now, other)
+    }
+  }
 }
 
 pub fn deliver(edit state: State, setup: Setup, now: Moment, courier: Name, id: ParcelId) {
