@@ -1,7 +1,7 @@
 # Notes
 
 ## Open questions
-- **Has a courier lost their turn if their bid had already become too late when their route changed?** Lateness alone loses no turn. But such a bid still waits, and the change of route voids it, so that counts, and the new route may well allow a bid that's in time. The alternative is to count only a bid or an offer that was still valid, which would leave more parcels to the dispatcher.
+- **Should a parcel that's recalled twice stay closed to both couriers?** Each recall starts its own auction, which is closed only to the courier that it was just taken from. So a van that's still stranded can win the parcel back after a second recall. The alternative is to keep out everyone it has been recalled from, until a `RETRY`.
 
 ## Rules that must always hold
 1. A parcel never belongs to two couriers, however late a confirmation arrives.
@@ -12,25 +12,36 @@
 6. What the server has acknowledged survives a lost connection, a crash or a power failure.
 7. Nobody can act as another courier, or as a dispatcher.
 8. A parcel on which someone lost their turn is auctioned again, within the limits below, and no courier can keep an auction going for ever.
-9. Reopening never revives an old bid or offer, and never touches a parcel that's confirmed or canceled.
+9. Reopening never revives an old bid or offer, and never touches a parcel that has a courier or is canceled.
 10. Nobody has more than 16 signed-in connections, so one faulty device can't lock the firm out.
+11. Only a dispatcher's `RECALL` or `CANCEL` takes an undelivered parcel from its courier, and it leaves their route in that same change.
+12. A recall loses no parcel, and takes no other parcel off a route.
+13. Apart from a second's delay, a dispatcher's standing warnings are exactly the late deliveries.
 
 ## Other rules
 - An auction takes bids for its whole time, even if everyone has bid, and takes none once its offers have begun, unless it reopens.
 - Between bids of equal cost, the earlier wins, and then the courier whose name sorts first. A new bid replaces that courier's last one, but an identical one keeps its place.
 - A bid is checked when it arrives, when its turn comes and when it's confirmed. One with the wrong cost is refused, not corrected.
 - A bid gets one offer. A courier who declines it, lets it expire or changes route is out until the auction reopens or the dispatcher retries.
-- A courier has lost their turn on a parcel if, since its auction last opened, a change of their route voided their bid or withdrew their offer, and no new bid of theirs on it has been accepted since. Declining, letting an offer expire and a bid that's become too late don't count. An offer has expired at its deadline, even if the server hasn't yet said so.
+- A courier has lost their turn on a parcel if, since its auction last opened, a change of their route voided their bid or withdrew their offer, and no new bid of theirs on it has been accepted since. Declining, letting an offer expire and a bid that's become too late don't count, though such a bid does if it's then voided. An offer has expired at its deadline, even if the server hasn't yet said so.
 - When no valid bid is left and someone has lost their turn, the auction reopens at once, with the whole bid time. No bid carries over, anyone may bid, offer numbers go on rising, and it keeps its place among the 1,000 auctions.
-- An auction reopens at most 20 times after the `SUBMIT` or `RETRY` that started it, and never once its window is over or one of its places has left the travel times. A `RETRY` or a repeated `SUBMIT` during the auction changes nothing, so it doesn't reset the count.
+- An auction reopens at most 20 times after the `SUBMIT`, `RETRY` or `RECALL` that started it, and never once its window is over or one of its places has left the travel times. A `RETRY` or a repeated `SUBMIT` during the auction changes nothing, so it doesn't reset the count.
 - Lost turns and that count survive a restart. In data that was saved before auctions could reopen, nobody has lost a turn.
 - A courier may have several offers at once. Confirming one changes their route, so the others pass on.
-- A confirmation is final, even if a van breaks down or its courier leaves the firm.
+- A courier can't give a confirmed parcel back. A dispatcher can recall it until it's delivered, or cancel it until it's collected, even if its courier is offline or has left the firm.
+- A recall is refused with `unknown_parcel`, `not_theirs`, `unknown_place` or `collected`, in that order, and then changes nothing. It goes ahead even if the stops that remain become late.
+- A recall's place becomes the parcel's pickup, even if it hadn't been collected, so a repeated `SUBMIT` has to give that place.
+- Recalling or canceling a courier's parcel is a change of their route, which keeps its start and its other stops. It voids bids, withdraws offers and loses turns like any other.
+- A recalled parcel is auctioned at once, or is unassigned if a `RETRY` would be refused just after that change of route.
+- That auction is closed to the courier that it was taken from, through reopenings and restarts. Their bids get `recalled`, which comes straight after `bidding_closed`. An auction that `RETRY` starts is open to them again.
 - Stops take no time, and vans don't fill up.
 - A window includes both of its ends, but a bid or a confirmation at exactly its deadline is late.
 - A courier who would reach a delivery early is taken to wait for its window. A pickup has no window.
 - A courier is taken to be where they last reported, so a device has to send `GOING` when it leaves. `AT` or `GOING` for the place that the route already starts from changes nothing, unless it's an early arrival.
-- A courier who can no longer keep an existing promise can't win anything until that stop is finished. Nobody is warned that it will be late.
+- A courier who can no longer keep an existing promise can't win anything until that stop is finished or taken back.
+- A delivery is late if its courier, following their route from now, would arrive after its window closes, reckoned as for bids, or if a leg on the way to it has no travel time.
+- Dispatchers are warned once each time that a delivery becomes late, and within a second if time alone causes that. `ONTIME` ends the warning if the delivery is still on that route, even if it's because the clock was set back. Delivering, recalling or canceling it ends the warning silently.
+- A warning changes no parcel, route, bid or offer. After a restart, lateness goes by the travel times that were just loaded.
 - A pickup or a delivery is recorded even if it's late, early or out of turn, as long as the pickup comes first.
 - Submitting the same parcel again starts no auction, so an unassigned one needs `RETRY`. It's refused if the parcel has been canceled, which then needs a new id.
 - A parcel whose window is over can't be submitted or retried.
