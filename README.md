@@ -52,6 +52,7 @@ Each request gets one reply, in order, which is `OK …` or `ERR reason` (src/re
 | dispatcher | `RETRY id` | Auctions an unassigned parcel again. |
 | dispatcher | `CANCEL id` | Cancels a parcel that nobody has confirmed. |
 | dispatcher | `STATUS id` | Returns `pickup destination opens closes status [courier]`. |
+| dispatcher | `WHERE courier` | Returns the words that follow `ROUTE` in that courier's notice. |
 | courier | `AT place` | "I'm here now." It's needed before a first bid. |
 | courier | `GOING place` | "I'm leaving for there." The route then starts from that place, at the time that they're due. |
 | courier | `BID id version cost i j` | Bids against that version of the route. The pickup goes after `i` of its present stops, and the delivery after `j`, where `i` ≤ `j`. The cost is the new route's driving time less the old one's. |

@@ -337,6 +337,19 @@ test "a parcel goes from submission to delivery, and only a dispatcher can look 
   })
 }
 
+test "only a dispatcher can ask where a courier is, and gets the words of their ROUTE" {
+  with_server(() => {
+    run_auction()
+    notices = write_bytes("bo", "CONFIRM p1 1\n", 1s).bytes().utf8_lossy()
+    route = notices.lines()[1].strip_prefix("ROUTE ") else panic("the route follows CLOSED")
+    _ = receive("desk")
+    expect write_bytes("desk", "WHERE bo\n", 1s).bytes() == "OK {route}\n"
+    expect send("desk", "WHERE cy") == ["ERR no_position"]
+    expect send("desk", "WHERE") == ["ERR bad_arguments"]
+    expect send("bo", "WHERE bo\nWHERE cy") == ["ERR not_allowed", "ERR not_allowed"]
+  })
+}
+
 // ## Reopening
 
 const all_day = "2027-03-01T09:00:00.000Z 2027-03-02T09:00:00.000Z"

@@ -27,8 +27,10 @@ pub fn withdrawn(id: ParcelId, offered: Offer) -> Text { "WITHDRAWN {id} {offere
 
 pub fn closed(id: ParcelId) -> Text { "CLOSED {id}" }
 
-pub fn route(current: Route) -> Text {
-  var line = "ROUTE {current.version} {current.place} {current.free_at}"
+pub fn route(current: Route) -> Text { "ROUTE {describe_route(current)}" }
+
+pub fn describe_route(current: Route) -> Text {
+  var line = "{current.version} {current.place} {current.free_at}"
   for stop in current.stops {
     line.add(match stop.task {
       :pickup => " pickup,{stop.parcel},{stop.place}"

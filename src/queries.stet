@@ -23,6 +23,10 @@ pub fn answer(state: State, travel: TravelTimes, role: Role, query: Query) -> Te
       parcel = state.parcel(id)
       reply.add(" {messages.describe_job(parcel.job)} {messages.describe_status(parcel.status)}")
     }
+    :route(courier) => {
+      if role is not :dispatcher { fail Rejection.not_allowed }
+      reply.add(" {messages.describe_route(state.route(courier))}")
+    }
   }
 
   reply

@@ -22,7 +22,7 @@ pub type CourierCommand =
   | collect(ParcelId)
   | deliver(ParcelId)
 
-pub type Query = places | times(from: Place) | status(ParcelId)
+pub type Query = places | times(from: Place) | status(ParcelId) | route(courier: Name)
 
 pub fn parse_hello(line: [u8]) -> Hello {
   text = line.utf8() else fail Rejection.sign_in_first
@@ -37,6 +37,7 @@ pub fn parse(line: [u8]) -> Request {
     ["PLACES"] => :query(:places)
     ["TIMES", from] => :query(:times(parse_name(from)))
     ["STATUS", id] => :query(:status(parse_name(id)))
+    ["WHERE", courier] => :query(:route(parse_name(courier)))
     ["SUBMIT", id, pickup, destination, opens, closes] => {
       window = parse_window(opens, closes)
       job = Job { pickup: parse_name(pickup), destination: parse_name(destination), window }
@@ -62,7 +63,7 @@ pub fn parse(line: [u8]) -> Request {
 
 fn is_command(word: Str) -> Bool {
   word is "PING" | "PLACES" | "TIMES" | "SUBMIT" | "AT" | "GOING" | "BID" | "CONFIRM" | "DECLINE"
-    | "COLLECTED" | "DELIVERED" | "RETRY" | "CANCEL" | "STATUS"
+    | "COLLECTED" | "DELIVERED" | "RETRY" | "CANCEL" | "STATUS" | "WHERE"
 }
 
 fn parse_name(word: Str) -> Name { Name.of(word) else fail Rejection.bad_arguments }
