@@ -51,6 +51,7 @@ Each request gets one reply, in order, which is `OK …` or `ERR reason` (src/re
 | dispatcher | `SUBMIT id pickup destination opens closes` | Auctions a parcel, to be delivered inside that window. |
 | dispatcher | `RETRY id` | Auctions an unassigned parcel again. |
 | dispatcher | `CANCEL id` | Cancels a parcel that nobody has confirmed. |
+| dispatcher | `RECALL id courier [place]` | Takes an assigned or collected parcel from that courier, and auctions it again. `place` is where it can now be fetched, which a collected parcel needs. If a `RETRY` would be refused, the parcel is left unassigned. |
 | dispatcher | `STATUS id` | Returns `pickup destination opens closes status [courier]`. |
 | dispatcher | `WHERE courier` | Returns the words that follow `ROUTE` in that courier's notice. |
 | courier | `AT place` | "I'm here now." It's needed before a first bid. |
@@ -64,6 +65,7 @@ Each request gets one reply, in order, which is `OK …` or `ERR reason` (src/re
 | couriers | `AUCTION id pickup destination opens closes deadline` | Bid before the deadline. |
 | couriers | `CLOSED id` | The auction is over, and its bids are gone. If it reopens, a new `AUCTION` follows. |
 | a courier | `ROUTE version place time stop…` | Their whole route, which starts from that place, no earlier than that time. A stop is `pickup,id,place` or `delivery,id,place,opens,closes`. |
+| a courier | `RECALLED id` | A dispatcher has taken the parcel back. A `ROUTE` without it follows. |
 | a courier | `VOID id` | Their bid is void, since their route changed. They can bid again until the auction's deadline. |
 | a courier | `OFFER id offer pickup destination opens closes version cost i j deadline` | Confirm before the deadline. |
 | a courier | `EXPIRED id offer`, `WITHDRAWN id offer` | The offer ran out of time, or ended for another reason. |

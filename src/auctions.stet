@@ -2,7 +2,7 @@
 // is discarded if it fails.
 import ./bids { Bid }
 import ./messages
-import ./names { Name, ParcelId }
+import ./names { Name, ParcelId, Place }
 import ./parcels { Job, Offer, Parcel, Status }
 import ./promises { is_left_alone, is_passed_on }
 import ./rejection { Rejection }
@@ -51,6 +51,35 @@ pub fn cancel(edit state: State, now: Moment, id: ParcelId) {
   }
 }
 
+// Takes a parcel from its courier, and auctions it again. `place` is where it can now be fetched.
+pub fn recall(
+  edit state: State,
+  setup: Setup,
+  now: Moment,
+  id: ParcelId,
+  courier: Name,
+  place: Place?,
+) {
+  parcel = state.parcel(id)
+  if parcel.carrier() != courier { fail Rejection.not_theirs }
+  if place is some(given) and not setup.travel.has(given) { fail Rejection.unknown_place }
+  if place is none and parcel.status is :collected(_) { fail Rejection.collected }
+
+  take_off_route(edit state, setup, now, id, courier)
+  job = Job { ..parcel.job, pickup: place else parcel.job.pickup }
+  recalled = Parcel { ..parcel, job, status: :unassigned }
+  open_auction(edit state, setup, now, id, recalled) catch _ { state.set_parcel(now, id, recalled) }
+}
+
+fn take_off_route(edit state: State, setup: Setup, now: Moment, id: ParcelId, courier: Name) {
+  route = state.routes.get(courier) else panic("a parcel's courier has a route")
+  stops = route.stops.filter(stop => stop.parcel != id)
+  shortened = Route { ..route, version: route.version + 1, stops }
+  state.notices.post(now, :courier(courier), messages.recalled(id))
+  change_route(edit state, setup, now, courier, shortened)
+}
+
+// It changes nothing if it fails.
 fn open_auction(edit state: State, setup: Setup, now: Moment, id: ParcelId, parcel: Parcel) {
   job = parcel.job
   if reason_not_to_auction(job, setup.travel, now) is some(reason) { fail reason }

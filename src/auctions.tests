@@ -487,3 +487,116 @@ test "a finished parcel is forgotten after 30 days, and an unfinished one never 
   expect firm.state.parcels.all().keys() == ["p3"]
   expect firm.send("desk", "RETRY p3") == "ERR misses_window"
 }
+
+// ## Taking a job back
+
+// Bo is to take p1 from the mill to the park, and then p2 from the park to the quay.
+fn with_jobs() -> Firm {
+  var firm = with_bids()
+  firm.play(["bo: CONFIRM p1 1"])
+  firm.play(["desk: SUBMIT p2 park quay 09:00:00 13:00:00", "bo: BID p2 2 300 2 2"])
+  firm.wait(10s)
+  firm.play(["bo: CONFIRM p2 1"])
+  firm.skip_news()
+  firm
+}
+
+const p2_stops = "pickup,p2,park delivery,p2,quay,09:00:00,13:00:00"
+
+test "a recall takes just that parcel off the route, and auctions it at once" {
+  var firm = with_jobs()
+  firm.play(["desk: RECALL p1 bo"])
+  announcement = "AUCTION p1 mill park 09:00:00 12:00:00 09:00:30"
+  expect firm.news("bo") == ["RECALLED p1", "ROUTE 4 mill 09:00:00 {p2_stops}", announcement]
+  expect firm.news("ann") == [announcement]
+  expect firm.news("desk") == ["PARCEL p1 bidding"]
+  expect firm.send("bo", each("COLLECTED p1", "DELIVERED p1")) == "ERR not_yours"
+  expect firm.send("bo", "CONFIRM p1 1") == "ERR no_offer"
+
+  firm.play(["ann: BID p1 1 600 0 0"])
+  firm.wait(10s)
+  firm.play(["ann: CONFIRM p1 2"])
+  expect firm.send("desk", "RECALL p1 bo") == "ERR not_theirs"
+}
+
+// Bo has collected p2, and p1 has come this far.
+fn reply_to_recall(p1_status: Str, line: Str) -> Text {
+  var firm = with_jobs()
+  firm.play(["bo: COLLECTED p2"])
+  if p1_status == "delivered" { firm.play(["bo: COLLECTED p1", "bo: DELIVERED p1"]) }
+  if p1_status == "bidding" { firm.play(["desk: RECALL p1 bo"]) }
+  firm.send("desk", line)
+}
+
+test reply_to_recall {
+  "assigned", "RECALL p9 ann moon"     => "ERR unknown_parcel"
+  "assigned", "RECALL p2 ann moon"     => "ERR not_theirs"
+  "assigned", "RECALL p2 ann"          => "ERR not_theirs"
+  "delivered", "RECALL p1 bo park"     => "ERR not_theirs"
+  "bidding", "RECALL p1 bo park"       => "ERR not_theirs"
+  "assigned", "RECALL p1 bo moon"      => "ERR unknown_place"
+  "assigned", "RECALL p2 bo moon"      => "ERR unknown_place"
+  "assigned", "RECALL p2 bo"           => "ERR collected"
+  "assigned", "RECALL p2 bo park"      => "OK"
+  "assigned", "RECALL p1"              => "ERR bad_arguments"
+  "assigned", "RECALL p1 bo mill park" => "ERR bad_arguments"
+}
+
+test "a recall's place becomes the pickup, whether or not the parcel had been collected" {
+  var firm = with_jobs()
+  if each(true, false) { firm.play(["bo: COLLECTED p1"]) }
+  firm.play(["desk: RECALL p1 bo depot", "desk: SUBMIT p1 depot park 09:00:00 12:00:00"])
+  expect firm.send("desk", "SUBMIT p1 mill park 09:00:00 12:00:00") == "ERR id_in_use"
+  expect firm.news("ann") == ["AUCTION p1 depot park 09:00:00 12:00:00 09:00:30"]
+
+  firm.play(["ann: BID p1 1 600 0 0"])
+  firm.wait(10s)
+  firm.play(["ann: CONFIRM p1 2"])
+  expect firm.connect("ann")
+    == ["ROUTE 2 depot 09:00:00 pickup,p1,depot delivery,p1,park,09:00:00,12:00:00"]
+}
+
+test "a recall voids its courier's bids and withdraws their offers, which loses those turns" {
+  var firm = with_jobs()
+  firm.play(["desk: SUBMIT p3 quay quay 09:00:00 13:00:00", "bo: BID p3 3 0 4 4"])
+  firm.wait(10s)
+  firm.play(["desk: SUBMIT p4 quay quay 09:00:00 13:00:00", "bo: BID p4 3 0 4 4"])
+  firm.skip_news()
+  firm.play(["desk: RECALL p1 bo"])
+  expect firm.news("bo")[2..4] == ["VOID p4", "WITHDRAWN p3 1"]
+  expect firm.news("desk") == ["PARCEL p3 bidding", "PARCEL p1 bidding"]
+  firm.wait(10s)
+  expect firm.news("desk").has("PARCEL p4 bidding")
+}
+
+test "a recalled parcel is unassigned if a retry would be refused" {
+  var firm = with_jobs()
+  refusal = each(Rejection.misses_window, :unknown_place, :too_many_auctions)
+  match refusal {
+    :misses_window => firm.wait(3h)
+    :unknown_place => firm.setup.travel = travel.parse("from,to,seconds\npark,quay,300\n")
+    else => for i in 0..max_auctions {
+      firm.play(["desk: SUBMIT q{i} mill park 09:00:00 12:00:00"])
+    }
+  }
+
+  firm.skip_news()
+  firm.play(["desk: RECALL p1 bo"])
+  expect firm.news("bo") == ["RECALLED p1", "ROUTE 4 mill 09:00:00 {p2_stops}"]
+  expect firm.news("desk").filter(line => line.contains("p1")) == ["PARCEL p1 unassigned"]
+  expect firm.send("desk", "RETRY p1") == "ERR {refusal.name}"
+}
+
+test "a recall's auction has 20 fresh reopenings" {
+  var firm = with_lost_turn()
+  firm.wait(10s)
+  firm.play(["ann: BID p1 1 600 0 0"])
+  firm.wait(10s)
+  firm.play(["ann: CONFIRM p1 1", "desk: RECALL p1 ann"])
+  firm.skip_news()
+  for round in 1..=21 {
+    firm.play(["bo: BID p1 {2 * round} 600 0 0", "bo: AT mill", "bo: AT park"])
+    firm.wait(10s)
+    expect firm.news("desk") == ["PARCEL p1 {if round <= 20 { "bidding" } else { "unassigned" }}"]
+  }
+}

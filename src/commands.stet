@@ -52,6 +52,7 @@ fn run_for_dispatcher(edit state: State, setup: Setup, now: Moment, command: Dis
     :submit(id, job) => auctions.submit(edit state, setup, now, id, job)
     :retry(id) => auctions.retry(edit state, setup, now, id)
     :cancel(id) => auctions.cancel(edit state, now, id)
+    :recall(id, courier, place) => auctions.recall(edit state, setup, now, id, courier, place)
   }
 }
 

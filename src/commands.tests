@@ -197,6 +197,27 @@ fn Model.cancel(edit self, id: Int) -> (Text, Bool) {
   ("CANCEL {id}", lot.stage is :called_off)
 }
 
+// The courier is usually the one who has the parcel.
+fn Model.recall(edit self, edit rng: random.Rng, id: Int) -> (Text, Bool) {
+  who = if @lots[id].stage is :with_van(van) and rng.below(4) > 0 { van } else { rng.below(3) }
+  place = if rng.below(2) == 0 { some(rng.below(4)) } else { none }
+  line = "RECALL {id} {couriers[who]} {place.map(it => places[it]) else ""}"
+  stops_left = @vans[who].visits.count(visit => visit.parcel == id)
+  if stops_left == 0 or (stops_left == 1 and place is none) { return (line, false) }
+
+  @vans[who].drop(id)
+  edit lot = @lots[id]
+  if place is some(given) { lot.pickup.place = given }
+  lot.stage = :nobody
+  if @now <= lot.delivery.closes { lot.open(@now, 0) }
+  (line, true)
+}
+
+fn Van.drop(edit self, id: Int) {
+  @visits.retain(visit => visit.parcel != id)
+  @version += 1
+}
+
 fn Model.status(self, id: Int) -> Text {
   match @lots[id].stage {
     :taking_bids(_) => "bidding"
@@ -257,11 +278,13 @@ data Device {
   auctions: Set<Text> = Set(),
   bids: Set<Text> = Set(),
   offers: Map<Text, Text> = Map(),
+  recalled: Set<Text> = Set(),  // since the dispatcher's latest request
 }
 
 fn Device.hear(edit self, line: Str) {
   match line.words().list()[..] {
     ["ROUTE", ..] => @route = line
+    ["RECALLED", id] => expect @route.contains(" delivery,{id},") and @recalled.add(id)
     ["AUCTION", id, ..] => expect @auctions.add(id)
     ["VOID", id] => expect @bids.swap_remove(id)
     ["OFFER", id, ..] => {
@@ -305,6 +328,25 @@ fn catch_up(edit firm: Firm, edit devices: [Device]) {
   }
 }
 
+// Couriers are told of just the parcels that the request takes from them.
+fn dispatch(edit firm: Firm, edit model: Model, edit devices: [Device], edit rng: random.Rng) {
+  id = rng.below(model.lots.size)
+  stage = copy model.lots[id].stage
+  (line, is_accepted) = match rng.below(8) {
+    0..=1 => model.cancel(id)
+    2..=4 => model.retry(id)
+    else => model.recall(edit rng, id)
+  }
+
+  expect (firm.send("desk", line) == "OK") == is_accepted
+  model.settle()
+  catch_up(edit firm, edit devices)
+  for who in 0..devices.size {
+    is_taken = stage == :with_van(who) and model.lots[id].stage != stage
+    expect replace(edit devices[who].recalled, Set()).keys() == if is_taken { ["{id}"] } else { [] }
+  }
+}
+
 fn take_step(edit firm: Firm, edit model: Model, edit devices: [Device], edit rng: random.Rng) {
   who = rng.below(3)
   id = model.lots.size - 1 - rng.below(min(model.lots.size, 3))
@@ -336,12 +378,7 @@ test "the server agrees with a plain model of the auction" (seed: u32) {
       expect firm.send("desk", model.submit(edit rng).0) == "OK"
     }
 
-    if rng.below(8) == 0 {
-      id = rng.below(model.lots.size)
-      (line, is_accepted) = if rng.below(4) == 0 { model.cancel(id) } else { model.retry(id) }
-      expect (firm.send("desk", line) == "OK") == is_accepted
-    }
-
+    if rng.below(4) == 0 { dispatch(edit firm, edit model, edit devices, edit rng) }
     catch_up(edit firm, edit devices)
     for _ in 0..3 { take_step(edit firm, edit model, edit devices, edit rng) }
     firm.wait(1s)

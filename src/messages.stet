@@ -27,6 +27,8 @@ pub fn withdrawn(id: ParcelId, offered: Offer) -> Text { "WITHDRAWN {id} {offere
 
 pub fn closed(id: ParcelId) -> Text { "CLOSED {id}" }
 
+pub fn recalled(id: ParcelId) -> Text { "RECALLED {id}" }
+
 pub fn route(current: Route) -> Text { "ROUTE {describe_route(current)}" }
 
 pub fn describe_route(current: Route) -> Text {

@@ -49,6 +49,11 @@ pub fn Parcel.owner(self) -> Name? {
   }
 }
 
+// The courier who still has to deliver it.
+pub fn Parcel.carrier(self) -> Name? {
+  if @status is :assigned(courier) | :collected(courier) { courier } else { none }
+}
+
 // Returns the offer that a courier is answering, if it's still theirs to answer.
 pub fn Parcel.open_offer(self, courier: Name, number: Int, now: Moment) -> Offer? {
   :offered(offer) = @status else return none

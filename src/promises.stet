@@ -387,6 +387,7 @@ pub spec fn is_done_for_dispatcher(after: State, command: DispatcherCommand) -> 
       and parcel.status is not :canceled(_)
     :retry(id) => is_at_auction(after, id)
     :cancel(id) => after.parcels.row(id)?.status is some(:canceled(_))
+    :recall(id, _, _) => after.parcels.row(id)?.status is some(:bidding(_) | :unassigned)
   }
 }
 

@@ -19,6 +19,8 @@ pub type Rejection =
   | misses_window      // The new window, or one that's already promised, can't be met.
   | no_offer           // That offer has ended, or was never this courier's.
   | not_yours          // The parcel doesn't belong to this courier.
+  | not_theirs         // That courier doesn't have the parcel assigned or collected.
+  | collected          // The parcel has been collected, so a recall has to say where it is.
   | not_collected      // The parcel can't be delivered before it's collected.
   | has_courier        // It's too late, because the parcel belongs to a courier.
   | canceled           // The parcel has been canceled.

@@ -11,7 +11,11 @@ pub data Hello { role: Role, token: Text }
 
 pub type Request = ping | query(Query) | dispatcher(DispatcherCommand) | courier(CourierCommand)
 
-pub type DispatcherCommand = submit(id: ParcelId, job: Job) | retry(ParcelId) | cancel(ParcelId)
+pub type DispatcherCommand =
+  | submit(id: ParcelId, job: Job)
+  | retry(ParcelId)
+  | cancel(ParcelId)
+  | recall(id: ParcelId, courier: Name, place: Place?)
 
 pub type CourierCommand =
   | arrive(Place)
@@ -45,6 +49,9 @@ pub fn parse(line: [u8]) -> Request {
     }
     ["RETRY", id] => :dispatcher(:retry(parse_name(id)))
     ["CANCEL", id] => :dispatcher(:cancel(parse_name(id)))
+    ["RECALL", id, courier] => :dispatcher(:recall(parse_name(id), parse_name(courier), none))
+    ["RECALL", id, courier, place] =>
+      :dispatcher(:recall(parse_name(id), parse_name(courier), parse_name(place)))
     ["AT", place] => :courier(:arrive(parse_name(place)))
     ["GOING", place] => :courier(:set_off(parse_name(place)))
     ["BID", id, version, cost, pickup, delivery] => :courier(:bid(parse_name(id), Bid {
@@ -63,7 +70,7 @@ pub fn parse(line: [u8]) -> Request {
 
 fn is_command(word: Str) -> Bool {
   word is "PING" | "PLACES" | "TIMES" | "SUBMIT" | "AT" | "GOING" | "BID" | "CONFIRM" | "DECLINE"
-    | "COLLECTED" | "DELIVERED" | "RETRY" | "CANCEL" | "STATUS" | "WHERE"
+    | "COLLECTED" | "DELIVERED" | "RETRY" | "CANCEL" | "RECALL" | "STATUS" | "WHERE"
 }
 
 fn parse_name(word: Str) -> Name { Name.of(word) else fail Rejection.bad_arguments }

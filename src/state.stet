@@ -5,7 +5,7 @@ import ./bids { Bid }
 import ./messages
 import ./names { Name, ParcelId }
 import ./notices { Notices }
-import ./parcels { Parcel }
+import ./parcels { Job, Parcel }
 import ./rejection { Rejection }
 import ./routes { Route, Stop }
 
@@ -48,16 +48,22 @@ pub State is saved_state.Stored {
   fn rules(before: State, after: State, edit tx: saved_state.Tx) {
     now = tx.now
 
-    // Once a parcel has a courier, it stays theirs until it has been delivered and forgotten.
+    // Once a parcel has a courier, it stays theirs until it's taken back, or has been delivered and
+    // forgotten.
     owners_stay = after.parcels.all_changes(
       before.parcels,
       (_, was, is_now) => match (was, is_now) {
-        (some(earlier), some(later)) => earlier.owner() is none or later.owner() == earlier.owner()
+        (some(earlier), some(later)) => earlier.owner() is none
+          or later.owner() == earlier.owner()
+          or is_taken_back(earlier, later)
         (some(earlier), none) => earlier.status is :delivered(_, _) | :canceled(_)
         (none, _) => true
       },
     )
-    kept_owners = tx.keeps_rule("a parcel never changes hands, or vanishes unfinished", owners_stay)
+    kept_owners = tx.keeps_rule(
+      "a parcel never goes straight to another courier, or vanishes unfinished",
+      owners_stay,
+    )
     proved require kept_owners
 
     offers_are_honored = after.parcels.all_changes(before.parcels, (_, was, is_now) => {
@@ -75,10 +81,13 @@ pub State is saved_state.Stored {
     proved require kept_offers
 
     jobs_stay = after.parcels.all_changes(before.parcels, (_, was, is_now) => {
-      was is none or is_now is none or was?.job == is_now?.job
+      earlier = was else return true
+      later = is_now else return true
+      pickup = if is_taken_back(earlier, later) { later.job.pickup } else { earlier.job.pickup }
+      later.job == Job { ..earlier.job, pickup }
     })
 
-    kept_jobs = tx.keeps_rule("a parcel's places and window never change", jobs_stay)
+    kept_jobs = tx.keeps_rule("a job never changes, but for a recalled one's pickup", jobs_stay)
     proved require kept_jobs
 
     versions_rise = after.routes.all_changes(before.routes, (_, was, is_now) => {
@@ -96,10 +105,23 @@ pub State is saved_state.Stored {
 
     tx.guard_rule("a route only has its own courier's parcels", stops_are_owned)
 
+    stops_go_too = after.parcels.all_changes(before.parcels, (id, was, is_now) => {
+      courier = was?.carrier() else return true
+      if is_now?.owner() == courier { return true }
+      route = after.routes.get(courier) else return true
+      route.stops.all(stop => stop.parcel != id)
+    })
+
+    tx.guard_rule("a parcel that's taken back leaves its courier's route", stops_go_too)
+
     if not tx.skips_proof {
       proved require if before.routes_match_parcels() { after.routes_match_parcels() }
     }
   }
+}
+
+fn is_taken_back(earlier: Parcel, later: Parcel) -> Bool {
+  earlier.carrier() is not none and later.status is :bidding(_) | :unassigned
 }
 
 // Each route has just the stops that its courier still has to make: once each, with the parcel's

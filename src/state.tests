@@ -31,14 +31,18 @@ fn may_become(from: Status, to: Status) -> Bool {
 }
 
 test may_become {
-  :assigned("ann"), :collected("ann")  => true
-  :assigned("ann"), :assigned("bo")    => false
-  :assigned("ann"), :unassigned        => false
-  :unassigned, :assigned("ann")        => false
-  offer_to_ann(2, 1), :assigned("ann") => true
-  offer_to_ann(2, 1), :assigned("bo")  => false
-  offer_to_ann(2, 0), :assigned("ann") => false
-  offer_to_ann(1, 1), :assigned("ann") => false
+  :assigned("ann"), :collected("ann")   => true
+  :assigned("ann"), :assigned("bo")     => false
+  :assigned("ann"), :unassigned         => true
+  :collected("ann"), :bidding(at(10))   => true
+  :collected("ann"), :canceled(at(0))   => false
+  :assigned("ann"), offer_to_ann(2, 1)  => false
+  :delivered("ann", at(0)), :unassigned => false
+  :unassigned, :assigned("ann")         => false
+  offer_to_ann(2, 1), :assigned("ann")  => true
+  offer_to_ann(2, 1), :assigned("bo")   => false
+  offer_to_ann(2, 0), :assigned("ann")  => false
+  offer_to_ann(1, 1), :assigned("ann")  => false
 }
 
 test "only a finished parcel can be removed" {
@@ -59,7 +63,28 @@ test "a parcel can't be added with a courier, and a route can't be removed" {
 
 test "a window can't be moved" {
   moved = Parcel { job: job("mill", "park", 0, 901), status: :unassigned }
-  expect not is_allowed(:unassigned, state => state.parcels.put("p1", moved))
+  status = each(Status.unassigned, :collected("ann"))
+  expect not is_allowed(status, state => state.parcels.put("p1", moved))
+}
+
+test "only the pickup can be moved, and only as the parcel is taken back" {
+  fetched = Parcel { job: job("quay", "park", 0, 900), status: :unassigned }
+  expect is_allowed(:collected("ann"), state => state.parcels.put("p1", fetched))
+  expect not is_allowed(:unassigned, state => state.parcels.put("p1", fetched))
+
+  diverted = Parcel { job: job("mill", "quay", 0, 900), status: :unassigned }
+  expect not is_allowed(:collected("ann"), state => state.parcels.put("p1", diverted))
+}
+
+test "a parcel can't be taken back while it stays on its courier's route" {
+  var before = State {}
+  before.parcels.put("p1", parcel_with(:assigned("ann")))
+  before.routes.put("ann", route_with(2, [Stop { parcel: "p1", place: "mill", task: :pickup }]))
+
+  var after = copy before, tx = saved_state.fake_tx("", at(0))
+  after.parcels.put("p1", parcel_with(:unassigned))
+  saved_state.run_rules(before, after, edit tx)
+  expect tx.broken_rule is not none
 }
 
 test "a route takes a stop only with a new version, and only for its own parcel" {
