@@ -30,7 +30,8 @@ pub fn submit(edit state: State, setup: Setup, now: Moment, id: ParcelId, job: J
 pub fn retry(edit state: State, setup: Setup, now: Moment, id: ParcelId) {
   parcel = state.parcel(id)
   match parcel.status {
-    :unassigned => open_auction(edit state, setup, now, id, parcel)
+    :unassigned =>
+      open_auction(edit state, setup, now, id, Parcel { ..parcel, recalled_from: none })
     :bidding(_) | :offered(_) => {}
     :assigned(_) | :collected(_) | :delivered(_, _) => fail Rejection.has_courier
     :canceled(_) => fail Rejection.canceled
@@ -67,7 +68,7 @@ pub fn recall(
 
   take_off_route(edit state, setup, now, id, courier)
   job = Job { ..parcel.job, pickup: place else parcel.job.pickup }
-  recalled = Parcel { ..parcel, job, status: :unassigned }
+  recalled = Parcel { ..parcel, job, status: :unassigned, recalled_from: courier }
   open_auction(edit state, setup, now, id, recalled) catch _ { state.set_parcel(now, id, recalled) }
 }
 
@@ -114,6 +115,7 @@ pub fn place_bid(
 
   parcel = state.parcel(id)
   if not (parcel.status is :bidding(deadline) and now < deadline) { fail Rejection.bidding_closed }
+  if parcel.recalled_from == courier { fail Rejection.recalled }
   _ = bids.check(bid, id, parcel.job, state.route(courier), setup.travel, now)
 
   if state.bids.get((id, courier))?.bid == bid { return }

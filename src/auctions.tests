@@ -600,3 +600,27 @@ test "a recall's auction has 20 fresh reopenings" {
     expect firm.news("desk") == ["PARCEL p1 {if round <= 20 { "bidding" } else { "unassigned" }}"]
   }
 }
+
+test "a recall's auction is closed to that courier, even once it reopens, and a retry's isn't" {
+  var firm = with_jobs()
+  firm.play(["desk: RECALL p1 bo", "desk: RETRY p1", "ann: BID p1 1 600 0 0", "ann: AT mill"])
+  for _ in 0..2 {
+    for bid in ["4 0 0 0", "3 0 0 0", "4 1 0 0", "4 0 9 9"] {
+      expect firm.send("bo", "BID p1 {bid}") == "ERR recalled"
+    }
+
+    firm.wait(10s)
+  }
+
+  expect firm.news("desk") == ["PARCEL p1 bidding", "PARCEL p1 bidding", "PARCEL p1 unassigned"]
+  expect firm.send("bo", "BID p1 4 0 0 0") == "ERR bidding_closed"
+  firm.play(["desk: RETRY p1", "bo: BID p1 4 0 0 0"])
+}
+
+test "a second recall's auction is only closed to the second courier" {
+  var firm = with_jobs()
+  firm.play(["desk: RECALL p1 bo", "ann: BID p1 1 600 0 0"])
+  firm.wait(10s)
+  firm.play(["ann: CONFIRM p1 2", "desk: RECALL p1 ann", "bo: BID p1 4 0 0 0"])
+  expect firm.send("ann", "BID p1 3 600 0 0") == "ERR recalled"
+}

@@ -30,6 +30,7 @@ data Lot {
   offers: Int = 0,
   lost_turns: Set<Int> = Set(),
   reopenings: Int = 0,
+  closed_to: Int? = none,
 }
 
 data Model { now: Int = 0, vans: List<Van> = [Van {}, Van {}, Van {}], lots: List<Lot> = [] }
@@ -122,7 +123,10 @@ fn Model.bid(edit self, edit rng: random.Rng, who: Int, id: Int) -> (Text, Bool)
   version = if rng.below(10) == 0 { van.version - 1 } else { van.version }
   terms = "{version} {cost} {first} {second}"
   quote = Quote { van: who, version, cost, terms, placed: @now, visits }
-  is_accepted = @lots[id].stage is :taking_bids(_) and cost == true_cost and @is_workable(quote)
+  is_accepted = @lots[id].stage is :taking_bids(_)
+    and @lots[id].closed_to != who
+    and cost == true_cost
+    and @is_workable(quote)
   is_repeat = @lots[id].quotes.any(other => Quote { ..other, placed: @now } == quote)
   if is_accepted and not is_repeat {
     @lots[id].quotes.retain(other => other.van != who)
@@ -187,7 +191,11 @@ fn Model.finish_stop(edit self, who: Int, id: Int, is_pickup: Bool) -> (Text, Bo
 
 fn Model.retry(edit self, id: Int) -> (Text, Bool) {
   edit lot = @lots[id]
-  if lot.stage is :nobody and @now <= lot.delivery.closes { lot.open(@now, 0) }
+  if lot.stage is :nobody and @now <= lot.delivery.closes {
+    lot.open(@now, 0)
+    lot.closed_to = none
+  }
+
   ("RETRY {id}", lot.is_at_auction())
 }
 
@@ -209,6 +217,7 @@ fn Model.recall(edit self, edit rng: random.Rng, id: Int) -> (Text, Bool) {
   edit lot = @lots[id]
   if place is some(given) { lot.pickup.place = given }
   lot.stage = :nobody
+  lot.closed_to = who
   if @now <= lot.delivery.closes { lot.open(@now, 0) }
   (line, true)
 }

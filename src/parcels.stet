@@ -38,7 +38,8 @@ pub data Parcel {
   job: Job,
   status: Status,
   offers_made: Int = 0,
-  times_reopened: Size = 0,  // since a dispatcher last started its auction
+  times_reopened: Size = 0,     // since a dispatcher last started its auction
+  recalled_from: Name? = none,  // the courier who may not bid, if a recall started that auction
 }
 
 // The courier that the parcel belongs to. An offer doesn't count until it's confirmed.

@@ -12,6 +12,7 @@ pub type Rejection =
   | no_travel_time     // The operator gave no time for a leg that this needs.
   | too_many_auctions  // Submit it again when some have ended.
   | bidding_closed     // The parcel isn't taking bids.
+  | recalled           // This auction began with the parcel being taken from this courier.
   | stale_route        // The bid isn't against the route's current version.
   | bad_placement      // The route doesn't have that many stops.
   | route_full         // The route has no room for two more stops.
