@@ -50,7 +50,7 @@ Each request gets one reply, in order, which is `OK …` or `ERR reason` (src/re
 | anyone | `PLACES`, `TIMES place` | Return the places, and `place=seconds` for each one that can be reached from this one. |
 | dispatcher | `SUBMIT id pickup destination opens closes` | Auctions a parcel, to be delivered inside that window. |
 | dispatcher | `RETRY id` | Auctions an unassigned parcel again. |
-| dispatcher | `CANCEL id` | Cancels a parcel that nobody has confirmed. |
+| dispatcher | `CANCEL id` | Cancels a parcel that hasn't been collected. If it's assigned, it's taken off its courier's route. |
 | dispatcher | `RECALL id courier [place]` | Takes an assigned or collected parcel from that courier, and auctions it again. `place` is where it can now be fetched, which a collected parcel needs. That courier can't bid in this auction. If a `RETRY` would be refused, the parcel is left unassigned. |
 | dispatcher | `STATUS id` | Returns `pickup destination opens closes status [courier]`. |
 | dispatcher | `WHERE courier` | Returns the words that follow `ROUTE` in that courier's notice. |

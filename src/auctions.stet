@@ -38,7 +38,7 @@ pub fn retry(edit state: State, setup: Setup, now: Moment, id: ParcelId) {
   }
 }
 
-pub fn cancel(edit state: State, now: Moment, id: ParcelId) {
+pub fn cancel(edit state: State, setup: Setup, now: Moment, id: ParcelId) {
   parcel = state.parcel(id)
   match parcel.status {
     :unassigned => state.set_parcel(now, id, Parcel { ..parcel, status: :canceled(now) })
@@ -47,7 +47,11 @@ pub fn cancel(edit state: State, now: Moment, id: ParcelId) {
       state.notices.post(now, :courier(offer.courier), messages.withdrawn(id, offer))
       end_auction(edit state, now, id, parcel, :canceled(now))
     }
-    :assigned(_) | :collected(_) | :delivered(_, _) => fail Rejection.has_courier
+    :assigned(courier) => {
+      take_off_route(edit state, setup, now, id, courier)
+      state.set_parcel(now, id, Parcel { ..parcel, status: :canceled(now) })
+    }
+    :collected(_) | :delivered(_, _) => fail Rejection.has_courier
     :canceled(_) => {}
   }
 }

@@ -451,7 +451,7 @@ test "a retry starts a fresh auction, in which an old confirmation counts for no
   firm.wait(10s)
   expect firm.send("bo", "CONFIRM p1 1") == "ERR no_offer"
   firm.play(["bo: CONFIRM p1 4"])
-  expect firm.send("desk", each("RETRY p1", "CANCEL p1")) == "ERR has_courier"
+  expect firm.send("desk", "RETRY p1") == "ERR has_courier"
 }
 
 test "a parcel that nobody owns can be canceled, for good" {
@@ -623,4 +623,24 @@ test "a second recall's auction is only closed to the second courier" {
   firm.wait(10s)
   firm.play(["ann: CONFIRM p1 2", "desk: RECALL p1 ann", "bo: BID p1 4 0 0 0"])
   expect firm.send("ann", "BID p1 3 600 0 0") == "ERR recalled"
+}
+
+test "canceling an assigned parcel takes it off the route, with no auction" {
+  var firm = with_jobs()
+  firm.play(["desk: SUBMIT p3 quay quay 09:00:00 13:00:00", "bo: BID p3 3 0 4 4"])
+  firm.skip_news()
+  firm.play(["desk: CANCEL p1", "desk: CANCEL p1"])
+  expect firm.news("bo") == ["RECALLED p1", "ROUTE 4 mill 09:00:00 {p2_stops}", "VOID p3"]
+  expect firm.news("desk") == ["PARCEL p1 canceled"] and firm.news("ann").is_empty()
+  expect firm.send("bo", "COLLECTED p1") == "ERR not_yours"
+  expect firm.send("bo", "CONFIRM p1 1") == "ERR no_offer"
+  expect firm.send("desk", "RECALL p1 bo") == "ERR not_theirs"
+}
+
+test "a parcel can't be canceled once it's collected" {
+  var firm = with_jobs()
+  for step in ["bo: COLLECTED p1", "bo: DELIVERED p1"] {
+    firm.play([step])
+    expect firm.send("desk", "CANCEL p1") == "ERR has_courier"
+  }
 }

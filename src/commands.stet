@@ -51,7 +51,7 @@ fn run_for_dispatcher(edit state: State, setup: Setup, now: Moment, command: Dis
   match command {
     :submit(id, job) => auctions.submit(edit state, setup, now, id, job)
     :retry(id) => auctions.retry(edit state, setup, now, id)
-    :cancel(id) => auctions.cancel(edit state, now, id)
+    :cancel(id) => auctions.cancel(edit state, setup, now, id)
     :recall(id, courier, place) => auctions.recall(edit state, setup, now, id, courier, place)
   }
 }

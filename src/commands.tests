@@ -201,8 +201,13 @@ fn Model.retry(edit self, id: Int) -> (Text, Bool) {
 
 fn Model.cancel(edit self, id: Int) -> (Text, Bool) {
   edit lot = @lots[id]
-  if lot.stage is not :with_van(_) { lot.stage = :called_off }
-  ("CANCEL {id}", lot.stage is :called_off)
+  if lot.stage is :with_van(who) {
+    if @vans[who].visits.count(visit => visit.parcel == id) < 2 { return ("CANCEL {id}", false) }
+    @vans[who].drop(id)
+  }
+
+  lot.stage = :called_off
+  ("CANCEL {id}", true)
 }
 
 // The courier is usually the one who has the parcel.

@@ -577,15 +577,18 @@ test "when many of one person's connections sign in at once, exactly 16 stay" {
   })
 }
 
-test "when a confirmation races a cancellation, exactly one succeeds" {
+test "when a confirmation races a cancellation, the parcel ends up canceled and on no route" {
   with_server(() => {
     run_auction()
     (from_bo, from_desk) = simulate(only: [], () => {
       tasks.all(() => send("bo", "CONFIRM p1 1"), () => send("desk", "CANCEL p1"))
     })
 
-    expect from_bo.has("OK") != from_desk.has("OK")
-    expect carriers_of_p1().has("bo") == from_bo.has("OK")
+    heard = from_bo + receive("bo")
+    expect from_desk[from_desk.size - 2..] == ["PARCEL p1 canceled", "OK"]
+    expect heard.has("OK") != heard.has("ERR no_offer")
+    expect heard.has("RECALLED p1") == heard.has("OK")
+    expect carriers_of_p1().is_empty()
   })
 }
 

@@ -121,7 +121,11 @@ pub State is saved_state.Stored {
 }
 
 fn is_taken_back(earlier: Parcel, later: Parcel) -> Bool {
-  earlier.carrier() is not none and later.status is :bidding(_) | :unassigned
+  match earlier.status {
+    :assigned(_) => later.status is :bidding(_) | :unassigned | :canceled(_)
+    :collected(_) => later.status is :bidding(_) | :unassigned
+    else => false
+  }
 }
 
 // Each route has just the stops that its courier still has to make: once each, with the parcel's

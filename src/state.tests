@@ -35,6 +35,7 @@ test may_become {
   :assigned("ann"), :assigned("bo")     => false
   :assigned("ann"), :unassigned         => true
   :collected("ann"), :bidding(at(10))   => true
+  :assigned("ann"), :canceled(at(0))    => true
   :collected("ann"), :canceled(at(0))   => false
   :assigned("ann"), offer_to_ann(2, 1)  => false
   :delivered("ann", at(0)), :unassigned => false
