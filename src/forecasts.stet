@@ -1,0 +1,42 @@
+// Works out which of a route's deliveries are late, and for how long that answer stays true.
+import ./names { ParcelId }
+import ./routes { Route }
+import ./travel { TravelTimes }
+
+pub data Forecast {
+  late: List<ParcelId>,  // in the route's order
+  made_at: Moment,
+  last_departure: Moment?,  // A courier who sets off after this makes another delivery late.
+}
+
+// An earlier time means that the clock has been set back, which can put a delivery on time again.
+pub fn Forecast.holds_at(self, time: Moment) -> Bool {
+  @made_at <= time and (@last_departure is not some(last) or time <= last)
+}
+
+pub fn make(travel: TravelTimes, route: Route, now: Moment) -> Forecast {
+  var forecast = Forecast { late: [], made_at: now, last_departure: none }
+  var clock = max(now, route.free_at), driving = 0s, is_reachable = true
+  for i, stop in route.stops {
+    from = if i == 0 { route.place } else { route.stops[i - 1].place }
+    if travel.between(from, stop.place) is some(seconds) {
+      clock += Duration.from_seconds(seconds)
+      driving += Duration.from_seconds(seconds)
+    } else {
+      is_reachable = false
+    }
+
+    :delivery(window) = stop.task else continue
+    if is_reachable and clock <= window.closes {
+      // Only the driving counts here, since a courier who sets off later waits that much less.
+      last = window.closes - driving
+      forecast.last_departure = min(last, forecast.last_departure else last)
+    } else {
+      forecast.late.push(stop.parcel)
+    }
+
+    clock = max(clock, window.opens)
+  }
+
+  forecast
+}
