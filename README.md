@@ -70,9 +70,11 @@ Each request gets one reply, in order, which is `OK …` or `ERR reason` (src/re
 | a courier | `OFFER id offer pickup destination opens closes version cost i j deadline` | Confirm before the deadline. |
 | a courier | `EXPIRED id offer`, `WITHDRAWN id offer` | The offer ran out of time, or ended for another reason. |
 | dispatchers | `PARCEL id status [courier]` | It's `bidding` (sent again if it reopens), `offered`, `unassigned` (nobody qualified, so it needs a dispatcher), `assigned`, `collected`, `delivered` or `canceled`. |
+| dispatchers | `LATE id courier` | Following their route from now, that courier would miss the window, or a leg on the way has no travel time. The warning stands until `ONTIME`, or until the parcel is delivered, recalled or canceled. |
+| dispatchers | `ONTIME id` | It's no longer late, and is still on that route. |
 | anyone | `BYE reason` | The server is closing the connection. |
 
-**Reconnecting.** Bids and offers outlast a connection. One person may have 16 connections, and if they sign in on another, their oldest gets `BYE replaced`. After `HELLO`, and before its `OK`, a courier is sent their route, their open offers and the auctions that are taking bids, and a dispatcher is sent each unfinished parcel. After `ERR try_again` or a lost reply, a request may or may not have been saved, and it's safe to send again. A parcel is a courier's only once it's in their `ROUTE`.
+**Reconnecting.** Bids and offers outlast a connection. One person may have 16 connections, and if they sign in on another, their oldest gets `BYE replaced`. After `HELLO`, and before its `OK`, a courier is sent their route, their open offers and the auctions that are taking bids, and a dispatcher is sent each unfinished parcel, and then a `LATE` for each late delivery. After `ERR try_again` or a lost reply, a request may or may not have been saved, and it's safe to send again. A parcel is a courier's only once it's in their `ROUTE`.
 
 ## What's proved
 These hold for every request that changes something, and for every deadline, and src/promises.stet has their exact words.

@@ -10,6 +10,7 @@ import ./routes { Route, Stop }
 import ./setup { Setup }
 import ./state { LostTurn, PlacedBid, State }
 import ./travel { TravelTimes }
+import ./warnings
 import ./winners
 
 const max_auctions = 1_000
@@ -285,7 +286,7 @@ fn end_auction(edit state: State, now: Moment, id: ParcelId, parcel: Parcel, sta
 }
 
 // Every change of a route goes through here, since it voids the bids that were made against the old
-// one, including those that are on offer.
+// one, including those that are on offer, and can change which deliveries are late.
 pub fn change_route(edit state: State, setup: Setup, now: Moment, courier: Name, route: Route) {
   proved require state.routes.row(courier) != route
   claim state.routes.row(courier) == route
@@ -297,6 +298,7 @@ pub fn change_route(edit state: State, setup: Setup, now: Moment, courier: Name,
   record_lost_turns(edit state, now, courier)
   void_bids(edit state, now, courier)
   withdraw_offers(edit state, setup, now, courier)
+  warnings.update(edit state, setup.travel, now, courier)
 }
 
 fn record_lost_turns(edit state: State, now: Moment, courier: Name) {

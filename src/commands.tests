@@ -334,6 +334,24 @@ fn Device.expect_agrees(self, model: Model, who: Int) {
   }
 }
 
+// The lines that the dispatcher was last told of each parcel. The keys are parcel ids.
+data Desk { statuses: Map<Text, Text> = Map(), warnings: Map<Text, Text> = Map() }
+
+fn Desk.hear(edit self, line: Str) {
+  match line.words().list()[..] {
+    ["PARCEL", id, status, ..] => {
+      @statuses[id] = line
+      if status != "collected" { _ = @warnings.swap_remove(id) }
+    }
+    ["LATE", id, _] => {
+      expect not @warnings.has(id)
+      @warnings[id] = line
+    }
+    ["ONTIME", id] => expect @warnings.swap_remove(id) is not none
+    else => panic("a dispatcher was sent {line}")
+  }
+}
+
 // ## Playing a day
 
 fn catch_up(edit firm: Firm, edit devices: [Device]) {
@@ -384,7 +402,7 @@ fn take_step(edit firm: Firm, edit model: Model, edit devices: [Device], edit rn
 test "the server agrees with a plain model of the auction" (seed: u32) {
   var firm = Firm(), model = Model {}, rng = random.new(u64(seed))
   var devices = List.filled(couriers.size, Device {})
-  var last_told = Map<Text, Text>()  // what the dispatcher was last told of each parcel
+  var desk = Desk {}
   for name in couriers { expect firm.send(name, "AT depot") == "OK" }
 
   for second in 0..120 {
@@ -400,15 +418,18 @@ test "the server agrees with a plain model of the auction" (seed: u32) {
     model.settle()
     catch_up(edit firm, edit devices)
 
-    for line in firm.news("desk") { last_told[line.words().list()[1]] = line }
-    for id in 0..model.lots.size { expect last_told["{id}"] == "PARCEL {id} {model.status(id)}" }
+    for line in firm.news("desk") { desk.hear(line) }
+    for id in 0..model.lots.size {
+      expect desk.statuses["{id}"] == "PARCEL {id} {model.status(id)}"
+    }
+
     for who, device in devices { device.expect_agrees(model, who) }
 
     // Someone who reconnects now is told the same.
     who = second % couriers.size
     expect firm.connect(couriers[who]).sorted() == model.briefing(who).sorted()
-    unfinished = last_told.values()
+    unfinished = desk.statuses.values()
       .filter(line => not line.contains("delivered") and not line.contains("canceled"))
-    expect firm.connect("desk").sorted() == unfinished.sorted()
+    expect firm.connect("desk").sorted() == (unfinished + desk.warnings.values()).sorted()
   }
 }

@@ -1,6 +1,6 @@
 // The wording of each notice and rejection. README.md explains them.
 import ./bids { Bid }
-import ./names { ParcelId }
+import ./names { Name, ParcelId }
 import ./parcels { Job, Offer, Status }
 import ./rejection { Rejection }
 import ./routes { Route }
@@ -8,6 +8,10 @@ import ./routes { Route }
 pub fn rejection(reason: Rejection) -> Text { "ERR {reason.name}" }
 
 pub fn parcel(id: ParcelId, status: Status) -> Text { "PARCEL {id} {describe_status(status)}" }
+
+pub fn late(id: ParcelId, courier: Name) -> Text { "LATE {id} {courier}" }
+
+pub fn on_time(id: ParcelId) -> Text { "ONTIME {id}" }
 
 pub fn auction(id: ParcelId, job: Job, deadline: Moment) -> Text {
   "AUCTION {id} {describe_job(job)} {deadline}"

@@ -58,10 +58,11 @@ test "each stop is finished once, even out of turn or late" {
     "ROUTE 4 park 11:00:20 {p1_stops} delivery,p2,quay,09:00:00,10:00:00",
     "ROUTE 5 quay 11:00:20 {p1_stops}",
   ]
-  expect firm.news("desk") == ["PARCEL p2 collected ann", "PARCEL p2 delivered ann"]
+  expect firm.news("desk")
+    == ["PARCEL p2 collected ann", "LATE p1 ann", "LATE p2 ann", "PARCEL p2 delivered ann"]
 
   firm.play(["ann: COLLECTED p1"])
-  expect firm.connect("desk") == ["PARCEL p1 collected ann"]
+  expect firm.connect("desk") == ["PARCEL p1 collected ann", "LATE p1 ann"]
 }
 
 test "only its owner can collect a parcel, and then deliver it" {

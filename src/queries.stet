@@ -41,9 +41,14 @@ pub fn briefing(state: State, role: Role, name: Name) -> List<Text> {
 }
 
 fn dispatcher_briefing(state: State) -> List<Text> {
-  ["bidding", "offered", "unassigned", "assigned", "collected"]
+  var lines = ["bidding", "offered", "unassigned", "assigned", "collected"]
     .flat_map(word => state.parcels_with_status(word))
     .map(((id, parcel)) => messages.parcel(id, parcel.status))
+  for (courier, forecast) in state.forecasts.all().to_list() {
+    for id in forecast.late { lines.push(messages.late(id, courier)) }
+  }
+
+  lines
 }
 
 fn courier_briefing(state: State, courier: Name) -> List<Text> {

@@ -2,6 +2,7 @@
 import server/saved_state
 import server/store
 import ./bids { Bid }
+import ./forecasts { Forecast }
 import ./messages
 import ./names { Name, ParcelId }
 import ./notices { Notices }
@@ -36,6 +37,9 @@ pub data State {
   bids: store.Table<(ParcelId, Name), PlacedBid, store.InMemory, BidIndexes> = store.Table(),
   lost_turns: store.Table<(ParcelId, Name), LostTurn> = store.Table(),
   routes: store.Table<Name, Route> = store.Table(),  // by courier
+
+  // By courier. They aren't saved, since the travel times may be different after a restart.
+  forecasts: store.Table<Name, Forecast, store.Unsaved> = store.Table(),
   notices: Notices = Notices(),
 }
 

@@ -1,0 +1,29 @@
+// Tells the dispatchers which deliveries are late. Their standing warnings are the late deliveries
+// in the State's forecasts.
+import ./forecasts
+import ./messages
+import ./names { Name }
+import ./state { State }
+import ./travel { TravelTimes }
+
+// Replaces a courier's forecast, and announces what's different. A delivery that has left the route
+// needs no notice, since its new status ends the warning.
+pub fn update(edit state: State, travel: TravelTimes, now: Moment, courier: Name) {
+  route = state.routes.get(courier) else panic("only a route has a forecast")
+  were_late = state.forecasts.get(courier)?.late else []
+  forecast = forecasts.make(travel, route, now)
+
+  for id in were_late {
+    if not forecast.late.has(id) and route.stops.any(stop => stop.parcel == id) {
+      state.notices.post(now, :everyone(:dispatcher), messages.on_time(id))
+    }
+  }
+
+  for id in forecast.late {
+    if not were_late.has(id) {
+      state.notices.post(now, :everyone(:dispatcher), messages.late(id, courier))
+    }
+  }
+
+  state.forecasts.put(courier, forecast)
+}

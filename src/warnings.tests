@@ -1,0 +1,62 @@
+import ./firm { Firm }
+
+// Ann, at the depot, is to take p1 from the mill to the park by 09:12, and then p2 from the park to
+// the quay by 09:20. It's 09:00:20, so she has 100 s to spare for p1, and 280 s for p2.
+fn with_two_parcels() -> Firm {
+  var firm = Firm()
+  firm.play(["ann: AT depot", "bo: AT mill"])
+  firm.play(["desk: SUBMIT p1 mill park 09:00:00 09:12:00", "ann: BID p1 1 600 0 0"])
+  firm.wait(10s)
+  firm.play(["ann: CONFIRM p1 1"])
+  firm.play(["desk: SUBMIT p2 park quay 09:00:00 09:20:00", "ann: BID p2 2 300 2 2"])
+  firm.wait(10s)
+  firm.play(["ann: CONFIRM p2 1"])
+  firm.skip_news()
+  firm
+}
+
+test "dispatchers are warned once each time that a change of route makes a delivery late" {
+  var firm = with_two_parcels()
+  for _ in 0..2 {
+    firm.play(["ann: AT quay", "ann: GOING park"])
+    expect firm.news("desk") == ["LATE p1 ann", "LATE p2 ann"]
+    firm.play(["ann: AT depot", "ann: AT mill"])
+    expect firm.news("desk") == ["ONTIME p1", "ONTIME p2"]
+  }
+
+  expect firm.news("ann").all(line => line.starts_with("ROUTE ")) and firm.news("bo").is_empty()
+}
+
+test "a dispatcher's briefing ends with the late deliveries" {
+  var firm = with_two_parcels()
+  firm.play(["ann: AT quay"])
+  expect firm.connect("desk")
+    == ["PARCEL p1 assigned ann", "PARCEL p2 assigned ann", "LATE p1 ann", "LATE p2 ann"]
+}
+
+test "recalling, canceling or delivering a late parcel ends its warning without ONTIME" {
+  var firm = with_two_parcels()
+  firm.wait(3m)
+  firm.play(["ann: COLLECTED p2", "ann: AT quay"])
+  expect firm.connect("desk")[2..] == ["LATE p1 ann", "LATE p2 ann"]
+
+  // Without p1's stops, Ann is already where p2 is going.
+  (step, news, warnings) = each(
+    ("desk: RECALL p1 ann", "ONTIME p2,PARCEL p1 bidding", ""),
+    ("desk: CANCEL p1", "ONTIME p2,PARCEL p1 canceled", ""),
+    ("ann: DELIVERED p2", "PARCEL p2 delivered ann", "LATE p1 ann"),
+  )
+  firm.play([step])
+  expect firm.news("desk").join(",") == news
+  expect firm.connect("desk").filter(line => line.starts_with("LATE")).join(",") == warnings
+}
+
+test "a parcel that's rescued can become late again with its new courier" {
+  var firm = with_two_parcels()
+  firm.play(["ann: AT quay", "desk: RECALL p1 ann", "bo: BID p1 1 300 0 0"])
+  firm.wait(10s)
+  firm.play(["bo: CONFIRM p1 2"])
+  firm.skip_news()
+  firm.play(["bo: AT quay"])
+  expect firm.news("desk") == ["LATE p1 bo"]
+}
