@@ -1,6 +1,7 @@
-// The only way into the store. The store runs these two closures and no others, so what they claim
-// is true of all that's ever saved.
+// The only way into the store. The store runs these three closures and no others, so what they
+// claim is true of all that's ever saved.
 import error
+import tasks
 import server/jobs
 import server/rules
 import ./commands { Change }
@@ -8,6 +9,11 @@ import ./promises
 import ./rejection { Rejection }
 import ./setup { Setup }
 import ./state { database }
+import ./warnings
+
+// Warnings are due within a second. They're polled, and not scheduled as the deadlines are, so that
+// this also holds when the clock is set forward or back.
+const warning_interval = 250ms
 
 // Makes a change, and returns its reply once it's on disk.
 pub fn save(setup: Setup, change: Change) -> Text {
@@ -44,4 +50,37 @@ pub fn keep_deadlines(setup: Setup) {
       }
     },
   )
+}
+
+// Keeps the warnings up to date as time passes, until the server stops.
+pub fn keep_warnings(setup: Setup) {
+  claim before commands.apply(_, _, _, applied) { applied is :update_warnings }
+
+  loop {
+    if are_warnings_behind() {
+      database.change(rules.no_caller(), (state, tx) => {
+        claim promises.are_kept(old state, state, setup.travel, tx.now, :clock)
+
+        _ = commands.apply(edit state, setup, tx.now, :update_warnings) catch reason {
+          panic("the warnings were refused with {reason.name}")
+        }
+      }) catch failure {
+        Log.line("can't update the warnings: {failure}")
+      }
+    }
+
+    if tasks.sleep(warning_interval) is not :woke { return }
+  }
+}
+
+// Waits for `keep_warnings` to catch up. It gives up in the end, so that a stalled disk doesn't
+// stop a dispatcher from signing in.
+pub fn wait_for_warnings() {
+  tasks.limit_waits(1s, () => {
+    while are_warnings_behind() and tasks.sleep(10ms) is :woke {}
+  })
+}
+
+fn are_warnings_behind() -> Bool {
+  not warnings.couriers_to_update(database.state(), Clock.now()).is_empty()
 }

@@ -7,17 +7,19 @@ import ./promises { Actor }
 import ./requests { CourierCommand, DispatcherCommand }
 import ./setup { Setup }
 import ./state { State }
+import ./warnings
 
 pub type Change =
   | by_dispatcher(DispatcherCommand)
   | by_courier(courier: Name, command: CourierCommand)
   | deadline(ParcelId)
+  | update_warnings
 
 pub spec fn Change.actor(self) -> Actor {
   match self {
     :by_dispatcher(_) => :dispatcher
     :by_courier(courier, _) => :courier(courier)
-    :deadline(_) => :clock
+    :deadline(_) | :update_warnings => :clock
   }
 }
 
@@ -36,6 +38,7 @@ pub fn apply(edit state: State, setup: Setup, now: Moment, change: Change) -> Te
     :by_courier(courier, command) =>
       return run_for_courier(edit state, setup, now, courier, command)
     :deadline(id) => auctions.handle_due(edit state, setup, now, id)
+    :update_warnings => warnings.update_all(edit state, setup.travel, now)
   }
 
   "OK"

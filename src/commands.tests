@@ -54,6 +54,20 @@ fn Model.is_workable(self, quote: Quote) -> Bool {
   quote.version == van.version
 }
 
+fn Model.warning_lines(self) -> List<Text> {
+  var lines = List<Text>()
+  for who, van in @vans {
+    var time = max(@now, van.free_at), place = van.place
+    for visit in van.visits {
+      time = max(time + drive(place, visit.place), visit.opens)
+      place = visit.place
+      if time > visit.closes { lines.push("LATE {visit.parcel} {couriers[who]}") }
+    }
+  }
+
+  lines
+}
+
 // Moves on each parcel whose time is up, or whose offer is for a route that has changed.
 fn Model.settle(edit self) {
   for i in 0..@lots.size {
@@ -423,6 +437,7 @@ test "the server agrees with a plain model of the auction" (seed: u32) {
       expect desk.statuses["{id}"] == "PARCEL {id} {model.status(id)}"
     }
 
+    expect desk.warnings.values().sorted() == model.warning_lines().sorted()
     for who, device in devices { device.expect_agrees(model, who) }
 
     // Someone who reconnects now is told the same.
@@ -430,6 +445,6 @@ test "the server agrees with a plain model of the auction" (seed: u32) {
     expect firm.connect(couriers[who]).sorted() == model.briefing(who).sorted()
     unfinished = desk.statuses.values()
       .filter(line => not line.contains("delivered") and not line.contains("canceled"))
-    expect firm.connect("desk").sorted() == (unfinished + desk.warnings.values()).sorted()
+    expect firm.connect("desk").sorted() == (unfinished + model.warning_lines()).sorted()
   }
 }

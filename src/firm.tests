@@ -69,7 +69,7 @@ pub fn Firm.skip_news(edit self) {
   for name in @readers.keys() { _ = @news(name) }
 }
 
-// Lets time pass, and acts on each deadline as it comes.
+// Lets time pass, and acts on each deadline as it comes. The warnings are updated at the end.
 pub fn Firm.wait(edit self, time: Duration) {
   end = @now + time
   while next_due(@state) is some((id, due)) and due <= end {
@@ -78,6 +78,7 @@ pub fn Firm.wait(edit self, time: Duration) {
   }
 
   @now = end
+  _ = commands.apply(edit @state, @setup, @now, :update_warnings)
 }
 
 // The tests write just the time of day, in place of a timestamp.

@@ -35,11 +35,16 @@ fn read_travel_times(file: cli.File) -> TravelTimes {
   }
 }
 
+fn keep_time(setup: Setup) {
+  _ = tasks.all(() => changes.keep_deadlines(setup), () => changes.keep_warnings(setup))
+}
+
 fn serve(address: net.Address, accounts: Accounts, setup: Setup) {
-  // Nothing but changes.stet can write to the store, and only for a deadline or a signed-in caller.
+  // Nothing but changes.stet can write to the store, and only for the clock or a signed-in caller.
   claim never uses saved_state.Store except [
     changes.save,
     changes.keep_deadlines,
+    changes.keep_warnings,
     saved_state.Database.state,
     saved_state.Database.watch,
   ]
@@ -53,7 +58,7 @@ fn serve(address: net.Address, accounts: Accounts, setup: Setup) {
     port => Console.line("listening on {address.line_with_port(port)}"),
     connection => talk.handle_connection(edit connection, accounts, setup),
     talk.send_goodbye,
-    background: () => changes.keep_deadlines(setup),
+    background: () => keep_time(setup),
   )
   if not has_listened { tasks.quit(1) }
 }

@@ -426,8 +426,7 @@ fn bid_again_and_decline() {
 }
 
 fn lose_a_turn_as_the_window_closes() {
-  pong = write_bytes("desk", "PING\n", 1s).bytes().utf8_lossy()
-  now = time.parse(pong.trim().trim_prefix("OK ")) else panic("PING gives the time")
+  now = server_time()
   submit("p5", "mill mill {now} {now + 5s}")
   expect send("bo", "BID p5 3 0 0 0") == ["OK"]
   expect send("bo", "AT park") == ["ROUTE 4 park", "VOID p5", "OK"]
@@ -468,6 +467,84 @@ test "auctions reopen for lost turns, within their limits and across restarts" {
     expect send("desk", "RETRY p6") == ["PARCEL p6 bidding", "OK"]
     expect receive("bo") == ["AUCTION p6 mill park"]
     lose_every_turn(25)
+  })
+}
+
+// ## Warnings
+
+fn server_time() -> Moment {
+  pong = write_bytes("desk", "PING\n", 1s).bytes().utf8_lossy()
+  time.parse(pong.trim().trim_prefix("OK ")) else panic("PING gives the time")
+}
+
+// Bo has p1, and it becomes late if he's still at the mill after the time that this returns, which
+// is about a minute away.
+fn assign_urgent_parcel() -> Moment {
+  for name in ["ann", "bo", "desk"] { _ = sign_in(name) }
+  now = server_time()
+  submit("p1", "mill park {now} {now + 370s}")
+  _ = send("bo", "AT mill\nBID p1 1 300 0 0")
+  scenarios.wait(10s)
+  expect send("bo", "CONFIRM p1 1").last() == "OK"
+  expect receive("desk") == ["PARCEL p1 offered bo", "PARCEL p1 assigned bo"]
+  now + 70s
+}
+
+test "a briefing has a delivery that has only just become late, and it isn't announced again" {
+  with_server(() => {
+    last_departure = assign_urgent_parcel()
+    scenarios.wait(last_departure - server_time() - 100ms + each(20ms, 100ms, 180ms))
+    expect reconnect("desk") == ["PARCEL p1 assigned bo", "LATE p1 bo", "OK desk"]
+    expect write_bytes("desk", "", 5s).bytes().is_empty()
+  })
+}
+
+test "the warnings follow the clock within a second, when it's set forward or back" {
+  with_server(() => {
+    _ = assign_urgent_parcel()
+    for _ in 0..2 {
+      scenarios.move_clock(1h)
+      expect write_bytes("desk", "", 1s).bytes() == "LATE p1 bo\n"
+      scenarios.move_clock(-1h)
+      expect write_bytes("desk", "", 1s).bytes() == "ONTIME p1\n"
+    }
+  })
+}
+
+test "after a restart, the warnings go by the new travel times" {
+  (row, warnings) =
+    each(("mill,park,300", ""), ("mill,park,400", "LATE p1 bo"), ("mill,quay,300", "LATE p1 bo"))
+  changed = "from,to,seconds\n{row}\n"
+  settings: List<Str> = flags + tokens
+  files: List<(Str, [u8])> = [("travel.csv", travel_csv), ("changed.csv", changed)]
+  scenarios.run(main, settings: settings, files: files, () => {
+    _ = assign_urgent_parcel()
+    kill()
+    start(["--listen", "127.0.0.1:8090", "--travel", "changed.csv"])
+    briefing = reconnect("desk")
+    expect briefing[1..briefing.size - 1].join(",") == warnings
+  })
+}
+
+test "a full disk doesn't stop a warning" {
+  with_server(() => {
+    _ = assign_urgent_parcel()
+    scenarios.set_disk_fault(:full)
+    expect send("bo", "AT quay") == ["ERR try_again"]
+    expect write_bytes("desk", "", 2m).bytes() == "LATE p1 bo\n"
+  })
+}
+
+test "a stalled disk delays a warning, but doesn't keep a dispatcher out" {
+  with_server(() => {
+    last_departure = assign_urgent_parcel()
+    scenarios.wait(last_departure - server_time() - 3s)
+    scenarios.set_disk_fault(:slow(10s))
+    expect send("ann", "AT mill") == ["CLOSED p1"]
+    scenarios.wait(4s)
+    briefing = write_bytes("laptop", "HELLO dispatcher token-that-is-for-desk\n", 2s).bytes()
+    expect briefing == "PARCEL p1 assigned bo\nOK desk\n"
+    expect write_bytes("laptop", "", 10s).bytes() == "LATE p1 bo\n"
   })
 }
 

@@ -59,7 +59,7 @@ test "each stop is finished once, even out of turn or late" {
     "ROUTE 5 quay 11:00:20 {p1_stops}",
   ]
   expect firm.news("desk")
-    == ["PARCEL p2 collected ann", "LATE p1 ann", "LATE p2 ann", "PARCEL p2 delivered ann"]
+    == ["LATE p1 ann", "LATE p2 ann", "PARCEL p2 collected ann", "PARCEL p2 delivered ann"]
 
   firm.play(["ann: COLLECTED p1"])
   expect firm.connect("desk") == ["PARCEL p1 collected ann", "LATE p1 ann"]

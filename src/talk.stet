@@ -122,6 +122,7 @@ fn read_request(
 
 // The briefing and the Reader come from one State, so no notice is missed or repeated.
 fn send_briefing(edit connection: listener.Connection, caller: Caller) -> Reader {
+  if caller.role is :dispatcher { changes.wait_for_warnings() }
   state = database.state()
   reader = state.notices.reader(caller.role, caller.name)
   lines = queries.briefing(state, caller.role, caller.name)

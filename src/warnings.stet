@@ -6,6 +6,17 @@ import ./names { Name }
 import ./state { State }
 import ./travel { TravelTimes }
 
+// The couriers whose forecast has run out, or who have had none since the server started.
+pub fn couriers_to_update(state: State, now: Moment) -> List<Name> {
+  state.routes.all().keys().filter(courier => {
+    state.forecasts.read(courier, forecast => forecast.holds_at(now)) != true
+  })
+}
+
+pub fn update_all(edit state: State, travel: TravelTimes, now: Moment) {
+  for courier in couriers_to_update(state, now) { update(edit state, travel, now, courier) }
+}
+
 // Replaces a courier's forecast, and announces what's different. A delivery that has left the route
 // needs no notice, since its new status ends the warning.
 pub fn update(edit state: State, travel: TravelTimes, now: Moment, courier: Name) {

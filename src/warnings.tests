@@ -60,3 +60,19 @@ test "a parcel that's rescued can become late again with its new courier" {
   firm.play(["bo: AT quay"])
   expect firm.news("desk") == ["LATE p1 bo"]
 }
+
+test "time alone makes each delivery late once, and changes nothing else" {
+  var firm = with_two_parcels()
+  firm.wait(100s)
+  expect firm.news("desk").is_empty()
+
+  before = copy firm.state
+  for (time, news) in [(1ms, "LATE p1 ann"), (179s, ""), (1s, "LATE p2 ann"), (24h, "")] {
+    firm.wait(time)
+    expect firm.news("desk").join(",") == news
+  }
+
+  expect firm.news("ann").is_empty()
+  expect firm.state.parcels.all().to_list() == before.parcels.all().to_list()
+  expect firm.state.routes.all().to_list() == before.routes.all().to_list()
+}
