@@ -7,26 +7,30 @@ import ./names { Name }
 
 // The latest `max_kept` notices are always kept. A burst of changes can post more than that before
 // anyone can read them, so the rest get `time_to_read`. But a courier can cause any number of their
-// own, so each courier only has room for `max_kept`.
+// own, and of warnings about them, so each courier only has room for `max_kept` of either.
 const max_kept = 10_000
 const time_to_read = 1m
 
 const max_page_size = 100  // how many notices a connection holds while its client reads them
 
-pub type Audience = everyone(Role) | courier(Name)
+pub type Audience = everyone(Role) | courier(Name) | dispatchers_about(courier: Name)
 
 fn Audience.key(self) -> Text {
   match self {
     :everyone(role) => role.name
     :courier(name) => "courier {name}"
+    :dispatchers_about(_) => Role.dispatcher.name
   }
 }
 
-data Notice { audience: Text, line: Text, posted_at: Moment }
-data NoticeIndexes { audience: store.Index<Text> }
+data Notice { audience: Text, line: Text, posted_at: Moment, about: Name? = none }
+data NoticeIndexes { audience: store.Index<Text>, about: store.Index<Name> }
 
 NoticeIndexes is store.Indexes<Int, Notice> {
-  fn add_keys(edit self, _number: Int, notice: Notice) { @audience.add(notice.audience) }
+  fn add_keys(edit self, _number: Int, notice: Notice) {
+    @audience.add(notice.audience)
+    if notice.about is some(courier) { @about.add(courier) }
+  }
 }
 
 pub type Notices {
@@ -42,9 +46,14 @@ pub fn Notices.latest(self) -> Int { @recent.all().reversed().limit(1).keys().fi
 
 pub fn Notices.post(edit self, now: Moment, audience: Audience, line: Str) {
   key = audience.key()
-  @recent.insert(@latest() + 1, Notice { audience: key, line, posted_at: now })
+  about: Name? = if audience is :dispatchers_about(courier) { courier } else { none }
+  @recent.insert(@latest() + 1, Notice { audience: key, line, posted_at: now, about })
   if audience is :courier(_) and @recent.count_by(it => it.audience, key) > max_kept {
     @discard(@recent.all_with_key(it => it.audience, key).limit(1).keys()[0])
+  }
+
+  if about is some(courier) and @recent.count_by(it => it.about, courier) > max_kept {
+    @discard(@recent.all_with_key(it => it.about, courier).limit(1).keys()[0])
   }
 
   // Two go for each that comes, so a burst is cleared away without one long change.
@@ -62,7 +71,9 @@ fn Notices.discard_oldest_if_expired(edit self, now: Moment) {
 fn Notices.discard(edit self, number: Int) {
   notice = @recent.get(number) else panic("a notice is only discarded once")
   @recent.remove(number)
-  @last_dropped.put(notice.audience, number)
+
+  // A warning may be dropped before older notices for the dispatchers are.
+  @last_dropped.put(notice.audience, max(number, @last_dropped.get(notice.audience) else 0))
 }
 
 // One connection's place in the notices.

@@ -37,6 +37,31 @@ test "the room that a burst took is given back once it has had its time" {
   expect notices.recent.size() == max_kept
 }
 
+test "one courier's warnings only take so much room, and push out no other notice" {
+  var notices = Notices()
+  var behind = notices.reader(:dispatcher, "desk"), ann = notices.reader(:courier, "ann")
+  notices.post(at(0), :courier("ann"), "for ann")
+  notices.post(at(0), :dispatchers_about("bo"), "about bo")
+  for _ in 0..max_kept { notices.post(at(0), :dispatchers_about("ann"), "about ann") }
+  expect behind.take_news(notices)?.first() == "about bo"
+
+  var current = notices.reader(:dispatcher, "desk")
+  for _ in 0..max_kept { notices.post(at(0), :dispatchers_about("ann"), "more") }
+  expect notices.recent.size() == max_kept + 2
+  expect behind.take_news(notices) is none
+  expect current.take_news(notices)?.first() == "more"
+  expect ann.take_news(notices) == some(["for ann"])
+}
+
+test "a dispatcher who has missed a warning stays behind when an older notice is dropped" {
+  var notices = Notices()
+  notices.post(at(0), :everyone(:dispatcher), "read")
+  var desk = notices.reader(:dispatcher, "desk")
+  for _ in 0..=max_kept { notices.post(at(30), :dispatchers_about("ann"), "unread") }
+  notices.post(at(60), :courier("bo"), "pushes the first one out")
+  expect not notices.recent.has(1) and desk.take_news(notices) is none
+}
+
 // ## Against a plain list for each client
 
 type Client = desk | ann | bo

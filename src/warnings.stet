@@ -26,13 +26,13 @@ pub fn update(edit state: State, travel: TravelTimes, now: Moment, courier: Name
 
   for id in were_late {
     if not forecast.late.has(id) and route.stops.any(stop => stop.parcel == id) {
-      state.notices.post(now, :everyone(:dispatcher), messages.on_time(id))
+      state.notices.post(now, :dispatchers_about(courier), messages.on_time(id))
     }
   }
 
   for id in forecast.late {
     if not were_late.has(id) {
-      state.notices.post(now, :everyone(:dispatcher), messages.late(id, courier))
+      state.notices.post(now, :dispatchers_about(courier), messages.late(id, courier))
     }
   }
 
