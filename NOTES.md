@@ -51,4 +51,4 @@
 - One person, meaning one name in one role, may have 16 connections, which all get their notices. A further successful `HELLO` replaces the open one that signed in first. A connection counts until the server has seen it close.
 - A replaced connection finishes a request that it has begun, and keeps its place until that's on disk. It waits a tenth of a second at most for a write, so a client that has left too much unread may never get its `BYE replaced`.
 - A connection is closed after a failed `HELLO`, a line that isn't a command or is too long, 30 s of silence before signing in or partway through a line, or once it has missed a notice by not reading. A signed-in client may stay silent.
-- A notice waits at least a minute to be read, however many others come, unless 10,000 newer ones are for the same courier, or it's a warning and 10,000 newer ones are about the same courier.
+- A notice waits at least a minute to be read, however many others come, unless 10,000 newer ones are for the same courier, or it's a warning and that courier's warnings have changed 10,000 times since.

@@ -39,7 +39,7 @@ pub fn Firm.news(edit self, name: Str) -> List<Text> {
     lines += @readers[name].take_news(@state.notices) else panic("the test fell behind")
   }
 
-  lines.map(line => shorten(line))
+  lines.flat_map(notice => notice.lines().map(line => shorten(line)))
 }
 
 // Handles a request as talk.stet does, and returns the reply.

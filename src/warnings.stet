@@ -24,16 +24,14 @@ pub fn update(edit state: State, travel: TravelTimes, now: Moment, courier: Name
   were_late = state.forecasts.get(courier)?.late else []
   forecast = forecasts.make(travel, route, now)
 
-  for id in were_late {
-    if not forecast.late.has(id) and route.stops.any(stop => stop.parcel == id) {
-      state.notices.post(now, :dispatchers_about(courier), messages.on_time(id))
-    }
-  }
+  var lines = were_late
+    .filter(id => not forecast.late.has(id) and route.stops.any(stop => stop.parcel == id))
+    .map(id => messages.on_time(id))
+  lines += forecast.late.filter(id => not were_late.has(id)).map(id => messages.late(id, courier))
 
-  for id in forecast.late {
-    if not were_late.has(id) {
-      state.notices.post(now, :dispatchers_about(courier), messages.late(id, courier))
-    }
+  // They go as one notice, since every delivery in the firm may become late in the same second.
+  if not lines.is_empty() {
+    state.notices.post(now, :dispatchers_about(courier), lines.join("\n"))
   }
 
   state.forecasts.put(courier, forecast)

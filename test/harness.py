@@ -13,9 +13,9 @@ def token(name):
 
 
 @contextlib.contextmanager
-def running_server(folder, couriers, flags, open_files=None, suburbs=0, **settings):
+def running_server(folder, couriers, flags, open_files=None, suburbs=0, to_mill=300, **settings):
     with open("travel.csv", "w") as file:
-        file.write("from,to,seconds\ndepot,mill,300\nmill,park,300\n")
+        file.write(f"from,to,seconds\ndepot,mill,{to_mill}\nmill,park,300\n")
         file.writelines(f"depot,{i:064},900\n" for i in range(suburbs))
     env = dict(os.environ, DISPATCHERS=f"desk:{token('desk')}", **settings)
     env["COURIERS"] = ",".join(f"{name}:{token(name)}" for name in couriers)
@@ -45,7 +45,8 @@ class Client:
         self.name = name
         self.socket = socket.create_connection(("127.0.0.1", PORT), timeout=200)
         self.lines = self.socket.makefile()
-        self.ask([f"HELLO {'dispatcher' if name == 'desk' else 'courier'} {token(name)}"])
+        self.send([f"HELLO {'dispatcher' if name == 'desk' else 'courier'} {token(name)}"])
+        self.briefing = self.read_until("OK")
 
     def send(self, requests):
         self.socket.sendall("".join(f"{request}\n" for request in requests).encode())

@@ -1,0 +1,82 @@
+#!/usr/bin/env python3
+"""Runs the built server with full routes, whose deliveries all become late at the same moment.
+
+The test runner sets PROGRAM and PORT. For another size, pass the number of couriers. With 1,000 it
+takes about five minutes.
+"""
+import sys
+import time
+
+sys.dont_write_bytecode = True
+from harness import Client, running_server
+
+COURIERS = int(sys.argv[1]) if sys.argv[1:] else 20
+NAMES = [f"van{i:033}" for i in range(COURIERS)]
+JOBS = 50  # as many as fit on a route
+CLOSES = int(time.time()) + 100_000
+WINDOW = time.strftime("2020-01-01T00:00:00Z %Y-%m-%dT%H:%M:%SZ", time.gmtime(CLOSES))
+
+
+def parcel(name, job):
+    return f"{name}-{job:027}"
+
+
+def fill_routes(names):
+    """Leaves each courier at the depot, with all of their stops at the mill."""
+    desk, vans = Client("desk"), [Client(name) for name in names]
+    for van in vans:
+        van.ask(["AT mill"])
+
+    for job in range(1, JOBS + 1):
+        desk.ask([f"SUBMIT {parcel(name, job)} mill mill {WINDOW}" for name in names])
+        bidders = vans
+        while bidders:  # A busy machine can miss the deadline.
+            for van in bidders:
+                van.send([f"BID {parcel(van.name, job)} {job} 0 0 0"])
+            bidders = [van for van in bidders if van.read_reply() == "ERR bidding_closed"]
+            desk.ask([f"RETRY {parcel(van.name, job)}" for van in bidders])
+        for van in vans:
+            van.read_until("OFFER")
+            van.send([f"CONFIRM {parcel(van.name, job)} 1"])
+        for van in vans:
+            van.read_until("OK")
+
+    for van in vans:
+        van.ask(["AT depot"])
+
+
+def everything_becomes_late():
+    """The server restarts with a drive to the mill that only fits for a few more seconds."""
+    last_departure = int(time.time()) + 8
+    with running_server("data", NAMES, "", to_mill=CLOSES - last_departure):
+        desk = Client("desk")
+        for _ in range(COURIERS * JOBS):
+            assert desk.read_until("LATE") == []
+        delay = time.time() - last_departure
+        assert 0 < delay < 1, f"the warnings took {delay:.2f} s"
+        print(f"{COURIERS * JOBS} warnings took {delay:.2f} s")
+
+
+def a_restless_device_is_reported_in_full():
+    """Each of its reports starts or ends 50 warnings."""
+    with running_server("data", NAMES, "", to_mill=1_000_000):
+        desk = Client("desk")
+        assert desk.briefing == ["PARCEL"] * (COURIERS * JOBS) + ["LATE"] * (COURIERS * JOBS)
+
+        van = Client(NAMES[0])
+        for _ in range(20):
+            van.ask(["AT mill", "AT depot"] * 50)
+            desk.send(["PING"])
+            assert desk.read_until("OK") == (["ONTIME"] * JOBS + ["LATE"] * JOBS) * 50
+
+        desk.send([f"RECALL {parcel(van.name, 1)} {van.name}", f"CANCEL {parcel(van.name, 2)}"])
+        assert desk.read_until("OK") == desk.read_until("OK") == ["PARCEL"]
+        desk.send([f"WHERE {van.name}"])
+        assert desk.read_reply().count(" delivery,") == JOBS - 2
+
+
+with running_server("data", NAMES, "--bid-time 150ms --confirm-time 1m"):
+    for first in range(0, COURIERS, 50):
+        fill_routes(NAMES[first : first + 50])
+everything_becomes_late()
+a_restless_device_is_reported_in_full()
