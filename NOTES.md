@@ -41,6 +41,7 @@
 - A courier who can no longer keep an existing promise can't win anything until that stop is finished or taken back.
 - A delivery is late if its courier, following their route from now, would arrive after its window closes, reckoned as for bids, or if a leg on the way to it has no travel time.
 - Dispatchers are warned once each time that a delivery becomes late, and within a second if time alone causes that. `ONTIME` ends the warning if the delivery is still on that route, even if it's because the clock was set back. Delivering, recalling or canceling it ends the warning silently.
+- A dispatcher's briefing waits up to a second for the warnings to catch up. If the disk has stalled, it then goes without the newest, which follow as notices.
 - A warning changes no parcel, route, bid or offer. After a restart, lateness goes by the travel times that were just loaded.
 - A pickup or a delivery is recorded even if it's late, early or out of turn, as long as the pickup comes first.
 - Submitting the same parcel again starts no auction, so an unassigned one needs `RETRY`. It's refused if the parcel has been canceled, which then needs a new id.

@@ -40,6 +40,11 @@ pub fn retry(edit state: State, setup: Setup, now: Moment, id: ParcelId) {
 }
 
 pub fn cancel(edit state: State, setup: Setup, now: Moment, id: ParcelId) {
+  claim if succeeds {
+    promises.are_kept(old state, state, setup.travel, now, :dispatcher)
+      and promises.is_done_for_dispatcher(old state, state, :cancel(id))
+  }
+
   parcel = state.parcel(id)
   match parcel.status {
     :unassigned => state.set_parcel(now, id, Parcel { ..parcel, status: :canceled(now) })
@@ -66,6 +71,15 @@ pub fn recall(
   courier: Name,
   place: Place?,
 ) {
+  claim succeeds == promises.may_recall(old state, setup.travel, id, courier, place)
+  claim if succeeds {
+    promises.are_kept(old state, state, setup.travel, now, :dispatcher)
+  }
+
+  claim if succeeds {
+    promises.is_done_for_dispatcher(old state, state, :recall(id, courier, place))
+  }
+
   parcel = state.parcel(id)
   if parcel.carrier() != courier { fail Rejection.not_theirs }
   if place is some(given) and not setup.travel.has(given) { fail Rejection.unknown_place }
@@ -75,18 +89,43 @@ pub fn recall(
   job = Job { ..parcel.job, pickup: place else parcel.job.pickup }
   recalled = Parcel { ..parcel, job, status: :unassigned, recalled_from: courier }
   open_auction(edit state, setup, now, id, recalled) catch _ { state.set_parcel(now, id, recalled) }
+
+  prove every other: ParcelId {
+    if other != id {
+      is_left_alone(old state, state, now, other)
+        or is_passed_on(old state, state, setup.travel, now, other)
+    }
+  }
+
+  prove promises.has_lost_a_parcel(old state, state, courier)
 }
 
 fn take_off_route(edit state: State, setup: Setup, now: Moment, id: ParcelId, courier: Name) {
+  claim promises.is_off_route(old state, state, id, courier)
+  claim every other: ParcelId {
+    state.stops_planned(courier, other)
+      == if other == id { [] } else { (old state).stops_planned(courier, other) }
+  }
+
+  claim state.routes.differs_only_at(old state.routes, courier)
+  claim has_lost_offers(old state, state, setup.travel, now, courier)
+
   route = state.routes.get(courier) else panic("a parcel's courier has a route")
-  stops = route.stops.filter(stop => stop.parcel != id)
+  stops = routes.without_parcel(route.stops, id)
   shortened = Route { ..route, version: route.version + 1, stops }
   state.notices.post(now, :courier(courier), messages.recalled(id))
   change_route(edit state, setup, now, courier, shortened)
 }
 
-// It changes nothing if it fails.
 fn open_auction(edit state: State, setup: Setup, now: Moment, id: ParcelId, parcel: Parcel) {
+  claim if fails { identical(state, old state) }
+  claim identical(state, State { ..old state, parcels: state.parcels, notices: state.notices })
+  claim state.parcels.differs_only_at(old state.parcels, id)
+  claim if succeeds {
+    state.parcels.row(id)
+      == Parcel { ..parcel, status: :bidding(now + setup.bid_time), times_reopened: 0 }
+  }
+
   job = parcel.job
   if reason_not_to_auction(job, setup.travel, now) is some(reason) { fail reason }
   if state.auction_count() >= max_auctions { fail Rejection.too_many_auctions }

@@ -25,7 +25,7 @@ pub fn save(setup: Setup, change: Change) -> Text {
     }
 
     claim if succeeds and change is :by_dispatcher(command) {
-      promises.is_done_for_dispatcher(state, command)
+      promises.is_done_for_dispatcher(old state, state, command)
     }
 
     commands.apply(edit state, setup, tx.now, change)

@@ -30,7 +30,7 @@ pub fn apply(edit state: State, setup: Setup, now: Moment, change: Change) -> Te
   }
 
   claim if succeeds and change is :by_dispatcher(command) {
-    promises.is_done_for_dispatcher(state, command)
+    promises.is_done_for_dispatcher(old state, state, command)
   }
 
   match change {
@@ -49,7 +49,7 @@ fn run_for_dispatcher(edit state: State, setup: Setup, now: Moment, command: Dis
     promises.are_kept(old state, state, setup.travel, now, :dispatcher)
   }
 
-  claim if succeeds { promises.is_done_for_dispatcher(state, command) }
+  claim if succeeds { promises.is_done_for_dispatcher(old state, state, command) }
 
   match command {
     :submit(id, job) => auctions.submit(edit state, setup, now, id, job)

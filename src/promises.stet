@@ -1,7 +1,7 @@
 // What `commands.apply` claims of every change, by comparing the State `before` it with the State
 // `after` it. None of this runs.
 import ./bids { Bid }
-import ./names { Name, ParcelId }
+import ./names { Name, ParcelId, Place }
 import ./parcels { Parcel, Status }
 import ./requests { DispatcherCommand }
 import ./routes
@@ -29,6 +29,8 @@ pub spec fn are_kept(
       every courier: Name { lost_turn_is_recorded(before, after, now, id, courier) }
     })
     and (every id: ParcelId { counts_go_on(before, after, id) })
+    and (every id: ParcelId { leaves_its_route(before, after, id) })
+    and (every id: ParcelId { stays_closed_after_recall(before, after, id) })
     and (every courier: Name { version_rises(before, after, courier) })
     and (every courier: Name { stops_stay_in_order(before, after, courier) })
     and (every id: ParcelId { is_moved_by_right(before, after, now, actor, id) })
@@ -40,14 +42,18 @@ pub spec fn are_kept(
 
 // ## Parcels and routes
 
-// A parcel keeps its job, and its status only ever takes one of these steps.
+// A parcel keeps its job, but for its pickup when it's taken back. Its status only ever takes one
+// of these steps.
 spec fn moves_in_order(before: State, after: State, id: ParcelId) -> Bool {
   match (before.parcels.row(id), after.parcels.row(id)) {
     (none, none) => true
     (none, some(added)) => added.status is :bidding(_)
     (some(removed), none) => removed.status is :delivered(_, _) | :canceled(_)
-    (some(was), some(is_now)) =>
-      is_now == was or (is_now.job == was.job and may_follow(is_now.status, was.status))
+    (some(was), some(is_now)) => is_now == was
+      or (may_follow(is_now.status, was.status)
+        and is_now.job.destination == was.job.destination
+        and is_now.job.window == was.job.window
+        and (is_now.job.pickup == was.job.pickup or is_taken_back(before, after, id)))
   }
 }
 
@@ -57,8 +63,10 @@ spec fn may_follow(next: Status, status: Status) -> Bool {
     :offered(offer) => next is :bidding(_) | :offered(_) | :unassigned | :canceled(_)
       or next == :assigned(offer.courier)
     :unassigned => next is :bidding(_) | :canceled(_)
-    :assigned(courier) => next == :collected(courier)
-    :collected(courier) => next is :delivered(deliverer, _) and deliverer == courier
+    :assigned(courier) =>
+      next == :collected(courier) or next is :bidding(_) | :unassigned | :canceled(_)
+    :collected(courier) => (next is :delivered(deliverer, _) and deliverer == courier)
+      or next is :bidding(_) | :unassigned
     :delivered(_, _) | :canceled(_) => false
   }
 }
@@ -119,12 +127,14 @@ spec fn version_rises(before: State, after: State, courier: Name) -> Bool {
   after.routes.row(courier) is some(is_now) and (is_now == was or is_now.version > was.version)
 }
 
-// A route's stops only change by losing one, or when its courier wins a parcel (see is_won_fairly).
+// A route's stops only change by losing one, when its courier wins a parcel (see is_won_fairly), or
+// when one is taken back (see leaves_its_route).
 spec fn stops_stay_in_order(before: State, after: State, courier: Name) -> Bool {
   was = before.routes.row(courier) else return true
   is_now = after.routes.row(courier) else return false
   is_now.stops == was.stops
     or (any i in 0..was.stops.size { is_now.stops == was.stops.without(i) })
+    or has_lost_a_parcel(before, after, courier)
     or any id: ParcelId {
       before.parcels.row(id)?.status is some(:offered(_))
         and after.parcels.row(id)?.owner() == courier
@@ -133,7 +143,7 @@ spec fn stops_stay_in_order(before: State, after: State, courier: Name) -> Bool 
 
 // ## Bids
 
-// The parcel is taking bids, and this one is valid.
+// The parcel is taking bids from this courier, and this one is valid.
 pub spec fn may_bid(
   state: State,
   travel: TravelTimes,
@@ -146,6 +156,7 @@ pub spec fn may_bid(
   route = state.routes.row(courier) else return false
   parcel.status is :bidding(deadline)
     and now < deadline
+    and parcel.recalled_from != courier
     and bids.is_valid(bid, id, parcel.job, route, travel, now)
 }
 
@@ -187,8 +198,8 @@ spec fn has_reopened(before: State, after: State, id: ParcelId) -> Bool {
     and after.parcels.row(id) != before.parcels.row(id)
 }
 
-// A parcel only gets a new offer, reopens or becomes unassigned by being passed on. An offer
-// doesn't outlast the route that it was made against.
+// Unless it's taken back, a parcel only gets a new offer, reopens or becomes unassigned by being
+// passed on. An offer doesn't outlast the route that it was made against.
 spec fn is_offered_fairly(
   before: State,
   after: State,
@@ -197,6 +208,7 @@ spec fn is_offered_fairly(
   id: ParcelId,
 ) -> Bool {
   parcel = after.parcels.row(id) else return true
+  if is_taken_back(before, after, id) { return true }
   if parcel != before.parcels.row(id) {
     if parcel.status is :offered(_) | :unassigned or has_reopened(before, after, id) {
       is_passed_on(before, after, travel, now, id)
@@ -247,6 +259,7 @@ pub spec fn is_passed_on(
   was = before.parcels.row(id) else return false
   is_now = after.parcels.row(id) else return false
   is_now.job == was.job
+    and is_now.recalled_from == was.recalled_from
     and (every courier: Name {
       (after.lost_turns.row((id, courier)) is not none)
         == (is_now.status is :offered(_) and has_lost_turn(before, after, now, id, courier))
@@ -340,11 +353,58 @@ spec fn counts_go_on(before: State, after: State, id: ParcelId) -> Bool {
     and if before.parcels.row(id) is some(was) { was.offers_made <= is_now.offers_made }
 }
 
+// ## Taking a job back
+
+// The courier who had the parcel assigned or collected.
+spec fn carrier(state: State, id: ParcelId) -> Name? {
+  :assigned(courier) | :collected(courier) = (try state.parcels.row(id)).status else return none
+  courier
+}
+
+spec fn is_taken_back(before: State, after: State, id: ParcelId) -> Bool {
+  carrier(before, id) is some(courier) and after.parcels.row(id)?.owner() != courier
+}
+
+pub spec fn has_lost_a_parcel(before: State, after: State, courier: Name) -> Bool {
+  any id: ParcelId {
+    carrier(before, id) == courier and is_taken_back(before, after, id)
+  }
+}
+
+// A parcel that's taken back leaves its courier's route, whose start and other stops stay as they
+// were.
+spec fn leaves_its_route(before: State, after: State, id: ParcelId) -> Bool {
+  courier = carrier(before, id) else return true
+  if is_taken_back(before, after, id) { is_off_route(before, after, id, courier) }
+}
+
+pub spec fn is_off_route(before: State, after: State, id: ParcelId, courier: Name) -> Bool {
+  was = before.routes.row(courier) else return false
+  is_now = after.routes.row(courier) else return false
+  is_now.version > was.version
+    and is_now.place == was.place
+    and is_now.free_at == was.free_at
+    and is_now.stops == was.stops.filter(stop => stop.parcel != id)
+}
+
+// An auction that takes a parcel from a courier is closed to them for as long as it lasts. Any
+// other is open to everyone.
+spec fn stays_closed_after_recall(before: State, after: State, id: ParcelId) -> Bool {
+  if not is_at_auction(after, id) { return true }
+  closed_to = after.parcels.row(id)?.recalled_from
+  if is_at_auction(before, id) {
+    closed_to == before.parcels.row(id)?.recalled_from
+  } else {
+    closed_to == carrier(before, id)
+  }
+}
+
 // ## Who may do what
 
-// A dispatcher only starts an auction or cancels a parcel. A courier only answers their own offer
-// or carries their own parcel. The clock only acts on a deadline that has come, and assigns
-// nothing. Either of those two may reopen an auction, by passing its parcel on.
+// A dispatcher only starts an auction, cancels a parcel or takes one back, which ends its courier's
+// offers. A courier only answers their own offer or carries their own parcel. The clock only acts
+// on a deadline that has come, and assigns nothing. Any of them may reopen an auction, by passing
+// its parcel on.
 spec fn is_moved_by_right(
   before: State,
   after: State,
@@ -355,6 +415,7 @@ spec fn is_moved_by_right(
   if after.parcels.row(id) == before.parcels.row(id) { return true }
   was = before.parcels.row(id)?.status
   is_now = after.parcels.row(id)?.status
+  if is_taken_back(before, after, id) { return actor is :dispatcher }
   if is_now is some(:bidding(_) | :canceled(_)) and not has_reopened(before, after, id) {
     return actor is :dispatcher
   }
@@ -363,15 +424,18 @@ spec fn is_moved_by_right(
     some(:bidding(deadline)) => actor is :clock and deadline <= now
     some(:offered(offer)) => actor == :courier(offer.courier)
       or (actor is :clock and offer.deadline <= now and is_now is not some(:assigned(_)))
+      or (has_lost_a_parcel(before, after, offer.courier) and is_now is not some(:assigned(_)))
     some(:assigned(courier) | :collected(courier)) => actor == :courier(courier)
     some(:delivered(_, at) | :canceled(at)) => actor is :clock and at + 30 * 24h <= now
     some(:unassigned) | none => false
   }
 }
 
-// The courier's route is as it was, and no bid has been made or changed in their name.
+// The courier's route is as it was, unless a parcel has been taken back from them, and no bid has
+// been made or changed in their name.
 spec fn is_not_acted_for(before: State, after: State, courier: Name) -> Bool {
-  after.routes.row(courier) == before.routes.row(courier) and every id: ParcelId {
+  is_route_kept = after.routes.row(courier) == before.routes.row(courier)
+  (is_route_kept or has_lost_a_parcel(before, after, courier)) and every id: ParcelId {
     if after.bids.row((id, courier)) is some(placed) { before.bids.row((id, courier)) == placed }
   }
 }
@@ -379,15 +443,47 @@ spec fn is_not_acted_for(before: State, after: State, courier: Name) -> Bool {
 // ## What OK means
 
 // A submitted parcel is there as it was given, and hasn't been called off. A retried one is being
-// auctioned, and a canceled one is canceled.
-pub spec fn is_done_for_dispatcher(after: State, command: DispatcherCommand) -> Bool {
+// auctioned, and a canceled one is canceled. A recalled one was that courier's, and is now taking
+// bids or unassigned, to be fetched from the place that was given. No other parcel is taken back.
+pub spec fn is_done_for_dispatcher(
+  before: State,
+  after: State,
+  command: DispatcherCommand,
+) -> Bool {
   match command {
-    :submit(id, job) => after.parcels.row(id) is some(parcel)
+    :submit(id, job) => takes_back_at_most(before, after, none)
+      and after.parcels.row(id) is some(parcel)
       and parcel.job == job
       and parcel.status is not :canceled(_)
-    :retry(id) => is_at_auction(after, id)
-    :cancel(id) => after.parcels.row(id)?.status is some(:canceled(_))
-    :recall(id, _, _) => after.parcels.row(id)?.status is some(:bidding(_) | :unassigned)
+    :retry(id) => takes_back_at_most(before, after, none) and is_at_auction(after, id)
+    :cancel(id) =>
+      takes_back_at_most(before, after, id) and after.parcels.row(id)?.status is some(:canceled(_))
+    :recall(id, courier, place) => takes_back_at_most(before, after, id)
+      and carrier(before, id) == courier
+      and before.parcels.row(id) is some(was)
+      and after.parcels.row(id) is some(is_now)
+      and is_now.status is :bidding(_) | :unassigned
+      and is_now.job.pickup == (place else was.job.pickup)
+  }
+}
+
+spec fn takes_back_at_most(before: State, after: State, named: ParcelId?) -> Bool {
+  every id: ParcelId {
+    if is_taken_back(before, after, id) { id == named }
+  }
+}
+
+// The courier has the parcel, and any place is a known one. A collected parcel needs a place.
+pub spec fn may_recall(
+  state: State,
+  travel: TravelTimes,
+  id: ParcelId,
+  courier: Name,
+  place: Place?,
+) -> Bool {
+  carrier(state, id) == courier and match place {
+    some(given) => travel.has(given)
+    none => state.parcels.row(id)?.status is some(:assigned(_))
   }
 }
 
@@ -435,8 +531,8 @@ pub proof fn an_auction_runs_out(
   }
 }
 
-// A parcel that's taking bids was neither confirmed nor canceled. If its auction has just reopened,
-// no bid is left.
+// A parcel that's taking bids wasn't canceled or delivered, and had no courier unless a dispatcher
+// has just recalled it. If its auction has just reopened, no bid is left.
 pub proof fn reopening_revives_nothing(
   before: State,
   after: State,
@@ -449,7 +545,8 @@ pub proof fn reopening_revives_nothing(
   require are_kept(before, after, travel, now, actor)
   require before.parcels.row(id) == was, after.parcels.row(id)?.status is some(:bidding(_))
 
-  claim was.owner() is none and was.status is not :canceled(_)
+  claim was.status is not :canceled(_) | :delivered(_, _)
+  claim was.owner() is none or actor is :dispatcher
   claim if has_reopened(before, after, id) {
     every courier: Name { after.bids.row((id, courier)) is none }
   }
@@ -485,4 +582,59 @@ pub proof fn a_new_job_breaks_no_promise(
 
   route = after.routes.row(courier) else return
   prove route.stops.has(routes.delivery_stop(id, parcel.job))
+}
+
+// A parcel that a courier still has to deliver stays on their route, unless they deliver it or a
+// dispatcher takes it back. Then it's on nobody's route, and it hasn't vanished.
+pub proof fn no_parcel_is_dropped(
+  before: State,
+  after: State,
+  travel: TravelTimes,
+  now: Moment,
+  actor: Actor,
+  id: ParcelId,
+  courier: Name,
+) {
+  require before.routes_match_parcels(), are_kept(before, after, travel, now, actor)
+  require carrier(before, id) == courier
+
+  claim match after.parcels.row(id)?.status {
+    some(:assigned(_) | :collected(_)) => after.stops_planned(courier, id) != []
+    some(:delivered(_, _)) => actor == :courier(courier)
+    some(:bidding(_) | :unassigned | :canceled(_)) => actor is :dispatcher
+      and every anyone: Name { after.stops_planned(anyone, id) == [] }
+    some(:offered(_)) | none => false
+  }
+}
+
+// A stranded van doesn't win its parcel straight back. The recall shuts it out, and it stays out
+// until that auction ends, which can't be with the parcel as its own.
+pub proof fn a_recalled_courier_stays_out(
+  before: State,
+  after: State,
+  travel: TravelTimes,
+  now: Moment,
+  actor: Actor,
+  id: ParcelId,
+  courier: Name,
+) {
+  require are_kept(before, after, travel, now, actor)
+
+  claim if is_at_auction(after, id)
+      and (carrier(before, id) == courier or is_shut_out(before, id, courier)) {
+    is_shut_out(after, id, courier)
+  }
+
+  claim if is_shut_out(before, id, courier) { carrier(after, id) != courier }
+}
+
+spec fn is_shut_out(state: State, id: ParcelId, courier: Name) -> Bool {
+  parcel = state.parcels.row(id) else return false
+  parcel.recalled_from == courier
+    and state.bids.row((id, courier)) is none
+    and match parcel.status {
+      :bidding(_) => true
+      :offered(offer) => offer.courier != courier
+      else => false
+    }
 }

@@ -50,6 +50,15 @@ pub fn remove_next_stop(edit stops: List<Stop>, id: ParcelId) -> Stop {
   stops.remove(index)
 }
 
+pub fn without_parcel(stops: [Stop], id: ParcelId) -> List<Stop> {
+  claim stops_for(result, id) == []
+  claim every other: ParcelId {
+    if other != id { stops_for(result, other) == stops_for(stops, other) }
+  }
+
+  stops.filter(stop => stop.parcel != id)
+}
+
 // The time on the road, without any waiting. It's none if one of the legs has no travel time.
 pub fn driving_seconds(travel: TravelTimes, start: Place, stops: [Stop]) -> Int? {
   claim (result is not none) == is_drivable(travel, start, stops)

@@ -14,12 +14,16 @@ pub fn couriers_to_update(state: State, now: Moment) -> List<Name> {
 }
 
 pub fn update_all(edit state: State, travel: TravelTimes, now: Moment) {
+  claim identical(state, State { ..old state, forecasts: state.forecasts, notices: state.notices })
+
   for courier in couriers_to_update(state, now) { update(edit state, travel, now, courier) }
 }
 
 // Replaces a courier's forecast, and announces what's different. A delivery that has left the route
 // needs no notice, since its new status ends the warning.
 pub fn update(edit state: State, travel: TravelTimes, now: Moment, courier: Name) {
+  claim identical(state, State { ..old state, forecasts: state.forecasts, notices: state.notices })
+
   route = state.routes.get(courier) else panic("only a route has a forecast")
   were_late = state.forecasts.get(courier)?.late else []
   forecast = forecasts.make(travel, route, now)
