@@ -402,7 +402,6 @@ fn withdraw_offers(edit state: State, setup: Setup, now: Moment, courier: Name) 
 
   offered = state.parcels.all_with_key(it => it.offered_to, courier).keys()
   for done, id in offered {
-    invariant identical(state.routes, old state.routes)
     invariant every other: ParcelId {
       if offered[..done].has(other) {
         is_passed_on(old state, state, setup.travel, now, other)
