@@ -1,7 +1,7 @@
 # Notes
 
 ## Open questions
-- **Should a parcel that's recalled twice stay closed to both couriers?** Each recall starts its own auction, which is closed only to the courier that it was just taken from. So a van that's still stranded can win the parcel back after a second recall. The alternative is to keep out everyone it has been recalled from, until a `RETRY`.
+- **Should a dispatcher be able to reschedule a parcel so that a delivery becomes late?** The ticket only refuses a window that's over. But an earlier window can be out of the courier's reach, and a later one can keep them waiting until they miss another customer's. Rule 2 forbids both, so they get `misses_window` too. The alternative is to keep rule 2 for auctions alone, accept the window and send `LATE`.
 
 ## Rules that must always hold
 1. A parcel never belongs to two couriers, however late a confirmation arrives.
@@ -17,6 +17,8 @@
 11. Only a dispatcher's `RECALL` or `CANCEL` takes an undelivered parcel from its courier, and it leaves their route in that same change.
 12. A recall loses no parcel, and takes no other parcel off a route.
 13. Apart from a second's delay, a dispatcher's standing warnings are exactly the late deliveries.
+14. A parcel has one window. `STATUS` and its courier's route always agree on it, after a crash too.
+15. Only a dispatcher's `RESCHEDULE` changes a window, and only that of the parcel that it names.
 
 ## Other rules
 - An auction takes bids for its whole time, even if everyone has bid, and takes none once its offers have begun, unless it reopens.
@@ -33,7 +35,11 @@
 - A recall's place becomes the parcel's pickup, even if it hadn't been collected, so a repeated `SUBMIT` has to give that place.
 - Recalling or canceling a courier's parcel is a change of their route, which keeps its start and its other stops. It voids bids, withdraws offers and loses turns like any other.
 - A recalled parcel is auctioned at once, or is unassigned if a `RETRY` would be refused just after that change of route.
-- That auction is closed to the courier that it was taken from, through reopenings and restarts. Their bids get `recalled`, which comes straight after `bidding_closed`. An auction that `RETRY` starts is open to them again.
+- That auction is closed only to the courier that it was just taken from, through reopenings and restarts. Their bids get `recalled`, which comes straight after `bidding_closed`. An auction that `RETRY` starts is open to them again.
+- A `RESCHEDULE` is refused with `unknown_parcel`, `canceled`, `delivered` or `at_auction`, and after those with `misses_window` if the window is over, even if the parcel already has it. A refusal changes nothing. Otherwise, the window that it already has gets `OK`, and no change or notice.
+- A new window also gets `misses_window` if a delivery on that route that's now on time would become late, whether it's this parcel's or another's. One that's already late may stay late, and its warning then stands.
+- A new window replaces the old one everywhere, so a repeated `SUBMIT` has to give it. The parcel keeps its places, status and courier, so an unassigned one still needs `RETRY`.
+- Rescheduling a courier's parcel is a change of their route, even if they're offline, and keeps its start and its order of stops. It voids bids, withdraws offers, loses turns and ends warnings like any other.
 - Stops take no time, and vans don't fill up.
 - A window includes both of its ends, but a bid or a confirmation at exactly its deadline is late.
 - A courier who would reach a delivery early is taken to wait for its window. A pickup has no window.
@@ -45,7 +51,7 @@
 - A warning changes no parcel, route, bid or offer. After a restart, lateness goes by the travel times that were just loaded.
 - A pickup or a delivery is recorded even if it's late, early or out of turn, as long as the pickup comes first.
 - Submitting the same parcel again starts no auction, so an unassigned one needs `RETRY`. It's refused if the parcel has been canceled, which then needs a new id.
-- A parcel whose window is over can't be submitted or retried.
+- A parcel whose window is over can't be submitted, or retried until it's rescheduled.
 - A delivered or canceled parcel is forgotten after 30 days, and its id can then be used again. An unassigned one stays until it's retried or canceled.
 - Deadlines go by the wall clock, and run on while the server is down.
 - Every dispatcher sees and manages every parcel.
