@@ -3,7 +3,7 @@
 import ./bids { Bid }
 import ./messages
 import ./names { Name, ParcelId, Place }
-import ./parcels { Job, Offer, Parcel, Status }
+import ./parcels { Job, Offer, Parcel, Status, Window }
 import ./promises { is_left_alone, is_passed_on }
 import ./rejection { Rejection }
 import ./routes { Route, Stop }
@@ -115,6 +115,29 @@ fn take_off_route(edit state: State, setup: Setup, now: Moment, id: ParcelId, co
   shortened = Route { ..route, version: route.version + 1, stops }
   state.notices.post(now, :courier(courier), messages.recalled(id))
   change_route(edit state, setup, now, courier, shortened)
+}
+
+// Giving a parcel the window that it has changes nothing, so it's safe after a lost reply.
+pub fn reschedule(edit state: State, setup: Setup, now: Moment, id: ParcelId, window: Window) {
+  parcel = state.parcel(id)
+  match parcel.status {
+    :unassigned | :assigned(_) | :collected(_) => {}
+    :bidding(_) | :offered(_) => fail Rejection.at_auction
+    :delivered(_, _) => fail Rejection.delivered
+    :canceled(_) => fail Rejection.canceled
+  }
+
+  if window.closes < now { fail Rejection.misses_window }
+  if window == parcel.job.window { return }
+
+  state.parcels.put(id, Parcel { ..parcel, job: Job { ..parcel.job, window } })
+  state.notices.post(now, :everyone(:dispatcher), messages.rescheduled(id, window))
+
+  courier = parcel.carrier() else return
+  route = state.routes.get(courier) else panic("a parcel's courier has a route")
+  stops = routes.with_window(route.stops, id, window)
+  rescheduled = Route { ..route, version: route.version + 1, stops }
+  change_route(edit state, setup, now, courier, rescheduled)
 }
 
 fn open_auction(edit state: State, setup: Setup, now: Moment, id: ParcelId, parcel: Parcel) {

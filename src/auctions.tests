@@ -644,3 +644,46 @@ test "a parcel can't be canceled once it's collected" {
     expect firm.send("desk", "CANCEL p1") == "ERR has_courier"
   }
 }
+
+// ## Rescheduling
+
+test "a new window changes just that delivery's stop, and repeating it changes nothing" {
+  var firm = with_jobs()
+  (opens, closes) = each(("10:00:00", "14:00:00"), ("08:00:00", "09:30:00"))
+  for _ in 0..2 { firm.play(["desk: RESCHEDULE p1 {opens} {closes}"]) }
+  expect firm.news("bo")
+    == ["ROUTE 4 mill 09:00:00 pickup,p1,mill delivery,p1,park,{opens},{closes} {p2_stops}"]
+  expect firm.news("desk") == ["RESCHEDULED p1 {opens} {closes}"] and firm.news("ann").is_empty()
+
+  firm.play(["desk: RECALL p1 bo"])
+  expect firm.news("ann") == ["AUCTION p1 mill park {opens} {closes} 09:00:30"]
+}
+
+test "a new window voids its courier's bids and withdraws their offers, which loses those turns" {
+  var firm = with_jobs()
+  firm.play(["desk: SUBMIT p3 quay quay 09:00:00 13:00:00", "bo: BID p3 3 0 4 4"])
+  firm.wait(10s)
+  firm.play(["desk: SUBMIT p4 quay quay 09:00:00 13:00:00", "bo: BID p4 3 0 4 4"])
+  firm.skip_news()
+  firm.play(["desk: RESCHEDULE p1 10:00:00 12:00:00"])
+  expect firm.news("bo")[1..3] == ["VOID p4", "WITHDRAWN p3 1"]
+  expect firm.news("desk") == ["RESCHEDULED p1 10:00:00 12:00:00", "PARCEL p3 bidding"]
+  firm.wait(10s)
+  expect firm.news("desk").has("PARCEL p4 bidding")
+}
+
+// It's 09:00:10, and p1 is unassigned. Its window was from 09:00:00 to 09:00:05.
+fn reply_to_reschedule(arguments: Str) -> Text {
+  var firm = with_auction("09:00:05")
+  firm.wait(10s)
+  firm.send("desk", "RESCHEDULE {arguments}")
+}
+
+test reply_to_reschedule {
+  "p1 09:00:10 09:00:10"          => "OK"
+  "p1 09:00:00 09:00:09.999"      => "ERR misses_window"
+  "p1 09:00:00 09:00:05"          => "ERR misses_window"
+  "p9 09:00:00 09:00:05"          => "ERR unknown_parcel"
+  "p1 soon 10:00:00"              => "ERR bad_arguments"
+  "p1 09:00:00 10:00:00 11:00:00" => "ERR bad_arguments"
+}

@@ -56,6 +56,7 @@ fn run_for_dispatcher(edit state: State, setup: Setup, now: Moment, command: Dis
     :retry(id) => auctions.retry(edit state, setup, now, id)
     :cancel(id) => auctions.cancel(edit state, setup, now, id)
     :recall(id, courier, place) => auctions.recall(edit state, setup, now, id, courier, place)
+    :reschedule(id, window) => auctions.reschedule(edit state, setup, now, id, window)
   }
 }
 

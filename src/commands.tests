@@ -33,7 +33,12 @@ data Lot {
   closed_to: Int? = none,
 }
 
-data Model { now: Int = 0, vans: List<Van> = [Van {}, Van {}, Van {}], lots: List<Lot> = [] }
+data Model {
+  now: Int = 0,
+  vans: List<Van> = [Van {}, Van {}, Van {}],
+  lots: List<Lot> = [],
+  new_windows: List<Text> = [],
+}
 
 fn Lot.is_at_auction(self) -> Bool { @stage is :taking_bids(_) | :waiting_for(_, _) }
 
@@ -241,6 +246,28 @@ fn Model.recall(edit self, edit rng: random.Rng, id: Int) -> (Text, Bool) {
   (line, true)
 }
 
+// The window is sometimes the one that the parcel has, and sometimes over.
+fn Model.reschedule(edit self, edit rng: random.Rng, id: Int) -> (Text, Bool) {
+  was = @lots[id].delivery
+  opens = @now + 300 * (rng.below(12) - 2)
+  closes = opens + 300 * rng.below(8) + rng.below(40)
+  delivery = if rng.below(5) == 0 { was } else { Visit { ..was, opens, closes } }
+  line = "RESCHEDULE {id} {time_of_day(delivery.opens)} {time_of_day(delivery.closes)}"
+  carrier = @vans.find_where(van => van.visits.has(was))
+  if carrier is none and @lots[id].stage is not :nobody { return (line, false) }
+  if delivery.closes < @now { return (line, false) }
+
+  if carrier is some(who) and delivery != was {
+    edit van = @vans[who]
+    van.visits = van.visits.map(visit => if visit == was { delivery } else { visit })
+    van.version += 1
+  }
+
+  @lots[id].delivery = delivery
+  if delivery != was { @new_windows.push(line.replace("RESCHEDULE", "RESCHEDULED")) }
+  (line, true)
+}
+
 fn Van.drop(edit self, id: Int) {
   @visits.retain(visit => visit.parcel != id)
   @version += 1
@@ -348,8 +375,12 @@ fn Device.expect_agrees(self, model: Model, who: Int) {
   }
 }
 
-// The lines that the dispatcher was last told of each parcel. The keys are parcel ids.
-data Desk { statuses: Map<Text, Text> = Map(), warnings: Map<Text, Text> = Map() }
+// The lines that the dispatcher was last told of each parcel, by its id, and every RESCHEDULED.
+data Desk {
+  statuses: Map<Text, Text> = Map(),
+  warnings: Map<Text, Text> = Map(),
+  new_windows: List<Text> = [],
+}
 
 fn Desk.hear(edit self, line: Str) {
   match line.words().list()[..] {
@@ -362,6 +393,7 @@ fn Desk.hear(edit self, line: Str) {
       @warnings[id] = line
     }
     ["ONTIME", id] => expect @warnings.swap_remove(id) is not none
+    ["RESCHEDULED", ..] => @new_windows.push(line)
     else => panic("a dispatcher was sent {line}")
   }
 }
@@ -378,10 +410,11 @@ fn catch_up(edit firm: Firm, edit devices: [Device]) {
 fn dispatch(edit firm: Firm, edit model: Model, edit devices: [Device], edit rng: random.Rng) {
   id = rng.below(model.lots.size)
   stage = copy model.lots[id].stage
-  (line, is_accepted) = match rng.below(8) {
+  (line, is_accepted) = match rng.below(12) {
     0..=1 => model.cancel(id)
     2..=4 => model.retry(id)
-    else => model.recall(edit rng, id)
+    5..=7 => model.recall(edit rng, id)
+    else => model.reschedule(edit rng, id)
   }
 
   expect (firm.send("desk", line) == "OK") == is_accepted
@@ -424,7 +457,7 @@ test "the server agrees with a plain model of the auction" (seed: u32) {
       expect firm.send("desk", model.submit(edit rng).0) == "OK"
     }
 
-    if rng.below(4) == 0 { dispatch(edit firm, edit model, edit devices, edit rng) }
+    if rng.below(8) < 3 { dispatch(edit firm, edit model, edit devices, edit rng) }
     catch_up(edit firm, edit devices)
     for _ in 0..3 { take_step(edit firm, edit model, edit devices, edit rng) }
     firm.wait(1s)
@@ -438,6 +471,7 @@ test "the server agrees with a plain model of the auction" (seed: u32) {
     }
 
     expect desk.warnings.values().sorted() == model.warning_lines().sorted()
+    expect desk.new_windows == model.new_windows
     for who, device in devices { device.expect_agrees(model, who) }
 
     // Someone who reconnects now is told the same.

@@ -1,13 +1,17 @@
 // The wording of each notice and rejection. README.md explains them.
 import ./bids { Bid }
 import ./names { Name, ParcelId }
-import ./parcels { Job, Offer, Status }
+import ./parcels { Job, Offer, Status, Window }
 import ./rejection { Rejection }
 import ./routes { Route }
 
 pub fn rejection(reason: Rejection) -> Text { "ERR {reason.name}" }
 
 pub fn parcel(id: ParcelId, status: Status) -> Text { "PARCEL {id} {describe_status(status)}" }
+
+pub fn rescheduled(id: ParcelId, window: Window) -> Text {
+  "RESCHEDULED {id} {window.opens} {window.closes}"
+}
 
 pub fn late(id: ParcelId, courier: Name) -> Text { "LATE {id} {courier}" }
 

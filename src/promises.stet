@@ -464,6 +464,8 @@ pub spec fn is_done_for_dispatcher(
       and after.parcels.row(id) is some(is_now)
       and is_now.status is :bidding(_) | :unassigned
       and is_now.job.pickup == (place else was.job.pickup)
+    :reschedule(id, window) =>
+      takes_back_at_most(before, after, none) and after.parcels.row(id)?.job.window == window
   }
 }
 

@@ -25,4 +25,6 @@ pub type Rejection =
   | not_collected      // The parcel can't be delivered before it's collected.
   | has_courier        // It's too late, because the parcel belongs to a courier.
   | canceled           // The parcel has been canceled.
+  | delivered          // The parcel has been delivered.
+  | at_auction         // The parcel is taking bids or on offer, so its window can't change.
   | id_in_use          // A different parcel has that id.

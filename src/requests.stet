@@ -16,6 +16,7 @@ pub type DispatcherCommand =
   | retry(ParcelId)
   | cancel(ParcelId)
   | recall(id: ParcelId, courier: Name, place: Place?)
+  | reschedule(id: ParcelId, window: Window)
 
 pub type CourierCommand =
   | arrive(Place)
@@ -52,6 +53,8 @@ pub fn parse(line: [u8]) -> Request {
     ["RECALL", id, courier] => :dispatcher(:recall(parse_name(id), parse_name(courier), none))
     ["RECALL", id, courier, place] =>
       :dispatcher(:recall(parse_name(id), parse_name(courier), parse_name(place)))
+    ["RESCHEDULE", id, opens, closes] =>
+      :dispatcher(:reschedule(parse_name(id), parse_window(opens, closes)))
     ["AT", place] => :courier(:arrive(parse_name(place)))
     ["GOING", place] => :courier(:set_off(parse_name(place)))
     ["BID", id, version, cost, pickup, delivery] => :courier(:bid(parse_name(id), Bid {
@@ -70,7 +73,7 @@ pub fn parse(line: [u8]) -> Request {
 
 fn is_command(word: Str) -> Bool {
   word is "PING" | "PLACES" | "TIMES" | "SUBMIT" | "AT" | "GOING" | "BID" | "CONFIRM" | "DECLINE"
-    | "COLLECTED" | "DELIVERED" | "RETRY" | "CANCEL" | "RECALL" | "STATUS" | "WHERE"
+    | "COLLECTED" | "DELIVERED" | "RETRY" | "CANCEL" | "RECALL" | "RESCHEDULE" | "STATUS" | "WHERE"
 }
 
 fn parse_name(word: Str) -> Name { Name.of(word) else fail Rejection.bad_arguments }

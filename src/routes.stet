@@ -59,6 +59,15 @@ pub fn without_parcel(stops: [Stop], id: ParcelId) -> List<Stop> {
   stops.filter(stop => stop.parcel != id)
 }
 
+// Returns the same stops, with this window for the parcel's delivery.
+pub fn with_window(stops: [Stop], id: ParcelId, window: Window) -> List<Stop> {
+  stops.map(stop => if stop.parcel == id and stop.task is :delivery(_) {
+    Stop { ..stop, task: :delivery(window) }
+  } else {
+    copy stop
+  })
+}
+
 // The time on the road, without any waiting. It's none if one of the legs has no travel time.
 pub fn driving_seconds(travel: TravelTimes, start: Place, stops: [Stop]) -> Int? {
   claim (result is not none) == is_drivable(travel, start, stops)

@@ -88,10 +88,16 @@ pub State is saved_state.Stored {
       earlier = was else return true
       later = is_now else return true
       pickup = if is_taken_back(earlier, later) { later.job.pickup } else { earlier.job.pickup }
-      later.job == Job { ..earlier.job, pickup }
+      window = if may_get_new_window(earlier, later) {
+        later.job.window
+      } else {
+        earlier.job.window
+      }
+
+      later.job == Job { ..earlier.job, pickup, window }
     })
 
-    kept_jobs = tx.keeps_rule("a job never changes, but for a recalled one's pickup", jobs_stay)
+    kept_jobs = tx.keeps_rule("a job only changes by a recall's pickup or a new window", jobs_stay)
     proved require kept_jobs
 
     versions_rise = after.routes.all_changes(before.routes, (_, was, is_now) => {
@@ -130,6 +136,10 @@ fn is_taken_back(earlier: Parcel, later: Parcel) -> Bool {
     :collected(_) => later.status is :bidding(_) | :unassigned
     else => false
   }
+}
+
+fn may_get_new_window(earlier: Parcel, later: Parcel) -> Bool {
+  later.status == earlier.status and earlier.status is :unassigned | :assigned(_) | :collected(_)
 }
 
 // Each route has just the stops that its courier still has to make: once each, with the parcel's

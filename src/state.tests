@@ -62,13 +62,24 @@ test "a parcel can't be added with a courier, and a route can't be removed" {
   expect not is_allowed(:assigned("ann"), state => state.routes.remove("ann"))
 }
 
-test "a window can't be moved" {
-  moved = Parcel { job: job("mill", "park", 0, 901), status: :unassigned }
-  status = each(Status.unassigned, :collected("ann"))
-  expect not is_allowed(status, state => state.parcels.put("p1", moved))
+fn may_move_window(from: Status, to: Status) -> Bool {
+  moved = Parcel { job: job("mill", "park", 0, 901), status: to }
+  is_allowed(from, state => state.parcels.put("p1", moved))
 }
 
-test "only the pickup can be moved, and only as the parcel is taken back" {
+test may_move_window {
+  :unassigned, :unassigned                           => true
+  :assigned("ann"), :assigned("ann")                 => true
+  :collected("ann"), :collected("ann")               => true
+  :collected("ann"), :unassigned                     => false
+  :assigned("ann"), :collected("ann")                => false
+  :bidding(at(10)), :bidding(at(10))                 => false
+  offer_to_ann(2, 1), offer_to_ann(2, 1)             => false
+  :delivered("ann", at(0)), :delivered("ann", at(0)) => false
+  :canceled(at(0)), :canceled(at(0))                 => false
+}
+
+test "of its places, only the pickup can be moved, and only as the parcel is taken back" {
   fetched = Parcel { job: job("quay", "park", 0, 900), status: :unassigned }
   expect is_allowed(:collected("ann"), state => state.parcels.put("p1", fetched))
   expect not is_allowed(:unassigned, state => state.parcels.put("p1", fetched))
