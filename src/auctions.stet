@@ -1,6 +1,7 @@
 // Takes a parcel from its submission to a courier. Each function edits a draft of the State, which
 // is discarded if it fails.
 import ./bids { Bid }
+import ./forecasts
 import ./messages
 import ./names { Name, ParcelId, Place }
 import ./parcels { Job, Offer, Parcel, Status, Window }
@@ -137,6 +138,10 @@ pub fn reschedule(edit state: State, setup: Setup, now: Moment, id: ParcelId, wi
   route = state.routes.get(courier) else panic("a parcel's courier has a route")
   stops = routes.with_window(route.stops, id, window)
   rescheduled = Route { ..route, version: route.version + 1, stops }
+  if forecasts.makes_any_late(setup.travel, route, rescheduled, now) {
+    fail Rejection.misses_window
+  }
+
   change_route(edit state, setup, now, courier, rescheduled)
 }
 

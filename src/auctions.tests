@@ -687,3 +687,16 @@ test reply_to_reschedule {
   "p1 soon 10:00:00"              => "ERR bad_arguments"
   "p1 09:00:00 10:00:00 11:00:00" => "ERR bad_arguments"
 }
+
+// Bo can be at the park by 09:05:20, and has to leave it by 12:55:00 to deliver p2 in time.
+fn reply_to_new_window(window: Str) -> Text {
+  var firm = with_jobs()
+  firm.send("desk", "RESCHEDULE p1 {window}")
+}
+
+test reply_to_new_window {
+  "09:00:00 09:05:20"     => "OK"
+  "09:00:00 09:05:19.999" => "ERR misses_window"
+  "12:55:00 14:00:00"     => "OK"
+  "12:55:00.001 14:00:00" => "ERR misses_window"
+}

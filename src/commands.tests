@@ -258,9 +258,12 @@ fn Model.reschedule(edit self, edit rng: random.Rng, id: Int) -> (Text, Bool) {
   if delivery.closes < @now { return (line, false) }
 
   if carrier is some(who) and delivery != was {
-    edit van = @vans[who]
+    var changed = copy self
+    edit van = changed.vans[who]
     van.visits = van.visits.map(visit => if visit == was { delivery } else { visit })
     van.version += 1
+    if changed.warning_lines().any(late => not @warning_lines().has(late)) { return (line, false) }
+    self = changed
   }
 
   @lots[id].delivery = delivery

@@ -14,6 +14,12 @@ pub fn Forecast.holds_at(self, time: Moment) -> Bool {
   @made_at <= time and (@last_departure is not some(last) or time <= last)
 }
 
+// Whether a delivery that isn't late on one route is late on the route that would replace it.
+pub fn makes_any_late(travel: TravelTimes, before: Route, after: Route, now: Moment) -> Bool {
+  were_late = make(travel, before, now).late
+  make(travel, after, now).late.any(id => not were_late.has(id))
+}
+
 pub fn make(travel: TravelTimes, route: Route, now: Moment) -> Forecast {
   var forecast = Forecast { late: [], made_at: now, last_departure: none }
   var clock = max(now, route.free_at), driving = 0s, is_reachable = true

@@ -76,3 +76,29 @@ test "time alone makes each delivery late once, and changes nothing else" {
   expect firm.state.parcels.all().to_list() == before.parcels.all().to_list()
   expect firm.state.routes.all().to_list() == before.routes.all().to_list()
 }
+
+test "a new window ends a warning only if the delivery can now be made in time" {
+  var firm = with_two_parcels()
+  firm.wait(10m)
+  firm.skip_news()
+  firm.play(["desk: RESCHEDULE p1 09:00:00 09:20:19"])
+  expect firm.news("desk") == ["RESCHEDULED p1 09:00:00 09:20:19"]
+  firm.play(["desk: RESCHEDULE p1 09:00:00 09:20:20"])
+  expect firm.news("desk") == ["RESCHEDULED p1 09:00:00 09:20:20", "ONTIME p1"]
+  expect firm.connect("desk")[2..] == ["LATE p2 ann"]
+}
+
+test "a late delivery can't be put on time by making another late" {
+  var firm = with_two_parcels()
+  firm.wait(3m)
+  expect firm.news("desk") == ["LATE p1 ann"]
+  expect firm.send("desk", "RESCHEDULE p1 09:16:00 10:00:00") == "ERR misses_window"
+}
+
+test "a window that opens earlier can end the warning for a delivery that comes after it" {
+  var firm = with_two_parcels()
+  firm.play(["ann: AT quay", "desk: RESCHEDULE p1 10:00:00 11:00:00", "ann: AT depot"])
+  firm.skip_news()
+  firm.play(["desk: RESCHEDULE p1 09:00:00 11:00:00"])
+  expect firm.news("desk") == ["RESCHEDULED p1 09:00:00 11:00:00", "ONTIME p2"]
+}
