@@ -1,5 +1,5 @@
 # Parcel dispatch
-A TCP server that auctions parcel pickups to couriers. A dispatcher submits a parcel, each courier's device bids the extra travel time that it would take, and the cheapest workable bid gets a short time to confirm. Otherwise the job passes to the next valid bid. If there's none, and a change of route cost a courier their turn, the auction reopens, up to 20 times. Failing that, the dispatcher is told. Dispatchers are also warned when a delivery becomes late, and can take a parcel back from its courier. Parcels, bids, offers and routes are saved, so a restart carries on from where it was.
+A TCP server that auctions parcel pickups to couriers. A dispatcher submits a parcel, each courier's device bids the extra travel time that it would take, and the cheapest workable bid gets a short time to confirm. Otherwise the job passes to the next valid bid. If there's none, and a change of route cost a courier their turn, the auction reopens, up to 20 times. Failing that, the dispatcher is told. Dispatchers are also warned when a delivery becomes late, and can change a parcel's window or take it back from its courier. Parcels, bids, offers and routes are saved, so a restart carries on from where it was.
 
 ## Running it
     stet build
@@ -52,6 +52,7 @@ Each request gets one reply, in order, which is `OK …` or `ERR reason` (src/re
 | dispatcher | `RETRY id` | Auctions an unassigned parcel again. |
 | dispatcher | `CANCEL id` | Cancels a parcel that hasn't been collected. If it's assigned, it's taken off its courier's route. |
 | dispatcher | `RECALL id courier [place]` | Takes an assigned or collected parcel from that courier, and auctions it again. `place` is where it can now be fetched, which a collected parcel needs. That courier can't bid in this auction. If a `RETRY` would be refused, the parcel is left unassigned. |
+| dispatcher | `RESCHEDULE id opens closes` | Gives an unassigned, assigned or collected parcel that window. Its courier gets a new `ROUTE`, and an unassigned one still needs `RETRY`. It gets `ERR misses_window` if the window is over, or would make a delivery on that route late that's now on time. |
 | dispatcher | `STATUS id` | Returns `pickup destination opens closes status [courier]`. |
 | dispatcher | `WHERE courier` | Returns the words that follow `ROUTE` in that courier's notice. |
 | courier | `AT place` | "I'm here now." It's needed before a first bid. |
@@ -70,6 +71,7 @@ Each request gets one reply, in order, which is `OK …` or `ERR reason` (src/re
 | a courier | `OFFER id offer pickup destination opens closes version cost i j deadline` | Confirm before the deadline. |
 | a courier | `EXPIRED id offer`, `WITHDRAWN id offer` | The offer ran out of time, or ended for another reason. |
 | dispatchers | `PARCEL id status [courier]` | It's `bidding` (sent again if it reopens), `offered`, `unassigned` (nobody qualified, so it needs a dispatcher), `assigned`, `collected`, `delivered` or `canceled`. |
+| dispatchers | `RESCHEDULED id opens closes` | It has this new window. |
 | dispatchers | `LATE id courier` | Following their route from now, that courier would miss the window, or a leg on the way has no travel time. The warning stands until `ONTIME`, or until the parcel is delivered, recalled or canceled. |
 | dispatchers | `ONTIME id` | It's no longer late, and is still on that route. |
 | anyone | `BYE reason` | The server is closing the connection. |
@@ -79,17 +81,18 @@ Each request gets one reply, in order, which is `OK …` or `ERR reason` (src/re
 ## What's proved
 These hold for every request that changes something, and for every deadline, and src/promises.stet has their exact words.
 
-- **Owners.** Once a parcel belongs to a courier, it stays theirs unless a dispatcher's `RECALL` or `CANCEL` names it, and it's never removed before it's delivered or canceled. Its destination and window never change, and its pickup only does as it's taken back. It's never on two routes.
+- **Owners.** Once a parcel belongs to a courier, it stays theirs unless a dispatcher's `RECALL` or `CANCEL` names it, and it's never removed before it's delivered or canceled. Its destination never changes, and its pickup only does as it's taken back. It's never on two routes.
 - **Taking back.** The parcel leaves its courier's route in that same change, and the route's start and other stops stay as they were. A collected parcel is never canceled, and a delivered one is never taken back. The auction that a recall starts takes no bid from that courier, even once it reopens, so they can't win it. Any other auction shuts nobody out.
+- **Windows.** Only a dispatcher's `RESCHEDULE` changes a window, and only that of the parcel that it names, which is unassigned, assigned or collected and otherwise stays as it was. Its courier's route gets that window in the same change, and keeps its start and its other stops. No delivery on it that was on time becomes late by that change.
 - **Routes.** A route has exactly the stops that its courier still has to make: once each, with the parcel's own places and window, and each pickup before its delivery. Its stops keep their order, and every change to it raises its version.
 - **Winning.** A parcel only goes to the courier who has its offer, before the deadline, and while the bid is still valid. Its stops go where the bid said, and the new route delivers every parcel that the courier holds inside its window.
 - **Bids.** A bid is valid exactly when it's against the current version, its stops fit the route, its cost is the true one, and every delivery on the new route is inside its window. A bid is only stored if it's valid when it arrives. It stays until it gets its offer, its courier replaces it or changes route, or its auction ends.
 - **Offers.** Each offer goes to the cheapest valid bid that's waiting, with ties broken by time and then by name. Its number is higher than any that the parcel has had. A parcel only reopens or becomes unassigned if no waiting bid is valid. A change of route passes its courier's offers on.
 - **Reopening.** A lost turn is recorded exactly when a change of route takes away a waiting bid or an open offer, and stays until its courier bids again or the auction ends. When no valid bid is left, the auction reopens exactly if someone has lost their turn, it has reopened fewer than 20 times, its window isn't over and its places are known. No bid carries over, and a parcel that has a courier or is canceled never reopens. Only a dispatcher's new auction resets the count, so no courier can keep one going for ever.
-- **Callers.** A change is made as whoever signed in on its connection, with a token for that role. Nobody but its courier can make or replace a bid, confirm an offer, collect or deliver a parcel, or change a route other than by taking a parcel back. Only a dispatcher can cancel a parcel, or open an auction other than by that reopening. Short of a cancellation, nobody can end the bidding early. Only that, or taking a parcel back from its courier, ends someone else's offer before its deadline.
-- **A dispatcher's OK.** After `SUBMIT`, the parcel is stored as it was given and isn't canceled. After `RETRY` it's being auctioned, and after `CANCEL` it's canceled. After `RECALL`, it has been taken from the courier who was named, has the pickup that was given, and is taking bids or unassigned. Which of those two it is, is only tested.
+- **Callers.** A change is made as whoever signed in on its connection, with a token for that role. Nobody but its courier can make or replace a bid, confirm an offer, collect or deliver a parcel, or change a route other than by taking a parcel back or rescheduling it. Only a dispatcher can cancel a parcel, or open an auction other than by that reopening. Short of a cancellation, nobody can end the bidding early. Only that, or taking back or rescheduling a parcel of theirs, ends someone else's offer before its deadline.
+- **A dispatcher's OK.** After `SUBMIT`, the parcel is stored as it was given and isn't canceled. After `RETRY` it's being auctioned, and after `CANCEL` it's canceled. After `RESCHEDULE`, it has the window that was given. After `RECALL`, it has been taken from the courier who was named, has the pickup that was given, and is taking bids or unassigned. Which of those two it is, is only tested.
 
-The functions for bidding and confirming are also proved not to refuse a valid bid that's in time, or a confirmation that has earned the parcel. A recall is accepted exactly when that courier has the parcel, any place is known, and a collected parcel has one. A decline, or a deadline once it's acted on, passes the parcel on. The list of signed-in connections is proved to have at most 16 for each person.
+The functions for bidding and confirming are also proved not to refuse a valid bid that's in time, or a confirmation that has earned the parcel. A recall is accepted exactly when that courier has the parcel, any place is known, and a collected parcel has one. A `RESCHEDULE` is accepted exactly when the parcel is unassigned, assigned or collected, and the window isn't over and makes no delivery late. The calculation of which deliveries on a route are late at a given time is proved too. A decline, or a deadline once it's acted on, passes the parcel on. The list of signed-in connections is proved to have at most 16 for each person.
 
 **Where the proofs stop**
 - "True" and "inside its window" go by the loaded travel times and the courier's last report. Reading and looking up those times, and working out a courier's place and time from a report, are only tested.
@@ -98,9 +101,9 @@ The functions for bidding and confirming are also proved not to refuse a valid b
 - The build lets only src/changes.stet write to the store. All three of its writes are proved to keep these rules, and one that's added there would need the same claims.
 - That the routes have exactly the right stops is proved of a new store, and is kept by every change. Saved data isn't checked for it at startup, though the store refuses files that are damaged.
 
-**Checked as it runs.** The store also refuses a change that gives a parcel straight to another courier or without an open offer, alters its job other than the pickup of one that's taken back, changes a route without raising its version, puts another courier's parcel on a route, or leaves one there that's been taken back.
+**Checked as it runs.** The store also refuses a change that gives a parcel straight to another courier or without an open offer, alters its job other than the pickup of one that's taken back or the window of one that stays unassigned, assigned or collected, changes a route without raising its version, puts another courier's parcel on a route, or leaves one there that's been taken back.
 
-**Only tested:** which deliveries are late and that dispatchers are warned of them in time, parsing a request and handing it to the right function, that a dispatcher's other requests are accepted, that `SUBMIT`, `RETRY` and `CANCEL` start or cancel no other parcel's auction, the order of refusals, that a courier's reports are accepted and recorded, the wording of replies, who may look a parcel or a route up, how long the deadlines are and that they fire, that every signed-in connection is on that list and the oldest is closed, that a silent client keeps its place, that each notice and briefing reaches the right people, and that acknowledged changes survive a crash. The tests include a plain model of the auction and of what each client is told, and simulated races and disk faults.
+**Only tested:** that the warnings are kept up to date and reach dispatchers in time, that a repeated `RESCHEDULE` changes nothing, parsing a request and handing it to the right function, that a dispatcher's other requests are accepted, that `SUBMIT`, `RETRY`, `CANCEL` and `RESCHEDULE` start or cancel no other parcel's auction, the order of refusals, that a courier's reports are accepted and recorded, the wording of replies, who may look a parcel or a route up, how long the deadlines are and that they fire, that every signed-in connection is on that list and the oldest is closed, that a silent client keeps its place, that each notice and briefing reaches the right people, and that acknowledged changes survive a crash. The tests include a plain model of the auction and of what each client is told, and simulated races and disk faults.
 
 ## Size
 Up to 1,000 auctions can run at once, and a route has up to 100 stops. On one core, with 1,000 couriers and 1,000 places, announcing a parcel took about 12 ms, and the server took about 30,000 bids a second. With a million bids waiting, it used under 200 MB, and its slowest confirmation took 0.2 s.

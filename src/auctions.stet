@@ -120,6 +120,15 @@ fn take_off_route(edit state: State, setup: Setup, now: Moment, id: ParcelId, co
 
 // Giving a parcel the window that it has changes nothing, so it's safe after a lost reply.
 pub fn reschedule(edit state: State, setup: Setup, now: Moment, id: ParcelId, window: Window) {
+  claim succeeds == promises.may_reschedule(old state, setup.travel, now, id, window)
+  claim if succeeds {
+    promises.are_kept(old state, state, setup.travel, now, :dispatcher)
+  }
+
+  claim if succeeds {
+    promises.is_done_for_dispatcher(old state, state, :reschedule(id, window))
+  }
+
   parcel = state.parcel(id)
   match parcel.status {
     :unassigned | :assigned(_) | :collected(_) => {}
@@ -143,6 +152,15 @@ pub fn reschedule(edit state: State, setup: Setup, now: Moment, id: ParcelId, wi
   }
 
   change_route(edit state, setup, now, courier, rescheduled)
+
+  prove every other: ParcelId {
+    if other != id {
+      is_left_alone(old state, state, now, other)
+        or is_passed_on(old state, state, setup.travel, now, other)
+    }
+  }
+
+  prove promises.has_a_new_window(old state, state, courier)
 }
 
 fn open_auction(edit state: State, setup: Setup, now: Moment, id: ParcelId, parcel: Parcel) {

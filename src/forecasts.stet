@@ -16,14 +16,29 @@ pub fn Forecast.holds_at(self, time: Moment) -> Bool {
 
 // Whether a delivery that isn't late on one route is late on the route that would replace it.
 pub fn makes_any_late(travel: TravelTimes, before: Route, after: Route, now: Moment) -> Bool {
+  claim result == not routes.makes_none_late(travel, before, after, now)
+
   were_late = make(travel, before, now).late
   make(travel, after, now).late.any(id => not were_late.has(id))
 }
 
 pub fn make(travel: TravelTimes, route: Route, now: Moment) -> Forecast {
+  claim every id: ParcelId {
+    result.late.has(id) == routes.is_late(travel, route, now, id)
+  }
+
   var forecast = Forecast { late: [], made_at: now, last_departure: none }
   var clock = max(now, route.free_at), driving = 0s, is_reachable = true
   for i, stop in route.stops {
+    invariant clock
+      == routes.time_after(travel, route.place, max(now, route.free_at), route.stops, i)
+    invariant is_reachable == routes.is_reachable(travel, route, i)
+    invariant every id: ParcelId {
+      forecast.late.has(id) == any j in 0..i {
+        route.stops[j].parcel == id and routes.is_late_at(travel, route, now, j)
+      }
+    }
+
     from = if i == 0 { route.place } else { route.stops[i - 1].place }
     if travel.between(from, stop.place) is some(seconds) {
       clock += Duration.from_seconds(seconds)

@@ -2,9 +2,9 @@
 // `after` it. None of this runs.
 import ./bids { Bid }
 import ./names { Name, ParcelId, Place }
-import ./parcels { Parcel, Status }
+import ./parcels { Job, Parcel, Status, Window }
 import ./requests { DispatcherCommand }
-import ./routes
+import ./routes { Route }
 import ./state { PlacedBid, State }
 import ./travel { TravelTimes }
 import ./winners
@@ -31,6 +31,7 @@ pub spec fn are_kept(
     and (every id: ParcelId { counts_go_on(before, after, id) })
     and (every id: ParcelId { leaves_its_route(before, after, id) })
     and (every id: ParcelId { stays_closed_after_recall(before, after, id) })
+    and (every id: ParcelId { route_takes_new_window(before, after, travel, now, id) })
     and (every courier: Name { version_rises(before, after, courier) })
     and (every courier: Name { stops_stay_in_order(before, after, courier) })
     and (every id: ParcelId { is_moved_by_right(before, after, now, actor, id) })
@@ -42,14 +43,16 @@ pub spec fn are_kept(
 
 // ## Parcels and routes
 
-// A parcel keeps its job, but for its pickup when it's taken back. Its status only ever takes one
-// of these steps.
+// A parcel keeps its job, but for its pickup when it's taken back and its window when it's
+// rescheduled. Its status only ever takes one of these steps.
 spec fn moves_in_order(before: State, after: State, id: ParcelId) -> Bool {
   match (before.parcels.row(id), after.parcels.row(id)) {
     (none, none) => true
     (none, some(added)) => added.status is :bidding(_)
     (some(removed), none) => removed.status is :delivered(_, _) | :canceled(_)
     (some(was), some(is_now)) => is_now == was
+      or (was.status is :unassigned | :assigned(_) | :collected(_)
+        and is_now == Parcel { ..was, job: Job { ..was.job, window: is_now.job.window } })
       or (may_follow(is_now.status, was.status)
         and is_now.job.destination == was.job.destination
         and is_now.job.window == was.job.window
@@ -128,13 +131,14 @@ spec fn version_rises(before: State, after: State, courier: Name) -> Bool {
 }
 
 // A route's stops only change by losing one, when its courier wins a parcel (see is_won_fairly), or
-// when one is taken back (see leaves_its_route).
+// when one is taken back (see leaves_its_route) or rescheduled (see route_takes_new_window).
 spec fn stops_stay_in_order(before: State, after: State, courier: Name) -> Bool {
   was = before.routes.row(courier) else return true
   is_now = after.routes.row(courier) else return false
   is_now.stops == was.stops
     or (any i in 0..was.stops.size { is_now.stops == was.stops.without(i) })
     or has_lost_a_parcel(before, after, courier)
+    or has_a_new_window(before, after, courier)
     or any id: ParcelId {
       before.parcels.row(id)?.status is some(:offered(_))
         and after.parcels.row(id)?.owner() == courier
@@ -208,7 +212,7 @@ spec fn is_offered_fairly(
   id: ParcelId,
 ) -> Bool {
   parcel = after.parcels.row(id) else return true
-  if is_taken_back(before, after, id) { return true }
+  if is_taken_back(before, after, id) or is_rescheduled(before, after, id) { return true }
   if parcel != before.parcels.row(id) {
     if parcel.status is :offered(_) | :unassigned or has_reopened(before, after, id) {
       is_passed_on(before, after, travel, now, id)
@@ -399,12 +403,68 @@ spec fn stays_closed_after_recall(before: State, after: State, id: ParcelId) -> 
   }
 }
 
+// ## Rescheduling
+
+spec fn is_rescheduled(before: State, after: State, id: ParcelId) -> Bool {
+  before.parcels.row(id) is some(was)
+    and after.parcels.row(id) is some(is_now)
+    and is_now.job.window != was.job.window
+}
+
+pub spec fn has_a_new_window(before: State, after: State, courier: Name) -> Bool {
+  any id: ParcelId {
+    carrier(before, id) == courier and is_rescheduled(before, after, id)
+  }
+}
+
+// A rescheduled parcel's route keeps its start and its stops, but for that window. No delivery on
+// it becomes late.
+spec fn route_takes_new_window(
+  before: State,
+  after: State,
+  travel: TravelTimes,
+  now: Moment,
+  id: ParcelId,
+) -> Bool {
+  courier = carrier(before, id) else return true
+  if not is_rescheduled(before, after, id) { return true }
+
+  parcel = after.parcels.row(id) else return false
+  was = before.routes.row(courier) else return false
+  is_now = after.routes.row(courier) else return false
+  is_now == Route { ..rescheduled_route(was, id, parcel.job.window), version: is_now.version }
+    and routes.makes_none_late(travel, was, is_now, now)
+}
+
+spec fn rescheduled_route(route: Route, id: ParcelId, window: Window) -> Route {
+  Route { ..route, stops: routes.with_window(route.stops, id, window) }
+}
+
+// The window isn't over. The parcel is unassigned, or is on a route where it has that window
+// already, or where that makes no delivery late.
+pub spec fn may_reschedule(
+  state: State,
+  travel: TravelTimes,
+  now: Moment,
+  id: ParcelId,
+  window: Window,
+) -> Bool {
+  parcel = state.parcels.row(id) else return false
+  now <= window.closes and match parcel.status {
+    :unassigned => true
+    :assigned(courier) | :collected(courier) => window == parcel.job.window
+      or (state.routes.row(courier) is some(route)
+        and routes.makes_none_late(travel, route, rescheduled_route(route, id, window), now))
+    else => false
+  }
+}
+
 // ## Who may do what
 
-// A dispatcher only starts an auction, cancels a parcel or takes one back, which ends its courier's
-// offers. A courier only answers their own offer or carries their own parcel. The clock only acts
-// on a deadline that has come, and assigns nothing. Any of them may reopen an auction, by passing
-// its parcel on.
+// A dispatcher only starts an auction, cancels a parcel, or takes one back or reschedules it, which
+// ends its courier's offers. A courier only answers their own offer or carries their own parcel.
+// The clock only acts on a deadline that has come, and assigns nothing. Any of them may reopen an
+// auction, by passing its parcel on.
 spec fn is_moved_by_right(
   before: State,
   after: State,
@@ -415,7 +475,10 @@ spec fn is_moved_by_right(
   if after.parcels.row(id) == before.parcels.row(id) { return true }
   was = before.parcels.row(id)?.status
   is_now = after.parcels.row(id)?.status
-  if is_taken_back(before, after, id) { return actor is :dispatcher }
+  if is_taken_back(before, after, id) or is_rescheduled(before, after, id) {
+    return actor is :dispatcher
+  }
+
   if is_now is some(:bidding(_) | :canceled(_)) and not has_reopened(before, after, id) {
     return actor is :dispatcher
   }
@@ -425,17 +488,20 @@ spec fn is_moved_by_right(
     some(:offered(offer)) => actor == :courier(offer.courier)
       or (actor is :clock and offer.deadline <= now and is_now is not some(:assigned(_)))
       or (has_lost_a_parcel(before, after, offer.courier) and is_now is not some(:assigned(_)))
+      or (has_a_new_window(before, after, offer.courier) and is_now is not some(:assigned(_)))
     some(:assigned(courier) | :collected(courier)) => actor == :courier(courier)
     some(:delivered(_, at) | :canceled(at)) => actor is :clock and at + 30 * 24h <= now
     some(:unassigned) | none => false
   }
 }
 
-// The courier's route is as it was, unless a parcel has been taken back from them, and no bid has
-// been made or changed in their name.
+// The courier's route is as it was, unless a parcel of theirs has been taken back or rescheduled,
+// and no bid has been made or changed in their name.
 spec fn is_not_acted_for(before: State, after: State, courier: Name) -> Bool {
   is_route_kept = after.routes.row(courier) == before.routes.row(courier)
-  (is_route_kept or has_lost_a_parcel(before, after, courier)) and every id: ParcelId {
+  is_by_dispatcher =
+    has_lost_a_parcel(before, after, courier) or has_a_new_window(before, after, courier)
+  (is_route_kept or is_by_dispatcher) and every id: ParcelId {
     if after.bids.row((id, courier)) is some(placed) { before.bids.row((id, courier)) == placed }
   }
 }
@@ -445,12 +511,13 @@ spec fn is_not_acted_for(before: State, after: State, courier: Name) -> Bool {
 // A submitted parcel is there as it was given, and hasn't been called off. A retried one is being
 // auctioned, and a canceled one is canceled. A recalled one was that courier's, and is now taking
 // bids or unassigned, to be fetched from the place that was given. No other parcel is taken back.
+// A rescheduled one has the window that was given, and no other window changes.
 pub spec fn is_done_for_dispatcher(
   before: State,
   after: State,
   command: DispatcherCommand,
 ) -> Bool {
-  match command {
+  reschedules_only_as_asked(before, after, command) and match command {
     :submit(id, job) => takes_back_at_most(before, after, none)
       and after.parcels.row(id) is some(parcel)
       and parcel.job == job
@@ -466,6 +533,12 @@ pub spec fn is_done_for_dispatcher(
       and is_now.job.pickup == (place else was.job.pickup)
     :reschedule(id, window) =>
       takes_back_at_most(before, after, none) and after.parcels.row(id)?.job.window == window
+  }
+}
+
+spec fn reschedules_only_as_asked(before: State, after: State, command: DispatcherCommand) -> Bool {
+  every id: ParcelId {
+    if is_rescheduled(before, after, id) { command is :reschedule(named, _) and id == named }
   }
 }
 
@@ -639,4 +712,30 @@ spec fn is_shut_out(state: State, id: ParcelId, courier: Name) -> Bool {
       :offered(offer) => offer.courier != courier
       else => false
     }
+}
+
+// A courier never drives to one window while the dispatcher sees another.
+pub proof fn a_parcel_has_one_window(state: State, courier: Name, route: Route, i: Size) {
+  require state.routes_match_parcels()
+  require state.routes.row(courier) == route, i < route.stops.size
+
+  claim if route.stops[i].task is :delivery(window) {
+    state.parcels.row(route.stops[i].parcel)?.job.window == window
+  }
+
+  prove state.stops_planned(courier, route.stops[i].parcel).has(route.stops[i])
+}
+
+// No courier can buy themselves time, and no window moves under a bid or an offer.
+pub proof fn only_a_dispatcher_moves_a_window(
+  before: State,
+  after: State,
+  travel: TravelTimes,
+  now: Moment,
+  actor: Actor,
+  id: ParcelId,
+) {
+  require are_kept(before, after, travel, now, actor), is_rescheduled(before, after, id)
+
+  claim actor is :dispatcher and not is_at_auction(before, id) and not is_at_auction(after, id)
 }

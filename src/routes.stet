@@ -61,6 +61,18 @@ pub fn without_parcel(stops: [Stop], id: ParcelId) -> List<Stop> {
 
 // Returns the same stops, with this window for the parcel's delivery.
 pub fn with_window(stops: [Stop], id: ParcelId, window: Window) -> List<Stop> {
+  claim result.size == stops.size
+    and every i in 0..stops.size { result[i].parcel == stops[i].parcel }
+
+  claim every other: ParcelId {
+    if other != id { stops_for(result, other) == stops_for(stops, other) }
+  }
+
+  claim stops_for(result, id) == stops_for(stops, id).map(stop => Stop {
+    ..stop,
+    task: if stop.task is :pickup { :pickup } else { :delivery(window) },
+  })
+
   stops.map(stop => if stop.parcel == id and stop.task is :delivery(_) {
     Stop { ..stop, task: :delivery(window) }
   } else {
@@ -171,5 +183,30 @@ pub spec fn keeps_every_window(
     if stops[i].task is :delivery(window) {
       window.opens <= time_after(travel, start, sets_off, stops, i + 1) <= window.closes
     }
+  }
+}
+
+// Stop `i` is a delivery that the courier can't reach, or would reach after its window.
+pub spec fn is_late_at(travel: TravelTimes, route: Route, now: Moment, i: Int) -> Bool {
+  route.stops.get(i)?.task is some(:delivery(window))
+    and (not is_reachable(travel, route, i + 1)
+      or time_after(travel, route.place, max(now, route.free_at), route.stops, i + 1)
+        > window.closes)
+}
+
+// The first `count` legs all have a travel time.
+pub spec fn is_reachable(travel: TravelTimes, route: Route, count: Int) -> Bool {
+  every i in 0..count { leg(travel, route.place, route.stops, i) is not none }
+}
+
+pub spec fn is_late(travel: TravelTimes, route: Route, now: Moment, id: ParcelId) -> Bool {
+  any i in 0..route.stops.size {
+    route.stops[i].parcel == id and is_late_at(travel, route, now, i)
+  }
+}
+
+pub spec fn makes_none_late(travel: TravelTimes, before: Route, after: Route, now: Moment) -> Bool {
+  every id: ParcelId {
+    if is_late(travel, after, now, id) { is_late(travel, before, now, id) }
   }
 }
