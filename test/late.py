@@ -75,8 +75,24 @@ def a_restless_device_is_reported_in_full():
         assert desk.read_reply().count(" delivery,") == JOBS - 2
 
 
+def new_windows_end_the_warnings():
+    """One full route is rescheduled, a parcel at a time, and stays on time after a crash."""
+    ids = [parcel(NAMES[-1], job) for job in range(1, JOBS + 1)]
+    with running_server("data", NAMES, "", to_mill=1_000_000):
+        desk = Client("desk")
+        began = time.time()
+        desk.send([f"RESCHEDULE {id} 2020-01-01T00:00:00Z 9999-01-01T00:00:00Z" for id in ids])
+        for _ in ids:
+            assert desk.read_until("OK") == ["RESCHEDULED", "ONTIME"]
+        print(f"{JOBS} new windows took {time.time() - began:.2f} s")
+
+    with running_server("data", NAMES, "", to_mill=1_000_000):
+        assert Client("desk").briefing.count("LATE") == desk.briefing.count("LATE") - JOBS
+
+
 with running_server("data", NAMES, "--bid-time 150ms --confirm-time 1m"):
     for first in range(0, COURIERS, 50):
         fill_routes(NAMES[first : first + 50])
 everything_becomes_late()
 a_restless_device_is_reported_in_full()
+new_windows_end_the_warnings()
