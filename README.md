@@ -110,4 +110,4 @@ Up to 1,000 auctions can run at once, and a route has up to 100 stops. On one co
 
 With 1,000 full routes, all 50,000 deliveries becoming late at once were announced within 0.4 s, and watching them took under 1% of a core. `test/late.py 1000` runs that case. Warnings wait their turn behind other changes, so a stalled disk or the case below delays them past their second.
 
-The worst case is a change of route, which may be a recall, that ends or reopens every auction at once, because its courier had all the offers and every other bid has become too late. With a million bids and long ids, that took about 20 s and over 500 MB, and longer routes add to the time. Other changes wait meanwhile. slow/largest_change.py runs that case. With 100 couriers and 300 auctions, it took 0.3 s.
+The worst case is a change of route, which may be a recall or a new window, that ends or reopens every auction at once, because its courier had all the offers and every other bid has become too late. With a million bids and long ids, that took about 20 s and over 500 MB, and longer routes add to the time. Other changes wait meanwhile. slow/largest_change.py runs that case. With 100 couriers and 300 auctions, it took 0.3 s.
