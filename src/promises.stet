@@ -722,8 +722,6 @@ pub proof fn a_parcel_has_one_window(state: State, courier: Name, route: Route, 
   claim if route.stops[i].task is :delivery(window) {
     state.parcels.row(route.stops[i].parcel)?.job.window == window
   }
-
-  prove state.stops_planned(courier, route.stops[i].parcel).has(route.stops[i])
 }
 
 // No courier can buy themselves time, and no window moves under a bid or an offer.
