@@ -81,29 +81,48 @@ Each request gets one reply, in order, which is `OK …` or `ERR reason` (src/re
 ## What's proved
 These hold for every request that changes something, and for every deadline, and src/promises.stet has their exact words.
 
-- **Owners.** Once a parcel belongs to a courier, it stays theirs unless a dispatcher's `RECALL` or `CANCEL` names it, and it's never removed before it's delivered or canceled. Its destination never changes, and its pickup only does as it's taken back. It's never on two routes.
-- **Taking back.** The parcel leaves its courier's route in that same change, and the route's start and other stops stay as they were. A collected parcel is never canceled, and a delivered one is never taken back. The auction that a recall starts takes no bid from that courier, even once it reopens, so they can't win it. Any other auction shuts nobody out.
-- **Windows.** Only a dispatcher's `RESCHEDULE` changes a window, and only that of the parcel that it names, which is unassigned, assigned or collected and otherwise stays as it was. Its courier's route gets that window in the same change, and keeps its start and its other stops. No delivery on it that was on time becomes late by that change.
+- **Owners.** Once a parcel belongs to a courier, it stays theirs unless a dispatcher's `RECALL` or `CANCEL` names it, and it's never removed before it's delivered or canceled. Its destination never changes, and its pickup can only change when it's taken back. It's never on two routes.
+- **Taking back.** A parcel that's recalled or canceled leaves its courier's route in that same change, and the route's start and other stops stay as they were. A collected parcel can't be canceled unless it's recalled first, and a delivered one is never taken back. The auction that a recall starts takes no bid from that courier, even once it reopens, so they can't win it. Any other auction shuts nobody out.
+- **Windows.** Only a dispatcher's `RESCHEDULE` changes a window, and only that of the parcel that it names. That parcel has to be unassigned, assigned or collected, and nothing else about it changes. Its courier's route gets that window in the same change, and keeps its start and its other stops. No delivery on it that was on time becomes late by that change, though one that's already late may become later.
 - **Routes.** A route has exactly the stops that its courier still has to make: once each, with the parcel's own places and window, and each pickup before its delivery. Its stops keep their order, and every change to it raises its version.
 - **Winning.** A parcel only goes to the courier who has its offer, before the deadline, and while the bid is still valid. Its stops go where the bid said, and the new route delivers every parcel that the courier holds inside its window.
 - **Bids.** A bid is valid exactly when it's against the current version, its stops fit the route, its cost is the true one, and every delivery on the new route is inside its window. A bid is only stored if it's valid when it arrives. It stays until it gets its offer, its courier replaces it or changes route, or its auction ends.
 - **Offers.** Each offer goes to the cheapest valid bid that's waiting, with ties broken by time and then by name. Its number is higher than any that the parcel has had. A parcel only reopens or becomes unassigned if no waiting bid is valid. A change of route passes its courier's offers on.
-- **Reopening.** A lost turn is recorded exactly when a change of route takes away a waiting bid or an open offer, and stays until its courier bids again or the auction ends. When no valid bid is left, the auction reopens exactly if someone has lost their turn, it has reopened fewer than 20 times, its window isn't over and its places are known. No bid carries over, and a parcel that has a courier or is canceled never reopens. Only a dispatcher's new auction resets the count, so no courier can keep one going for ever.
-- **Callers.** A change is made as whoever signed in on its connection, with a token for that role. Nobody but its courier can make or replace a bid, confirm an offer, collect or deliver a parcel, or change a route other than by taking a parcel back or rescheduling it. Only a dispatcher can cancel a parcel, or open an auction other than by that reopening. Short of a cancellation, nobody can end the bidding early. Only that, or taking back or rescheduling a parcel of theirs, ends someone else's offer before its deadline.
-- **A dispatcher's OK.** After `SUBMIT`, the parcel is stored as it was given and isn't canceled. After `RETRY` it's being auctioned, and after `CANCEL` it's canceled. After `RESCHEDULE`, it has the window that was given. After `RECALL`, it has been taken from the courier who was named, has the pickup that was given, and is taking bids or unassigned. Which of those two it is, is only tested.
+- **Reopening.** A courier loses their turn exactly when a change of their route takes away their waiting bid or open offer. That's remembered until they bid again or the auction ends. When no valid bid is left, the auction reopens exactly if someone has lost their turn, it has reopened fewer than 20 times, its window isn't over and its places are known. No bid carries over, and a parcel that has a courier or is canceled never reopens. Only a dispatcher's new auction resets the count, so no courier can keep one going for ever.
+- **Callers.** A change is made as whoever signed in on its connection, with a token for that role. Nobody can bid, confirm, collect or deliver for another courier. Only a dispatcher can cancel a parcel or start a new auction, and only canceling ends the bidding early. Nobody else can change a courier's route or end their offer early, except a dispatcher who takes back or reschedules one of their parcels, or cancels the one on offer.
+- **A dispatcher's accepted requests.** After `SUBMIT`, the parcel is stored as it was given and isn't canceled. After `RETRY` it's being auctioned, and after `CANCEL` it's canceled. After `RESCHEDULE`, it has the window that was given. After `RECALL`, it has been taken from the courier who was named, has the pickup that was given, and is taking bids or unassigned. The choice between those two is only tested.
 
-The functions for bidding and confirming are also proved not to refuse a valid bid that's in time, or a confirmation that has earned the parcel. A recall is accepted exactly when that courier has the parcel, any place is known, and a collected parcel has one. A `RESCHEDULE` is accepted exactly when the parcel is unassigned, assigned or collected, and the window isn't over and makes no delivery late. The calculation of which deliveries on a route are late at a given time is proved too. A decline, or a deadline once it's acted on, passes the parcel on. The list of signed-in connections is proved to have at most 16 for each person.
+These are proved too, each of the function that does that job:
+- A valid bid that's in time is accepted, unless the parcel was just recalled from that courier. So is the confirmation of an open offer whose bid is still valid.
+- A `RECALL` is accepted exactly when that courier has the parcel, and it gives a known place. It may leave the place out if the parcel isn't collected.
+- A `RESCHEDULE` is accepted exactly when the parcel is unassigned, assigned or collected, and the window isn't over and makes no on-time delivery late. So a delivery that's already late can be given a window that it will also miss.
+- The calculation of which deliveries on a route are late at a given time is exact.
+- A decline, or a deadline once it's acted on, passes the parcel on.
+- The list of signed-in connections has at most 16 for each person.
 
 **Where the proofs stop**
 - "True" and "inside its window" go by the loaded travel times and the courier's last report. Reading and looking up those times, and working out a courier's place and time from a report, are only tested.
-- They cover the calls that return. A change that panics saves nothing.
-- They take the libraries' word for the store's tables, and for whose token is whose.
+- They go by the time at which a change begins, and not by when a request arrives or a notice goes out. So they don't promise a courier any time to answer, and a slow change or disk can use it all up. If the clock is set back by up to a minute, the time that changes go by stands still until the clock catches up.
+- They cover what a change does, and not what clients are told. That `OK` is sent only for a change that was accepted and saved is only tested. A change that panics saves nothing.
+- They take the libraries' word for the store's tables, and for whose token is whose. Reading each role's tokens from `COURIERS` and `DISPATCHERS` is only tested.
 - The build lets only src/changes.stet write to the store. All three of its writes are proved to keep these rules, and one that's added there would need the same claims.
-- That the routes have exactly the right stops is proved of a new store, and is kept by every change. Saved data isn't checked for it at startup, though the store refuses files that are damaged.
+- That the routes have exactly the right stops is proved of a new store, and is kept by every change. Saved data isn't checked for it at startup.
+- They assume that the saved data is whole. The store refuses most damaged files, but if the server wasn't stopped cleanly, it accepts one that's been cut short, and starts without the changes that were cut off.
 
-**Checked as it runs.** The store also refuses a change that gives a parcel straight to another courier or without an open offer, alters its job other than the pickup of one that's taken back or the window of one that stays unassigned, assigned or collected, changes a route without raising its version, puts another courier's parcel on a route, or leaves one there that's been taken back.
+**Checked as it runs.** The store also refuses a change that:
+- gives a parcel straight to another courier, or to one with no open offer
+- alters a parcel's places or window in a way that the rules above don't allow
+- changes a route without raising its version
+- puts another courier's parcel on a route, or leaves one there that's been taken back
 
-**Only tested:** that the warnings are kept up to date and reach dispatchers in time, that a repeated `RESCHEDULE` changes nothing, parsing a request and handing it to the right function, that a dispatcher's other requests are accepted, that `SUBMIT`, `RETRY`, `CANCEL` and `RESCHEDULE` start or cancel no other parcel's auction, the order of refusals, that a courier's reports are accepted and recorded, the wording of replies, who may look a parcel or a route up, how long the deadlines are and that they fire, that every signed-in connection is on that list and the oldest is closed, that a silent client keeps its place, that each notice and briefing reaches the right people, and that acknowledged changes survive a crash. The tests include a plain model of the auction and of what each client is told, and simulated races and disk faults.
+**Only tested**
+- **Requests:** parsing one and handing it to the right function, the order of refusals, the wording of replies, and who may look a parcel or a route up.
+- **Changes:** when `SUBMIT`, `RETRY` and `CANCEL` are accepted, that a dispatcher's request starts or cancels no other parcel's auction, that a repeated `RESCHEDULE` changes nothing, and that a courier's reports are accepted and recorded.
+- **Time:** how long the deadlines are and that they fire, and that the warnings are kept up to date and reach dispatchers in time.
+- **Connections:** that each signed-in one counts towards the 16 and the oldest is closed, that a silent client keeps its place, and that each notice and briefing reaches the right people.
+- **Crashes:** that acknowledged changes survive one.
+
+The tests include a plain model of the auction and of what each client is told, and simulated races and disk faults.
 
 ## Size
 Up to 1,000 auctions can run at once, and a route has up to 100 stops. On one core, with 1,000 couriers and 1,000 places, announcing a parcel took about 12 ms, and the server took about 30,000 bids a second. With a million bids waiting, it used under 200 MB, and its slowest confirmation took 0.2 s.
