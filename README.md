@@ -102,12 +102,12 @@ These are proved too, each of the function that does that job:
 
 **Where the proofs stop**
 - "True" and "inside its window" go by the loaded travel times and the courier's last report. Reading and looking up those times, and working out a courier's place and time from a report, are only tested.
-- They go by the time at which a change begins, and not by when a request arrives or a notice goes out. So they don't promise a courier any time to answer, and a slow change or disk can use it all up. If the clock is set back by up to a minute, the time that changes go by stands still until the clock catches up.
+- The proofs go by the time at which a change begins, and not by when a request arrives or a notice goes out. So they don't promise a courier any time to answer, and a slow change or disk can use it all up. If the clock is set back by up to a minute, the time that changes go by stands still until the clock catches up.
 - They cover what a change does, and not what clients are told. That `OK` is sent only for a change that was accepted and saved is only tested. A change that panics saves nothing.
 - They take the libraries' word for the store's tables, and for whose token is whose. Reading each role's tokens from `COURIERS` and `DISPATCHERS` is only tested.
 - The build lets only src/changes.stet write to the store. All three of its writes are proved to keep these rules, and one that's added there would need the same claims.
 - That the routes have exactly the right stops is proved of a new store, and is kept by every change. Saved data isn't checked for it at startup.
-- They assume that the saved data is whole. The store refuses most damaged files, but if the server wasn't stopped cleanly, it accepts one that's been cut short, and starts without the changes that were cut off.
+- The proofs assume that the saved data is whole. The store refuses most damaged files, but if the server wasn't stopped cleanly, it accepts one that's been cut short, and starts without the changes that were cut off.
 
 **Checked as it runs.** The store also refuses a change that:
 - gives a parcel straight to another courier, or to one with no open offer
