@@ -736,8 +736,10 @@ fn reschedule_an_assigned_parcel(later: Str) {
   expect send("desk", "CANCEL p5") == ["PARCEL p5 canceled", "OK"]
 }
 
-fn reschedule_a_late_parcel(opens: Moment, window: Str) {
-  urgent = "{opens} {server_time() + 6m}"
+// Returns the time at which p7's window closes.
+fn reschedule_a_late_parcel(opens: Moment, window: Str) -> Moment {
+  closes = server_time() + 6m
+  urgent = "{opens} {closes}"
   for (id, bid) in [("p6", "6 300 0 0"), ("p7", "7 0 1 2")] {
     submit(id, "mill park {urgent}")
     win("bo", id, bid, 1)
@@ -759,6 +761,7 @@ fn reschedule_a_late_parcel(opens: Moment, window: Str) {
   expect reconnect("desk").filter(line => line.starts_with("LATE")) == ["LATE p7 bo"]
   expect exchange("desk", "STATUS p6") == ["OK mill park {window} collected bo"]
   expect exchange("bo", "HELLO courier token-that-is-for-bo") == [route, "OK bo"]
+  closes
 }
 
 fn get_each_refusal(window: Str, later: Str, began: Moment) {
@@ -781,6 +784,22 @@ fn get_each_refusal(window: Str, later: Str, began: Moment) {
   expect route.starts_with("OK 11 ") and route.ends_with(delivery("p4", later))
 }
 
+// Bo is to deliver p6 and then p7, which is late for its window from `opens` to `closes`.
+fn reschedule_around_a_late_parcel(opens: Moment, closes: Moment) {
+  tomorrow = "{opens + 24h} {opens + 25h}"
+  expect send("desk", "RESCHEDULE p6 {tomorrow}") == ["ERR misses_window"]
+  expect send("desk", "RESCHEDULE p7 {opens} {closes + 1s}") == ["ERR misses_window"]
+  expect send("desk", "RESCHEDULE p7 {opens} {closes}") == ["OK"]
+  expect_no_notices()
+
+  expect send("desk", "RESCHEDULE p6 {opens} {opens + 3h}") == ["RESCHEDULED p6", "OK"]
+  expect reconnect("desk").has("LATE p7 bo")
+  expect send("desk", "RESCHEDULE p7 {opens + 24h} {opens + 26h}")
+    == ["RESCHEDULED p7", "ONTIME p7", "OK"]
+  expect send("desk", "RESCHEDULE p6 {tomorrow}") == ["RESCHEDULED p6", "OK"]
+  expect receive("bo").last() == "ROUTE 14 mill delivery,p6,park delivery,p7,park"
+}
+
 // This goes on from `recall_after_the_window`.
 fn change_windows(old_window: Str) {
   began = server_time()
@@ -789,8 +808,9 @@ fn change_windows(old_window: Str) {
   reschedule_an_unassigned_parcel(old_window, window)
   reschedule_during_an_auction(window, later)
   reschedule_an_assigned_parcel(later)
-  reschedule_a_late_parcel(began, window)
+  closes = reschedule_a_late_parcel(began, window)
   get_each_refusal(window, later, began)
+  reschedule_around_a_late_parcel(began, closes)
 }
 
 test "a window that the courier can't reach changes nothing, and the widest one is accepted" {

@@ -1,4 +1,5 @@
 import ./firm { Firm }
+import ./travel
 
 // Ann, at the depot, is to take p1 from the mill to the park by 09:12, and then p2 from the park to
 // the quay by 09:20. It's 09:00:20, so she has 100 s to spare for p1, and 280 s for p2.
@@ -101,4 +102,28 @@ test "a window that opens earlier can end the warning for a delivery that comes 
   firm.skip_news()
   firm.play(["desk: RESCHEDULE p1 09:00:00 11:00:00"])
   expect firm.news("desk") == ["RESCHEDULED p1 09:00:00 11:00:00", "ONTIME p2"]
+}
+
+// p1 can be delivered at 09:15:01, and p2 is a second late, at 09:20:01.
+fn reply_when_p2_is_late(arguments: Str) -> Text {
+  var firm = with_two_parcels()
+  firm.play(["desk: RESCHEDULE p1 09:00:00 10:00:00"])
+  firm.wait(281s)
+  firm.send("desk", "RESCHEDULE {arguments}")
+}
+
+test reply_when_p2_is_late {
+  "p1 09:15:01 23:00:00"     => "OK"
+  "p1 09:15:01.001 23:00:00" => "ERR misses_window"
+  "p1 22:00:00 23:00:00"     => "ERR misses_window"
+  "p2 09:00:00 09:20:01"     => "OK"
+  "p2 09:00:00 09:20:00.999" => "ERR misses_window"
+  "p2 09:00:00 09:20:00"     => "OK"
+}
+
+test "a delivery beyond a leg with no travel time can't get a new window, and holds up no other" {
+  var firm = with_two_parcels()
+  firm.setup.travel = travel.parse("from,to,seconds\ndepot,mill,300\nmill,park,300\n")
+  expect firm.send("desk", "RESCHEDULE p2 09:00:00 23:00:00") == "ERR misses_window"
+  expect firm.send("desk", "RESCHEDULE p1 22:00:00 23:00:00") == "OK"
 }
