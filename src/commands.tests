@@ -59,18 +59,23 @@ fn Model.is_workable(self, quote: Quote) -> Bool {
   quote.version == van.version
 }
 
-fn Model.warning_lines(self) -> List<Text> {
-  var lines = List<Text>()
+// Each late delivery's parcel, with its van and when it will be made.
+fn Model.late_deliveries(self) -> Map<Int, (Int, Int)> {
+  var late = Map<Int, (Int, Int)>()
   for who, van in @vans {
     var time = max(@now, van.free_at), place = van.place
     for visit in van.visits {
       time = max(time + drive(place, visit.place), visit.opens)
       place = visit.place
-      if time > visit.closes { lines.push("LATE {visit.parcel} {couriers[who]}") }
+      if time > visit.closes { late[visit.parcel] = (who, time) }
     }
   }
 
-  lines
+  late
+}
+
+fn Model.warning_lines(self) -> List<Text> {
+  @late_deliveries().map((id, (who, _)) => "LATE {id} {couriers[who]}")
 }
 
 // Moves on each parcel whose time is up, or whose offer is for a route that has changed.
@@ -262,7 +267,12 @@ fn Model.reschedule(edit self, edit rng: random.Rng, id: Int) -> (Text, Bool) {
     edit van = changed.vans[who]
     van.visits = van.visits.map(visit => if visit == was { delivery } else { visit })
     van.version += 1
-    if changed.warning_lines().any(late => not @warning_lines().has(late)) { return (line, false) }
+    were_late = @late_deliveries()
+    is_harmful = changed.late_deliveries().any((parcel, (_, time)) => {
+      parcel == id or not (were_late.get(parcel) is some((_, earlier)) and time <= earlier)
+    })
+
+    if is_harmful { return (line, false) }
     self = changed
   }
 

@@ -417,8 +417,8 @@ pub spec fn has_a_new_window(before: State, after: State, courier: Name) -> Bool
   }
 }
 
-// A rescheduled parcel's route keeps its start and its stops, but for that window. No delivery on
-// it becomes late.
+// A rescheduled parcel's route keeps its start and its stops, but for that window. That parcel
+// isn't late, and no other delivery becomes late, or later if it's late already.
 spec fn route_takes_new_window(
   before: State,
   after: State,
@@ -433,6 +433,7 @@ spec fn route_takes_new_window(
   was = before.routes.row(courier) else return false
   is_now = after.routes.row(courier) else return false
   is_now == Route { ..rescheduled_route(was, id, parcel.job.window), version: is_now.version }
+    and routes.fits_new_window(travel, was, is_now, now, id)
     and routes.makes_none_late(travel, was, is_now, now)
 }
 
@@ -441,7 +442,7 @@ spec fn rescheduled_route(route: Route, id: ParcelId, window: Window) -> Route {
 }
 
 // The window isn't over. The parcel is unassigned, or is on a route where it has that window
-// already, or where that makes no delivery late.
+// already, or where that window fits.
 pub spec fn may_reschedule(
   state: State,
   travel: TravelTimes,
@@ -454,7 +455,7 @@ pub spec fn may_reschedule(
     :unassigned => true
     :assigned(courier) | :collected(courier) => window == parcel.job.window
       or (state.routes.row(courier) is some(route)
-        and routes.makes_none_late(travel, route, rescheduled_route(route, id, window), now))
+        and routes.fits_new_window(travel, route, rescheduled_route(route, id, window), now, id))
     else => false
   }
 }

@@ -210,3 +210,24 @@ pub spec fn makes_none_late(travel: TravelTimes, before: Route, after: Route, no
     if is_late(travel, after, now, id) { is_late(travel, before, now, id) }
   }
 }
+
+// On the route that gives this parcel a new window, it isn't late, and no late delivery is later
+// than it was. One that the courier can't reach has no time to compare.
+pub spec fn fits_new_window(
+  travel: TravelTimes,
+  before: Route,
+  after: Route,
+  now: Moment,
+  id: ParcelId,
+) -> Bool {
+  not is_late(travel, after, now, id) and every i in 0..after.stops.size {
+    if is_late_at(travel, after, now, i) and is_reachable(travel, after, i + 1) {
+      time_done(travel, after, now, i) <= time_done(travel, before, now, i)
+    }
+  }
+}
+
+// When stop `i` is done, following the route from now.
+pub spec fn time_done(travel: TravelTimes, route: Route, now: Moment, i: Int) -> Moment {
+  time_after(travel, route.place, max(now, route.free_at), route.stops, i + 1)
+}
