@@ -1,8 +1,5 @@
 # Notes
 
-## Open questions
-- **Should a dispatcher be able to reschedule a parcel so that a delivery becomes late?** The ticket only refuses a window that's over. But an earlier window can be out of the courier's reach, and a later one can keep them waiting until they miss another customer's. Rule 2 forbids both, so they get `misses_window` too. The alternative is to keep rule 2 for auctions alone, accept the window and send `LATE`.
-
 ## Rules that must always hold
 1. A parcel never belongs to two couriers, however late a confirmation arrives.
 2. No courier is given a job that would miss its window, or make them miss one that's already promised.
@@ -19,6 +16,7 @@
 13. Apart from a second's delay, a dispatcher's standing warnings are exactly the late deliveries.
 14. A parcel has one window. `STATUS` and its courier's route always agree on it, after a crash too.
 15. Only a dispatcher's `RESCHEDULE` changes a window, and only that of the parcel that it names.
+16. After a `RESCHEDULE` changes a window, that parcel isn't late, and no late delivery is later than before.
 
 ## Other rules
 - An auction takes bids for its whole time, even if everyone has bid, and takes none once its offers have begun, unless it reopens.
@@ -37,7 +35,7 @@
 - A recalled parcel is auctioned at once, or is unassigned if a `RETRY` would be refused just after that change of route.
 - That auction is closed only to the courier that it was just taken from, through reopenings and restarts. Their bids get `recalled`, which comes straight after `bidding_closed`. An auction that `RETRY` starts is open to them again.
 - A `RESCHEDULE` is refused with `unknown_parcel`, `canceled`, `delivered` or `at_auction`, and after those with `misses_window` if the window is over, even if the parcel already has it. A refusal changes nothing. Otherwise, the window that it already has gets `OK`, and no change or notice.
-- A new window also gets `misses_window` if a delivery on that route that's now on time would become late, whether it's this parcel's or another's. One that's already late may stay late, and its warning then stands.
+- A new window also gets `misses_window` if, following the route from now, that parcel would be late, or another would be both late and delivered later than before. One that's beyond a leg with no travel time doesn't count as later. Another that's already late may stay as late, and its warning then stands.
 - A new window replaces the old one everywhere, so a repeated `SUBMIT` has to give it. The parcel keeps its places, status and courier, so an unassigned one still needs `RETRY`.
 - Rescheduling a courier's parcel is a change of their route, even if they're offline, and keeps its start and its order of stops. It voids bids, withdraws offers, loses turns and ends warnings like any other.
 - Stops take no time, and vans don't fill up.

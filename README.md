@@ -52,7 +52,7 @@ Each request gets one reply, in order, which is `OK …` or `ERR reason` (src/re
 | dispatcher | `RETRY id` | Auctions an unassigned parcel again. |
 | dispatcher | `CANCEL id` | Cancels a parcel that hasn't been collected. If it's assigned, it's taken off its courier's route. |
 | dispatcher | `RECALL id courier [place]` | Takes an assigned or collected parcel from that courier, and auctions it again. `place` is where it can now be fetched, which a collected parcel needs. That courier can't bid in this auction. If a `RETRY` would be refused, the parcel is left unassigned. |
-| dispatcher | `RESCHEDULE id opens closes` | Gives an unassigned, assigned or collected parcel that window. Its courier gets a new `ROUTE`, and an unassigned one still needs `RETRY`. It gets `ERR misses_window` if the window is over, or would make a delivery on that route late that's now on time. |
+| dispatcher | `RESCHEDULE id opens closes` | Gives an unassigned, assigned or collected parcel that window. Its courier gets a new `ROUTE`, and an unassigned one still needs `RETRY`. It gets `ERR misses_window` if the window is over, if the parcel would be late, or if another delivery on that route would be both late and later than before. |
 | dispatcher | `STATUS id` | Returns `pickup destination opens closes status [courier]`. |
 | dispatcher | `WHERE courier` | Returns the words that follow `ROUTE` in that courier's notice. |
 | courier | `AT place` | "I'm here now." It's needed before a first bid. |
@@ -83,7 +83,7 @@ These hold for every request that changes something, and for every deadline, and
 
 - **Owners.** Once a parcel belongs to a courier, it stays theirs unless a dispatcher's `RECALL` or `CANCEL` names it, and it's never removed before it's delivered or canceled. Its destination never changes, and its pickup can only change when it's taken back. It's never on two routes.
 - **Taking back.** A parcel that's recalled or canceled leaves its courier's route in that same change, and the route's start and other stops stay as they were. A collected parcel can't be canceled unless it's recalled first, and a delivered one is never taken back. The auction that a recall starts takes no bid from that courier, even once it reopens, so they can't win it. Any other auction shuts nobody out.
-- **Windows.** Only a dispatcher's `RESCHEDULE` changes a window, and only that of the parcel that it names. That parcel has to be unassigned, assigned or collected, and nothing else about it changes. Its courier's route gets that window in the same change, and keeps its start and its other stops. No delivery on it that was on time becomes late by that change, though one that's already late may become later.
+- **Windows.** Only a dispatcher's `RESCHEDULE` changes a window, and only that of the parcel that it names. That parcel has to be unassigned, assigned or collected, and nothing else about it changes. Its courier's route gets that window in the same change, and keeps its start and its other stops. That parcel isn't late afterwards, no delivery that was on time becomes late, and no late one is later than before, leaving aside those beyond a leg with no travel time.
 - **Routes.** A route has exactly the stops that its courier still has to make: once each, with the parcel's own places and window, and each pickup before its delivery. Its stops keep their order, and every change to it raises its version.
 - **Winning.** A parcel only goes to the courier who has its offer, before the deadline, and while the bid is still valid. Its stops go where the bid said, and the new route delivers every parcel that the courier holds inside its window.
 - **Bids.** A bid is valid exactly when it's against the current version, its stops fit the route, its cost is the true one, and every delivery on the new route is inside its window. A bid is only stored if it's valid when it arrives. It stays until it gets its offer, its courier replaces it or changes route, or its auction ends.
@@ -95,7 +95,7 @@ These hold for every request that changes something, and for every deadline, and
 These are proved too, each of the function that does that job:
 - A valid bid that's in time is accepted, unless the parcel was just recalled from that courier. So is the confirmation of an open offer whose bid is still valid.
 - A `RECALL` is accepted exactly when that courier has the parcel, and it gives a known place. It may leave the place out if the parcel isn't collected.
-- A `RESCHEDULE` is accepted exactly when the parcel is unassigned, assigned or collected, and the window isn't over and makes no on-time delivery late. So a delivery that's already late can be given a window that it will also miss.
+- A `RESCHEDULE` is accepted exactly when the parcel is unassigned, assigned or collected, and the window isn't over and keeps the rule under Windows. The window that it already has is accepted unless it's over.
 - The calculation of which deliveries on a route are late at a given time is exact.
 - A decline, or a deadline once it's acted on, passes the parcel on.
 - The list of signed-in connections has at most 16 for each person.

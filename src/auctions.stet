@@ -147,7 +147,7 @@ pub fn reschedule(edit state: State, setup: Setup, now: Moment, id: ParcelId, wi
   route = state.routes.get(courier) else panic("a parcel's courier has a route")
   stops = routes.with_window(route.stops, id, window)
   rescheduled = Route { ..route, version: route.version + 1, stops }
-  if forecasts.makes_any_late(setup.travel, route, rescheduled, now) {
+  if not forecasts.fits_new_window(setup.travel, route, rescheduled, now, id) {
     fail Rejection.misses_window
   }
 

@@ -14,12 +14,48 @@ pub fn Forecast.holds_at(self, time: Moment) -> Bool {
   @made_at <= time and (@last_departure is not some(last) or time <= last)
 }
 
-// Whether a delivery that isn't late on one route is late on the route that would replace it.
-pub fn makes_any_late(travel: TravelTimes, before: Route, after: Route, now: Moment) -> Bool {
-  claim result == not routes.makes_none_late(travel, before, after, now)
+// Whether a parcel would be on time with a new window, and no other delivery would be both late and
+// later than before. The two routes differ only in that window.
+pub fn fits_new_window(
+  travel: TravelTimes,
+  before: Route,
+  after: Route,
+  now: Moment,
+  id: ParcelId,
+) -> Bool {
+  claim result == routes.fits_new_window(travel, before, after, now, id)
 
-  were_late = make(travel, before, now).late
-  make(travel, after, now).late.any(id => not were_late.has(id))
+  if make(travel, after, now).late.has(id) { return false }
+  old_times = stop_times(travel, before, now)
+  for i, time in stop_times(travel, after, now) {
+    if after.stops[i].task is :delivery(window) and time > window.closes and time > old_times[i] {
+      return false
+    }
+  }
+
+  true
+}
+
+// When each stop is done, as far as the first leg that has no travel time.
+fn stop_times(travel: TravelTimes, route: Route, now: Moment) -> List<Moment> {
+  claim result.size <= route.stops.size and routes.is_reachable(travel, route, result.size)
+  claim not routes.is_reachable(travel, route, result.size + 1)
+  claim every i in 0..result.size { result[i] == routes.time_done(travel, route, now, i) }
+
+  var times = List<Moment>(), clock = max(now, route.free_at)
+  for i, stop in route.stops {
+    invariant times.size == i and routes.is_reachable(travel, route, i)
+    invariant clock == routes.time_done(travel, route, now, i - 1)
+    invariant every j in 0..i { times[j] == routes.time_done(travel, route, now, j) }
+
+    from = if i == 0 { route.place } else { route.stops[i - 1].place }
+    seconds = travel.between(from, stop.place) else return times
+    clock += Duration.from_seconds(seconds)
+    if stop.task is :delivery(window) { clock = max(clock, window.opens) }
+    times.push(clock)
+  }
+
+  times
 }
 
 pub fn make(travel: TravelTimes, route: Route, now: Moment) -> Forecast {

@@ -434,7 +434,6 @@ spec fn route_takes_new_window(
   is_now = after.routes.row(courier) else return false
   is_now == Route { ..rescheduled_route(was, id, parcel.job.window), version: is_now.version }
     and routes.fits_new_window(travel, was, is_now, now, id)
-    and routes.makes_none_late(travel, was, is_now, now)
 }
 
 spec fn rescheduled_route(route: Route, id: ParcelId, window: Window) -> Route {
@@ -737,4 +736,22 @@ pub proof fn only_a_dispatcher_moves_a_window(
   require are_kept(before, after, travel, now, actor), is_rescheduled(before, after, id)
 
   claim actor is :dispatcher and not is_at_auction(before, id) and not is_at_auction(after, id)
+}
+
+// A new window costs no customer a delivery that was on time.
+pub proof fn a_new_window_makes_none_late(
+  before: State,
+  after: State,
+  travel: TravelTimes,
+  now: Moment,
+  id: ParcelId,
+  courier: Name,
+  was: Route,
+  is_now: Route,
+) {
+  require route_takes_new_window(before, after, travel, now, id)
+  require is_rescheduled(before, after, id), carrier(before, id) == courier
+  require before.routes.row(courier) == was, after.routes.row(courier) == is_now
+
+  claim routes.makes_none_late(travel, was, is_now, now)
 }

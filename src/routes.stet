@@ -61,8 +61,11 @@ pub fn without_parcel(stops: [Stop], id: ParcelId) -> List<Stop> {
 
 // Returns the same stops, with this window for the parcel's delivery.
 pub fn with_window(stops: [Stop], id: ParcelId, window: Window) -> List<Stop> {
-  claim result.size == stops.size
-    and every i in 0..stops.size { result[i].parcel == stops[i].parcel }
+  claim result.size == stops.size and every i in 0..stops.size {
+    result[i].parcel == stops[i].parcel
+      and result[i].place == stops[i].place
+      and if stops[i].parcel != id { result[i] == stops[i] }
+  }
 
   claim every other: ParcelId {
     if other != id { stops_for(result, other) == stops_for(stops, other) }

@@ -78,12 +78,11 @@ test "time alone makes each delivery late once, and changes nothing else" {
   expect firm.state.routes.all().to_list() == before.routes.all().to_list()
 }
 
-test "a new window ends a warning only if the delivery can now be made in time" {
+test "a late delivery only gets a window that it can meet, which ends its warning" {
   var firm = with_two_parcels()
   firm.wait(10m)
   firm.skip_news()
-  firm.play(["desk: RESCHEDULE p1 09:00:00 09:20:19"])
-  expect firm.news("desk") == ["RESCHEDULED p1 09:00:00 09:20:19"]
+  expect firm.send("desk", "RESCHEDULE p1 09:00:00 09:20:19") == "ERR misses_window"
   firm.play(["desk: RESCHEDULE p1 09:00:00 09:20:20"])
   expect firm.news("desk") == ["RESCHEDULED p1 09:00:00 09:20:20", "ONTIME p1"]
   expect firm.connect("desk")[2..] == ["LATE p2 ann"]
@@ -98,8 +97,11 @@ test "a late delivery can't be put on time by making another late" {
 
 test "a window that opens earlier can end the warning for a delivery that comes after it" {
   var firm = with_two_parcels()
-  firm.play(["ann: AT quay", "desk: RESCHEDULE p1 10:00:00 11:00:00", "ann: AT depot"])
-  firm.skip_news()
+  firm.play(["desk: RESCHEDULE p1 09:15:00 11:00:00"])
+  firm.setup.travel =
+    travel.parse("from,to,seconds\ndepot,mill,300\nmill,park,300\npark,quay,400\n")
+  firm.play(["ann: AT mill"])
+  expect firm.news("desk").last() == "LATE p2 ann"
   firm.play(["desk: RESCHEDULE p1 09:00:00 11:00:00"])
   expect firm.news("desk") == ["RESCHEDULED p1 09:00:00 11:00:00", "ONTIME p2"]
 }
