@@ -653,7 +653,8 @@ test "a dispatcher finds a late van, takes its jobs back and changes windows, ac
     cancel_an_assigned_parcel()
     become_late_twice()
     old_window = recall_after_the_window()
-    change_windows(old_window)
+    began = change_windows(old_window)
+    number_reports("{began} {began + 24h}")
   })
 }
 
@@ -800,8 +801,8 @@ fn reschedule_around_a_late_parcel(opens: Moment, closes: Moment) {
   expect receive("bo").last() == "ROUTE 14 mill delivery,p6,park delivery,p7,park"
 }
 
-// This goes on from `recall_after_the_window`.
-fn change_windows(old_window: Str) {
+// This goes on from `recall_after_the_window`, and returns the time at which it began.
+fn change_windows(old_window: Str) -> Moment {
   began = server_time()
   window = "{began} {began + 2h}"
   later = "{began + 1h} {began + 3h}"
@@ -811,6 +812,7 @@ fn change_windows(old_window: Str) {
   closes = reschedule_a_late_parcel(began, window)
   get_each_refusal(window, later, began)
   reschedule_around_a_late_parcel(began, closes)
+  began
 }
 
 test "a window that the courier can't reach changes nothing, and the widest one is accepted" {
@@ -825,6 +827,81 @@ test "a window that the courier can't reach changes nothing, and the widest one 
     widest = "0000-01-01T00:00:00.000Z 9999-12-31T23:59:59.999Z"
     expect exchange("desk", "RESCHEDULE p1 {widest}") == ["RESCHEDULED p1 {widest}", "OK"]
   })
+}
+
+// ## Numbered reports
+
+fn resend_reports_after_a_restart(window: Str) {
+  expect send("ann", "COLLECTED p4\nDELIVERED p4").last() == "OK"
+  _ = receive("desk")
+  submit("q1", "mill quay {window}")
+  win("ann", "q1", "13 900 0 0", 1)
+  reports = "AT mill 1\nCOLLECTED q1 2\nDELIVERED q1 3"
+  expect send("ann", reports) == [
+    "ROUTE 15 mill pickup,q1,mill delivery,q1,quay",
+    "OK",
+    "ROUTE 16 mill delivery,q1,quay",
+    "OK",
+    "ROUTE 17 quay",
+    "OK",
+  ]
+
+  _ = receive("desk")
+  route = exchange("desk", "WHERE ann")
+  restart()
+  expect send("ann", reports) == ["OK old", "OK old", "OK old"]
+  expect_no_notices()
+  expect exchange("desk", "WHERE ann") == route
+
+  now = server_time()
+  submit("q2", "mill park {now} {now + 7m}")
+  expect send("ann", "BID q2 17 900 0 0") == ["ERR misses_window"]
+  expect send("desk", "CANCEL q2") == ["PARCEL q2 canceled", "OK"]
+  for name in ["ann", "bo"] { expect receive(name) == ["CLOSED q2"] }
+}
+
+// Whether the courier's route starts within a second after this time.
+fn starts_at(courier: Str, moment: Moment) -> Bool {
+  time.parse(route_start(courier)) is some(start) and moment <= start <= moment + 1s
+}
+
+fn resend_trips_on_a_new_connection() {
+  expect send("ann", "AT quay 4\nAT depot 4\nAT moon 9") == ["OK", "OK old", "ERR unknown_place"]
+  left = server_time()
+  trips = "GOING park 5\nGOING mill 6"
+  expect send("ann", trips) == ["ROUTE 18 park", "OK", "ROUTE 19 mill", "OK"]
+  expect starts_at("ann", left + 600s)
+
+  route = exchange("desk", "WHERE ann")
+  _ = reconnect("ann")
+  expect send("ann", trips) == ["OK old", "OK old"] and exchange("desk", "WHERE ann") == route
+  for line in ["AT mill 0", "AT mill x", "AT mill 7 8"] {
+    expect send("ann", line) == ["ERR bad_arguments"]
+  }
+
+  arrived = server_time()
+  expect send("ann", "AT mill") == ["ROUTE 20 mill", "OK"] and starts_at("ann", arrived)
+  expect send("bo", "AT park 1") == ["ROUTE 15 park delivery,p6,park delivery,p7,park", "OK"]
+}
+
+fn report_a_delivery_out_of_order(window: Str) {
+  submit("q3", "mill park {window}")
+  win("ann", "q3", "20 300 0 0", 1)
+  expect send("ann", "DELIVERED q3 2") == ["ERR not_collected"]
+  expect send("ann", "COLLECTED q3 7\nAT depot 9")
+    == ["ROUTE 22 mill delivery,q3,park", "OK", "ROUTE 23 depot delivery,q3,park", "OK"]
+  expect receive("desk") == ["PARCEL q3 collected ann"]
+
+  route = "ROUTE 24 depot {route_start("ann")}"
+  expect exchange("ann", "DELIVERED q3 8") == [route, "OK old"]
+  expect receive("desk") == ["PARCEL q3 delivered ann"]
+}
+
+// This goes on from `change_windows`.
+fn number_reports(window: Str) {
+  resend_reports_after_a_restart(window)
+  resend_trips_on_a_new_connection()
+  report_a_delivery_out_of_order(window)
 }
 
 // ## Each person's connections, against a plain list
