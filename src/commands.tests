@@ -38,6 +38,7 @@ data Model {
   vans: List<Van> = [Van {}, Van {}, Van {}],
   lots: List<Lot> = [],
   new_windows: List<Text> = [],
+  highest_reports: List<Int> = [0, 0, 0],  // by van
 }
 
 fn Lot.is_at_auction(self) -> Bool { @stage is :taking_bids(_) | :waiting_for(_, _) }
@@ -211,6 +212,30 @@ fn Model.finish_stop(edit self, who: Int, id: Int, is_pickup: Bool) -> (Text, Bo
   place = van.visits.remove(index).place
   van = Van { ..van, version: van.version + 1, place, free_at: @now }
   (line, true)
+}
+
+// The report may have no number, a new one or an old one. This also returns whether it's old.
+fn Model.report(edit self, edit rng: random.Rng, who: Int) -> (Text, Bool, Bool) {
+  was = copy @vans[who]
+  (line, is_accepted) = match rng.below(6) {
+    0..=1 if not was.visits.is_empty() =>
+      @finish_stop(who, was.visits[rng.below(was.visits.size)].parcel, rng.below(2) == 0)
+    0..=3 => @finish_stop(who, rng.below(@lots.size), rng.below(2) == 0)
+    4 => @arrive(who, rng.below(4))
+    else => @travel(who, rng.below(4))
+  }
+
+  if rng.below(3) == 0 { return (line, is_accepted, false) }
+  number = max(1, @highest_reports[who] + rng.below(5) - 1)
+  is_old = number <= @highest_reports[who]
+  if is_accepted and not is_old { @highest_reports[who] = number }
+  if is_old {
+    edit van = @vans[who]
+    version = if van.visits == was.visits { was.version } else { van.version }
+    van = Van { ..was, version, visits: van.visits }
+  }
+
+  ("{line} {number}", is_accepted, is_old)
 }
 
 fn Model.retry(edit self, id: Int) -> (Text, Bool) {
@@ -442,18 +467,23 @@ fn dispatch(edit firm: Firm, edit model: Model, edit devices: [Device], edit rng
 fn take_step(edit firm: Firm, edit model: Model, edit devices: [Device], edit rng: random.Rng) {
   who = rng.below(3)
   id = model.lots.size - 1 - rng.below(min(model.lots.size, 3))
-  visits = model.vans[who].visits
+  var is_old = false
   (line, is_accepted) = match rng.below(44) {
     0..=19 => model.bid(edit rng, who, id)
     20..=37 => model.answer(edit rng, who, id)
-    38..=39 if not visits.is_empty() =>
-      model.finish_stop(who, visits[rng.below(visits.size)].parcel, rng.below(2) == 0)
-    38..=41 => model.finish_stop(who, rng.below(model.lots.size), rng.below(2) == 0)
-    42 => model.arrive(who, rng.below(4))
-    else => model.travel(who, rng.below(4))
+    else => {
+      report = model.report(edit rng, who)
+      is_old = report.2
+      (report.0, report.1)
+    }
   }
 
-  expect (firm.send(couriers[who], line) == "OK") == is_accepted
+  reply = firm.send(couriers[who], line)
+  expect reply.starts_with("OK") == is_accepted
+  if is_accepted {
+    expect reply == if is_old { "OK old" } else { "OK" }
+  }
+
   if is_accepted { devices[who].note_accepted(line) }
   model.settle()
   catch_up(edit firm, edit devices)

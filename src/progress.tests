@@ -81,3 +81,45 @@ test "finishing a stop voids the courier's bids" {
   firm.wait(10s)
   expect firm.news("desk").last() == "PARCEL p3 bidding"
 }
+
+// ## Numbered reports
+
+type Spot = depot | mill | park | quay
+type Which = p1 | p2
+type Step = at(Spot) | going(Spot) | collected(Which) | delivered(Which) | resend(from: u8) | wait
+
+test "resending accepted reports, from any point on, changes nothing" (steps: List<Step>) {
+  var firm = with_two_parcels(), accepted = List<Text>()
+  for i, step in steps {
+    line = match step {
+      :at(spot) => "AT {spot.name} {i + 1}"
+      :going(spot) => "GOING {spot.name} {i + 1}"
+      :collected(which) => "COLLECTED {which.name} {i + 1}"
+      :delivered(which) => "DELIVERED {which.name} {i + 1}"
+      :resend(from) => {
+        expect_no_effect(edit firm, accepted[Int(from) % (accepted.size + 1)..])
+        continue
+      }
+      :wait => {
+        firm.wait(4m)
+        continue
+      }
+    }
+
+    reply = firm.send("ann", line)
+    if reply != "ERR not_collected" {
+      expect reply == "OK"
+      accepted.push(line)
+    }
+  }
+
+  expect_no_effect(edit firm, accepted)
+}
+
+fn expect_no_effect(edit firm: Firm, reports: [Text]) {
+  briefing = firm.connect("ann")
+  firm.skip_news()
+  for line in reports { expect firm.send("ann", line) == "OK old" }
+  expect firm.news("ann").is_empty() and firm.news("desk").is_empty()
+  expect firm.connect("ann") == briefing
+}
