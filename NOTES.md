@@ -17,6 +17,7 @@
 14. A parcel has one window. `STATUS` and its courier's route always agree on it, after a crash too.
 15. Only a dispatcher's `RESCHEDULE` changes a window, and only that of the parcel that it names.
 16. After a `RESCHEDULE` changes a window, that parcel isn't late, and no late delivery is later than before.
+17. An old report never moves a courier.
 
 ## Other rules
 - An auction takes bids for its whole time, even if everyone has bid, and takes none once its offers have begun, unless it reopens.
@@ -48,6 +49,8 @@
 - A dispatcher's briefing waits up to a second for the warnings to catch up. If the disk has stalled, it then goes without the newest, which follow as notices.
 - A warning changes no parcel, route, bid or offer. After a restart, lateness goes by the travel times that were just loaded.
 - A pickup or a delivery is recorded even if it's late, early or out of turn, as long as the pickup comes first.
+- An old `AT` or `GOING` gets `OK old` even if its place is unknown or can't be reached. An old `COLLECTED` or `DELIVERED` that finishes a stop is a change of route like any other, but for keeping its start.
+- A courier's highest report number is never forgotten or reset, and a report with no number leaves it alone. In data that was saved before reports had numbers, no number is old.
 - Submitting the same parcel again starts no auction, so an unassigned one needs `RETRY`. It's refused if the parcel has been canceled, which then needs a new id.
 - A parcel whose window is over can't be submitted, or retried until it's rescheduled.
 - A delivered or canceled parcel is forgotten after 30 days, and its id can then be used again. An unassigned one stays until it's retried or canceled.

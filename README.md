@@ -8,7 +8,7 @@ A TCP server that auctions parcel pickups to couriers. A dispatcher submits a pa
     tmp/main --listen 127.0.0.1:7000 --travel sample/travel.csv --bid-time 30s
 
 - `--travel` is a CSV file with the columns `from`, `to` and `seconds`. A row also covers the way back, unless that has its own row. A pair with no row can't be driven directly. The file is read at startup.
-- An older release won't start on data that has a recall in it, or a lost turn or a reopening if it's from before those, so take a backup before you upgrade.
+- An older release won't start on data that has a numbered report or a recall in it, or a lost turn or a reopening if it's from before those, so take a backup before you upgrade.
 - `--bid-time` (10s) and `--confirm-time` (15s) are the two deadlines, and `--data` (data) is where the state is saved.
 - A token can't have a space in it, since `HELLO` reads it as one word.
 - The connection isn't encrypted, so outside one machine, put it behind a VPN or a TLS proxy.
@@ -55,11 +55,11 @@ Each request gets one reply, in order, which is `OK …` or `ERR reason` (src/re
 | dispatcher | `RESCHEDULE id opens closes` | Gives an unassigned, assigned or collected parcel that window. Its courier gets a new `ROUTE`, and an unassigned one still needs `RETRY`. It gets `ERR misses_window` if the window is over, if the parcel would be late, or if another delivery on that route would be both late and later than before. |
 | dispatcher | `STATUS id` | Returns `pickup destination opens closes status [courier]`. |
 | dispatcher | `WHERE courier` | Returns the words that follow `ROUTE` in that courier's notice. |
-| courier | `AT place` | "I'm here now." It's needed before a first bid. |
-| courier | `GOING place` | "I'm leaving for there." The route then starts from that place, at the time that they're due. |
+| courier | `AT place [number]` | "I'm here now." It's needed before a first bid. |
+| courier | `GOING place [number]` | "I'm leaving for there." The route then starts from that place, at the time that they're due. |
 | courier | `BID id version cost i j` | Bids against that version of the route. The pickup goes after `i` of its present stops, and the delivery after `j`, where `i` ≤ `j`. The cost is the new route's driving time less the old one's. |
 | courier | `CONFIRM id offer`, `DECLINE id offer` | Answer an offer, by its number. |
-| courier | `COLLECTED id`, `DELIVERED id` | Finish a stop, which puts the courier there. |
+| courier | `COLLECTED id [number]`, `DELIVERED id [number]` | Finish a stop, which puts the courier there. |
 
 | To | Notice | Meaning |
 |-|-|-|
@@ -76,7 +76,12 @@ Each request gets one reply, in order, which is `OK …` or `ERR reason` (src/re
 | dispatchers | `ONTIME id` | It's no longer late, and is still on that route. |
 | anyone | `BYE reason` | The server is closing the connection. |
 
-**Reconnecting.** Bids and offers outlast a connection. One person may have 16 connections, and if they sign in on another, their oldest gets `BYE replaced`. After `HELLO`, and before its `OK`, a courier is sent their route, their open offers and the auctions that are taking bids, and a dispatcher is sent each unfinished parcel, and then a `LATE` for each late delivery. After `ERR try_again` or a lost reply, a request may or may not have been saved, and it's safe to send again. A parcel is a courier's only once it's in their `ROUTE`.
+**Reconnecting.** Bids and offers outlast a connection. One person may have 16 connections, and if they sign in on another, their oldest gets `BYE replaced`. After `HELLO`, and before its `OK`, a courier is sent their route, their open offers and the auctions that are taking bids, and a dispatcher is sent each unfinished parcel, and then a `LATE` for each late delivery. After `ERR try_again` or a lost reply, a request may or may not have been saved, and it's safe to send again, except for a report with no number. A parcel is a courier's only once it's in their `ROUTE`.
+
+**Numbered reports.** `AT`, `GOING`, `COLLECTED` and `DELIVERED` may end with a number from 1 to 10^18, which a device should raise for each new report and keep when it resends one. A report is old if its number isn't above the highest that's been accepted from that courier, on any connection and across restarts. A number counts even if its report changed nothing, but not if it was refused.
+- An old `AT` or `GOING` gets `OK old`, and changes nothing.
+- An old `COLLECTED` or `DELIVERED` is refused or recorded as usual, but gets `OK old` in place of `OK`, and the route keeps its start.
+- A report with no number is taken as new. So it isn't safe to resend one once a later report has been sent, or the courier has moved on: it can put them back at a place that they've left, or add a trip that they never made.
 
 ## What's proved
 These hold for every request that changes something, and for every deadline, and src/promises.stet has their exact words.
@@ -89,6 +94,7 @@ These hold for every request that changes something, and for every deadline, and
 - **Bids.** A bid is valid exactly when it's against the current version, its stops fit the route, its cost is the true one, and every delivery on the new route is inside its window. A bid is only stored if it's valid when it arrives. It stays until it gets its offer, its courier replaces it or changes route, or its auction ends.
 - **Offers.** Each offer goes to the cheapest valid bid that's waiting, with ties broken by time and then by name. Its number is higher than any that the parcel has had. A parcel only reopens or becomes unassigned if no waiting bid is valid. A change of route passes its courier's offers on.
 - **Reopening.** A courier loses their turn exactly when a change of their route takes away their waiting bid or open offer. That's remembered until they bid again or the auction ends. When no valid bid is left, the auction reopens exactly if someone has lost their turn, it has reopened fewer than 20 times, its window isn't over and its places are known. No bid carries over, and a parcel that has a courier or is canceled never reopens. Only a dispatcher's new auction resets the count, so no courier can keep one going for ever.
+- **Numbered reports.** An old report never changes the place or the time that its courier's route starts from, and an old `AT` or `GOING` changes nothing at all. A courier's highest number changes exactly when a report of theirs with a higher one is accepted.
 - **Callers.** A change is made as whoever signed in on its connection, with a token for that role. Nobody can bid, confirm, collect or deliver for another courier. Only a dispatcher can cancel a parcel or start a new auction, and only canceling ends the bidding early. Nobody else can change a courier's route or end their offer early, except a dispatcher who takes back or reschedules one of their parcels, or cancels the one on offer.
 - **A dispatcher's accepted requests.** After `SUBMIT`, the parcel is stored as it was given and isn't canceled. After `RETRY` it's being auctioned, and after `CANCEL` it's canceled. After `RESCHEDULE`, it has the window that was given. After `RECALL`, it has been taken from the courier who was named, has the pickup that was given, and is taking bids or unassigned. The choice between those two is only tested.
 

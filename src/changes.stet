@@ -28,6 +28,8 @@ pub fn save(setup: Setup, change: Change) -> Text {
       promises.is_done_for_dispatcher(old state, state, command)
     }
 
+    claim if succeeds { promises.goes_by_report_numbers(old state, state, change) }
+
     commands.apply(edit state, setup, tx.now, change)
   }) catch error.Error(failure) {
     Log.line("can't save a change: {failure}")

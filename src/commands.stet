@@ -33,6 +33,8 @@ pub fn apply(edit state: State, setup: Setup, now: Moment, change: Change) -> Te
     promises.is_done_for_dispatcher(old state, state, command)
   }
 
+  claim if succeeds { promises.goes_by_report_numbers(old state, state, change) }
+
   match change {
     :by_dispatcher(command) => run_for_dispatcher(edit state, setup, now, command)
     :by_courier(courier, command) =>
@@ -68,16 +70,16 @@ fn run_for_courier(
   command: CourierCommand,
 ) -> Text {
   match command {
-    :arrive(place) => progress.arrive(edit state, setup, now, courier, place)
-    :set_off(place) => progress.set_off(edit state, setup, now, courier, place)
+    :report(report, number) => {
+      age = progress.record(edit state, setup, now, courier, report, number)
+      if age is :outdated { return "OK old" }
+    }
     :bid(id, bid) => auctions.place_bid(edit state, setup, now, courier, id, bid)
     :confirm(id, offer) => {
       outcome = auctions.confirm(edit state, setup, now, courier, id, offer)
       if outcome is :passed_on(reason) { return messages.rejection(reason) }
     }
     :decline(id, offer) => auctions.decline(edit state, setup, now, courier, id, offer)
-    :collect(id) => progress.collect(edit state, setup, now, courier, id)
-    :deliver(id) => progress.deliver(edit state, setup, now, courier, id)
   }
 
   "OK"

@@ -1025,6 +1025,36 @@ test "when a confirmation races a cancellation, the parcel ends up canceled and 
   })
 }
 
+test "when two connections send the same reports at once, each one counts once" {
+  with_server(() => {
+    for name in ["ann", "desk"] { _ = sign_in(name) }
+    _ = send("ann", "AT depot")
+    _ = send("tablet", "HELLO courier token-that-is-for-ann")
+    names: List<Str> = ["ann", "tablet"]
+    replies = simulate(only: [], () => {
+      tasks.map(names, name => send(name, "GOING mill 1\nGOING quay 2"))
+    })
+
+    heard = replies[0] + replies[1] + receive("ann") + receive("tablet")
+    expect heard.count(line => line == "OK") == 2 and heard.count(line => line == "OK old") == 2
+    expect send("desk", "WHERE ann") == ["OK 3 quay"]
+  })
+}
+
+test "whatever fails, a report and its number are saved together" {
+  with_server(() => {
+    _ = sign_in("ann")
+    _ = send("ann", "AT depot")
+    trips = "GOING mill 1\nGOING quay 2"
+    received = simulate(() => send("ann", trips))
+
+    had_arrived = reconnect("ann")[0].ends_with(" quay")
+    expect had_arrived or received.count(line => line == "OK") < 2
+    expect (send("ann", trips) == ["OK old", "OK old"]) == had_arrived
+    expect reconnect("ann")[0].ends_with(" quay")
+  })
+}
+
 test "when a pickup races a recall or a cancellation, exactly one succeeds" {
   with_server(() => {
     run_auction()

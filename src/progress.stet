@@ -1,15 +1,49 @@
-// What couriers report from the road. Repeating a report changes nothing.
+// What couriers report from the road.
 import ./auctions
 import ./names { Name, ParcelId, Place }
 import ./parcels { Parcel }
 import ./promises
 import ./rejection { Rejection }
+import ./requests { Report, ReportNumber }
 import ./routes { Route }
 import ./setup { Setup }
 import ./state { State }
 
+// An outdated report was resent or overtaken, so it doesn't say where the courier is now.
+pub type Age = current | outdated
+
+pub fn record(
+  edit state: State,
+  setup: Setup,
+  now: Moment,
+  courier: Name,
+  report: Report,
+  number: ReportNumber?,
+) -> Age {
+  claim if succeeds {
+    promises.are_kept(old state, state, setup.travel, now, :courier(courier))
+  }
+
+  claim if succeeds {
+    promises.goes_by_report_numbers(old state, state, :by_courier(courier, :report(report, number)))
+  }
+
+  highest = state.highest_report_numbers.get(courier) else 0
+  age: Age = if number is some(given) and given <= highest { :outdated } else { :current }
+  match report {
+    :arrive(_) | :set_off(_) if age is :outdated => {}
+    :arrive(place) => arrive(edit state, setup, now, courier, place)
+    :set_off(place) => set_off(edit state, setup, now, courier, place)
+    :collect(id) => collect(edit state, setup, now, courier, id, age)
+    :deliver(id) => deliver(edit state, setup, now, courier, id, age)
+  }
+
+  if number is some(given) and age is :current { state.highest_report_numbers.put(courier, given) }
+  age
+}
+
 // The courier is at this place now. Their first such report starts their route.
-pub fn arrive(edit state: State, setup: Setup, now: Moment, courier: Name, place: Place) {
+fn arrive(edit state: State, setup: Setup, now: Moment, courier: Name, place: Place) {
   claim if succeeds {
     promises.are_kept(old state, state, setup.travel, now, :courier(courier))
   }
@@ -26,7 +60,7 @@ pub fn arrive(edit state: State, setup: Setup, now: Moment, courier: Name, place
 
 // The courier is leaving for this place. Nobody knows where they are on the way, so their route
 // starts from there, at the time that they're due.
-pub fn set_off(edit state: State, setup: Setup, now: Moment, courier: Name, place: Place) {
+fn set_off(edit state: State, setup: Setup, now: Moment, courier: Name, place: Place) {
   claim if succeeds {
     promises.are_kept(old state, state, setup.travel, now, :courier(courier))
   }
@@ -41,7 +75,7 @@ pub fn set_off(edit state: State, setup: Setup, now: Moment, courier: Name, plac
   auctions.change_route(edit state, setup, now, courier, moved)
 }
 
-pub fn collect(edit state: State, setup: Setup, now: Moment, courier: Name, id: ParcelId) {
+fn collect(edit state: State, setup: Setup, now: Moment, courier: Name, id: ParcelId, age: Age) {
   claim if succeeds {
     promises.are_kept(old state, state, setup.travel, now, :courier(courier))
   }
@@ -49,7 +83,7 @@ pub fn collect(edit state: State, setup: Setup, now: Moment, courier: Name, id: 
   parcel = own_parcel(state, courier, id)
   if parcel.status is not :assigned(_) { return }
   state.set_parcel(now, id, Parcel { ..parcel, status: :collected(courier) })
-  finish_stop(edit state, setup, now, courier, id)
+  finish_stop(edit state, setup, now, courier, id, age)
 
   // Without this step, the proof needs the prover's longest search.
   prove every other: ParcelId {
@@ -60,7 +94,7 @@ pub fn collect(edit state: State, setup: Setup, now: Moment, courier: Name, id: 
   }
 }
 
-pub fn deliver(edit state: State, setup: Setup, now: Moment, courier: Name, id: ParcelId) {
+fn deliver(edit state: State, setup: Setup, now: Moment, courier: Name, id: ParcelId, age: Age) {
   claim if succeeds {
     promises.are_kept(old state, state, setup.travel, now, :courier(courier))
   }
@@ -69,7 +103,7 @@ pub fn deliver(edit state: State, setup: Setup, now: Moment, courier: Name, id: 
   if parcel.status is :delivered(_, _) { return }
   if parcel.status is not :collected(_) { fail Rejection.not_collected }
   state.set_parcel(now, id, Parcel { ..parcel, status: :delivered(courier, now) })
-  finish_stop(edit state, setup, now, courier, id)
+  finish_stop(edit state, setup, now, courier, id, age)
 }
 
 fn own_parcel(state: State, courier: Name, id: ParcelId) -> Parcel {
@@ -78,12 +112,23 @@ fn own_parcel(state: State, courier: Name, id: ParcelId) -> Parcel {
   parcel
 }
 
-// Takes the parcel's next stop off the route, and puts the courier there. It has already happened,
-// so it's recorded even if it was late, early or out of turn.
-fn finish_stop(edit state: State, setup: Setup, now: Moment, courier: Name, id: ParcelId) {
+// Takes the parcel's next stop off the route, and puts the courier there unless the report is
+// outdated. It has already happened, so it's recorded even if it was late, early or out of turn.
+fn finish_stop(
+  edit state: State,
+  setup: Setup,
+  now: Moment,
+  courier: Name,
+  id: ParcelId,
+  age: Age,
+) {
   route = state.route(courier)
   var stops = copy route.stops
   place = routes.remove_next_stop(edit stops, id).place
-  moved = Route { version: route.version + 1, place, free_at: now, stops }
-  auctions.change_route(edit state, setup, now, courier, moved)
+  shortened = match age {
+    :current => Route { version: route.version + 1, place, free_at: now, stops }
+    :outdated => Route { ..route, version: route.version + 1, stops }
+  }
+
+  auctions.change_route(edit state, setup, now, courier, shortened)
 }

@@ -84,6 +84,26 @@ test "finishing a stop voids the courier's bids" {
 
 // ## Numbered reports
 
+// Ann's highest number is 5.
+fn reply_to_report(line: Str) -> Text {
+  var firm = with_two_parcels()
+  firm.play(["ann: AT depot 5", "bo: AT depot 9"])
+  firm.send("ann", line)
+}
+
+test reply_to_report {
+  "AT mill 5"                   => "OK old"
+  "AT mill 6"                   => "OK"
+  "GOING moon 5"                => "OK old"
+  "COLLECTED p1 1"              => "OK old"
+  "COLLECTED p9 1"              => "ERR unknown_parcel"
+  "AT mill 1000000000000000000" => "OK"
+  "AT mill 1000000000000000001" => "ERR bad_arguments"
+  "GOING mill -1"               => "ERR bad_arguments"
+  "DELIVERED p1 6 7"            => "ERR bad_arguments"
+  "AT"                          => "ERR bad_arguments"
+}
+
 type Spot = depot | mill | park | quay
 type Which = p1 | p2
 type Step = at(Spot) | going(Spot) | collected(Which) | delivered(Which) | resend(from: u8) | wait

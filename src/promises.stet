@@ -1,6 +1,7 @@
 // What `commands.apply` claims of every change, by comparing the State `before` it with the State
 // `after` it. None of this runs.
 import ./bids { Bid }
+import ./commands { Change }
 import ./names { Name, ParcelId, Place }
 import ./parcels { Job, Parcel, Status, Window }
 import ./requests { DispatcherCommand }
@@ -457,6 +458,29 @@ pub spec fn may_reschedule(
         and routes.fits_new_window(travel, route, rescheduled_route(route, id, window), now, id))
     else => false
   }
+}
+
+// ## Numbered reports
+
+// A courier's highest number only changes by their own report with a higher one. Any other numbered
+// report is old. It leaves the start of their route alone, and an old AT or GOING changes nothing.
+pub spec fn goes_by_report_numbers(before: State, after: State, change: Change) -> Bool {
+  was = before.highest_report_numbers
+  is_now = after.highest_report_numbers
+  :by_courier(courier, :report(report, some(number))) = change else return identical(is_now, was)
+  if number > (was.row(courier) else 0) {
+    return is_now.row(courier) == number and is_now.differs_only_at(was, courier)
+  }
+
+  match report {
+    :arrive(_) | :set_off(_) => identical(after, before)
+    :collect(_) | :deliver(_) => identical(is_now, was) and keeps_its_start(before, after, courier)
+  }
+}
+
+pub spec fn keeps_its_start(before: State, after: State, courier: Name) -> Bool {
+  after.routes.row(courier)?.place == before.routes.row(courier)?.place
+    and after.routes.row(courier)?.free_at == before.routes.row(courier)?.free_at
 }
 
 // ## Who may do what

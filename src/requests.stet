@@ -19,13 +19,14 @@ pub type DispatcherCommand =
   | reschedule(id: ParcelId, window: Window)
 
 pub type CourierCommand =
-  | arrive(Place)
-  | set_off(Place)
+  | report(report: Report, number: ReportNumber?)
   | bid(id: ParcelId, bid: Bid)
   | confirm(id: ParcelId, offer: Int)
   | decline(id: ParcelId, offer: Int)
-  | collect(ParcelId)
-  | deliver(ParcelId)
+
+pub type Report = arrive(Place) | set_off(Place) | collect(ParcelId) | deliver(ParcelId)
+
+pub type ReportNumber = Int where 1 <= it <= 1_000_000_000_000_000_000
 
 pub type Query = places | times(from: Place) | status(ParcelId) | route(courier: Name)
 
@@ -37,7 +38,8 @@ pub fn parse_hello(line: [u8]) -> Hello {
 
 pub fn parse(line: [u8]) -> Request {
   text = line.utf8() else fail Rejection.unknown_command
-  match text.words().list()[..] {
+  words = text.words().list()
+  match words[..] {
     ["PING"] => :ping
     ["PLACES"] => :query(:places)
     ["TIMES", from] => :query(:times(parse_name(from)))
@@ -55,8 +57,8 @@ pub fn parse(line: [u8]) -> Request {
       :dispatcher(:recall(parse_name(id), parse_name(courier), parse_name(place)))
     ["RESCHEDULE", id, opens, closes] =>
       :dispatcher(:reschedule(parse_name(id), parse_window(opens, closes)))
-    ["AT", place] => :courier(:arrive(parse_name(place)))
-    ["GOING", place] => :courier(:set_off(parse_name(place)))
+    ["AT", place, ..] => with_number(:arrive(parse_name(place)), words[2..])
+    ["GOING", place, ..] => with_number(:set_off(parse_name(place)), words[2..])
     ["BID", id, version, cost, pickup, delivery] => :courier(:bid(parse_name(id), Bid {
       route_version: parse_number(version),
       cost: parse_number(cost),
@@ -64,11 +66,22 @@ pub fn parse(line: [u8]) -> Request {
     }))
     ["CONFIRM", id, offer] => :courier(:confirm(parse_name(id), parse_number(offer)))
     ["DECLINE", id, offer] => :courier(:decline(parse_name(id), parse_number(offer)))
-    ["COLLECTED", id] => :courier(:collect(parse_name(id)))
-    ["DELIVERED", id] => :courier(:deliver(parse_name(id)))
+    ["COLLECTED", id, ..] => with_number(:collect(parse_name(id)), words[2..])
+    ["DELIVERED", id, ..] => with_number(:deliver(parse_name(id)), words[2..])
     [word, ..] if is_command(word) => fail Rejection.bad_arguments
     else => fail Rejection.unknown_command
   }
+}
+
+// A report may end with a number.
+fn with_number(report: Report, rest: [Str]) -> Request {
+  number: ReportNumber? = match rest {
+    [] => none
+    [word] => some(ReportNumber.of(parse_number(word)) else fail Rejection.bad_arguments)
+    else => fail Rejection.bad_arguments
+  }
+
+  :courier(:report(report, number))
 }
 
 fn is_command(word: Str) -> Bool {

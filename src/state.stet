@@ -36,7 +36,8 @@ pub data State {
   parcels: store.Table<ParcelId, Parcel, store.InMemory, ParcelIndexes> = store.Table(),
   bids: store.Table<(ParcelId, Name), PlacedBid, store.InMemory, BidIndexes> = store.Table(),
   lost_turns: store.Table<(ParcelId, Name), LostTurn> = store.Table(),
-  routes: store.Table<Name, Route> = store.Table(),  // by courier
+  routes: store.Table<Name, Route> = store.Table(),                // by courier
+  highest_report_numbers: store.Table<Name, Int> = store.Table(),  // by courier
 
   // By courier. They aren't saved, since the travel times may be different after a restart.
   forecasts: store.Table<Name, Forecast, store.Unsaved> = store.Table(),
