@@ -655,6 +655,7 @@ test "a dispatcher finds a late van, takes its jobs back and changes windows, ac
     old_window = recall_after_the_window()
     began = change_windows(old_window)
     number_reports("{began} {began + 24h}")
+    auction_on_a_slow_disk("{began} {began + 24h}")
   })
 }
 
@@ -902,6 +903,53 @@ fn number_reports(window: Str) {
   resend_reports_after_a_restart(window)
   resend_trips_on_a_new_connection()
   report_a_delivery_out_of_order(window)
+}
+
+// ## The server's own delays
+
+// The disk takes this long over the save that's begun during `cause`, and is then quick again.
+fn with_slow_save(delay: Duration, cause: fn()) {
+  scenarios.set_disk_fault(:slow(delay))
+  cause()
+  scenarios.set_disk_fault(:ok)
+}
+
+// Waits until Ann is sent a line that begins like this, and returns all that she's been sent.
+fn await_notice(prefix: Str) -> Text {
+  reply = scenarios.write_bytes_until("ann", "", 2m, so_far => so_far.bytes().contains(prefix))
+  reply.bytes().utf8_lossy()
+}
+
+// Waits for that AUCTION or OFFER, which may come twice, and returns how long she has to answer it.
+fn await_time_left(prefix: Str) -> Duration {
+  heard = await_notice(prefix) + write_bytes("ann", "", 100ms).bytes().utf8_lossy()
+  notices = heard.lines().filter(line => line.starts_with(prefix))
+  expect 1 <= notices.size <= 2
+  last_time_in(notices[notices.size - 1]) - last_time_in(exchange("ann", "PING")[0])
+}
+
+fn last_time_in(line: Str) -> Moment {
+  time.parse(line.cut_last(' ').1 else line) else panic("the line ends with a time")
+}
+
+// This goes on from `number_reports`.
+fn auction_on_a_slow_disk(window: Str) {
+  with_slow_save(11s, () => {
+    expect send("desk", "SUBMIT q4 depot mill {window}").is_empty()
+  })
+
+  expect await_time_left("AUCTION q4 depot mill ") >= 8s
+  scenarios.wait(7s)
+  expect send("ann", "BID q4 24 300 0 0") == ["OK"]
+
+  with_slow_save(16s, () => scenarios.wait(4s))
+  expect await_time_left("OFFER q4 1 ") >= 13s
+  scenarios.wait(12s)
+  expect receive("bo").all(line => line == "AUCTION q4 depot mill")
+  expect send("ann", "CONFIRM q4 1")
+    == ["CLOSED q4", "ROUTE 25 depot pickup,q4,depot delivery,q4,mill", "OK"]
+  expect receive("desk")
+    == ["PARCEL q4 bidding", "OK", "PARCEL q4 offered ann", "PARCEL q4 assigned ann"]
 }
 
 // ## Each person's connections, against a plain list
