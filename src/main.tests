@@ -952,6 +952,54 @@ fn auction_on_a_slow_disk(window: Str) {
     == ["PARCEL q4 bidding", "OK", "PARCEL q4 offered ann", "PARCEL q4 assigned ann"]
 }
 
+// Each way in which Ann can be asked for an answer, after `run_auction`. The last step asks her.
+table Ask   | steps: Str                            | notice: Str                 | answer: Str {
+  submitted | "desk: SUBMIT p2 mill park {morning}" | "AUCTION p2 "               | "BID p2 1 600 0 0"
+  retried   | "bo: DECLINE p1 1,ann: DECLINE p1 2,desk: RETRY p1" | "AUCTION p1 " | "BID p1 1 600 0 0"
+  recalled  | "bo: CONFIRM p1 1,desk: RECALL p1 bo" | "AUCTION p1 "               | "BID p1 1 600 0 0"
+  reopened  | "ann: AT mill,bo: DECLINE p1 1"       | "AUCTION p1 "               | "BID p1 2 300 0 0"
+  declined  | "bo: DECLINE p1 1"                    | "OFFER p1 2 "               | "CONFIRM p1 2"
+  moved     | "bo: AT park"                         | "OFFER p1 2 "               | "CONFIRM p1 2"
+  expired   | "time: passes"                        | "OFFER p1 2 "               | "CONFIRM p1 2"
+}
+
+// The last step's save takes this long.
+fn take_steps(steps: [Str], delay: Duration) {
+  for i, step in steps {
+    (name, request) = step.cut_text(": ")
+    if name == "time" { scenarios.wait(14s) }
+    if i < steps.size - 1 {
+      expect send(name, request else "").last() == "OK"
+    } else if name == "time" {
+      with_slow_save(delay, () => scenarios.wait(800ms))
+    } else {
+      _ = receive("ann")
+      with_slow_save(delay, () => _ = write_bytes(name, "{request else ""}\n", 10ms))
+    }
+  }
+}
+
+test "however long a save takes, a courier can answer at once, or take their whole time" (
+  ask: Ask,
+  quarter_seconds: u8,
+  answers_at_once: Bool,
+) {
+  set_time_limit(120s)
+  with_server(() => {
+    run_auction()
+    take_steps(ask.steps.split(',').list(), 250ms * (Int(quarter_seconds) + 1))
+    if answers_at_once {
+      _ = await_notice(ask.notice)
+    } else {
+      left = await_time_left(ask.notice)
+      expect left >= (if ask.notice.starts_with("OFFER") { 15s } else { 10s }) - 2s
+      scenarios.wait(left - 200ms)
+    }
+
+    expect send("ann", ask.answer).has("OK")
+  })
+}
+
 // ## Each person's connections, against a plain list
 
 // A dispatcher who is also called Ann is another person.
