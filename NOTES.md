@@ -18,13 +18,15 @@
 15. Only a dispatcher's `RESCHEDULE` changes a window, and only that of the parcel that it names.
 16. After a `RESCHEDULE` changes a window, that parcel isn't late, and no late delivery is later than before.
 17. An old report never moves a courier.
+18. If the server's own delay holds up an `AUCTION` or an `OFFER`, couriers are sent a deadline that leaves their whole time, less two seconds at most. That's done once for each notice.
 
 ## Other rules
 - An auction takes bids for its whole time, even if everyone has bid, and takes none once its offers have begun, unless it reopens.
+- A deadline only counts once its notice has gone out. Until then, bids and answers are in time, and a change of route loses that turn. It's extended to the whole time if the notice took over 1.5 s, or went out after it. Dispatchers aren't told of that.
 - Between bids of equal cost, the earlier wins, and then the courier whose name sorts first. A new bid replaces that courier's last one, but an identical one keeps its place.
 - A bid is checked when it arrives, when its turn comes and when it's confirmed. One with the wrong cost is refused, not corrected.
 - A bid gets one offer. A courier who declines it, lets it expire or changes route is out until the auction reopens or the dispatcher retries.
-- A courier has lost their turn on a parcel if, since its auction last opened, a change of their route voided their bid or withdrew their offer, and no new bid of theirs on it has been accepted since. Declining, letting an offer expire and a bid that's become too late don't count, though such a bid does if it's then voided. An offer has expired at its deadline, even if the server hasn't yet said so.
+- A courier has lost their turn on a parcel if, since its auction last opened, a change of their route voided their bid or withdrew their offer, and no new bid of theirs on it has been accepted since. Declining, letting an offer expire and a bid that's become too late don't count, though such a bid does if it's then voided. An offer whose notice has gone out has expired at its deadline, even if the server hasn't yet said so.
 - When no valid bid is left and someone has lost their turn, the auction reopens at once, with the whole bid time. No bid carries over, anyone may bid, offer numbers go on rising, and it keeps its place among the 1,000 auctions.
 - An auction reopens at most 20 times after the `SUBMIT`, `RETRY` or `RECALL` that started it, and never once its window is over or one of its places has left the travel times. A `RETRY` or a repeated `SUBMIT` during the auction changes nothing, so it doesn't reset the count.
 - Lost turns and that count survive a restart. In data that was saved before auctions could reopen, nobody has lost a turn.

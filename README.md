@@ -76,6 +76,8 @@ Each request gets one reply, in order, which is `OK …` or `ERR reason` (src/re
 | dispatchers | `ONTIME id` | It's no longer late, and is still on that route. |
 | anyone | `BYE reason` | The server is closing the connection. |
 
+**Deadlines.** If a slow disk or a long change holds up an `AUCTION` or an `OFFER`, it's sent again with a later deadline, which then stands, and leaves the whole time less two seconds at most. Bids and the offer's number stay, and it isn't a reopening. That's done once for each notice, so a second delay can still use the time up, and so can one that begins after the notice has gone out. Deadlines run on while the server is down.
+
 **Reconnecting.** Bids and offers outlast a connection. One person may have 16 connections, and if they sign in on another, their oldest gets `BYE replaced`. After `HELLO`, and before its `OK`, a courier is sent their route, their open offers and the auctions that are taking bids, and a dispatcher is sent each unfinished parcel, and then a `LATE` for each late delivery. After `ERR try_again` or a lost reply, a request may or may not have been saved, and it's safe to send again, except for a report with no number. A parcel is a courier's only once it's in their `ROUTE`.
 
 **Numbered reports.** `AT`, `GOING`, `COLLECTED` and `DELIVERED` may end with a number from 1 to 10^18, which a device should raise for each new report and keep when it resends one. A report is old if its number isn't above the highest that's been accepted from that courier, on any connection and across restarts. A number counts even if its report changed nothing, but not if it was refused.
@@ -90,10 +92,11 @@ These hold for every request that changes something, and for every deadline, and
 - **Taking back.** A parcel that's recalled or canceled leaves its courier's route in that same change, and the route's start and other stops stay as they were. A collected parcel can't be canceled unless it's recalled first, and a delivered one is never taken back. The auction that a recall starts takes no bid from that courier, even once it reopens, so they can't win it. Any other auction shuts nobody out.
 - **Windows.** Only a dispatcher's `RESCHEDULE` changes a window, and only that of the parcel that it names. That parcel has to be unassigned, assigned or collected, and nothing else about it changes. Its courier's route gets that window in the same change, and keeps its start and its other stops. That parcel isn't late afterwards, no delivery that was on time becomes late, and no late one is later than before, leaving aside those beyond a leg with no travel time.
 - **Routes.** A route has exactly the stops that its courier still has to make: once each, with the parcel's own places and window, and each pickup before its delivery. Its stops keep their order, and every change to it raises its version.
-- **Winning.** A parcel only goes to the courier who has its offer, before the deadline, and while the bid is still valid. Its stops go where the bid said, and the new route delivers every parcel that the courier holds inside its window.
+- **Winning.** A parcel only goes to the courier who has its offer, before its time has run out, and while the bid is still valid. Its stops go where the bid said, and the new route delivers every parcel that the courier holds inside its window.
 - **Bids.** A bid is valid exactly when it's against the current version, its stops fit the route, its cost is the true one, and every delivery on the new route is inside its window. A bid is only stored if it's valid when it arrives. It stays until it gets its offer, its courier replaces it or changes route, or its auction ends.
 - **Offers.** Each offer goes to the cheapest valid bid that's waiting, with ties broken by time and then by name. Its number is higher than any that the parcel has had. A parcel only reopens or becomes unassigned if no waiting bid is valid. A change of route passes its courier's offers on.
 - **Reopening.** A courier loses their turn exactly when a change of their route takes away their waiting bid or open offer. That's remembered until they bid again or the auction ends. When no valid bid is left, the auction reopens exactly if someone has lost their turn, it has reopened fewer than 20 times, its window isn't over and its places are known. No bid carries over, and a parcel that has a courier or is canceled never reopens. Only a dispatcher's new auction resets the count, so no courier can keep one going for ever.
+- **Time to answer.** An auction's or an offer's time can't run out until the server has noted that its notice went out. At that moment, the deadline leaves the whole time, less two seconds at most. A deadline is extended only then, and never shortened, and nothing else about the parcel or its bids changes.
 - **Numbered reports.** An old report never changes the place or the time that its courier's route starts from, and an old `AT` or `GOING` changes nothing at all. A courier's highest number changes exactly when a report of theirs with a higher one is accepted.
 - **Callers.** A change is made as whoever signed in on its connection, with a token for that role. Nobody can bid, confirm, collect or deliver for another courier. Only a dispatcher can cancel a parcel or start a new auction, and only canceling ends the bidding early. Nobody else can change a courier's route or end their offer early, except a dispatcher who takes back or reschedules one of their parcels, or cancels the one on offer.
 - **A dispatcher's accepted requests.** After `SUBMIT`, the parcel is stored as it was given and isn't canceled. After `RETRY` it's being auctioned, and after `CANCEL` it's canceled. After `RESCHEDULE`, it has the window that was given. After `RECALL`, it has been taken from the courier who was named, has the pickup that was given, and is taking bids or unassigned. The choice between those two is only tested.
@@ -108,10 +111,10 @@ These are proved too, each of the function that does that job:
 
 **Where the proofs stop**
 - "True" and "inside its window" go by the loaded travel times and the courier's last report. Reading and looking up those times, and working out a courier's place and time from a report, are only tested.
-- The proofs go by the time at which a change begins, and not by when a request arrives or a notice goes out. So they don't promise a courier any time to answer, and a slow change or disk can use it all up. If the clock is set back by up to a minute, the time that changes go by stands still until the clock catches up.
+- The proofs go by the time at which a change begins, and not by when a request arrives or a notice goes out. That a notice is only noted once it has really gone out, and that it's noted promptly, are only tested. If the clock is set back by up to a minute, the time that changes go by stands still until the clock catches up.
 - They cover what a change does, and not what clients are told. That `OK` is sent only for a change that was accepted and saved is only tested. A change that panics saves nothing.
 - They take the libraries' word for the store's tables, and for whose token is whose. Reading each role's tokens from `COURIERS` and `DISPATCHERS` is only tested.
-- The build lets only src/changes.stet write to the store. All three of its writes are proved to keep these rules, and one that's added there would need the same claims.
+- The build lets only src/changes.stet write to the store. All four of its writes that change anything are proved to keep these rules, and one that's added there would need the same claims.
 - That the routes have exactly the right stops is proved of a new store, and is kept by every change. Saved data isn't checked for it at startup.
 - The proofs assume that the saved data is whole. The store refuses most damaged files, but if the server wasn't stopped cleanly, it accepts one that's been cut short, and starts without the changes that were cut off.
 

@@ -1,6 +1,7 @@
 // Takes a parcel from its submission to a courier. Each function edits a draft of the State, which
 // is discarded if it fails.
 import ./bids { Bid }
+import ./deadlines
 import ./forecasts
 import ./messages
 import ./names { Name, ParcelId, Place }
@@ -165,8 +166,16 @@ pub fn reschedule(edit state: State, setup: Setup, now: Moment, id: ParcelId, wi
 
 fn open_auction(edit state: State, setup: Setup, now: Moment, id: ParcelId, parcel: Parcel) {
   claim if fails { identical(state, old state) }
-  claim identical(state, State { ..old state, parcels: state.parcels, notices: state.notices })
+  claim identical(state, State {
+    ..old state,
+    parcels: state.parcels,
+    unsent: state.unsent,
+    notices: state.notices,
+  })
+
   claim state.parcels.differs_only_at(old state.parcels, id)
+  claim state.unsent.differs_only_at(old state.unsent, id)
+  claim if succeeds { promises.is_unsent(state, id) }
   claim if succeeds {
     state.parcels.row(id)
       == Parcel { ..parcel, status: :bidding(now + setup.bid_time), times_reopened: 0 }
@@ -178,7 +187,7 @@ fn open_auction(edit state: State, setup: Setup, now: Moment, id: ParcelId, parc
 
   deadline = now + setup.bid_time
   state.set_parcel(now, id, Parcel { ..parcel, status: :bidding(deadline), times_reopened: 0 })
-  state.notices.post(now, :everyone(:courier), messages.auction(id, job, deadline))
+  state.announce(now, id, :everyone(:courier), messages.auction(id, job, deadline))
 }
 
 fn reason_not_to_auction(job: Job, travel: TravelTimes, now: Moment) -> Rejection? {
@@ -204,7 +213,8 @@ pub fn place_bid(
   claim if succeeds { state.bids.row((id, courier))?.bid == bid }
 
   parcel = state.parcel(id)
-  if not (parcel.status is :bidding(deadline) and now < deadline) { fail Rejection.bidding_closed }
+  :bidding(deadline) = parcel.status else fail Rejection.bidding_closed
+  if not state.is_in_time(id, deadline, now) { fail Rejection.bidding_closed }
   if parcel.recalled_from == courier { fail Rejection.recalled }
   _ = bids.check(bid, id, parcel.job, state.route(courier), setup.travel, now)
 
@@ -239,7 +249,7 @@ pub fn confirm(
   parcel = state.parcel(id)
   if parcel.owner() == courier { return :confirmed }
 
-  offer = parcel.open_offer(courier, number, now) else fail Rejection.no_offer
+  offer = state.open_offer(id, courier, number, now)
   route = state.route(courier)
   stops = bids.check(offer.bid, id, parcel.job, route, setup.travel, now) catch reason {
     withdraw_offer(edit state, setup, now, id)
@@ -270,7 +280,7 @@ pub fn decline(
 
   claim if succeeds { is_passed_on(old state, state, setup.travel, now, id) }
 
-  if state.parcel(id).open_offer(courier, number, now) is none { fail Rejection.no_offer }
+  _ = state.open_offer(id, courier, number, now)
   withdraw_offer(edit state, setup, now, id)
 }
 
@@ -288,6 +298,7 @@ fn withdraw_offer(edit state: State, setup: Setup, now: Moment, id: ParcelId) {
 // Acts on a parcel whose time has come (see Parcel.due).
 pub fn handle_due(edit state: State, setup: Setup, now: Moment, id: ParcelId) {
   claim promises.are_kept(old state, state, setup.travel, now, :clock)
+  claim promises.leaves_time_to_answer(old state, state, setup, now)
   claim if promises.is_overdue(old state, now, id) {
     is_passed_on(old state, state, setup.travel, now, id)
   }
@@ -296,6 +307,7 @@ pub fn handle_due(edit state: State, setup: Setup, now: Moment, id: ParcelId) {
   if parcel.due() is some(due) and now < due { return }  // as when the clock is set back
 
   match parcel.status {
+    :bidding(_) | :offered(_) if state.unsent.has(id) => deadlines.start(edit state, setup, now, id)
     :bidding(_) => offer_to_next(edit state, setup, now, id, parcel)
     :offered(offer) => {
       state.notices.post(now, :courier(offer.courier), messages.expired(id, offer))
@@ -325,7 +337,7 @@ fn offer_to_next(edit state: State, setup: Setup, now: Moment, id: ParcelId, par
 
   state.bids.remove((id, winner.courier))
   state.set_parcel(now, id, Parcel { ..parcel, status: :offered(offer), offers_made: number })
-  state.notices.post(now, :courier(winner.courier), messages.offer(id, parcel.job, offer))
+  state.announce(now, id, :courier(winner.courier), messages.offer(id, parcel.job, offer))
 }
 
 fn reopen_or_give_up(edit state: State, setup: Setup, now: Moment, id: ParcelId, parcel: Parcel) {
@@ -338,7 +350,7 @@ fn reopen_or_give_up(edit state: State, setup: Setup, now: Moment, id: ParcelId,
   deadline = now + setup.bid_time
   reopened = Parcel { ..parcel, times_reopened: parcel.times_reopened + 1 }
   end_auction(edit state, now, id, reopened, :bidding(deadline))
-  state.notices.post(now, :everyone(:courier), messages.auction(id, parcel.job, deadline))
+  state.announce(now, id, :everyone(:courier), messages.auction(id, parcel.job, deadline))
 }
 
 fn should_reopen(
@@ -360,6 +372,7 @@ fn should_reopen(
 fn end_auction(edit state: State, now: Moment, id: ParcelId, parcel: Parcel, status: Status) {
   claim touches_only(old state, state, now, id)
   claim state.parcels.row(id) == Parcel { ..parcel, status }
+  claim identical(state.unsent, old state.unsent)
   claim every courier: Name {
     state.bids.row((id, courier)) is none and state.lost_turns.row((id, courier)) is none
   }
@@ -399,10 +412,11 @@ fn record_lost_turns(edit state: State, now: Moment, courier: Name) {
   set_lost_turns(edit state, state.bids.all_with_key(it => it.courier, courier).keys(), LostTurn {})
 
   // An offer that's past its deadline has expired, even if the server hasn't acted on that yet.
-  open_offers = state.parcels
-    .all_with_key(it => it.offered_to, courier)
-    .keys()
-    .filter(id => state.parcels.get(id)?.status is some(:offered(offer)) and now < offer.deadline)
+  open_offers = state.parcels.all_with_key(it => it.offered_to, courier).keys().filter(id => {
+    state.parcels.get(id)?.status is some(:offered(offer))
+      and state.is_in_time(id, offer.deadline, now)
+  })
+
   set_lost_turns(edit state, open_offers.map(id => (id, courier)), LostTurn {})
 }
 

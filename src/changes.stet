@@ -1,4 +1,4 @@
-// The only way into the store. The store runs these three closures and no others, so what they
+// The only way into the store. The store runs these closures and no others, so what they
 // claim is true of all that's ever saved.
 import error
 import tasks
@@ -14,6 +14,9 @@ import ./warnings
 // Warnings are due within a second. They're polled, and not scheduled as the deadlines are, so that
 // this also holds when the clock is set forward or back.
 const warning_interval = 250ms
+
+const time_to_send = 10ms  // for the connections to get their turn
+const retry_interval = 1s
 
 // Makes a change, and returns its reply once it's on disk.
 pub fn save(setup: Setup, change: Change) -> Text {
@@ -35,6 +38,43 @@ pub fn save(setup: Setup, change: Change) -> Text {
     Log.line("can't save a change: {failure}")
     fail Rejection.try_again
   }
+}
+
+// Notes when each AUCTION and OFFER has gone out, until the server stops.
+pub fn start_deadlines(setup: Setup) {
+  while wait_for_unsent_notice() {
+    note_notices_sent(setup) catch failure {
+      Log.line("can't start the deadlines: {failure}")
+      _ = tasks.sleep(retry_interval)
+    }
+  }
+}
+
+// Returns false once the server is stopping.
+fn wait_for_unsent_notice() -> Bool {
+  watch = database.watch(state => state.unsent.all().limit(1).count() > 0) catch failure {
+    panic("a table in memory couldn't be read: {failure}")
+  }
+
+  watch.key.wait_until(test: () => watch.is_due()) and not tasks.is_canceled()
+}
+
+fn note_notices_sent(setup: Setup) {
+  claim before commands.apply(_, _, _, applied) { applied is :notices_sent(_) }
+
+  // A connection sends what's on disk as soon as it gets a turn, unless it's waiting for a request
+  // of its own to be saved. An empty change returns once all of those have been.
+  last_sent = latest_saved_notice()
+  _ = tasks.sleep(time_to_send)
+  database.change(rules.no_caller(), (_, _) => {})
+
+  database.change(rules.no_caller(), (state, tx) => {
+    claim promises.are_kept(old state, state, setup.travel, tx.now, :clock)
+
+    _ = commands.apply(edit state, setup, tx.now, :notices_sent(last_sent)) catch reason {
+      panic("the sent notices were refused with {reason.name}")
+    }
+  })
 }
 
 // Acts on each deadline as it comes, until the server stops.
@@ -86,3 +126,6 @@ pub fn wait_for_warnings() {
 fn are_warnings_behind() -> Bool {
   not warnings.couriers_to_update(database.state(), Clock.now()).is_empty()
 }
+
+// This is a function so that its caller doesn't hold the State while it waits.
+fn latest_saved_notice() -> Int { database.state().notices.latest() }

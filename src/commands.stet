@@ -1,5 +1,6 @@
 // Carries out the requests and the deadlines that change something.
 import ./auctions
+import ./deadlines
 import ./messages
 import ./names { Name, ParcelId }
 import ./progress
@@ -12,6 +13,7 @@ import ./warnings
 pub type Change =
   | by_dispatcher(DispatcherCommand)
   | by_courier(courier: Name, command: CourierCommand)
+  | notices_sent(last: Int)
   | deadline(ParcelId)
   | update_warnings
 
@@ -19,7 +21,7 @@ pub spec fn Change.actor(self) -> Actor {
   match self {
     :by_dispatcher(_) => :dispatcher
     :by_courier(courier, _) => :courier(courier)
-    :deadline(_) | :update_warnings => :clock
+    :notices_sent(_) | :deadline(_) | :update_warnings => :clock
   }
 }
 
@@ -34,11 +36,13 @@ pub fn apply(edit state: State, setup: Setup, now: Moment, change: Change) -> Te
   }
 
   claim if succeeds { promises.goes_by_report_numbers(old state, state, change) }
+  claim if succeeds { promises.leaves_time_to_answer(old state, state, setup, now) }
 
   match change {
     :by_dispatcher(command) => run_for_dispatcher(edit state, setup, now, command)
     :by_courier(courier, command) =>
       return run_for_courier(edit state, setup, now, courier, command)
+    :notices_sent(last) => deadlines.note_sent(edit state, setup, now, last)
     :deadline(id) => auctions.handle_due(edit state, setup, now, id)
     :update_warnings => warnings.update_all(edit state, setup.travel, now)
   }

@@ -54,7 +54,12 @@ pub fn Firm.send(edit self, name: Str, line: Str) -> Text {
   }
 
   @state = draft
+  @note_notices_sent()
   shorten(reply)
+}
+
+pub fn Firm.note_notices_sent(edit self) {
+  _ = commands.apply(edit @state, @setup, @now, :notices_sent(@state.notices.latest()))
 }
 
 // Sends requests such as "ann: AT mill", which all have to succeed.
@@ -75,6 +80,7 @@ pub fn Firm.wait(edit self, time: Duration) {
   while next_due(@state) is some((id, due)) and due <= end {
     @now = max(@now, due)
     _ = commands.apply(edit @state, @setup, @now, :deadline(id))
+    @note_notices_sent()
   }
 
   @now = end

@@ -10,12 +10,10 @@ import server/saved_state
 import ./access { Accounts }
 import ./changes
 import ./sessions { Register, Sessions }
-import ./setup { Setup }
+import ./setup { Setup, Wait }
 import ./state { database }
 import ./talk
 import ./travel { TravelTimes }
-
-type Wait = Duration where 0s < it, "has to be more than 0s"
 
 data Options is cli.Cli {
   listen: net.Address,       // where devices and dispatchers connect
@@ -36,13 +34,18 @@ fn read_travel_times(file: cli.File) -> TravelTimes {
 }
 
 fn keep_time(setup: Setup) {
-  _ = tasks.all(() => changes.keep_deadlines(setup), () => changes.keep_warnings(setup))
+  _ = tasks.all(
+    () => changes.start_deadlines(setup),
+    () => changes.keep_deadlines(setup),
+    () => changes.keep_warnings(setup),
+  )
 }
 
 fn serve(address: net.Address, accounts: Accounts, setup: Setup) {
   // Nothing but changes.stet can write to the store, and only for the clock or a signed-in caller.
   claim never uses saved_state.Store except [
     changes.save,
+    changes.start_deadlines,
     changes.keep_deadlines,
     changes.keep_warnings,
     saved_state.Database.state,

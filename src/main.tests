@@ -925,7 +925,7 @@ fn await_time_left(prefix: Str) -> Duration {
   heard = await_notice(prefix) + write_bytes("ann", "", 100ms).bytes().utf8_lossy()
   notices = heard.lines().filter(line => line.starts_with(prefix))
   expect 1 <= notices.size <= 2
-  last_time_in(notices[notices.size - 1]) - last_time_in(exchange("ann", "PING")[0])
+  last_time_in(notices[notices.size - 1]) - last_time_in(exchange("ann", "PING").join(" "))
 }
 
 fn last_time_in(line: Str) -> Moment {
@@ -950,6 +950,47 @@ fn auction_on_a_slow_disk(window: Str) {
     == ["CLOSED q4", "ROUTE 25 depot pickup,q4,depot delivery,q4,mill", "OK"]
   expect receive("desk")
     == ["PARCEL q4 bidding", "OK", "PARCEL q4 offered ann", "PARCEL q4 assigned ann"]
+}
+
+test "an extended deadline survives a power failure" {
+  with_server(() => {
+    run_auction()
+    with_slow_save(16s, () => { expect send("bo", "DECLINE p1 1").is_empty() })
+    _ = await_time_left("OFFER p1 2 ")
+    power_loss()
+    start([])
+    _ = reconnect("ann")
+    expect send("ann", "CONFIRM p1 2").last() == "OK"
+  })
+}
+
+test "an offer that's held up behind its courier's own request is extended too" {
+  with_server(() => {
+    run_auction()
+    with_slow_save(1s, () => _ = write_bytes("bo", "DECLINE p1 1\n", 100ms))
+    with_slow_save(16s, () => _ = write_bytes("ann", "AT depot 1\n", 2s))
+    expect await_time_left("OFFER p1 2 ") >= 13s
+  })
+}
+
+test "a courier who moves while their offer is held up has lost their turn" {
+  with_server(() => {
+    run_auction()
+    with_slow_save(30s, () => { expect send("bo", "DECLINE p1 1").is_empty() })
+    scenarios.wait(20s)
+    expect send("ann", "AT mill")[1..]
+      == ["ROUTE 2 mill", "WITHDRAWN p1 2", "CLOSED p1", "AUCTION p1 mill park", "OK"]
+  })
+}
+
+test "on a disk that stays slow, an auction is extended once, and then ends" {
+  with_server(() => {
+    for name in ["ann", "desk"] { _ = sign_in(name) }
+    scenarios.set_disk_fault(:slow(11s))
+    _ = send("desk", "SUBMIT p1 mill park {morning}")
+    scenarios.wait(2m)
+    expect receive("ann") == ["AUCTION p1 mill park", "AUCTION p1 mill park", "CLOSED p1"]
+  })
 }
 
 // Each way in which Ann can be asked for an answer, after `run_auction`. The last step asks her.
@@ -1143,6 +1184,7 @@ test "whatever fails, a report and its number are saved together" {
     _ = send("ann", "AT depot")
     trips = "GOING mill 1\nGOING quay 2"
     received = simulate(() => send("ann", trips))
+    scenarios.wait(1m)  // A slow disk may still be saving the second one.
 
     had_arrived = reconnect("ann")[0].ends_with(" quay")
     expect had_arrived or received.count(line => line == "OK") < 2

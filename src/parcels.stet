@@ -55,16 +55,6 @@ pub fn Parcel.carrier(self) -> Name? {
   if @status is :assigned(courier) | :collected(courier) { courier } else { none }
 }
 
-// Returns the offer that a courier is answering, if it's still theirs to answer.
-pub fn Parcel.open_offer(self, courier: Name, number: Int, now: Moment) -> Offer? {
-  :offered(offer) = @status else return none
-  if offer.courier == courier and offer.number == number and now < offer.deadline {
-    offer
-  } else {
-    none
-  }
-}
-
 // When the server has to act on this parcel, if nobody else has by then.
 pub fn Parcel.due(self) -> Moment? {
   match @status {

@@ -3,9 +3,10 @@
 import ./bids { Bid }
 import ./commands { Change }
 import ./names { Name, ParcelId, Place }
-import ./parcels { Job, Parcel, Status, Window }
+import ./parcels { Job, Offer, Parcel, Status, Window }
 import ./requests { DispatcherCommand }
 import ./routes { Route }
+import ./setup { Setup }
 import ./state { PlacedBid, State }
 import ./travel { TravelTimes }
 import ./winners
@@ -30,6 +31,7 @@ pub spec fn are_kept(
       every courier: Name { lost_turn_is_recorded(before, after, now, id, courier) }
     })
     and (every id: ParcelId { counts_go_on(before, after, id) })
+    and (every id: ParcelId { deadline_waits_for_notice(before, after, actor, id) })
     and (every id: ParcelId { leaves_its_route(before, after, id) })
     and (every id: ParcelId { stays_closed_after_recall(before, after, id) })
     and (every id: ParcelId { route_takes_new_window(before, after, travel, now, id) })
@@ -90,7 +92,7 @@ spec fn is_won_fairly(
 
   was = before.routes.row(offer.courier) else return false
   is_now = after.routes.row(offer.courier) else return false
-  now < offer.deadline
+  not has_run_out(before, now, id, offer.deadline)
     and bids.is_valid(offer.bid, id, parcel.job, was, travel, now)
     and is_now.place == was.place
     and is_now.free_at == was.free_at
@@ -112,15 +114,15 @@ pub spec fn may_confirm(
   parcel.status is :offered(offer)
     and offer.courier == courier
     and offer.number == number
-    and now < offer.deadline
+    and not has_run_out(state, now, id, offer.deadline)
     and bids.is_valid(offer.bid, id, parcel.job, route, travel, now)
 }
 
 // The time for bids, or for a confirmation, has run out.
 pub spec fn is_overdue(state: State, now: Moment, id: ParcelId) -> Bool {
   match state.parcels.row(id)?.status {
-    some(:bidding(deadline)) => deadline <= now
-    some(:offered(offer)) => offer.deadline <= now
+    some(:bidding(deadline)) => has_run_out(state, now, id, deadline)
+    some(:offered(offer)) => has_run_out(state, now, id, offer.deadline)
     else => false
   }
 }
@@ -160,7 +162,7 @@ pub spec fn may_bid(
   parcel = state.parcels.row(id) else return false
   route = state.routes.row(courier) else return false
   parcel.status is :bidding(deadline)
-    and now < deadline
+    and not has_run_out(state, now, id, deadline)
     and parcel.recalled_from != courier
     and bids.is_valid(bid, id, parcel.job, route, travel, now)
 }
@@ -201,6 +203,7 @@ spec fn has_reopened(before: State, after: State, id: ParcelId) -> Bool {
   is_at_auction(before, id)
     and after.parcels.row(id)?.status is some(:bidding(_))
     and after.parcels.row(id) != before.parcels.row(id)
+    and not is_extended(before, after, id)
 }
 
 // Unless it's taken back, a parcel only gets a new offer, reopens or becomes unassigned by being
@@ -214,7 +217,7 @@ spec fn is_offered_fairly(
 ) -> Bool {
   parcel = after.parcels.row(id) else return true
   if is_taken_back(before, after, id) or is_rescheduled(before, after, id) { return true }
-  if parcel != before.parcels.row(id) {
+  if parcel != before.parcels.row(id) and not is_extended(before, after, id) {
     if parcel.status is :offered(_) | :unassigned or has_reopened(before, after, id) {
       is_passed_on(before, after, travel, now, id)
     }
@@ -246,6 +249,7 @@ spec fn valid_bid(
 // The parcel is as it was, and has just the bids that still stand and the turns that have been
 // lost.
 pub spec fn is_left_alone(before: State, after: State, now: Moment, id: ParcelId) -> Bool {
+  if after.unsent.row(id) != before.unsent.row(id) { return false }
   after.parcels.row(id) == before.parcels.row(id) and every courier: Name {
     after.bids.row((id, courier)) == standing_bid(before, after, id, courier)
       and lost_turn_is_recorded(before, after, now, id, courier)
@@ -265,6 +269,7 @@ pub spec fn is_passed_on(
   is_now = after.parcels.row(id) else return false
   is_now.job == was.job
     and is_now.recalled_from == was.recalled_from
+    and (is_now.status is :unassigned or is_unsent(after, id))
     and (every courier: Name {
       (after.lost_turns.row((id, courier)) is not none)
         == (is_now.status is :offered(_) and has_lost_turn(before, after, now, id, courier))
@@ -295,6 +300,55 @@ pub spec fn is_passed_on(
     }
 }
 
+// ## Time to answer
+
+// The parcel's AUCTION or OFFER isn't yet known to have gone out.
+pub spec fn is_unsent(state: State, id: ParcelId) -> Bool { state.unsent.row(id) is not none }
+
+spec fn has_run_out(state: State, now: Moment, id: ParcelId, deadline: Moment) -> Bool {
+  deadline <= now and not is_unsent(state, id)
+}
+
+// The parcel's notice has just gone out, and nothing about it has changed but for a later deadline.
+pub spec fn is_extended(before: State, after: State, id: ParcelId) -> Bool {
+  was = before.parcels.row(id) else return false
+  is_now = after.parcels.row(id) else return false
+  is_unsent(before, id)
+    and not is_unsent(after, id)
+    and is_now == Parcel { ..was, status: is_now.status }
+    and match (was.status, is_now.status) {
+      (:bidding(earlier), :bidding(later)) => earlier <= later
+      (:offered(earlier), :offered(later)) => earlier.deadline <= later.deadline
+        and later == Offer { ..earlier, deadline: later.deadline }
+      else => false
+    }
+}
+
+// Each auction, reopening and offer begins as unsent, and only the clock ends that. It's never
+// unsent again, so it's extended once at most.
+spec fn deadline_waits_for_notice(before: State, after: State, actor: Actor, id: ParcelId) -> Bool {
+  if not is_at_auction(after, id) or is_extended(before, after, id) { return true }
+  if after.parcels.row(id) != before.parcels.row(id) { return is_unsent(after, id) }
+  is_unsent(after, id) == is_unsent(before, id) or (actor is :clock and is_unsent(before, id))
+}
+
+// When a deadline begins to count, it leaves the whole time, less two seconds at most.
+pub spec fn leaves_time_to_answer(before: State, after: State, setup: Setup, now: Moment) -> Bool {
+  every id: ParcelId {
+    if is_unsent(before, id) and not is_unsent(after, id) {
+      has_time_to_answer(after, setup, now, id)
+    }
+  }
+}
+
+pub spec fn has_time_to_answer(state: State, setup: Setup, now: Moment, id: ParcelId) -> Bool {
+  match state.parcels.row(id)?.status {
+    some(:bidding(deadline)) => now + setup.bid_time <= deadline + 2s
+    some(:offered(offer)) => now + setup.confirm_time <= offer.deadline + 2s
+    else => true
+  }
+}
+
 // ## Reopening
 
 // The courier has a bid waiting, or an offer that hasn't run out.
@@ -302,7 +356,7 @@ pub spec fn has_turn(state: State, now: Moment, id: ParcelId, courier: Name) -> 
   state.bids.row((id, courier)) is not none
     or (state.parcels.row(id)?.status is some(:offered(offer))
       and offer.courier == courier
-      and now < offer.deadline)
+      and not has_run_out(state, now, id, offer.deadline))
 }
 
 // The courier had lost their turn already, or has just lost it to a change of their route.
@@ -487,8 +541,8 @@ pub spec fn keeps_its_start(before: State, after: State, courier: Name) -> Bool 
 
 // A dispatcher only starts an auction, cancels a parcel, or takes one back or reschedules it, which
 // ends its courier's offers. A courier only answers their own offer or carries their own parcel.
-// The clock only acts on a deadline that has come, and assigns nothing. Any of them may reopen an
-// auction, by passing its parcel on.
+// The clock only extends a deadline or acts on one that has run out, and assigns nothing. Any of
+// them may reopen an auction, by passing its parcel on.
 spec fn is_moved_by_right(
   before: State,
   after: State,
@@ -497,6 +551,7 @@ spec fn is_moved_by_right(
   id: ParcelId,
 ) -> Bool {
   if after.parcels.row(id) == before.parcels.row(id) { return true }
+  if is_extended(before, after, id) { return actor is :clock }
   was = before.parcels.row(id)?.status
   is_now = after.parcels.row(id)?.status
   if is_taken_back(before, after, id) or is_rescheduled(before, after, id) {
@@ -508,9 +563,9 @@ spec fn is_moved_by_right(
   }
 
   match was {
-    some(:bidding(deadline)) => actor is :clock and deadline <= now
+    some(:bidding(_)) => actor is :clock and is_overdue(before, now, id)
     some(:offered(offer)) => actor == :courier(offer.courier)
-      or (actor is :clock and offer.deadline <= now and is_now is not some(:assigned(_)))
+      or (actor is :clock and is_overdue(before, now, id) and is_now is not some(:assigned(_)))
       or (has_lost_a_parcel(before, after, offer.courier) and is_now is not some(:assigned(_)))
       or (has_a_new_window(before, after, offer.courier) and is_now is not some(:assigned(_)))
     some(:assigned(courier) | :collected(courier)) => actor == :courier(courier)
@@ -601,8 +656,8 @@ spec fn is_on_route(state: State, courier: Name, id: ParcelId) -> Bool {
 }
 
 // No courier can keep an auction going for ever. Unless a dispatcher starts it again, each step
-// uses up one of its 20 reopenings or one of its bids, and no bid can be added once the offers
-// begin.
+// uses up one of its 20 reopenings, one of its bids or a notice's one extension, and no bid can be
+// added once the offers begin.
 pub proof fn an_auction_runs_out(
   before: State,
   after: State,
@@ -616,12 +671,14 @@ pub proof fn an_auction_runs_out(
   require are_kept(before, after, travel, now, actor), actor is not :dispatcher
   require before.parcels.row(id) == was, after.parcels.row(id) == is_now, is_at_auction(after, id)
 
-  claim is_now == was or match is_now.status {
-    :offered(offer) => is_now.times_reopened == was.times_reopened
-      and before.bids.row((id, offer.courier)) is not none
-      and after.bids.row((id, offer.courier)) is none
-    else => was.times_reopened < is_now.times_reopened <= 20
-  }
+  claim is_now == was
+    or (actor is :clock and is_extended(before, after, id))
+    or match is_now.status {
+      :offered(offer) => is_now.times_reopened == was.times_reopened
+        and before.bids.row((id, offer.courier)) is not none
+        and after.bids.row((id, offer.courier)) is none
+      else => was.times_reopened < is_now.times_reopened <= 20
+    }
 
   claim if is_now.status is :offered(_) {
     every courier: Name {

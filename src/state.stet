@@ -5,8 +5,8 @@ import ./bids { Bid }
 import ./forecasts { Forecast }
 import ./messages
 import ./names { Name, ParcelId }
-import ./notices { Notices }
-import ./parcels { Job, Parcel }
+import ./notices { Audience, Notices }
+import ./parcels { Job, Offer, Parcel }
 import ./rejection { Rejection }
 import ./routes { Route, Stop }
 
@@ -41,6 +41,10 @@ pub data State {
 
   // By courier. They aren't saved, since the travel times may be different after a restart.
   forecasts: store.Table<Name, Forecast, store.Unsaved> = store.Table(),
+
+  // By parcel, the number of an AUCTION or an OFFER that may not have gone out yet. They aren't
+  // saved, since deadlines run on while the server is down.
+  unsent: store.Table<ParcelId, Int, store.Unsaved> = store.Table(),
   notices: Notices = Notices(),
 }
 
@@ -71,13 +75,13 @@ pub State is saved_state.Stored {
     )
     proved require kept_owners
 
-    offers_are_honored = after.parcels.all_changes(before.parcels, (_, was, is_now) => {
+    offers_are_honored = after.parcels.all_changes(before.parcels, (id, was, is_now) => {
       owner = is_now?.owner() else return true
       earlier = was else return false
       if earlier.owner() is not none { return true }
       earlier.status is :offered(offer)
         and offer.courier == owner
-        and now < offer.deadline
+        and before.is_in_time(id, offer.deadline, now)
         and before.routes.get(owner)?.version == offer.bid.route_version
     })
 
@@ -179,6 +183,24 @@ pub fn State.parcel(self, id: ParcelId) -> Parcel {
 pub fn State.set_parcel(edit self, now: Moment, id: ParcelId, parcel: Parcel) {
   @parcels.put(id, parcel)
   @notices.post(now, :everyone(:dispatcher), messages.parcel(id, parcel.status))
+}
+
+// Posts a parcel's AUCTION or OFFER. Its deadline only counts once that has gone out.
+pub fn State.announce(edit self, now: Moment, id: ParcelId, audience: Audience, line: Str) {
+  @notices.post(now, audience, line)
+  @unsent.put(id, @notices.latest())
+}
+
+pub fn State.is_in_time(self, id: ParcelId, deadline: Moment, now: Moment) -> Bool {
+  now < deadline or @unsent.has(id)
+}
+
+// Returns the offer that a courier is answering, if it's still theirs to answer.
+pub fn State.open_offer(self, id: ParcelId, courier: Name, number: Int, now: Moment) -> Offer {
+  :offered(offer) = @parcel(id).status else fail Rejection.no_offer
+  if offer.courier != courier or offer.number != number { fail Rejection.no_offer }
+  if not @is_in_time(id, offer.deadline, now) { fail Rejection.no_offer }
+  offer
 }
 
 pub fn State.parcels_with_status(self, word: Str) -> List<(ParcelId, Parcel)> {
