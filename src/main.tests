@@ -656,6 +656,7 @@ test "a dispatcher finds a late van, takes its jobs back and changes windows, ac
     began = change_windows(old_window)
     number_reports("{began} {began + 24h}")
     auction_on_a_slow_disk("{began} {began + 24h}")
+    set_the_clock_back_after_a_warning(began)
   })
 }
 
@@ -1039,6 +1040,25 @@ test "however long a save takes, a courier can answer at once, or take their who
 
     expect send("ann", ask.answer).has("OK")
   })
+}
+
+// ## A clock that's set back
+
+// This goes on from `auction_on_a_slow_disk`.
+fn set_the_clock_back_after_a_warning(opens: Moment) {
+  closes = server_time() + 6m
+  expect send("desk", "RESCHEDULE q4 {opens} {closes}") == ["RESCHEDULED q4", "OK"]
+  scenarios.wait(55s)
+  expect_warning("LATE q4 ann", closes - 5m)
+
+  scenarios.wait(2s)
+  scenarios.move_clock(-50s)
+  expect write_bytes("desk", "", 1s).bytes() == "ONTIME q4\n"
+  expect not reconnect("desk").any(line => line.starts_with("LATE"))
+
+  scenarios.wait(40s)
+  expect_warning("LATE q4 ann", closes - 5m)
+  expect write_bytes("desk", "", 5s).bytes().is_empty()
 }
 
 // ## Each person's connections, against a plain list
