@@ -1061,6 +1061,60 @@ fn set_the_clock_back_after_a_warning(opens: Moment) {
   expect write_bytes("desk", "", 5s).bytes().is_empty()
 }
 
+type Event = wait(seconds: u8) | set_back(seconds: u8) | arrive | collect | reschedule
+type Events = List<Event> where it.size <= 8
+
+// By the clock alone, Bo is late once he'd leave the mill after `last_departure`.
+test "whatever the clock does, warnings and new windows go by it" (events: Events) {
+  set_time_limit(120s)
+  with_server(() => {
+    last_departure = assign_urgent_parcel()
+    scenarios.wait(last_departure - server_time() + 5s)
+    expect receive("desk") == ["LATE p1 bo"]
+
+    var start = last_departure - 70s, is_collected = false, is_warned = true
+    for i, event in events {
+      now = server_time()
+      var news = List<Text>()
+      match event {
+        :wait(seconds) => scenarios.wait(1s * Int(seconds % 100))
+        :set_back(seconds) => scenarios.move_clock(-1s * Int(seconds % 100))
+        :arrive => {
+          _ = send("bo", "AT mill")
+          start = min(start, now)
+        }
+        :collect => {
+          _ = send("bo", "COLLECTED p1")
+          if not replace(edit is_collected, true) { start = now }
+        }
+        :reschedule =>
+          news = send("desk", "RESCHEDULE p1 {now - 1h * (i + 1)} {last_departure + 300s}")
+      }
+
+      scenarios.wait(900ms)
+      news += receive("desk")
+
+      // A scene's steps take time, so this can't tell which side of a close call it's on.
+      spare = last_departure - max(start, server_time())
+      if -2s < spare < 2s { return }
+
+      is_late = spare < 0s
+      warnings = news.filter(line => line.starts_with("LATE") or line.starts_with("ONTIME"))
+      expected = if is_late == is_warned {
+        ""
+      } else if is_late {
+        "LATE p1 bo"
+      } else {
+        "ONTIME p1"
+      }
+
+      expect warnings.join(",") == expected
+      if event is :reschedule { expect news.has("OK") == not is_late }
+      is_warned = is_late
+    }
+  })
+}
+
 // ## Each person's connections, against a plain list
 
 // A dispatcher who is also called Ann is another person.
