@@ -57,6 +57,7 @@
 - A parcel whose window is over can't be submitted, or retried until it's rescheduled.
 - A delivered or canceled parcel is forgotten after 30 days, and its id can then be used again. An unassigned one stays until it's retried or canceled.
 - Deadlines go by the wall clock, and run on while the server is down.
+- If the clock is set back by up to a minute, deadlines, bids and whether a window is over go by a time that stands still until it catches up. Warnings, whether a new window fits, and the time of a report go by the clock at once.
 - Every dispatcher sees and manages every parcel.
 - One person, meaning one name in one role, may have 16 connections, which all get their notices. A further successful `HELLO` replaces the open one that signed in first. A connection counts until the server has seen it close.
 - A replaced connection finishes a request that it has begun, and keeps its place until that's on disk. It waits a tenth of a second at most for a write, so a client that has left too much unread may never get its `BYE replaced`.

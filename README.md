@@ -111,7 +111,7 @@ These are proved too, each of the function that does that job:
 
 **Where the proofs stop**
 - "True" and "inside its window" go by the loaded travel times and the courier's last report. Reading and looking up those times, and working out a courier's place and time from a report, are only tested.
-- The proofs go by the time at which a change begins, and not by when a request arrives or a notice goes out. That a notice is only noted once it has really gone out, and that it's noted promptly, are only tested. If the clock is set back by up to a minute, the time that changes go by stands still until the clock catches up.
+- The proofs go by the time at which a change begins, and not by when a request arrives or a notice goes out. That a notice is only noted once it has really gone out, and that it's noted promptly, are only tested. If the clock is set back by up to a minute, the time that deadlines and bids go by stands still until the clock catches up. That lateness and reports go by the clock itself is only tested.
 - They cover what a change does, and not what clients are told. That `OK` is sent only for a change that was accepted and saved is only tested. A change that panics saves nothing.
 - They take the libraries' word for the store's tables, and for whose token is whose. Reading each role's tokens from `COURIERS` and `DISPATCHERS` is only tested.
 - The build lets only src/changes.stet write to the store. All four of its writes that change anything are proved to keep these rules, and one that's added there would need the same claims.

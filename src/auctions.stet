@@ -41,7 +41,7 @@ pub fn retry(edit state: State, setup: Setup, now: Moment, id: ParcelId) {
   }
 }
 
-pub fn cancel(edit state: State, setup: Setup, now: Moment, id: ParcelId) {
+pub fn cancel(edit state: State, setup: Setup, now: Moment, clock: Moment, id: ParcelId) {
   claim if succeeds {
     promises.are_kept(old state, state, setup.travel, now, :dispatcher)
       and promises.is_done_for_dispatcher(old state, state, :cancel(id))
@@ -56,7 +56,7 @@ pub fn cancel(edit state: State, setup: Setup, now: Moment, id: ParcelId) {
       end_auction(edit state, now, id, parcel, :canceled(now))
     }
     :assigned(courier) => {
-      take_off_route(edit state, setup, now, id, courier)
+      take_off_route(edit state, setup, now, clock, id, courier)
       state.set_parcel(now, id, Parcel { ..parcel, status: :canceled(now) })
     }
     :collected(_) | :delivered(_, _) => fail Rejection.has_courier
@@ -69,6 +69,7 @@ pub fn recall(
   edit state: State,
   setup: Setup,
   now: Moment,
+  clock: Moment,
   id: ParcelId,
   courier: Name,
   place: Place?,
@@ -87,7 +88,7 @@ pub fn recall(
   if place is some(given) and not setup.travel.has(given) { fail Rejection.unknown_place }
   if place is none and parcel.status is :collected(_) { fail Rejection.collected }
 
-  take_off_route(edit state, setup, now, id, courier)
+  take_off_route(edit state, setup, now, clock, id, courier)
   job = Job { ..parcel.job, pickup: place else parcel.job.pickup }
   recalled = Parcel { ..parcel, job, status: :unassigned, recalled_from: courier }
   open_auction(edit state, setup, now, id, recalled) catch _ { state.set_parcel(now, id, recalled) }
@@ -102,7 +103,14 @@ pub fn recall(
   prove promises.has_lost_a_parcel(old state, state, courier)
 }
 
-fn take_off_route(edit state: State, setup: Setup, now: Moment, id: ParcelId, courier: Name) {
+fn take_off_route(
+  edit state: State,
+  setup: Setup,
+  now: Moment,
+  clock: Moment,
+  id: ParcelId,
+  courier: Name,
+) {
   claim promises.is_off_route(old state, state, id, courier)
   claim every other: ParcelId {
     state.stops_planned(courier, other)
@@ -116,14 +124,25 @@ fn take_off_route(edit state: State, setup: Setup, now: Moment, id: ParcelId, co
   stops = routes.without_parcel(route.stops, id)
   shortened = Route { ..route, version: route.version + 1, stops }
   state.notices.post(now, :courier(courier), messages.recalled(id))
-  change_route(edit state, setup, now, courier, shortened)
+  change_route(edit state, setup, now, clock, courier, shortened)
 }
 
 // Giving a parcel the window that it has changes nothing, so it's safe after a lost reply.
-pub fn reschedule(edit state: State, setup: Setup, now: Moment, id: ParcelId, window: Window) {
-  claim succeeds == promises.may_reschedule(old state, setup.travel, now, id, window)
+pub fn reschedule(
+  edit state: State,
+  setup: Setup,
+  now: Moment,
+  clock: Moment,
+  id: ParcelId,
+  window: Window,
+) {
+  claim succeeds == promises.may_reschedule(old state, setup.travel, now, clock, id, window)
   claim if succeeds {
     promises.are_kept(old state, state, setup.travel, now, :dispatcher)
+  }
+
+  claim if succeeds {
+    promises.new_windows_fit(old state, state, setup.travel, clock)
   }
 
   claim if succeeds {
@@ -148,11 +167,11 @@ pub fn reschedule(edit state: State, setup: Setup, now: Moment, id: ParcelId, wi
   route = state.routes.get(courier) else panic("a parcel's courier has a route")
   stops = routes.with_window(route.stops, id, window)
   rescheduled = Route { ..route, version: route.version + 1, stops }
-  if not forecasts.fits_new_window(setup.travel, route, rescheduled, now, id) {
+  if not forecasts.fits_new_window(setup.travel, route, rescheduled, clock, id) {
     fail Rejection.misses_window
   }
 
-  change_route(edit state, setup, now, courier, rescheduled)
+  change_route(edit state, setup, now, clock, courier, rescheduled)
 
   prove every other: ParcelId {
     if other != id {
@@ -232,6 +251,7 @@ pub fn confirm(
   edit state: State,
   setup: Setup,
   now: Moment,
+  clock: Moment,
   courier: Name,
   id: ParcelId,
   number: Int,
@@ -257,7 +277,7 @@ pub fn confirm(
   }
 
   end_auction(edit state, now, id, parcel, :assigned(courier))
-  change_route(edit state, setup, now, courier, Route {
+  change_route(edit state, setup, now, clock, courier, Route {
     ..route,
     version: route.version + 1,
     stops,
@@ -296,9 +316,10 @@ fn withdraw_offer(edit state: State, setup: Setup, now: Moment, id: ParcelId) {
 }
 
 // Acts on a parcel whose time has come (see Parcel.due).
-pub fn handle_due(edit state: State, setup: Setup, now: Moment, id: ParcelId) {
+pub fn handle_due(edit state: State, setup: Setup, now: Moment, clock: Moment, id: ParcelId) {
+  proved require clock <= now
   claim promises.are_kept(old state, state, setup.travel, now, :clock)
-  claim promises.leaves_time_to_answer(old state, state, setup, now)
+  claim promises.leaves_time_to_answer(old state, state, setup, clock)
   claim if promises.is_overdue(old state, now, id) {
     is_passed_on(old state, state, setup.travel, now, id)
   }
@@ -307,7 +328,8 @@ pub fn handle_due(edit state: State, setup: Setup, now: Moment, id: ParcelId) {
   if parcel.due() is some(due) and now < due { return }  // as when the clock is set back
 
   match parcel.status {
-    :bidding(_) | :offered(_) if state.unsent.has(id) => deadlines.start(edit state, setup, now, id)
+    :bidding(_) | :offered(_) if state.unsent.has(id) =>
+      deadlines.start(edit state, setup, now, clock, id)
     :bidding(_) => offer_to_next(edit state, setup, now, id, parcel)
     :offered(offer) => {
       state.notices.post(now, :courier(offer.courier), messages.expired(id, offer))
@@ -385,7 +407,14 @@ fn end_auction(edit state: State, now: Moment, id: ParcelId, parcel: Parcel, sta
 
 // Every change of a route goes through here, since it voids the bids that were made against the old
 // one, including those that are on offer, and can change which deliveries are late.
-pub fn change_route(edit state: State, setup: Setup, now: Moment, courier: Name, route: Route) {
+pub fn change_route(
+  edit state: State,
+  setup: Setup,
+  now: Moment,
+  clock: Moment,
+  courier: Name,
+  route: Route,
+) {
   proved require state.routes.row(courier) != route
   claim state.routes.row(courier) == route
   claim state.routes.differs_only_at(old state.routes, courier)
@@ -396,7 +425,7 @@ pub fn change_route(edit state: State, setup: Setup, now: Moment, courier: Name,
   record_lost_turns(edit state, now, courier)
   void_bids(edit state, now, courier)
   withdraw_offers(edit state, setup, now, courier)
-  warnings.update(edit state, setup.travel, now, courier)
+  warnings.update(edit state, setup.travel, now, clock, courier)
 }
 
 fn record_lost_turns(edit state: State, now: Moment, courier: Name) {

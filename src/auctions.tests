@@ -85,7 +85,7 @@ test "a deadline that's handled before its time changes nothing" {
   firm.play(["bo: BID p1 1 300 0 0"])
   firm.wait(each(9_999ms, 24_999ms))
   firm.skip_news()
-  handle_due(edit firm.state, firm.setup, firm.now, "p1")
+  handle_due(edit firm.state, firm.setup, firm.now, firm.now, "p1")
   expect firm.news("desk").is_empty() and firm.news("bo").is_empty()
 }
 

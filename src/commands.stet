@@ -25,8 +25,11 @@ pub spec fn Change.actor(self) -> Actor {
   }
 }
 
-// Makes a change to a draft of the State, and returns the reply.
-pub fn apply(edit state: State, setup: Setup, now: Moment, change: Change) -> Text {
+// Makes a change to a draft of the State, and returns the reply. `now` is the store's time, which
+// deadlines and bids go by. It stands still if the clock is set back by up to a minute, so reports
+// and lateness go by `clock`, which is otherwise the same.
+pub fn apply(edit state: State, setup: Setup, now: Moment, clock: Moment, change: Change) -> Text {
+  proved require clock <= now
   claim if succeeds {
     promises.are_kept(old state, state, setup.travel, now, change.actor())
   }
@@ -35,34 +38,50 @@ pub fn apply(edit state: State, setup: Setup, now: Moment, change: Change) -> Te
     promises.is_done_for_dispatcher(old state, state, command)
   }
 
+  claim if succeeds {
+    promises.new_windows_fit(old state, state, setup.travel, clock)
+  }
+
   claim if succeeds { promises.goes_by_report_numbers(old state, state, change) }
-  claim if succeeds { promises.leaves_time_to_answer(old state, state, setup, now) }
+  claim if succeeds {
+    promises.leaves_time_to_answer(old state, state, setup, clock)
+  }
 
   match change {
-    :by_dispatcher(command) => run_for_dispatcher(edit state, setup, now, command)
+    :by_dispatcher(command) => run_for_dispatcher(edit state, setup, now, clock, command)
     :by_courier(courier, command) =>
-      return run_for_courier(edit state, setup, now, courier, command)
-    :notices_sent(last) => deadlines.note_sent(edit state, setup, now, last)
-    :deadline(id) => auctions.handle_due(edit state, setup, now, id)
-    :update_warnings => warnings.update_all(edit state, setup.travel, now)
+      return run_for_courier(edit state, setup, now, clock, courier, command)
+    :notices_sent(last) => deadlines.note_sent(edit state, setup, now, clock, last)
+    :deadline(id) => auctions.handle_due(edit state, setup, now, clock, id)
+    :update_warnings => warnings.update_all(edit state, setup.travel, now, clock)
   }
 
   "OK"
 }
 
-fn run_for_dispatcher(edit state: State, setup: Setup, now: Moment, command: DispatcherCommand) {
+fn run_for_dispatcher(
+  edit state: State,
+  setup: Setup,
+  now: Moment,
+  clock: Moment,
+  command: DispatcherCommand,
+) {
   claim if succeeds {
     promises.are_kept(old state, state, setup.travel, now, :dispatcher)
   }
 
   claim if succeeds { promises.is_done_for_dispatcher(old state, state, command) }
+  claim if succeeds {
+    promises.new_windows_fit(old state, state, setup.travel, clock)
+  }
 
   match command {
     :submit(id, job) => auctions.submit(edit state, setup, now, id, job)
     :retry(id) => auctions.retry(edit state, setup, now, id)
-    :cancel(id) => auctions.cancel(edit state, setup, now, id)
-    :recall(id, courier, place) => auctions.recall(edit state, setup, now, id, courier, place)
-    :reschedule(id, window) => auctions.reschedule(edit state, setup, now, id, window)
+    :cancel(id) => auctions.cancel(edit state, setup, now, clock, id)
+    :recall(id, courier, place) =>
+      auctions.recall(edit state, setup, now, clock, id, courier, place)
+    :reschedule(id, window) => auctions.reschedule(edit state, setup, now, clock, id, window)
   }
 }
 
@@ -70,17 +89,18 @@ fn run_for_courier(
   edit state: State,
   setup: Setup,
   now: Moment,
+  clock: Moment,
   courier: Name,
   command: CourierCommand,
 ) -> Text {
   match command {
     :report(report, number) => {
-      age = progress.record(edit state, setup, now, courier, report, number)
+      age = progress.record(edit state, setup, now, clock, courier, report, number)
       if age is :outdated { return "OK old" }
     }
     :bid(id, bid) => auctions.place_bid(edit state, setup, now, courier, id, bid)
     :confirm(id, offer) => {
-      outcome = auctions.confirm(edit state, setup, now, courier, id, offer)
+      outcome = auctions.confirm(edit state, setup, now, clock, courier, id, offer)
       if outcome is :passed_on(reason) { return messages.rejection(reason) }
     }
     :decline(id, offer) => auctions.decline(edit state, setup, now, courier, id, offer)

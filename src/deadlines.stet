@@ -11,22 +11,24 @@ import ./state { State }
 const max_delay = 1500ms
 
 // The notices up to this number have gone out.
-pub fn note_sent(edit state: State, setup: Setup, now: Moment, last_sent: Int) {
+pub fn note_sent(edit state: State, setup: Setup, now: Moment, clock: Moment, last_sent: Int) {
+  proved require clock <= now
   claim promises.are_kept(old state, state, setup.travel, now, :clock)
-  claim promises.leaves_time_to_answer(old state, state, setup, now)
+  claim promises.leaves_time_to_answer(old state, state, setup, clock)
 
   for id in state.unsent.all().keys() {
-    invariant every other: ParcelId { is_started_or_waiting(old state, state, setup, now, other) }
+    invariant every other: ParcelId { is_started_or_waiting(old state, state, setup, clock, other) }
 
     if state.unsent.get(id) is some(number) and number <= last_sent {
-      start(edit state, setup, now, id)
+      start(edit state, setup, now, clock, id)
     }
   }
 }
 
 // Makes the parcel's deadline count. If it has to be extended, its notice is posted again. That one
 // isn't waited for, or a disk that stays slow would keep the auction going for ever.
-pub fn start(edit state: State, setup: Setup, now: Moment, id: ParcelId) {
+pub fn start(edit state: State, setup: Setup, now: Moment, clock: Moment, id: ParcelId) {
+  proved require clock <= now
   proved require promises.is_unsent(state, id)
   claim identical(state, State {
     ..old state,
@@ -38,17 +40,17 @@ pub fn start(edit state: State, setup: Setup, now: Moment, id: ParcelId) {
   claim state.parcels.differs_only_at(old state.parcels, id)
   claim state.unsent.differs_only_at(old state.unsent, id)
   claim not promises.is_unsent(state, id)
-    and is_started_or_waiting(old state, state, setup, now, id)
+    and is_started_or_waiting(old state, state, setup, clock, id)
 
   state.unsent.remove(id)
   parcel = state.parcels.get(id) else return
   match parcel.status {
-    :bidding(was) if is_cut_short(was, setup.bid_time, now) => {
+    :bidding(was) if is_cut_short(was, setup.bid_time, now, clock) => {
       deadline = now + setup.bid_time
       state.parcels.put(id, Parcel { ..parcel, status: :bidding(deadline) })
       state.notices.post(now, :everyone(:courier), messages.auction(id, parcel.job, deadline))
     }
-    :offered(was) if is_cut_short(was.deadline, setup.confirm_time, now) => {
+    :offered(was) if is_cut_short(was.deadline, setup.confirm_time, now, clock) => {
       offer = Offer { ..was, deadline: now + setup.confirm_time }
       state.parcels.put(id, Parcel { ..parcel, status: :offered(offer) })
       state.notices.post(now, :courier(offer.courier), messages.offer(id, parcel.job, offer))
@@ -57,8 +59,8 @@ pub fn start(edit state: State, setup: Setup, now: Moment, id: ParcelId) {
   }
 }
 
-fn is_cut_short(deadline: Moment, whole_time: Duration, now: Moment) -> Bool {
-  deadline <= now or deadline + max_delay < now + whole_time
+fn is_cut_short(deadline: Moment, whole_time: Duration, now: Moment, clock: Moment) -> Bool {
+  deadline <= now or deadline + max_delay < clock + whole_time
 }
 
 // ## What the claims mean
@@ -67,11 +69,11 @@ spec fn is_started_or_waiting(
   before: State,
   after: State,
   setup: Setup,
-  now: Moment,
+  clock: Moment,
   id: ParcelId,
 ) -> Bool {
   (after.parcels.row(id) == before.parcels.row(id) or promises.is_extended(before, after, id))
     and if after.unsent.row(id) != before.unsent.row(id) {
-      not promises.is_unsent(after, id) and promises.has_time_to_answer(after, setup, now, id)
+      not promises.is_unsent(after, id) and promises.has_time_to_answer(after, setup, clock, id)
     }
 }

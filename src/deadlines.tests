@@ -26,7 +26,7 @@ test news_if_sent_after {
 
 test "a notice that's posted after the last one that was sent is still waited for" {
   var firm = with_unsent_auction()
-  note_sent(edit firm.state, firm.setup, firm.now, firm.state.notices.latest() - 1)
+  note_sent(edit firm.state, firm.setup, firm.now, firm.now, firm.state.notices.latest() - 1)
   expect firm.state.unsent.has("p1")
 }
 
@@ -36,7 +36,7 @@ test "an extension keeps the bids and the offer's number, and isn't a reopening"
   expect firm.news("bo") == ["AUCTION p1 mill park 09:00:00 12:00:00 09:00:20"]
 
   firm.now += 10s
-  _ = commands.apply(edit firm.state, firm.setup, firm.now, :deadline("p1"))
+  _ = commands.apply(edit firm.state, firm.setup, firm.now, firm.now, :deadline("p1"))
   firm.wait(15s)
   offer = "OFFER p1 1 mill park 09:00:00 12:00:00 1 300 0 0"
   expect firm.news("bo") == ["{offer} 09:00:35", "{offer} 09:00:50"]

@@ -46,8 +46,8 @@ pub fn Firm.news(edit self, name: Str) -> List<Text> {
 pub fn Firm.send(edit self, name: Str, line: Str) -> Text {
   var draft = copy @state
   reply = match requests.parse(lengthen(line)) {
-    :dispatcher(command) => commands.apply(edit draft, @setup, @now, :by_dispatcher(command))
-    :courier(command) => commands.apply(edit draft, @setup, @now, :by_courier(name, command))
+    :dispatcher(command) => commands.apply(edit draft, @setup, @now, @now, :by_dispatcher(command))
+    :courier(command) => commands.apply(edit draft, @setup, @now, @now, :by_courier(name, command))
     :ping | :query(_) => panic("main.tests covers these")
   } catch reason {
     return "ERR {reason.name}"
@@ -59,7 +59,7 @@ pub fn Firm.send(edit self, name: Str, line: Str) -> Text {
 }
 
 pub fn Firm.note_notices_sent(edit self) {
-  _ = commands.apply(edit @state, @setup, @now, :notices_sent(@state.notices.latest()))
+  _ = commands.apply(edit @state, @setup, @now, @now, :notices_sent(@state.notices.latest()))
 }
 
 // Sends requests such as "ann: AT mill", which all have to succeed.
@@ -79,12 +79,12 @@ pub fn Firm.wait(edit self, time: Duration) {
   end = @now + time
   while next_due(@state) is some((id, due)) and due <= end {
     @now = max(@now, due)
-    _ = commands.apply(edit @state, @setup, @now, :deadline(id))
+    _ = commands.apply(edit @state, @setup, @now, @now, :deadline(id))
     @note_notices_sent()
   }
 
   @now = end
-  _ = commands.apply(edit @state, @setup, @now, :update_warnings)
+  _ = commands.apply(edit @state, @setup, @now, @now, :update_warnings)
 }
 
 // The tests write just the time of day, in place of a timestamp.

@@ -16,6 +16,7 @@ pub fn record(
   edit state: State,
   setup: Setup,
   now: Moment,
+  clock: Moment,
   courier: Name,
   report: Report,
   number: ReportNumber?,
@@ -32,10 +33,10 @@ pub fn record(
   age: Age = if number is some(given) and given <= highest { :outdated } else { :current }
   match report {
     :arrive(_) | :set_off(_) if age is :outdated => {}
-    :arrive(place) => arrive(edit state, setup, now, courier, place)
-    :set_off(place) => set_off(edit state, setup, now, courier, place)
-    :collect(id) => collect(edit state, setup, now, courier, id, age)
-    :deliver(id) => deliver(edit state, setup, now, courier, id, age)
+    :arrive(place) => arrive(edit state, setup, now, clock, courier, place)
+    :set_off(place) => set_off(edit state, setup, now, clock, courier, place)
+    :collect(id) => collect(edit state, setup, now, clock, courier, id, age)
+    :deliver(id) => deliver(edit state, setup, now, clock, courier, id, age)
   }
 
   if number is some(given) and age is :current { state.highest_report_numbers.put(courier, given) }
@@ -43,24 +44,38 @@ pub fn record(
 }
 
 // The courier is at this place now. Their first such report starts their route.
-fn arrive(edit state: State, setup: Setup, now: Moment, courier: Name, place: Place) {
+fn arrive(
+  edit state: State,
+  setup: Setup,
+  now: Moment,
+  clock: Moment,
+  courier: Name,
+  place: Place,
+) {
   claim if succeeds {
     promises.are_kept(old state, state, setup.travel, now, :courier(courier))
   }
 
   if not setup.travel.has(place) { fail Rejection.unknown_place }
   moved = match state.routes.get(courier) {
-    none => Route { version: 1, place, free_at: now, stops: [] }
-    some(route) if route.place == place and route.free_at <= now => return
-    some(route) => Route { ..route, version: route.version + 1, place, free_at: now }
+    none => Route { version: 1, place, free_at: clock, stops: [] }
+    some(route) if route.place == place and route.free_at <= clock => return
+    some(route) => Route { ..route, version: route.version + 1, place, free_at: clock }
   }
 
-  auctions.change_route(edit state, setup, now, courier, moved)
+  auctions.change_route(edit state, setup, now, clock, courier, moved)
 }
 
 // The courier is leaving for this place. Nobody knows where they are on the way, so their route
 // starts from there, at the time that they're due.
-fn set_off(edit state: State, setup: Setup, now: Moment, courier: Name, place: Place) {
+fn set_off(
+  edit state: State,
+  setup: Setup,
+  now: Moment,
+  clock: Moment,
+  courier: Name,
+  place: Place,
+) {
   claim if succeeds {
     promises.are_kept(old state, state, setup.travel, now, :courier(courier))
   }
@@ -70,12 +85,20 @@ fn set_off(edit state: State, setup: Setup, now: Moment, courier: Name, place: P
   if route.place == place { return }
 
   seconds = setup.travel.between(route.place, place) else fail Rejection.no_travel_time
-  free_at = max(now, route.free_at) + Duration.from_seconds(seconds)
+  free_at = max(clock, route.free_at) + Duration.from_seconds(seconds)
   moved = Route { ..route, version: route.version + 1, place, free_at }
-  auctions.change_route(edit state, setup, now, courier, moved)
+  auctions.change_route(edit state, setup, now, clock, courier, moved)
 }
 
-fn collect(edit state: State, setup: Setup, now: Moment, courier: Name, id: ParcelId, age: Age) {
+fn collect(
+  edit state: State,
+  setup: Setup,
+  now: Moment,
+  clock: Moment,
+  courier: Name,
+  id: ParcelId,
+  age: Age,
+) {
   claim if succeeds {
     promises.are_kept(old state, state, setup.travel, now, :courier(courier))
   }
@@ -83,7 +106,7 @@ fn collect(edit state: State, setup: Setup, now: Moment, courier: Name, id: Parc
   parcel = own_parcel(state, courier, id)
   if parcel.status is not :assigned(_) { return }
   state.set_parcel(now, id, Parcel { ..parcel, status: :collected(courier) })
-  finish_stop(edit state, setup, now, courier, id, age)
+  finish_stop(edit state, setup, now, clock, courier, id, age)
 
   // Without this step, the proof needs the prover's longest search.
   prove every other: ParcelId {
@@ -94,7 +117,15 @@ fn collect(edit state: State, setup: Setup, now: Moment, courier: Name, id: Parc
   }
 }
 
-fn deliver(edit state: State, setup: Setup, now: Moment, courier: Name, id: ParcelId, age: Age) {
+fn deliver(
+  edit state: State,
+  setup: Setup,
+  now: Moment,
+  clock: Moment,
+  courier: Name,
+  id: ParcelId,
+  age: Age,
+) {
   claim if succeeds {
     promises.are_kept(old state, state, setup.travel, now, :courier(courier))
   }
@@ -103,7 +134,7 @@ fn deliver(edit state: State, setup: Setup, now: Moment, courier: Name, id: Parc
   if parcel.status is :delivered(_, _) { return }
   if parcel.status is not :collected(_) { fail Rejection.not_collected }
   state.set_parcel(now, id, Parcel { ..parcel, status: :delivered(courier, now) })
-  finish_stop(edit state, setup, now, courier, id, age)
+  finish_stop(edit state, setup, now, clock, courier, id, age)
 }
 
 fn own_parcel(state: State, courier: Name, id: ParcelId) -> Parcel {
@@ -118,6 +149,7 @@ fn finish_stop(
   edit state: State,
   setup: Setup,
   now: Moment,
+  clock: Moment,
   courier: Name,
   id: ParcelId,
   age: Age,
@@ -126,9 +158,9 @@ fn finish_stop(
   var stops = copy route.stops
   place = routes.remove_next_stop(edit stops, id).place
   shortened = match age {
-    :current => Route { version: route.version + 1, place, free_at: now, stops }
+    :current => Route { version: route.version + 1, place, free_at: clock, stops }
     :outdated => Route { ..route, version: route.version + 1, stops }
   }
 
-  auctions.change_route(edit state, setup, now, courier, shortened)
+  auctions.change_route(edit state, setup, now, clock, courier, shortened)
 }

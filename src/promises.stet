@@ -34,7 +34,7 @@ pub spec fn are_kept(
     and (every id: ParcelId { deadline_waits_for_notice(before, after, actor, id) })
     and (every id: ParcelId { leaves_its_route(before, after, id) })
     and (every id: ParcelId { stays_closed_after_recall(before, after, id) })
-    and (every id: ParcelId { route_takes_new_window(before, after, travel, now, id) })
+    and (every id: ParcelId { route_takes_new_window(before, after, id) })
     and (every courier: Name { version_rises(before, after, courier) })
     and (every courier: Name { stops_stay_in_order(before, after, courier) })
     and (every id: ParcelId { is_moved_by_right(before, after, now, actor, id) })
@@ -333,18 +333,23 @@ spec fn deadline_waits_for_notice(before: State, after: State, actor: Actor, id:
 }
 
 // When a deadline begins to count, it leaves the whole time, less two seconds at most.
-pub spec fn leaves_time_to_answer(before: State, after: State, setup: Setup, now: Moment) -> Bool {
+pub spec fn leaves_time_to_answer(
+  before: State,
+  after: State,
+  setup: Setup,
+  clock: Moment,
+) -> Bool {
   every id: ParcelId {
     if is_unsent(before, id) and not is_unsent(after, id) {
-      has_time_to_answer(after, setup, now, id)
+      has_time_to_answer(after, setup, clock, id)
     }
   }
 }
 
-pub spec fn has_time_to_answer(state: State, setup: Setup, now: Moment, id: ParcelId) -> Bool {
+pub spec fn has_time_to_answer(state: State, setup: Setup, clock: Moment, id: ParcelId) -> Bool {
   match state.parcels.row(id)?.status {
-    some(:bidding(deadline)) => now + setup.bid_time <= deadline + 2s
-    some(:offered(offer)) => now + setup.confirm_time <= offer.deadline + 2s
+    some(:bidding(deadline)) => clock + setup.bid_time <= deadline + 2s
+    some(:offered(offer)) => clock + setup.confirm_time <= offer.deadline + 2s
     else => true
   }
 }
@@ -472,15 +477,8 @@ pub spec fn has_a_new_window(before: State, after: State, courier: Name) -> Bool
   }
 }
 
-// A rescheduled parcel's route keeps its start and its stops, but for that window. That parcel
-// isn't late, and no other delivery becomes late, or later if it's late already.
-spec fn route_takes_new_window(
-  before: State,
-  after: State,
-  travel: TravelTimes,
-  now: Moment,
-  id: ParcelId,
-) -> Bool {
+// A rescheduled parcel's route keeps its start and its stops, but for that window.
+spec fn route_takes_new_window(before: State, after: State, id: ParcelId) -> Bool {
   courier = carrier(before, id) else return true
   if not is_rescheduled(before, after, id) { return true }
 
@@ -488,7 +486,22 @@ spec fn route_takes_new_window(
   was = before.routes.row(courier) else return false
   is_now = after.routes.row(courier) else return false
   is_now == Route { ..rescheduled_route(was, id, parcel.job.window), version: is_now.version }
-    and routes.fits_new_window(travel, was, is_now, now, id)
+}
+
+// A rescheduled parcel isn't late, and no late delivery on its route is later than it was.
+pub spec fn new_windows_fit(
+  before: State,
+  after: State,
+  travel: TravelTimes,
+  clock: Moment,
+) -> Bool {
+  every id: ParcelId {
+    if is_rescheduled(before, after, id) and carrier(before, id) is some(courier) {
+      before.routes.row(courier) is some(was)
+        and after.routes.row(courier) is some(is_now)
+        and routes.fits_new_window(travel, was, is_now, clock, id)
+    }
+  }
 }
 
 spec fn rescheduled_route(route: Route, id: ParcelId, window: Window) -> Route {
@@ -501,6 +514,7 @@ pub spec fn may_reschedule(
   state: State,
   travel: TravelTimes,
   now: Moment,
+  clock: Moment,
   id: ParcelId,
   window: Window,
 ) -> Bool {
@@ -509,7 +523,7 @@ pub spec fn may_reschedule(
     :unassigned => true
     :assigned(courier) | :collected(courier) => window == parcel.job.window
       or (state.routes.row(courier) is some(route)
-        and routes.fits_new_window(travel, route, rescheduled_route(route, id, window), now, id))
+        and routes.fits_new_window(travel, route, rescheduled_route(route, id, window), clock, id))
     else => false
   }
 }
@@ -824,15 +838,15 @@ pub proof fn a_new_window_makes_none_late(
   before: State,
   after: State,
   travel: TravelTimes,
-  now: Moment,
+  clock: Moment,
   id: ParcelId,
   courier: Name,
   was: Route,
   is_now: Route,
 ) {
-  require route_takes_new_window(before, after, travel, now, id)
+  require route_takes_new_window(before, after, id), new_windows_fit(before, after, travel, clock)
   require is_rescheduled(before, after, id), carrier(before, id) == courier
   require before.routes.row(courier) == was, after.routes.row(courier) == is_now
 
-  claim routes.makes_none_late(travel, was, is_now, now)
+  claim routes.makes_none_late(travel, was, is_now, clock)
 }

@@ -7,26 +7,28 @@ import ./state { State }
 import ./travel { TravelTimes }
 
 // The couriers whose forecast has run out, or who have had none since the server started.
-pub fn couriers_to_update(state: State, now: Moment) -> List<Name> {
+pub fn couriers_to_update(state: State, clock: Moment) -> List<Name> {
   state.routes.all().keys().filter(courier => {
-    state.forecasts.read(courier, forecast => forecast.holds_at(now)) != true
+    state.forecasts.read(courier, forecast => forecast.holds_at(clock)) != true
   })
 }
 
-pub fn update_all(edit state: State, travel: TravelTimes, now: Moment) {
+pub fn update_all(edit state: State, travel: TravelTimes, now: Moment, clock: Moment) {
   claim identical(state, State { ..old state, forecasts: state.forecasts, notices: state.notices })
 
-  for courier in couriers_to_update(state, now) { update(edit state, travel, now, courier) }
+  for courier in couriers_to_update(state, clock) {
+    update(edit state, travel, now, clock, courier)
+  }
 }
 
 // Replaces a courier's forecast, and announces what's different. A delivery that has left the route
 // needs no notice, since its new status ends the warning.
-pub fn update(edit state: State, travel: TravelTimes, now: Moment, courier: Name) {
+pub fn update(edit state: State, travel: TravelTimes, now: Moment, clock: Moment, courier: Name) {
   claim identical(state, State { ..old state, forecasts: state.forecasts, notices: state.notices })
 
   route = state.routes.get(courier) else panic("only a route has a forecast")
   were_late = state.forecasts.get(courier)?.late else []
-  forecast = forecasts.make(travel, route, now)
+  forecast = forecasts.make(travel, route, clock)
 
   var lines = were_late
     .filter(id => not forecast.late.has(id) and route.stops.any(stop => stop.parcel == id))
