@@ -6,6 +6,7 @@ import socket
 import subprocess
 
 PORT = int(os.environ["PORT"])
+WINDOW = "2020-01-01T00:00:00Z 2999-01-01T00:00:00Z"
 
 
 def token(name):
@@ -13,9 +14,11 @@ def token(name):
 
 
 @contextlib.contextmanager
-def running_server(folder, couriers, flags, open_files=None, suburbs=0, to_mill=300, **settings):
+def running_server(
+    folder, couriers, flags, open_files=None, suburbs=0, to_mill=300, travel=None, **settings
+):
     with open("travel.csv", "w") as file:
-        file.write(f"from,to,seconds\ndepot,mill,{to_mill}\nmill,park,300\n")
+        file.write(travel or f"from,to,seconds\ndepot,mill,{to_mill}\nmill,park,300\n")
         file.writelines(f"depot,{i:064},900\n" for i in range(suburbs))
     env = dict(os.environ, DISPATCHERS=f"desk:{token('desk')}", **settings)
     env["COURIERS"] = ",".join(f"{name}:{token(name)}" for name in couriers)
@@ -48,6 +51,10 @@ class Client:
         self.send([f"HELLO {'dispatcher' if name == 'desk' else 'courier'} {token(name)}"])
         self.briefing = self.read_until("OK")
 
+    def close(self):
+        self.lines.close()
+        self.socket.close()
+
     def send(self, requests):
         self.socket.sendall("".join(f"{request}\n" for request in requests).encode())
 
@@ -71,3 +78,21 @@ class Client:
         self.send(requests)
         for _ in requests:
             self.read_until("OK")
+
+
+def win_parcel(desk, courier, parcel, version, place="mill", window=WINDOW):
+    """The courier is at this place, and so are both of the parcel's stops."""
+    desk.ask([f"SUBMIT {parcel} {place} {place} {window}"])
+    courier.send([f"BID {parcel} {version} 0 0 0"])
+    while courier.read_reply() == "ERR bidding_closed":  # A busy machine can miss the deadline.
+        desk.ask([f"RETRY {parcel}"])
+        courier.send([f"BID {parcel} {version} 0 0 0"])
+    courier.read_until("OFFER")
+    courier.ask([f"CONFIRM {parcel} 1"])
+
+
+def fill_route(desk, courier, place, window=WINDOW):
+    """Gives a courier who has no route yet a full one, with ids of the largest size."""
+    courier.ask([f"AT {place}"])
+    for version in range(1, 51):
+        win_parcel(desk, courier, f"{courier.name[-32:]}{version}".zfill(64), version, place, window)

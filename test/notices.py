@@ -6,9 +6,7 @@ The test runner sets PROGRAM and PORT.
 import sys
 
 sys.dont_write_bytecode = True
-from harness import Client, running_server
-
-WINDOW = "2020-01-01T00:00:00Z 2999-01-01T00:00:00Z"
+from harness import WINDOW, Client, fill_route, running_server
 
 
 def a_burst_drops_nobody():
@@ -29,23 +27,11 @@ def a_burst_drops_nobody():
             assert van.read_until("OK") == ["ROUTE"] + ["VOID"] * len(parcels)
 
 
-def win_parcel(desk, courier, parcel, version):
-    desk.ask([f"SUBMIT {parcel} mill mill {WINDOW}"])
-    courier.send([f"BID {parcel} {version} 0 0 0"])
-    while courier.read_reply() == "ERR bidding_closed":  # A busy machine can miss the deadline.
-        desk.ask([f"RETRY {parcel}"])
-        courier.send([f"BID {parcel} {version} 0 0 0"])
-    courier.read_until("OFFER")
-    courier.ask([f"CONFIRM {parcel} 1"])
-
-
 def catching_up_takes_little_memory():
     """Twelve connections each fall 30 MB behind a route of the largest size, and then read on."""
     with running_server("backlog", ["ann"], "--bid-time 100ms", STET_MEMORY="192M"):
         ann, desk = Client("ann"), Client("desk")
-        ann.ask(["AT mill"])
-        for version in range(1, 51):
-            win_parcel(desk, ann, f"{version:064}", version)
+        fill_route(desk, ann, "mill")
 
         laggards, moves = [Client("ann") for _ in range(12)], 3_000
         for _ in range(moves // 100):
