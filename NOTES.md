@@ -19,6 +19,7 @@
 16. After a `RESCHEDULE` changes a window, that parcel isn't late, and no late delivery is later than before.
 17. An old report never moves a courier.
 18. If the server's own delay holds up an `AUCTION` or an `OFFER`, couriers are sent a deadline that leaves their whole time, less two seconds at most. That's done once for each notice.
+19. One courier's reports can't get anyone else's changes refused.
 
 ## Other rules
 - An auction takes bids for its whole time, even if everyone has bid, and takes none once its offers have begun, unless it reopens.

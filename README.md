@@ -138,4 +138,6 @@ Up to 1,000 auctions can run at once, and a route has up to 100 stops. On one co
 
 With 1,000 full routes, all 50,000 deliveries becoming late at once were announced within 0.4 s, and watching them took under 1% of a core. `test/late.py 1000` runs that case. Warnings wait their turn behind other changes, so a stalled disk or the case below delays them past their second.
 
+A courier with a full route and the longest names who reports without a pause adds about 13 MB, however long they go on. slow/faulty_device.py and test/memory.py run such cases. That's for each such courier, so many at once can still fill a small `STET_MEMORY`.
+
 The worst case is a change of route, which may be a recall or a new window, that ends or reopens every auction at once, because its courier had all the offers and every other bid has become too late. With a million bids and long ids, that took about 20 s and over 500 MB, and longer routes add to the time. Other changes wait meanwhile. slow/largest_change.py runs that case. With 100 couriers and 300 auctions, it took 0.3 s.

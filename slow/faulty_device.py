@@ -2,7 +2,7 @@
 """Has couriers with full routes and long names report without a pause, on a server with little memory.
 
 Everyone else's changes have to be accepted meanwhile, just after it and 70 s later. It takes about
-four minutes. Run it in an empty folder, with the built server in PROGRAM and a free port in PORT.
+five minutes. Run it in an empty folder, with the built server in PROGRAM and a free port in PORT.
 """
 import concurrent.futures
 import itertools
@@ -58,5 +58,18 @@ def others_carry_on(memory, names):
         print(f"{memory} was enough for {sum(each.result() for each in floods)} reports")
 
 
+def stuck_connections_keep_no_old_notices():
+    """Each of her connections stops reading after all of the notices have been replaced again."""
+    with running_server("stuck", ["ann", "bo"], "--bid-time 100ms", travel=TRAVEL, STET_MEMORY="64M"):
+        desk, bo, ann, stuck = Client("desk"), Client("bo"), Client("ann"), []
+        fill_route(desk, ann, A)
+        for _ in range(15):
+            stuck.append(Client("ann"))
+            for _ in range(100):
+                ann.ask([f"AT {B}", f"AT {A}"] * 50)
+        work_as_usual(desk, bo)
+
+
+stuck_connections_keep_no_old_notices()
 others_carry_on("256M", ["ann"])
 others_carry_on("512M", ["ann", "cy", "di"])

@@ -421,7 +421,7 @@ pub fn change_route(
   claim has_lost_offers(old state, state, setup.travel, now, courier)
 
   state.routes.put(courier, route)
-  state.notices.post(now, :courier(courier), messages.route(route))
+  state.notices.post_route(now, courier, route)
   record_lost_turns(edit state, now, courier)
   void_bids(edit state, now, courier)
   withdraw_offers(edit state, setup, now, courier)

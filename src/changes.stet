@@ -9,7 +9,7 @@ import ./commands { Change }
 import ./promises
 import ./rejection { Rejection }
 import ./setup { Setup }
-import ./state { database }
+import ./state { database, latest_saved_notice }
 import ./warnings
 
 // Warnings are due within a second. They're polled, and not scheduled as the deadlines are, so that
@@ -142,6 +142,3 @@ fn clock_during(tx: Tx) -> Moment { min(tx.now, Moment.from_ms(Clock.now().ms())
 fn are_warnings_behind() -> Bool {
   not warnings.couriers_to_update(database.state(), Clock.now()).is_empty()
 }
-
-// This is a function so that its caller doesn't hold the State while it waits.
-fn latest_saved_notice() -> Int { database.state().notices.latest() }

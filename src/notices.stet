@@ -3,7 +3,9 @@
 // themselves, since a client that connects is told how things stand instead.
 import server/store
 import ./access { Role }
-import ./names { Name }
+import ./messages
+import ./names { Name, ParcelId }
+import ./routes { Route, Stop }
 
 // The latest `max_kept` notices are always kept. A burst of changes can post more than that before
 // anyone can read them, so the rest get `time_to_read`. But a courier can cause any number of their
@@ -11,7 +13,9 @@ import ./names { Name }
 const max_kept = 10_000
 const time_to_read = 1m
 
-const max_page_size = 100  // how many notices a connection holds while its client reads them
+// A connection holds a page of notices while its client reads them. It's full at either limit.
+const max_page_size = 100
+const max_page_bytes = 64 << 10
 
 pub type Audience = everyone(Role) | courier(Name) | dispatchers_about(courier: Name)
 
@@ -23,7 +27,28 @@ fn Audience.key(self) -> Text {
   }
 }
 
-data Notice { audience: Text, line: Text, posted_at: Moment, about: Name? = none }
+// A full route is 16 KB of text, and a device can report thousands of times a minute. So notices
+// about a route share its stops, and are only written out when they're read.
+type SharedStops = Frozen<List<Frozen<Stop>>>
+
+type Content =
+  | line(Text)
+  | route(start: Route, stops: SharedStops)
+  | warnings(courier: Name, stops: SharedStops, on_time: List<u8>, late: List<u8>)  // positions
+
+fn Content.text(self) -> Text {
+  match self {
+    :line(line) => line
+    :route(start, stops) =>
+      messages.route(Route { ..start, stops: stops.map(stop => copy stop.value) })
+    :warnings(courier, stops, on_time, late) => {
+      ended = on_time.map(i => messages.on_time(stops[i].parcel))
+      (ended + late.map(i => messages.late(stops[i].parcel, courier))).join("\n")
+    }
+  }
+}
+
+data Notice { audience: Text, content: Content, posted_at: Moment, about: Name? = none }
 data NoticeIndexes { audience: store.Index<Text>, about: store.Index<Name> }
 
 NoticeIndexes is store.Indexes<Int, Notice> {
@@ -35,7 +60,8 @@ NoticeIndexes is store.Indexes<Int, Notice> {
 
 pub type Notices {
   recent: store.Table<Int, Notice, store.Unsaved, NoticeIndexes> = store.Table(),
-  last_dropped: store.Table<Text, Int, store.Unsaved> = store.Table(),  // by audience
+  last_dropped: store.Table<Text, Int, store.Unsaved> = store.Table(),          // by audience
+  latest_stops: store.Table<Name, SharedStops, store.Unsaved> = store.Table(),  // by courier
 }
 
 pub Notices is store.Tables
@@ -45,9 +71,54 @@ pub fn Notices.new() -> Notices { Notices {} }
 pub fn Notices.latest(self) -> Int { @recent.all().reversed().limit(1).keys().first() else 0 }
 
 pub fn Notices.post(edit self, now: Moment, audience: Audience, line: Str) {
+  @add(now, audience, :line(line))
+}
+
+pub fn Notices.post_route(edit self, now: Moment, courier: Name, route: Route) {
+  stops = @share(courier, route.stops)
+  @add(now, :courier(courier), :route(Route { ..route, stops: [] }, stops))
+}
+
+// Ends some of the warnings about a route's deliveries, and starts others. They go as one notice,
+// since every delivery in the firm may become late in the same second.
+pub fn Notices.post_warnings(
+  edit self,
+  now: Moment,
+  courier: Name,
+  route: Route,
+  on_time: [ParcelId],
+  late: [ParcelId],
+) {
+  stops = @share(courier, route.stops)
+  content = Content.warnings(courier, stops, positions(route, on_time), positions(route, late))
+  @add(now, :dispatchers_about(courier), content)
+}
+
+fn positions(route: Route, ids: [ParcelId]) -> List<u8> {
+  ids.map(id => {
+    u8(route.stops.find_where(stop => stop.parcel == id) else panic("it's on the route"))
+  })
+}
+
+// Returns these stops, with as much as possible shared with the courier's last notice.
+fn Notices.share(edit self, courier: Name, stops: [Stop]) -> SharedStops {
+  known = @latest_stops.get(courier) else Frozen.of(List<Frozen<Stop>>())
+  if known.size == stops.size and every i in 0..stops.size { known[i].value == stops[i] } {
+    return known
+  }
+
+  shared = Frozen.of(stops.map(stop => {
+    known.first_where(other => other.value == stop) else Frozen.of(copy stop)
+  }))
+
+  @latest_stops.put(courier, shared)
+  shared
+}
+
+fn Notices.add(edit self, now: Moment, audience: Audience, take content: Content) {
   key = audience.key()
   about: Name? = if audience is :dispatchers_about(courier) { courier } else { none }
-  @recent.insert(@latest() + 1, Notice { audience: key, line, posted_at: now, about })
+  @recent.insert(@latest() + 1, Notice { audience: key, content, posted_at: now, about })
   if audience is :courier(_) and @recent.count_by(it => it.audience, key) > max_kept {
     @discard(@recent.all_with_key(it => it.audience, key).limit(1).keys()[0])
   }
@@ -110,7 +181,19 @@ pub fn Reader.take_news(edit self, notices: Notices) -> List<Text>? {
   })
 
   news.sort_by(((number, _)) => number)
-  news.truncate(max_page_size)
-  @last_read = if news.size < max_page_size { notices.latest() } else { news[news.size - 1].0 }
-  news.map(((_, notice)) => copy notice.line)
+  var page = List<Text>(), bytes = 0
+  for (number, notice) in news {
+    invariant page.size < max_page_size
+
+    text = notice.content.text()
+    bytes += text.size
+    page.push(text)
+    if page.size == max_page_size or bytes >= max_page_bytes {
+      @last_read = number
+      return page
+    }
+  }
+
+  @last_read = notices.latest()
+  page
 }

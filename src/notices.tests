@@ -62,6 +62,15 @@ test "a dispatcher who has missed a warning stays behind when an older notice is
   expect not notices.recent.has(1) and desk.take_news(notices) is none
 }
 
+test "a page of long notices is cut short, and the next one goes on from there" {
+  var notices = Notices()
+  var ann = notices.reader(:courier, "ann")
+  lines = ["a", "b", "c"].map(letter => letter.repeat(max_page_bytes / 2))
+  for line in lines { notices.post(at(0), :courier("ann"), line) }
+  expect ann.take_news(notices) == some(copy lines[..2])
+  expect ann.take_news(notices) == some(copy lines[2..])
+}
+
 // ## Against a plain list for each client
 
 type Client = desk | ann | bo

@@ -52,6 +52,9 @@ pub State is store.Tables
 
 pub const database = saved_state.Database<State>.new()
 
+// A caller that read the State itself would hold it, and all of its notices, while it waits.
+pub fn latest_saved_notice() -> Int { database.state().notices.latest() }
+
 pub State is saved_state.Stored {
   // This runs after every change, and nothing is saved if a rule is broken.
   fn rules(before: State, after: State, edit tx: saved_state.Tx) {

@@ -11,7 +11,7 @@ import ./rejection { Rejection }
 import ./requests
 import ./sessions { Session }
 import ./setup { Setup }
-import ./state { database }
+import ./state { database, latest_saved_notice }
 
 const max_line_size = 1_024
 
@@ -120,12 +120,9 @@ fn read_request(
   }
 }
 
-// The briefing and the Reader come from one State, so no notice is missed or repeated.
 fn send_briefing(edit connection: listener.Connection, caller: Caller) -> Reader {
   if caller.role is :dispatcher { changes.wait_for_warnings() }
-  state = database.state()
-  reader = state.notices.reader(caller.role, caller.name)
-  lines = queries.briefing(state, caller.role, caller.name)
+  (lines, reader) = read_briefing(caller)
   send_lines(edit connection, lines)
   reader
 }
@@ -133,11 +130,21 @@ fn send_briefing(edit connection: listener.Connection, caller: Caller) -> Reader
 // Sends all that has been posted so far. It doesn't chase what's posted meanwhile, which could keep
 // a slow client's requests waiting for ever.
 fn send_news(edit connection: listener.Connection, edit reader: Reader) {
-  latest = database.state().notices.latest()
-  while reader.last_read < latest {
-    lines = reader.take_news(database.state().notices) else fail FellBehind {}
-    send_lines(edit connection, lines)
-  }
+  latest = latest_saved_notice()
+  while reader.last_read < latest { send_lines(edit connection, read_news(edit reader)) }
+}
+
+// This and `read_briefing` let go of the State before anything is sent. Otherwise each client that
+// stopped reading would keep an old one in memory.
+fn read_news(edit reader: Reader) -> List<Text> {
+  reader.take_news(database.state().notices) else fail FellBehind {}
+}
+
+// The briefing and the Reader come from one State, so no notice is missed or repeated.
+fn read_briefing(caller: Caller) -> (List<Text>, Reader) {
+  state = database.state()
+  lines = queries.briefing(state, caller.role, caller.name)
+  (lines, state.notices.reader(caller.role, caller.name))
 }
 
 // The listener holds output back while more requests are waiting, but an offer can't wait for

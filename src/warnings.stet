@@ -1,7 +1,6 @@
 // Tells the dispatchers which deliveries are late. Their standing warnings are the late deliveries
 // in the State's forecasts.
 import ./forecasts
-import ./messages
 import ./names { Name }
 import ./state { State }
 import ./travel { TravelTimes }
@@ -30,14 +29,11 @@ pub fn update(edit state: State, travel: TravelTimes, now: Moment, clock: Moment
   were_late = state.forecasts.get(courier)?.late else []
   forecast = forecasts.make(travel, route, clock)
 
-  var lines = were_late
-    .filter(id => not forecast.late.has(id) and route.stops.any(stop => stop.parcel == id))
-    .map(id => messages.on_time(id))
-  lines += forecast.late.filter(id => not were_late.has(id)).map(id => messages.late(id, courier))
-
-  // They go as one notice, since every delivery in the firm may become late in the same second.
-  if not lines.is_empty() {
-    state.notices.post(now, :dispatchers_about(courier), lines.join("\n"))
+  on_time =
+    were_late.filter(id => not forecast.late.has(id) and route.stops.any(stop => stop.parcel == id))
+  late = forecast.late.filter(id => not were_late.has(id))
+  if not on_time.is_empty() or not late.is_empty() {
+    state.notices.post_warnings(now, courier, route, on_time, late)
   }
 
   state.forecasts.put(courier, forecast)
