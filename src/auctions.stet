@@ -283,6 +283,18 @@ pub fn confirm(
     stops,
   })
 
+  prove every other: ParcelId {
+    if other != id {
+      is_left_alone(old state, state, now, other)
+        or is_passed_on(old state, state, setup.travel, now, other)
+    }
+  }
+
+  prove promises.is_won_fairly(old state, state, setup.travel, now, id)
+  prove if (old state).routes_match_parcels() {
+    state.stops_planned(courier, id) == state.stops_owed(courier, id)
+  }
+
   :confirmed
 }
 
@@ -445,6 +457,13 @@ fn record_lost_turns(edit state: State, now: Moment, courier: Name) {
     state.parcels.get(id)?.status is some(:offered(offer))
       and state.is_in_time(id, offer.deadline, now)
   })
+
+  prove every id: ParcelId {
+    open_offers.has(id)
+      == (state.parcels.row(id)?.status is some(:offered(offer))
+        and offer.courier == courier
+        and (now < offer.deadline or promises.is_unsent(state, id)))
+  }
 
   set_lost_turns(edit state, open_offers.map(id => (id, courier)), LostTurn {})
 }

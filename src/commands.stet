@@ -93,6 +93,14 @@ fn run_for_courier(
   courier: Name,
   command: CourierCommand,
 ) -> Text {
+  claim if succeeds {
+    promises.are_kept(old state, state, setup.travel, now, :courier(courier))
+  }
+
+  claim if succeeds {
+    promises.goes_by_report_numbers(old state, state, :by_courier(courier, command))
+  }
+
   match command {
     :report(report, number) => {
       age = progress.record(edit state, setup, now, clock, courier, report, number)

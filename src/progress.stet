@@ -135,6 +135,13 @@ fn deliver(
   if parcel.status is not :collected(_) { fail Rejection.not_collected }
   state.set_parcel(now, id, Parcel { ..parcel, status: :delivered(courier, now) })
   finish_stop(edit state, setup, now, clock, courier, id, age)
+
+  prove every other: ParcelId {
+    if other != id {
+      promises.is_left_alone(old state, state, now, other)
+        or promises.is_passed_on(old state, state, setup.travel, now, other)
+    }
+  }
 }
 
 fn own_parcel(state: State, courier: Name, id: ParcelId) -> Parcel {

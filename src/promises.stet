@@ -79,7 +79,7 @@ spec fn may_follow(next: Status, status: Status) -> Bool {
 
 // If the parcel was won, that was before its offer's deadline and by a bid that was still valid.
 // The winner's route gained just its stops, where they bid, and it meets every window.
-spec fn is_won_fairly(
+pub spec fn is_won_fairly(
   before: State,
   after: State,
   travel: TravelTimes,
@@ -327,7 +327,8 @@ pub spec fn is_extended(before: State, after: State, id: ParcelId) -> Bool {
 // Each auction, reopening and offer begins as unsent, and only the clock ends that. It's never
 // unsent again, so it's extended once at most.
 spec fn deadline_waits_for_notice(before: State, after: State, actor: Actor, id: ParcelId) -> Bool {
-  if not is_at_auction(after, id) or is_extended(before, after, id) { return true }
+  if not is_at_auction(after, id) { return true }
+  if is_extended(before, after, id) { return actor is :clock }
   if after.parcels.row(id) != before.parcels.row(id) { return is_unsent(after, id) }
   is_unsent(after, id) == is_unsent(before, id) or (actor is :clock and is_unsent(before, id))
 }
