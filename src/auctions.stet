@@ -340,6 +340,7 @@ pub fn handle_due(edit state: State, setup: Setup, now: Moment, clock: Moment, i
   if parcel.due() is some(due) and now < due { return }  // as when the clock is set back
 
   match parcel.status {
+    // A deadline is only acted on once it's on disk, so its notice is going out just now.
     :bidding(_) | :offered(_) if state.unsent.has(id) =>
       deadlines.start(edit state, setup, now, clock, id)
     :bidding(_) => offer_to_next(edit state, setup, now, id, parcel)

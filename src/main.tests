@@ -984,6 +984,19 @@ test "a courier who moves while their offer is held up has lost their turn" {
   })
 }
 
+// The deadline of Bo's offer comes during the stall, and by then the auction's has passed too.
+test "an auction that reopens as the disk stalls isn't extended until the stall is over" {
+  with_server(() => {
+    run_auction()
+    _ = send("ann", "AT mill")
+    with_slow_save(25s, () => { expect send("bo", "DECLINE p1 1").is_empty() })
+    scenarios.set_disk_fault(:slow(10s), optional: true)  // A save then would end with the stall.
+    scenarios.wait(20s)
+    scenarios.set_disk_fault(:ok)
+    expect await_time_left("AUCTION p1 ") >= 8s
+  })
+}
+
 test "on a disk that stays slow, an auction is extended once, and then ends" {
   with_server(() => {
     for name in ["ann", "desk"] { _ = sign_in(name) }
