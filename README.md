@@ -78,12 +78,25 @@ Each request gets one reply, in order, which is `OK …` or `ERR reason` (src/re
 
 **Deadlines.** If a slow disk or a long change holds up an `AUCTION` or an `OFFER`, it's sent again with a later deadline, which then stands, and leaves the whole time less two seconds at most. Bids and the offer's number stay, and it isn't a reopening. That's done once for each notice, so a second delay can still use the time up, and so can one that begins after the notice has gone out. Deadlines run on while the server is down.
 
-**Reconnecting.** Bids and offers outlast a connection. One person may have 16 connections, and if they sign in on another, their oldest gets `BYE replaced`. After `HELLO`, and before its `OK`, a courier is sent their route, their open offers and the auctions that are taking bids, and a dispatcher is sent each unfinished parcel, and then a `LATE` for each late delivery. After `ERR try_again` or a lost reply, a request may or may not have been saved, and it's safe to send again, except for a report with no number. A parcel is a courier's only once it's in their `ROUTE`.
+**Reconnecting.** Bids and offers outlast a connection. One person may have 16 connections, and if they sign in on another, their oldest gets `BYE replaced`. After `HELLO`, and before its `OK`, a courier is sent their route, their open offers and the auctions that are taking bids, and a dispatcher is sent each unfinished parcel, and then a `LATE` for each late delivery. After `ERR try_again` or a lost reply, a request may or may not have been saved, and it's safe to send again, except for a report with no number, or where a colleague has changed that parcel since (see Limits). A parcel is a courier's only once it's in their `ROUTE`.
 
 **Numbered reports.** `AT`, `GOING`, `COLLECTED` and `DELIVERED` may end with a number from 1 to 10^18, which a device should raise for each new report and keep when it resends one. A report is old if its number isn't above the highest that's been accepted from that courier, on any connection and across restarts. A number counts even if its report changed nothing, but not if it was refused.
 - An old `AT` or `GOING` gets `OK old`, and changes nothing.
 - An old `COLLECTED` or `DELIVERED` is refused or recorded as usual, but gets `OK old` in place of `OK`, and the route keeps its start.
 - A report with no number is taken as new. So it isn't safe to resend one once a later report has been sent, or the courier has moved on: it can put them back at a place that they've left, or add a trip that they never made.
+
+## Limits
+- **A new window never reorders a route.** It's refused if it would hold up a later stop, even if the courier could have made that stop first, and the reply doesn't say which one is in the way.
+- **Sending a request again can undo a colleague's change.** A repeated `RESCHEDULE` puts its window back over a newer one. Dispatchers do get `RESCHEDULED`.
+- **A courier who was offline gets no `RECALLED`,** only a route without the parcel. If they fetch it anyway, their reports get `ERR not_yours`, and no dispatcher hears of them.
+- **A recall's place can't be corrected once nobody has bid.** The parcel has to be canceled, and submitted with a new id.
+- **After `GOING`, a courier is taken to arrive when due.** So a van that breaks down on its last leg only gets `LATE` once the window has closed.
+- **A refused `GOING` leaves the courier where they were,** and they can still win work from there.
+- **A leg needs its own travel time.** A parcel is accepted even if its two places have none, and nobody can bid on it with those stops next to each other. The dispatcher only hears `unassigned`.
+- **A stop that's reported late moves the courier back to it,** unless the report's number makes it old.
+- **Setting the clock back leaves its times behind.** Deadlines that were already set last that much longer, and so may those set in the next minute. A route that then starts in the future can keep a `LATE` until its courier sends `AT`.
+- **Unassigned parcels have no limit,** and enough of them keep dispatchers from signing in. That took 168,000, with long ids and `STET_MEMORY=256M`.
+- **After a crash, a data file that's been cut short is accepted,** and the server starts without the changes that were cut off. A crash alone loses nothing.
 
 ## What's proved
 These hold for every request that changes something, and for every deadline, and src/promises.stet has their exact words.
@@ -96,7 +109,7 @@ These hold for every request that changes something, and for every deadline, and
 - **Bids.** A bid is valid exactly when it's against the current version, its stops fit the route, its cost is the true one, and every delivery on the new route is inside its window. A bid is only stored if it's valid when it arrives. It stays until it gets its offer, its courier replaces it or changes route, or its auction ends.
 - **Offers.** Each offer goes to the cheapest valid bid that's waiting, with ties broken by time and then by name. Its number is higher than any that the parcel has had. A parcel only reopens or becomes unassigned if no waiting bid is valid. A change of route passes its courier's offers on.
 - **Reopening.** A courier loses their turn exactly when a change of their route takes away their waiting bid or open offer. That's remembered until they bid again or the auction ends. When no valid bid is left, the auction reopens exactly if someone has lost their turn, it has reopened fewer than 20 times, its window isn't over and its places are known. No bid carries over, and a parcel that has a courier or is canceled never reopens. Only a dispatcher's new auction resets the count, so no courier can keep one going for ever.
-- **Time to answer.** An auction's or an offer's time can't run out until the server has noted that its notice went out. At that moment, the deadline leaves the whole time, less two seconds at most. A deadline is extended only then, and never shortened, and nothing else about the parcel or its bids changes.
+- **Time to answer.** An auction's or an offer's time can't run out until the server has noted that its notice went out, or has restarted. When that's noted, the deadline leaves the whole time, less two seconds at most. A deadline is extended only then, so once for each notice. It's never shortened, and nothing else about the parcel or its bids changes.
 - **Numbered reports.** An old report never changes the place or the time that its courier's route starts from, and an old `AT` or `GOING` changes nothing at all. A courier's highest number changes exactly when a report of theirs with a higher one is accepted.
 - **Callers.** A change is made as whoever signed in on its connection, with a token for that role. Nobody can bid, confirm, collect or deliver for another courier. Only a dispatcher can cancel a parcel or start a new auction, and only canceling ends the bidding early. Nobody else can change a courier's route or end their offer early, except a dispatcher who takes back or reschedules one of their parcels, or cancels the one on offer.
 - **A dispatcher's accepted requests.** After `SUBMIT`, the parcel is stored as it was given and isn't canceled. After `RETRY` it's being auctioned, and after `CANCEL` it's canceled. After `RESCHEDULE`, it has the window that was given. After `RECALL`, it has been taken from the courier who was named, has the pickup that was given, and is taking bids or unassigned. The choice between those two is only tested.
@@ -111,12 +124,12 @@ These are proved too, each of the function that does that job:
 
 **Where the proofs stop**
 - "True" and "inside its window" go by the loaded travel times and the courier's last report. Reading and looking up those times, and working out a courier's place and time from a report, are only tested.
-- The proofs go by the time at which a change begins, and not by when a request arrives or a notice goes out. That a notice is only noted once it has really gone out, and that it's noted promptly, are only tested. If the clock is set back by up to a minute, the time that deadlines and bids go by stands still until the clock catches up. That lateness and reports go by the clock itself is only tested.
+- The proofs go by the time at which a change begins, and not by when a request arrives or a notice goes out. That a notice is noted promptly, and only once it has really gone out, is only tested, and so is sending it again with its new deadline. If the clock is set back by up to a minute, the time that deadlines and bids go by stands still until the clock catches up. That lateness and reports go by the clock itself is only tested.
 - They cover what a change does, and not what clients are told. That `OK` is sent only for a change that was accepted and saved is only tested. A change that panics saves nothing.
 - They take the libraries' word for the store's tables, and for whose token is whose. Reading each role's tokens from `COURIERS` and `DISPATCHERS` is only tested.
 - The build lets only src/changes.stet write to the store. All four of its writes that change anything are proved to keep these rules, and one that's added there would need the same claims.
 - That the routes have exactly the right stops is proved of a new store, and is kept by every change. Saved data isn't checked for it at startup.
-- The proofs assume that the saved data is whole. The store refuses most damaged files, but if the server wasn't stopped cleanly, it accepts one that's been cut short, and starts without the changes that were cut off.
+- The proofs assume that the saved data is whole. The store refuses most damaged files, but not all (see Limits).
 
 **Checked as it runs.** The store also refuses a change that:
 - gives a parcel straight to another courier, or to one with no open offer
@@ -126,9 +139,10 @@ These are proved too, each of the function that does that job:
 
 **Only tested**
 - **Requests:** parsing one and handing it to the right function, the order of refusals, the wording of replies, and who may look a parcel or a route up.
-- **Changes:** when `SUBMIT`, `RETRY` and `CANCEL` are accepted, that a dispatcher's request starts or cancels no other parcel's auction, that a repeated `RESCHEDULE` changes nothing, and that a courier's reports are accepted and recorded.
+- **Changes:** when `SUBMIT`, `RETRY` and `CANCEL` are accepted, that a dispatcher's request starts or cancels no other parcel's auction, that a repeated `RESCHEDULE` changes nothing, and that a courier's reports are accepted and recorded, and get `OK old` when they're old.
 - **Time:** how long the deadlines are and that they fire, and that the warnings are kept up to date and reach dispatchers in time.
 - **Connections:** that each signed-in one counts towards the 16 and the oldest is closed, that a silent client keeps its place, and that each notice and briefing reaches the right people.
+- **Memory:** that one courier's reports can't fill it.
 - **Crashes:** that acknowledged changes survive one.
 
 The tests include a plain model of the auction and of what each client is told, and simulated races and disk faults.

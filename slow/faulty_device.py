@@ -2,7 +2,7 @@
 """Has couriers with full routes and long names report without a pause, on a server with little memory.
 
 Everyone else's changes have to be accepted meanwhile, just after it and 70 s later. It takes about
-five minutes. Run it in an empty folder, with the built server in PROGRAM and a free port in PORT.
+eight minutes. Run it in an empty folder, with the built server in PROGRAM and a free port in PORT.
 """
 import concurrent.futures
 import itertools
