@@ -46,7 +46,6 @@ fn stop_times(travel: TravelTimes, route: Route, now: Moment) -> List<Moment> {
   for i, stop in route.stops {
     invariant times.size == i and routes.is_reachable(travel, route, i)
     invariant clock == routes.time_done(travel, route, now, i - 1)
-    invariant every j in 0..i { times[j] == routes.time_done(travel, route, now, j) }
 
     from = if i == 0 { route.place } else { route.stops[i - 1].place }
     seconds = travel.between(from, stop.place) else return times

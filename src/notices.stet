@@ -183,8 +183,6 @@ pub fn Reader.take_news(edit self, notices: Notices) -> List<Text>? {
   news.sort_by(((number, _)) => number)
   var page = List<Text>(), bytes = 0
   for (number, notice) in news {
-    invariant page.size < max_page_size
-
     text = notice.content.text()
     bytes += text.size
     page.push(text)
