@@ -127,7 +127,7 @@ These are proved too, each of the function that does that job:
 - The proofs go by the time at which a change begins, and not by when a request arrives or a notice goes out. That a notice is noted promptly, and only once it has really gone out, is only tested, and so is sending it again with its new deadline. If the clock is set back by up to a minute, the time that deadlines and bids go by stands still until the clock catches up. That lateness and reports go by the clock itself is only tested.
 - They cover what a change does, and not what clients are told. That `OK` is sent only for a change that was accepted and saved is only tested. A change that panics saves nothing.
 - They take the libraries' word for the store's tables, and for whose token is whose. Reading each role's tokens from `COURIERS` and `DISPATCHERS` is only tested.
-- The build lets only src/changes.stet write to the store. All four of its writes that change anything are proved to keep these rules, and one that's added there would need the same claims.
+- The build lets only src/changes.stet write to the store. All four of its writes that change anything are proved to keep these rules, and one that's added there would need the same claims. The rules on lateness after a new window, report numbers and the time that's left are proved of `commands.apply`, which those writes call.
 - That the routes have exactly the right stops is proved of a new store, and is kept by every change. Saved data isn't checked for it at startup.
 - The proofs assume that the saved data is whole. The store refuses most damaged files, but not all (see Limits).
 
@@ -154,4 +154,4 @@ With 1,000 full routes, all 50,000 deliveries becoming late at once were announc
 
 A courier with a full route and the longest names who reports without a pause adds about 13 MB, however long they go on. slow/faulty_device.py and test/memory.py run such cases. That's for each such courier, so many at once can still fill a small `STET_MEMORY`.
 
-The worst case is a change of route, which may be a recall or a new window, that ends or reopens every auction at once, because its courier had all the offers and every other bid has become too late. With a million bids and long ids, that took about 20 s and over 500 MB, and longer routes add to the time. Other changes wait meanwhile. slow/largest_change.py runs that case. With 100 couriers and 300 auctions, it took 0.3 s.
+The worst case is a change of route, which may be a recall or a new window, that ends or reopens every auction at once, because its courier had all the offers and every other bid has become too late. With a million bids and long ids, that took about 20 s and over 500 MB, and longer routes add to the time. Other changes wait meanwhile, and the auctions that it reopens are then announced again with their whole time. slow/largest_change.py runs that case. With 100 couriers and 300 auctions, it took 0.3 s.

@@ -1,8 +1,8 @@
 #!/usr/bin/env python3
-"""Has couriers with full routes and long names report without a pause, on a server with little memory.
+"""Has couriers with full routes and long names report without a pause, with little memory.
 
 Everyone else's changes have to be accepted meanwhile, just after it and 70 s later. It takes about
-eight minutes. Run it in an empty folder, with the built server in PROGRAM and a free port in PORT.
+six minutes. Run it in an empty folder, with the built server in PROGRAM and a free port in PORT.
 """
 import concurrent.futures
 import itertools
@@ -17,6 +17,7 @@ from harness import WINDOW, Client, fill_route, running_server, win_parcel
 
 A, B = "a" * 64, "b" * 64
 TRAVEL = (ROOT / "sample/travel.csv").read_text() + f"{A},{B},60\n"
+FLAGS = "--bid-time 100ms"
 ids = itertools.count()
 
 
@@ -36,8 +37,7 @@ def work_as_usual(desk, bo):
 
 
 def others_carry_on(memory, names):
-    flags = "--bid-time 100ms"
-    with running_server(memory, ["bo", *names], flags, travel=TRAVEL, STET_MEMORY=memory):
+    with running_server(memory, ["bo", *names], FLAGS, travel=TRAVEL, STET_MEMORY=memory):
         desk, bo = Client("desk"), Client("bo")
         bo.ask(["AT mill"])
         win_parcel(desk, bo, "first", 1)
@@ -60,7 +60,7 @@ def others_carry_on(memory, names):
 
 def stuck_connections_keep_no_old_notices():
     """Each of her connections stops reading after all of the notices have been replaced again."""
-    with running_server("stuck", ["ann", "bo"], "--bid-time 100ms", travel=TRAVEL, STET_MEMORY="64M"):
+    with running_server("stuck", ["ann", "bo"], FLAGS, travel=TRAVEL, STET_MEMORY="64M"):
         desk, bo, ann, stuck = Client("desk"), Client("bo"), Client("ann"), []
         fill_route(desk, ann, A)
         for _ in range(15):

@@ -46,7 +46,14 @@ with running_server("data", NAMES, f"--bid-time {BID_SECONDS}s --confirm-time 5m
     near.send([f"CONFIRM {PARCELS[0]} 1"])
     notices = near.read_until("OK")
     assert notices.count("WITHDRAWN") == notices.count("AUCTION") == len(PARCELS) - 1
-    print(f"the confirmation took {time.time() - began:.1f} s")
+    took = time.time() - began
+    print(f"the confirmation took {took:.1f} s")
+
+    # That delay came out of each reopened auction's time, so they're all announced again.
+    for _ in range(len(PARCELS) - 1 if took > 2 else 0):
+        word, *_, deadline = near.lines.readline().split()
+        left = datetime.datetime.fromisoformat(deadline).timestamp() - time.time()
+        assert word == "AUCTION" and left >= BID_SECONDS - 2, f"{word} left {left:.1f} s"
 
 # The server was killed, so this one has to read that change back.
 with running_server("data", NAMES, ""):

@@ -95,4 +95,5 @@ def fill_route(desk, courier, place, window=WINDOW):
     """Gives a courier who has no route yet a full one, with ids of the largest size."""
     courier.ask([f"AT {place}"])
     for version in range(1, 51):
-        win_parcel(desk, courier, f"{courier.name[-32:]}{version}".zfill(64), version, place, window)
+        parcel = f"{courier.name[-32:]}{version}".zfill(64)
+        win_parcel(desk, courier, parcel, version, place, window)
