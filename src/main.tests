@@ -1199,6 +1199,14 @@ test "each person keeps their 16 newest open connections, and no others" (steps:
 
 // ## Races and failures
 
+// The faults may end partway through a slow save, so this waits for that before anything is
+// checked.
+fn send_under_faults(connection: Str, request: Str) -> List<Text> {
+  received = simulate(() => send(connection, request))
+  scenarios.wait(2s)
+  received
+}
+
 // The couriers who have p1 on their route, as new connections see it.
 fn carriers_of_p1() -> List<Str> {
   ["ann", "bo"].filter(name => reconnect(name).any(line => line.contains("delivery,p1")))
@@ -1270,8 +1278,7 @@ test "whatever fails, a report and its number are saved together" {
     _ = sign_in("ann")
     _ = send("ann", "AT depot")
     trips = "GOING mill 1\nGOING quay 2"
-    received = simulate(() => send("ann", trips))
-    scenarios.wait(1m)  // A slow disk may still be saving the second one.
+    received = send_under_faults("ann", trips)
 
     had_arrived = reconnect("ann")[0].ends_with(" quay")
     expect had_arrived or received.count(line => line == "OK") < 2
@@ -1310,7 +1317,7 @@ test "whatever fails, a recall happens whole or not at all, and its warning stan
     scenarios.move_clock(22h + 57m)
     expect write_bytes("bo", "", 1s).bytes().is_empty() and receive("desk").last() == "LATE p1 bo"
 
-    received = simulate(() => send("desk", "RECALL p1 bo quay"))
+    received = send_under_faults("desk", "RECALL p1 bo quay")
     briefing = reconnect("desk")
     is_recalled = briefing == ["PARCEL p1 bidding", "OK desk"]
     expect is_recalled or briefing == ["PARCEL p1 collected bo", "LATE p1 bo", "OK desk"]
@@ -1352,7 +1359,7 @@ test "whatever fails, a parcel and its route have one window, which is kept once
   with_server(() => {
     run_auction()
     _ = send("bo", "CONFIRM p1 1")
-    received = simulate(() => send("desk", "RESCHEDULE p1 {all_day}"))
+    received = send_under_faults("desk", "RESCHEDULE p1 {all_day}")
 
     _ = reconnect("desk")
     status = exchange("desk", "STATUS p1")[0]
@@ -1367,7 +1374,7 @@ test "whatever fails, a parcel and its route have one window, which is kept once
 test "whatever fails, a confirmation happens whole or not at all, and is kept once it's announced" {
   with_server(() => {
     run_auction()
-    received = simulate(() => send("bo", "CONFIRM p1 1"))
+    received = send_under_faults("bo", "CONFIRM p1 1")
 
     carriers = carriers_of_p1()
     expect carriers.is_empty() or carriers == ["bo"]
@@ -1395,7 +1402,7 @@ test "whatever fails, an offer that's lost to a change of route gets its parcel 
     scenarios.move_clock(1h)
     expect write_bytes("desk", "", 5s).bytes() == "PARCEL p1 offered bo\n"
 
-    received = simulate(() => send("bo", "AT park"))
+    received = send_under_faults("bo", "AT park")
     briefing = reconnect("bo")
     has_reopened = briefing == ["ROUTE 2 park", "AUCTION p1 mill park", "OK bo"]
     expect has_reopened or briefing == ["ROUTE 1 mill", "OFFER p1 1 mill park 1 300 0 0", "OK bo"]
