@@ -926,7 +926,8 @@ fn await_time_left(prefix: Str) -> Duration {
   heard = await_notice(prefix) + write_bytes("ann", "", 100ms).bytes().utf8_lossy()
   notices = heard.lines().filter(line => line.starts_with(prefix))
   expect 1 <= notices.size <= 2
-  last_time_in(notices[notices.size - 1]) - last_time_in(exchange("ann", "PING").join(" "))
+  pong = exchange("ann", "PING").filter(line => line.starts_with("OK "))[0]
+  last_time_in(notices[notices.size - 1]) - last_time_in(pong)
 }
 
 fn last_time_in(line: Str) -> Moment {
