@@ -4,53 +4,14 @@ import tasks
 import time
 import server/scenarios { checkpoint, kill, power_loss, send_sigterm, start, write_bytes }
 import ./fixtures { travel_csv }
+import ./scenes/steps {
+  all_day, assign_urgent_parcel, carriers_of_p1, expect_no_notices, expect_warning, flags,
+  long_deadlines, morning, receive, reconnect, restart, route_start, run_auction, run_long_auction,
+  send, send_under_faults, send_verbatim, server_time, sign_everyone_in, sign_in, submit, win,
+  with_server,
+}
 
 with scenarios
-
-const morning = "2027-03-01T09:00:00.000Z 2027-03-01T12:00:00.000Z"
-
-const flags: List<Str> = ["--listen", "127.0.0.1:8090", "--travel", "travel.csv"]
-
-const tokens: List<Str> = [
-  "COURIERS=ann:token-that-is-for-ann,bo:token-that-is-for-bo,cy:token-that-is-for-cy",
-  "DISPATCHERS=desk:token-that-is-for-desk",
-]
-
-fn with_server(scene: fn()) {
-  scenarios.run(main, settings: flags + tokens, files: [("travel.csv", travel_csv)], scene)
-}
-
-// Sends a request on the named connection, which stays open, and returns the lines that arrive.
-fn send(connection: Str, request: Str) -> List<Text> {
-  received = write_bytes(connection, "{request}\n", 1s).bytes().utf8_lossy()
-  received.lines().map(line => without_times(line))
-}
-
-fn receive(connection: Str) -> List<Text> {
-  received = write_bytes(connection, "", 100ms).bytes().utf8_lossy()
-  received.lines().map(line => without_times(line))
-}
-
-// The times that the server gives depend on how long a scene's steps take. commands.tests has them.
-fn without_times(line: Str) -> Text {
-  words = line.words().list().filter(word => time.parse(word) is none)
-  words
-    .map(word => if word.starts_with("delivery,") { word.cut_text(",2027").0 } else { word })
-    .join(" ")
-}
-
-// Signs in on a connection that has the caller's name, and returns the lines that arrive.
-fn sign_in(name: Str) -> List<Text> {
-  send(
-    name,
-    "HELLO {if name == "desk" { "dispatcher" } else { "courier" }} token-that-is-for-{name}",
-  )
-}
-
-fn reconnect(name: Str) -> List<Text> {
-  scenarios.close(name)
-  sign_in(name)
-}
 
 test "a submitted parcel survives a power failure, and can be submitted again" {
   with_server(() => {
@@ -99,7 +60,7 @@ test "a client can fetch the travel times, and can only use their places" {
 
 test "the server doesn't start with bad travel times" {
   files: List<(Str, [u8])> = [("travel.csv", "from,to,seconds\na,b,1\na,b,2\n")]
-  scenarios.run(main, autostart: false, settings: tokens, files: files, () => {
+  with_server(files: files, autostart: false, () => {
     since = checkpoint()
     _ = scenarios.run_command(flags.join(" "))
     expect since.exit_codes() == [2]
@@ -158,7 +119,7 @@ test "a silent device stays connected, but a silent stranger doesn't" {
 
 test "a route goes to each of its courier's connections, and to nobody else" {
   with_server(() => {
-    for name in ["ann", "bo", "desk"] { _ = sign_in(name) }
+    sign_everyone_in()
     expect send("tablet", "HELLO courier token-that-is-for-ann") == ["OK ann"]
     expect send("ann", "AT depot") == ["ROUTE 1 depot", "OK"]
     expect receive("tablet") == ["ROUTE 1 depot"]
@@ -215,22 +176,6 @@ test "a replaced connection finishes the request that's being saved, and starts 
     expect receive("ann") == ["ROUTE 1 mill", "OK", "BYE replaced"]
     expect receive("ann1") == ["ROUTE 1 mill"]
   })
-}
-
-// Ann and Bo have bid on p1, and Bo, who is cheaper, has just been sent the offer.
-fn run_auction() {
-  for name in ["ann", "bo", "desk"] { _ = sign_in(name) }
-  _ = send("ann", "AT depot")
-  _ = send("bo", "AT mill")
-  expect send("desk", "SUBMIT p1 mill park {morning}") == ["PARCEL p1 bidding", "OK"]
-  expect send("ann", "BID p1 1 600 0 0") == ["AUCTION p1 mill park", "OK"]
-  expect send("bo", "BID p1 1 300 0 0") == ["AUCTION p1 mill park", "OK"]
-
-  scenarios.wait(9s)
-  expect receive("bo").is_empty()
-  scenarios.wait(1s)
-  expect receive("bo") == ["OFFER p1 1 mill park 1 300 0 0"]
-  expect receive("desk") == ["PARCEL p1 offered bo"]
 }
 
 test "the server keeps its deadlines by itself, and across a power failure" {
@@ -301,8 +246,7 @@ test "bids, offers and routes outlast a connection that's replaced" {
 }
 
 test "a deadline that falls inside a millisecond is kept promptly" {
-  settings = flags + ["--bid-time", "1000500us"] + tokens
-  scenarios.run(main, settings: settings, files: [("travel.csv", travel_csv)], () => {
+  with_server(["--bid-time", "1000500us"], () => {
     _ = sign_in("desk")
     _ = send("desk", "SUBMIT p1 mill park {morning}")
     scenarios.wait(1s)
@@ -311,8 +255,7 @@ test "a deadline that falls inside a millisecond is kept promptly" {
 }
 
 test "the operator sets the time to confirm" {
-  settings = flags + ["--confirm-time", "40s"] + tokens
-  scenarios.run(main, settings: settings, files: [("travel.csv", travel_csv)], () => {
+  with_server(["--confirm-time", "40s"], () => {
     run_auction()
     scenarios.wait(38s)
     expect receive("bo").is_empty()
@@ -351,21 +294,6 @@ test "only a dispatcher can ask where a courier is, and gets the words of their 
 }
 
 // ## Reopening
-
-const all_day = "2027-03-01T09:00:00.000Z 2027-03-02T09:00:00.000Z"
-
-fn submit(id: Str, job: Str) {
-  expect send("desk", "SUBMIT {id} {job}") == ["PARCEL {id} bidding", "OK"]
-  for name in ["ann", "bo"] {
-    expect receive(name).last()?.starts_with("AUCTION {id} ") == true
-  }
-}
-
-fn restart() {
-  kill()
-  start([])
-  for name in ["ann", "bo", "desk"] { _ = reconnect(name) }
-}
 
 fn win_two_parcels_at_once() {
   _ = send("ann", "AT depot")
@@ -456,7 +384,7 @@ fn lose_every_turn(first_version: Int) {
 
 test "auctions reopen for lost turns, within their limits and across restarts" {
   with_server(() => {
-    for name in ["ann", "bo", "desk"] { _ = sign_in(name) }
+    sign_everyone_in()
     win_two_parcels_at_once()
     lose_a_turn_before_a_restart()
     bid_again_and_decline()
@@ -471,24 +399,6 @@ test "auctions reopen for lost turns, within their limits and across restarts" {
 }
 
 // ## Warnings
-
-fn server_time() -> Moment {
-  pong = write_bytes("desk", "PING\n", 1s).bytes().utf8_lossy()
-  time.parse(pong.trim().trim_prefix("OK ")) else panic("PING gives the time")
-}
-
-// Bo has p1, and it becomes late if he's still at the mill after the time that this returns, which
-// is about a minute away.
-fn assign_urgent_parcel() -> Moment {
-  for name in ["ann", "bo", "desk"] { _ = sign_in(name) }
-  now = server_time()
-  submit("p1", "mill park {now} {now + 370s}")
-  _ = send("bo", "AT mill\nBID p1 1 300 0 0")
-  scenarios.wait(10s)
-  expect send("bo", "CONFIRM p1 1").last() == "OK"
-  expect receive("desk") == ["PARCEL p1 offered bo", "PARCEL p1 assigned bo"]
-  now + 70s
-}
 
 test "a briefing has a delivery that has only just become late, and it isn't announced again" {
   with_server(() => {
@@ -515,9 +425,8 @@ test "after a restart, the warnings go by the new travel times" {
   (row, warnings) =
     each(("mill,park,300", ""), ("mill,park,400", "LATE p1 bo"), ("mill,quay,300", "LATE p1 bo"))
   changed = "from,to,seconds\n{row}\n"
-  settings: List<Str> = flags + tokens
   files: List<(Str, [u8])> = [("travel.csv", travel_csv), ("changed.csv", changed)]
-  scenarios.run(main, settings: settings, files: files, () => {
+  with_server(files: files, () => {
     _ = assign_urgent_parcel()
     kill()
     start(["--listen", "127.0.0.1:8090", "--travel", "changed.csv"])
@@ -549,16 +458,6 @@ test "a stalled disk delays a warning, but doesn't keep a dispatcher out" {
 }
 
 // ## Taking a job back
-
-// The bidding has just begun, and this courier makes the only bid.
-fn win(name: Str, id: Str, bid: Str, offer: Int) {
-  expect send(name, "BID {id} {bid}").last() == "OK"
-  heard = write_bytes("desk", "", 11s).bytes()
-  expect heard == "PARCEL {id} offered {name}\n"
-  expect send(name, "CONFIRM {id} {offer}").last() == "OK"
-  expect receive("desk") == ["PARCEL {id} assigned {name}"]
-  for other in ["ann", "bo"] { _ = receive(other) }
-}
 
 fn find_the_van() {
   for name in ["ann", "bo"] { _ = send(name, "AT depot") }
@@ -603,13 +502,6 @@ fn cancel_an_assigned_parcel() {
   expect receive("bo") == ["RECALLED p1", "ROUTE 6 mill"] and receive("ann").is_empty()
 }
 
-// Waits for the dispatcher's next notice, which has to come in the second after `due`.
-fn expect_warning(line: Str, due: Moment) {
-  expect write_bytes("desk", "", 10s).bytes() == "{line}\n"
-  arrived = server_time() - 100ms  // A read returns that long after its last byte.
-  expect due < arrived <= due + 1s
-}
-
 fn become_late_twice() {
   now = server_time()
   submit("p3", "mill park {now} {now + 613s}")
@@ -646,7 +538,7 @@ fn recall_after_the_window() -> Text {
 
 test "a dispatcher finds a late van, takes its jobs back and changes windows, across restarts" {
   with_server(() => {
-    for name in ["ann", "bo", "desk"] { _ = sign_in(name) }
+    sign_everyone_in()
     find_the_van()
     recall_an_assigned_parcel()
     recall_a_collected_parcel()
@@ -662,8 +554,8 @@ test "a dispatcher finds a late van, takes its jobs back and changes windows, ac
 
 test "a recall goes ahead even if it leaves a leg with no travel time, and warns of that" {
   files: List<(Str, [u8])> = [("travel.csv", "from,to,seconds\na,b,100\nb,c,100\nc,d,100\n")]
-  scenarios.run(main, settings: flags + tokens, files: files, () => {
-    for name in ["ann", "bo", "desk"] { _ = sign_in(name) }
+  with_server(files: files, () => {
+    sign_everyone_in()
     _ = send("ann", "AT a")
     submit("q1", "b b {all_day}")
     win("ann", "q1", "1 100 0 0", 1)
@@ -688,22 +580,10 @@ test "a parcel can be recalled from a courier who has left the firm" {
 
 // ## Rescheduling
 
-// Like `send`, but the lines keep their times.
-fn exchange(connection: Str, request: Str) -> List<Text> {
-  received = write_bytes(connection, "{request}\n", 1s).bytes().utf8_lossy()
-  received.lines().map(line => copy line)
-}
-
-fn route_start(courier: Str) -> Text { exchange("desk", "WHERE {courier}")[0].words().list()[3] }
-
-fn expect_no_notices() {
-  for name in ["ann", "bo", "desk"] { expect receive(name).is_empty() }
-}
-
 fn reschedule_an_unassigned_parcel(old_window: Str, window: Str) {
   expect send("desk", "RETRY p4") == ["ERR misses_window"]
-  expect exchange("desk", "RESCHEDULE p4 {window}") == ["RESCHEDULED p4 {window}", "OK"]
-  expect exchange("desk", "STATUS p4") == ["OK park park {window} unassigned"]
+  expect send_verbatim("desk", "RESCHEDULE p4 {window}") == ["RESCHEDULED p4 {window}", "OK"]
+  expect send_verbatim("desk", "STATUS p4") == ["OK park park {window} unassigned"]
   expect send("desk", "SUBMIT p4 park park {old_window}") == ["ERR id_in_use"]
   expect send("desk", "SUBMIT p4 park park {window}") == ["OK"]
   expect_no_notices()
@@ -720,7 +600,7 @@ fn reschedule_during_an_auction(window: Str, later: Str) {
   scenarios.wait(10s)
   expect send("desk", "RESCHEDULE p4 {later}") == ["PARCEL p4 offered ann", "ERR at_auction"]
 
-  route = exchange("ann", "CONFIRM p4 2")[2]
+  route = send_verbatim("ann", "CONFIRM p4 2")[2]
   expect route.starts_with("ROUTE 10 ") and route.ends_with(delivery("p4", window))
   expect receive("desk") == ["PARCEL p4 assigned ann"]
 }
@@ -731,8 +611,8 @@ fn reschedule_an_assigned_parcel(later: Str) {
   route = "ROUTE 11 park {route_start("ann")} pickup,p4,park {delivery("p4", later)}"
   submit("p5", "mill park {all_day}")
   expect send("ann", "BID p5 10 600 2 2") == ["OK"]
-  expect exchange("desk", "RESCHEDULE p4 {later}") == ["RESCHEDULED p4 {later}", "OK"]
-  expect exchange("ann", "BID p5 10 600 2 2") == [route, "VOID p5", "ERR stale_route"]
+  expect send_verbatim("desk", "RESCHEDULE p4 {later}") == ["RESCHEDULED p4 {later}", "OK"]
+  expect send_verbatim("ann", "BID p5 10 600 2 2") == [route, "VOID p5", "ERR stale_route"]
 
   expect send("desk", "RESCHEDULE p4 {later}") == ["OK"]
   expect_no_notices()
@@ -755,15 +635,15 @@ fn reschedule_a_late_parcel(opens: Moment, window: Str) -> Moment {
 
   route = "ROUTE 11 mill {route_start("bo")} {delivery("p6", window)} {delivery("p7", urgent)}"
   scenarios.close("bo")
-  expect exchange("desk", "RESCHEDULE p6 {window}")
+  expect send_verbatim("desk", "RESCHEDULE p6 {window}")
     == ["RESCHEDULED p6 {window}", "ONTIME p6", "OK"]
 
   kill()
   start([])
   _ = reconnect("ann")
   expect reconnect("desk").filter(line => line.starts_with("LATE")) == ["LATE p7 bo"]
-  expect exchange("desk", "STATUS p6") == ["OK mill park {window} collected bo"]
-  expect exchange("bo", "HELLO courier token-that-is-for-bo") == [route, "OK bo"]
+  expect send_verbatim("desk", "STATUS p6") == ["OK mill park {window} collected bo"]
+  expect send_verbatim("bo", "HELLO courier token-that-is-for-bo") == [route, "OK bo"]
   closes
 }
 
@@ -783,7 +663,7 @@ fn get_each_refusal(window: Str, later: Str, began: Moment) {
 
   expect send("ann", "RESCHEDULE p4 {window}") == ["ERR not_allowed"]
   expect_no_notices()
-  route = exchange("desk", "WHERE ann")[0]
+  route = send_verbatim("desk", "WHERE ann")[0]
   expect route.starts_with("OK 11 ") and route.ends_with(delivery("p4", later))
 }
 
@@ -821,13 +701,13 @@ test "a window that the courier can't reach changes nothing, and the widest one 
   with_server(() => {
     soon = assign_urgent_parcel()
     _ = receive("ann")
-    before = exchange("desk", "STATUS p1\nWHERE bo")
+    before = send_verbatim("desk", "STATUS p1\nWHERE bo")
     expect send("desk", "RESCHEDULE p1 {soon} {soon}") == ["ERR misses_window"]
     expect_no_notices()
-    expect exchange("desk", "STATUS p1\nWHERE bo") == before
+    expect send_verbatim("desk", "STATUS p1\nWHERE bo") == before
 
     widest = "0000-01-01T00:00:00.000Z 9999-12-31T23:59:59.999Z"
-    expect exchange("desk", "RESCHEDULE p1 {widest}") == ["RESCHEDULED p1 {widest}", "OK"]
+    expect send_verbatim("desk", "RESCHEDULE p1 {widest}") == ["RESCHEDULED p1 {widest}", "OK"]
   })
 }
 
@@ -849,11 +729,11 @@ fn resend_reports_after_a_restart(window: Str) {
   ]
 
   _ = receive("desk")
-  route = exchange("desk", "WHERE ann")
+  route = send_verbatim("desk", "WHERE ann")
   restart()
   expect send("ann", reports) == ["OK old", "OK old", "OK old"]
   expect_no_notices()
-  expect exchange("desk", "WHERE ann") == route
+  expect send_verbatim("desk", "WHERE ann") == route
 
   now = server_time()
   submit("q2", "mill park {now} {now + 7m}")
@@ -874,9 +754,9 @@ fn resend_trips_on_a_new_connection() {
   expect send("ann", trips) == ["ROUTE 18 park", "OK", "ROUTE 19 mill", "OK"]
   expect starts_at("ann", left + 600s)
 
-  route = exchange("desk", "WHERE ann")
+  route = send_verbatim("desk", "WHERE ann")
   _ = reconnect("ann")
-  expect send("ann", trips) == ["OK old", "OK old"] and exchange("desk", "WHERE ann") == route
+  expect send("ann", trips) == ["OK old", "OK old"] and send_verbatim("desk", "WHERE ann") == route
   for line in ["AT mill 0", "AT mill x", "AT mill 7 8"] {
     expect send("ann", line) == ["ERR bad_arguments"]
   }
@@ -895,7 +775,7 @@ fn report_a_delivery_out_of_order(window: Str) {
   expect receive("desk") == ["PARCEL q3 collected ann"]
 
   route = "ROUTE 24 depot {route_start("ann")}"
-  expect exchange("ann", "DELIVERED q3 8") == [route, "OK old"]
+  expect send_verbatim("ann", "DELIVERED q3 8") == [route, "OK old"]
   expect receive("desk") == ["PARCEL q3 delivered ann"]
 }
 
@@ -926,7 +806,7 @@ fn await_time_left(prefix: Str) -> Duration {
   heard = await_notice(prefix) + write_bytes("ann", "", 100ms).bytes().utf8_lossy()
   notices = heard.lines().filter(line => line.starts_with(prefix))
   expect 1 <= notices.size <= 2
-  pong = exchange("ann", "PING").filter(line => line.starts_with("OK "))[0]
+  pong = send_verbatim("ann", "PING").filter(line => line.starts_with("OK "))[0]
   last_time_in(notices[notices.size - 1]) - last_time_in(pong)
 }
 
@@ -1187,8 +1067,7 @@ fn Switchboard.take_step(edit self, step: Step) {
 
 test "each person keeps their 16 newest open connections, and no others" (steps: Steps) {
   set_time_limit(120s)
-  settings = flags + [tokens[0], "DISPATCHERS=ann:token-that-is-for-desk"]
-  scenarios.run(main, settings: settings, files: [("travel.csv", travel_csv)], () => {
+  with_server(["DISPATCHERS=ann:token-that-is-for-desk"], () => {
     var board = Switchboard {}
     for _ in 0..15 { board.sign_in(:ann) }
     for step in steps { board.take_step(step) }
@@ -1199,19 +1078,6 @@ test "each person keeps their 16 newest open connections, and no others" (steps:
 }
 
 // ## Races and failures
-
-// The faults may end partway through a slow save, so this waits for that before anything is
-// checked.
-fn send_under_faults(connection: Str, request: Str) -> List<Text> {
-  received = simulate(() => send(connection, request))
-  scenarios.wait(2s)
-  received
-}
-
-// The couriers who have p1 on their route, as new connections see it.
-fn carriers_of_p1() -> List<Str> {
-  ["ann", "bo"].filter(name => reconnect(name).any(line => line.contains("delivery,p1")))
-}
 
 test "when confirmations race a deadline, at most one succeeds, and that courier has the parcel" {
   with_server(() => {
@@ -1307,13 +1173,8 @@ test "when a pickup races a recall or a cancellation, exactly one succeeds" {
 }
 
 test "whatever fails, a recall happens whole or not at all, and its warning stands until it does" {
-  settings = flags + ["--bid-time", "1h", "--confirm-time", "1h"] + tokens
-  scenarios.run(main, settings: settings, files: [("travel.csv", travel_csv)], () => {
-    for name in ["bo", "desk"] { _ = sign_in(name) }
-    _ = send("desk", "SUBMIT p1 mill park {all_day}")
-    _ = send("bo", "AT mill\nBID p1 1 300 0 0")
-    scenarios.move_clock(1h)
-    expect write_bytes("desk", "", 5s).bytes() == "PARCEL p1 offered bo\n"
+  with_server(long_deadlines, () => {
+    run_long_auction()
     _ = send("bo", "CONFIRM p1 1\nCOLLECTED p1")
     scenarios.move_clock(22h + 57m)
     expect write_bytes("bo", "", 1s).bytes().is_empty() and receive("desk").last() == "LATE p1 bo"
@@ -1346,10 +1207,10 @@ test "when two new windows race a pickup, the one that's announced last is the o
       ),
     )
 
-    announced = exchange("desk", "PING").filter(line => line.starts_with("RESCHEDULED"))
+    announced = send_verbatim("desk", "PING").filter(line => line.starts_with("RESCHEDULED"))
     expect announced.sorted() == ["RESCHEDULED p1 {morning}", "RESCHEDULED p1 {all_day}"]
     window = announced[1].trim_prefix("RESCHEDULED p1 ")
-    expect exchange("desk", "STATUS p1\nWHERE bo") == [
+    expect send_verbatim("desk", "STATUS p1\nWHERE bo") == [
       "OK mill park {window} collected bo",
       "OK 5 mill {route_start("bo")} {delivery("p1", window)}",
     ]
@@ -1363,10 +1224,10 @@ test "whatever fails, a parcel and its route have one window, which is kept once
     received = send_under_faults("desk", "RESCHEDULE p1 {all_day}")
 
     _ = reconnect("desk")
-    status = exchange("desk", "STATUS p1")[0]
+    status = send_verbatim("desk", "STATUS p1")[0]
     (window, version) = if status.contains(all_day) { (all_day, 3) } else { (morning, 2) }
     expect status == "OK mill park {window} assigned bo"
-    expect exchange("desk", "WHERE bo")
+    expect send_verbatim("desk", "WHERE bo")
       == ["OK {version} mill {route_start("bo")} pickup,p1,mill {delivery("p1", window)}"]
     if received.has("OK") or received.has("RESCHEDULED p1") { expect window == all_day }
   })
@@ -1395,13 +1256,8 @@ test "whatever fails as an offer expires, the dispatcher hears how the auction e
 }
 
 test "whatever fails, an offer that's lost to a change of route gets its parcel another auction" {
-  settings = flags + ["--bid-time", "1h", "--confirm-time", "1h"] + tokens
-  scenarios.run(main, settings: settings, files: [("travel.csv", travel_csv)], () => {
-    for name in ["bo", "desk"] { _ = sign_in(name) }
-    _ = send("desk", "SUBMIT p1 mill park {all_day}")
-    _ = send("bo", "AT mill\nBID p1 1 300 0 0")
-    scenarios.move_clock(1h)
-    expect write_bytes("desk", "", 5s).bytes() == "PARCEL p1 offered bo\n"
+  with_server(long_deadlines, () => {
+    run_long_auction()
 
     received = send_under_faults("bo", "AT park")
     briefing = reconnect("bo")
@@ -1446,18 +1302,11 @@ test "the server doesn't start with a shared token, a bad name or a wait of 0s" 
     ("ann b:token-that-is-for-ann", ""),
     ("ann:token-that-is-for-ann", " --confirm-time 0s"),
   )
-  settings: List<Str> = ["COURIERS={couriers}", tokens[1]]
-  scenarios.run(
-    main,
-    autostart: false,
-    settings: settings,
-    files: [("travel.csv", travel_csv)],
-    () => {
-      since = checkpoint()
-      _ = scenarios.run_command(flags.join(" ") + flag)
-      expect since.exit_codes() == [2]
-    },
-  )
+  with_server(["COURIERS={couriers}"], autostart: false, () => {
+    since = checkpoint()
+    _ = scenarios.run_command(flags.join(" ") + flag)
+    expect since.exit_codes() == [2]
+  })
 }
 
 test "no mistake in the accounts puts a token in the log" {
@@ -1476,17 +1325,17 @@ test "no mistake in the accounts puts a token in the log" {
   ).replace("TOKEN", secret)
 
   (variable, other) = each(("COURIERS", "DISPATCHERS"), ("DISPATCHERS", "COURIERS"))
-  setting = "{variable}={mistaken}"
-  other_setting = "{other}=cy:token-that-is-for-cy"
-  settings: List<Str> = [setting, other_setting]
-  files: List<(Str, [u8])> = [("travel.csv", travel_csv)]
-  scenarios.run(main, autostart: false, settings: settings, files: files, () => {
-    since = checkpoint()
-    _ = scenarios.run_command(flags.join(" "))
-    expect since.exit_codes() == [2]
-    expect since.places_reached(secret).is_empty()
-    expect since.places_reached("token-that-is-for-cy").is_empty()
-  })
+  with_server(
+    ["{variable}={mistaken}", "{other}=cy:token-that-is-for-cy"],
+    autostart: false,
+    () => {
+      since = checkpoint()
+      _ = scenarios.run_command(flags.join(" "))
+      expect since.exit_codes() == [2]
+      expect since.places_reached(secret).is_empty()
+      expect since.places_reached("token-that-is-for-cy").is_empty()
+    },
+  )
 }
 
 test "a connection that stops reading holds nobody up, and is dropped once it has missed a notice" {
