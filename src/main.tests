@@ -1,5 +1,4 @@
-// These tests run the real main on a simulated network, disk and clock, which starts just after
-// 09:00 on 2027-03-01.
+// These tests run the real main, as those in scenes/ do.
 import tasks
 import time
 import server/scenarios { checkpoint, kill, power_loss, send_sigterm, start, write_bytes }
@@ -22,16 +21,6 @@ test "a submitted parcel survives a power failure, and can be submitted again" {
     expect reconnect("desk") == ["PARCEL p1 bidding", "OK desk"]
     expect send("desk", "SUBMIT p1 mill quay {morning}") == ["ERR id_in_use"]
     expect send("desk", "SUBMIT p1 mill park {morning}") == ["OK"]
-  })
-}
-
-test "a line that isn't a command closes the connection, and bad arguments don't" {
-  with_server(() => {
-    _ = sign_in("desk")
-    expect send("desk", "SUBMIT p1") == ["ERR bad_arguments"]
-    reply = write_bytes("desk", "EHLO there\nSUBMIT p1 mill park {morning}\n", 1s)
-    expect reply.bytes() == "ERR unknown_command\n"
-    expect reply.is_closed()
   })
 }
 
@@ -65,116 +54,6 @@ test "the server doesn't start with bad travel times" {
     _ = scenarios.run_command(flags.join(" "))
     expect since.exit_codes() == [2]
     expect since.was_logged("is given twice")
-  })
-}
-
-test "a connection that doesn't sign in is closed before it can do anything" {
-  with_server(() => {
-    (hello, refusal) = each(
-      ("PING", "sign_in_first"),
-      ("HELLO dispatcher", "sign_in_first"),
-      ("HELLO owner token-that-is-for-desk", "bad_arguments"),
-      ("HELLO dispatcher a-guess", "bad_token"),
-      ("HELLO dispatcher token-that-is-for-ann", "bad_token"),
-      ("HELLO courier token-that-is-for-desk", "bad_token"),
-    )
-    reply = write_bytes("stranger", "{hello}\nSUBMIT p1 mill quay {morning}\n", 1s)
-    expect reply.bytes() == "ERR {refusal}\n"
-    expect reply.is_closed()
-
-    _ = sign_in("desk")
-    expect send("desk", "SUBMIT p1 mill park {morning}") == ["PARCEL p1 bidding", "OK"]
-  })
-}
-
-test "each role has its own commands, and a token is never logged" {
-  with_server(() => {
-    since = checkpoint()
-    expect sign_in("ann") == ["OK ann"]
-    expect send("ann", "SUBMIT p1 mill park {morning}") == ["ERR not_allowed"]
-    _ = sign_in("desk")
-    expect send("desk", "AT mill") == ["ERR not_allowed"]
-    expect since.places_reached("token-that-is-for-ann").is_empty()
-  })
-}
-
-test "a connection can't become someone else's, or run on after a line that isn't text" {
-  with_server(() => {
-    _ = sign_in("ann")
-    line = each(concat(["HELLO courier token-that-is-for-bo"]), concat(["AT ", [0xff]]))
-    reply = write_bytes("ann", concat([line, "\nAT mill\n"]), 1s)
-    expect reply.bytes() == "ERR unknown_command\n" and reply.is_closed()
-    expect reconnect("ann") == ["OK ann"] and sign_in("bo") == ["OK bo"]
-  })
-}
-
-test "a silent device stays connected, but a silent stranger doesn't" {
-  with_server(() => {
-    _ = sign_in("ann")
-    expect write_bytes("stranger", "", 1m).bytes() == "BYE idle\n"
-    scenarios.wait(1h)
-    expect write_bytes("ann", "PING\n", 1s).bytes().starts_with("OK 2027-03-01T10:00")
-  })
-}
-
-test "a route goes to each of its courier's connections, and to nobody else" {
-  with_server(() => {
-    sign_everyone_in()
-    expect send("tablet", "HELLO courier token-that-is-for-ann") == ["OK ann"]
-    expect send("ann", "AT depot") == ["ROUTE 1 depot", "OK"]
-    expect receive("tablet") == ["ROUTE 1 depot"]
-    expect receive("bo").is_empty() and receive("desk").is_empty()
-    expect reconnect("ann") == ["ROUTE 1 depot", "OK ann"]
-  })
-}
-
-test "a 17th connection replaces the one that signed in first, and a failed HELLO replaces none" {
-  with_server(() => {
-    for n in 1..=16 {
-      expect send("{n}", "HELLO courier token-that-is-for-ann") == ["OK ann"]
-    }
-
-    expect send("stranger", "HELLO courier a-guess") == ["ERR bad_token"]
-    for n in 1..=16 { expect send("{n}", "PING") == ["OK"] }
-
-    expect send("17", "HELLO courier token-that-is-for-ann") == ["OK ann"]
-    goodbye = write_bytes("1", "", 100ms)
-    expect goodbye.bytes() == "BYE replaced\n" and goodbye.is_closed()
-
-    expect send("17", "AT depot") == ["ROUTE 1 depot", "OK"]
-    for n in 2..=16 { expect receive("{n}") == ["ROUTE 1 depot"] }
-  })
-}
-
-// Signs this courier in on 16 new connections, which replace all that they had.
-fn crowd_out(name: Str) {
-  for n in 1..=16 {
-    expect send("{name}{n}", "HELLO courier token-that-is-for-{name}").last() == "OK {name}"
-  }
-}
-
-test "a connection that's stuck on its unread replies is closed when it's replaced" {
-  with_server(() => {
-    _ = sign_in("ann")
-    _ = send("tablet", "HELLO courier token-that-is-for-ann")
-    for _ in 0..5 { _ = write_bytes("ann", "AT mill\nAT park\n".repeat(250), 5s) }
-    crowd_out("ann")
-
-    backlog = write_bytes("tablet", "", 1s)
-    expect backlog.is_closed() and not backlog.bytes().contains("ROUTE 2500 ")
-  })
-}
-
-test "a replaced connection finishes the request that's being saved, and starts no other" {
-  with_server(() => {
-    _ = sign_in("ann")
-    scenarios.set_disk_fault(:slow(10s))
-    expect send("ann", each("AT mill", "AT mill\nAT park\nAT quay")).is_empty()
-    crowd_out("ann")
-
-    scenarios.wait(1m)
-    expect receive("ann") == ["ROUTE 1 mill", "OK", "BYE replaced"]
-    expect receive("ann1") == ["ROUTE 1 mill"]
   })
 }
 
@@ -231,17 +110,6 @@ test "every kind of change survives a power failure that comes straight after it
     expect reconnect("bo").first() == route
     _ = reconnect("desk")
     expect send("desk", "STATUS p1") == ["OK mill park {status}"]
-  })
-}
-
-test "bids, offers and routes outlast a connection that's replaced" {
-  with_server(() => {
-    run_auction()
-    for name in ["ann", "bo"] { crowd_out(name) }
-    expect receive("ann") == ["BYE replaced"] and receive("bo") == ["BYE replaced"]
-    expect send("bo1", "DECLINE p1 1") == ["WITHDRAWN p1 1", "OK"]
-    expect receive("ann1") == ["OFFER p1 2 mill park 1 600 0 0"]
-    expect send("ann1", "CONFIRM p1 2").last() == "OK"
   })
 }
 
@@ -1009,74 +877,6 @@ test "whatever the clock does, warnings and new windows go by it" (events: Event
   })
 }
 
-// ## Each person's connections, against a plain list
-
-// A dispatcher who is also called Ann is another person.
-table Person | role: Str    | login: Str | token: Str {
-  ann        | "courier"    | "ann"      | "token-that-is-for-ann"
-  bo         | "courier"    | "bo"       | "token-that-is-for-bo"
-  namesake   | "dispatcher" | "ann"      | "token-that-is-for-desk"
-}
-
-table Count | size: Int {
-  one       | 1
-  several   | 15
-}
-
-type Step =
-  | sign_in(Person, Count)
-  | give_wrong_token(Person)
-  | hang_up(Person, which: u8)
-  | get_thrown_out(Person, which: u8)
-
-type Steps = List<Step> where it.size <= 8
-
-// The connections that should be open, by Person, with the one that signed in first at the front.
-data Switchboard { open: List<List<Text>> = [[], [], []], opened: Int = 0 }
-
-fn Switchboard.sign_in(edit self, person: Person) {
-  @opened += 1
-  expect send("{@opened}", "HELLO {person.role} {person.token}") == ["OK {person.login}"]
-
-  edit open = @open[Int(person)]
-  open.push("{@opened}")
-  if open.size > 16 {
-    goodbye = write_bytes(open.remove(0), "", 100ms)
-    expect goodbye.bytes() == "BYE replaced\n" and goodbye.is_closed()
-  }
-}
-
-fn Switchboard.remove(edit self, person: Person, which: u8) -> Text? {
-  edit open = @open[Int(person)]
-  if open.is_empty() { none } else { open.remove(Int(which) % open.size) }
-}
-
-fn Switchboard.take_step(edit self, step: Step) {
-  match step {
-    :sign_in(person, count) => for _ in 0..count.size { @sign_in(person) }
-    :give_wrong_token(person) => {
-      expect send("stranger", "HELLO {person.role} a-guess") == ["ERR bad_token"]
-      scenarios.close("stranger")
-    }
-    :hang_up(person, which) => if @remove(person, which) is some(name) { scenarios.close(name) }
-    :get_thrown_out(person, which) => if @remove(person, which) is some(name) {
-      expect send(name, "EHLO") == ["ERR unknown_command"]
-    }
-  }
-}
-
-test "each person keeps their 16 newest open connections, and no others" (steps: Steps) {
-  set_time_limit(120s)
-  with_server(["DISPATCHERS=ann:token-that-is-for-desk"], () => {
-    var board = Switchboard {}
-    for _ in 0..15 { board.sign_in(:ann) }
-    for step in steps { board.take_step(step) }
-    for open in board.open {
-      for name in open { expect send(name, "PING") == ["OK"] }
-    }
-  })
-}
-
 // ## Races and failures
 
 test "when confirmations race a deadline, at most one succeeds, and that courier has the parcel" {
@@ -1093,19 +893,6 @@ test "when confirmations race a deadline, at most one succeeds, and that courier
     expect winners.size <= 1 and carriers_of_p1() == winners
     if delay == 14_000ms { expect winners == ["bo"] }
     if delay == 15_000ms { expect winners == ["ann"] }
-  })
-}
-
-test "when many of one person's connections sign in at once, exactly 16 stay" {
-  with_server(() => {
-    names = List.filled_by(20, n => "{n}")
-    replies = simulate(only: [], () => {
-      tasks.map(names, name => send(name, "HELLO courier token-that-is-for-ann"))
-    })
-
-    heard = List.filled_by(names.size, i => replies[i] + receive(names[i]))
-    expect heard.count(lines => lines == ["OK ann"]) == 16
-    expect heard.count(lines => lines == ["OK ann", "BYE replaced"]) == 4
   })
 }
 
@@ -1267,32 +1054,12 @@ test "whatever fails, an offer that's lost to a change of route gets its parcel 
   })
 }
 
-test "a change that can't be saved is announced to nobody, and can be sent again" {
-  with_server(() => {
-    run_auction()
-    scenarios.set_disk_fault(:full)
-    expect send("bo", "CONFIRM p1 1") == ["ERR try_again"]
-    expect receive("desk").is_empty()
-
-    scenarios.set_disk_fault(:ok)
-    expect send("bo", "CONFIRM p1 1").last() == "OK"
-    expect receive("desk") == ["PARCEL p1 assigned bo"]
-  })
-}
-
 test "an offer that has passed on stays closed when the clock is set back" {
   with_server(() => {
     run_auction()
     scenarios.wait(15s)
     scenarios.move_clock(-1h)
     expect send("bo", "CONFIRM p1 1") == ["EXPIRED p1 1", "ERR no_offer"]
-  })
-}
-
-test "a line that's too long closes the connection" {
-  with_server(() => {
-    _ = sign_in("ann")
-    expect send("ann", "AT {"x".repeat(1_024)}") == ["BYE line_too_long"]
   })
 }
 
@@ -1336,44 +1103,4 @@ test "no mistake in the accounts puts a token in the log" {
       expect since.places_reached("token-that-is-for-cy").is_empty()
     },
   )
-}
-
-test "a connection that stops reading holds nobody up, and is dropped once it has missed a notice" {
-  set_time_limit(120s)
-  with_server(() => {
-    _ = sign_in("ann")
-    _ = send("tablet", "HELLO courier token-that-is-for-ann")
-    for _ in 0..26 {
-      replies = write_bytes("ann", "AT mill\nAT park\n".repeat(250), 5s).bytes().utf8_lossy()
-      expect replies.count("OK\n") == 500
-    }
-
-    backlog = write_bytes("tablet", "", 1s)
-    expect backlog.bytes().ends_with("\nBYE too_slow\n") and backlog.is_closed()
-    expect reconnect("ann") == ["ROUTE 13000 park", "OK ann"]
-  })
-}
-
-test "all of a request's notices come before its reply, even if they fill several pages" {
-  with_server(() => {
-    _ = sign_in("desk")
-    _ = sign_in("ann")
-    _ = send("ann", "AT depot")
-    ids = List.filled_by(120, i => "p{i}")
-    _ = send("desk", ids.map(id => "SUBMIT {id} mill park {morning}").join("\n"))
-    _ = send("ann", ids.map(id => "BID {id} 1 600 0 0").join("\n"))
-    scenarios.wait(1s)
-    _ = receive("ann")
-
-    voids = ids.sorted().map(id => "VOID {id}")
-    expect send("ann", "AT mill") == ["ROUTE 2 mill"] + voids + ["OK"]
-  })
-}
-
-test "a notice doesn't wait for the requests that are queued on its connection" {
-  with_server(() => {
-    _ = sign_in("ann")
-    scenarios.set_disk_fault(:slow(500ms))
-    expect send("ann", "AT mill\nAT park\nAT quay\nAT depot").first() == "ROUTE 1 mill"
-  })
 }
