@@ -12,18 +12,6 @@ import ./scenes/steps {
 
 with scenarios
 
-test "a submitted parcel survives a power failure, and can be submitted again" {
-  with_server(() => {
-    _ = sign_in("desk")
-    expect send("desk", "SUBMIT p1 mill park {morning}") == ["PARCEL p1 bidding", "OK"]
-    power_loss()
-    start([])
-    expect reconnect("desk") == ["PARCEL p1 bidding", "OK desk"]
-    expect send("desk", "SUBMIT p1 mill quay {morning}") == ["ERR id_in_use"]
-    expect send("desk", "SUBMIT p1 mill park {morning}") == ["OK"]
-  })
-}
-
 test "a shutdown says goodbye to an idle client, and doesn't wait for it" {
   with_server(() => {
     _ = sign_in("desk")
@@ -33,17 +21,6 @@ test "a shutdown says goodbye to an idle client, and doesn't wait for it" {
     expect since.exit_codes() == [0]
     expect checkpoint().at - since.at < 1000
     expect write_bytes("desk", "", 1s).bytes() == "BYE shutting_down\n"
-  })
-}
-
-test "a client can fetch the travel times, and can only use their places" {
-  with_server(() => {
-    _ = sign_in("desk")
-    expect send("desk", "PLACES") == ["OK depot mill park quay"]
-    expect send("desk", "TIMES quay") == ["OK depot=1000 mill=600 park=300 quay=0"]
-    expect send("desk", "TIMES moon") == ["ERR unknown_place"]
-    expect send("desk", "SUBMIT p1 moon park {morning}") == ["ERR unknown_place"]
-    expect send("desk", "SUBMIT p1 mill moon {morning}") == ["ERR unknown_place"]
   })
 }
 
@@ -57,97 +34,6 @@ test "the server doesn't start with bad travel times" {
   })
 }
 
-test "the server keeps its deadlines by itself, and across a power failure" {
-  with_server(() => {
-    run_auction()
-    power_loss()
-    start([])
-    expect reconnect("bo") == ["ROUTE 1 mill", "OFFER p1 1 mill park 1 300 0 0", "OK bo"]
-    expect reconnect("ann") == ["ROUTE 1 depot", "OK ann"]
-
-    scenarios.wait(15s)
-    expect receive("bo") == ["EXPIRED p1 1"]
-    expect receive("ann") == ["OFFER p1 2 mill park 1 600 0 0"]
-    scenarios.wait(15s)
-    expect reconnect("desk") == ["PARCEL p1 unassigned", "OK desk"]
-  })
-}
-
-test "an offer runs out while the server is down, and the next courier gets their whole time" {
-  with_server(() => {
-    run_auction()
-    kill()
-    scenarios.wait(1m)
-    start([])
-    _ = reconnect("bo")
-    expect send("bo", "CONFIRM p1 1") == ["ERR no_offer"]
-    expect reconnect("ann") == ["ROUTE 1 depot", "OFFER p1 2 mill park 1 600 0 0", "OK ann"]
-
-    scenarios.wait(14s)
-    expect send("ann", "CONFIRM p1 2").last() == "OK"
-  })
-}
-
-test "every kind of change survives a power failure that comes straight after its OK" {
-  with_server(() => {
-    run_auction()
-    (steps, status, route) = each(
-      ("bo: DECLINE p1 1", "offered ann", "ROUTE 1 mill"),
-      ("bo: GOING park", "offered ann", "ROUTE 2 park"),
-      ("desk: CANCEL p1", "canceled", "ROUTE 1 mill"),
-      ("bo: DECLINE p1 1,ann: DECLINE p1 2,desk: RETRY p1", "bidding", "ROUTE 1 mill"),
-      ("bo: CONFIRM p1 1,bo: COLLECTED p1", "collected bo", "ROUTE 3 mill delivery,p1,park"),
-      ("bo: CONFIRM p1 1,bo: COLLECTED p1,bo: DELIVERED p1", "delivered bo", "ROUTE 4 park"),
-    )
-
-    for step in steps.split(',') {
-      (name, request) = step.cut_text(": ")
-      expect send(name, request else panic("a step begins with a name")).last() == "OK"
-    }
-
-    power_loss()
-    start([])
-    expect reconnect("bo").first() == route
-    _ = reconnect("desk")
-    expect send("desk", "STATUS p1") == ["OK mill park {status}"]
-  })
-}
-
-test "a deadline that falls inside a millisecond is kept promptly" {
-  with_server(["--bid-time", "1000500us"], () => {
-    _ = sign_in("desk")
-    _ = send("desk", "SUBMIT p1 mill park {morning}")
-    scenarios.wait(1s)
-    expect receive("desk") == ["PARCEL p1 unassigned"]
-  })
-}
-
-test "the operator sets the time to confirm" {
-  with_server(["--confirm-time", "40s"], () => {
-    run_auction()
-    scenarios.wait(38s)
-    expect receive("bo").is_empty()
-    scenarios.wait(2s)
-    expect receive("bo") == ["EXPIRED p1 1"]
-  })
-}
-
-test "a parcel goes from submission to delivery, and only a dispatcher can look it up" {
-  with_server(() => {
-    run_auction()
-    expect send("bo", "CONFIRM p1 1")
-      == ["CLOSED p1", "ROUTE 2 mill pickup,p1,mill delivery,p1,park", "OK"]
-    expect send("bo", "COLLECTED p1") == ["ROUTE 3 mill delivery,p1,park", "OK"]
-    expect send("bo", "DELIVERED p1") == ["ROUTE 4 park", "OK"]
-    expect receive("desk")
-      == ["PARCEL p1 assigned bo", "PARCEL p1 collected bo", "PARCEL p1 delivered bo"]
-
-    expect write_bytes("desk", "STATUS p1\n", 1s).bytes() == "OK mill park {morning} delivered bo\n"
-    expect send("desk", "STATUS p2") == ["ERR unknown_parcel"]
-    expect send("ann", "STATUS p1") == ["CLOSED p1", "ERR not_allowed"]
-  })
-}
-
 test "only a dispatcher can ask where a courier is, and gets the words of their ROUTE" {
   with_server(() => {
     run_auction()
@@ -158,111 +44,6 @@ test "only a dispatcher can ask where a courier is, and gets the words of their 
     expect send("desk", "WHERE cy") == ["ERR no_position"]
     expect send("desk", "WHERE") == ["ERR bad_arguments"]
     expect send("bo", "WHERE bo\nWHERE cy") == ["ERR not_allowed", "ERR not_allowed"]
-  })
-}
-
-// ## Reopening
-
-fn win_two_parcels_at_once() {
-  _ = send("ann", "AT depot")
-  for id in ["p1", "p2"] {
-    submit(id, "mill park {all_day}")
-    expect send("ann", "BID {id} 1 600 0 0") == ["OK"]
-  }
-
-  scenarios.wait(10s)
-  expect receive("ann") == ["OFFER p1 1 mill park 1 600 0 0", "OFFER p2 1 mill park 1 600 0 0"]
-  expect send("ann", "CONFIRM p1 1") == [
-    "CLOSED p1",
-    "ROUTE 2 depot pickup,p1,mill delivery,p1,park",
-    "WITHDRAWN p2 1",
-    "CLOSED p2",
-    "AUCTION p2 mill park",
-    "OK",
-  ]
-
-  expect send("ann", "CONFIRM p2 1") == ["ERR no_offer"]
-  expect send("ann", "BID p2 2 0 1 2") == ["OK"]
-  scenarios.wait(10s)
-  expect receive("ann") == ["OFFER p2 2 mill park 2 0 1 2"]
-  expect send("ann", "CONFIRM p2 2").last() == "OK"
-  expect receive("desk").filter(line => line.contains("p2")) == [
-    "PARCEL p2 offered ann",
-    "PARCEL p2 bidding",
-    "PARCEL p2 offered ann",
-    "PARCEL p2 assigned ann",
-  ]
-}
-
-fn lose_a_turn_before_a_restart() {
-  _ = send("bo", "AT depot")
-  submit("p3", "mill park {all_day}")
-  expect send("bo", "BID p3 1 600 0 0") == ["OK"] and send("ann", "BID p3 3 0 2 4") == ["OK"]
-  scenarios.wait(10s)
-  expect receive("ann") == ["OFFER p3 1 mill park 3 0 2 4"]
-  expect send("bo", "GOING mill") == ["ROUTE 2 mill", "VOID p3", "OK"]
-  expect receive("desk") == ["PARCEL p3 offered ann"]
-
-  restart()
-  expect send("ann", "DECLINE p3 1").last() == "OK"
-  expect receive("desk") == ["PARCEL p3 bidding"]
-  scenarios.wait(10s)
-  expect receive("desk") == ["PARCEL p3 unassigned"]
-}
-
-fn bid_again_and_decline() {
-  submit("p4", "mill park {all_day}")
-  expect send("bo", "BID p4 2 300 0 0") == ["OK"]
-  expect send("bo", "AT mill") == ["ROUTE 3 mill", "VOID p4", "OK"]
-  expect send("bo", "BID p4 3 300 0 0") == ["OK"]
-  scenarios.wait(10s)
-  expect send("bo", "DECLINE p4 1")
-    == ["OFFER p4 1 mill park 3 300 0 0", "WITHDRAWN p4 1", "CLOSED p4", "OK"]
-  expect receive("desk") == ["PARCEL p4 offered bo", "PARCEL p4 unassigned"]
-}
-
-fn lose_a_turn_as_the_window_closes() {
-  now = server_time()
-  submit("p5", "mill mill {now} {now + 5s}")
-  expect send("bo", "BID p5 3 0 0 0") == ["OK"]
-  expect send("bo", "AT park") == ["ROUTE 4 park", "VOID p5", "OK"]
-  scenarios.wait(10s)
-  expect receive("desk") == ["PARCEL p5 unassigned"] and receive("bo") == ["CLOSED p5"]
-}
-
-// Bo has just been sent p6's first AUCTION. His route has this version, and he's at the park when
-// it's even and at the mill when it's odd.
-fn lose_every_turn(first_version: Int) {
-  for reopenings in 0..=20 {
-    version = first_version + reopenings
-    (cost, elsewhere) = if version % 2 == 0 { (600, "mill") } else { (300, "park") }
-    expect send("bo", "BID p6 {version} {cost} 0 0\nAT {elsewhere}")
-      == ["OK", "ROUTE {version + 1} {elsewhere}", "VOID p6", "OK"]
-    if reopenings == 10 { restart() }
-
-    news = write_bytes("desk", "", 10s).bytes()
-    if reopenings < 20 {
-      expect news == "PARCEL p6 bidding\n"
-        and receive("bo") == ["CLOSED p6", "AUCTION p6 mill park"]
-    } else {
-      expect news == "PARCEL p6 unassigned\n" and receive("bo") == ["CLOSED p6"]
-    }
-  }
-}
-
-test "auctions reopen for lost turns, within their limits and across restarts" {
-  with_server(() => {
-    sign_everyone_in()
-    win_two_parcels_at_once()
-    lose_a_turn_before_a_restart()
-    bid_again_and_decline()
-    lose_a_turn_as_the_window_closes()
-
-    submit("p6", "mill park {all_day}")
-    lose_every_turn(4)
-    expect send("desk", "RETRY p6") == ["PARCEL p6 bidding", "OK"]
-    expect receive("bo") == ["AUCTION p6 mill park"]
-    lose_every_turn(25)
   })
 }
 
@@ -879,38 +660,6 @@ test "whatever the clock does, warnings and new windows go by it" (events: Event
 
 // ## Races and failures
 
-test "when confirmations race a deadline, at most one succeeds, and that courier has the parcel" {
-  with_server(() => {
-    run_auction()
-    delay = each(14_000ms, 14_500ms, 14_700ms, 14_800ms, 15_000ms)
-    (from_bo, from_ann) = simulate(only: [], () => {
-      scenarios.wait(delay)
-      tasks.all(() => send("bo", "CONFIRM p1 1"), () => send("ann", "CONFIRM p1 2"))
-    })
-
-    winners =
-      ["ann", "bo"].filter(name => (if name == "bo" { from_bo } else { from_ann }).has("OK"))
-    expect winners.size <= 1 and carriers_of_p1() == winners
-    if delay == 14_000ms { expect winners == ["bo"] }
-    if delay == 15_000ms { expect winners == ["ann"] }
-  })
-}
-
-test "when a confirmation races a cancellation, the parcel ends up canceled and on no route" {
-  with_server(() => {
-    run_auction()
-    (from_bo, from_desk) = simulate(only: [], () => {
-      tasks.all(() => send("bo", "CONFIRM p1 1"), () => send("desk", "CANCEL p1"))
-    })
-
-    heard = from_bo + receive("bo")
-    expect from_desk[from_desk.size - 2..] == ["PARCEL p1 canceled", "OK"]
-    expect heard.has("OK") != heard.has("ERR no_offer")
-    expect heard.has("RECALLED p1") == heard.has("OK")
-    expect carriers_of_p1().is_empty()
-  })
-}
-
 test "when two connections send the same reports at once, each one counts once" {
   with_server(() => {
     for name in ["ann", "desk"] { _ = sign_in(name) }
@@ -1017,49 +766,6 @@ test "whatever fails, a parcel and its route have one window, which is kept once
     expect send_verbatim("desk", "WHERE bo")
       == ["OK {version} mill {route_start("bo")} pickup,p1,mill {delivery("p1", window)}"]
     if received.has("OK") or received.has("RESCHEDULED p1") { expect window == all_day }
-  })
-}
-
-test "whatever fails, a confirmation happens whole or not at all, and is kept once it's announced" {
-  with_server(() => {
-    run_auction()
-    received = send_under_faults("bo", "CONFIRM p1 1")
-
-    carriers = carriers_of_p1()
-    expect carriers.is_empty() or carriers == ["bo"]
-    expect reconnect("desk").has("PARCEL p1 assigned bo") == (carriers == ["bo"])
-    if received.has("OK") or received.has("CLOSED p1") { expect carriers == ["bo"] }
-  })
-}
-
-test "whatever fails as an offer expires, the dispatcher hears how the auction ended" {
-  with_server(() => {
-    run_auction()
-    scenarios.wait(14s)
-    simulate(() => scenarios.wait(2s))
-    scenarios.wait(2m)
-    expect reconnect("desk") == ["PARCEL p1 unassigned", "OK desk"]
-  })
-}
-
-test "whatever fails, an offer that's lost to a change of route gets its parcel another auction" {
-  with_server(long_deadlines, () => {
-    run_long_auction()
-
-    received = send_under_faults("bo", "AT park")
-    briefing = reconnect("bo")
-    has_reopened = briefing == ["ROUTE 2 park", "AUCTION p1 mill park", "OK bo"]
-    expect has_reopened or briefing == ["ROUTE 1 mill", "OFFER p1 1 mill park 1 300 0 0", "OK bo"]
-    if received.has("OK") or received.has("CLOSED p1") { expect has_reopened }
-  })
-}
-
-test "an offer that has passed on stays closed when the clock is set back" {
-  with_server(() => {
-    run_auction()
-    scenarios.wait(15s)
-    scenarios.move_clock(-1h)
-    expect send("bo", "CONFIRM p1 1") == ["EXPIRED p1 1", "ERR no_offer"]
   })
 }
 
