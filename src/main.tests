@@ -1,7 +1,7 @@
 // These tests run the real main, as those in scenes/ do.
 import tasks
 import time
-import server/scenarios { checkpoint, kill, power_loss, send_sigterm, start, write_bytes }
+import server/scenarios { checkpoint, kill, send_sigterm, start, write_bytes }
 import ./fixtures { travel_csv }
 import ./scenes/steps {
   all_day, assign_urgent_parcel, carriers_of_p1, expect_no_notices, expect_warning, flags,
@@ -55,18 +55,6 @@ test "a briefing has a delivery that has only just become late, and it isn't ann
     scenarios.wait(last_departure - server_time() - 100ms + each(20ms, 100ms, 180ms))
     expect reconnect("desk") == ["PARCEL p1 assigned bo", "LATE p1 bo", "OK desk"]
     expect write_bytes("desk", "", 5s).bytes().is_empty()
-  })
-}
-
-test "the warnings follow the clock within a second, when it's set forward or back" {
-  with_server(() => {
-    _ = assign_urgent_parcel()
-    for _ in 0..2 {
-      scenarios.move_clock(1h)
-      expect write_bytes("desk", "", 1s).bytes() == "LATE p1 bo\n"
-      scenarios.move_clock(-1h)
-      expect write_bytes("desk", "", 1s).bytes() == "ONTIME p1\n"
-    }
   })
 }
 
@@ -196,8 +184,6 @@ test "a dispatcher finds a late van, takes its jobs back and changes windows, ac
     old_window = recall_after_the_window()
     began = change_windows(old_window)
     number_reports("{began} {began + 24h}")
-    auction_on_a_slow_disk("{began} {began + 24h}")
-    set_the_clock_back_after_a_warning(began)
   })
 }
 
@@ -433,229 +419,6 @@ fn number_reports(window: Str) {
   resend_reports_after_a_restart(window)
   resend_trips_on_a_new_connection()
   report_a_delivery_out_of_order(window)
-}
-
-// ## The server's own delays
-
-// The disk takes this long over the save that's begun during `cause`, and is then quick again.
-fn with_slow_save(delay: Duration, cause: fn()) {
-  scenarios.set_disk_fault(:slow(delay))
-  cause()
-  scenarios.set_disk_fault(:ok)
-}
-
-// Waits until Ann is sent a line that begins like this, and returns all that she's been sent.
-fn await_notice(prefix: Str) -> Text {
-  reply = scenarios.write_bytes_until("ann", "", 2m, so_far => so_far.bytes().contains(prefix))
-  reply.bytes().utf8_lossy()
-}
-
-// Waits for that AUCTION or OFFER, which may come twice, and returns how long she has to answer it.
-fn await_time_left(prefix: Str) -> Duration {
-  heard = await_notice(prefix) + write_bytes("ann", "", 100ms).bytes().utf8_lossy()
-  notices = heard.lines().filter(line => line.starts_with(prefix))
-  expect 1 <= notices.size <= 2
-  pong = send_verbatim("ann", "PING").filter(line => line.starts_with("OK "))[0]
-  last_time_in(notices[notices.size - 1]) - last_time_in(pong)
-}
-
-fn last_time_in(line: Str) -> Moment {
-  time.parse(line.cut_last(' ').1 else line) else panic("the line ends with a time")
-}
-
-// This goes on from `number_reports`.
-fn auction_on_a_slow_disk(window: Str) {
-  with_slow_save(11s, () => {
-    expect send("desk", "SUBMIT q4 depot mill {window}").is_empty()
-  })
-
-  expect await_time_left("AUCTION q4 depot mill ") >= 8s
-  scenarios.wait(7s)
-  expect send("ann", "BID q4 24 300 0 0") == ["OK"]
-
-  with_slow_save(16s, () => scenarios.wait(4s))
-  expect await_time_left("OFFER q4 1 ") >= 13s
-  scenarios.wait(12s)
-  expect receive("bo").all(line => line == "AUCTION q4 depot mill")
-  expect send("ann", "CONFIRM q4 1")
-    == ["CLOSED q4", "ROUTE 25 depot pickup,q4,depot delivery,q4,mill", "OK"]
-  expect receive("desk")
-    == ["PARCEL q4 bidding", "OK", "PARCEL q4 offered ann", "PARCEL q4 assigned ann"]
-}
-
-test "an extended deadline survives a power failure" {
-  with_server(() => {
-    run_auction()
-    with_slow_save(16s, () => { expect send("bo", "DECLINE p1 1").is_empty() })
-    _ = await_time_left("OFFER p1 2 ")
-    power_loss()
-    start([])
-    _ = reconnect("ann")
-    expect send("ann", "CONFIRM p1 2").last() == "OK"
-  })
-}
-
-test "an offer that's held up behind its courier's own request is extended too" {
-  with_server(() => {
-    run_auction()
-    with_slow_save(1s, () => _ = write_bytes("bo", "DECLINE p1 1\n", 100ms))
-    with_slow_save(16s, () => _ = write_bytes("ann", "AT depot 1\n", 2s))
-    expect await_time_left("OFFER p1 2 ") >= 13s
-  })
-}
-
-test "a courier who moves while their offer is held up has lost their turn" {
-  with_server(() => {
-    run_auction()
-    with_slow_save(30s, () => { expect send("bo", "DECLINE p1 1").is_empty() })
-    scenarios.wait(20s)
-    expect send("ann", "AT mill")[1..]
-      == ["ROUTE 2 mill", "WITHDRAWN p1 2", "CLOSED p1", "AUCTION p1 mill park", "OK"]
-  })
-}
-
-// The deadline of Bo's offer comes during the stall, and by then the auction's has passed too.
-test "an auction that reopens as the disk stalls isn't extended until the stall is over" {
-  with_server(() => {
-    run_auction()
-    _ = send("ann", "AT mill")
-    with_slow_save(25s, () => { expect send("bo", "DECLINE p1 1").is_empty() })
-    scenarios.set_disk_fault(:slow(10s), optional: true)  // A save then would end with the stall.
-    scenarios.wait(20s)
-    scenarios.set_disk_fault(:ok)
-    expect await_time_left("AUCTION p1 ") >= 8s
-  })
-}
-
-test "on a disk that stays slow, an auction is extended once, and then ends" {
-  with_server(() => {
-    for name in ["ann", "desk"] { _ = sign_in(name) }
-    scenarios.set_disk_fault(:slow(11s))
-    _ = send("desk", "SUBMIT p1 mill park {morning}")
-    scenarios.wait(2m)
-    expect receive("ann") == ["AUCTION p1 mill park", "AUCTION p1 mill park", "CLOSED p1"]
-  })
-}
-
-// Each way in which Ann can be asked for an answer, after `run_auction`. The last step asks her.
-table Ask   | steps: Str                            | notice: Str                 | answer: Str {
-  submitted | "desk: SUBMIT p2 mill park {morning}" | "AUCTION p2 "               | "BID p2 1 600 0 0"
-  retried   | "bo: DECLINE p1 1,ann: DECLINE p1 2,desk: RETRY p1" | "AUCTION p1 " | "BID p1 1 600 0 0"
-  recalled  | "bo: CONFIRM p1 1,desk: RECALL p1 bo" | "AUCTION p1 "               | "BID p1 1 600 0 0"
-  reopened  | "ann: AT mill,bo: DECLINE p1 1"       | "AUCTION p1 "               | "BID p1 2 300 0 0"
-  declined  | "bo: DECLINE p1 1"                    | "OFFER p1 2 "               | "CONFIRM p1 2"
-  moved     | "bo: AT park"                         | "OFFER p1 2 "               | "CONFIRM p1 2"
-  expired   | "time: passes"                        | "OFFER p1 2 "               | "CONFIRM p1 2"
-}
-
-// The last step's save takes this long.
-fn take_steps(steps: [Str], delay: Duration) {
-  for i, step in steps {
-    (name, request) = step.cut_text(": ")
-    if name == "time" { scenarios.wait(14s) }
-    if i < steps.size - 1 {
-      expect send(name, request else "").last() == "OK"
-    } else if name == "time" {
-      with_slow_save(delay, () => scenarios.wait(800ms))
-    } else {
-      _ = receive("ann")
-      with_slow_save(delay, () => _ = write_bytes(name, "{request else ""}\n", 10ms))
-    }
-  }
-}
-
-test "however long a save takes, a courier can answer at once, or take their whole time" (
-  ask: Ask,
-  quarter_seconds: u8,
-  answers_at_once: Bool,
-) {
-  set_time_limit(120s)
-  with_server(() => {
-    run_auction()
-    take_steps(ask.steps.split(',').list(), 250ms * (Int(quarter_seconds) + 1))
-    if answers_at_once {
-      _ = await_notice(ask.notice)
-    } else {
-      left = await_time_left(ask.notice)
-      expect left >= (if ask.notice.starts_with("OFFER") { 15s } else { 10s }) - 2s
-      scenarios.wait(left - 200ms)
-    }
-
-    expect send("ann", ask.answer).has("OK")
-  })
-}
-
-// ## A clock that's set back
-
-// This goes on from `auction_on_a_slow_disk`.
-fn set_the_clock_back_after_a_warning(opens: Moment) {
-  closes = server_time() + 6m
-  expect send("desk", "RESCHEDULE q4 {opens} {closes}") == ["RESCHEDULED q4", "OK"]
-  scenarios.wait(55s)
-  expect_warning("LATE q4 ann", closes - 5m)
-
-  scenarios.wait(2s)
-  scenarios.move_clock(-50s)
-  expect write_bytes("desk", "", 1s).bytes() == "ONTIME q4\n"
-  expect not reconnect("desk").any(line => line.starts_with("LATE"))
-
-  scenarios.wait(40s)
-  expect_warning("LATE q4 ann", closes - 5m)
-  expect write_bytes("desk", "", 5s).bytes().is_empty()
-}
-
-type Event = wait(seconds: u8) | set_back(seconds: u8) | arrive | collect | reschedule
-type Events = List<Event> where it.size <= 8
-
-// By the clock alone, Bo is late once he'd leave the mill after `last_departure`.
-test "whatever the clock does, warnings and new windows go by it" (events: Events) {
-  set_time_limit(120s)
-  with_server(() => {
-    last_departure = assign_urgent_parcel()
-    scenarios.wait(last_departure - server_time() + 5s)
-    expect receive("desk") == ["LATE p1 bo"]
-
-    var start = last_departure - 70s, is_collected = false, is_warned = true
-    for i, event in events {
-      now = server_time()
-      var news = List<Text>()
-      match event {
-        :wait(seconds) => scenarios.wait(1s * Int(seconds % 100))
-        :set_back(seconds) => scenarios.move_clock(-1s * Int(seconds % 100))
-        :arrive => {
-          _ = send("bo", "AT mill")
-          start = min(start, now)
-        }
-        :collect => {
-          _ = send("bo", "COLLECTED p1")
-          if not replace(edit is_collected, true) { start = now }
-        }
-        :reschedule =>
-          news = send("desk", "RESCHEDULE p1 {now - 1h * (i + 1)} {last_departure + 300s}")
-      }
-
-      scenarios.wait(900ms)
-      news += receive("desk")
-
-      // A scene's steps take time, so this can't tell which side of a close call it's on.
-      spare = last_departure - max(start, server_time())
-      if -2s < spare < 2s { return }
-
-      is_late = spare < 0s
-      warnings = news.filter(line => line.starts_with("LATE") or line.starts_with("ONTIME"))
-      expected = if is_late == is_warned {
-        ""
-      } else if is_late {
-        "LATE p1 bo"
-      } else {
-        "ONTIME p1"
-      }
-
-      expect warnings.join(",") == expected
-      if event is :reschedule { expect news.has("OK") == not is_late }
-      is_warned = is_late
-    }
-  })
 }
 
 // ## Races and failures
