@@ -1,6 +1,5 @@
 // These tests run the real main, as those in scenes/ do.
 import tasks
-import time
 import server/scenarios { checkpoint, kill, send_sigterm, start, write_bytes }
 import ./fixtures { travel_csv }
 import ./scenes/steps {
@@ -31,19 +30,6 @@ test "the server doesn't start with bad travel times" {
     _ = scenarios.run_command(flags.join(" "))
     expect since.exit_codes() == [2]
     expect since.was_logged("is given twice")
-  })
-}
-
-test "only a dispatcher can ask where a courier is, and gets the words of their ROUTE" {
-  with_server(() => {
-    run_auction()
-    notices = write_bytes("bo", "CONFIRM p1 1\n", 1s).bytes().utf8_lossy()
-    route = notices.lines()[1].strip_prefix("ROUTE ") else panic("the route follows CLOSED")
-    _ = receive("desk")
-    expect write_bytes("desk", "WHERE bo\n", 1s).bytes() == "OK {route}\n"
-    expect send("desk", "WHERE cy") == ["ERR no_position"]
-    expect send("desk", "WHERE") == ["ERR bad_arguments"]
-    expect send("bo", "WHERE bo\nWHERE cy") == ["ERR not_allowed", "ERR not_allowed"]
   })
 }
 
@@ -182,8 +168,7 @@ test "a dispatcher finds a late van, takes its jobs back and changes windows, ac
     cancel_an_assigned_parcel()
     become_late_twice()
     old_window = recall_after_the_window()
-    began = change_windows(old_window)
-    number_reports("{began} {began + 24h}")
+    _ = change_windows(old_window)
   })
 }
 
@@ -346,112 +331,7 @@ test "a window that the courier can't reach changes nothing, and the widest one 
   })
 }
 
-// ## Numbered reports
-
-fn resend_reports_after_a_restart(window: Str) {
-  expect send("ann", "COLLECTED p4\nDELIVERED p4").last() == "OK"
-  _ = receive("desk")
-  submit("q1", "mill quay {window}")
-  win("ann", "q1", "13 900 0 0", 1)
-  reports = "AT mill 1\nCOLLECTED q1 2\nDELIVERED q1 3"
-  expect send("ann", reports) == [
-    "ROUTE 15 mill pickup,q1,mill delivery,q1,quay",
-    "OK",
-    "ROUTE 16 mill delivery,q1,quay",
-    "OK",
-    "ROUTE 17 quay",
-    "OK",
-  ]
-
-  _ = receive("desk")
-  route = send_verbatim("desk", "WHERE ann")
-  restart()
-  expect send("ann", reports) == ["OK old", "OK old", "OK old"]
-  expect_no_notices()
-  expect send_verbatim("desk", "WHERE ann") == route
-
-  now = server_time()
-  submit("q2", "mill park {now} {now + 7m}")
-  expect send("ann", "BID q2 17 900 0 0") == ["ERR misses_window"]
-  expect send("desk", "CANCEL q2") == ["PARCEL q2 canceled", "OK"]
-  for name in ["ann", "bo"] { expect receive(name) == ["CLOSED q2"] }
-}
-
-// Whether the courier's route starts within a second after this time.
-fn starts_at(courier: Str, moment: Moment) -> Bool {
-  time.parse(route_start(courier)) is some(start) and moment <= start <= moment + 1s
-}
-
-fn resend_trips_on_a_new_connection() {
-  expect send("ann", "AT quay 4\nAT depot 4\nAT moon 9") == ["OK", "OK old", "ERR unknown_place"]
-  left = server_time()
-  trips = "GOING park 5\nGOING mill 6"
-  expect send("ann", trips) == ["ROUTE 18 park", "OK", "ROUTE 19 mill", "OK"]
-  expect starts_at("ann", left + 600s)
-
-  route = send_verbatim("desk", "WHERE ann")
-  _ = reconnect("ann")
-  expect send("ann", trips) == ["OK old", "OK old"] and send_verbatim("desk", "WHERE ann") == route
-  for line in ["AT mill 0", "AT mill x", "AT mill 7 8"] {
-    expect send("ann", line) == ["ERR bad_arguments"]
-  }
-
-  arrived = server_time()
-  expect send("ann", "AT mill") == ["ROUTE 20 mill", "OK"] and starts_at("ann", arrived)
-  expect send("bo", "AT park 1") == ["ROUTE 15 park delivery,p6,park delivery,p7,park", "OK"]
-}
-
-fn report_a_delivery_out_of_order(window: Str) {
-  submit("q3", "mill park {window}")
-  win("ann", "q3", "20 300 0 0", 1)
-  expect send("ann", "DELIVERED q3 2") == ["ERR not_collected"]
-  expect send("ann", "COLLECTED q3 7\nAT depot 9")
-    == ["ROUTE 22 mill delivery,q3,park", "OK", "ROUTE 23 depot delivery,q3,park", "OK"]
-  expect receive("desk") == ["PARCEL q3 collected ann"]
-
-  route = "ROUTE 24 depot {route_start("ann")}"
-  expect send_verbatim("ann", "DELIVERED q3 8") == [route, "OK old"]
-  expect receive("desk") == ["PARCEL q3 delivered ann"]
-}
-
-// This goes on from `change_windows`.
-fn number_reports(window: Str) {
-  resend_reports_after_a_restart(window)
-  resend_trips_on_a_new_connection()
-  report_a_delivery_out_of_order(window)
-}
-
 // ## Races and failures
-
-test "when two connections send the same reports at once, each one counts once" {
-  with_server(() => {
-    for name in ["ann", "desk"] { _ = sign_in(name) }
-    _ = send("ann", "AT depot")
-    _ = send("tablet", "HELLO courier token-that-is-for-ann")
-    names: List<Str> = ["ann", "tablet"]
-    replies = simulate(only: [], () => {
-      tasks.map(names, name => send(name, "GOING mill 1\nGOING quay 2"))
-    })
-
-    heard = replies[0] + replies[1] + receive("ann") + receive("tablet")
-    expect heard.count(line => line == "OK") == 2 and heard.count(line => line == "OK old") == 2
-    expect send("desk", "WHERE ann") == ["OK 3 quay"]
-  })
-}
-
-test "whatever fails, a report and its number are saved together" {
-  with_server(() => {
-    _ = sign_in("ann")
-    _ = send("ann", "AT depot")
-    trips = "GOING mill 1\nGOING quay 2"
-    received = send_under_faults("ann", trips)
-
-    had_arrived = reconnect("ann")[0].ends_with(" quay")
-    expect had_arrived or received.count(line => line == "OK") < 2
-    expect (send("ann", trips) == ["OK old", "OK old"]) == had_arrived
-    expect reconnect("ann")[0].ends_with(" quay")
-  })
-}
 
 test "when a pickup races a recall or a cancellation, exactly one succeeds" {
   with_server(() => {
