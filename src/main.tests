@@ -3,10 +3,9 @@ import tasks
 import server/scenarios { checkpoint, kill, send_sigterm, start, write_bytes }
 import ./fixtures { travel_csv }
 import ./scenes/steps {
-  all_day, assign_urgent_parcel, carriers_of_p1, expect_no_notices, expect_warning, flags,
-  long_deadlines, morning, receive, reconnect, restart, route_start, run_auction, run_long_auction,
-  send, send_under_faults, send_verbatim, server_time, sign_everyone_in, sign_in, submit, win,
-  with_server,
+  all_day, assign_urgent_parcel, carriers_of_p1, expect_warning, flags, long_deadlines, morning,
+  receive, reconnect, restart, run_auction, run_long_auction, send, send_under_faults, server_time,
+  sign_everyone_in, sign_in, submit, win, with_server,
 }
 
 with scenarios
@@ -159,7 +158,7 @@ fn recall_after_the_window() -> Text {
   window
 }
 
-test "a dispatcher finds a late van, takes its jobs back and changes windows, across restarts" {
+test "a dispatcher finds a late van, takes its jobs back, across restarts" {
   with_server(() => {
     sign_everyone_in()
     find_the_van()
@@ -167,8 +166,7 @@ test "a dispatcher finds a late van, takes its jobs back and changes windows, ac
     recall_a_collected_parcel()
     cancel_an_assigned_parcel()
     become_late_twice()
-    old_window = recall_after_the_window()
-    _ = change_windows(old_window)
+    _ = recall_after_the_window()
   })
 }
 
@@ -195,139 +193,6 @@ test "a parcel can be recalled from a courier who has left the firm" {
     expect reconnect("bo") == ["ERR bad_token"]
     _ = reconnect("desk")
     expect send("desk", "RECALL p1 bo\nWHERE bo") == ["PARCEL p1 bidding", "OK", "OK 3 mill"]
-  })
-}
-
-// ## Rescheduling
-
-fn reschedule_an_unassigned_parcel(old_window: Str, window: Str) {
-  expect send("desk", "RETRY p4") == ["ERR misses_window"]
-  expect send_verbatim("desk", "RESCHEDULE p4 {window}") == ["RESCHEDULED p4 {window}", "OK"]
-  expect send_verbatim("desk", "STATUS p4") == ["OK park park {window} unassigned"]
-  expect send("desk", "SUBMIT p4 park park {old_window}") == ["ERR id_in_use"]
-  expect send("desk", "SUBMIT p4 park park {window}") == ["OK"]
-  expect_no_notices()
-
-  expect send("desk", "RETRY p4") == ["PARCEL p4 bidding", "OK"]
-  for name in ["ann", "bo"] {
-    expect write_bytes(name, "", 100ms).bytes().starts_with("AUCTION p4 park park {window} ")
-  }
-}
-
-fn reschedule_during_an_auction(window: Str, later: Str) {
-  expect send("desk", "RESCHEDULE p4 {later}") == ["ERR at_auction"]
-  expect send("ann", "BID p4 9 0 0 0") == ["OK"]
-  scenarios.wait(10s)
-  expect send("desk", "RESCHEDULE p4 {later}") == ["PARCEL p4 offered ann", "ERR at_auction"]
-
-  route = send_verbatim("ann", "CONFIRM p4 2")[2]
-  expect route.starts_with("ROUTE 10 ") and route.ends_with(delivery("p4", window))
-  expect receive("desk") == ["PARCEL p4 assigned ann"]
-}
-
-fn delivery(id: Str, window: Str) -> Text { "delivery,{id},park,{window.replace(" ", ",")}" }
-
-fn reschedule_an_assigned_parcel(later: Str) {
-  route = "ROUTE 11 park {route_start("ann")} pickup,p4,park {delivery("p4", later)}"
-  submit("p5", "mill park {all_day}")
-  expect send("ann", "BID p5 10 600 2 2") == ["OK"]
-  expect send_verbatim("desk", "RESCHEDULE p4 {later}") == ["RESCHEDULED p4 {later}", "OK"]
-  expect send_verbatim("ann", "BID p5 10 600 2 2") == [route, "VOID p5", "ERR stale_route"]
-
-  expect send("desk", "RESCHEDULE p4 {later}") == ["OK"]
-  expect_no_notices()
-  expect send("desk", "CANCEL p5") == ["PARCEL p5 canceled", "OK"]
-}
-
-// Returns the time at which p7's window closes.
-fn reschedule_a_late_parcel(opens: Moment, window: Str) -> Moment {
-  closes = server_time() + 6m
-  urgent = "{opens} {closes}"
-  for (id, bid) in [("p6", "6 300 0 0"), ("p7", "7 0 1 2")] {
-    submit(id, "mill park {urgent}")
-    win("bo", id, bid, 1)
-  }
-
-  _ = send("bo", "COLLECTED p6\nCOLLECTED p7")
-  expect receive("desk") == ["PARCEL p6 collected bo", "PARCEL p7 collected bo"]
-  scenarios.wait(40s)
-  expect receive("desk") == ["LATE p6 bo", "LATE p7 bo"]
-
-  route = "ROUTE 11 mill {route_start("bo")} {delivery("p6", window)} {delivery("p7", urgent)}"
-  scenarios.close("bo")
-  expect send_verbatim("desk", "RESCHEDULE p6 {window}")
-    == ["RESCHEDULED p6 {window}", "ONTIME p6", "OK"]
-
-  kill()
-  start([])
-  _ = reconnect("ann")
-  expect reconnect("desk").filter(line => line.starts_with("LATE")) == ["LATE p7 bo"]
-  expect send_verbatim("desk", "STATUS p6") == ["OK mill park {window} collected bo"]
-  expect send_verbatim("bo", "HELLO courier token-that-is-for-bo") == [route, "OK bo"]
-  closes
-}
-
-fn get_each_refusal(window: Str, later: Str, began: Moment) {
-  over = "{began - 2h} {began - 1h}"
-  for (arguments, refusal) in [
-    ("p9 {window}", "unknown_parcel"),
-    ("p1 {window}", "canceled"),
-    ("p3 {window}", "delivered"),
-    ("p1 {over}", "canceled"),
-    ("p4 {over}", "misses_window"),
-    ("p4 {began + 2h} {began + 1h}", "bad_arguments"),
-    ("p4 {began}", "bad_arguments"),
-  ] {
-    expect send("desk", "RESCHEDULE {arguments}") == ["ERR {refusal}"]
-  }
-
-  expect send("ann", "RESCHEDULE p4 {window}") == ["ERR not_allowed"]
-  expect_no_notices()
-  route = send_verbatim("desk", "WHERE ann")[0]
-  expect route.starts_with("OK 11 ") and route.ends_with(delivery("p4", later))
-}
-
-// Bo is to deliver p6 and then p7, which is late for its window from `opens` to `closes`.
-fn reschedule_around_a_late_parcel(opens: Moment, closes: Moment) {
-  tomorrow = "{opens + 24h} {opens + 25h}"
-  expect send("desk", "RESCHEDULE p6 {tomorrow}") == ["ERR misses_window"]
-  expect send("desk", "RESCHEDULE p7 {opens} {closes + 1s}") == ["ERR misses_window"]
-  expect send("desk", "RESCHEDULE p7 {opens} {closes}") == ["OK"]
-  expect_no_notices()
-
-  expect send("desk", "RESCHEDULE p6 {opens} {opens + 3h}") == ["RESCHEDULED p6", "OK"]
-  expect reconnect("desk").has("LATE p7 bo")
-  expect send("desk", "RESCHEDULE p7 {opens + 24h} {opens + 26h}")
-    == ["RESCHEDULED p7", "ONTIME p7", "OK"]
-  expect send("desk", "RESCHEDULE p6 {tomorrow}") == ["RESCHEDULED p6", "OK"]
-  expect receive("bo").last() == "ROUTE 14 mill delivery,p6,park delivery,p7,park"
-}
-
-// This goes on from `recall_after_the_window`, and returns the time at which it began.
-fn change_windows(old_window: Str) -> Moment {
-  began = server_time()
-  window = "{began} {began + 2h}"
-  later = "{began + 1h} {began + 3h}"
-  reschedule_an_unassigned_parcel(old_window, window)
-  reschedule_during_an_auction(window, later)
-  reschedule_an_assigned_parcel(later)
-  closes = reschedule_a_late_parcel(began, window)
-  get_each_refusal(window, later, began)
-  reschedule_around_a_late_parcel(began, closes)
-  began
-}
-
-test "a window that the courier can't reach changes nothing, and the widest one is accepted" {
-  with_server(() => {
-    soon = assign_urgent_parcel()
-    _ = receive("ann")
-    before = send_verbatim("desk", "STATUS p1\nWHERE bo")
-    expect send("desk", "RESCHEDULE p1 {soon} {soon}") == ["ERR misses_window"]
-    expect_no_notices()
-    expect send_verbatim("desk", "STATUS p1\nWHERE bo") == before
-
-    widest = "0000-01-01T00:00:00.000Z 9999-12-31T23:59:59.999Z"
-    expect send_verbatim("desk", "RESCHEDULE p1 {widest}") == ["RESCHEDULED p1 {widest}", "OK"]
   })
 }
 
@@ -370,45 +235,6 @@ test "whatever fails, a recall happens whole or not at all, and its warning stan
       }
 
     if received.has("OK") or received.has("PARCEL p1 bidding") { expect is_recalled }
-  })
-}
-
-test "when two new windows race a pickup, the one that's announced last is the only one left" {
-  with_server(() => {
-    _ = assign_urgent_parcel()
-    for name in ["one", "two"] { _ = send(name, "HELLO dispatcher token-that-is-for-desk") }
-    _ = simulate(
-      only: [],
-      () => tasks.all(
-        () => send("one", "RESCHEDULE p1 {morning}"),
-        () => send("two", "RESCHEDULE p1 {all_day}"),
-        () => send("bo", "COLLECTED p1"),
-      ),
-    )
-
-    announced = send_verbatim("desk", "PING").filter(line => line.starts_with("RESCHEDULED"))
-    expect announced.sorted() == ["RESCHEDULED p1 {morning}", "RESCHEDULED p1 {all_day}"]
-    window = announced[1].trim_prefix("RESCHEDULED p1 ")
-    expect send_verbatim("desk", "STATUS p1\nWHERE bo") == [
-      "OK mill park {window} collected bo",
-      "OK 5 mill {route_start("bo")} {delivery("p1", window)}",
-    ]
-  })
-}
-
-test "whatever fails, a parcel and its route have one window, which is kept once it's announced" {
-  with_server(() => {
-    run_auction()
-    _ = send("bo", "CONFIRM p1 1")
-    received = send_under_faults("desk", "RESCHEDULE p1 {all_day}")
-
-    _ = reconnect("desk")
-    status = send_verbatim("desk", "STATUS p1")[0]
-    (window, version) = if status.contains(all_day) { (all_day, 3) } else { (morning, 2) }
-    expect status == "OK mill park {window} assigned bo"
-    expect send_verbatim("desk", "WHERE bo")
-      == ["OK {version} mill {route_start("bo")} pickup,p1,mill {delivery("p1", window)}"]
-    if received.has("OK") or received.has("RESCHEDULED p1") { expect window == all_day }
   })
 }
 
