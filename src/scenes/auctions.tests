@@ -2,8 +2,8 @@
 import tasks
 import server/scenarios { kill, power_loss, start, write_bytes }
 import ./steps {
-  carriers_of_p1, morning, receive, reconnect, run_auction, send, send_under_faults, sign_in,
-  with_server,
+  all_day, carriers_of_p1, morning, receive, reconnect, run_auction, send, send_under_faults,
+  sign_everyone_in, sign_in, submit, win, with_server,
 }
 
 with scenarios
@@ -21,6 +21,31 @@ test "a parcel goes from submission to delivery, and only a dispatcher can look 
     expect write_bytes("desk", "STATUS p1\n", 1s).bytes() == "OK mill park {morning} delivered bo\n"
     expect send("desk", "STATUS p2") == ["ERR unknown_parcel"]
     expect send("ann", "STATUS p1") == ["CLOSED p1", "ERR not_allowed"]
+  })
+}
+
+// The drive from the quay to the depot takes 1000 s, but only 900 s by way of the park and the
+// mill.
+test "a job whose stops make a shortcut has a negative cost, which wins" {
+  with_server(() => {
+    sign_everyone_in()
+    _ = send("bo", "AT park")
+    submit("p1", "park park {all_day}")
+    win("bo", "p1", "1 0 0 0")
+    _ = send("ann", "AT quay")
+    submit("r1", "quay depot {all_day}")
+    win("ann", "r1", "1 1000 0 0")
+
+    submit("r2", "park mill {all_day}")
+    expect send("bo", "BID r2 2 600 0 0") == ["OK"]
+    expect send("ann", "BID r2 2 0 1 1\nBID r2 2 -100 1 1") == ["ERR wrong_cost", "OK"]
+    scenarios.wait(10s)
+    expect send("ann", "CONFIRM r2 1") == [
+      "OFFER r2 1 park mill 2 -100 1 1",
+      "CLOSED r2",
+      "ROUTE 3 quay pickup,r1,quay pickup,r2,park delivery,r2,mill delivery,r1,depot",
+      "OK",
+    ]
   })
 }
 

@@ -1,7 +1,11 @@
 // Signing in, what a line may be, and how many connections a person keeps.
 import tasks
+import time
 import server/scenarios { checkpoint, write_bytes }
-import ./steps { morning, receive, reconnect, run_auction, send, sign_in, with_server }
+import ./steps {
+  morning, receive, reconnect, run_auction, send, send_verbatim, sign_everyone_in, sign_in,
+  with_server,
+}
 
 with scenarios
 
@@ -65,6 +69,38 @@ test "a line that isn't a command closes the connection, and bad arguments don't
     reply = write_bytes("desk", "EHLO there\nSUBMIT p1 mill park {morning}\n", 1s)
     expect reply.bytes() == "ERR unknown_command\n"
     expect reply.is_closed()
+  })
+}
+
+test "every command refuses extra arguments from either role, and none is known in lower case" {
+  with_server(() => {
+    sign_everyone_in()
+    for_dispatchers = "SUBMIT RETRY CANCEL RECALL RESCHEDULE STATUS WHERE"
+    for_couriers = "AT GOING BID CONFIRM DECLINE COLLECTED DELIVERED"
+    commands = "PING PLACES TIMES {for_dispatchers} {for_couriers}"
+    for command in commands.words() {
+      for name in ["desk", "ann"] {
+        expect send(name, "{command} x x x x x x x") == ["ERR bad_arguments"]
+      }
+    }
+
+    reply = write_bytes("desk", "ping\n", 1s)
+    expect reply.bytes() == "ERR unknown_command\n" and reply.is_closed()
+  })
+}
+
+test "a line may end with a carriage return, and may have 1,024 bytes but no more" {
+  with_server(() => {
+    _ = sign_in("ann")
+    for line in ["PING\r", "PING".pad_end(1_024)] {
+      replies = send_verbatim("ann", line)
+      expect replies.size == 1
+        and replies[0].strip_prefix("OK ") is some(rest)
+        and time.parse(rest) is not none
+    }
+
+    reply = write_bytes("ann", "{"PING".pad_end(1_025)}\n", 1s)
+    expect reply.bytes() == "BYE line_too_long\n" and reply.is_closed()
   })
 }
 

@@ -86,6 +86,25 @@ test "a parcel that's recalled after its window is unassigned, even if its couri
   })
 }
 
+test "an offline courier only finds a shorter route, and the recall's place can't be corrected" {
+  with_server(() => {
+    give_ann_p1()
+    submit("p2", "park mill {all_day}")
+    win("ann", "p2", "2 300 2 2")
+    scenarios.close("ann")
+    expect send("desk", "RECALL p2 ann depot") == ["PARCEL p2 bidding", "OK"]
+    scenarios.wait(10s)
+    expect send("desk", "RECALL p2 ann park") == ["PARCEL p2 unassigned", "ERR not_theirs"]
+
+    expect sign_in("ann") == ["ROUTE 4 depot pickup,p1,mill delivery,p1,park", "OK ann"]
+    expect send("ann", "COLLECTED p2 11") == ["ERR not_yours"] and receive("desk").is_empty()
+    expect send("desk", "STATUS p2") == ["OK depot mill unassigned"]
+
+    // The refused report didn't use its number up.
+    expect send("ann", "COLLECTED p1 11") == ["ROUTE 5 mill delivery,p1,park", "OK"]
+  })
+}
+
 test "a recall goes ahead even if it leaves a leg with no travel time, and warns of that" {
   files: List<(Str, [u8])> = [("travel.csv", "from,to,seconds\na,b,100\nb,c,100\nc,d,100\n")]
   with_server(files: files, () => {

@@ -101,6 +101,21 @@ test "a delivery that's reported out of order is recorded, and doesn't move its 
   })
 }
 
+test "after the largest number, only a report with no number is new" {
+  with_server(() => {
+    sign_everyone_in()
+    _ = send("ann", "AT quay 10")
+    submit("p1", "quay depot {all_day}")
+    win("ann", "p1", "1 1000 0 0")
+    largest = "1000000000000000000"
+    expect send("ann", "COLLECTED p1 11") == ["ROUTE 3 quay delivery,p1,depot", "OK"]
+    expect send("ann", "AT mill {largest}") == ["ROUTE 4 mill delivery,p1,depot", "OK"]
+    expect send("ann", "AT park 12") == ["OK old"]
+    expect send("ann", "DELIVERED p1") == ["ROUTE 5 depot", "OK"]
+    expect send("ann", "AT park {largest}") == ["OK old"]
+  })
+}
+
 // ## Races and failures
 
 test "when two connections send the same reports at once, each one counts once" {

@@ -32,6 +32,17 @@ test "a delivery is announced each time that it becomes late, and its warning ou
   })
 }
 
+test "canceling a late parcel ends its warning without ONTIME" {
+  with_server(() => {
+    last_departure = assign_urgent_parcel()
+    scenarios.wait(last_departure - server_time() - 1s)
+    expect_warning("LATE p1 bo", last_departure)
+    expect send("desk", "CANCEL p1") == ["PARCEL p1 canceled", "OK"]
+    expect write_bytes("desk", "", 5s).bytes().is_empty()
+    expect send("bo", "AT quay 10") == ["RECALLED p1", "ROUTE 3 mill", "ROUTE 4 quay", "OK"]
+  })
+}
+
 test "a briefing has a delivery that has only just become late, and it isn't announced again" {
   with_server(() => {
     last_departure = assign_urgent_parcel()

@@ -80,6 +80,23 @@ test "a new window changes its courier's route and voids their bids, and a repea
   })
 }
 
+test "a new window is given in UTC, and sending it again puts it back over a colleague's" {
+  with_server(() => {
+    sign_everyone_in()
+    give_ann_p1(all_day)
+    request = "RESCHEDULE p1 2027-03-01T09:00:00Z 2099-01-01T02:00:00+02:00"
+    in_utc = "2027-03-01T09:00:00.000Z 2099-01-01T00:00:00.000Z"
+    expect send_verbatim("desk", request) == ["RESCHEDULED p1 {in_utc}", "OK"]
+
+    _ = send("laptop", "HELLO dispatcher token-that-is-for-desk")
+    expect send("laptop", "RESCHEDULE p1 {morning}") == ["RESCHEDULED p1", "OK"]
+    expect send_verbatim("desk", request)
+      == ["RESCHEDULED p1 {morning}", "RESCHEDULED p1 {in_utc}", "OK"]
+    expect send_verbatim("desk", "STATUS p1") == ["OK park park {in_utc} assigned ann"]
+    expect receive("ann").last() == "ROUTE 5 park pickup,p1,park delivery,p1,park"
+  })
+}
+
 test "each refusal of a new window has its reason, and changes nothing" {
   with_server(() => {
     sign_everyone_in()
