@@ -99,3 +99,20 @@ fn next_due(state: State) -> (Text, Moment)? {
     state.parcels.all().to_list().filter_map(((id, parcel)) => (copy id, try parcel.due()))
   deadlines.min_by(((_, due)) => due)
 }
+
+// ## Where a test can begin
+
+// Ann is to take p1 from the mill to the park, and then p2 from the park to the quay. Both windows
+// opened at 09:00. It's 09:00:20, everyone is at the depot, and her route has version 3.
+pub fn with_two_parcels(p1_closes: Str = "12:00:00", p2_closes: Str = "13:00:00") -> Firm {
+  var firm = Firm()
+  firm.play(["desk: SUBMIT p1 mill park 09:00:00 {p1_closes}"])
+  for name in ["ann", "bo", "cy"] { firm.play(["{name}: AT depot", "{name}: BID p1 1 600 0 0"]) }
+  firm.wait(10s)
+  firm.play(["ann: CONFIRM p1 1"])
+  firm.play(["desk: SUBMIT p2 park quay 09:00:00 {p2_closes}", "ann: BID p2 2 300 2 2"])
+  firm.wait(10s)
+  firm.play(["ann: CONFIRM p2 1"])
+  firm.skip_news()
+  firm
+}

@@ -1,4 +1,4 @@
-import ./firm { Firm }
+import ./firm { Firm, with_two_parcels }
 
 test "a courier who sets off is due after the travel time, even from a trip that's under way" {
   var firm = Firm()
@@ -33,22 +33,8 @@ test "a courier can't be at a place that isn't known" {
   expect firm.send("ann", each("AT moon", "GOING moon")) == "ERR unknown_place"
 }
 
-// Ann is to take p1 from the mill to the park, and then p2 from the park to the quay.
-fn with_two_parcels() -> Firm {
-  var firm = Firm()
-  firm.play(["ann: AT depot", "bo: AT depot"])
-  firm.play(["desk: SUBMIT p1 mill park 09:00:00 10:00:00", "ann: BID p1 1 600 0 0"])
-  firm.wait(10s)
-  firm.play(["ann: CONFIRM p1 1"])
-  firm.play(["desk: SUBMIT p2 park quay 09:00:00 10:00:00", "ann: BID p2 2 300 2 2"])
-  firm.wait(10s)
-  firm.play(["ann: CONFIRM p2 1"])
-  firm.skip_news()
-  firm
-}
-
 test "each stop is finished once, even out of turn or late" {
-  var firm = with_two_parcels()
+  var firm = with_two_parcels(p1_closes: "10:00:00", p2_closes: "10:00:00")
   firm.wait(2h)
   firm.play(["ann: COLLECTED p2", "ann: COLLECTED p2", "ann: DELIVERED p2"])
   firm.play(["ann: DELIVERED p2", "ann: COLLECTED p2", "ann: CONFIRM p2 1"])

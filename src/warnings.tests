@@ -1,23 +1,13 @@
-import ./firm { Firm }
+import ./firm { Firm, with_two_parcels }
 import ./travel
 
-// Ann, at the depot, is to take p1 from the mill to the park by 09:12, and then p2 from the park to
-// the quay by 09:20. It's 09:00:20, so she has 100 s to spare for p1, and 280 s for p2.
-fn with_two_parcels() -> Firm {
-  var firm = Firm()
-  firm.play(["ann: AT depot", "bo: AT mill"])
-  firm.play(["desk: SUBMIT p1 mill park 09:00:00 09:12:00", "ann: BID p1 1 600 0 0"])
-  firm.wait(10s)
-  firm.play(["ann: CONFIRM p1 1"])
-  firm.play(["desk: SUBMIT p2 park quay 09:00:00 09:20:00", "ann: BID p2 2 300 2 2"])
-  firm.wait(10s)
-  firm.play(["ann: CONFIRM p2 1"])
-  firm.skip_news()
-  firm
+// Ann has 100 s to spare for p1, and 280 s for p2.
+fn with_tight_windows() -> Firm {
+  with_two_parcels(p1_closes: "09:12:00", p2_closes: "09:20:00")
 }
 
 test "dispatchers are warned once each time that a change of route makes a delivery late" {
-  var firm = with_two_parcels()
+  var firm = with_tight_windows()
   for _ in 0..2 {
     firm.play(["ann: AT quay", "ann: GOING park"])
     expect firm.news("desk") == ["LATE p1 ann", "LATE p2 ann"]
@@ -29,14 +19,14 @@ test "dispatchers are warned once each time that a change of route makes a deliv
 }
 
 test "a dispatcher's briefing ends with the late deliveries" {
-  var firm = with_two_parcels()
+  var firm = with_tight_windows()
   firm.play(["ann: AT quay"])
   expect firm.connect("desk")
     == ["PARCEL p1 assigned ann", "PARCEL p2 assigned ann", "LATE p1 ann", "LATE p2 ann"]
 }
 
 test "recalling, canceling or delivering a late parcel ends its warning without ONTIME" {
-  var firm = with_two_parcels()
+  var firm = with_tight_windows()
   firm.wait(3m)
   firm.play(["ann: COLLECTED p2", "ann: AT quay"])
   expect firm.connect("desk")[2..] == ["LATE p1 ann", "LATE p2 ann"]
@@ -53,8 +43,8 @@ test "recalling, canceling or delivering a late parcel ends its warning without 
 }
 
 test "a parcel that's rescued can become late again with its new courier" {
-  var firm = with_two_parcels()
-  firm.play(["ann: AT quay", "desk: RECALL p1 ann", "bo: BID p1 1 300 0 0"])
+  var firm = with_tight_windows()
+  firm.play(["ann: AT quay", "desk: RECALL p1 ann", "bo: BID p1 1 600 0 0"])
   firm.wait(10s)
   firm.play(["bo: CONFIRM p1 2"])
   firm.skip_news()
@@ -63,7 +53,7 @@ test "a parcel that's rescued can become late again with its new courier" {
 }
 
 test "time alone makes each delivery late once, and changes nothing else" {
-  var firm = with_two_parcels()
+  var firm = with_tight_windows()
   firm.wait(100s)
   expect firm.news("desk").is_empty()
 
@@ -79,7 +69,7 @@ test "time alone makes each delivery late once, and changes nothing else" {
 }
 
 test "a late delivery only gets a window that it can meet, which ends its warning" {
-  var firm = with_two_parcels()
+  var firm = with_tight_windows()
   firm.wait(10m)
   firm.skip_news()
   expect firm.send("desk", "RESCHEDULE p1 09:00:00 09:20:19") == "ERR misses_window"
@@ -89,14 +79,14 @@ test "a late delivery only gets a window that it can meet, which ends its warnin
 }
 
 test "a late delivery can't be put on time by making another late" {
-  var firm = with_two_parcels()
+  var firm = with_tight_windows()
   firm.wait(3m)
   expect firm.news("desk") == ["LATE p1 ann"]
   expect firm.send("desk", "RESCHEDULE p1 09:16:00 10:00:00") == "ERR misses_window"
 }
 
 test "a window that opens earlier can end the warning for a delivery that comes after it" {
-  var firm = with_two_parcels()
+  var firm = with_tight_windows()
   firm.play(["desk: RESCHEDULE p1 09:15:00 11:00:00"])
   firm.setup.travel =
     travel.parse("from,to,seconds\ndepot,mill,300\nmill,park,300\npark,quay,400\n")
@@ -108,7 +98,7 @@ test "a window that opens earlier can end the warning for a delivery that comes 
 
 // p1 can be delivered at 09:15:01, and p2 is a second late, at 09:20:01.
 fn reply_when_p2_is_late(arguments: Str) -> Text {
-  var firm = with_two_parcels()
+  var firm = with_tight_windows()
   firm.play(["desk: RESCHEDULE p1 09:00:00 10:00:00"])
   firm.wait(281s)
   firm.send("desk", "RESCHEDULE {arguments}")
@@ -124,7 +114,7 @@ test reply_when_p2_is_late {
 }
 
 test "a delivery beyond a leg with no travel time can't get a new window, and holds up no other" {
-  var firm = with_two_parcels()
+  var firm = with_tight_windows()
   firm.setup.travel = travel.parse("from,to,seconds\ndepot,mill,300\nmill,park,300\n")
   expect firm.send("desk", "RESCHEDULE p2 09:00:00 23:00:00") == "ERR misses_window"
   expect firm.send("desk", "RESCHEDULE p1 22:00:00 23:00:00") == "OK"
