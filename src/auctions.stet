@@ -11,6 +11,7 @@ import ./rejection { Rejection }
 import ./routes { Route, Stop }
 import ./setup { Setup }
 import ./state { LostTurn, PlacedBid, State }
+import ./times { Now }
 import ./travel { TravelTimes }
 import ./warnings
 import ./winners
@@ -19,45 +20,46 @@ const max_auctions = 1_000
 const max_reopenings = 20
 
 // Submitting the same parcel again changes nothing, so it's safe after a lost reply.
-pub fn submit(edit state: State, setup: Setup, now: Moment, id: ParcelId, job: Job) {
+pub fn submit(edit state: State, setup: Setup, store_time: Moment, id: ParcelId, job: Job) {
   if state.parcels.get(id) is some(known) {
     if known.job != job { fail Rejection.id_in_use }
     if known.status is :canceled(_) { fail Rejection.canceled }
     return
   }
 
-  open_auction(edit state, setup, now, id, Parcel { job, status: :unassigned })
+  open_auction(edit state, setup, store_time, id, Parcel { job, status: :unassigned })
 }
 
 // Auctions an unassigned parcel again. It does nothing to one that's being auctioned.
-pub fn retry(edit state: State, setup: Setup, now: Moment, id: ParcelId) {
+pub fn retry(edit state: State, setup: Setup, store_time: Moment, id: ParcelId) {
   parcel = state.parcel(id)
   match parcel.status {
     :unassigned =>
-      open_auction(edit state, setup, now, id, Parcel { ..parcel, recalled_from: none })
+      open_auction(edit state, setup, store_time, id, Parcel { ..parcel, recalled_from: none })
     :bidding(_) | :offered(_) => {}
     :assigned(_) | :collected(_) | :delivered(_, _) => fail Rejection.has_courier
     :canceled(_) => fail Rejection.canceled
   }
 }
 
-pub fn cancel(edit state: State, setup: Setup, now: Moment, clock: Moment, id: ParcelId) {
+pub fn cancel(edit state: State, setup: Setup, now: Now, id: ParcelId) {
   claim if succeeds {
-    promises.are_kept(old state, state, setup.travel, now, :dispatcher)
+    promises.are_kept(old state, state, setup.travel, now.store_time, :dispatcher)
       and promises.is_done_for_dispatcher(old state, state, :cancel(id))
   }
 
   parcel = state.parcel(id)
   match parcel.status {
-    :unassigned => state.set_parcel(now, id, Parcel { ..parcel, status: :canceled(now) })
-    :bidding(_) => end_auction(edit state, now, id, parcel, :canceled(now))
+    :unassigned =>
+      state.set_parcel(now.store_time, id, Parcel { ..parcel, status: :canceled(now.store_time) })
+    :bidding(_) => end_auction(edit state, now.store_time, id, parcel, :canceled(now.store_time))
     :offered(offer) => {
-      state.notices.post(now, :courier(offer.courier), messages.withdrawn(id, offer))
-      end_auction(edit state, now, id, parcel, :canceled(now))
+      state.notices.post(now.store_time, :courier(offer.courier), messages.withdrawn(id, offer))
+      end_auction(edit state, now.store_time, id, parcel, :canceled(now.store_time))
     }
     :assigned(courier) => {
-      take_off_route(edit state, setup, now, clock, id, courier)
-      state.set_parcel(now, id, Parcel { ..parcel, status: :canceled(now) })
+      take_off_route(edit state, setup, now, id, courier)
+      state.set_parcel(now.store_time, id, Parcel { ..parcel, status: :canceled(now.store_time) })
     }
     :collected(_) | :delivered(_, _) => fail Rejection.has_courier
     :canceled(_) => {}
@@ -68,15 +70,14 @@ pub fn cancel(edit state: State, setup: Setup, now: Moment, clock: Moment, id: P
 pub fn recall(
   edit state: State,
   setup: Setup,
-  now: Moment,
-  clock: Moment,
+  now: Now,
   id: ParcelId,
   courier: Name,
   place: Place?,
 ) {
   claim succeeds == promises.may_recall(old state, setup.travel, id, courier, place)
   claim if succeeds {
-    promises.are_kept(old state, state, setup.travel, now, :dispatcher)
+    promises.are_kept(old state, state, setup.travel, now.store_time, :dispatcher)
   }
 
   claim if succeeds {
@@ -88,29 +89,24 @@ pub fn recall(
   if place is some(given) and not setup.travel.has(given) { fail Rejection.unknown_place }
   if place is none and parcel.status is :collected(_) { fail Rejection.collected }
 
-  take_off_route(edit state, setup, now, clock, id, courier)
+  take_off_route(edit state, setup, now, id, courier)
   job = Job { ..parcel.job, pickup: place else parcel.job.pickup }
   recalled = Parcel { ..parcel, job, status: :unassigned, recalled_from: courier }
-  open_auction(edit state, setup, now, id, recalled) catch _ { state.set_parcel(now, id, recalled) }
+  open_auction(edit state, setup, now.store_time, id, recalled) catch _ {
+    state.set_parcel(now.store_time, id, recalled)
+  }
 
   prove every other: ParcelId {
     if other != id {
-      is_left_alone(old state, state, now, other)
-        or is_passed_on(old state, state, setup.travel, now, other)
+      is_left_alone(old state, state, now.store_time, other)
+        or is_passed_on(old state, state, setup.travel, now.store_time, other)
     }
   }
 
   prove promises.has_lost_a_parcel(old state, state, courier)
 }
 
-fn take_off_route(
-  edit state: State,
-  setup: Setup,
-  now: Moment,
-  clock: Moment,
-  id: ParcelId,
-  courier: Name,
-) {
+fn take_off_route(edit state: State, setup: Setup, now: Now, id: ParcelId, courier: Name) {
   claim promises.is_off_route(old state, state, id, courier)
   claim every other: ParcelId {
     state.stops_planned(courier, other)
@@ -118,31 +114,24 @@ fn take_off_route(
   }
 
   claim state.routes.differs_only_at(old state.routes, courier)
-  claim has_lost_offers(old state, state, setup.travel, now, courier)
+  claim has_lost_offers(old state, state, setup.travel, now.store_time, courier)
 
   route = state.routes.get(courier) else panic("a parcel's courier has a route")
   stops = routes.without_parcel(route.stops, id)
   shortened = Route { ..route, version: route.version + 1, stops }
-  state.notices.post(now, :courier(courier), messages.recalled(id))
-  change_route(edit state, setup, now, clock, courier, shortened)
+  state.notices.post(now.store_time, :courier(courier), messages.recalled(id))
+  change_route(edit state, setup, now, courier, shortened)
 }
 
 // Giving a parcel the window that it has changes nothing, so it's safe after a lost reply.
-pub fn reschedule(
-  edit state: State,
-  setup: Setup,
-  now: Moment,
-  clock: Moment,
-  id: ParcelId,
-  window: Window,
-) {
-  claim succeeds == promises.may_reschedule(old state, setup.travel, now, clock, id, window)
+pub fn reschedule(edit state: State, setup: Setup, now: Now, id: ParcelId, window: Window) {
+  claim succeeds == promises.may_reschedule(old state, setup.travel, now, id, window)
   claim if succeeds {
-    promises.are_kept(old state, state, setup.travel, now, :dispatcher)
+    promises.are_kept(old state, state, setup.travel, now.store_time, :dispatcher)
   }
 
   claim if succeeds {
-    promises.new_windows_fit(old state, state, setup.travel, clock)
+    promises.new_windows_fit(old state, state, setup.travel, now.wall_time)
   }
 
   claim if succeeds {
@@ -157,33 +146,33 @@ pub fn reschedule(
     :canceled(_) => fail Rejection.canceled
   }
 
-  if window.closes < now { fail Rejection.misses_window }
+  if window.closes < now.store_time { fail Rejection.misses_window }
   if window == parcel.job.window { return }
 
   state.parcels.put(id, Parcel { ..parcel, job: Job { ..parcel.job, window } })
-  state.notices.post(now, :everyone(:dispatcher), messages.rescheduled(id, window))
+  state.notices.post(now.store_time, :everyone(:dispatcher), messages.rescheduled(id, window))
 
   courier = parcel.carrier() else return
   route = state.routes.get(courier) else panic("a parcel's courier has a route")
   stops = routes.with_window(route.stops, id, window)
   rescheduled = Route { ..route, version: route.version + 1, stops }
-  if not forecasts.fits_new_window(setup.travel, route, rescheduled, clock, id) {
+  if not forecasts.fits_new_window(setup.travel, route, rescheduled, now.wall_time, id) {
     fail Rejection.misses_window
   }
 
-  change_route(edit state, setup, now, clock, courier, rescheduled)
+  change_route(edit state, setup, now, courier, rescheduled)
 
   prove every other: ParcelId {
     if other != id {
-      is_left_alone(old state, state, now, other)
-        or is_passed_on(old state, state, setup.travel, now, other)
+      is_left_alone(old state, state, now.store_time, other)
+        or is_passed_on(old state, state, setup.travel, now.store_time, other)
     }
   }
 
   prove promises.has_a_new_window(old state, state, courier)
 }
 
-fn open_auction(edit state: State, setup: Setup, now: Moment, id: ParcelId, parcel: Parcel) {
+fn open_auction(edit state: State, setup: Setup, store_time: Moment, id: ParcelId, parcel: Parcel) {
   claim if fails { identical(state, old state) }
   claim identical(state, State {
     ..old state,
@@ -197,21 +186,22 @@ fn open_auction(edit state: State, setup: Setup, now: Moment, id: ParcelId, parc
   claim if succeeds { promises.is_unsent(state, id) }
   claim if succeeds {
     state.parcels.row(id)
-      == Parcel { ..parcel, status: :bidding(now + setup.bid_time), times_reopened: 0 }
+      == Parcel { ..parcel, status: :bidding(store_time + setup.bid_time), times_reopened: 0 }
   }
 
   job = parcel.job
-  if reason_not_to_auction(job, setup.travel, now) is some(reason) { fail reason }
+  if reason_not_to_auction(job, setup.travel, store_time) is some(reason) { fail reason }
   if state.auction_count() >= max_auctions { fail Rejection.too_many_auctions }
 
-  deadline = now + setup.bid_time
-  state.set_parcel(now, id, Parcel { ..parcel, status: :bidding(deadline), times_reopened: 0 })
-  state.announce(now, id, :everyone(:courier), messages.auction(id, job, deadline))
+  deadline = store_time + setup.bid_time
+  opened = Parcel { ..parcel, status: :bidding(deadline), times_reopened: 0 }
+  state.set_parcel(store_time, id, opened)
+  state.announce(store_time, id, :everyone(:courier), messages.auction(id, job, deadline))
 }
 
-fn reason_not_to_auction(job: Job, travel: TravelTimes, now: Moment) -> Rejection? {
+fn reason_not_to_auction(job: Job, travel: TravelTimes, store_time: Moment) -> Rejection? {
   if not travel.has(job.pickup) or not travel.has(job.destination) { return :unknown_place }
-  if job.window.closes < now { return :misses_window }
+  if job.window.closes < store_time { return :misses_window }
   none
 }
 
@@ -219,26 +209,26 @@ fn reason_not_to_auction(job: Job, travel: TravelTimes, now: Moment) -> Rejectio
 pub fn place_bid(
   edit state: State,
   setup: Setup,
-  now: Moment,
+  store_time: Moment,
   courier: Name,
   id: ParcelId,
   bid: Bid,
 ) {
   claim if succeeds {
-    promises.are_kept(old state, state, setup.travel, now, :courier(courier))
+    promises.are_kept(old state, state, setup.travel, store_time, :courier(courier))
   }
 
-  claim succeeds == promises.may_bid(old state, setup.travel, now, id, courier, bid)
+  claim succeeds == promises.may_bid(old state, setup.travel, store_time, id, courier, bid)
   claim if succeeds { state.bids.row((id, courier))?.bid == bid }
 
   parcel = state.parcel(id)
   :bidding(deadline) = parcel.status else fail Rejection.bidding_closed
-  if not state.is_in_time(id, deadline, now) { fail Rejection.bidding_closed }
+  if not state.is_in_time(id, deadline, store_time) { fail Rejection.bidding_closed }
   if parcel.recalled_from == courier { fail Rejection.recalled }
-  _ = bids.check(bid, id, parcel.job, state.route(courier), setup.travel, now)
+  _ = bids.check(bid, id, parcel.job, state.route(courier), setup.travel, store_time)
 
   if state.bids.get((id, courier))?.bid == bid { return }
-  state.bids.put((id, courier), PlacedBid { bid, placed_at: now })
+  state.bids.put((id, courier), PlacedBid { bid, placed_at: store_time })
   state.lost_turns.remove((id, courier))
 }
 
@@ -250,34 +240,33 @@ pub type Confirmation = confirmed | passed_on(Rejection)
 pub fn confirm(
   edit state: State,
   setup: Setup,
-  now: Moment,
-  clock: Moment,
+  now: Now,
   courier: Name,
   id: ParcelId,
   number: Int,
 ) -> Confirmation {
   claim if succeeds {
-    promises.are_kept(old state, state, setup.travel, now, :courier(courier))
+    promises.are_kept(old state, state, setup.travel, now.store_time, :courier(courier))
   }
 
   // It's confirmed exactly when the courier has the parcel already, or may confirm it.
   claim (succeeds and result is :confirmed)
     == ((old state).parcels.row(id)?.owner() == courier
-      or promises.may_confirm(old state, setup.travel, now, id, courier, number))
+      or promises.may_confirm(old state, setup.travel, now.store_time, id, courier, number))
   claim if succeeds and result is :confirmed { state.parcels.row(id)?.owner() == courier }
 
   parcel = state.parcel(id)
   if parcel.owner() == courier { return :confirmed }
 
-  offer = state.open_offer(id, courier, number, now)
+  offer = state.open_offer(id, courier, number, now.store_time)
   route = state.route(courier)
-  stops = bids.check(offer.bid, id, parcel.job, route, setup.travel, now) catch reason {
-    withdraw_offer(edit state, setup, now, id)
+  stops = bids.check(offer.bid, id, parcel.job, route, setup.travel, now.store_time) catch reason {
+    withdraw_offer(edit state, setup, now.store_time, id)
     return :passed_on(reason)
   }
 
-  end_auction(edit state, now, id, parcel, :assigned(courier))
-  change_route(edit state, setup, now, clock, courier, Route {
+  end_auction(edit state, now.store_time, id, parcel, :assigned(courier))
+  change_route(edit state, setup, now, courier, Route {
     ..route,
     version: route.version + 1,
     stops,
@@ -285,12 +274,12 @@ pub fn confirm(
 
   prove every other: ParcelId {
     if other != id {
-      is_left_alone(old state, state, now, other)
-        or is_passed_on(old state, state, setup.travel, now, other)
+      is_left_alone(old state, state, now.store_time, other)
+        or is_passed_on(old state, state, setup.travel, now.store_time, other)
     }
   }
 
-  prove promises.is_won_fairly(old state, state, setup.travel, now, id)
+  prove promises.is_won_fairly(old state, state, setup.travel, now.store_time, id)
   prove if (old state).routes_match_parcels() {
     state.stops_planned(courier, id) == state.stops_owed(courier, id)
   }
@@ -301,52 +290,50 @@ pub fn confirm(
 pub fn decline(
   edit state: State,
   setup: Setup,
-  now: Moment,
+  store_time: Moment,
   courier: Name,
   id: ParcelId,
   number: Int,
 ) {
   claim if succeeds {
-    promises.are_kept(old state, state, setup.travel, now, :courier(courier))
+    promises.are_kept(old state, state, setup.travel, store_time, :courier(courier))
   }
 
-  claim if succeeds { is_passed_on(old state, state, setup.travel, now, id) }
+  claim if succeeds { is_passed_on(old state, state, setup.travel, store_time, id) }
 
-  _ = state.open_offer(id, courier, number, now)
-  withdraw_offer(edit state, setup, now, id)
+  _ = state.open_offer(id, courier, number, store_time)
+  withdraw_offer(edit state, setup, store_time, id)
 }
 
-fn withdraw_offer(edit state: State, setup: Setup, now: Moment, id: ParcelId) {
-  claim touches_only(old state, state, now, id)
-  claim is_passed_on(old state, state, setup.travel, now, id)
+fn withdraw_offer(edit state: State, setup: Setup, store_time: Moment, id: ParcelId) {
+  claim touches_only(old state, state, store_time, id)
+  claim is_passed_on(old state, state, setup.travel, store_time, id)
   claim (old state).parcels.row(id)?.status is some(:offered(_))
 
   parcel = state.parcels.get(id) else panic("a parcel that's on offer is there")
   :offered(offer) = parcel.status else panic("the parcel is on offer")
-  state.notices.post(now, :courier(offer.courier), messages.withdrawn(id, offer))
-  offer_to_next(edit state, setup, now, id, parcel)
+  state.notices.post(store_time, :courier(offer.courier), messages.withdrawn(id, offer))
+  offer_to_next(edit state, setup, store_time, id, parcel)
 }
 
 // Acts on a parcel whose time has come (see Parcel.due).
-pub fn handle_due(edit state: State, setup: Setup, now: Moment, clock: Moment, id: ParcelId) {
-  proved require clock <= now
-  claim promises.are_kept(old state, state, setup.travel, now, :clock)
-  claim promises.leaves_time_to_answer(old state, state, setup, clock)
-  claim if promises.is_overdue(old state, now, id) {
-    is_passed_on(old state, state, setup.travel, now, id)
+pub fn handle_due(edit state: State, setup: Setup, now: Now, id: ParcelId) {
+  claim promises.are_kept(old state, state, setup.travel, now.store_time, :server)
+  claim promises.leaves_time_to_answer(old state, state, setup, now.wall_time)
+  claim if promises.is_overdue(old state, now.store_time, id) {
+    is_passed_on(old state, state, setup.travel, now.store_time, id)
   }
 
   parcel = state.parcels.get(id) else panic("a parcel that's due is there")
-  if parcel.due() is some(due) and now < due { return }  // as when the clock is set back
+  if parcel.due() is some(due) and now.store_time < due { return }  // as when the clock is set back
 
   match parcel.status {
     // A deadline is only acted on once it's on disk, so its notice is going out just now.
-    :bidding(_) | :offered(_) if state.unsent.has(id) =>
-      deadlines.start(edit state, setup, now, clock, id)
-    :bidding(_) => offer_to_next(edit state, setup, now, id, parcel)
+    :bidding(_) | :offered(_) if state.unsent.has(id) => deadlines.start(edit state, setup, now, id)
+    :bidding(_) => offer_to_next(edit state, setup, now.store_time, id, parcel)
     :offered(offer) => {
-      state.notices.post(now, :courier(offer.courier), messages.expired(id, offer))
-      offer_to_next(edit state, setup, now, id, parcel)
+      state.notices.post(now.store_time, :courier(offer.courier), messages.expired(id, offer))
+      offer_to_next(edit state, setup, now.store_time, id, parcel)
     }
     :delivered(_, _) | :canceled(_) => state.parcels.remove(id)
     :unassigned | :assigned(_) | :collected(_) => panic("that parcel has no deadline")
@@ -354,58 +341,77 @@ pub fn handle_due(edit state: State, setup: Setup, now: Moment, clock: Moment, i
 }
 
 // Offers the parcel to the best valid bid that hasn't had its turn, if there is one.
-fn offer_to_next(edit state: State, setup: Setup, now: Moment, id: ParcelId, parcel: Parcel) {
+fn offer_to_next(
+  edit state: State,
+  setup: Setup,
+  store_time: Moment,
+  id: ParcelId,
+  parcel: Parcel,
+) {
   proved require state.parcels.row(id) == parcel
-  claim touches_only(old state, state, now, id)
-  claim is_passed_on(old state, state, setup.travel, now, id)
+  claim touches_only(old state, state, store_time, id)
+  claim is_passed_on(old state, state, setup.travel, store_time, id)
 
-  winner = winners.choose(state, setup.travel, now, id, parcel.job)
-    else return reopen_or_give_up(edit state, setup, now, id, parcel)
+  winner = winners.choose(state, setup.travel, store_time, id, parcel.job)
+    else return reopen_or_give_up(edit state, setup, store_time, id, parcel)
 
   number = parcel.offers_made + 1
   offer = Offer {
     number,
     courier: winner.courier,
     bid: winner.bid,
-    deadline: now + setup.confirm_time,
+    deadline: store_time + setup.confirm_time,
   }
 
   state.bids.remove((id, winner.courier))
-  state.set_parcel(now, id, Parcel { ..parcel, status: :offered(offer), offers_made: number })
-  state.announce(now, id, :courier(winner.courier), messages.offer(id, parcel.job, offer))
+  offered = Parcel { ..parcel, status: :offered(offer), offers_made: number }
+  state.set_parcel(store_time, id, offered)
+  state.announce(store_time, id, :courier(winner.courier), messages.offer(id, parcel.job, offer))
 }
 
-fn reopen_or_give_up(edit state: State, setup: Setup, now: Moment, id: ParcelId, parcel: Parcel) {
+fn reopen_or_give_up(
+  edit state: State,
+  setup: Setup,
+  store_time: Moment,
+  id: ParcelId,
+  parcel: Parcel,
+) {
   proved require state.parcels.row(id) == parcel
 
-  if not should_reopen(state, setup.travel, now, id, parcel) {
-    return end_auction(edit state, now, id, parcel, :unassigned)
+  if not should_reopen(state, setup.travel, store_time, id, parcel) {
+    return end_auction(edit state, store_time, id, parcel, :unassigned)
   }
 
-  deadline = now + setup.bid_time
+  deadline = store_time + setup.bid_time
   reopened = Parcel { ..parcel, times_reopened: parcel.times_reopened + 1 }
-  end_auction(edit state, now, id, reopened, :bidding(deadline))
-  state.announce(now, id, :everyone(:courier), messages.auction(id, parcel.job, deadline))
+  end_auction(edit state, store_time, id, reopened, :bidding(deadline))
+  state.announce(store_time, id, :everyone(:courier), messages.auction(id, parcel.job, deadline))
 }
 
 fn should_reopen(
   state: State,
   travel: TravelTimes,
-  now: Moment,
+  store_time: Moment,
   id: ParcelId,
   parcel: Parcel,
 ) -> Bool {
   proved require state.parcels.row(id) == parcel
-  claim result == promises.is_to_reopen(state, state, travel, now, id)
+  claim result == promises.is_to_reopen(state, state, travel, store_time, id)
 
   state.lost_turns.count_under(id) > 0
     and parcel.times_reopened < max_reopenings
-    and reason_not_to_auction(parcel.job, travel, now) is none
+    and reason_not_to_auction(parcel.job, travel, store_time) is none
 }
 
 // No bid or lost turn outlasts its auction, even if the new status opens another.
-fn end_auction(edit state: State, now: Moment, id: ParcelId, parcel: Parcel, status: Status) {
-  claim touches_only(old state, state, now, id)
+fn end_auction(
+  edit state: State,
+  store_time: Moment,
+  id: ParcelId,
+  parcel: Parcel,
+  status: Status,
+) {
+  claim touches_only(old state, state, store_time, id)
   claim state.parcels.row(id) == Parcel { ..parcel, status }
   claim identical(state.unsent, old state.unsent)
   claim every courier: Name {
@@ -414,40 +420,33 @@ fn end_auction(edit state: State, now: Moment, id: ParcelId, parcel: Parcel, sta
 
   remove_bids(edit state, state.bids.all().under(id).keys())
   set_lost_turns(edit state, state.lost_turns.all().under(id).keys(), none)
-  state.set_parcel(now, id, Parcel { ..parcel, status })
-  state.notices.post(now, :everyone(:courier), messages.closed(id))
+  state.set_parcel(store_time, id, Parcel { ..parcel, status })
+  state.notices.post(store_time, :everyone(:courier), messages.closed(id))
 }
 
 // Every change of a route goes through here, since it voids the bids that were made against the old
 // one, including those that are on offer, and can change which deliveries are late.
-pub fn change_route(
-  edit state: State,
-  setup: Setup,
-  now: Moment,
-  clock: Moment,
-  courier: Name,
-  route: Route,
-) {
+pub fn change_route(edit state: State, setup: Setup, now: Now, courier: Name, route: Route) {
   proved require state.routes.row(courier) != route
   claim state.routes.row(courier) == route
   claim state.routes.differs_only_at(old state.routes, courier)
-  claim has_lost_offers(old state, state, setup.travel, now, courier)
+  claim has_lost_offers(old state, state, setup.travel, now.store_time, courier)
 
   state.routes.put(courier, route)
-  state.notices.post_route(now, courier, route)
-  record_lost_turns(edit state, now, courier)
-  void_bids(edit state, now, courier)
-  withdraw_offers(edit state, setup, now, courier)
-  warnings.update(edit state, setup.travel, now, clock, courier)
+  state.notices.post_route(now.store_time, courier, route)
+  record_lost_turns(edit state, now.store_time, courier)
+  void_bids(edit state, now.store_time, courier)
+  withdraw_offers(edit state, setup, now.store_time, courier)
+  warnings.update(edit state, setup.travel, now, courier)
 }
 
-fn record_lost_turns(edit state: State, now: Moment, courier: Name) {
+fn record_lost_turns(edit state: State, store_time: Moment, courier: Name) {
   claim identical(state, State { ..old state, lost_turns: state.lost_turns })
   claim every id: ParcelId {
     every other: Name {
       (state.lost_turns.row((id, other)) is not none)
         == ((old state).lost_turns.row((id, other)) is not none
-          or (other == courier and promises.has_turn(state, now, id, courier)))
+          or (other == courier and promises.has_turn(state, store_time, id, courier)))
     }
   }
 
@@ -456,14 +455,14 @@ fn record_lost_turns(edit state: State, now: Moment, courier: Name) {
   // An offer that's past its deadline has expired, even if the server hasn't acted on that yet.
   open_offers = state.parcels.all_with_key(it => it.offered_to, courier).keys().filter(id => {
     state.parcels.get(id)?.status is some(:offered(offer))
-      and state.is_in_time(id, offer.deadline, now)
+      and state.is_in_time(id, offer.deadline, store_time)
   })
 
   prove every id: ParcelId {
     open_offers.has(id)
       == (state.parcels.row(id)?.status is some(:offered(offer))
         and offer.courier == courier
-        and (now < offer.deadline or promises.is_unsent(state, id)))
+        and (store_time < offer.deadline or promises.is_unsent(state, id)))
   }
 
   set_lost_turns(edit state, open_offers.map(id => (id, courier)), LostTurn {})
@@ -480,7 +479,7 @@ fn set_lost_turns(edit state: State, keys: [(ParcelId, Name)], row: LostTurn?) {
   }
 }
 
-fn void_bids(edit state: State, now: Moment, courier: Name) {
+fn void_bids(edit state: State, store_time: Moment, courier: Name) {
   claim identical(state, State { ..old state, bids: state.bids, notices: state.notices })
   claim every id: ParcelId {
     every other: Name {
@@ -492,7 +491,7 @@ fn void_bids(edit state: State, now: Moment, courier: Name) {
   keys = state.bids.all_with_key(it => it.courier, courier).keys()
   remove_bids(edit state, keys)
   for (id, _) in keys {
-    state.notices.post(now, :courier(courier), messages.void(id))
+    state.notices.post(store_time, :courier(courier), messages.void(id))
   }
 }
 
@@ -505,30 +504,30 @@ fn remove_bids(edit state: State, keys: [(ParcelId, Name)]) {
   for key in keys { state.bids.remove(key) }
 }
 
-fn withdraw_offers(edit state: State, setup: Setup, now: Moment, courier: Name) {
+fn withdraw_offers(edit state: State, setup: Setup, store_time: Moment, courier: Name) {
   claim identical(state.routes, old state.routes)
-  claim has_lost_offers(old state, state, setup.travel, now, courier)
+  claim has_lost_offers(old state, state, setup.travel, store_time, courier)
 
   offered = state.parcels.all_with_key(it => it.offered_to, courier).keys()
   for done, id in offered {
     invariant every other: ParcelId {
       if offered[..done].has(other) {
-        is_passed_on(old state, state, setup.travel, now, other)
+        is_passed_on(old state, state, setup.travel, store_time, other)
       } else {
-        is_left_alone(old state, state, now, other)
+        is_left_alone(old state, state, store_time, other)
       }
     }
 
-    withdraw_offer(edit state, setup, now, id)
+    withdraw_offer(edit state, setup, store_time, id)
   }
 }
 
 // ## What the claims mean
 
 // Nothing has changed but this parcel, its bids and its lost turns.
-spec fn touches_only(before: State, after: State, now: Moment, id: ParcelId) -> Bool {
+spec fn touches_only(before: State, after: State, store_time: Moment, id: ParcelId) -> Bool {
   identical(after.routes, before.routes) and every other: ParcelId {
-    if other != id { is_left_alone(before, after, now, other) }
+    if other != id { is_left_alone(before, after, store_time, other) }
   }
 }
 
@@ -537,14 +536,14 @@ spec fn has_lost_offers(
   before: State,
   after: State,
   travel: TravelTimes,
-  now: Moment,
+  store_time: Moment,
   courier: Name,
 ) -> Bool {
   every id: ParcelId {
     if before.parcels.row(id)?.status is some(:offered(offer)) and offer.courier == courier {
-      is_passed_on(before, after, travel, now, id)
+      is_passed_on(before, after, travel, store_time, id)
     } else {
-      is_left_alone(before, after, now, id)
+      is_left_alone(before, after, store_time, id)
     }
   }
 }

@@ -74,7 +74,7 @@ test "bidding ends at its deadline" {
   var firm = with_auction()
   firm.wait(9_999ms)
   expect firm.send("ann", "BID p1 1 600 0 0") == "OK"
-  firm.now += 1ms  // The server hasn't acted on the deadline yet.
+  firm.time += 1ms  // The server hasn't acted on the deadline yet.
   expect firm.send("bo", "BID p1 1 300 0 0") == "ERR bidding_closed"
   firm.wait(0s)
   expect firm.send("bo", "BID p1 1 300 0 0") == "ERR bidding_closed"
@@ -85,7 +85,7 @@ test "a deadline that's handled before its time changes nothing" {
   firm.play(["bo: BID p1 1 300 0 0"])
   firm.wait(each(9_999ms, 24_999ms))
   firm.skip_news()
-  handle_due(edit firm.state, firm.setup, firm.now, firm.now, "p1")
+  handle_due(edit firm.state, firm.setup, firm.now(), "p1")
   expect firm.news("desk").is_empty() and firm.news("bo").is_empty()
 }
 
@@ -224,7 +224,7 @@ test "a confirmation adds the stops to the route, once, and ends the auction" {
 
 test "a late confirmation is refused, whatever has happened to the parcel since" {
   var firm = with_bids()
-  firm.now += 15s  // The server hasn't acted on the deadline yet.
+  firm.time += 15s  // The server hasn't acted on the deadline yet.
   expect firm.send("bo", "CONFIRM p1 1") == "ERR no_offer"
   firm.wait(0s)
   expect firm.send("bo", "CONFIRM p1 {each(1, 2)}") == "ERR no_offer"
@@ -344,7 +344,7 @@ test "an offer that has run out costs no turn, even if the route changes before 
   firm.play(["bo: BID p1 1 300 0 0"])
   firm.wait(10s)
   (delay, status) = each((14_999ms, "bidding"), (15s, "unassigned"))
-  firm.now += delay
+  firm.time += delay
   firm.play(["bo: AT park"])
   expect firm.news("desk") == ["PARCEL p1 offered bo", "PARCEL p1 {status}"]
 }

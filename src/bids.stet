@@ -21,9 +21,9 @@ pub fn check(
   job: Job,
   route: Route,
   travel: TravelTimes,
-  now: Moment,
+  store_time: Moment,
 ) -> List<Stop> {
-  claim succeeds == is_valid(bid, id, job, route, travel, now)
+  claim succeeds == is_valid(bid, id, job, route, travel, store_time)
   claim if succeeds { result == route.stops_with(id, job, bid.placement) }
 
   if bid.route_version != route.version { fail Rejection.stale_route }
@@ -35,7 +35,7 @@ pub fn check(
     routes.driving_seconds(travel, route.place, route.stops) else fail Rejection.no_travel_time
   after = routes.driving_seconds(travel, route.place, stops) else fail Rejection.no_travel_time
   if bid.cost != after - before { fail Rejection.wrong_cost }
-  if not routes.is_on_time(travel, route.place, max(now, route.free_at), stops) {
+  if not routes.is_on_time(travel, route.place, max(store_time, route.free_at), stops) {
     fail Rejection.misses_window
   }
 
@@ -49,7 +49,7 @@ pub spec fn is_valid(
   job: Job,
   route: Route,
   travel: TravelTimes,
-  now: Moment,
+  store_time: Moment,
 ) -> Bool {
   if bid.route_version != route.version { return false }
   if not (bid.placement.delivery <= route.stops.size <= max_stops - 2) { return false }
@@ -58,5 +58,5 @@ pub spec fn is_valid(
   routes.is_drivable(travel, route.place, route.stops)
     and routes.total_of_legs(travel, route.place, route.stops) + bid.cost
       == routes.total_of_legs(travel, route.place, stops)
-    and routes.keeps_every_window(travel, route.place, max(now, route.free_at), stops)
+    and routes.keeps_every_window(travel, route.place, max(store_time, route.free_at), stops)
 }

@@ -4,12 +4,12 @@ import error
 import tasks
 import server/jobs
 import server/rules
-import server/saved_state { Tx }
 import ./commands { Change }
 import ./promises
 import ./rejection { Rejection }
 import ./setup { Setup }
 import ./state { database, latest_saved_notice }
+import ./times { Now }
 import ./warnings
 
 // Warnings are due within a second. They're polled, and not scheduled as the deadlines are, so that
@@ -21,7 +21,7 @@ const retry_interval = 1s
 
 // Makes a change, and returns its reply once it's on disk.
 pub fn save(setup: Setup, change: Change) -> Text {
-  claim before commands.apply(_, _, _, _, applied) { applied == change }
+  claim before commands.apply(_, _, _, applied) { applied == change }
 
   database.change(rules.no_caller(), (state, tx) => {
     claim if succeeds {
@@ -34,7 +34,7 @@ pub fn save(setup: Setup, change: Change) -> Text {
 
     claim if succeeds { promises.goes_by_report_numbers(old state, state, change) }
 
-    commands.apply(edit state, setup, tx.now, clock_during(tx), change)
+    commands.apply(edit state, setup, Now(tx.now, Clock.now()), change)
   }) catch error.Error(failure) {
     Log.line("can't save a change: {failure}")
     fail Rejection.try_again
@@ -61,7 +61,7 @@ fn wait_for_unsent_notice() -> Bool {
 }
 
 fn note_notices_sent(setup: Setup) {
-  claim before commands.apply(_, _, _, _, applied) { applied is :notices_sent(_) }
+  claim before commands.apply(_, _, _, applied) { applied is :notices_sent(_) }
 
   // A connection sends what's on disk as soon as it gets a turn, unless it's waiting for a request
   // of its own to be saved. An empty change returns once all of those have been.
@@ -70,13 +70,12 @@ fn note_notices_sent(setup: Setup) {
   database.change(rules.no_caller(), (_, _) => {})
 
   database.change(rules.no_caller(), (state, tx) => {
-    claim promises.are_kept(old state, state, setup.travel, tx.now, :clock)
+    claim promises.are_kept(old state, state, setup.travel, tx.now, :server)
 
     _ = commands.apply(
       edit state,
       setup,
-      tx.now,
-      clock_during(tx),
+      Now(tx.now, Clock.now()),
       :notices_sent(last_sent),
     ) catch reason {
       panic("the sent notices were refused with {reason.name}")
@@ -86,15 +85,15 @@ fn note_notices_sent(setup: Setup) {
 
 // Acts on each deadline as it comes, until the server stops.
 pub fn keep_deadlines(setup: Setup) {
-  claim before commands.apply(_, _, _, _, applied) { applied is :deadline(_) }
+  claim before commands.apply(_, _, _, applied) { applied is :deadline(_) }
 
   jobs.when_due(
     database,
     state => state.parcels.times(it => it.due),
     (state, tx, id) => {
-      claim promises.are_kept(old state, state, setup.travel, tx.now, :clock)
+      claim promises.are_kept(old state, state, setup.travel, tx.now, :server)
 
-      _ = commands.apply(edit state, setup, tx.now, clock_during(tx), :deadline(id)) catch reason {
+      _ = commands.apply(edit state, setup, Now(tx.now, Clock.now()), :deadline(id)) catch reason {
         panic("a deadline was refused with {reason.name}")
       }
     },
@@ -103,18 +102,17 @@ pub fn keep_deadlines(setup: Setup) {
 
 // Keeps the warnings up to date as time passes, until the server stops.
 pub fn keep_warnings(setup: Setup) {
-  claim before commands.apply(_, _, _, _, applied) { applied is :update_warnings }
+  claim before commands.apply(_, _, _, applied) { applied is :update_warnings }
 
   loop {
     if are_warnings_behind() {
       database.change(rules.no_caller(), (state, tx) => {
-        claim promises.are_kept(old state, state, setup.travel, tx.now, :clock)
+        claim promises.are_kept(old state, state, setup.travel, tx.now, :server)
 
         _ = commands.apply(
           edit state,
           setup,
-          tx.now,
-          clock_during(tx),
+          Now(tx.now, Clock.now()),
           :update_warnings,
         ) catch reason {
           panic("the warnings were refused with {reason.name}")
@@ -135,9 +133,6 @@ pub fn wait_for_warnings() {
     while are_warnings_behind() and tasks.sleep(10ms) is :woke {}
   })
 }
-
-// This is the change's own time, unless that's standing still because the clock has been set back.
-fn clock_during(tx: Tx) -> Moment { min(tx.now, Moment.from_ms(Clock.now().ms())) }
 
 fn are_warnings_behind() -> Bool {
   not warnings.couriers_to_update(database.state(), Clock.now()).is_empty()

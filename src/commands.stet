@@ -8,6 +8,7 @@ import ./promises { Actor }
 import ./requests { CourierCommand, DispatcherCommand }
 import ./setup { Setup }
 import ./state { State }
+import ./times { Now }
 import ./warnings
 
 pub type Change =
@@ -21,17 +22,14 @@ pub spec fn Change.actor(self) -> Actor {
   match self {
     :by_dispatcher(_) => :dispatcher
     :by_courier(courier, _) => :courier(courier)
-    :notices_sent(_) | :deadline(_) | :update_warnings => :clock
+    :notices_sent(_) | :deadline(_) | :update_warnings => :server
   }
 }
 
-// Makes a change to a draft of the State, and returns the reply. `now` is the store's time, which
-// deadlines and bids go by. It stands still if the clock is set back by up to a minute, so reports
-// and lateness go by `clock`, which is otherwise the same.
-pub fn apply(edit state: State, setup: Setup, now: Moment, clock: Moment, change: Change) -> Text {
-  proved require clock <= now
+// Makes a change to a draft of the State, and returns the reply.
+pub fn apply(edit state: State, setup: Setup, now: Now, change: Change) -> Text {
   claim if succeeds {
-    promises.are_kept(old state, state, setup.travel, now, change.actor())
+    promises.are_kept(old state, state, setup.travel, now.store_time, change.actor())
   }
 
   claim if succeeds and change is :by_dispatcher(command) {
@@ -39,62 +37,54 @@ pub fn apply(edit state: State, setup: Setup, now: Moment, clock: Moment, change
   }
 
   claim if succeeds {
-    promises.new_windows_fit(old state, state, setup.travel, clock)
+    promises.new_windows_fit(old state, state, setup.travel, now.wall_time)
   }
 
   claim if succeeds { promises.goes_by_report_numbers(old state, state, change) }
   claim if succeeds {
-    promises.leaves_time_to_answer(old state, state, setup, clock)
+    promises.leaves_time_to_answer(old state, state, setup, now.wall_time)
   }
 
   match change {
-    :by_dispatcher(command) => run_for_dispatcher(edit state, setup, now, clock, command)
+    :by_dispatcher(command) => run_for_dispatcher(edit state, setup, now, command)
     :by_courier(courier, command) =>
-      return run_for_courier(edit state, setup, now, clock, courier, command)
-    :notices_sent(last) => deadlines.note_sent(edit state, setup, now, clock, last)
-    :deadline(id) => auctions.handle_due(edit state, setup, now, clock, id)
-    :update_warnings => warnings.update_all(edit state, setup.travel, now, clock)
+      return run_for_courier(edit state, setup, now, courier, command)
+    :notices_sent(last) => deadlines.note_sent(edit state, setup, now, last)
+    :deadline(id) => auctions.handle_due(edit state, setup, now, id)
+    :update_warnings => warnings.update_all(edit state, setup.travel, now)
   }
 
   "OK"
 }
 
-fn run_for_dispatcher(
-  edit state: State,
-  setup: Setup,
-  now: Moment,
-  clock: Moment,
-  command: DispatcherCommand,
-) {
+fn run_for_dispatcher(edit state: State, setup: Setup, now: Now, command: DispatcherCommand) {
   claim if succeeds {
-    promises.are_kept(old state, state, setup.travel, now, :dispatcher)
+    promises.are_kept(old state, state, setup.travel, now.store_time, :dispatcher)
   }
 
   claim if succeeds { promises.is_done_for_dispatcher(old state, state, command) }
   claim if succeeds {
-    promises.new_windows_fit(old state, state, setup.travel, clock)
+    promises.new_windows_fit(old state, state, setup.travel, now.wall_time)
   }
 
   match command {
-    :submit(id, job) => auctions.submit(edit state, setup, now, id, job)
-    :retry(id) => auctions.retry(edit state, setup, now, id)
-    :cancel(id) => auctions.cancel(edit state, setup, now, clock, id)
-    :recall(id, courier, place) =>
-      auctions.recall(edit state, setup, now, clock, id, courier, place)
-    :reschedule(id, window) => auctions.reschedule(edit state, setup, now, clock, id, window)
+    :submit(id, job) => auctions.submit(edit state, setup, now.store_time, id, job)
+    :retry(id) => auctions.retry(edit state, setup, now.store_time, id)
+    :cancel(id) => auctions.cancel(edit state, setup, now, id)
+    :recall(id, courier, place) => auctions.recall(edit state, setup, now, id, courier, place)
+    :reschedule(id, window) => auctions.reschedule(edit state, setup, now, id, window)
   }
 }
 
 fn run_for_courier(
   edit state: State,
   setup: Setup,
-  now: Moment,
-  clock: Moment,
+  now: Now,
   courier: Name,
   command: CourierCommand,
 ) -> Text {
   claim if succeeds {
-    promises.are_kept(old state, state, setup.travel, now, :courier(courier))
+    promises.are_kept(old state, state, setup.travel, now.store_time, :courier(courier))
   }
 
   claim if succeeds {
@@ -103,15 +93,15 @@ fn run_for_courier(
 
   match command {
     :report(report, number) => {
-      age = progress.record(edit state, setup, now, clock, courier, report, number)
+      age = progress.record(edit state, setup, now, courier, report, number)
       if age is :outdated { return "OK old" }
     }
-    :bid(id, bid) => auctions.place_bid(edit state, setup, now, courier, id, bid)
+    :bid(id, bid) => auctions.place_bid(edit state, setup, now.store_time, courier, id, bid)
     :confirm(id, offer) => {
-      outcome = auctions.confirm(edit state, setup, now, clock, courier, id, offer)
+      outcome = auctions.confirm(edit state, setup, now, courier, id, offer)
       if outcome is :passed_on(reason) { return messages.rejection(reason) }
     }
-    :decline(id, offer) => auctions.decline(edit state, setup, now, courier, id, offer)
+    :decline(id, offer) => auctions.decline(edit state, setup, now.store_time, courier, id, offer)
   }
 
   "OK"

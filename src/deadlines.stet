@@ -6,29 +6,30 @@ import ./parcels { Offer, Parcel }
 import ./promises
 import ./setup { Setup }
 import ./state { State }
+import ./times { Now }
 
 // Couriers may lose two seconds of their time. The rest of that is for the notice to reach them.
 const max_delay = 1500ms
 
 // The notices up to this number have gone out.
-pub fn note_sent(edit state: State, setup: Setup, now: Moment, clock: Moment, last_sent: Int) {
-  proved require clock <= now
-  claim promises.are_kept(old state, state, setup.travel, now, :clock)
-  claim promises.leaves_time_to_answer(old state, state, setup, clock)
+pub fn note_sent(edit state: State, setup: Setup, now: Now, last_sent: Int) {
+  claim promises.are_kept(old state, state, setup.travel, now.store_time, :server)
+  claim promises.leaves_time_to_answer(old state, state, setup, now.wall_time)
 
   for id in state.unsent.all().keys() {
-    invariant every other: ParcelId { is_started_or_waiting(old state, state, setup, clock, other) }
+    invariant every other: ParcelId {
+      is_started_or_waiting(old state, state, setup, now.wall_time, other)
+    }
 
     if state.unsent.get(id) is some(number) and number <= last_sent {
-      start(edit state, setup, now, clock, id)
+      start(edit state, setup, now, id)
     }
   }
 }
 
 // Makes the parcel's deadline count. If it has to be extended, its notice is posted again. That one
 // isn't waited for, or a disk that stays slow would keep the auction going for ever.
-pub fn start(edit state: State, setup: Setup, now: Moment, clock: Moment, id: ParcelId) {
-  proved require clock <= now
+pub fn start(edit state: State, setup: Setup, now: Now, id: ParcelId) {
   proved require promises.is_unsent(state, id)
   claim identical(state, State {
     ..old state,
@@ -40,27 +41,29 @@ pub fn start(edit state: State, setup: Setup, now: Moment, clock: Moment, id: Pa
   claim state.parcels.differs_only_at(old state.parcels, id)
   claim state.unsent.differs_only_at(old state.unsent, id)
   claim not promises.is_unsent(state, id)
-    and is_started_or_waiting(old state, state, setup, clock, id)
+    and is_started_or_waiting(old state, state, setup, now.wall_time, id)
 
   state.unsent.remove(id)
   parcel = state.parcels.get(id) else return
   match parcel.status {
-    :bidding(was) if is_cut_short(was, setup.bid_time, now, clock) => {
-      deadline = now + setup.bid_time
+    :bidding(was) if is_cut_short(was, setup.bid_time, now) => {
+      deadline = now.store_time + setup.bid_time
       state.parcels.put(id, Parcel { ..parcel, status: :bidding(deadline) })
-      state.notices.post(now, :everyone(:courier), messages.auction(id, parcel.job, deadline))
+      notice = messages.auction(id, parcel.job, deadline)
+      state.notices.post(now.store_time, :everyone(:courier), notice)
     }
-    :offered(was) if is_cut_short(was.deadline, setup.confirm_time, now, clock) => {
-      offer = Offer { ..was, deadline: now + setup.confirm_time }
+    :offered(was) if is_cut_short(was.deadline, setup.confirm_time, now) => {
+      offer = Offer { ..was, deadline: now.store_time + setup.confirm_time }
       state.parcels.put(id, Parcel { ..parcel, status: :offered(offer) })
-      state.notices.post(now, :courier(offer.courier), messages.offer(id, parcel.job, offer))
+      notice = messages.offer(id, parcel.job, offer)
+      state.notices.post(now.store_time, :courier(offer.courier), notice)
     }
     else => {}
   }
 }
 
-fn is_cut_short(deadline: Moment, whole_time: Duration, now: Moment, clock: Moment) -> Bool {
-  deadline <= now or deadline + max_delay < clock + whole_time
+fn is_cut_short(deadline: Moment, whole_time: Duration, now: Now) -> Bool {
+  deadline <= now.store_time or deadline + max_delay < now.wall_time + whole_time
 }
 
 // ## What the claims mean
@@ -69,11 +72,11 @@ spec fn is_started_or_waiting(
   before: State,
   after: State,
   setup: Setup,
-  clock: Moment,
+  wall_time: Moment,
   id: ParcelId,
 ) -> Bool {
   (after.parcels.row(id) == before.parcels.row(id) or promises.is_extended(before, after, id))
     and if after.unsent.row(id) != before.unsent.row(id) {
-      not promises.is_unsent(after, id) and promises.has_time_to_answer(after, setup, clock, id)
+      not promises.is_unsent(after, id) and promises.has_time_to_answer(after, setup, wall_time, id)
     }
 }

@@ -12,7 +12,7 @@ fn with_unsent_auction() -> Firm {
 
 fn news_if_sent_after(delay: Duration) -> Text {
   var firm = with_unsent_auction()
-  firm.now += delay
+  firm.time += delay
   firm.note_notices_sent()
   firm.news("ann").join(",")
 }
@@ -26,7 +26,7 @@ test news_if_sent_after {
 
 test "a notice that's posted after the last one that was sent is still waited for" {
   var firm = with_unsent_auction()
-  note_sent(edit firm.state, firm.setup, firm.now, firm.now, firm.state.notices.latest() - 1)
+  note_sent(edit firm.state, firm.setup, firm.now(), firm.state.notices.latest() - 1)
   expect firm.state.unsent.has("p1")
 }
 
@@ -35,8 +35,8 @@ test "an extension keeps the bids and the offer's number, and isn't a reopening"
   firm.wait(10s)
   expect firm.news("bo") == ["AUCTION p1 mill park 09:00:00 12:00:00 09:00:20"]
 
-  firm.now += 10s
-  _ = commands.apply(edit firm.state, firm.setup, firm.now, firm.now, :deadline("p1"))
+  firm.time += 10s
+  _ = commands.apply(edit firm.state, firm.setup, firm.now(), :deadline("p1"))
   firm.wait(15s)
   offer = "OFFER p1 1 mill park 09:00:00 12:00:00 1 300 0 0"
   expect firm.news("bo") == ["{offer} 09:00:35", "{offer} 09:00:50"]

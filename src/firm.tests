@@ -7,11 +7,12 @@ import ./queries
 import ./requests
 import ./setup { Setup }
 import ./state { State }
+import ./times { Now }
 
 pub data Firm {
   state: State = State {},
   setup: Setup,
-  now: Moment,
+  time: Moment,  // It never goes back, so it's both the store's time and the wall time.
   readers: Map<Text, Reader> = Map(),
 }
 
@@ -21,10 +22,12 @@ fn role_of(name: Str) -> Role {
 }
 
 pub fn Firm.new() -> Firm {
-  var firm = Firm { setup: Setup { travel: town(), bid_time: 10s, confirm_time: 15s }, now: at(0) }
+  var firm = Firm { setup: Setup { travel: town(), bid_time: 10s, confirm_time: 15s }, time: at(0) }
   for name in ["desk", "ann", "bo", "cy"] { _ = firm.connect(name) }
   firm
 }
+
+pub fn Firm.now(self) -> Now { Now(@time, @time) }
 
 // Returns the briefing.
 pub fn Firm.connect(edit self, name: Str) -> List<Text> {
@@ -46,8 +49,8 @@ pub fn Firm.news(edit self, name: Str) -> List<Text> {
 pub fn Firm.send(edit self, name: Str, line: Str) -> Text {
   var draft = copy @state
   reply = match requests.parse(lengthen(line)) {
-    :dispatcher(command) => commands.apply(edit draft, @setup, @now, @now, :by_dispatcher(command))
-    :courier(command) => commands.apply(edit draft, @setup, @now, @now, :by_courier(name, command))
+    :dispatcher(command) => commands.apply(edit draft, @setup, @now(), :by_dispatcher(command))
+    :courier(command) => commands.apply(edit draft, @setup, @now(), :by_courier(name, command))
     :ping | :query(_) => panic("main.tests covers these")
   } catch reason {
     return "ERR {reason.name}"
@@ -59,7 +62,7 @@ pub fn Firm.send(edit self, name: Str, line: Str) -> Text {
 }
 
 pub fn Firm.note_notices_sent(edit self) {
-  _ = commands.apply(edit @state, @setup, @now, @now, :notices_sent(@state.notices.latest()))
+  _ = commands.apply(edit @state, @setup, @now(), :notices_sent(@state.notices.latest()))
 }
 
 // Sends requests such as "ann: AT mill", which all have to succeed.
@@ -75,16 +78,16 @@ pub fn Firm.skip_news(edit self) {
 }
 
 // Lets time pass, and acts on each deadline as it comes. The warnings are updated at the end.
-pub fn Firm.wait(edit self, time: Duration) {
-  end = @now + time
+pub fn Firm.wait(edit self, duration: Duration) {
+  end = @time + duration
   while next_due(@state) is some((id, due)) and due <= end {
-    @now = max(@now, due)
-    _ = commands.apply(edit @state, @setup, @now, @now, :deadline(id))
+    @time = max(@time, due)
+    _ = commands.apply(edit @state, @setup, @now(), :deadline(id))
     @note_notices_sent()
   }
 
-  @now = end
-  _ = commands.apply(edit @state, @setup, @now, @now, :update_warnings)
+  @time = end
+  _ = commands.apply(edit @state, @setup, @now(), :update_warnings)
 }
 
 // The tests write just the time of day, in place of a timestamp.

@@ -4,14 +4,14 @@ import ./routes { Route }
 import ./travel { TravelTimes }
 
 pub data Forecast {
-  late: List<ParcelId>,  // in the route's order
-  made_at: Moment,
+  late: List<ParcelId>,     // in the route's order
+  made_at: Moment,          // This and the next are wall times.
   last_departure: Moment?,  // A courier who sets off after this makes another delivery late.
 }
 
 // An earlier time means that the clock has been set back, which can put a delivery on time again.
-pub fn Forecast.holds_at(self, time: Moment) -> Bool {
-  @made_at <= time and (@last_departure is not some(last) or time <= last)
+pub fn Forecast.holds_at(self, wall_time: Moment) -> Bool {
+  @made_at <= wall_time and (@last_departure is not some(last) or wall_time <= last)
 }
 
 // Whether a parcel would be on time with a new window, and no other delivery would be both late and
@@ -20,14 +20,14 @@ pub fn fits_new_window(
   travel: TravelTimes,
   before: Route,
   after: Route,
-  now: Moment,
+  wall_time: Moment,
   id: ParcelId,
 ) -> Bool {
-  claim result == routes.fits_new_window(travel, before, after, now, id)
+  claim result == routes.fits_new_window(travel, before, after, wall_time, id)
 
-  if make(travel, after, now).late.has(id) { return false }
-  old_times = stop_times(travel, before, now)
-  for i, time in stop_times(travel, after, now) {
+  if make(travel, after, wall_time).late.has(id) { return false }
+  old_times = stop_times(travel, before, wall_time)
+  for i, time in stop_times(travel, after, wall_time) {
     if after.stops[i].task is :delivery(window) and time > window.closes and time > old_times[i] {
       return false
     }
@@ -37,53 +37,53 @@ pub fn fits_new_window(
 }
 
 // When each stop is done, as far as the first leg that has no travel time.
-fn stop_times(travel: TravelTimes, route: Route, now: Moment) -> List<Moment> {
+fn stop_times(travel: TravelTimes, route: Route, wall_time: Moment) -> List<Moment> {
   claim result.size <= route.stops.size and routes.is_reachable(travel, route, result.size)
   claim not routes.is_reachable(travel, route, result.size + 1)
-  claim every i in 0..result.size { result[i] == routes.time_done(travel, route, now, i) }
+  claim every i in 0..result.size { result[i] == routes.time_done(travel, route, wall_time, i) }
 
-  var times = List<Moment>(), clock = max(now, route.free_at)
+  var times = List<Moment>(), reached = max(wall_time, route.free_at)
   for i, stop in route.stops {
     invariant times.size == i and routes.is_reachable(travel, route, i)
-    invariant clock == routes.time_done(travel, route, now, i - 1)
+    invariant reached == routes.time_done(travel, route, wall_time, i - 1)
 
     from = if i == 0 { route.place } else { route.stops[i - 1].place }
     seconds = travel.between(from, stop.place) else return times
-    clock += Duration.from_seconds(seconds)
-    if stop.task is :delivery(window) { clock = max(clock, window.opens) }
-    times.push(clock)
+    reached += Duration.from_seconds(seconds)
+    if stop.task is :delivery(window) { reached = max(reached, window.opens) }
+    times.push(reached)
   }
 
   times
 }
 
-pub fn make(travel: TravelTimes, route: Route, now: Moment) -> Forecast {
+pub fn make(travel: TravelTimes, route: Route, wall_time: Moment) -> Forecast {
   claim every id: ParcelId {
-    result.late.has(id) == routes.is_late(travel, route, now, id)
+    result.late.has(id) == routes.is_late(travel, route, wall_time, id)
   }
 
-  var forecast = Forecast { late: [], made_at: now, last_departure: none }
-  var clock = max(now, route.free_at), driving = 0s, is_reachable = true
+  var forecast = Forecast { late: [], made_at: wall_time, last_departure: none }
+  var reached = max(wall_time, route.free_at), driving = 0s, is_reachable = true
   for i, stop in route.stops {
-    invariant clock
-      == routes.time_after(travel, route.place, max(now, route.free_at), route.stops, i)
+    invariant reached
+      == routes.time_after(travel, route.place, max(wall_time, route.free_at), route.stops, i)
     invariant is_reachable == routes.is_reachable(travel, route, i)
     invariant every id: ParcelId {
       forecast.late.has(id) == any j in 0..i {
-        route.stops[j].parcel == id and routes.is_late_at(travel, route, now, j)
+        route.stops[j].parcel == id and routes.is_late_at(travel, route, wall_time, j)
       }
     }
 
     from = if i == 0 { route.place } else { route.stops[i - 1].place }
     if travel.between(from, stop.place) is some(seconds) {
-      clock += Duration.from_seconds(seconds)
+      reached += Duration.from_seconds(seconds)
       driving += Duration.from_seconds(seconds)
     } else {
       is_reachable = false
     }
 
     :delivery(window) = stop.task else continue
-    if is_reachable and clock <= window.closes {
+    if is_reachable and reached <= window.closes {
       // Only the driving counts here, since a courier who sets off later waits that much less.
       last = window.closes - driving
       forecast.last_departure = min(last, forecast.last_departure else last)
@@ -91,7 +91,7 @@ pub fn make(travel: TravelTimes, route: Route, now: Moment) -> Forecast {
       forecast.late.push(stop.parcel)
     }
 
-    clock = max(clock, window.opens)
+    reached = max(reached, window.opens)
   }
 
   forecast

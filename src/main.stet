@@ -42,7 +42,7 @@ fn keep_time(setup: Setup) {
 }
 
 fn serve(address: net.Address, accounts: Accounts, setup: Setup) {
-  // Nothing but changes.stet can write to the store, and only for the clock or a signed-in caller.
+  // Nothing but changes.stet can write to the store, and only for the server or a signed-in caller.
   claim never uses saved_state.Store except [
     changes.save,
     changes.start_deadlines,

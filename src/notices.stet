@@ -70,20 +70,20 @@ pub fn Notices.new() -> Notices { Notices {} }
 
 pub fn Notices.latest(self) -> Int { @recent.all().reversed().limit(1).keys().first() else 0 }
 
-pub fn Notices.post(edit self, now: Moment, audience: Audience, line: Str) {
-  @add(now, audience, :line(line))
+pub fn Notices.post(edit self, store_time: Moment, audience: Audience, line: Str) {
+  @add(store_time, audience, :line(line))
 }
 
-pub fn Notices.post_route(edit self, now: Moment, courier: Name, route: Route) {
+pub fn Notices.post_route(edit self, store_time: Moment, courier: Name, route: Route) {
   stops = @share(courier, route.stops)
-  @add(now, :courier(courier), :route(Route { ..route, stops: [] }, stops))
+  @add(store_time, :courier(courier), :route(Route { ..route, stops: [] }, stops))
 }
 
 // Ends some of the warnings about a route's deliveries, and starts others. They go as one notice,
 // since every delivery in the firm may become late in the same second.
 pub fn Notices.post_warnings(
   edit self,
-  now: Moment,
+  store_time: Moment,
   courier: Name,
   route: Route,
   on_time: [ParcelId],
@@ -91,7 +91,7 @@ pub fn Notices.post_warnings(
 ) {
   stops = @share(courier, route.stops)
   content = Content.warnings(courier, stops, positions(route, on_time), positions(route, late))
-  @add(now, :dispatchers_about(courier), content)
+  @add(store_time, :dispatchers_about(courier), content)
 }
 
 fn positions(route: Route, ids: [ParcelId]) -> List<u8> {
@@ -115,10 +115,10 @@ fn Notices.share(edit self, courier: Name, stops: [Stop]) -> SharedStops {
   shared
 }
 
-fn Notices.add(edit self, now: Moment, audience: Audience, take content: Content) {
+fn Notices.add(edit self, store_time: Moment, audience: Audience, take content: Content) {
   key = audience.key()
   about: Name? = if audience is :dispatchers_about(courier) { courier } else { none }
-  @recent.insert(@latest() + 1, Notice { audience: key, content, posted_at: now, about })
+  @recent.insert(@latest() + 1, Notice { audience: key, content, posted_at: store_time, about })
   if audience is :courier(_) and @recent.count_by(it => it.audience, key) > max_kept {
     @discard(@recent.all_with_key(it => it.audience, key).limit(1).keys()[0])
   }
@@ -128,15 +128,15 @@ fn Notices.add(edit self, now: Moment, audience: Audience, take content: Content
   }
 
   // Two go for each that comes, so a burst is cleared away without one long change.
-  for _ in 0..2 { @discard_oldest_if_expired(now) }
+  for _ in 0..2 { @discard_oldest_if_expired(store_time) }
 }
 
-fn Notices.discard_oldest_if_expired(edit self, now: Moment) {
+fn Notices.discard_oldest_if_expired(edit self, store_time: Moment) {
   if @recent.size() <= max_kept { return }
   (number, oldest) = @recent.all().limit(1).to_list()[0]
 
   // One from the future was posted before the clock was set back.
-  if not (oldest.posted_at <= now < oldest.posted_at + time_to_read) { @discard(number) }
+  if not (oldest.posted_at <= store_time < oldest.posted_at + time_to_read) { @discard(number) }
 }
 
 fn Notices.discard(edit self, number: Int) {

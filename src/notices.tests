@@ -102,8 +102,8 @@ fn Office.post(edit self, audience: Audience, clients: [Client], count: Count) {
     @posted += 1
 
     // The first notice is then as old as it can be without having had its minute.
-    now = if @posted == 1 { at(0) } else { at(60) - 1ms }
-    @notices.post(now, audience, "{@posted}")
+    store_time = if @posted == 1 { at(0) } else { at(60) - 1ms }
+    @notices.post(store_time, audience, "{@posted}")
     for client in clients {
       edit unread = @unread[Int(client)]
       unread.lines.push("{@posted}")

@@ -8,6 +8,7 @@ import ./requests { Report, ReportNumber }
 import ./routes { Route }
 import ./setup { Setup }
 import ./state { State }
+import ./times { Now }
 
 // An outdated report was resent or overtaken, so it doesn't say where the courier is now.
 pub type Age = current | outdated
@@ -15,14 +16,13 @@ pub type Age = current | outdated
 pub fn record(
   edit state: State,
   setup: Setup,
-  now: Moment,
-  clock: Moment,
+  now: Now,
   courier: Name,
   report: Report,
   number: ReportNumber?,
 ) -> Age {
   claim if succeeds {
-    promises.are_kept(old state, state, setup.travel, now, :courier(courier))
+    promises.are_kept(old state, state, setup.travel, now.store_time, :courier(courier))
   }
 
   claim if succeeds {
@@ -33,10 +33,10 @@ pub fn record(
   age: Age = if number is some(given) and given <= highest { :outdated } else { :current }
   match report {
     :arrive(_) | :set_off(_) if age is :outdated => {}
-    :arrive(place) => arrive(edit state, setup, now, clock, courier, place)
-    :set_off(place) => set_off(edit state, setup, now, clock, courier, place)
-    :collect(id) => collect(edit state, setup, now, clock, courier, id, age)
-    :deliver(id) => deliver(edit state, setup, now, clock, courier, id, age)
+    :arrive(place) => arrive(edit state, setup, now, courier, place)
+    :set_off(place) => set_off(edit state, setup, now, courier, place)
+    :collect(id) => collect(edit state, setup, now, courier, id, age)
+    :deliver(id) => deliver(edit state, setup, now, courier, id, age)
   }
 
   if number is some(given) and age is :current { state.highest_report_numbers.put(courier, given) }
@@ -44,40 +44,26 @@ pub fn record(
 }
 
 // The courier is at this place now. Their first such report starts their route.
-fn arrive(
-  edit state: State,
-  setup: Setup,
-  now: Moment,
-  clock: Moment,
-  courier: Name,
-  place: Place,
-) {
+fn arrive(edit state: State, setup: Setup, now: Now, courier: Name, place: Place) {
   claim if succeeds {
-    promises.are_kept(old state, state, setup.travel, now, :courier(courier))
+    promises.are_kept(old state, state, setup.travel, now.store_time, :courier(courier))
   }
 
   if not setup.travel.has(place) { fail Rejection.unknown_place }
   moved = match state.routes.get(courier) {
-    none => Route { version: 1, place, free_at: clock, stops: [] }
-    some(route) if route.place == place and route.free_at <= clock => return
-    some(route) => Route { ..route, version: route.version + 1, place, free_at: clock }
+    none => Route { version: 1, place, free_at: now.wall_time, stops: [] }
+    some(route) if route.place == place and route.free_at <= now.wall_time => return
+    some(route) => Route { ..route, version: route.version + 1, place, free_at: now.wall_time }
   }
 
-  auctions.change_route(edit state, setup, now, clock, courier, moved)
+  auctions.change_route(edit state, setup, now, courier, moved)
 }
 
 // The courier is leaving for this place. Nobody knows where they are on the way, so their route
 // starts from there, at the time that they're due.
-fn set_off(
-  edit state: State,
-  setup: Setup,
-  now: Moment,
-  clock: Moment,
-  courier: Name,
-  place: Place,
-) {
+fn set_off(edit state: State, setup: Setup, now: Now, courier: Name, place: Place) {
   claim if succeeds {
-    promises.are_kept(old state, state, setup.travel, now, :courier(courier))
+    promises.are_kept(old state, state, setup.travel, now.store_time, :courier(courier))
   }
 
   route = state.route(courier)
@@ -85,61 +71,46 @@ fn set_off(
   if route.place == place { return }
 
   seconds = setup.travel.between(route.place, place) else fail Rejection.no_travel_time
-  free_at = max(clock, route.free_at) + Duration.from_seconds(seconds)
+  free_at = max(now.wall_time, route.free_at) + Duration.from_seconds(seconds)
   moved = Route { ..route, version: route.version + 1, place, free_at }
-  auctions.change_route(edit state, setup, now, clock, courier, moved)
+  auctions.change_route(edit state, setup, now, courier, moved)
 }
 
-fn collect(
-  edit state: State,
-  setup: Setup,
-  now: Moment,
-  clock: Moment,
-  courier: Name,
-  id: ParcelId,
-  age: Age,
-) {
+fn collect(edit state: State, setup: Setup, now: Now, courier: Name, id: ParcelId, age: Age) {
   claim if succeeds {
-    promises.are_kept(old state, state, setup.travel, now, :courier(courier))
+    promises.are_kept(old state, state, setup.travel, now.store_time, :courier(courier))
   }
 
   parcel = own_parcel(state, courier, id)
   if parcel.status is not :assigned(_) { return }
-  state.set_parcel(now, id, Parcel { ..parcel, status: :collected(courier) })
-  finish_stop(edit state, setup, now, clock, courier, id, age)
+  state.set_parcel(now.store_time, id, Parcel { ..parcel, status: :collected(courier) })
+  finish_stop(edit state, setup, now, courier, id, age)
 
   // Without this step, the proof needs the prover's longest search.
   prove every other: ParcelId {
     if other != id {
-      promises.is_left_alone(old state, state, now, other)
-        or promises.is_passed_on(old state, state, setup.travel, now, other)
+      promises.is_left_alone(old state, state, now.store_time, other)
+        or promises.is_passed_on(old state, state, setup.travel, now.store_time, other)
     }
   }
 }
 
-fn deliver(
-  edit state: State,
-  setup: Setup,
-  now: Moment,
-  clock: Moment,
-  courier: Name,
-  id: ParcelId,
-  age: Age,
-) {
+fn deliver(edit state: State, setup: Setup, now: Now, courier: Name, id: ParcelId, age: Age) {
   claim if succeeds {
-    promises.are_kept(old state, state, setup.travel, now, :courier(courier))
+    promises.are_kept(old state, state, setup.travel, now.store_time, :courier(courier))
   }
 
   parcel = own_parcel(state, courier, id)
   if parcel.status is :delivered(_, _) { return }
   if parcel.status is not :collected(_) { fail Rejection.not_collected }
-  state.set_parcel(now, id, Parcel { ..parcel, status: :delivered(courier, now) })
-  finish_stop(edit state, setup, now, clock, courier, id, age)
+  delivered = Parcel { ..parcel, status: :delivered(courier, now.store_time) }
+  state.set_parcel(now.store_time, id, delivered)
+  finish_stop(edit state, setup, now, courier, id, age)
 
   prove every other: ParcelId {
     if other != id {
-      promises.is_left_alone(old state, state, now, other)
-        or promises.is_passed_on(old state, state, setup.travel, now, other)
+      promises.is_left_alone(old state, state, now.store_time, other)
+        or promises.is_passed_on(old state, state, setup.travel, now.store_time, other)
     }
   }
 }
@@ -152,22 +123,14 @@ fn own_parcel(state: State, courier: Name, id: ParcelId) -> Parcel {
 
 // Takes the parcel's next stop off the route, and puts the courier there unless the report is
 // outdated. It has already happened, so it's recorded even if it was late, early or out of turn.
-fn finish_stop(
-  edit state: State,
-  setup: Setup,
-  now: Moment,
-  clock: Moment,
-  courier: Name,
-  id: ParcelId,
-  age: Age,
-) {
+fn finish_stop(edit state: State, setup: Setup, now: Now, courier: Name, id: ParcelId, age: Age) {
   route = state.route(courier)
   var stops = copy route.stops
   place = routes.remove_next_stop(edit stops, id).place
   shortened = match age {
-    :current => Route { version: route.version + 1, place, free_at: clock, stops }
+    :current => Route { version: route.version + 1, place, free_at: now.wall_time, stops }
     :outdated => Route { ..route, version: route.version + 1, stops }
   }
 
-  auctions.change_route(edit state, setup, now, clock, courier, shortened)
+  auctions.change_route(edit state, setup, now, courier, shortened)
 }

@@ -8,27 +8,32 @@ import ./requests { DispatcherCommand }
 import ./routes { Route }
 import ./setup { Setup }
 import ./state { PlacedBid, State }
+import ./times { Now }
 import ./travel { TravelTimes }
 import ./winners
 
-// Who makes a change.
-pub type Actor = dispatcher | courier(Name) | clock
+// Who makes a change. The server makes its own as time passes.
+pub type Actor = dispatcher | courier(Name) | server
 
 pub spec fn are_kept(
   before: State,
   after: State,
   travel: TravelTimes,
-  now: Moment,
+  store_time: Moment,
   actor: Actor,
 ) -> Bool {
   (every id: ParcelId { moves_in_order(before, after, id) })
-    and (every id: ParcelId { is_won_fairly(before, after, travel, now, id) })
-    and (every id: ParcelId { is_offered_fairly(before, after, travel, now, id) })
+    and (every id: ParcelId { is_won_fairly(before, after, travel, store_time, id) })
+    and (every id: ParcelId { is_offered_fairly(before, after, travel, store_time, id) })
     and (every id: ParcelId {
-      every courier: Name { bid_waits_its_turn(before, after, travel, now, id, courier) }
+      every courier: Name {
+        bid_waits_its_turn(before, after, travel, store_time, id, courier)
+      }
     })
     and (every id: ParcelId {
-      every courier: Name { lost_turn_is_recorded(before, after, now, id, courier) }
+      every courier: Name {
+        lost_turn_is_recorded(before, after, store_time, id, courier)
+      }
     })
     and (every id: ParcelId { counts_go_on(before, after, id) })
     and (every id: ParcelId { deadline_waits_for_notice(before, after, actor, id) })
@@ -37,7 +42,7 @@ pub spec fn are_kept(
     and (every id: ParcelId { route_takes_new_window(before, after, id) })
     and (every courier: Name { version_rises(before, after, courier) })
     and (every courier: Name { stops_stay_in_order(before, after, courier) })
-    and (every id: ParcelId { is_moved_by_right(before, after, now, actor, id) })
+    and (every id: ParcelId { is_moved_by_right(before, after, store_time, actor, id) })
     and (every courier: Name {
       actor == :courier(courier) or is_not_acted_for(before, after, courier)
     })
@@ -83,7 +88,7 @@ pub spec fn is_won_fairly(
   before: State,
   after: State,
   travel: TravelTimes,
-  now: Moment,
+  store_time: Moment,
   id: ParcelId,
 ) -> Bool {
   parcel = before.parcels.row(id) else return true
@@ -92,19 +97,19 @@ pub spec fn is_won_fairly(
 
   was = before.routes.row(offer.courier) else return false
   is_now = after.routes.row(offer.courier) else return false
-  not has_run_out(before, now, id, offer.deadline)
-    and bids.is_valid(offer.bid, id, parcel.job, was, travel, now)
+  not has_run_out(before, store_time, id, offer.deadline)
+    and bids.is_valid(offer.bid, id, parcel.job, was, travel, store_time)
     and is_now.place == was.place
     and is_now.free_at == was.free_at
     and routes.is_insertion(is_now.stops, was.stops, id, parcel.job, offer.bid.placement)
-    and routes.keeps_every_window(travel, was.place, max(now, was.free_at), is_now.stops)
+    and routes.keeps_every_window(travel, was.place, max(store_time, was.free_at), is_now.stops)
 }
 
 // The courier has this offer, it's still open, and its bid is still valid.
 pub spec fn may_confirm(
   state: State,
   travel: TravelTimes,
-  now: Moment,
+  store_time: Moment,
   id: ParcelId,
   courier: Name,
   number: Int,
@@ -114,15 +119,15 @@ pub spec fn may_confirm(
   parcel.status is :offered(offer)
     and offer.courier == courier
     and offer.number == number
-    and not has_run_out(state, now, id, offer.deadline)
-    and bids.is_valid(offer.bid, id, parcel.job, route, travel, now)
+    and not has_run_out(state, store_time, id, offer.deadline)
+    and bids.is_valid(offer.bid, id, parcel.job, route, travel, store_time)
 }
 
 // The time for bids, or for a confirmation, has run out.
-pub spec fn is_overdue(state: State, now: Moment, id: ParcelId) -> Bool {
+pub spec fn is_overdue(state: State, store_time: Moment, id: ParcelId) -> Bool {
   match state.parcels.row(id)?.status {
-    some(:bidding(deadline)) => has_run_out(state, now, id, deadline)
-    some(:offered(offer)) => has_run_out(state, now, id, offer.deadline)
+    some(:bidding(deadline)) => has_run_out(state, store_time, id, deadline)
+    some(:offered(offer)) => has_run_out(state, store_time, id, offer.deadline)
     else => false
   }
 }
@@ -154,7 +159,7 @@ spec fn stops_stay_in_order(before: State, after: State, courier: Name) -> Bool 
 pub spec fn may_bid(
   state: State,
   travel: TravelTimes,
-  now: Moment,
+  store_time: Moment,
   id: ParcelId,
   courier: Name,
   bid: Bid,
@@ -162,9 +167,9 @@ pub spec fn may_bid(
   parcel = state.parcels.row(id) else return false
   route = state.routes.row(courier) else return false
   parcel.status is :bidding(deadline)
-    and not has_run_out(state, now, id, deadline)
+    and not has_run_out(state, store_time, id, deadline)
     and parcel.recalled_from != courier
-    and bids.is_valid(bid, id, parcel.job, route, travel, now)
+    and bids.is_valid(bid, id, parcel.job, route, travel, store_time)
 }
 
 // A bid is only stored if it may be made, and a repeat keeps its place. It's gone if its courier's
@@ -173,7 +178,7 @@ spec fn bid_waits_its_turn(
   before: State,
   after: State,
   travel: TravelTimes,
-  now: Moment,
+  store_time: Moment,
   id: ParcelId,
   courier: Name,
 ) -> Bool {
@@ -181,7 +186,8 @@ spec fn bid_waits_its_turn(
   has_ended = has_closed(before, after, id)
   match after.bids.row((id, courier)) {
     some(placed) if was?.bid == placed.bid => placed == was and not has_ended
-    some(placed) => placed.placed_at == now and may_bid(after, travel, now, id, courier, placed.bid)
+    some(placed) =>
+      placed.placed_at == store_time and may_bid(after, travel, store_time, id, courier, placed.bid)
     none => was is none
       or has_ended
       or (after.parcels.row(id)?.status is some(:offered(offer))
@@ -212,14 +218,14 @@ spec fn is_offered_fairly(
   before: State,
   after: State,
   travel: TravelTimes,
-  now: Moment,
+  store_time: Moment,
   id: ParcelId,
 ) -> Bool {
   parcel = after.parcels.row(id) else return true
   if is_taken_back(before, after, id) or is_rescheduled(before, after, id) { return true }
   if parcel != before.parcels.row(id) and not is_extended(before, after, id) {
     if parcel.status is :offered(_) | :unassigned or has_reopened(before, after, id) {
-      is_passed_on(before, after, travel, now, id)
+      is_passed_on(before, after, travel, store_time, id)
     }
   } else if parcel.status is :offered(offer) {
     after.routes.row(offer.courier) == before.routes.row(offer.courier)
@@ -237,22 +243,22 @@ spec fn valid_bid(
   before: State,
   after: State,
   travel: TravelTimes,
-  now: Moment,
+  store_time: Moment,
   id: ParcelId,
   courier: Name,
 ) -> PlacedBid? {
   parcel = try before.parcels.row(id)
-  if not winners.has_valid_bid(before, travel, now, id, parcel.job, courier) { return none }
+  if not winners.has_valid_bid(before, travel, store_time, id, parcel.job, courier) { return none }
   standing_bid(before, after, id, courier)
 }
 
 // The parcel is as it was, and has just the bids that still stand and the turns that have been
 // lost.
-pub spec fn is_left_alone(before: State, after: State, now: Moment, id: ParcelId) -> Bool {
+pub spec fn is_left_alone(before: State, after: State, store_time: Moment, id: ParcelId) -> Bool {
   if after.unsent.row(id) != before.unsent.row(id) { return false }
   after.parcels.row(id) == before.parcels.row(id) and every courier: Name {
     after.bids.row((id, courier)) == standing_bid(before, after, id, courier)
-      and lost_turn_is_recorded(before, after, now, id, courier)
+      and lost_turn_is_recorded(before, after, store_time, id, courier)
   }
 }
 
@@ -262,7 +268,7 @@ pub spec fn is_passed_on(
   before: State,
   after: State,
   travel: TravelTimes,
-  now: Moment,
+  store_time: Moment,
   id: ParcelId,
 ) -> Bool {
   was = before.parcels.row(id) else return false
@@ -272,28 +278,29 @@ pub spec fn is_passed_on(
     and (is_now.status is :unassigned or is_unsent(after, id))
     and (every courier: Name {
       (after.lost_turns.row((id, courier)) is not none)
-        == (is_now.status is :offered(_) and has_lost_turn(before, after, now, id, courier))
+        == (is_now.status is :offered(_) and has_lost_turn(before, after, store_time, id, courier))
     })
     and is_now.offers_made == was.offers_made + (if is_now.status is :offered(_) { 1 } else { 0 })
     and is_now.times_reopened
       == was.times_reopened + (if is_now.status is :bidding(_) { 1 } else { 0 })
     and match is_now.status {
-      :offered(offer) => valid_bid(before, after, travel, now, id, offer.courier) is some(best)
+      :offered(offer) => valid_bid(before, after, travel, store_time, id, offer.courier)
+          is some(best)
         and best.bid == offer.bid
         and offer.number == is_now.offers_made
         and after.bids.row((id, offer.courier)) is none
         and every rival: Name {
           if rival != offer.courier {
             after.bids.row((id, rival)) == standing_bid(before, after, id, rival)
-              and if valid_bid(before, after, travel, now, id, rival) is some(other) {
+              and if valid_bid(before, after, travel, store_time, id, rival) is some(other) {
                 winners.goes_before(offer.courier, best, rival, other)
               }
           }
         }
       :bidding(_) | :unassigned => (is_now.status is :bidding(_))
-          == is_to_reopen(before, after, travel, now, id)
+          == is_to_reopen(before, after, travel, store_time, id)
         and every courier: Name {
-          valid_bid(before, after, travel, now, id, courier) is none
+          valid_bid(before, after, travel, store_time, id, courier) is none
             and after.bids.row((id, courier)) is none
         }
       else => false
@@ -305,8 +312,8 @@ pub spec fn is_passed_on(
 // The parcel's AUCTION or OFFER isn't yet known to have gone out.
 pub spec fn is_unsent(state: State, id: ParcelId) -> Bool { state.unsent.row(id) is not none }
 
-spec fn has_run_out(state: State, now: Moment, id: ParcelId, deadline: Moment) -> Bool {
-  deadline <= now and not is_unsent(state, id)
+spec fn has_run_out(state: State, store_time: Moment, id: ParcelId, deadline: Moment) -> Bool {
+  deadline <= store_time and not is_unsent(state, id)
 }
 
 // The parcel's notice has just gone out, and nothing about it has changed but for a later deadline.
@@ -324,13 +331,13 @@ pub spec fn is_extended(before: State, after: State, id: ParcelId) -> Bool {
     }
 }
 
-// Each auction, reopening and offer begins as unsent, and only the clock ends that. It's never
+// Each auction, reopening and offer begins as unsent, and only the server ends that. It's never
 // unsent again, so it's extended once at most.
 spec fn deadline_waits_for_notice(before: State, after: State, actor: Actor, id: ParcelId) -> Bool {
   if not is_at_auction(after, id) { return true }
-  if is_extended(before, after, id) { return actor is :clock }
+  if is_extended(before, after, id) { return actor is :server }
   if after.parcels.row(id) != before.parcels.row(id) { return is_unsent(after, id) }
-  is_unsent(after, id) == is_unsent(before, id) or (actor is :clock and is_unsent(before, id))
+  is_unsent(after, id) == is_unsent(before, id) or (actor is :server and is_unsent(before, id))
 }
 
 // When a deadline begins to count, it leaves the whole time, less two seconds at most.
@@ -338,19 +345,24 @@ pub spec fn leaves_time_to_answer(
   before: State,
   after: State,
   setup: Setup,
-  clock: Moment,
+  wall_time: Moment,
 ) -> Bool {
   every id: ParcelId {
     if is_unsent(before, id) and not is_unsent(after, id) {
-      has_time_to_answer(after, setup, clock, id)
+      has_time_to_answer(after, setup, wall_time, id)
     }
   }
 }
 
-pub spec fn has_time_to_answer(state: State, setup: Setup, clock: Moment, id: ParcelId) -> Bool {
+pub spec fn has_time_to_answer(
+  state: State,
+  setup: Setup,
+  wall_time: Moment,
+  id: ParcelId,
+) -> Bool {
   match state.parcels.row(id)?.status {
-    some(:bidding(deadline)) => clock + setup.bid_time <= deadline + 2s
-    some(:offered(offer)) => clock + setup.confirm_time <= offer.deadline + 2s
+    some(:bidding(deadline)) => wall_time + setup.bid_time <= deadline + 2s
+    some(:offered(offer)) => wall_time + setup.confirm_time <= offer.deadline + 2s
     else => true
   }
 }
@@ -358,38 +370,38 @@ pub spec fn has_time_to_answer(state: State, setup: Setup, clock: Moment, id: Pa
 // ## Reopening
 
 // The courier has a bid waiting, or an offer that hasn't run out.
-pub spec fn has_turn(state: State, now: Moment, id: ParcelId, courier: Name) -> Bool {
+pub spec fn has_turn(state: State, store_time: Moment, id: ParcelId, courier: Name) -> Bool {
   state.bids.row((id, courier)) is not none
     or (state.parcels.row(id)?.status is some(:offered(offer))
       and offer.courier == courier
-      and not has_run_out(state, now, id, offer.deadline))
+      and not has_run_out(state, store_time, id, offer.deadline))
 }
 
 // The courier had lost their turn already, or has just lost it to a change of their route.
 spec fn has_lost_turn(
   before: State,
   after: State,
-  now: Moment,
+  store_time: Moment,
   id: ParcelId,
   courier: Name,
 ) -> Bool {
   before.lost_turns.row((id, courier)) is not none
     or (after.routes.row(courier) != before.routes.row(courier)
-      and has_turn(before, now, id, courier))
+      and has_turn(before, store_time, id, courier))
 }
 
 // A lost turn is stored until its courier bids again or its auction ends, and no other is.
 spec fn lost_turn_is_recorded(
   before: State,
   after: State,
-  now: Moment,
+  store_time: Moment,
   id: ParcelId,
   courier: Name,
 ) -> Bool {
   has_new_bid = after.bids.row((id, courier)) is some(placed)
     and standing_bid(before, after, id, courier) != placed
   (after.lost_turns.row((id, courier)) is not none)
-    == (has_lost_turn(before, after, now, id, courier)
+    == (has_lost_turn(before, after, store_time, id, courier)
       and not has_new_bid
       and not has_closed(before, after, id))
 }
@@ -399,13 +411,13 @@ pub spec fn is_to_reopen(
   before: State,
   after: State,
   travel: TravelTimes,
-  now: Moment,
+  store_time: Moment,
   id: ParcelId,
 ) -> Bool {
   parcel = before.parcels.row(id) else return false
-  (any courier: Name { has_lost_turn(before, after, now, id, courier) })
+  (any courier: Name { has_lost_turn(before, after, store_time, id, courier) })
     and parcel.times_reopened < 20
-    and now <= parcel.job.window.closes
+    and store_time <= parcel.job.window.closes
     and travel.has(parcel.job.pickup)
     and travel.has(parcel.job.destination)
 }
@@ -494,13 +506,13 @@ pub spec fn new_windows_fit(
   before: State,
   after: State,
   travel: TravelTimes,
-  clock: Moment,
+  wall_time: Moment,
 ) -> Bool {
   every id: ParcelId {
     if is_rescheduled(before, after, id) and carrier(before, id) is some(courier) {
       before.routes.row(courier) is some(was)
         and after.routes.row(courier) is some(is_now)
-        and routes.fits_new_window(travel, was, is_now, clock, id)
+        and routes.fits_new_window(travel, was, is_now, wall_time, id)
     }
   }
 }
@@ -514,17 +526,22 @@ spec fn rescheduled_route(route: Route, id: ParcelId, window: Window) -> Route {
 pub spec fn may_reschedule(
   state: State,
   travel: TravelTimes,
-  now: Moment,
-  clock: Moment,
+  now: Now,
   id: ParcelId,
   window: Window,
 ) -> Bool {
   parcel = state.parcels.row(id) else return false
-  now <= window.closes and match parcel.status {
+  now.store_time <= window.closes and match parcel.status {
     :unassigned => true
     :assigned(courier) | :collected(courier) => window == parcel.job.window
       or (state.routes.row(courier) is some(route)
-        and routes.fits_new_window(travel, route, rescheduled_route(route, id, window), clock, id))
+        and routes.fits_new_window(
+          travel,
+          route,
+          rescheduled_route(route, id, window),
+          now.wall_time,
+          id,
+        ))
     else => false
   }
 }
@@ -556,17 +573,17 @@ pub spec fn keeps_its_start(before: State, after: State, courier: Name) -> Bool 
 
 // A dispatcher only starts an auction, cancels a parcel, or takes one back or reschedules it, which
 // ends its courier's offers. A courier only answers their own offer or carries their own parcel.
-// The clock only extends a deadline or acts on one that has run out, and assigns nothing. Any of
+// The server only extends a deadline or acts on one that has run out, and assigns nothing. Any of
 // them may reopen an auction, by passing its parcel on.
 spec fn is_moved_by_right(
   before: State,
   after: State,
-  now: Moment,
+  store_time: Moment,
   actor: Actor,
   id: ParcelId,
 ) -> Bool {
   if after.parcels.row(id) == before.parcels.row(id) { return true }
-  if is_extended(before, after, id) { return actor is :clock }
+  if is_extended(before, after, id) { return actor is :server }
   was = before.parcels.row(id)?.status
   is_now = after.parcels.row(id)?.status
   if is_taken_back(before, after, id) or is_rescheduled(before, after, id) {
@@ -578,13 +595,15 @@ spec fn is_moved_by_right(
   }
 
   match was {
-    some(:bidding(_)) => actor is :clock and is_overdue(before, now, id)
+    some(:bidding(_)) => actor is :server and is_overdue(before, store_time, id)
     some(:offered(offer)) => actor == :courier(offer.courier)
-      or (actor is :clock and is_overdue(before, now, id) and is_now is not some(:assigned(_)))
+      or (actor is :server
+        and is_overdue(before, store_time, id)
+        and is_now is not some(:assigned(_)))
       or (has_lost_a_parcel(before, after, offer.courier) and is_now is not some(:assigned(_)))
       or (has_a_new_window(before, after, offer.courier) and is_now is not some(:assigned(_)))
     some(:assigned(courier) | :collected(courier)) => actor == :courier(courier)
-    some(:delivered(_, at) | :canceled(at)) => actor is :clock and at + 30 * 24h <= now
+    some(:delivered(_, at) | :canceled(at)) => actor is :server and at + 30 * 24h <= store_time
     some(:unassigned) | none => false
   }
 }
@@ -677,17 +696,17 @@ pub proof fn an_auction_runs_out(
   before: State,
   after: State,
   travel: TravelTimes,
-  now: Moment,
+  store_time: Moment,
   actor: Actor,
   id: ParcelId,
   was: Parcel,
   is_now: Parcel,
 ) {
-  require are_kept(before, after, travel, now, actor), actor is not :dispatcher
+  require are_kept(before, after, travel, store_time, actor), actor is not :dispatcher
   require before.parcels.row(id) == was, after.parcels.row(id) == is_now, is_at_auction(after, id)
 
   claim is_now == was
-    or (actor is :clock and is_extended(before, after, id))
+    or (actor is :server and is_extended(before, after, id))
     or match is_now.status {
       :offered(offer) => is_now.times_reopened == was.times_reopened
         and before.bids.row((id, offer.courier)) is not none
@@ -708,12 +727,12 @@ pub proof fn reopening_revives_nothing(
   before: State,
   after: State,
   travel: TravelTimes,
-  now: Moment,
+  store_time: Moment,
   actor: Actor,
   id: ParcelId,
   was: Parcel,
 ) {
-  require are_kept(before, after, travel, now, actor)
+  require are_kept(before, after, travel, store_time, actor)
   require before.parcels.row(id) == was, after.parcels.row(id)?.status is some(:bidding(_))
 
   claim was.status is not :canceled(_) | :delivered(_, _)
@@ -729,14 +748,14 @@ pub proof fn a_new_job_breaks_no_promise(
   before: State,
   after: State,
   travel: TravelTimes,
-  now: Moment,
+  store_time: Moment,
   actor: Actor,
   courier: Name,
   won: ParcelId,
   id: ParcelId,
   parcel: Parcel,
 ) {
-  require before.routes_match_parcels(), are_kept(before, after, travel, now, actor)
+  require before.routes_match_parcels(), are_kept(before, after, travel, store_time, actor)
   require before.parcels.row(won)?.status != :assigned(courier)
   require after.parcels.row(won)?.status == :assigned(courier)
   require after.parcels.row(id) == parcel
@@ -745,7 +764,13 @@ pub proof fn a_new_job_breaks_no_promise(
   claim after.routes.row(courier) is some(route) and any i in 0..route.stops.size {
     route.stops[i] == routes.delivery_stop(id, parcel.job)
       and parcel.job.window.opens
-        <= routes.time_after(travel, route.place, max(now, route.free_at), route.stops, i + 1)
+        <= routes.time_after(
+          travel,
+          route.place,
+          max(store_time, route.free_at),
+          route.stops,
+          i + 1,
+        )
         <= parcel.job.window.closes
   }
 
@@ -761,12 +786,12 @@ pub proof fn no_parcel_is_dropped(
   before: State,
   after: State,
   travel: TravelTimes,
-  now: Moment,
+  store_time: Moment,
   actor: Actor,
   id: ParcelId,
   courier: Name,
 ) {
-  require before.routes_match_parcels(), are_kept(before, after, travel, now, actor)
+  require before.routes_match_parcels(), are_kept(before, after, travel, store_time, actor)
   require carrier(before, id) == courier
 
   claim match after.parcels.row(id)?.status {
@@ -784,12 +809,12 @@ pub proof fn a_recalled_courier_stays_out(
   before: State,
   after: State,
   travel: TravelTimes,
-  now: Moment,
+  store_time: Moment,
   actor: Actor,
   id: ParcelId,
   courier: Name,
 ) {
-  require are_kept(before, after, travel, now, actor)
+  require are_kept(before, after, travel, store_time, actor)
 
   claim if is_at_auction(after, id)
       and (carrier(before, id) == courier or is_shut_out(before, id, courier)) {
@@ -825,11 +850,11 @@ pub proof fn only_a_dispatcher_moves_a_window(
   before: State,
   after: State,
   travel: TravelTimes,
-  now: Moment,
+  store_time: Moment,
   actor: Actor,
   id: ParcelId,
 ) {
-  require are_kept(before, after, travel, now, actor), is_rescheduled(before, after, id)
+  require are_kept(before, after, travel, store_time, actor), is_rescheduled(before, after, id)
 
   claim actor is :dispatcher and not is_at_auction(before, id) and not is_at_auction(after, id)
 }
@@ -839,15 +864,16 @@ pub proof fn a_new_window_makes_none_late(
   before: State,
   after: State,
   travel: TravelTimes,
-  clock: Moment,
+  wall_time: Moment,
   id: ParcelId,
   courier: Name,
   was: Route,
   is_now: Route,
 ) {
-  require route_takes_new_window(before, after, id), new_windows_fit(before, after, travel, clock)
+  require route_takes_new_window(before, after, id),
+    new_windows_fit(before, after, travel, wall_time)
   require is_rescheduled(before, after, id), carrier(before, id) == courier
   require before.routes.row(courier) == was, after.routes.row(courier) == is_now
 
-  claim routes.makes_none_late(travel, was, is_now, clock)
+  claim routes.makes_none_late(travel, was, is_now, wall_time)
 }

@@ -10,7 +10,7 @@ pub data Stop { parcel: ParcelId, place: Place, task: Task }
 pub data Route {
   version: Int,     // goes up with every change
   place: Place,     // where the courier is, or is on the way to
-  free_at: Moment,  // when they got there, or will
+  free_at: Moment,  // the wall time when they got there, or will
   stops: List<Stop>,
 }
 
@@ -103,16 +103,16 @@ pub fn driving_seconds(travel: TravelTimes, start: Place, stops: [Stop]) -> Int?
 pub fn is_on_time(travel: TravelTimes, start: Place, sets_off: Moment, stops: [Stop]) -> Bool {
   claim result == keeps_every_window(travel, start, sets_off, stops)
 
-  var clock = sets_off
+  var reached = sets_off
   for i, stop in stops {
-    invariant clock == time_after(travel, start, sets_off, stops, i)
+    invariant reached == time_after(travel, start, sets_off, stops, i)
 
     seconds =
       travel.between(if i == 0 { start } else { stops[i - 1].place }, stop.place) else return false
-    clock += Duration.from_seconds(seconds)
+    reached += Duration.from_seconds(seconds)
     if stop.task is :delivery(window) {
-      if clock > window.closes { return false }
-      clock = max(clock, window.opens)  // A courier who is early waits.
+      if reached > window.closes { return false }
+      reached = max(reached, window.opens)  // A courier who is early waits.
     }
   }
 
@@ -190,10 +190,10 @@ pub spec fn keeps_every_window(
 }
 
 // Stop `i` is a delivery that the courier can't reach, or would reach after its window.
-pub spec fn is_late_at(travel: TravelTimes, route: Route, now: Moment, i: Int) -> Bool {
+pub spec fn is_late_at(travel: TravelTimes, route: Route, wall_time: Moment, i: Int) -> Bool {
   route.stops.get(i)?.task is some(:delivery(window))
     and (not is_reachable(travel, route, i + 1)
-      or time_after(travel, route.place, max(now, route.free_at), route.stops, i + 1)
+      or time_after(travel, route.place, max(wall_time, route.free_at), route.stops, i + 1)
         > window.closes)
 }
 
@@ -202,15 +202,20 @@ pub spec fn is_reachable(travel: TravelTimes, route: Route, count: Int) -> Bool 
   every i in 0..count { leg(travel, route.place, route.stops, i) is not none }
 }
 
-pub spec fn is_late(travel: TravelTimes, route: Route, now: Moment, id: ParcelId) -> Bool {
+pub spec fn is_late(travel: TravelTimes, route: Route, wall_time: Moment, id: ParcelId) -> Bool {
   any i in 0..route.stops.size {
-    route.stops[i].parcel == id and is_late_at(travel, route, now, i)
+    route.stops[i].parcel == id and is_late_at(travel, route, wall_time, i)
   }
 }
 
-pub spec fn makes_none_late(travel: TravelTimes, before: Route, after: Route, now: Moment) -> Bool {
+pub spec fn makes_none_late(
+  travel: TravelTimes,
+  before: Route,
+  after: Route,
+  wall_time: Moment,
+) -> Bool {
   every id: ParcelId {
-    if is_late(travel, after, now, id) { is_late(travel, before, now, id) }
+    if is_late(travel, after, wall_time, id) { is_late(travel, before, wall_time, id) }
   }
 }
 
@@ -220,17 +225,17 @@ pub spec fn fits_new_window(
   travel: TravelTimes,
   before: Route,
   after: Route,
-  now: Moment,
+  wall_time: Moment,
   id: ParcelId,
 ) -> Bool {
-  not is_late(travel, after, now, id) and every i in 0..after.stops.size {
-    if is_late_at(travel, after, now, i) and is_reachable(travel, after, i + 1) {
-      time_done(travel, after, now, i) <= time_done(travel, before, now, i)
+  not is_late(travel, after, wall_time, id) and every i in 0..after.stops.size {
+    if is_late_at(travel, after, wall_time, i) and is_reachable(travel, after, i + 1) {
+      time_done(travel, after, wall_time, i) <= time_done(travel, before, wall_time, i)
     }
   }
 }
 
-// When stop `i` is done, following the route from now.
-pub spec fn time_done(travel: TravelTimes, route: Route, now: Moment, i: Int) -> Moment {
-  time_after(travel, route.place, max(now, route.free_at), route.stops, i + 1)
+// When stop `i` is done, following the route from this time.
+pub spec fn time_done(travel: TravelTimes, route: Route, wall_time: Moment, i: Int) -> Moment {
+  time_after(travel, route.place, max(wall_time, route.free_at), route.stops, i + 1)
 }

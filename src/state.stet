@@ -58,7 +58,7 @@ pub fn latest_saved_notice() -> Int { database.state().notices.latest() }
 pub State is saved_state.Stored {
   // This runs after every change, and nothing is saved if a rule is broken.
   fn rules(before: State, after: State, edit tx: saved_state.Tx) {
-    now = tx.now
+    store_time = tx.now
 
     // Once a parcel has a courier, it stays theirs until it's taken back, or has been delivered and
     // forgotten.
@@ -84,7 +84,7 @@ pub State is saved_state.Stored {
       if earlier.owner() is not none { return true }
       earlier.status is :offered(offer)
         and offer.courier == owner
-        and before.is_in_time(id, offer.deadline, now)
+        and before.is_in_time(id, offer.deadline, store_time)
         and before.routes.get(owner)?.version == offer.bid.route_version
     })
 
@@ -183,26 +183,32 @@ pub fn State.parcel(self, id: ParcelId) -> Parcel {
 }
 
 // Saves a parcel, and tells the dispatchers how it stands.
-pub fn State.set_parcel(edit self, now: Moment, id: ParcelId, parcel: Parcel) {
+pub fn State.set_parcel(edit self, store_time: Moment, id: ParcelId, parcel: Parcel) {
   @parcels.put(id, parcel)
-  @notices.post(now, :everyone(:dispatcher), messages.parcel(id, parcel.status))
+  @notices.post(store_time, :everyone(:dispatcher), messages.parcel(id, parcel.status))
 }
 
 // Posts a parcel's AUCTION or OFFER. Its deadline only counts once that has gone out.
-pub fn State.announce(edit self, now: Moment, id: ParcelId, audience: Audience, line: Str) {
-  @notices.post(now, audience, line)
+pub fn State.announce(edit self, store_time: Moment, id: ParcelId, audience: Audience, line: Str) {
+  @notices.post(store_time, audience, line)
   @unsent.put(id, @notices.latest())
 }
 
-pub fn State.is_in_time(self, id: ParcelId, deadline: Moment, now: Moment) -> Bool {
-  now < deadline or @unsent.has(id)
+pub fn State.is_in_time(self, id: ParcelId, deadline: Moment, store_time: Moment) -> Bool {
+  store_time < deadline or @unsent.has(id)
 }
 
 // Returns the offer that a courier is answering, if it's still theirs to answer.
-pub fn State.open_offer(self, id: ParcelId, courier: Name, number: Int, now: Moment) -> Offer {
+pub fn State.open_offer(
+  self,
+  id: ParcelId,
+  courier: Name,
+  number: Int,
+  store_time: Moment,
+) -> Offer {
   :offered(offer) = @parcel(id).status else fail Rejection.no_offer
   if offer.courier != courier or offer.number != number { fail Rejection.no_offer }
-  if not @is_in_time(id, offer.deadline, now) { fail Rejection.no_offer }
+  if not @is_in_time(id, offer.deadline, store_time) { fail Rejection.no_offer }
   offer
 }
 

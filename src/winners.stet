@@ -8,16 +8,22 @@ import ./travel { TravelTimes }
 pub data Winner { courier: Name, bid: Bid }
 
 // Returns the cheapest bid that's valid now. A tie goes to the earlier bid, and then by name.
-pub fn choose(state: State, travel: TravelTimes, now: Moment, id: ParcelId, job: Job) -> Winner? {
+pub fn choose(
+  state: State,
+  travel: TravelTimes,
+  store_time: Moment,
+  id: ParcelId,
+  job: Job,
+) -> Winner? {
   claim match result {
-    some(winner) => is_cheapest(state, travel, now, id, job, winner.courier, winner.bid)
-    none => has_no_valid_bid(state, travel, now, id, job)
+    some(winner) => is_cheapest(state, travel, store_time, id, job, winner.courier, winner.bid)
+    none => has_no_valid_bid(state, travel, store_time, id, job)
   }
 
   ranked = ranked_bids(state, id)
   for ((_, courier), placed) in ranked {
     route = state.routes.get(courier) else continue
-    _ = bids.check(placed.bid, id, job, route, travel, now) catch _ { continue }
+    _ = bids.check(placed.bid, id, job, route, travel, store_time) catch _ { continue }
     return Winner { courier, bid: placed.bid }
   }
 
@@ -57,39 +63,43 @@ pub spec fn goes_before(courier: Name, placed: PlacedBid, rival: Name, other: Pl
 pub spec fn is_cheapest(
   state: State,
   travel: TravelTimes,
-  now: Moment,
+  store_time: Moment,
   id: ParcelId,
   job: Job,
   winner: Name,
   bid: Bid,
 ) -> Bool {
   placed = state.bids.row((id, winner)) else return false
-  placed.bid == bid and has_valid_bid(state, travel, now, id, job, winner) and every rival: Name {
-    if rival != winner and has_valid_bid(state, travel, now, id, job, rival) {
-      state.bids.row((id, rival)) is some(other) and goes_before(winner, placed, rival, other)
+  placed.bid == bid
+    and has_valid_bid(state, travel, store_time, id, job, winner)
+    and every rival: Name {
+      if rival != winner and has_valid_bid(state, travel, store_time, id, job, rival) {
+        state.bids.row((id, rival)) is some(other) and goes_before(winner, placed, rival, other)
+      }
     }
-  }
 }
 
 pub spec fn has_no_valid_bid(
   state: State,
   travel: TravelTimes,
-  now: Moment,
+  store_time: Moment,
   id: ParcelId,
   job: Job,
 ) -> Bool {
-  every courier: Name { not has_valid_bid(state, travel, now, id, job, courier) }
+  every courier: Name {
+    not has_valid_bid(state, travel, store_time, id, job, courier)
+  }
 }
 
 pub spec fn has_valid_bid(
   state: State,
   travel: TravelTimes,
-  now: Moment,
+  store_time: Moment,
   id: ParcelId,
   job: Job,
   courier: Name,
 ) -> Bool {
   placed = state.bids.row((id, courier)) else return false
   route = state.routes.row(courier) else return false
-  bids.is_valid(placed.bid, id, job, route, travel, now)
+  bids.is_valid(placed.bid, id, job, route, travel, store_time)
 }
