@@ -2,13 +2,12 @@
 // is discarded if it fails.
 import ./bids { Bid }
 import ./deadlines
-import ./forecasts
 import ./messages
-import ./names { Name, ParcelId, Place }
-import ./parcels { Job, Offer, Parcel, Status, Window }
-import ./promises { is_left_alone, is_passed_on }
+import ./names { Name, ParcelId }
+import ./parcels { Job, Offer, Parcel, Status }
+import ./promises { has_lost_offers, is_left_alone, is_passed_on, touches_only }
 import ./rejection { Rejection }
-import ./routes { Route, Stop }
+import ./routes { Route }
 import ./setup { Setup }
 import ./state { LostTurn, PlacedBid, State }
 import ./times { Now }
@@ -16,7 +15,7 @@ import ./travel { TravelTimes }
 import ./warnings
 import ./winners
 
-const max_auctions = 1_000
+pub const max_auctions = 1_000
 const max_reopenings = 20
 
 // Submitting the same parcel again changes nothing, so it's safe after a lost reply.
@@ -42,137 +41,13 @@ pub fn retry(edit state: State, setup: Setup, store_time: Moment, id: ParcelId) 
   }
 }
 
-pub fn cancel(edit state: State, setup: Setup, now: Now, id: ParcelId) {
-  claim if succeeds {
-    promises.are_kept(old state, state, setup.travel, now.store_time, :dispatcher)
-      and promises.is_done_for_dispatcher(old state, state, :cancel(id))
-  }
-
-  parcel = state.parcel(id)
-  match parcel.status {
-    :unassigned =>
-      state.set_parcel(now.store_time, id, Parcel { ..parcel, status: :canceled(now.store_time) })
-    :bidding(_) => end_auction(edit state, now.store_time, id, parcel, :canceled(now.store_time))
-    :offered(offer) => {
-      state.notices.post(now.store_time, :courier(offer.courier), messages.withdrawn(id, offer))
-      end_auction(edit state, now.store_time, id, parcel, :canceled(now.store_time))
-    }
-    :assigned(courier) => {
-      take_off_route(edit state, setup, now, id, courier)
-      state.set_parcel(now.store_time, id, Parcel { ..parcel, status: :canceled(now.store_time) })
-    }
-    :collected(_) | :delivered(_, _) => fail Rejection.has_courier
-    :canceled(_) => {}
-  }
-}
-
-// Takes a parcel from its courier, and auctions it again. `place` is where it can now be fetched.
-pub fn recall(
+pub fn open_auction(
   edit state: State,
   setup: Setup,
-  now: Now,
+  store_time: Moment,
   id: ParcelId,
-  courier: Name,
-  place: Place?,
+  parcel: Parcel,
 ) {
-  claim succeeds == promises.may_recall(old state, setup.travel, id, courier, place)
-  claim if succeeds {
-    promises.are_kept(old state, state, setup.travel, now.store_time, :dispatcher)
-  }
-
-  claim if succeeds {
-    promises.is_done_for_dispatcher(old state, state, :recall(id, courier, place))
-  }
-
-  parcel = state.parcel(id)
-  if parcel.carrier() != courier { fail Rejection.not_theirs }
-  if place is some(given) and not setup.travel.has(given) { fail Rejection.unknown_place }
-  if place is none and parcel.status is :collected(_) { fail Rejection.collected }
-
-  take_off_route(edit state, setup, now, id, courier)
-  job = Job { ..parcel.job, pickup: place else parcel.job.pickup }
-  recalled = Parcel { ..parcel, job, status: :unassigned, recalled_from: courier }
-  open_auction(edit state, setup, now.store_time, id, recalled) catch _ {
-    state.set_parcel(now.store_time, id, recalled)
-  }
-
-  prove every other: ParcelId {
-    if other != id {
-      is_left_alone(old state, state, now.store_time, other)
-        or is_passed_on(old state, state, setup.travel, now.store_time, other)
-    }
-  }
-
-  prove promises.has_lost_a_parcel(old state, state, courier)
-}
-
-fn take_off_route(edit state: State, setup: Setup, now: Now, id: ParcelId, courier: Name) {
-  claim promises.is_off_route(old state, state, id, courier)
-  claim every other: ParcelId {
-    state.stops_planned(courier, other)
-      == if other == id { [] } else { (old state).stops_planned(courier, other) }
-  }
-
-  claim state.routes.differs_only_at(old state.routes, courier)
-  claim has_lost_offers(old state, state, setup.travel, now.store_time, courier)
-
-  route = state.routes.get(courier) else panic("a parcel's courier has a route")
-  stops = routes.without_parcel(route.stops, id)
-  shortened = Route { ..route, version: route.version + 1, stops }
-  state.notices.post(now.store_time, :courier(courier), messages.recalled(id))
-  change_route(edit state, setup, now, courier, shortened)
-}
-
-// Giving a parcel the window that it has changes nothing, so it's safe after a lost reply.
-pub fn reschedule(edit state: State, setup: Setup, now: Now, id: ParcelId, window: Window) {
-  claim succeeds == promises.may_reschedule(old state, setup.travel, now, id, window)
-  claim if succeeds {
-    promises.are_kept(old state, state, setup.travel, now.store_time, :dispatcher)
-  }
-
-  claim if succeeds {
-    promises.new_windows_fit(old state, state, setup.travel, now.wall_time)
-  }
-
-  claim if succeeds {
-    promises.is_done_for_dispatcher(old state, state, :reschedule(id, window))
-  }
-
-  parcel = state.parcel(id)
-  match parcel.status {
-    :unassigned | :assigned(_) | :collected(_) => {}
-    :bidding(_) | :offered(_) => fail Rejection.at_auction
-    :delivered(_, _) => fail Rejection.delivered
-    :canceled(_) => fail Rejection.canceled
-  }
-
-  if window.closes < now.store_time { fail Rejection.misses_window }
-  if window == parcel.job.window { return }
-
-  state.parcels.put(id, Parcel { ..parcel, job: Job { ..parcel.job, window } })
-  state.notices.post(now.store_time, :everyone(:dispatcher), messages.rescheduled(id, window))
-
-  courier = parcel.carrier() else return
-  route = state.routes.get(courier) else panic("a parcel's courier has a route")
-  stops = routes.with_window(route.stops, id, window)
-  rescheduled = Route { ..route, version: route.version + 1, stops }
-  if not forecasts.fits_new_window(setup.travel, route, rescheduled, now.wall_time, id) {
-    fail Rejection.misses_window
-  }
-
-  change_route(edit state, setup, now, courier, rescheduled)
-
-  prove every other: ParcelId {
-    if other != id {
-      is_left_alone(old state, state, now.store_time, other)
-        or is_passed_on(old state, state, setup.travel, now.store_time, other)
-    }
-  }
-
-  prove promises.has_a_new_window(old state, state, courier)
-}
-
-fn open_auction(edit state: State, setup: Setup, store_time: Moment, id: ParcelId, parcel: Parcel) {
   claim if fails { identical(state, old state) }
   claim identical(state, State {
     ..old state,
@@ -404,7 +279,7 @@ fn should_reopen(
 }
 
 // No bid or lost turn outlasts its auction, even if the new status opens another.
-fn end_auction(
+pub fn end_auction(
   edit state: State,
   store_time: Moment,
   id: ParcelId,
@@ -519,31 +394,5 @@ fn withdraw_offers(edit state: State, setup: Setup, store_time: Moment, courier:
     }
 
     withdraw_offer(edit state, setup, store_time, id)
-  }
-}
-
-// ## What the claims mean
-
-// Nothing has changed but this parcel, its bids and its lost turns.
-spec fn touches_only(before: State, after: State, store_time: Moment, id: ParcelId) -> Bool {
-  identical(after.routes, before.routes) and every other: ParcelId {
-    if other != id { is_left_alone(before, after, store_time, other) }
-  }
-}
-
-// Each parcel that was on offer to this courier has been passed on, and no other has changed.
-spec fn has_lost_offers(
-  before: State,
-  after: State,
-  travel: TravelTimes,
-  store_time: Moment,
-  courier: Name,
-) -> Bool {
-  every id: ParcelId {
-    if before.parcels.row(id)?.status is some(:offered(offer)) and offer.courier == courier {
-      is_passed_on(before, after, travel, store_time, id)
-    } else {
-      is_left_alone(before, after, store_time, id)
-    }
   }
 }

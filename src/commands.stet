@@ -1,4 +1,5 @@
 // Carries out the requests and the deadlines that change something.
+import ./amendments
 import ./auctions
 import ./deadlines
 import ./messages
@@ -70,9 +71,9 @@ fn run_for_dispatcher(edit state: State, setup: Setup, now: Now, command: Dispat
   match command {
     :submit(id, job) => auctions.submit(edit state, setup, now.store_time, id, job)
     :retry(id) => auctions.retry(edit state, setup, now.store_time, id)
-    :cancel(id) => auctions.cancel(edit state, setup, now, id)
-    :recall(id, courier, place) => auctions.recall(edit state, setup, now, id, courier, place)
-    :reschedule(id, window) => auctions.reschedule(edit state, setup, now, id, window)
+    :cancel(id) => amendments.cancel(edit state, setup, now, id)
+    :recall(id, courier, place) => amendments.recall(edit state, setup, now, id, courier, place)
+    :reschedule(id, window) => amendments.reschedule(edit state, setup, now, id, window)
   }
 }
 

@@ -105,6 +105,32 @@ fn next_due(state: State) -> (Text, Moment)? {
 
 // ## Where a test can begin
 
+// Ann is at the depot, Bo at the mill and Cy at the quay. The parcel p1 has just been announced,
+// and goes from the mill to the park, which costs them 600, 300 and 900.
+pub fn with_auction(closes: Str = "12:00:00") -> Firm {
+  var firm = Firm()
+  firm.play(["ann: AT depot", "bo: AT mill", "cy: AT quay"])
+  firm.play(["desk: SUBMIT p1 mill park 09:00:00 {closes}"])
+  firm.skip_news()
+  firm
+}
+
+// Everyone has bid on p1, and bidding has just ended.
+pub fn with_bids() -> Firm {
+  var firm = with_auction()
+  firm.play(["ann: BID p1 1 600 0 0", "cy: BID p1 1 900 0 0", "bo: BID p1 1 300 0 0"])
+  firm.wait(10s)
+  firm
+}
+
+// Bo has bid on p1, and lost his turn by moving.
+pub fn with_lost_turn(closes: Str = "12:00:00") -> Firm {
+  var firm = with_auction(closes)
+  firm.play(["bo: BID p1 1 300 0 0", "bo: AT park"])
+  firm.skip_news()
+  firm
+}
+
 // Ann is to take p1 from the mill to the park, and then p2 from the park to the quay. Both windows
 // opened at 09:00. It's 09:00:20, everyone is at the depot, and her route has version 3.
 pub fn with_two_parcels(p1_closes: Str = "12:00:00", p2_closes: Str = "13:00:00") -> Firm {

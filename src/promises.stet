@@ -307,6 +307,30 @@ pub spec fn is_passed_on(
     }
 }
 
+// Nothing has changed but this parcel, its bids and its lost turns.
+pub spec fn touches_only(before: State, after: State, store_time: Moment, id: ParcelId) -> Bool {
+  identical(after.routes, before.routes) and every other: ParcelId {
+    if other != id { is_left_alone(before, after, store_time, other) }
+  }
+}
+
+// Each parcel that was on offer to this courier has been passed on, and no other has changed.
+pub spec fn has_lost_offers(
+  before: State,
+  after: State,
+  travel: TravelTimes,
+  store_time: Moment,
+  courier: Name,
+) -> Bool {
+  every id: ParcelId {
+    if before.parcels.row(id)?.status is some(:offered(offer)) and offer.courier == courier {
+      is_passed_on(before, after, travel, store_time, id)
+    } else {
+      is_left_alone(before, after, store_time, id)
+    }
+  }
+}
+
 // ## Time to answer
 
 // The parcel's AUCTION or OFFER isn't yet known to have gone out.
