@@ -7,6 +7,7 @@ import ./names { Name, ParcelId, Place }
 import ./parcels { Job, Parcel, Window }
 import ./promises { has_lost_offers, is_left_alone, is_passed_on }
 import ./rejection { Rejection }
+import ./route_changes { change_route }
 import ./routes { Route }
 import ./setup { Setup }
 import ./state { State }
@@ -91,7 +92,7 @@ fn take_off_route(edit state: State, setup: Setup, now: Now, id: ParcelId, couri
   stops = routes.without_parcel(route.stops, id)
   shortened = Route { ..route, version: route.version + 1, stops }
   state.notices.post(now.store_time, :courier(courier), messages.recalled(id))
-  auctions.change_route(edit state, setup, now, courier, shortened)
+  change_route(edit state, setup, now, courier, shortened)
 }
 
 // Giving a parcel the window that it has changes nothing, so it's safe after a lost reply.
@@ -131,7 +132,7 @@ pub fn reschedule(edit state: State, setup: Setup, now: Now, id: ParcelId, windo
     fail Rejection.misses_window
   }
 
-  auctions.change_route(edit state, setup, now, courier, rescheduled)
+  change_route(edit state, setup, now, courier, rescheduled)
 
   prove every other: ParcelId {
     if other != id {

@@ -1,6 +1,7 @@
 // Carries out the requests and the deadlines that change something.
 import ./amendments
 import ./auctions
+import ./bidding
 import ./deadlines
 import ./messages
 import ./names { Name, ParcelId }
@@ -97,12 +98,12 @@ fn run_for_courier(
       age = progress.record(edit state, setup, now, courier, report, number)
       if age is :outdated { return "OK old" }
     }
-    :bid(id, bid) => auctions.place_bid(edit state, setup, now.store_time, courier, id, bid)
+    :bid(id, bid) => bidding.place_bid(edit state, setup, now.store_time, courier, id, bid)
     :confirm(id, offer) => {
-      outcome = auctions.confirm(edit state, setup, now, courier, id, offer)
+      outcome = bidding.confirm(edit state, setup, now, courier, id, offer)
       if outcome is :passed_on(reason) { return messages.rejection(reason) }
     }
-    :decline(id, offer) => auctions.decline(edit state, setup, now.store_time, courier, id, offer)
+    :decline(id, offer) => bidding.decline(edit state, setup, now.store_time, courier, id, offer)
   }
 
   "OK"

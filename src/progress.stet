@@ -1,10 +1,10 @@
 // What couriers report from the road.
-import ./auctions
 import ./names { Name, ParcelId, Place }
 import ./parcels { Parcel }
 import ./promises
 import ./rejection { Rejection }
 import ./requests { Report, ReportNumber }
+import ./route_changes { change_route }
 import ./routes { Route }
 import ./setup { Setup }
 import ./state { State }
@@ -56,7 +56,7 @@ fn arrive(edit state: State, setup: Setup, now: Now, courier: Name, place: Place
     some(route) => Route { ..route, version: route.version + 1, place, free_at: now.wall_time }
   }
 
-  auctions.change_route(edit state, setup, now, courier, moved)
+  change_route(edit state, setup, now, courier, moved)
 }
 
 // The courier is leaving for this place. Nobody knows where they are on the way, so their route
@@ -73,7 +73,7 @@ fn set_off(edit state: State, setup: Setup, now: Now, courier: Name, place: Plac
   seconds = setup.travel.between(route.place, place) else fail Rejection.no_travel_time
   free_at = max(now.wall_time, route.free_at) + Duration.from_seconds(seconds)
   moved = Route { ..route, version: route.version + 1, place, free_at }
-  auctions.change_route(edit state, setup, now, courier, moved)
+  change_route(edit state, setup, now, courier, moved)
 }
 
 fn collect(edit state: State, setup: Setup, now: Now, courier: Name, id: ParcelId, age: Age) {
@@ -132,5 +132,5 @@ fn finish_stop(edit state: State, setup: Setup, now: Now, courier: Name, id: Par
     :outdated => Route { ..route, version: route.version + 1, stops }
   }
 
-  auctions.change_route(edit state, setup, now, courier, shortened)
+  change_route(edit state, setup, now, courier, shortened)
 }

@@ -194,6 +194,26 @@ pub fn State.announce(edit self, store_time: Moment, id: ParcelId, audience: Aud
   @unsent.put(id, @notices.latest())
 }
 
+pub fn State.set_lost_turns(edit self, keys: [(ParcelId, Name)], row: LostTurn?) {
+  claim identical(self, State { ..old self, lost_turns: @lost_turns })
+  claim every key: (ParcelId, Name) {
+    @lost_turns.row(key) == if keys.has(key) { row } else { (old self).lost_turns.row(key) }
+  }
+
+  for key in keys {
+    if row is some(lost) { @lost_turns.put(key, lost) } else { @lost_turns.remove(key) }
+  }
+}
+
+pub fn State.remove_bids(edit self, keys: [(ParcelId, Name)]) {
+  claim identical(self, State { ..old self, bids: @bids })
+  claim every key: (ParcelId, Name) {
+    @bids.row(key) == if keys.has(key) { none } else { (old self).bids.row(key) }
+  }
+
+  for key in keys { @bids.remove(key) }
+}
+
 pub fn State.is_in_time(self, id: ParcelId, deadline: Moment, store_time: Moment) -> Bool {
   store_time < deadline or @unsent.has(id)
 }
