@@ -1,6 +1,4 @@
-// Takes a parcel from its submission to a courier. Each function edits a draft of the State, which
-// is discarded if it fails.
-import ./deadlines
+// Opens a parcel's auction, offers the parcel to one bid after another, and reopens or ends it.
 import ./messages
 import ./names { Name, ParcelId }
 import ./parcels { Job, Offer, Parcel, Status }
@@ -8,7 +6,6 @@ import ./promises { is_passed_on, touches_only }
 import ./rejection { Rejection }
 import ./setup { Setup }
 import ./state { State }
-import ./times { Now }
 import ./travel { TravelTimes }
 import ./winners
 
@@ -88,32 +85,8 @@ pub fn withdraw_offer(edit state: State, setup: Setup, store_time: Moment, id: P
   offer_to_next(edit state, setup, store_time, id, parcel)
 }
 
-// Acts on a parcel whose time has come (see Parcel.due).
-pub fn handle_due(edit state: State, setup: Setup, now: Now, id: ParcelId) {
-  claim promises.are_kept(old state, state, setup.travel, now.store_time, :server)
-  claim promises.leaves_time_to_answer(old state, state, setup, now.wall_time)
-  claim if promises.is_overdue(old state, now.store_time, id) {
-    is_passed_on(old state, state, setup.travel, now.store_time, id)
-  }
-
-  parcel = state.parcels.get(id) else panic("a parcel that's due is there")
-  if parcel.due() is some(due) and now.store_time < due { return }  // as when the clock is set back
-
-  match parcel.status {
-    // A deadline is only acted on once it's on disk, so its notice is going out just now.
-    :bidding(_) | :offered(_) if state.unsent.has(id) => deadlines.start(edit state, setup, now, id)
-    :bidding(_) => offer_to_next(edit state, setup, now.store_time, id, parcel)
-    :offered(offer) => {
-      state.notices.post(now.store_time, :courier(offer.courier), messages.expired(id, offer))
-      offer_to_next(edit state, setup, now.store_time, id, parcel)
-    }
-    :delivered(_, _) | :canceled(_) => state.parcels.remove(id)
-    :unassigned | :assigned(_) | :collected(_) => panic("that parcel has no deadline")
-  }
-}
-
 // Offers the parcel to the best valid bid that hasn't had its turn, if there is one.
-fn offer_to_next(
+pub fn offer_to_next(
   edit state: State,
   setup: Setup,
   store_time: Moment,

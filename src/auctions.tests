@@ -21,15 +21,6 @@ test "a window has to be in order, and not over" {
   expect firm.send("desk", "SUBMIT p1 mill park 08:00:00 08:59:59") == "ERR misses_window"
 }
 
-test "a deadline that's handled before its time changes nothing" {
-  var firm = with_auction()
-  firm.play(["bo: BID p1 1 300 0 0"])
-  firm.wait(each(9_999ms, 24_999ms))
-  firm.skip_news()
-  handle_due(edit firm.state, firm.setup, firm.now(), "p1")
-  expect firm.news("desk").is_empty() and firm.news("bo").is_empty()
-}
-
 test "only so many auctions run at once" {
   var firm = Firm()
   for i in 0..max_auctions { firm.play(["desk: SUBMIT p{i} mill park 09:00:00 12:00:00"]) }
@@ -281,17 +272,4 @@ test "a retry starts a fresh auction, in which an old confirmation counts for no
   expect firm.send("bo", "CONFIRM p1 1") == "ERR no_offer"
   firm.play(["bo: CONFIRM p1 4"])
   expect firm.send("desk", "RETRY p1") == "ERR has_courier"
-}
-
-test "a finished parcel is forgotten after 30 days, and an unfinished one never is" {
-  var firm = with_bids()
-  firm.play(["bo: CONFIRM p1 1", "bo: COLLECTED p1", "bo: DELIVERED p1"])
-  for id in ["p2", "p3"] { firm.play(["desk: SUBMIT {id} mill park 09:00:00 12:00:00"]) }
-  firm.play(["desk: CANCEL p2"])
-
-  firm.wait(30 * 24h - 1ms)
-  expect firm.state.parcels.all().keys() == ["p1", "p2", "p3"]
-  firm.wait(1ms)
-  expect firm.state.parcels.all().keys() == ["p3"]
-  expect firm.send("desk", "RETRY p3") == "ERR misses_window"
 }

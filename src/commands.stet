@@ -1,4 +1,5 @@
-// Carries out the requests and the deadlines that change something.
+// Carries out the requests and the deadlines that change something. Each edits a draft of the
+// State, which is discarded if it fails.
 import ./amendments
 import ./auctions
 import ./bidding
@@ -28,7 +29,7 @@ pub spec fn Change.actor(self) -> Actor {
   }
 }
 
-// Makes a change to a draft of the State, and returns the reply.
+// Makes a change, and returns the reply.
 pub fn apply(edit state: State, setup: Setup, now: Now, change: Change) -> Text {
   claim if succeeds {
     promises.are_kept(old state, state, setup.travel, now.store_time, change.actor())
@@ -52,7 +53,7 @@ pub fn apply(edit state: State, setup: Setup, now: Now, change: Change) -> Text 
     :by_courier(courier, command) =>
       return run_for_courier(edit state, setup, now, courier, command)
     :notices_sent(last) => deadlines.note_sent(edit state, setup, now, last)
-    :deadline(id) => auctions.handle_due(edit state, setup, now, id)
+    :deadline(id) => deadlines.handle_due(edit state, setup, now, id)
     :update_warnings => warnings.update_all(edit state, setup.travel, now)
   }
 

@@ -1,15 +1,42 @@
+// What happens when a parcel's time comes: its bidding ends, its offer expires or it's forgotten.
+//
 // A change sets a deadline before it's saved, and couriers only hear of it afterwards. So a
 // deadline doesn't count until its notice has gone out, and is extended if that took too long.
+import ./auctions
 import ./messages
 import ./names { ParcelId }
 import ./parcels { Offer, Parcel }
-import ./promises
+import ./promises { is_passed_on }
 import ./setup { Setup }
 import ./state { State }
 import ./times { Now }
 
 // Couriers may lose two seconds of their time. The rest of that is for the notice to reach them.
 const max_delay = 1500ms
+
+// Acts on a parcel whose time has come (see Parcel.due).
+pub fn handle_due(edit state: State, setup: Setup, now: Now, id: ParcelId) {
+  claim promises.are_kept(old state, state, setup.travel, now.store_time, :server)
+  claim promises.leaves_time_to_answer(old state, state, setup, now.wall_time)
+  claim if promises.is_overdue(old state, now.store_time, id) {
+    is_passed_on(old state, state, setup.travel, now.store_time, id)
+  }
+
+  parcel = state.parcels.get(id) else panic("a parcel that's due is there")
+  if parcel.due() is some(due) and now.store_time < due { return }  // as when the clock is set back
+
+  match parcel.status {
+    // A deadline is only acted on once it's on disk, so its notice is going out just now.
+    :bidding(_) | :offered(_) if state.unsent.has(id) => start(edit state, setup, now, id)
+    :bidding(_) => auctions.offer_to_next(edit state, setup, now.store_time, id, parcel)
+    :offered(offer) => {
+      state.notices.post(now.store_time, :courier(offer.courier), messages.expired(id, offer))
+      auctions.offer_to_next(edit state, setup, now.store_time, id, parcel)
+    }
+    :delivered(_, _) | :canceled(_) => state.parcels.remove(id)
+    :unassigned | :assigned(_) | :collected(_) => panic("that parcel has no deadline")
+  }
+}
 
 // The notices up to this number have gone out.
 pub fn note_sent(edit state: State, setup: Setup, now: Now, last_sent: Int) {
@@ -29,7 +56,7 @@ pub fn note_sent(edit state: State, setup: Setup, now: Now, last_sent: Int) {
 
 // Makes the parcel's deadline count. If it has to be extended, its notice is posted again. That one
 // isn't waited for, or a disk that stays slow would keep the auction going for ever.
-pub fn start(edit state: State, setup: Setup, now: Now, id: ParcelId) {
+fn start(edit state: State, setup: Setup, now: Now, id: ParcelId) {
   proved require promises.is_unsent(state, id)
   claim identical(state, State {
     ..old state,

@@ -1,5 +1,29 @@
 import ./commands
-import ./firm { Firm }
+import ./firm { Firm, with_auction, with_bids }
+
+test "a deadline that's handled before its time changes nothing" {
+  var firm = with_auction()
+  firm.play(["bo: BID p1 1 300 0 0"])
+  firm.wait(each(9_999ms, 24_999ms))
+  firm.skip_news()
+  handle_due(edit firm.state, firm.setup, firm.now(), "p1")
+  expect firm.news("desk").is_empty() and firm.news("bo").is_empty()
+}
+
+test "a finished parcel is forgotten after 30 days, and an unfinished one never is" {
+  var firm = with_bids()
+  firm.play(["bo: CONFIRM p1 1", "bo: COLLECTED p1", "bo: DELIVERED p1"])
+  for id in ["p2", "p3"] { firm.play(["desk: SUBMIT {id} mill park 09:00:00 12:00:00"]) }
+  firm.play(["desk: CANCEL p2"])
+
+  firm.wait(30 * 24h - 1ms)
+  expect firm.state.parcels.all().keys() == ["p1", "p2", "p3"]
+  firm.wait(1ms)
+  expect firm.state.parcels.all().keys() == ["p3"]
+  expect firm.send("desk", "RETRY p3") == "ERR misses_window"
+}
+
+// ## Notices that are held up
 
 // Bo has bid on p1, whose bidding ends at 09:00:10, but its notice hasn't been noted as sent.
 fn with_unsent_auction() -> Firm {
