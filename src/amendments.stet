@@ -90,9 +90,8 @@ fn take_off_route(edit state: State, setup: Setup, now: Now, id: ParcelId, couri
 
   route = state.routes.get(courier) else panic("a parcel's courier has a route")
   stops = routes.without_parcel(route.stops, id)
-  shortened = Route { ..route, version: route.version + 1, stops }
   state.notices.post(now.store_time, :courier(courier), messages.recalled(id))
-  change_route(edit state, setup, now, courier, shortened)
+  change_route(edit state, setup, now, courier, Route { ..route, stops })
 }
 
 // Giving a parcel the window that it has changes nothing, so it's safe after a lost reply.
@@ -126,8 +125,7 @@ pub fn reschedule(edit state: State, setup: Setup, now: Now, id: ParcelId, windo
 
   courier = parcel.carrier() else return
   route = state.routes.get(courier) else panic("a parcel's courier has a route")
-  stops = routes.with_window(route.stops, id, window)
-  rescheduled = Route { ..route, version: route.version + 1, stops }
+  rescheduled = Route { ..route, stops: routes.with_window(route.stops, id, window) }
   if not forecasts.fits_new_window(setup.travel, route, rescheduled, now.wall_time, id) {
     fail Rejection.misses_window
   }

@@ -71,11 +71,7 @@ pub fn confirm(
   }
 
   auctions.end_auction(edit state, now.store_time, id, parcel, :assigned(courier))
-  change_route(edit state, setup, now, courier, Route {
-    ..route,
-    version: route.version + 1,
-    stops,
-  })
+  change_route(edit state, setup, now, courier, Route { ..route, stops })
 
   prove every other: ParcelId {
     if other != id {

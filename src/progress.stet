@@ -51,9 +51,9 @@ fn arrive(edit state: State, setup: Setup, now: Now, courier: Name, place: Place
 
   if not setup.travel.has(place) { fail Rejection.unknown_place }
   moved = match state.routes.get(courier) {
-    none => Route { version: 1, place, free_at: now.wall_time, stops: [] }
+    none => Route { version: 0, place, free_at: now.wall_time, stops: [] }
     some(route) if route.place == place and route.free_at <= now.wall_time => return
-    some(route) => Route { ..route, version: route.version + 1, place, free_at: now.wall_time }
+    some(route) => Route { ..route, place, free_at: now.wall_time }
   }
 
   change_route(edit state, setup, now, courier, moved)
@@ -72,8 +72,7 @@ fn set_off(edit state: State, setup: Setup, now: Now, courier: Name, place: Plac
 
   seconds = setup.travel.between(route.place, place) else fail Rejection.no_travel_time
   free_at = max(now.wall_time, route.free_at) + Duration.from_seconds(seconds)
-  moved = Route { ..route, version: route.version + 1, place, free_at }
-  change_route(edit state, setup, now, courier, moved)
+  change_route(edit state, setup, now, courier, Route { ..route, place, free_at })
 }
 
 fn collect(edit state: State, setup: Setup, now: Now, courier: Name, id: ParcelId, age: Age) {
@@ -128,8 +127,8 @@ fn finish_stop(edit state: State, setup: Setup, now: Now, courier: Name, id: Par
   var stops = copy route.stops
   place = routes.remove_next_stop(edit stops, id).place
   shortened = match age {
-    :current => Route { version: route.version + 1, place, free_at: now.wall_time, stops }
-    :outdated => Route { ..route, version: route.version + 1, stops }
+    :current => Route { version: route.version, place, free_at: now.wall_time, stops }
+    :outdated => Route { ..route, stops }
   }
 
   change_route(edit state, setup, now, courier, shortened)

@@ -10,12 +10,15 @@ import ./state { LostTurn, State }
 import ./times { Now }
 import ./warnings
 
-pub fn change_route(edit state: State, setup: Setup, now: Now, courier: Name, route: Route) {
-  proved require state.routes.row(courier) != route
-  claim state.routes.row(courier) == route
+// Gives the courier this route, under the next version. `edited` still has the version that it
+// replaces, which is 0 for their first.
+pub fn change_route(edit state: State, setup: Setup, now: Now, courier: Name, take edited: Route) {
+  proved require edited.version == (state.routes.row(courier)?.version else 0)
+  claim state.routes.row(courier) == Route { ..edited, version: edited.version + 1 }
   claim state.routes.differs_only_at(old state.routes, courier)
   claim has_lost_offers(old state, state, setup.travel, now.store_time, courier)
 
+  route = Route { ..edited, version: edited.version + 1 }
   state.routes.put(courier, route)
   state.notices.post_route(now.store_time, courier, route)
   record_lost_turns(edit state, now.store_time, courier)
