@@ -68,13 +68,6 @@ pub fn recall(
     state.set_parcel(now.store_time, id, recalled)
   }
 
-  prove every other: ParcelId {
-    if other != id {
-      is_left_alone(old state, state, now.store_time, other)
-        or is_passed_on(old state, state, setup.travel, now.store_time, other)
-    }
-  }
-
   prove promises.has_lost_a_parcel(old state, state, courier)
 }
 
@@ -131,13 +124,6 @@ pub fn reschedule(edit state: State, setup: Setup, now: Now, id: ParcelId, windo
   }
 
   change_route(edit state, setup, now, courier, rescheduled)
-
-  prove every other: ParcelId {
-    if other != id {
-      is_left_alone(old state, state, now.store_time, other)
-        or is_passed_on(old state, state, setup.travel, now.store_time, other)
-    }
-  }
 
   prove promises.has_a_new_window(old state, state, courier)
 }

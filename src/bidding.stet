@@ -73,13 +73,6 @@ pub fn confirm(
   auctions.end_auction(edit state, now.store_time, id, parcel, :assigned(courier))
   change_route(edit state, setup, now, courier, Route { ..route, stops })
 
-  prove every other: ParcelId {
-    if other != id {
-      is_left_alone(old state, state, now.store_time, other)
-        or is_passed_on(old state, state, setup.travel, now.store_time, other)
-    }
-  }
-
   prove promises.is_won_fairly(old state, state, setup.travel, now.store_time, id)
   prove if (old state).routes_match_parcels() {
     state.stops_planned(courier, id) == state.stops_owed(courier, id)

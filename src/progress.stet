@@ -82,16 +82,8 @@ fn collect(edit state: State, setup: Setup, now: Now, courier: Name, id: ParcelI
 
   parcel = own_parcel(state, courier, id)
   if parcel.status is not :assigned(_) { return }
-  state.set_parcel(now.store_time, id, Parcel { ..parcel, status: :collected(courier) })
-  finish_stop(edit state, setup, now, courier, id, age)
-
-  // Without this step, the proof needs the prover's longest search.
-  prove every other: ParcelId {
-    if other != id {
-      promises.is_left_alone(old state, state, now.store_time, other)
-        or promises.is_passed_on(old state, state, setup.travel, now.store_time, other)
-    }
-  }
+  collected = Parcel { ..parcel, status: :collected(courier) }
+  finish_stop(edit state, setup, now, courier, id, collected, age)
 }
 
 fn deliver(edit state: State, setup: Setup, now: Now, courier: Name, id: ParcelId, age: Age) {
@@ -103,15 +95,7 @@ fn deliver(edit state: State, setup: Setup, now: Now, courier: Name, id: ParcelI
   if parcel.status is :delivered(_, _) { return }
   if parcel.status is not :collected(_) { fail Rejection.not_collected }
   delivered = Parcel { ..parcel, status: :delivered(courier, now.store_time) }
-  state.set_parcel(now.store_time, id, delivered)
-  finish_stop(edit state, setup, now, courier, id, age)
-
-  prove every other: ParcelId {
-    if other != id {
-      promises.is_left_alone(old state, state, now.store_time, other)
-        or promises.is_passed_on(old state, state, setup.travel, now.store_time, other)
-    }
-  }
+  finish_stop(edit state, setup, now, courier, id, delivered, age)
 }
 
 fn own_parcel(state: State, courier: Name, id: ParcelId) -> Parcel {
@@ -120,9 +104,29 @@ fn own_parcel(state: State, courier: Name, id: ParcelId) -> Parcel {
   parcel
 }
 
-// Takes the parcel's next stop off the route, and puts the courier there unless the report is
-// outdated. It has already happened, so it's recorded even if it was late, early or out of turn.
-fn finish_stop(edit state: State, setup: Setup, now: Now, courier: Name, id: ParcelId, age: Age) {
+// Saves the parcel, takes its next stop off the route, and puts the courier there unless the report
+// is outdated. It has already happened, so it's recorded even if it was late, early or out of turn.
+fn finish_stop(
+  edit state: State,
+  setup: Setup,
+  now: Now,
+  courier: Name,
+  id: ParcelId,
+  parcel: Parcel,
+  age: Age,
+) {
+  // `change_route` only says this from after the parcel is saved. Most of the promises need it from
+  // before that, and the prover would otherwise have to work it out again for each one.
+  claim if succeeds {
+    every other: ParcelId {
+      if other != id {
+        promises.is_left_alone(old state, state, now.store_time, other)
+          or promises.is_passed_on(old state, state, setup.travel, now.store_time, other)
+      }
+    }
+  }
+
+  state.set_parcel(now.store_time, id, parcel)
   route = state.route(courier)
   var stops = copy route.stops
   place = routes.remove_next_stop(edit stops, id).place
