@@ -1,14 +1,15 @@
-// The only way into the store. The store runs these closures and no others, so what they
-// claim is true of all that's ever saved.
+// The only way into the store. The store runs these closures and no others, and each one that edits
+// anything claims `promises.hold_of_write`, so that's true of all that's ever saved.
 import error
 import tasks
 import server/jobs
 import server/rules
+import server/saved_state { Tx }
 import ./commands { Change }
 import ./promises
 import ./rejection { Rejection }
 import ./setup { Setup }
-import ./state { database, latest_saved_notice }
+import ./state { State, database, latest_saved_notice }
 import ./times { Now }
 import ./warnings
 
@@ -19,20 +20,15 @@ const warning_interval = 250ms
 const time_to_send = 10ms  // for the connections to get their turn
 const retry_interval = 1s
 
-// Makes a change, and returns its reply once it's on disk.
+// Makes a caller's change, and returns its reply once it's on disk.
 pub fn save(setup: Setup, change: Change) -> Text {
   claim before commands.apply(_, _, _, applied) { applied == change }
 
   database.change(rules.no_caller(), (state, tx) => {
     claim if succeeds {
-      promises.are_kept(old state, state, setup.travel, tx.now, change.actor())
+      last Clock.now returned reading
+        and promises.hold_of_write(old state, state, setup, Now(tx.now, reading), change)
     }
-
-    claim if succeeds and change is :by_dispatcher(command) {
-      promises.is_done_for_dispatcher(old state, state, command)
-    }
-
-    claim if succeeds { promises.goes_by_report_numbers(old state, state, change) }
 
     commands.apply(edit state, setup, Now(tx.now, Clock.now()), change)
   }) catch error.Error(failure) {
@@ -41,8 +37,43 @@ pub fn save(setup: Setup, change: Change) -> Text {
   }
 }
 
+// ## The server's own changes
+
+// It's inline so that the proof of its callers' claims can see which change they pass.
+inline fn save_own(setup: Setup, change: Change) {
+  database.change(rules.no_caller(), (state, tx) => {
+    claim last Clock.now returned reading
+      and promises.hold_of_write(old state, state, setup, Now(tx.now, reading), change)
+
+    apply_own(edit state, tx, setup, change)
+  })
+}
+
+// Nobody asked for this change, so only a bug can get it refused.
+fn apply_own(edit state: State, tx: Tx, setup: Setup, change: Change) {
+  _ = commands.apply(edit state, setup, Now(tx.now, Clock.now()), change) catch reason {
+    panic("the server's own change was refused with {reason.name}")
+  }
+}
+
+// Acts on each deadline as it comes, until the server stops.
+pub fn act_on_deadlines(setup: Setup) {
+  claim before commands.apply(_, _, _, applied) { applied is :deadline(_) }
+
+  jobs.when_due(
+    database,
+    state => state.parcels.times(it => it.due),
+    (state, tx, id) => {
+      claim last Clock.now returned reading
+        and promises.hold_of_write(old state, state, setup, Now(tx.now, reading), :deadline(id))
+
+      apply_own(edit state, tx, setup, :deadline(id))
+    },
+  )
+}
+
 // Notes when each AUCTION and OFFER has gone out, until the server stops.
-pub fn start_deadlines(setup: Setup) {
+pub fn track_sent_notices(setup: Setup) {
   while wait_for_unsent_notice() {
     note_notices_sent(setup) catch failure {
       Log.line("can't start the deadlines: {failure}")
@@ -69,55 +100,16 @@ fn note_notices_sent(setup: Setup) {
   _ = tasks.sleep(time_to_send)
   database.change(rules.no_caller(), (_, _) => {})
 
-  database.change(rules.no_caller(), (state, tx) => {
-    claim promises.are_kept(old state, state, setup.travel, tx.now, :server)
-
-    _ = commands.apply(
-      edit state,
-      setup,
-      Now(tx.now, Clock.now()),
-      :notices_sent(last_sent),
-    ) catch reason {
-      panic("the sent notices were refused with {reason.name}")
-    }
-  })
-}
-
-// Acts on each deadline as it comes, until the server stops.
-pub fn keep_deadlines(setup: Setup) {
-  claim before commands.apply(_, _, _, applied) { applied is :deadline(_) }
-
-  jobs.when_due(
-    database,
-    state => state.parcels.times(it => it.due),
-    (state, tx, id) => {
-      claim promises.are_kept(old state, state, setup.travel, tx.now, :server)
-
-      _ = commands.apply(edit state, setup, Now(tx.now, Clock.now()), :deadline(id)) catch reason {
-        panic("a deadline was refused with {reason.name}")
-      }
-    },
-  )
+  save_own(setup, :notices_sent(last_sent))
 }
 
 // Keeps the warnings up to date as time passes, until the server stops.
-pub fn keep_warnings(setup: Setup) {
+pub fn refresh_warnings(setup: Setup) {
   claim before commands.apply(_, _, _, applied) { applied is :update_warnings }
 
   loop {
     if are_warnings_behind() {
-      database.change(rules.no_caller(), (state, tx) => {
-        claim promises.are_kept(old state, state, setup.travel, tx.now, :server)
-
-        _ = commands.apply(
-          edit state,
-          setup,
-          Now(tx.now, Clock.now()),
-          :update_warnings,
-        ) catch reason {
-          panic("the warnings were refused with {reason.name}")
-        }
-      }) catch failure {
+      save_own(setup, :update_warnings) catch failure {
         Log.line("can't update the warnings: {failure}")
       }
     }
@@ -126,7 +118,7 @@ pub fn keep_warnings(setup: Setup) {
   }
 }
 
-// Waits for `keep_warnings` to catch up. It gives up in the end, so that a stalled disk doesn't
+// Waits for `refresh_warnings` to catch up. It gives up in the end, so that a stalled disk doesn't
 // stop a dispatcher from signing in.
 pub fn wait_for_warnings() {
   tasks.limit_waits(1s, () => {
@@ -135,5 +127,5 @@ pub fn wait_for_warnings() {
 }
 
 fn are_warnings_behind() -> Bool {
-  not warnings.couriers_to_update(database.state(), Clock.now()).is_empty()
+  not warnings.couriers_to_update(database.state(), wall_time: Clock.now()).is_empty()
 }

@@ -31,22 +31,7 @@ pub spec fn Change.actor(self) -> Actor {
 
 // Makes a change, and returns the reply.
 pub fn apply(edit state: State, setup: Setup, now: Now, change: Change) -> Text {
-  claim if succeeds {
-    promises.are_kept(old state, state, setup.travel, now.store_time, change.actor())
-  }
-
-  claim if succeeds and change is :by_dispatcher(command) {
-    promises.is_done_for_dispatcher(old state, state, command)
-  }
-
-  claim if succeeds {
-    promises.new_windows_fit(old state, state, setup.travel, now.wall_time)
-  }
-
-  claim if succeeds { promises.goes_by_report_numbers(old state, state, change) }
-  claim if succeeds {
-    promises.leaves_time_to_answer(old state, state, setup, now.wall_time)
-  }
+  claim if succeeds { promises.hold_of_write(old state, state, setup, now, change) }
 
   match change {
     :by_dispatcher(command) => run_for_dispatcher(edit state, setup, now, command)

@@ -35,9 +35,9 @@ fn read_travel_times(file: cli.File) -> TravelTimes {
 
 fn keep_time(setup: Setup) {
   _ = tasks.all(
-    () => changes.start_deadlines(setup),
-    () => changes.keep_deadlines(setup),
-    () => changes.keep_warnings(setup),
+    () => changes.track_sent_notices(setup),
+    () => changes.act_on_deadlines(setup),
+    () => changes.refresh_warnings(setup),
   )
 }
 
@@ -45,9 +45,9 @@ fn serve(address: net.Address, accounts: Accounts, setup: Setup) {
   // Nothing but changes.stet can write to the store, and only for the server or a signed-in caller.
   claim never uses saved_state.Store except [
     changes.save,
-    changes.start_deadlines,
-    changes.keep_deadlines,
-    changes.keep_warnings,
+    changes.track_sent_notices,
+    changes.act_on_deadlines,
+    changes.refresh_warnings,
     saved_state.Database.state,
     saved_state.Database.watch,
   ]

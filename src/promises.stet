@@ -1,5 +1,5 @@
-// What `commands.apply` claims of every change, by comparing the State `before` it with the State
-// `after` it. None of this runs.
+// What's proved of every change, by comparing the State `before` it with the State `after` it. None
+// of this runs.
 import ./bids { Bid }
 import ./commands { Change }
 import ./names { Name, ParcelId, Place }
@@ -15,6 +15,23 @@ import ./winners
 // Who makes a change. The server makes its own as time passes.
 pub type Actor = dispatcher | courier(Name) | server
 
+// All the rules that hold of every write. `commands.apply` claims this, and so does each closure
+// that changes.stet gives the store.
+pub spec fn hold_of_write(
+  before: State,
+  after: State,
+  setup: Setup,
+  now: Now,
+  change: Change,
+) -> Bool {
+  are_kept(before, after, setup.travel, now.store_time, change.actor())
+    and (if change is :by_dispatcher(command) { is_done_for_dispatcher(before, after, command) })
+    and new_windows_fit(before, after, setup.travel, now.wall_time)
+    and goes_by_report_numbers(before, after, change)
+    and leaves_time_to_answer(before, after, setup, now.wall_time)
+}
+
+// The rules that only depend on who makes the change, and on the store's time.
 pub spec fn are_kept(
   before: State,
   after: State,

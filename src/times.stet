@@ -11,5 +11,8 @@ pub type Now { pub readonly store_time: Moment, pub readonly wall_time: Moment }
 
 // The clock is read during the change, so it's usually a little ahead of the store's time.
 pub fn Now.new(store_time: Moment, clock_reading: Moment) -> Now {
+  claim result.store_time == store_time and result.wall_time <= clock_reading
+  claim result.wall_time == store_time or clock_reading - result.wall_time < 1ms
+
   Now { store_time, wall_time: min(store_time, Moment.from_ms(clock_reading.ms())) }
 }
