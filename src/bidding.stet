@@ -30,7 +30,7 @@ pub fn place_bid(
   :bidding(deadline) = parcel.status else fail Rejection.bidding_closed
   if not state.is_in_time(id, deadline, store_time) { fail Rejection.bidding_closed }
   if parcel.recalled_from == courier { fail Rejection.recalled }
-  _ = bids.check(bid, id, parcel.job, state.route(courier), setup.travel, store_time)
+  state.check_bid(courier, bid, id, parcel.job, setup.travel, store_time)
 
   if state.bids.get((id, courier))?.bid == bid { return }
   state.bids.put((id, courier), PlacedBid { bid, placed_at: store_time })

@@ -3,6 +3,7 @@ import ./names { ParcelId }
 import ./parcels { Job }
 import ./rejection { Rejection }
 import ./routes { Placement, Route, Stop }
+import ./timetables
 import ./travel { TravelTimes }
 
 pub const max_stops = 100
@@ -31,13 +32,13 @@ pub fn check(
   if route.stops.size + 2 > max_stops { fail Rejection.route_full }
 
   stops = route.stops_with(id, job, bid.placement)
-  before =
-    routes.driving_seconds(travel, route.place, route.stops) else fail Rejection.no_travel_time
-  after = routes.driving_seconds(travel, route.place, stops) else fail Rejection.no_travel_time
+  sets_off = max(store_time, route.free_at)
+  without_job = timetables.make(travel, route.place, sets_off, route.stops)
+  before = without_job.driving_seconds else fail Rejection.no_travel_time
+  with_job = timetables.make(travel, route.place, sets_off, stops)
+  after = with_job.driving_seconds else fail Rejection.no_travel_time
   if bid.cost != after - before { fail Rejection.wrong_cost }
-  if not routes.is_on_time(travel, route.place, max(store_time, route.free_at), stops) {
-    fail Rejection.misses_window
-  }
+  if with_job.visits.any(visit => visit.is_late) { fail Rejection.misses_window }
 
   stops
 }

@@ -1,4 +1,5 @@
-// A courier's route: how long it takes, and whether it keeps its promises.
+// A courier's route, and the ways to change its stops. The spec functions at the end define its
+// times, which timetables.stet works out.
 import ./names { ParcelId, Place }
 import ./parcels { Job, Window }
 import ./travel { TravelTimes }
@@ -83,42 +84,6 @@ pub fn with_window(stops: [Stop], id: ParcelId, window: Window) -> List<Stop> {
   })
 }
 
-// The time on the road, without any waiting. It's none if one of the legs has no travel time.
-pub fn driving_seconds(travel: TravelTimes, start: Place, stops: [Stop]) -> Int? {
-  claim (result is not none) == is_drivable(travel, start, stops)
-  claim if result is some(seconds) { seconds == total_of_legs(travel, start, stops) }
-
-  var total = 0
-  for i, stop in stops {
-    invariant is_drivable(travel, start, stops[..i])
-    invariant total == total_of_legs(travel, start, stops[..i])
-
-    total += try travel.between(if i == 0 { start } else { stops[i - 1].place }, stop.place)
-  }
-
-  total
-}
-
-// Whether a courier who sets off from `start` makes every delivery inside its window.
-pub fn is_on_time(travel: TravelTimes, start: Place, sets_off: Moment, stops: [Stop]) -> Bool {
-  claim result == keeps_every_window(travel, start, sets_off, stops)
-
-  var reached = sets_off
-  for i, stop in stops {
-    invariant reached == time_after(travel, start, sets_off, stops, i)
-
-    seconds =
-      travel.between(if i == 0 { start } else { stops[i - 1].place }, stop.place) else return false
-    reached += Duration.from_seconds(seconds)
-    if stop.task is :delivery(window) {
-      if reached > window.closes { return false }
-      reached = max(reached, window.opens)  // A courier who is early waits.
-    }
-  }
-
-  true
-}
-
 // ## What the claims mean
 
 // `after` has the job's pickup and then its delivery, where the placement says, and taking those
@@ -149,7 +114,7 @@ pub spec fn delivery_stop(id: ParcelId, job: Job) -> Stop {
 }
 
 // The travel time of the leg that ends at stop `i`.
-spec fn leg(travel: TravelTimes, start: Place, stops: [Stop], i: Int) -> Int? {
+pub spec fn leg(travel: TravelTimes, start: Place, stops: [Stop], i: Int) -> Int? {
   to = try stops.get(i)
   travel.between(if stops.get(i - 1) is some(from) { from.place } else { start }, to.place)
 }

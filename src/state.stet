@@ -9,6 +9,7 @@ import ./notices { Audience, Notices }
 import ./parcels { Job, Offer, Parcel }
 import ./rejection { Rejection }
 import ./routes { Route, Stop }
+import ./travel { TravelTimes }
 
 pub data PlacedBid { bid: Bid, placed_at: Moment }
 
@@ -246,4 +247,18 @@ pub fn State.auction_count(self) -> Int {
 
 pub fn State.route(self, courier: Name) -> Route {
   @routes.get(courier) else fail Rejection.no_position
+}
+
+// Fails unless the bid is valid for the courier's route, which this reads without copying it.
+pub fn State.check_bid(
+  self,
+  courier: Name,
+  bid: Bid,
+  id: ParcelId,
+  job: Job,
+  travel: TravelTimes,
+  store_time: Moment,
+) {
+  _ = @routes.read(courier, route => bids.check(bid, id, job, route, travel, store_time))
+    else fail Rejection.no_position
 }

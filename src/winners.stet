@@ -22,8 +22,7 @@ pub fn choose(
 
   ranked = ranked_bids(state, id)
   for ((_, courier), placed) in ranked {
-    route = state.routes.get(courier) else continue
-    _ = bids.check(placed.bid, id, job, route, travel, store_time) catch _ { continue }
+    state.check_bid(courier, placed.bid, id, job, travel, store_time) catch _ { continue }
     return Winner { courier, bid: placed.bid }
   }
 
