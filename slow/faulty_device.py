@@ -5,48 +5,37 @@ Everyone else's changes have to be accepted meanwhile, just after it and 70 s la
 six minutes. Run it in an empty folder, with the built server in PROGRAM and a free port in PORT.
 """
 import concurrent.futures
-import itertools
 import pathlib
 import sys
 import time
 
-ROOT = pathlib.Path(__file__).parent.parent
 sys.dont_write_bytecode = True
-sys.path.append(str(ROOT / "test"))
-from harness import WINDOW, Client, fill_route, running_server, win_parcel
+sys.path.append(str(pathlib.Path(__file__).parent.parent / "test"))
+from floods import HOME, NEAR, flood, get_connections_stuck, others_carry_on, work_as_usual
+from harness import Client, fill_routes, parcel_id, win_parcels
 
-A, B = "a" * 64, "b" * 64
-TRAVEL = (ROOT / "sample/travel.csv").read_text() + f"{A},{B},60\n"
 FLAGS = "--bid-time 100ms"
-ids = itertools.count()
 
 
-def flood(courier):
+def report_for_20_seconds(courier):
+    """Waits for each reply, disconnects at the end, and returns the number of reports."""
     end, reports = time.time() + 20, 0
     while time.time() < end:
-        courier.ask([f"AT {B}"])
-        courier.ask([f"AT {A}"])
+        flood(courier, "AT", NEAR, 2, at_once=1)
         reports += 2
     courier.close()
     return reports
 
 
-def work_as_usual(desk, bo):
-    desk.ask([f"SUBMIT p{next(ids)} mill park {WINDOW}"])
-    bo.ask(["AT park", "AT mill"])
-
-
-def others_carry_on(memory, names):
-    with running_server(memory, ["bo", *names], FLAGS, travel=TRAVEL, STET_MEMORY=memory):
-        desk, bo = Client("desk"), Client("bo")
+def faulty_devices_stop_nobody(memory, names):
+    with others_carry_on(memory, names, memory, FLAGS) as (desk, bo):
         bo.ask(["AT mill"])
-        win_parcel(desk, bo, "first", 1)
+        win_parcels(desk, [bo], 1, "mill")
         faulty = [Client(name) for name in names]
-        for courier in faulty:
-            fill_route(desk, courier, A)
+        fill_routes(desk, faulty, HOME)
 
         with concurrent.futures.ThreadPoolExecutor() as pool:
-            floods = [pool.submit(flood, courier) for courier in faulty]
+            floods = [pool.submit(report_for_20_seconds, courier) for courier in faulty]
             while not all(each.done() for each in floods):
                 work_as_usual(desk, bo)
                 time.sleep(0.1)
@@ -54,22 +43,18 @@ def others_carry_on(memory, names):
         work_as_usual(desk, bo)
         time.sleep(70)
         work_as_usual(desk, bo)
-        bo.ask(["COLLECTED first"])
-        print(f"{memory} was enough for {sum(each.result() for each in floods)} reports")
+        bo.ask([f"COLLECTED {parcel_id('bo', 1)}"])
+    print(f"{memory} was enough for {sum(each.result() for each in floods)} reports")
 
 
 def stuck_connections_keep_no_old_notices():
     """Each of her connections stops reading after all of the notices have been replaced again."""
-    with running_server("stuck", ["ann", "bo"], FLAGS, travel=TRAVEL, STET_MEMORY="64M"):
-        desk, bo, ann, stuck = Client("desk"), Client("bo"), Client("ann"), []
-        fill_route(desk, ann, A)
-        for _ in range(15):
-            stuck.append(Client("ann"))
-            for _ in range(100):
-                ann.ask([f"AT {B}", f"AT {A}"] * 50)
-        work_as_usual(desk, bo)
+    with others_carry_on("stuck", ["ann"], "64M", FLAGS) as (desk, _):
+        ann = Client("ann")
+        fill_routes(desk, [ann], HOME)
+        _still_open = get_connections_stuck(ann, reports_each=10_000)
 
 
 stuck_connections_keep_no_old_notices()
-others_carry_on("256M", ["ann"])
-others_carry_on("512M", ["ann", "cy", "di"])
+faulty_devices_stop_nobody("256M", ["ann"])
+faulty_devices_stop_nobody("512M", ["ann", "cy", "di"])

@@ -56,7 +56,7 @@ with running_server("data", NAMES, f"--bid-time {BID_SECONDS}s --confirm-time 5m
         assert word == "AUCTION" and left >= BID_SECONDS - 2, f"{word} left {left:.1f} s"
 
 # The server was killed, so this one has to read that change back.
-with running_server("data", NAMES, ""):
+with running_server("data", NAMES):
     desk = Client("desk")
     desk.send([f"STATUS {PARCELS[0]}", f"STATUS {PARCELS[-1]}"])
     assert desk.read_reply().endswith(f" assigned {NAMES[0]}")

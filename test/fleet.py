@@ -6,23 +6,19 @@ retries whatever comes back unassigned. Every parcel has to end up on exactly on
 The test runner sets PROGRAM and PORT. For another size, pass the numbers of couriers and parcels.
 """
 import asyncio
-import os
 import random
-import subprocess
 import sys
 import time
 
+sys.dont_write_bytecode = True
+from harness import PORT, WINDOW, hello, running_server
+
 COURIERS, PARCELS = map(int, sys.argv[1:] or (100, 150))
-PORT = int(os.environ["PORT"])
-WINDOW = "2020-01-01T00:00:00Z 2999-01-01T00:00:00Z"
+FLAGS = "--bid-time 2s --confirm-time 2s"
 
 rng = random.Random(1)
 PLACES = {f"place{i}": (rng.randrange(900), rng.randrange(900)) for i in range(200)}
 NAMES = [f"van{i}" for i in range(COURIERS)]
-
-
-def token(name):
-    return f"the-test-token-of-{name}"
 
 
 def seconds(a, b):
@@ -42,24 +38,15 @@ def best_insertion(start, stops, pickup, destination):
     )
 
 
-def start_server():
-    env = dict(os.environ, DISPATCHERS=f"desk:{token('desk')}")
-    env["COURIERS"] = ",".join(f"{name}:{token(name)}" for name in NAMES)
-    flags = f"--listen 127.0.0.1:{PORT} --travel travel.csv --bid-time 2s --confirm-time 2s"
-    server = subprocess.Popen([env["PROGRAM"], *flags.split()], env=env, stdout=subprocess.PIPE)
-    assert server.stdout.readline().startswith(b"listening"), "the server didn't start"
-    return server
-
-
-async def connect(role, name):
+async def connect(name):
     reader, writer = await asyncio.open_connection("127.0.0.1", PORT)
-    writer.write(f"HELLO {role} {token(name)}\n".encode())
+    writer.write(hello(name))
     return reader, writer
 
 
 async def run_device(name):
     """Bids on every auction, and confirms nine offers in ten."""
-    reader, writer = await connect("courier", name)
+    reader, writer = await connect(name)
     home = rng.choice(list(PLACES))
     writer.write(f"AT {home}\n".encode())
     version, place, stops, waiting = None, None, [], []
@@ -86,7 +73,7 @@ async def run_device(name):
 
 async def run_dispatcher(owners, goal):
     """Records each parcel's courier in `owners`, until `goal` parcels have one."""
-    reader, writer = await connect("dispatcher", "desk")
+    reader, writer = await connect("desk")
     for i in range(PARCELS):
         pickup, destination = random.Random(i).sample(list(PLACES), 2)
         writer.write(f"SUBMIT p{i} {pickup} {destination} {WINDOW}\n".encode())
@@ -111,32 +98,24 @@ async def assign(owners, goal):
 
 
 async def deliveries(name):
-    reader, writer = await connect("courier", name)
+    reader, writer = await connect(name)
     _, _, _, _, *stops = (await reader.readline()).decode().split()
     writer.close()
     return [(stop.split(",")[1], name) for stop in stops if stop.startswith("delivery")]
 
 
 async def main():
-    with open("travel.csv", "w") as file:
-        file.write("from,to,seconds\n")
-        file.writelines(f"{a},{b},{seconds(a, b)}\n" for a in PLACES for b in PLACES if a < b)
-
+    travel = [(a, b, seconds(a, b)) for a in PLACES for b in PLACES if a < b]
     owners, began = {}, time.monotonic()
-    server = start_server()
-    try:
+    with running_server("data", NAMES, FLAGS, travel):
         await assign(owners, PARCELS // 2)
-        server.kill()
-        server.wait()
-        server = start_server()
-        await assign(owners, PARCELS)
 
+    with running_server("data", NAMES, FLAGS, travel) as server:
+        await assign(owners, PARCELS)
         on_routes = [pair for name in NAMES for pair in await deliveries(name)]
         assert sorted(on_routes) == sorted(owners.items()), "the routes don't match the owners"
         server.terminate()
         assert server.wait(10) == 0, "the server didn't stop cleanly"
-    finally:
-        server.kill()
     print(f"{PARCELS} parcels went to {COURIERS} couriers in {time.monotonic() - began:.1f} s")
 
 

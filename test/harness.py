@@ -4,22 +4,33 @@ import os
 import resource
 import socket
 import subprocess
+import time
 
 PORT = int(os.environ["PORT"])
+JOBS = 50  # as many as fit on a route
+TOWN = [("depot", "mill", 300), ("mill", "park", 300)]
 WINDOW = "2020-01-01T00:00:00Z 2999-01-01T00:00:00Z"
+
+
+def window_until(closes):
+    return time.strftime("2020-01-01T00:00:00Z %Y-%m-%dT%H:%M:%SZ", time.gmtime(closes))
 
 
 def token(name):
     return f"the-test-token-of-{name}"
 
 
+def hello(name):
+    """The line that signs in. "desk" is the dispatcher, and the rest are couriers."""
+    return f"HELLO {'dispatcher' if name == 'desk' else 'courier'} {token(name)}\n".encode()
+
+
 @contextlib.contextmanager
-def running_server(
-    folder, couriers, flags, open_files=None, suburbs=0, to_mill=300, travel=None, **settings
-):
+def running_server(folder, couriers, flags="", travel=TOWN, open_files=None, **settings):
+    """Yields the process, and kills it at the end. `travel` has rows of (from, to, seconds)."""
     with open("travel.csv", "w") as file:
-        file.write(travel or f"from,to,seconds\ndepot,mill,{to_mill}\nmill,park,300\n")
-        file.writelines(f"depot,{i:064},900\n" for i in range(suburbs))
+        file.write("from,to,seconds\n")
+        file.writelines(f"{start},{end},{seconds}\n" for start, end, seconds in travel)
     env = dict(os.environ, DISPATCHERS=f"desk:{token('desk')}", **settings)
     env["COURIERS"] = ",".join(f"{name}:{token(name)}" for name in couriers)
     flags = f"--listen 127.0.0.1:{PORT} --travel travel.csv --data {folder} {flags}"
@@ -33,7 +44,7 @@ def running_server(
     try:
         assert server.stdout.readline().startswith(b"listening"), "the server didn't start"
         assert os.listdir(folder), "the data isn't in its folder"
-        yield
+        yield server
     finally:
         server.kill()
         server.wait()
@@ -48,7 +59,7 @@ class Client:
         self.name = name
         self.socket = socket.create_connection(("127.0.0.1", PORT), timeout=200)
         self.lines = self.socket.makefile()
-        self.send([f"HELLO {'dispatcher' if name == 'desk' else 'courier'} {token(name)}"])
+        self.socket.sendall(hello(name))
         self.briefing = self.read_until("OK")
 
     def close(self):
@@ -80,20 +91,34 @@ class Client:
             self.read_until("OK")
 
 
-def win_parcel(desk, courier, parcel, version, place="mill", window=WINDOW):
-    """The courier is at this place, and so are both of the parcel's stops."""
-    desk.ask([f"SUBMIT {parcel} {place} {place} {window}"])
-    courier.send([f"BID {parcel} {version} 0 0 0"])
-    while courier.read_reply() == "ERR bidding_closed":  # A busy machine can miss the deadline.
-        desk.ask([f"RETRY {parcel}"])
-        courier.send([f"BID {parcel} {version} 0 0 0"])
-    courier.read_until("OFFER")
-    courier.ask([f"CONFIRM {parcel} 1"])
+def parcel_id(name, job):
+    """The id of one of this courier's parcels, which is of the largest size."""
+    return f"{name[-32:]}-{job:02}".zfill(64)
 
 
-def fill_route(desk, courier, place, window=WINDOW):
-    """Gives a courier who has no route yet a full one, with ids of the largest size."""
-    courier.ask([f"AT {place}"])
-    for version in range(1, 51):
-        parcel = f"{courier.name[-32:]}{version}".zfill(64)
-        win_parcel(desk, courier, parcel, version, place, window)
+def win_parcels(desk, couriers, job, place, window=WINDOW):
+    """Each courier wins a parcel whose two stops are at this place.
+
+    They have to be there already, and `job` has to be their route's version.
+    """
+    ids = {van: parcel_id(van.name, job) for van in couriers}
+    desk.ask([f"SUBMIT {ids[van]} {place} {place} {window}" for van in couriers])
+    bidders = couriers
+    while bidders:  # A busy machine can miss the deadline.
+        for van in bidders:
+            van.send([f"BID {ids[van]} {job} 0 0 0"])
+        bidders = [van for van in bidders if van.read_reply() == "ERR bidding_closed"]
+        desk.ask([f"RETRY {ids[van]}" for van in bidders])
+    for van in couriers:
+        van.read_until("OFFER")
+        van.send([f"CONFIRM {ids[van]} 1"])
+    for van in couriers:
+        van.read_until("OK")
+
+
+def fill_routes(desk, couriers, place, window=WINDOW):
+    """Gives couriers who have no route yet a full one, with every stop at this place."""
+    for van in couriers:
+        van.ask([f"AT {place}"])
+    for job in range(1, JOBS + 1):
+        win_parcels(desk, couriers, job, place, window)

@@ -8,47 +8,32 @@ import sys
 import time
 
 sys.dont_write_bytecode = True
-from harness import Client, running_server
+from harness import JOBS, Client, fill_routes, parcel_id, running_server, window_until
 
 COURIERS = int(sys.argv[1]) if sys.argv[1:] else 20
 NAMES = [f"van{i:033}" for i in range(COURIERS)]
-JOBS = 50  # as many as fit on a route
 CLOSES = int(time.time()) + 100_000
-WINDOW = time.strftime("2020-01-01T00:00:00Z %Y-%m-%dT%H:%M:%SZ", time.gmtime(CLOSES))
 
 
-def parcel(name, job):
-    return f"{name}-{job:027}"
+def server_with_drive(seconds):
+    """Starts the server again, with this travel time from the depot to the mill."""
+    return running_server("data", NAMES, travel=[("depot", "mill", seconds)])
 
 
-def fill_routes(names):
+def load_every_van():
     """Leaves each courier at the depot, with all of their stops at the mill."""
-    desk, vans = Client("desk"), [Client(name) for name in names]
-    for van in vans:
-        van.ask(["AT mill"])
-
-    for job in range(1, JOBS + 1):
-        desk.ask([f"SUBMIT {parcel(name, job)} mill mill {WINDOW}" for name in names])
-        bidders = vans
-        while bidders:  # A busy machine can miss the deadline.
-            for van in bidders:
-                van.send([f"BID {parcel(van.name, job)} {job} 0 0 0"])
-            bidders = [van for van in bidders if van.read_reply() == "ERR bidding_closed"]
-            desk.ask([f"RETRY {parcel(van.name, job)}" for van in bidders])
-        for van in vans:
-            van.read_until("OFFER")
-            van.send([f"CONFIRM {parcel(van.name, job)} 1"])
-        for van in vans:
-            van.read_until("OK")
-
-    for van in vans:
-        van.ask(["AT depot"])
+    with running_server("data", NAMES, "--bid-time 150ms --confirm-time 1m"):
+        for first in range(0, COURIERS, 50):
+            vans = [Client(name) for name in NAMES[first : first + 50]]
+            fill_routes(Client("desk"), vans, "mill", window_until(CLOSES))
+            for van in vans:
+                van.ask(["AT depot"])
 
 
 def everything_becomes_late():
     """The server restarts with a drive to the mill that only fits for a few more seconds."""
     last_departure = int(time.time()) + 8
-    with running_server("data", NAMES, "", to_mill=CLOSES - last_departure):
+    with server_with_drive(CLOSES - last_departure):
         desk = Client("desk")
         for _ in range(COURIERS * JOBS):
             assert desk.read_until("LATE") == []
@@ -59,7 +44,7 @@ def everything_becomes_late():
 
 def a_restless_device_is_reported_in_full():
     """Each of its reports starts or ends 50 warnings."""
-    with running_server("data", NAMES, "", to_mill=1_000_000):
+    with server_with_drive(1_000_000):
         desk = Client("desk")
         assert desk.briefing == ["PARCEL"] * (COURIERS * JOBS) + ["LATE"] * (COURIERS * JOBS)
 
@@ -69,7 +54,8 @@ def a_restless_device_is_reported_in_full():
             desk.send(["PING"])
             assert desk.read_until("OK") == (["ONTIME"] * JOBS + ["LATE"] * JOBS) * 50
 
-        desk.send([f"RECALL {parcel(van.name, 1)} {van.name}", f"CANCEL {parcel(van.name, 2)}"])
+        recalled, canceled = parcel_id(van.name, 1), parcel_id(van.name, 2)
+        desk.send([f"RECALL {recalled} {van.name}", f"CANCEL {canceled}"])
         assert desk.read_until("OK") == desk.read_until("OK") == ["PARCEL"]
         desk.send([f"WHERE {van.name}"])
         assert desk.read_reply().count(" delivery,") == JOBS - 2
@@ -77,8 +63,8 @@ def a_restless_device_is_reported_in_full():
 
 def new_windows_end_the_warnings():
     """One full route is rescheduled, a parcel at a time, and stays on time after a crash."""
-    ids = [parcel(NAMES[-1], job) for job in range(1, JOBS + 1)]
-    with running_server("data", NAMES, "", to_mill=1_000_000):
+    ids = [parcel_id(NAMES[-1], job) for job in range(1, JOBS + 1)]
+    with server_with_drive(1_000_000):
         desk = Client("desk")
         began = time.time()
         desk.send([f"RESCHEDULE {id} 2020-01-01T00:00:00Z 9999-01-01T00:00:00Z" for id in ids])
@@ -86,13 +72,11 @@ def new_windows_end_the_warnings():
             assert desk.read_until("OK") == ["RESCHEDULED", "ONTIME"]
         print(f"{JOBS} new windows took {time.time() - began:.2f} s")
 
-    with running_server("data", NAMES, "", to_mill=1_000_000):
+    with server_with_drive(1_000_000):
         assert Client("desk").briefing.count("LATE") == desk.briefing.count("LATE") - JOBS
 
 
-with running_server("data", NAMES, "--bid-time 150ms --confirm-time 1m"):
-    for first in range(0, COURIERS, 50):
-        fill_routes(NAMES[first : first + 50])
+load_every_van()
 everything_becomes_late()
 a_restless_device_is_reported_in_full()
 new_windows_end_the_warnings()

@@ -6,7 +6,7 @@ The test runner sets PROGRAM and PORT.
 import sys
 
 sys.dont_write_bytecode = True
-from harness import WINDOW, Client, fill_route, running_server
+from harness import WINDOW, Client, fill_routes, running_server
 
 
 def a_burst_drops_nobody():
@@ -31,7 +31,7 @@ def catching_up_takes_little_memory():
     """Twelve connections each fall 30 MB behind a route of the largest size, and then read on."""
     with running_server("backlog", ["ann"], "--bid-time 100ms", STET_MEMORY="192M"):
         ann, desk = Client("ann"), Client("desk")
-        fill_route(desk, ann, "mill")
+        fill_routes(desk, [ann], "mill")
 
         laggards, moves = [Client("ann") for _ in range(12)], 3_000
         for _ in range(moves // 100):
