@@ -1,42 +1,61 @@
 # Parcel dispatch
-A TCP server that auctions parcel pickups to couriers. A dispatcher submits a parcel, each courier's device bids the extra travel time that it would take, and the cheapest workable bid gets a short time to confirm. Otherwise the job passes to the next valid bid. If there's none, and a change of route cost a courier their turn, the auction reopens, up to 20 times. Failing that, the dispatcher is told. Dispatchers are also warned when a delivery becomes late, and can change a parcel's window or take it back from its courier. Parcels, bids, offers and routes are saved, so a restart carries on from where it was.
+This is a TCP server for a local delivery firm. It decides which courier fetches each parcel, without breaking a delivery window that the firm has promised.
+
+A dispatcher submits a parcel, and each courier's device bids the extra travel time that it would take. The cheapest workable bid gets a short time to confirm, and otherwise the job passes to the next. If none is left, and a change of route cost a courier their turn, the auction reopens. Failing that, the dispatcher is told. Dispatchers are also warned when a delivery becomes late, and can change a parcel's window or take it back. Parcels, bids, offers and routes are saved, so a restart carries on from where it was.
 
 ## Running it
+Paste this into bash, in the project's folder. It builds and starts the server, and opens one connection for a courier called Bo and one for a dispatcher. Bo is at the depot, and wins a parcel that goes from the mill to the park. That adds 600 seconds to his empty route, whose version is 1.
+
     stet build
-    export COURIERS=ann:a-long-random-token-for-ann,bo:a-long-random-token-for-bo
+    export COURIERS=bo:a-long-random-token-for-bo
     export DISPATCHERS=desk:a-long-random-token-for-desk
-    tmp/main --listen 127.0.0.1:7000 --travel sample/travel.csv --bid-time 30s
+    tmp/main --listen 127.0.0.1:7000 --travel sample/travel.csv --data "$(mktemp -d)" --bid-time 3s &
+    sleep 2
 
-- `--travel` is a CSV file with the columns `from`, `to` and `seconds`. A row also covers the way back, unless that has its own row. A pair with no row can't be driven directly. The file is read at startup.
-- An older release won't start on data that has a numbered report or a recall in it, or a lost turn or a reopening if it's from before those, so take a backup before you upgrade.
-- `--bid-time` (10s) and `--confirm-time` (15s) are the two deadlines, and `--data` (data) is where the state is saved.
-- A token can't have a space in it, since `HELLO` reads it as one word.
+    exec 3<>/dev/tcp/127.0.0.1/7000 4<>/dev/tcp/127.0.0.1/7000
+    bo() { echo "$*" >&3; sleep 1; }
+    desk() { echo "$*" >&4; sleep 1; }
+
+    bo HELLO courier a-long-random-token-for-bo
+    bo AT depot
+    desk HELLO dispatcher a-long-random-token-for-desk
+    desk SUBMIT p1 mill park 2027-01-01T09:00:00Z 2099-01-01T12:00:00Z
+    bo BID p1 1 600 0 0
+    sleep 3
+    bo CONFIRM p1 1
+
+    kill $!
+    cat <&3
+    cat <&4
+
+After the server's own log, it prints what Bo was sent. Your run will have its own times in place of those on January 7.
+
+    OK bo
+    ROUTE 1 depot 2027-01-07T08:39:21.973Z
+    OK
+    AUCTION p1 mill park 2027-01-01T09:00:00.000Z 2099-01-01T12:00:00.000Z 2027-01-07T08:39:26.978Z
+    OK
+    OFFER p1 1 mill park 2027-01-01T09:00:00.000Z 2099-01-01T12:00:00.000Z 1 600 0 0 2027-01-07T08:39:41.990Z
+    CLOSED p1
+    ROUTE 2 depot 2027-01-07T08:39:21.973Z pickup,p1,mill delivery,p1,park,2027-01-01T09:00:00.000Z,2099-01-01T12:00:00.000Z
+    OK
+    BYE shutting_down
+
+Then it prints what the dispatcher was sent.
+
+    OK desk
+    PARCEL p1 bidding
+    OK
+    PARCEL p1 offered bo
+    PARCEL p1 assigned bo
+    BYE shutting_down
+
+To write a real device, start from the small one in test/fleet.py, which works out its own bids. To run a real server, you need to know these things:
+- `COURIERS` and `DISPATCHERS` each hold `name:token` pairs, with commas between them. A token can't have a space in it.
+- `--travel` is a CSV file with the columns `from`, `to` and `seconds`. A row also covers the way back, unless that has its own row. A pair with no row can't be driven directly. The file is read at startup, and bids and warnings then go by it.
+- `--bid-time` (10s) and `--confirm-time` (15s) are the two deadlines, and `--data` (data) is the folder where the state is saved.
 - The connection isn't encrypted, so outside one machine, put it behind a VPN or a TLS proxy.
-
-Here is one parcel, with a connection for each person. `>` marks what they send. The times that the server sends are shortened.
-
-    bo    > HELLO courier a-long-random-token-for-bo
-            OK bo
-          > AT depot
-            ROUTE 1 depot 09:00:00
-            OK
-    desk  > HELLO dispatcher a-long-random-token-for-desk
-            OK desk
-          > SUBMIT p1 mill park 2027-01-01T09:00:00Z 2037-01-01T12:00:00Z
-            PARCEL p1 bidding
-            OK
-    bo      AUCTION p1 mill park 09:00:00 12:00:00 09:00:35
-          > BID p1 1 600 0 0
-            OK
-            OFFER p1 1 mill park 09:00:00 12:00:00 1 600 0 0 09:00:50
-          > CONFIRM p1 1
-            CLOSED p1
-            ROUTE 2 depot 09:00:00 pickup,p1,mill delivery,p1,park,09:00:00,12:00:00
-            OK
-    desk    PARCEL p1 offered bo
-            PARCEL p1 assigned bo
-
-test/fleet.py has a small device that works out its own bids.
+- Take a backup before you upgrade. An older release won't start on data that has something it didn't know, such as a numbered report, a recall or a reopening.
 
 ## The protocol
 Each message is a line of words. A request has up to 1,024 bytes. Times are RFC 3339, and costs are in seconds. Ids, places and names have 1 to 64 letters, digits, `-`, `_` and `.`.
@@ -84,6 +103,7 @@ Each request gets one reply, in order, which is `OK …` or `ERR reason` (src/re
 - An old `AT` or `GOING` gets `OK old`, and changes nothing.
 - An old `COLLECTED` or `DELIVERED` is refused or recorded as usual, but gets `OK old` in place of `OK`, and the route keeps its start.
 - A report with no number is taken as new. So it isn't safe to resend one once a later report has been sent, or the courier has moved on: it can put them back at a place that they've left, or add a trip that they never made.
+- The highest number belongs to the courier, and is never reset. So a device that replaces another has to go on above it, or all of its reports will be old. One way is to number each report by the time in milliseconds since 1970, adding 1 if that isn't above the last number.
 
 ## Limits
 - **A new window never reorders a route.** It's refused if it would hold up a later stop, even if the courier could have made that stop first, and the reply doesn't say which one is in the way.
@@ -98,55 +118,6 @@ Each request gets one reply, in order, which is `OK …` or `ERR reason` (src/re
 - **Unassigned parcels have no limit,** and enough of them keep dispatchers from signing in. That took 168,000, with long ids and `STET_MEMORY=256M`.
 - **After a crash, a data file that's been cut short is accepted,** and the server starts without the changes that were cut off. A crash alone loses nothing.
 
-## What's proved
-These hold for every request that changes something, and for every deadline, and src/promises.stet has their exact words.
-
-- **Owners.** Once a parcel belongs to a courier, it stays theirs unless a dispatcher's `RECALL` or `CANCEL` names it, and it's never removed before it's delivered or canceled. Its destination never changes, and its pickup can only change when it's taken back. It's never on two routes.
-- **Taking back.** A parcel that's recalled or canceled leaves its courier's route in that same change, and the route's start and other stops stay as they were. A collected parcel can't be canceled unless it's recalled first, and a delivered one is never taken back. The auction that a recall starts takes no bid from that courier, even once it reopens, so they can't win it. Any other auction shuts nobody out.
-- **Windows.** Only a dispatcher's `RESCHEDULE` changes a window, and only that of the parcel that it names. That parcel has to be unassigned, assigned or collected, and nothing else about it changes. Its courier's route gets that window in the same change, and keeps its start and its other stops. That parcel isn't late afterwards, no delivery that was on time becomes late, and no late one is later than before, leaving aside those beyond a leg with no travel time.
-- **Routes.** A route has exactly the stops that its courier still has to make: once each, with the parcel's own places and window, and each pickup before its delivery. Its stops keep their order, and every change to it raises its version.
-- **Winning.** A parcel only goes to the courier who has its offer, before its time has run out, and while the bid is still valid. Its stops go where the bid said, and the new route delivers every parcel that the courier holds inside its window.
-- **Bids.** A bid is valid exactly when it's against the current version, its stops fit the route, its cost is the true one, and every delivery on the new route is inside its window. A bid is only stored if it's valid when it arrives. It stays until it gets its offer, its courier replaces it or changes route, or its auction ends.
-- **Offers.** Each offer goes to the cheapest valid bid that's waiting, with ties broken by time and then by name. Its number is higher than any that the parcel has had. A parcel only reopens or becomes unassigned if no waiting bid is valid. A change of route passes its courier's offers on.
-- **Reopening.** A courier loses their turn exactly when a change of their route takes away their waiting bid or open offer. That's remembered until they bid again or the auction ends. When no valid bid is left, the auction reopens exactly if someone has lost their turn, it has reopened fewer than 20 times, its window isn't over and its places are known. No bid carries over, and a parcel that has a courier or is canceled never reopens. Only a dispatcher's new auction resets the count, so no courier can keep one going for ever.
-- **Time to answer.** An auction's or an offer's time can't run out until the server has noted that its notice went out, or has restarted. When that's noted, the deadline leaves the whole time, less two seconds at most. A deadline is extended only then, so once for each notice. It's never shortened, and nothing else about the parcel or its bids changes.
-- **Numbered reports.** An old report never changes the place or the time that its courier's route starts from, and an old `AT` or `GOING` changes nothing at all. A courier's highest number changes exactly when a report of theirs with a higher one is accepted.
-- **Callers.** A change is made as whoever signed in on its connection, with a token for that role. Nobody can bid, confirm, collect or deliver for another courier. Only a dispatcher can cancel a parcel or start a new auction, and only canceling ends the bidding early. Nobody else can change a courier's route or end their offer early, except a dispatcher who takes back or reschedules one of their parcels, or cancels the one on offer.
-- **A dispatcher's accepted requests.** After `SUBMIT`, the parcel is stored as it was given and isn't canceled. After `RETRY` it's being auctioned, and after `CANCEL` it's canceled. After `RESCHEDULE`, it has the window that was given. After `RECALL`, it has been taken from the courier who was named, has the pickup that was given, and is taking bids or unassigned. The choice between those two is only tested.
-
-These are proved too, each of the function that does that job:
-- A valid bid that's in time is accepted, unless the parcel was just recalled from that courier. So is the confirmation of an open offer whose bid is still valid.
-- A `RECALL` is accepted exactly when that courier has the parcel, and it gives a known place. It may leave the place out if the parcel isn't collected.
-- A `RESCHEDULE` is accepted exactly when the parcel is unassigned, assigned or collected, and the window isn't over and keeps the rule under Windows. The window that it already has is accepted unless it's over.
-- The calculation of which deliveries on a route are late at a given time is exact.
-- A decline, or a deadline once it's acted on, passes the parcel on.
-- The list of signed-in connections has at most 16 for each person.
-
-**Where the proofs stop**
-- "True" and "inside its window" go by the loaded travel times and the courier's last report. Reading and looking up those times, and working out a courier's place and time from a report, are only tested.
-- The proofs go by the time at which a change begins, and not by when a request arrives or a notice goes out. That a notice is noted promptly, and only once it has really gone out, is only tested, and so is sending it again with its new deadline. If the clock is set back by up to a minute, the time that deadlines and bids go by stands still until the clock catches up. That lateness and reports go by the clock itself is only tested.
-- They cover what a change does, and not what clients are told. That `OK` is sent only for a change that was accepted and saved is only tested. A change that panics saves nothing.
-- They take the libraries' word for the store's tables, and for whose token is whose. Reading each role's tokens from `COURIERS` and `DISPATCHERS` is only tested.
-- The build lets only src/changes.stet write to the store. All four of its writes that change anything are proved to keep these rules, and one that's added there would need the same claims. The rules on lateness after a new window, report numbers and the time that's left are proved of `commands.apply`, which those writes call.
-- That the routes have exactly the right stops is proved of a new store, and is kept by every change. Saved data isn't checked for it at startup.
-- The proofs assume that the saved data is whole. The store refuses most damaged files, but not all (see Limits).
-
-**Checked as it runs.** The store also refuses a change that:
-- gives a parcel straight to another courier, or to one with no open offer
-- alters a parcel's places or window in a way that the rules above don't allow
-- changes a route without raising its version
-- puts another courier's parcel on a route, or leaves one there that's been taken back
-
-**Only tested**
-- **Requests:** parsing one and handing it to the right function, the order of refusals, the wording of replies, and who may look a parcel or a route up.
-- **Changes:** when `SUBMIT`, `RETRY` and `CANCEL` are accepted, that a dispatcher's request starts or cancels no other parcel's auction, that a repeated `RESCHEDULE` changes nothing, and that a courier's reports are accepted and recorded, and get `OK old` when they're old.
-- **Time:** how long the deadlines are and that they fire, and that the warnings are kept up to date and reach dispatchers in time.
-- **Connections:** that each signed-in one counts towards the 16 and the oldest is closed, that a silent client keeps its place, and that each notice and briefing reaches the right people.
-- **Memory:** that one courier's reports can't fill it.
-- **Crashes:** that acknowledged changes survive one.
-
-The tests include a plain model of the auction and of what each client is told, and simulated races and disk faults.
-
 ## Size
 Up to 1,000 auctions can run at once, and a route has up to 100 stops. On one core, with 1,000 couriers and 1,000 places, announcing a parcel took about 12 ms, and the server took about 30,000 bids a second. With a million bids waiting, it used under 200 MB, and its slowest confirmation took 0.2 s.
 
@@ -155,3 +126,26 @@ With 1,000 full routes, all 50,000 deliveries becoming late at once were announc
 A courier with a full route and the longest names who reports without a pause adds about 13 MB, however long they go on. slow/faulty_device.py and test/memory.py run such cases. That's for each such courier, so many at once can still fill a small `STET_MEMORY`.
 
 The worst case is a change of route, which may be a recall or a new window, that ends or reopens every auction at once, because its courier had all the offers and every other bid has become too late. With a million bids and long ids, that took about 20 s and over 500 MB, and longer routes add to the time. Other changes wait meanwhile, and the auctions that it reopens are then announced again with their whole time. slow/largest_change.py runs that case. With 100 couriers and 300 auctions, it took 0.3 s.
+
+## What's proved
+These rules are proved of every change that the server saves. src/promises.stet has their exact words.
+- A parcel is never on two routes, and stays with its courier unless a dispatcher recalls or cancels it. A route has exactly the stops that its courier still has to make, with each parcel's own places and window.
+- A courier only wins a parcel by confirming its offer in time. Their bid has to be against their current route and state the true cost, and the new route has to meet every window.
+- Each offer goes to the cheapest valid bid that's waiting. When none is left, the auction reopens or the parcel becomes unassigned, and no courier can keep an auction going for ever.
+- A recalled parcel leaves its courier's route at once, and they can't win it back in that auction.
+- Only a dispatcher can change a window. That parcel isn't late afterwards, no delivery that was on time becomes late, and no late one that can be reached is later than before.
+- A deadline doesn't count until the server has noted that its notice went out, or has restarted. When that's noted, it leaves the whole time, less two seconds at most.
+- An old numbered report never moves its courier.
+- A change is made as whoever signed in on its connection. Nobody can act for another courier, and no courier can do a dispatcher's work.
+
+A few more things are proved of the functions that do each job. They accept every bid, confirmation, recall and new window that the rules allow, and work out exactly which deliveries are late.
+
+The proofs go by the loaded travel times, each courier's last report and the time at which a change begins. They trust the libraries that store the data and check tokens, and assume that the saved data is whole. The store also checks a few of the rules on owners and routes each time that it saves.
+
+**The rest is only tested,** by a plain model of the auction, simulated races and disk faults, and scripts that load the built server. That includes:
+- reading the settings, the travel times and each request, and who may look a parcel or a route up
+- all that clients are told, including that `OK` is only sent once a change is saved
+- when `SUBMIT`, `RETRY`, `CANCEL` and reports are accepted, and where a report puts its courier
+- that deadlines fire, that a notice has really gone out when it's noted, and that warnings arrive in time
+- that a person's oldest connection is replaced, and that one courier's reports can't fill the memory
+- that acknowledged changes survive a crash
