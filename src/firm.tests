@@ -51,7 +51,7 @@ pub fn Firm.send(edit self, name: Str, line: Str) -> Text {
   reply = match requests.parse(lengthen(line)) {
     :dispatcher(command) => commands.apply(edit draft, @setup, @now(), :by_dispatcher(command))
     :courier(command) => commands.apply(edit draft, @setup, @now(), :by_courier(name, command))
-    :ping | :query(_) => panic("main.tests covers these")
+    :ping | :query(_) => panic("the scenes cover these")
   } catch reason {
     return "ERR {reason.name}"
   }
